@@ -1,0 +1,31 @@
+# Notes
+
+## Open questions
+- **What is a grid number?** It's taken to be a six-figure grid reference: three digits east and then three north, in steps of 100 m. So 412 377 is the number 412377.
+- **What do seekers see between a plaque going and its repair?** The brief has them see the repair only once it's published, but also says that no published formula uses a missing clue. So marking a plaque as gone withdraws the formulas that need it at once, and seekers are told that a repair is coming.
+- **May a published route change?** Adding, removing or reordering stops would change what a seeker's progress means, so those are refused. Everything else can be corrected, including a stop's grid number.
+- **Who may set a trail?** Anyone with an account. Nobody reviews a trail before it's listed.
+
+## Rules that must always hold
+1. Every published formula gives its stop's grid number exactly. It adds and multiplies whole numbers, and uses only clues at earlier stops whose plaques are still there.
+2. A seeker is never shown a clue's answer, or another seeker's notes.
+3. A seeker is never shown a stop that they haven't reached. All they get of the next one is its formula, which never has that stop's number written in it.
+4. A seeker reaches the next stop only by typing its grid number.
+5. Nothing undoes a seeker's progress. Only they can change their walk, it only goes forward, and a published trail keeps its stops in their order.
+6. Seekers see a repair, or any other edit to the stops, only once it's published.
+7. Only a trail's setter can see its draft, or change the trail.
+
+| Who | May see | May do |
+|-|-|-|
+| A visitor | Nothing | Join, and sign in |
+| Anyone signed in | Each open trail's title, area, summary and setter, how many stops it has, and how many people have finished | Start an open trail, and set trails of their own |
+| A seeker | The stops that they've reached, with their plaques and questions, the next formula, and their own notes | Keep notes, try a number, and report a missing plaque |
+| A trail's setter | All of her trail, how far each seeker has come, and who has reported a plaque | Edit, publish, repair and close it |
+| Staff and admins | The list of accounts, and no more of a trail than anyone else | Look after accounts |
+
+## Other rules
+- Starting a trail reveals its first stop, which has no formula.
+- A formula has to use at least one clue.
+- A trail can be published once it has two stops, and every stop but the first has a right formula.
+- A plaque can carry several clues, and they all go when it does.
+- A seeker who already has the right number can use it while its formula is withdrawn.
