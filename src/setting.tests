@@ -1,0 +1,36 @@
+import test_tabs { css }
+import server/scenarios
+import ./account { joined }
+import ./main { play }
+
+with scenarios
+
+pub const harbor = Cover {
+  title: "Harbor Lights",
+  area: "Saltmouth",
+  summary: "An hour by the sea.",
+}
+
+test "a setter starts a trail, which only she has in her list" with test_tabs {
+  play(() => {
+    tab = joined("ann").open_tab("/")
+    tab.click("New trail")
+    tab.type("Title", " ")
+    tab.type("Town or area", "Saltmouth")
+    tab.click("Create trail")
+    expect tab.is_visible("Enter a title of up to 80 characters.")
+    tab.type("Title", "Harbor Lights")
+    tab.click("Create trail")
+    expect tab.texts(css(".trail-card h3")) == ["Harbor Lights"]
+    expect joined("bo").send(Server.setting.mine()).is_empty()
+  })
+}
+
+test "nobody sets more than 50 trails" {
+  play(() => {
+    ann = joined("ann")
+    for _ in 0..50 { _ = ann.send(Server.setting.create(harbor)) }
+    expect ann.send(Server.setting.create(harbor)) fails e
+      and e.message == "You can set up to 50 trails."
+  })
+}
