@@ -1,0 +1,85 @@
+// Formulas, which add and multiply whole numbers and the answers to clues.
+
+// No grid number is larger, so no answer or constant has to be.
+pub type Number = Int where 0 <= it <= 999_999, "Enter a whole number from 0 to 999,999."
+
+pub type Formula = number(Number) | clue(Text) | sum(Formula, Formula) | product(Formula, Formula)
+
+// What a clue's letter stands for. That's the true answer for a setter, and a note for a seeker.
+pub data Reading { letter: Text, number: Number }
+
+pub fn look_up(readings: [Reading], letter: Str) -> Number? {
+  claim if result is some(number) {
+    any reading in readings { reading.letter == letter and reading.number == number }
+  } else {
+    every reading in readings { reading.letter != letter }
+  }
+
+  readings.first_where(reading => reading.letter == letter)?.number
+}
+
+// What the formula comes to on paper, where numbers have no limit.
+pub spec fn Formula.exact_value(self, readings: [Reading]) -> Int {
+  match self {
+    :number(number) => number
+    :clue(letter) => look_up(readings, letter) else 0
+    :sum(left, right) => left.exact_value(readings) + right.exact_value(readings)
+    :product(left, right) => left.exact_value(readings) * right.exact_value(readings)
+  }
+}
+
+pub spec fn Formula.uses_only(self, readings: [Reading]) -> Bool {
+  match self {
+    :number(_) => true
+    :clue(letter) => any reading in readings { reading.letter == letter }
+    :sum(left, right) | :product(left, right) =>
+      left.uses_only(readings) and right.uses_only(readings)
+  }
+}
+
+// Returns none if a letter has no reading, or if the value is too large for an Int.
+pub fn Formula.value(self, readings: [Reading]) -> Int? {
+  claim if result is some(value) { @uses_only(readings) and value == @exact_value(readings) }
+
+  match self {
+    :number(number) => Int(number)
+    :clue(letter) => Int(try look_up(readings, letter))
+    :sum(left, right) => (try left.value(readings)).checked_add(try right.value(readings))
+    :product(left, right) => (try left.value(readings)).checked_mul(try right.value(readings))
+  }
+}
+
+// The letters that it uses, each once, from left to right.
+pub fn Formula.letters(self) -> List<Text> {
+  match self {
+    :number(_) => []
+    :clue(letter) => [letter]
+    :sum(left, right) | :product(left, right) => {
+      on_left = left.letters()
+      on_left + right.letters().filter(letter => not on_left.has(letter))
+    }
+  }
+}
+
+// The numbers that are written in it.
+pub fn Formula.constants(self) -> List<Int> {
+  match self {
+    :number(number) => [number]
+    :clue(_) => []
+    :sum(left, right) | :product(left, right) => left.constants() + right.constants()
+  }
+}
+
+// Writes it with only the brackets that it needs. A letter that has a reading is written as that.
+pub fn Formula.text(self, readings: [Reading] = []) -> Text {
+  match self {
+    :number(number) => "{number}"
+    :clue(letter) => if look_up(readings, letter) is some(number) { "{number}" } else { letter }
+    :sum(left, right) => "{left.text(readings)} + {right.text(readings)}"
+    :product(left, right) => "{left.factor_text(readings)} × {right.factor_text(readings)}"
+  }
+}
+
+fn Formula.factor_text(self, readings: [Reading]) -> Text {
+  if self is :sum(_, _) { "({@text(readings)})" } else { @text(readings) }
+}

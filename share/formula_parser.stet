@@ -1,0 +1,70 @@
+// Reads a formula as a setter types it, such as "(a + b) * 12 + c".
+import scan { Scanner }
+import ./formula { Formula, Number }
+
+pub data Unreadable { reason: Text }
+
+const digits = ascii_set_where(c => c is '0'..='9')
+const letters = ascii_set_where(c => c is 'a'..='z' | 'A'..='Z')
+
+pub fn parse(text: Str) -> Formula fails Unreadable {
+  var input = scan.new(text)
+  formula = parse_sum(edit input) catch TooDeep {} {
+    fail Unreadable { reason: "That has too many brackets." }
+  }
+
+  if input.skip_to_token() is not none {
+    fail unexpected(input, "Put + or × between one part and the next.")
+  }
+
+  formula
+}
+
+fn parse_sum(edit input: Scanner) -> Formula {
+  max_depth 100
+
+  var formula = parse_product(edit input)
+  while input.eat_token("+") { formula = :sum(formula, parse_product(edit input)) }
+  formula
+}
+
+// An x is a clue's letter where a value is due, and a times sign after one.
+fn parse_product(edit input: Scanner) -> Formula {
+  var formula = parse_factor(edit input)
+  while ["×", "*", "x", "X"].any(sign => input.eat_token(sign)) {
+    formula = :product(formula, parse_factor(edit input))
+  }
+
+  formula
+}
+
+fn parse_factor(edit input: Scanner) -> Formula {
+  if input.eat_token("(") {
+    inner = parse_sum(edit input)
+    if not input.eat_token(")") { fail unexpected(input, "A bracket hasn't been closed.") }
+    return inner
+  }
+
+  letter = input.eat_word(letters)
+  if not letter.is_empty() { return :clue(letter.upper_ascii()) }
+
+  figures = input.eat_word(digits)
+  if figures.is_empty() {
+    fail unexpected(input, "A clue's letter or a number is missing.")
+  }
+
+  :number(read_number(figures) else fail Unreadable { reason: "Keep each number under a million." })
+}
+
+fn read_number(figures: Str) -> Number? { Number.of(try figures.to_int()) }
+
+// Explains a sign that formulas don't have, if that's what comes next.
+fn unexpected(input: Scanner, otherwise: Str) -> Unreadable {
+  reason = match input.peek() {
+    some('-' | '−' | '/' | '÷' | '^') => "A formula can only add and multiply."
+    some('.' | ',') => "Use whole numbers, with no points or commas."
+    else => otherwise
+  }
+
+  Unreadable { reason }
+}
