@@ -1,0 +1,102 @@
+// A course is a trail's stops, plaques, clues and formulas. This file says when a formula is right.
+// The server holds every published course to that, and the setter's page uses it as she types.
+import ./formula { Formula, Number, Reading }
+import ./grid { Grid }
+
+pub type Name = Text
+  where not it.is_blank() and it.char_count() <= 80, "Enter a name of up to 80 characters."
+
+pub type Directions = Text where it.char_count() <= 600, "Keep the directions to 600 characters."
+
+pub type Question = Text
+  where not it.is_blank() and it.char_count() <= 200, "Enter a question of up to 200 characters."
+
+pub data Clue { key letter: Text, question: Question, answer: Number }
+pub data Plaque { key id: Text, name: Name, clues: List<Clue>, is_gone: Bool = false }
+
+pub data Stop {
+  key id: Text,
+  name: Name,
+  grid: Grid,
+  directions: Directions,
+  plaques: List<Plaque> = [],
+}
+
+// Each formula is under the id of the stop that it leads to.
+pub data Course { stops: List<Stop> = [], formulas: Map<Text, Formula> = Map() }
+
+// The answers that someone can still read at this stop.
+pub fn Stop.answers(self) -> List<Reading> {
+  @plaques.filter(plaque => not plaque.is_gone).flat_map(plaque => plaque.answers())
+}
+
+pub fn Plaque.answers(self) -> List<Reading> {
+  @clues.map(clue => Reading { letter: clue.letter, number: clue.answer })
+}
+
+// The answers that the formula for `stops[position]` may use.
+pub fn answers_before(stops: [Stop], position: Size) -> List<Reading> {
+  require position <= stops.size
+
+  // Each one is the answer to a clue at an earlier stop, on a plaque that's still there.
+  claim every reading in result {
+    any stop in stops[..position] {
+      any plaque in stop.plaques {
+        not plaque.is_gone and any clue in plaque.clues {
+          clue.letter == reading.letter and clue.answer == reading.number
+        }
+      }
+    }
+  }
+
+  stops[..position].flat_map(stop => stop.answers())
+}
+
+pub fn is_right(formula: Formula, stops: [Stop], position: Size) -> Bool {
+  require position < stops.size
+  claim if result {
+    formula.uses_only(answers_before(stops, position))
+      and formula.exact_value(answers_before(stops, position)) == stops[position].grid
+  }
+
+  target = Int(stops[position].grid)
+  hides_target = not formula.letters().is_empty() and not formula.constants().has(target)
+  hides_target and formula.value(answers_before(stops, position)) == target
+}
+
+fn leads_to(formula: Formula, stops: [Stop], stop_id: Str) -> Bool {
+  stops.find_where(stop => stop.id == stop_id) is some(position)
+    and is_right(formula, stops, position)
+}
+
+// Whether all of its formulas are right. A stop may have none, as it does while it awaits repair.
+pub fn Course.is_sound(self) -> Bool {
+  @formulas.all((stop_id, formula) => leads_to(formula, @stops, stop_id))
+}
+
+pub fn Course.without_wrong_formulas(self) -> Course {
+  claim result.is_sound() and result.stops == @stops
+
+  // No right formula is lost.
+  claim every stop_id, formula in @formulas {
+    if leads_to(formula, @stops, stop_id) { result.formulas.has(stop_id) }
+  }
+
+  var formulas = copy @formulas
+  formulas.retain((stop_id, formula) => leads_to(formula, @stops, stop_id))
+  Course { stops: @stops, formulas }
+}
+
+// The positions of the stops that no right formula leads to. The first stop needs none.
+pub fn Course.unreachable_stops(self) -> List<Size> {
+  var found = List<Size>()
+  for position, stop in @stops {
+    has_way_in = @formulas.get(stop.id) is some(formula) and is_right(formula, @stops, position)
+    if position > 0 and not has_way_in { found.push(position) }
+  }
+
+  found
+}
+
+pub fn Course.stop_ids(self) -> List<Text> { @stops.map(stop => stop.id) }
+pub fn Course.plaques(self) -> List<Plaque> { @stops.flat_map(stop => stop.plaques) }

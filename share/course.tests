@@ -1,0 +1,83 @@
+import ./faults
+import ./formula_parser { parse }
+
+// A plaque's id is also its name.
+pub fn plaque_with(name: Name, answers: [(Text, Number)]) -> Plaque {
+  clues = answers.map(((letter, answer)) => Clue { letter, question: "How many?", answer })
+  Plaque { id: name, name, clues }
+}
+
+pub fn stop_with(name: Name, grid: Grid, plaques: List<Plaque>) -> Stop {
+  Stop { id: name, name, grid, directions: "", plaques }
+}
+
+// 1887 × 218 + 12 × 84 + 3 = 412377, and 1887 × 200 + 1921 × 19 + 34 × 43 + 20 = 415381.
+pub fn three_stops() -> Course {
+  var course = Course {
+    stops: [
+      stop_with("quay", 409_375, [
+        plaque_with("bell", [("A", 1887)]),
+        plaque_with("bench", [("B", 12)]),
+      ]),
+      stop_with("chapel", 412_377, [plaque_with("tablet", [("C", 1921), ("D", 34)])]),
+      stop_with("beacon", 415_381, []),
+    ],
+  }
+
+  course.formulas["chapel"] = formula_from("A * 218 + B * 84 + 3")
+  course.formulas["beacon"] = formula_from("A * 200 + C * 19 + D * 43 + 20")
+  course
+}
+
+pub fn formula_from(text: Str) -> Formula {
+  parse(text) catch refusal { panic("{refusal.reason}") }
+}
+
+test "a course whose formulas are right is sound, and every stop can be reached" {
+  expect three_stops().is_sound() and three_stops().unreachable_stops().is_empty()
+  expect Course {}.is_sound() and Course {}.unreachable_stops().is_empty()
+}
+
+test "a plaque that goes breaks just the formulas that use it" {
+  var course = three_stops()
+  course.stops[0].plaques[1].is_gone = true
+  expect not course.is_sound() and course.unreachable_stops() == [1]
+  expect course.without_wrong_formulas().formulas.keys() == ["beacon"]
+
+  course.stops[0].plaques[0].is_gone = true
+  expect course.unreachable_stops() == [1, 2]
+}
+
+test "so does a new answer, a new grid number or a new order" {
+  var (answered, moved, reordered) = (three_stops(), three_stops(), three_stops())
+  answered.stops[1].plaques[0].clues[1].answer = 35
+  moved.stops[1].grid = 412_378
+  reordered.stops.swap(1, 2)
+  expect answered.unreachable_stops() == [2]
+  expect moved.unreachable_stops() == [1]
+  expect reordered.unreachable_stops() == [1]
+}
+
+fn fault_at_chapel(course: Course, text: Str) -> Text? {
+  faults.explain(formula_from(text), course, 1)
+}
+
+test "a setter is told what's wrong with a formula" {
+  var course = three_stops()
+  expect fault_at_chapel(course, "A * 218 + 1011") is none
+  expect fault_at_chapel(course, "A * 218")
+    == "That comes to 411366, which is 1011 short of 412 377."
+  expect fault_at_chapel(course, "A * 219")
+    == "That comes to 413253, which is 876 more than 412 377."
+  expect fault_at_chapel(course, "A*A*A*A*A*A") == "That comes to far more than any grid number."
+  expect fault_at_chapel(course, "412000 + 377")
+    == "Use at least one clue, or there's nothing to find."
+  expect fault_at_chapel(course, "A * 0 + 412377")
+    == "That has the grid number written in it, which gives the stop away."
+  expect fault_at_chapel(course, "C * 214 + 1283")
+    == "Clue C isn't at an earlier stop, so seekers won't have it yet."
+  expect fault_at_chapel(course, "Z") == "There's no clue Z."
+
+  course.stops[0].plaques[0].is_gone = true
+  expect fault_at_chapel(course, "A * 218 + 1011") == "Clue A was on “bell”, which is gone."
+}

@@ -1,0 +1,15 @@
+// Six-figure grid numbers: three digits east and then three north, in steps of 100 m.
+
+pub type Grid = Int where 1 <= it <= 999_999
+
+pub fn text(grid: Grid) -> Text { "{(grid / 1000).zero_pad(3)} {(grid % 1000).zero_pad(3)}" }
+
+// Reads "412 377", or "412,377" as a calculator shows it. Leading zeros may be left off.
+pub fn parse(typed: Str) -> Grid? {
+  digits = typed.replace(" ", "").replace(",", "")
+  Grid.of(try digits.parse_digits(10))
+}
+
+expect text(12_007) == "012 007"
+expect parse(each("012 007", "12007", " 12,007 ")) == 12_007
+expect parse(each("", "0", "-5", "1.5", "1234567", "412 37a")) is none
