@@ -2,6 +2,11 @@
 
 pub type Grid = Int where 1 <= it <= 999_999
 
+// A setter has to type all six digits, so that one that she drops doesn't move a stop unnoticed.
+pub type GridText = Text
+  where it.replace(" ", "").size == 6 and not it.has(',') and parse(it) is not none,
+    "Enter six digits, such as 412 377."
+
 pub fn text(grid: Grid) -> Text { "{(grid / 1000).zero_pad(3)} {(grid % 1000).zero_pad(3)}" }
 
 // Reads "412 377", or "412,377" as a calculator shows it. Leading zeros may be left off.

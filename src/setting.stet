@@ -1,13 +1,18 @@
 // A setter's trails, and what's on their covers.
-import calls
+import calls { Edit, Seen }
 import server/backend { Tx, User }
+import server/private_rows { Private }
+import ../share/course { Course }
 import ./access
-import ./state { Area, State, Summary, Title, Trail }
+import ./state { Area, Draft, State, Summary, Title, Trail }
 
 const max_trails = 50
 
 pub data Cover { title: Title, area: Area, summary: Summary }
 pub data OwnTrail { key id: Text, cover: Cover }
+
+// A trail as its setter sees it, answers and all.
+pub data Workbench { id: Text, cover: Cover, course: Course, revision: Int }
 
 pub fn Cover.new(trail: Trail) -> Cover {
   Cover { title: trail.title, area: trail.area, summary: trail.summary }
@@ -15,6 +20,11 @@ pub fn Cover.new(trail: Trail) -> Cover {
 
 export query mine(user: User, db: State) -> List<OwnTrail> {
   access.own_trails(db, user).map(((id, trail)) => OwnTrail { id, cover: Cover(trail) })
+}
+
+export query workbench(user: User, db: State, id: Text) -> Workbench {
+  (trail, draft) = (access.own_trail(db, user, id), access.own_draft(db, user, id))
+  Workbench { id, cover: Cover(trail), course: draft.course, revision: draft.revision }
 }
 
 export mutation create(user: User, edit db: State, edit tx: Tx, cover: Cover) -> Text {
@@ -25,5 +35,19 @@ export mutation create(user: User, edit db: State, edit tx: Tx, cover: Cover) ->
   id = tx.new_id()
   Cover { title, area, summary } = cover
   db.trails.insert(id, Trail { setter_id: user.id, title, area, summary })
+  db.drafts.insert(id, Private(user.id, Draft {}))
   id
+}
+
+export mutation change_cover(user: User, edit db: State, id: Text, cover: Edit<Cover>) -> Cover {
+  trail = access.own_trail(db, user, id)
+  Cover { title, area, summary } = cover.over(Cover(trail))
+  db.trails.put(id, Trail { ..trail, title, area, summary })
+  Cover { title, area, summary }
+}
+
+export mutation delete(user: User, edit db: State, id: Text, revision: Seen<Int>) {
+  revision.check_unchanged(access.own_draft(db, user, id).revision)
+  db.trails.remove(id)
+  db.drafts.remove(id)
 }

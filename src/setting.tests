@@ -1,5 +1,5 @@
 import test_tabs { css }
-import server/scenarios
+import server/scenarios { TestClient }
 import ./account { joined }
 import ./main { play }
 
@@ -9,6 +9,10 @@ pub const harbor = Cover {
   title: "Harbor Lights",
   area: "Saltmouth",
   summary: "An hour by the sea.",
+}
+
+pub fn bench_of(setter: TestClient, id: Str) -> Workbench {
+  setter.send(Server.setting.workbench(id))
 }
 
 test "a setter starts a trail, which only she has in her list" with test_tabs {

@@ -1,8 +1,10 @@
 // What the server saves, and the rules that it follows. Rows are held in memory, and each change is
 // synced to a log on disk before the reply is sent.
 import server/members
+import server/private_rows { Private }
 import server/saved_state
 import server/store
+import ../share/course { Course }
 import ./roles { Role }
 
 // A form shows the message that follows each `where`.
@@ -26,10 +28,17 @@ pub TrailIndexes is store.Indexes<Text, Trail> {
   fn add_keys(edit self, _id: Text, trail: Trail) { @setter.add(trail.setter_id) }
 }
 
+// The course that a setter works on. `revision` goes up with each edit. Letters are handed out in
+// order and never reused, so a seeker's old note can't end up under a new clue.
+pub data Draft { course: Course = Course {}, revision: Int = 0, letters_used: Size = 0 }
+
 pub type State {
   // By user id. Show these to others, and not email addresses.
   pub names: store.Table<Text, UserName> = store.Table(),
   pub trails: store.Table<Text, Trail, store.InMemory, TrailIndexes> = store.Table(),  // by id
+
+  // By trail id, and owned by the trail's setter.
+  pub drafts: store.Table<Text, Private<Draft>> = store.Table(),
 }
 
 pub State is store.Tables
@@ -55,7 +64,7 @@ pub State is saved_state.Stored {
   // This runs after every change, whichever mutation, job or sign-up made it. If a rule is broken,
   // nothing is saved. state.tests breaks each one on purpose.
   fn rules(before: State, after: State, edit tx: saved_state.Tx) {
-    State { names, trails } = after
+    State { names, trails, drafts } = after
 
     only_own_name = names.all_changes(before.names, (member_id, _, _) => member_id == tx.user_id)
     tx.guard_rule(
@@ -67,5 +76,16 @@ pub State is saved_state.Stored {
       and trails.all_new_values(before.trails, trail => trail.setter_id, id => id == tx.user_id)
     kept_own_trails = tx.keeps_rule("only its setter can change a trail", only_own_trails)
     proved require kept_own_trails
+
+    only_own_drafts = drafts.all_changes(before.drafts, (id, _, _) => {
+      before.is_setter(tx.user_id, id) or after.is_setter(tx.user_id, id)
+    })
+
+    kept_own_drafts = tx.keeps_rule("only its setter can change a draft", only_own_drafts)
+    proved require kept_own_drafts
   }
+}
+
+fn State.is_setter(self, user_id: Str, trail_id: Str) -> Bool {
+  @trails.get(trail_id) is some(trail) and trail.setter_id == user_id
 }

@@ -28,3 +28,9 @@ test "only its setter can change a trail" {
   expect not is_allowed(each("ann", "bo"), current => current.trails.put("quay", trail_by("bo")))
   expect not is_allowed("bo", Role.admin.rank(), current => current.trails.remove("quay"))
 }
+
+test "only its setter can change a draft" {
+  draft = Private(each("ann", "bo"), Draft {})
+  expect is_allowed("ann", current => current.drafts.put("quay", Private("ann", Draft {})))
+  expect not is_allowed("bo", current => current.drafts.put("quay", draft))
+}

@@ -1,0 +1,75 @@
+import server/scenarios { TestClient }
+import ./account { joined, signed_in }
+import ./main { play }
+import ./setting { bench_of, harbor }
+
+with scenarios
+
+pub fn place(name: Name, grid: GridText) -> StopDetails {
+  StopDetails { name, grid, directions: "" }
+}
+
+fn stop_names(setter: TestClient, id: Str) -> List<Text> {
+  bench_of(setter, id).course.stops.map(stop => Text(stop.name))
+}
+
+test "a setter adds, moves, edits and removes stops" {
+  play(() => {
+    ann = joined("ann")
+    id = ann.send(Server.setting.create(harbor))
+    ids = ["Quay", "Chapel", "Beacon"].map(
+      name => ann.send(Server.stops.add(id, place(name, "409375")))
+    )
+    ann.send(Server.stops.move(id, ids[2], ids[1]))
+    expect stop_names(ann, id) == ["Quay", "Beacon", "Chapel"]
+    ann.send(Server.stops.move(id, ids[0], none))
+    expect stop_names(ann, id) == ["Beacon", "Chapel", "Quay"]
+
+    renaming = Edit.of(place("Quay", "409 375"), place("Pier", "009375"))
+    expect ann.send(Server.stops.change(id, ids[0], renaming)) == place("Pier", "009 375")
+    ann.send(Server.stops.remove(id, Seen.of(bench_of(ann, id).course.stops[1])))
+    expect stop_names(ann, id) == ["Beacon", "Pier"]
+    expect ann.send(Server.stops.move(id, ids[0], ids[1])) fails e
+      and e.message == "That stop has been removed."
+    expect stop_names(ann, id) == ["Beacon", "Pier"]
+  })
+}
+
+test "a screen that's out of date can't overwrite or delete newer work" {
+  play(() => {
+    ann = joined("ann")
+    (id, quay) = (ann.send(Server.setting.create(harbor)), place("Quay", "409 375"))
+    stop_id = ann.send(Server.stops.add(id, quay))
+    stale = bench_of(ann, id)
+    _ = ann.send(Server.stops.change(id, stop_id, Edit.of(quay, place("Pier", "409 375"))))
+
+    expect ann.send(
+      Server.stops.change(id, stop_id, Edit.of(quay, place("Dock", "409 375")))
+    ) fails _
+    expect ann.send(Server.stops.remove(id, Seen.of(stale.course.stops[0]))) fails e
+      and e.code == "changed_elsewhere"
+    expect ann.send(Server.setting.delete(id, Seen.of(stale.revision))) fails e
+      and e.code == "changed_elsewhere"
+    expect stop_names(ann, id) == ["Pier"]
+  })
+}
+
+test "nobody else can open or edit a draft, and that includes an admin" {
+  play(() => {
+    id = joined("ann").send(Server.setting.create(harbor))
+    for other in [joined("bo"), signed_in("admin")] {
+      expect other.send(Server.setting.workbench(id)) fails e and e.kind is :not_found
+      expect other.send(Server.stops.add(id, place("Quay", "409 375"))) fails e
+        and e.kind is :not_found
+    }
+  })
+}
+
+test "a trail has up to 30 stops" {
+  play(() => {
+    ann = joined("ann")
+    adding = Server.stops.add(ann.send(Server.setting.create(harbor)), place("Quay", "409 375"))
+    for _ in 0..30 { _ = ann.send(adding) }
+    expect ann.send(adding) fails e and e.message == "A trail can have up to 30 stops."
+  })
+}
