@@ -100,3 +100,14 @@ pub fn Course.unreachable_stops(self) -> List<Size> {
 
 pub fn Course.stop_ids(self) -> List<Text> { @stops.map(stop => stop.id) }
 pub fn Course.plaques(self) -> List<Plaque> { @stops.flat_map(stop => stop.plaques) }
+
+pub fn Course.plaque(self, id: Str) -> Plaque? { @plaques().first_where(plaque => plaque.id == id) }
+
+// Does nothing if there's no such plaque.
+pub fn Course.edit_plaque(edit self, id: Str, change: fn(edit Plaque)) {
+  for edit stop in @stops {
+    for edit plaque in stop.plaques {
+      if plaque.id == id { change(edit plaque) }
+    }
+  }
+}

@@ -37,6 +37,11 @@ fn formula_of(shape: Shape) -> Formula {
 
 test "what a seeker reads comes to the same as the formula that was checked" (shape: Shape) {
   formula = formula_of(shape)
+  if formula_parser.is_too_long(formula.text(notes)) {
+    expect parse(formula.text(notes)) fails _
+    return
+  }
+
   expect parse(formula.text()).value(notes) == formula.value(notes)
   expect parse(formula.text(notes)).value([]) == formula.value(notes)
 }

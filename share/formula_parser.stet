@@ -4,15 +4,23 @@ import ./formula { Formula, Number }
 
 pub data Unreadable { reason: Text }
 
+// This counts all but the spaces, so that a formula still fits once it has been tidied.
+const max_length = 60
+
 const digits = ascii_set_where(c => c is '0'..='9')
 const letters = ascii_set_where(c => c is 'a'..='z' | 'A'..='Z')
 
+pub fn is_too_long(text: Str) -> Bool { text.replace(" ", "").char_count() > max_length }
+
 pub fn parse(text: Str) -> Formula fails Unreadable {
-  var input = scan.new(text)
-  formula = parse_sum(edit input) catch TooDeep {} {
-    fail Unreadable { reason: "That has too many brackets." }
+  if is_too_long(text) {
+    fail Unreadable {
+      reason: "That's too long to work out on a walk. Keep it to {max_length} characters.",
+    }
   }
 
+  var input = scan.new(text)
+  formula = parse_sum(edit input)
   if input.skip_to_token() is not none {
     fail unexpected(input, "Put + or × between one part and the next.")
   }
@@ -20,9 +28,8 @@ pub fn parse(text: Str) -> Formula fails Unreadable {
   formula
 }
 
+// The limit on a formula's length also limits how deep this goes.
 fn parse_sum(edit input: Scanner) -> Formula {
-  max_depth 100
-
   var formula = parse_product(edit input)
   while input.eat_token("+") { formula = :sum(formula, parse_product(edit input)) }
   formula

@@ -16,7 +16,8 @@ test "a mistake is explained" {
   expect reason_for(each("2A", "A B", "A(B)")) == "Put + or × between one part and the next."
   expect reason_for("(A + B") == "A bracket hasn't been closed."
   expect reason_for(each("1000000", "9".repeat(30))) == "Keep each number under a million."
-  expect reason_for("(".repeat(120)) == "That has too many brackets."
+  expect reason_for(each("(".repeat(120), "A + ".repeat(30) + "1")).starts_with("That's too long")
+  expect reason_for("A + ".repeat(29) + "12") == "none"
 }
 
 test "no text makes it panic" (text: Text) { _ = reason_for(text) }

@@ -3,7 +3,9 @@ import server/backend
 import server/http
 import ./account
 import ./account_mail
+import ./formulas
 import ./people
+import ./plaques
 import ./reset
 import ./setting
 import ./state { database }
@@ -19,7 +21,9 @@ pub fn config() -> http.Config {
 // A file's add_routes serves its queries and mutations.
 pub fn add(edit router: backend.Router) {
   account.add_routes(edit router)
+  formulas.add_routes(edit router)
   people.add_routes(edit router)
+  plaques.add_routes(edit router)
   reset.add_routes(edit router)
   setting.add_routes(edit router)
   stops.add_routes(edit router)

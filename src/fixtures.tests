@@ -1,0 +1,58 @@
+// The trail that most scenes start from, which Ann sets through the server's own calls.
+import calls { Edit }
+import server/scenarios { TestClient }
+import ../share/course { Name }
+import ../share/details { ClueDetails, PlaqueDetails, formula_text }
+import ../share/formula { Number }
+import ./formulas
+import ./plaques
+import ./setting { Workbench, bench_of, harbor }
+import ./stops { place }
+
+// A trail's id, and those of its stops and plaques.
+pub data Harbor {
+  setter: TestClient,
+  id: Text,
+  quay: Text,
+  chapel: Text,
+  beacon: Text,
+  bell: Text,
+  bench: Text,
+  tablet: Text,
+}
+
+pub fn plaque_of(name: Name, clues: [(Text, Number)]) -> PlaqueDetails {
+  PlaqueDetails {
+    name,
+    clues: clues.map(((question, answer)) => ClueDetails {
+      id: "new {question}",
+      question,
+      answer,
+    }),
+  }
+}
+
+// At the quay, the bell has A = 1887 and the bench has B = 12. At the chapel, the tablet has
+// C = 1921 and D = 34.
+pub fn drafted(setter: TestClient) -> Harbor {
+  id = setter.send(Server.setting.create(harbor))
+  quay = setter.send(Server.stops.add(id, place("Old Quay", "409 375")))
+  chapel = setter.send(Server.stops.add(id, place("Sailors' Chapel", "412 377")))
+  beacon = setter.send(Server.stops.add(id, place("The Beacon", "415 381")))
+  bell = setter.send(Server.plaques.add(id, quay, plaque_of("Fog bell", [("Year cast", 1887)])))
+  bench = setter.send(Server.plaques.add(id, quay, plaque_of("Bench", [("Crew saved", 12)])))
+  on_tablet = plaque_of("Tablet", [("Year unveiled", 1921), ("Names listed", 34)])
+  tablet = setter.send(Server.plaques.add(id, chapel, on_tablet))
+
+  trail = Harbor { setter, id, quay, chapel, beacon, bell, bench, tablet }
+  trail.set_formula(chapel, "A * 218 + B * 84 + 3")
+  trail.set_formula(beacon, "A * 200 + C * 19 + D * 43 + 20")
+  trail
+}
+
+pub fn Harbor.workbench(self) -> Workbench { bench_of(@setter, @id) }
+
+pub fn Harbor.set_formula(self, stop_id: Str, text: Text) {
+  was = formula_text(@workbench().course, stop_id)
+  _ = @setter.send(Server.formulas.set(@id, stop_id, Edit.of(was, text)))
+}

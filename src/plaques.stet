@@ -1,0 +1,84 @@
+// A setter's edits to the plaques in her draft, and to their clues.
+import calls { Edit, Seen }
+import server/backend { Tx, User }
+import ../share/course { Clue, Course, Plaque }
+import ../share/details { ClueDetails, PlaqueDetails, max_clues }
+import ./access
+import ./state { State }
+import ./stops
+
+const max_plaques = 8  // at one stop
+
+export mutation add(
+  user: User,
+  edit db: State,
+  edit tx: Tx,
+  id: Text,
+  stop_id: Text,
+  details: PlaqueDetails,
+) -> Text {
+  var draft = access.own_draft(db, user, id)
+  position = stops.position_of(draft.course, stop_id)
+  if draft.course.stops[position].plaques.size >= max_plaques {
+    fail calls.invalid("A stop can have up to {max_plaques} plaques.")
+  }
+
+  plaque_id = tx.new_id()
+  clues = give_letters(details.clues, [], edit draft.letters_used)
+  draft.course.stops[position].plaques.push(Plaque { id: plaque_id, name: details.name, clues })
+  access.save_draft(edit db, user, id, draft)
+  plaque_id
+}
+
+export mutation change(
+  user: User,
+  edit db: State,
+  id: Text,
+  plaque_id: Text,
+  details: Edit<PlaqueDetails>,
+) -> PlaqueDetails {
+  var draft = access.own_draft(db, user, id)
+  saved = find(draft.course, plaque_id)
+  typed = details.over(PlaqueDetails(saved))
+  clues = give_letters(typed.clues, saved.clues, edit draft.letters_used)
+  changed = Plaque { ..saved, name: typed.name, clues }
+  draft.course.edit_plaque(plaque_id, (edit plaque) => plaque = changed)
+  access.save_draft(edit db, user, id, draft)
+  PlaqueDetails(changed)
+}
+
+export mutation remove(user: User, edit db: State, id: Text, seen: Seen<Plaque>) {
+  var draft = access.own_draft(db, user, id)
+  saved = find(draft.course, seen.value.id)
+  seen.check_unchanged(saved)
+  for edit stop in draft.course.stops { stop.plaques.retain(plaque => plaque.id != saved.id) }
+  access.save_draft(edit db, user, id, draft)
+}
+
+pub fn find(course: Course, plaque_id: Str) -> Plaque {
+  course.plaque(plaque_id) else fail calls.not_found("That plaque has been removed.")
+}
+
+// A row keeps its letter only if that was already on this plaque, so no two clues can share one.
+fn give_letters(rows: [ClueDetails], saved: [Clue], edit letters_used: Size) -> List<Clue> {
+  if rows.is_empty() or rows.size > max_clues {
+    fail calls.invalid("Give a plaque from 1 to {max_clues} clues.")
+  }
+
+  var clues = List<Clue>()
+  for row in rows {
+    is_kept =
+      saved.any(clue => clue.letter == row.id) and not clues.any(clue => clue.letter == row.id)
+    letter = if is_kept { row.id } else { letter_at(letters_used) }
+    if not is_kept { letters_used += 1 }
+    clues.push(Clue { letter, question: row.question, answer: row.answer })
+  }
+
+  clues
+}
+
+// Letters run as a spreadsheet's columns do: A to Z, and then AA, AB and so on.
+fn letter_at(index: Size) -> Text {
+  last = Char(u8('A' + index % 26))
+  if index < 26 { "{last}" } else { "{letter_at(index / 26 - 1)}{last}" }
+}

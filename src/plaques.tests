@@ -1,0 +1,51 @@
+import server/scenarios
+import ../share/formula { Number }
+import ./account { joined }
+import ./fixtures { Harbor, drafted, plaque_of }
+import ./main { play }
+
+with scenarios
+
+expect [0, 25, 26, 27, 701, 702].map(index => letter_at(index))
+  == ["A", "Z", "AA", "AB", "ZZ", "AAA"]
+
+fn letters_in(trail: Harbor) -> List<Text> {
+  trail.workbench().course.plaques().flat_map(plaque => plaque.clues.map(clue => clue.letter))
+}
+
+test "a clue keeps its letter, and no letter is taken over or used again" {
+  play(() => {
+    trail = drafted(joined("ann"))
+    was = PlaqueDetails(find(trail.workbench().course, trail.tablet))
+    rows = ["D", "A"].map(id => ClueDetails { id, question: "How many?", answer: 5 })
+    _ = trail.setter.send(Server.plaques.change(trail.id, trail.tablet, Edit.of(was, PlaqueDetails {
+      ..was,
+      clues: rows,
+    })))
+
+    expect letters_in(trail) == ["A", "B", "D", "E"]
+
+    trail.setter.send(
+      Server.plaques.remove(trail.id, Seen.of(find(trail.workbench().course, trail.tablet)))
+    )
+    _ = trail.setter.send(Server.plaques.add(trail.id, trail.chapel, plaque_of("Gate", [
+      ("Bars", 7),
+    ])))
+    expect letters_in(trail) == ["A", "B", "F"]
+  })
+}
+
+test "a plaque has 1 to 4 clues, and a stop has up to 8 plaques" {
+  play(() => {
+    trail = drafted(joined("ann"))
+    for count in [0, 5] {
+      details = plaque_of("Gate", List.filled_by(count, i => (Text("Question {i}"), Number(7))))
+      expect trail.setter.send(Server.plaques.add(trail.id, trail.beacon, details)) fails e
+        and e.message == "Give a plaque from 1 to 4 clues."
+    }
+
+    adding = Server.plaques.add(trail.id, trail.beacon, plaque_of("Gate", [("Bars", 7)]))
+    for _ in 0..8 { _ = trail.setter.send(adding) }
+    expect trail.setter.send(adding) fails e and e.message == "A stop can have up to 8 plaques."
+  })
+}
