@@ -28,7 +28,7 @@ pub fn parse(text: Str) -> Formula fails Unreadable {
   formula
 }
 
-// The limit on a formula's length also limits how deep this goes.
+// allow(may-not-terminate): each level takes a bracket, and a formula's length is limited.
 fn parse_sum(edit input: Scanner) -> Formula {
   var formula = parse_product(edit input)
   while input.eat_token("+") { formula = :sum(formula, parse_product(edit input)) }

@@ -1,12 +1,32 @@
 // The formulas in a setter's draft.
 import calls { Edit }
 import server/backend { User }
+import ../share/course { answers_before }
 import ../share/details { formula_text }
 import ../share/faults
 import ../share/formula_parser
 import ./access
+import ./proposals
 import ./state { State }
 import ./stops
+
+// `working` is the formula with the answers filled in. `back_to` names a stop that seekers may have
+// to go back to.
+pub data Suggestion { key text: Text, working: Text, keeps_old_terms: Bool, back_to: Text? }
+
+export query suggest(user: User, db: State, id: Text, stop_id: Text) -> List<Suggestion> {
+  course = access.own_draft(db, user, id).course
+  position = stops.position_of(course, stop_id)
+  proposals.for_stop(course, position).map(proposal => Suggestion {
+    text: proposal.formula.text(),
+    working: proposal.formula.text(answers_before(course.stops, position)),
+    keeps_old_terms: proposal.keeps_old_terms,
+    back_to: match proposal.earliest_stop {
+      some(earliest) if earliest + 1 < position => course.stops[earliest].name
+      else => none
+    },
+  })
+}
 
 // Only a right formula is saved, though a later edit to the draft may make it wrong.
 export mutation set(user: User, edit db: State, id: Text, stop_id: Text, text: Edit<Text>) -> Text {

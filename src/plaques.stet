@@ -79,6 +79,8 @@ fn give_letters(rows: [ClueDetails], saved: [Clue], edit letters_used: Size) -> 
 
 // Letters run as a spreadsheet's columns do: A to Z, and then AA, AB and so on.
 fn letter_at(index: Size) -> Text {
+  claim terminates
+
   last = Char(u8('A' + index % 26))
   if index < 26 { "{last}" } else { "{letter_at(index / 26 - 1)}{last}" }
 }

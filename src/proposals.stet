@@ -1,0 +1,118 @@
+// Proposes formulas for a stop from the clues that remain. The search only suggests candidates, and
+// the same check that guards publishing decides which are offered.
+import ../share/course { Course, answers_before, is_right }
+import ../share/formula { Formula, Reading }
+import ../share/formula_parser
+import ./fitting { Term }
+
+const max_proposals = 3
+const max_clues_tried = 6
+
+// `earliest_stop` is the position of the earliest stop with a clue that the present formula doesn't
+// need. Seekers may have left that stop without noting it.
+pub data Proposal { formula: Formula, keeps_old_terms: Bool, earliest_stop: Size? }
+
+// The best come first. If part of a wrong formula can be kept, the first one keeps it.
+pub fn for_stop(course: Course, position: Size) -> List<Proposal> {
+  require position < course.stops.size
+  claim every proposal in result { is_right(proposal.formula, course.stops, position) }
+  claim every proposal in result { keeps_secrets(proposal.formula, course, position) }
+
+  kept = surviving_terms(course, position)
+  var found = if kept.is_empty() { List<Proposal>() } else { best(course, position, kept) }
+  found.truncate(1)
+  for fresh in best(course, position, []) {
+    is_new = not found.any(other => other.formula.text() == fresh.formula.text())
+    if is_new and found.size < max_proposals { found.push(fresh) }
+  }
+
+  found
+}
+
+// The plainest repair would write a lost answer in place of its letter, or add one huge constant.
+// The first shows seekers an answer, and the second shows them roughly where the stop is.
+fn keeps_secrets(formula: Formula, course: Course, position: Size) -> Bool {
+  (answers, target) = (all_answers(course), course.stops[position].grid)
+  formula.constants().all(constant => not answers.has(constant) and constant <= target / 2)
+}
+
+fn all_answers(course: Course) -> List<Int> {
+  course.plaques().flat_map(plaque => plaque.clues.map(clue => Int(clue.answer)))
+}
+
+// Every acceptable formula that the search finds beginning with `kept`, the best first.
+fn best(course: Course, position: Size, kept: [Term]) -> List<Proposal> {
+  claim every proposal in result {
+    is_right(proposal.formula, course.stops, position)
+      and keeps_secrets(proposal.formula, course, position)
+  }
+
+  (target, avoided) = (course.stops[position].grid, Set.of(all_answers(course)))
+  var found = List<Proposal>()
+  for terms in shapes(nearest_clues(course, position, kept)) {
+    formula = fitting.fit(kept, terms, target, avoided) else continue
+    if formula_parser.is_too_long(formula.text()) { continue }
+    if is_right(formula, course.stops, position) and keeps_secrets(formula, course, position) {
+      earliest_stop = earliest_new_stop(formula, course, position)
+      found.push(Proposal { formula, keeps_old_terms: not kept.is_empty(), earliest_stop })
+    }
+  }
+
+  found.sort_by(proposal => rank(proposal, position))
+  found
+}
+
+// Not sending seekers back matters most. After that, more clues and smaller constants make a stop
+// harder to guess.
+fn rank(proposal: Proposal, position: Size) -> (Int, Int, Int) {
+  stops_back = if proposal.earliest_stop is some(earliest) { position - 1 - earliest } else { 0 }
+  (stops_back, -proposal.formula.letters().size, proposal.formula.constants().max() else 0)
+}
+
+fn earliest_new_stop(formula: Formula, course: Course, position: Size) -> Size? {
+  old_letters = course.formulas.get(course.stops[position].id)?.letters() else []
+  new_letters = formula.letters().filter(letter => not old_letters.has(letter))
+  course.stops.find_where(stop => stop.answers().any(answer => new_letters.has(answer.letter)))
+}
+
+// The parts of a wrong formula's sum that have clues in them, and can still be worked out.
+fn surviving_terms(course: Course, position: Size) -> List<Term> {
+  present = course.formulas.get(course.stops[position].id) else return []
+  if is_right(present, course.stops, position) { return [] }
+
+  answers = answers_before(course.stops, position)
+  with_clues = summands(present).filter(formula => not formula.letters().is_empty())
+  with_clues.filter_map(formula => Term { formula, value: try formula.value(answers) })
+}
+
+fn summands(formula: Formula) -> List<Formula> {
+  if formula is :sum(left, right) { summands(left) + summands(right) } else { [formula] }
+}
+
+// The last few clues that could be added. An answer of 0 or 1 would hide nothing.
+fn nearest_clues(course: Course, position: Size, kept: [Term]) -> List<Term> {
+  (used, target) = (kept.flat_map(term => term.formula.letters()), course.stops[position].grid)
+  answers = answers_before(course.stops, position)
+  usable = answers.filter(it => 1 < it.number <= target and not used.has(it.letter))
+  usable[max(0, usable.size - max_clues_tried)..].map(it => Term {
+    formula: :clue(it.letter),
+    value: it.number,
+  })
+}
+
+// The ways to combine up to three clues, before they're given multipliers.
+fn shapes(clues: [Term]) -> List<List<Term>> {
+  var found: List<List<Term>> = [[]]
+  for i, first in clues {
+    found.push([first])
+    for j in i + 1..clues.size {
+      product = first.times(clues[j])
+      found.push([first, clues[j]])
+      found.push([product])
+      for third in clues { found.push([product, third]) }
+      for third in clues[j + 1..] { found.push([first, clues[j], third]) }
+    }
+  }
+
+  found
+}

@@ -1,0 +1,86 @@
+import ../share/course { Plaque, formula_from, plaque_with, stop_with, three_stops }
+import ../share/formula { Number }
+import ../share/grid { Grid }
+
+fn texts_for(course: Course, position: Size) -> List<Text> {
+  for_stop(course, position).map(proposal => proposal.formula.text())
+}
+
+fn two_stops(answers: [Number], target: Grid) -> Course {
+  var clues = List<(Text, Number)>()
+  for i, answer in answers { clues.push(("A".repeat(i + 1), answer)) }
+  Course {
+    stops: [stop_with("start", 1, [plaque_with("sign", clues)]), stop_with("end", target, [])],
+  }
+}
+
+// 415381 - 1921 × 19 - 34 × 43 = 377420, which is 12 × 31451 + 8.
+test "the first repair keeps the terms that still work" {
+  var course = three_stops()
+  course.stops[0].plaques[0].is_gone = true
+  repairs = for_stop(course, 2)
+  expect repairs[0].formula.text() == "C × 19 + D × 43 + B × 31451 + 8"
+  expect repairs.map(repair => repair.keeps_old_terms) == [true, false, false]
+
+  // B is back at the quay, and the others need nothing that the old formula didn't.
+  expect repairs.map(repair => repair.earliest_stop) == [some(0), none, none]
+}
+
+test "a new formula uses the stop just before, if that has clues" {
+  var course = three_stops()
+  course.formulas = Map()
+  expect for_stop(course, 2).map(proposal => proposal.earliest_stop) == [some(1), some(1), some(1)]
+  course.stops[1].plaques[0].is_gone = true
+  expect for_stop(course, 2).map(proposal => proposal.earliest_stop) == [some(0), some(0), some(0)]
+}
+
+test "a lost answer isn't written into its repair" {
+  var course = three_stops()
+  course.stops[0].plaques[1] = Plaque { ..plaque_with("bench", [("B", 1011)]), is_gone: true }
+  course.formulas["chapel"] = formula_from("A * 218 + B")
+  expect texts_for(course, 1) == ["A × 217 + 2898"]
+}
+
+test "nothing is proposed if no clue can hide the stop" {
+  expect texts_for(three_stops(), 0).is_empty()
+  expect texts_for(two_stops([], 412_377), 1).is_empty()
+  expect texts_for(two_stops([0, 1, 412_378], 412_377), 1).is_empty()
+}
+
+test "clues that are too large don't crowd out one that would do" {
+  answers: List<Number> = [7, 1901, 1902, 1903, 1904, 1905, 1906]
+  expect texts_for(two_stops(answers, 1_003), 1) == ["A × 143 + 2"]
+}
+
+type Year = Int where 1000 <= it <= 2027
+type Count = Int where 2 <= it <= 60
+type FarGrid = Int where 20_000 <= it <= 999_999
+
+test "any one ordinary clue is enough for a repair" (year: Year, count: Count, target: FarGrid) {
+  expect not texts_for(two_stops([each(Int(year), Int(count))], target), 1).is_empty()
+}
+
+// This works the written sum out by itself, without the parser or Formula.value.
+fn by_hand(text: Str) -> Int {
+  var total = 0
+  for term in text.split_text(" + ") {
+    var product = 1
+    for factor in term.split_text(" × ") { product *= factor.to_int() else panic("not a number") }
+    total += product
+  }
+
+  total
+}
+
+test "each proposal comes out right by hand, and can be saved" (
+  a: Number,
+  b: Year,
+  c: Count,
+  target: Grid,
+) {
+  course = two_stops([a, b, c], target)
+  for proposal in for_stop(course, 1) {
+    expect by_hand(proposal.formula.text(course.stops[0].answers())) == target
+    expect is_right(formula_from(proposal.formula.text()), course.stops, 1)
+  }
+}
