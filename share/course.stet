@@ -84,7 +84,7 @@ pub fn Course.without_wrong_formulas(self) -> Course {
 
   var formulas = copy @formulas
   formulas.retain((stop_id, formula) => leads_to(formula, @stops, stop_id))
-  Course { stops: @stops, formulas }
+  Course { stops: copy @stops, formulas }
 }
 
 // The positions of the stops that no right formula leads to. The first stop needs none.
@@ -96,6 +96,18 @@ pub fn Course.unreachable_stops(self) -> List<Size> {
   }
 
   found
+}
+
+// Returns why it can't be published yet, or none if it can.
+pub fn Course.obstacle(self) -> Text? {
+  if @stops.size < 2 { return "A trail needs at least two stops." }
+  position = try @unreachable_stops().first()
+  "Stop {position + 1}, {@stops[position].name}, needs a formula that works."
+}
+
+// The stops whose formula reads differently from the one in `earlier`.
+pub fn Course.repaired_since(self, earlier: Course) -> List<Stop> {
+  @stops.filter(stop => @formulas.get(stop.id)?.text() != earlier.formulas.get(stop.id)?.text())
 }
 
 pub fn Course.stop_ids(self) -> List<Text> { @stops.map(stop => stop.id) }

@@ -3,7 +3,7 @@
 import calls
 import server/backend { User }
 import server/private_rows { Private }
-import ./state { Draft, State, Trail }
+import ./state { Draft, Edition, State, Trail }
 
 // Returns none if the row is someone else's.
 pub fn own<T>(user: User, stored: Private<T>) -> read T? {
@@ -33,6 +33,12 @@ pub fn own_draft(db: State, user: User, id: Str) -> Draft {
   _ = own_trail(db, user, id)
   stored = db.drafts.get(id) else panic("a trail is created with its draft")
   own(user, stored) else panic("a draft is its setter's")
+}
+
+// Returns none if the trail has never been published.
+pub fn own_edition(db: State, user: User, id: Str) -> Edition? {
+  stored = try db.editions.get(id)
+  own(user, stored) else fail no_such_trail()
 }
 
 pub fn save_draft(edit db: State, user: User, id: Str, draft: Draft) {

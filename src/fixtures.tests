@@ -1,11 +1,12 @@
 // The trail that most scenes start from, which Ann sets through the server's own calls.
-import calls { Edit }
+import calls { Edit, Seen }
 import server/scenarios { TestClient }
 import ../share/course { Name }
 import ../share/details { ClueDetails, PlaqueDetails, formula_text }
 import ../share/formula { Number }
 import ./formulas
 import ./plaques
+import ./publishing
 import ./setting { Workbench, bench_of, harbor }
 import ./stops { place }
 
@@ -50,9 +51,23 @@ pub fn drafted(setter: TestClient) -> Harbor {
   trail
 }
 
+pub fn published(setter: TestClient) -> Harbor {
+  trail = drafted(setter)
+  trail.publish()
+  trail
+}
+
 pub fn Harbor.workbench(self) -> Workbench { bench_of(@setter, @id) }
 
 pub fn Harbor.set_formula(self, stop_id: Str, text: Text) {
   was = formula_text(@workbench().course, stop_id)
   _ = @setter.send(Server.formulas.set(@id, stop_id, Edit.of(was, text)))
+}
+
+pub fn Harbor.publish(self, message: Str = "") {
+  @setter.send(Server.publishing.publish(@id, Seen.of(@workbench().revision), message))
+}
+
+pub fn Harbor.lose(self, plaque_id: Str) {
+  @setter.send(Server.publishing.mark_gone(@id, plaque_id))
 }

@@ -51,6 +51,13 @@ export mutation remove(user: User, edit db: State, id: Text, seen: Seen<Plaque>)
   var draft = access.own_draft(db, user, id)
   saved = find(draft.course, seen.value.id)
   seen.check_unchanged(saved)
+
+  // Otherwise it would still be published, and she'd have no way to mark it as gone.
+  if access.own_edition(db, user, id) is some(edition)
+      and edition.course.plaque(saved.id)?.is_gone == false {
+    fail calls.invalid("Seekers can see this plaque. Mark it as gone before you remove it.")
+  }
+
   for edit stop in draft.course.stops { stop.plaques.retain(plaque => plaque.id != saved.id) }
   access.save_draft(edit db, user, id, draft)
 }
@@ -78,6 +85,7 @@ fn give_letters(rows: [ClueDetails], saved: [Clue], edit letters_used: Size) -> 
 }
 
 // Letters run as a spreadsheet's columns do: A to Z, and then AA, AB and so on.
+// allow(deep-input): each level divides the index by 26.
 fn letter_at(index: Size) -> Text {
   claim terminates
 

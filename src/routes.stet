@@ -6,6 +6,7 @@ import ./account_mail
 import ./formulas
 import ./people
 import ./plaques
+import ./publishing
 import ./reset
 import ./setting
 import ./state { database }
@@ -24,6 +25,7 @@ pub fn add(edit router: backend.Router) {
   formulas.add_routes(edit router)
   people.add_routes(edit router)
   plaques.add_routes(edit router)
+  publishing.add_routes(edit router)
   reset.add_routes(edit router)
   setting.add_routes(edit router)
   stops.add_routes(edit router)

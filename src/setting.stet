@@ -4,27 +4,48 @@ import server/backend { Tx, User }
 import server/private_rows { Private }
 import ../share/course { Course }
 import ./access
-import ./state { Area, Draft, State, Summary, Title, Trail }
+import ./state { Area, Draft, State, Status, Summary, Title, Trail }
 
 const max_trails = 50
 
 pub data Cover { title: Title, area: Area, summary: Summary }
-pub data OwnTrail { key id: Text, cover: Cover }
 
-// A trail as its setter sees it, answers and all.
-pub data Workbench { id: Text, cover: Cover, course: Course, revision: Int }
+// `withdrawn` counts the formulas that seekers are missing until she publishes a repair.
+pub data OwnTrail { key id: Text, cover: Cover, status: Status, withdrawn: Int }
+
+// A trail as its setter sees it, answers and all. `course` is her draft.
+pub data Workbench {
+  id: Text,
+  cover: Cover,
+  status: Status,
+  course: Course,
+  revision: Int,
+  published: Course?,
+}
 
 pub fn Cover.new(trail: Trail) -> Cover {
   Cover { title: trail.title, area: trail.area, summary: trail.summary }
 }
 
 export query mine(user: User, db: State) -> List<OwnTrail> {
-  access.own_trails(db, user).map(((id, trail)) => OwnTrail { id, cover: Cover(trail) })
+  access.own_trails(db, user).map(((id, trail)) => OwnTrail {
+    id,
+    cover: Cover(trail),
+    status: trail.status,
+    withdrawn: access.own_edition(db, user, id)?.course.unreachable_stops().size else 0,
+  })
 }
 
 export query workbench(user: User, db: State, id: Text) -> Workbench {
   (trail, draft) = (access.own_trail(db, user, id), access.own_draft(db, user, id))
-  Workbench { id, cover: Cover(trail), course: draft.course, revision: draft.revision }
+  Workbench {
+    id,
+    cover: Cover(trail),
+    status: trail.status,
+    course: draft.course,
+    revision: draft.revision,
+    published: access.own_edition(db, user, id)?.course,
+  }
 }
 
 export mutation create(user: User, edit db: State, edit tx: Tx, cover: Cover) -> Text {
@@ -48,6 +69,10 @@ export mutation change_cover(user: User, edit db: State, id: Text, cover: Edit<C
 
 export mutation delete(user: User, edit db: State, id: Text, revision: Seen<Int>) {
   revision.check_unchanged(access.own_draft(db, user, id).revision)
+  if db.editions.has(id) {
+    fail calls.invalid("This trail has been published, so it can be closed but not deleted.")
+  }
+
   db.trails.remove(id)
   db.drafts.remove(id)
 }

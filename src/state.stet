@@ -1,7 +1,7 @@
 // What the server saves, and the rules that it follows. Rows are held in memory, and each change is
 // synced to a log on disk before the reply is sent.
 import server/members
-import server/private_rows { Private }
+import server/private_rows { Private, read_as }
 import server/saved_state
 import server/store
 import ../share/course { Course }
@@ -19,8 +19,18 @@ pub type Area = Text
 
 pub type Summary = Text where it.char_count() <= 500, "Keep the summary to 500 characters."
 
-// What's on a trail's cover. None of it is secret once the trail is published.
-pub data Trail { setter_id: Text, title: Title, area: Area, summary: Summary }
+// A closed trail takes no new seekers, but those who have started can go on.
+pub type Status = draft | open | closed
+
+// What's on a trail's cover. None of it is secret once the trail is open.
+pub data Trail {
+  setter_id: Text,
+  title: Title,
+  area: Area,
+  summary: Summary,
+  status: Status = :draft,
+  published_stops: Size = 0,
+}
 
 pub data TrailIndexes { setter: store.Index<Text> }
 
@@ -32,6 +42,12 @@ pub TrailIndexes is store.Indexes<Text, Trail> {
 // order and never reused, so a seeker's old note can't end up under a new clue.
 pub data Draft { course: Course = Course {}, revision: Int = 0, letters_used: Size = 0 }
 
+pub type Message = Text where it.char_count() <= 200, "Keep the message to 200 characters."
+pub data Repair { at: Moment, message: Message }
+
+// The course that seekers walk. `repairs` has the latest change to each stop's formula, by its id.
+pub data Edition { course: Course, repairs: Map<Text, Repair> = Map() }
+
 pub type State {
   // By user id. Show these to others, and not email addresses.
   pub names: store.Table<Text, UserName> = store.Table(),
@@ -39,6 +55,7 @@ pub type State {
 
   // By trail id, and owned by the trail's setter.
   pub drafts: store.Table<Text, Private<Draft>> = store.Table(),
+  pub editions: store.Table<Text, Private<Edition>> = store.Table(),
 }
 
 pub State is store.Tables
@@ -64,7 +81,7 @@ pub State is saved_state.Stored {
   // This runs after every change, whichever mutation, job or sign-up made it. If a rule is broken,
   // nothing is saved. state.tests breaks each one on purpose.
   fn rules(before: State, after: State, edit tx: saved_state.Tx) {
-    State { names, trails, drafts } = after
+    State { names, trails, drafts, editions } = after
 
     only_own_name = names.all_changes(before.names, (member_id, _, _) => member_id == tx.user_id)
     tx.guard_rule(
@@ -83,6 +100,32 @@ pub State is saved_state.Stored {
 
     kept_own_drafts = tx.keeps_rule("only its setter can change a draft", only_own_drafts)
     proved require kept_own_drafts
+
+    only_own_editions =
+      editions.all_changes(before.editions, (id, _, _) => before.is_setter(tx.user_id, id))
+    kept_own_editions = tx.keeps_rule("only its setter can publish a trail", only_own_editions)
+    proved require kept_own_editions
+
+    same_stops = editions.all_changes(before.editions, (_, old_row, new_row) => {
+      was = old_row else return true
+      now = new_row else return false
+      was.read(read_as(was.owner))?.course.stop_ids()
+        == now.read(read_as(now.owner))?.course.stop_ids()
+    })
+
+    kept_stops = tx.keeps_rule("a published trail keeps its stops, in their order", same_stops)
+    proved require kept_stops
+  }
+
+  // A new release also tests these on the rows that it starts with.
+  fn invariants(before: State, after: State, edit checks: saved_state.Checks) {
+    all_sound = after.editions.all_changes(before.editions, (_, _, new_row) => {
+      stored = new_row else return true
+      stored.read(read_as(stored.owner)) is some(edition) and edition.course.is_sound()
+    })
+
+    kept_sound = checks.keeps_rule("every published formula is right", all_sound)
+    proved require kept_sound
   }
 }
 

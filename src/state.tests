@@ -1,11 +1,13 @@
-// These tests break each rule in `State.rules` on purpose. The mutations never do, so nothing else
-// would notice if a rule were weakened or removed. The same works for a rule that you add.
+// These tests break each rule on purpose. The mutations never do, so nothing else would notice if a
+// rule were weakened or removed.
+import ../share/course { formula_from, three_stops }
 
 // Returns whether the rules let `user_id` make this edit, starting from a State in which Ann has
-// one trail.
+// published one trail.
 fn is_allowed(user_id: Str, role: Int = 0, make_edit: fn(edit State)) -> Bool {
   var before = State {}
   before.trails.insert("quay", trail_by("ann"))
+  force_publish(edit before, three_stops())
   var after = copy before, tx = saved_state.fake_tx(user_id, Moment.epoch(), role)
   make_edit(edit after)
   saved_state.run_rules(before, after, edit tx)
@@ -33,4 +35,40 @@ test "only its setter can change a draft" {
   draft = Private(each("ann", "bo"), Draft {})
   expect is_allowed("ann", current => current.drafts.put("quay", Private("ann", Draft {})))
   expect not is_allowed("bo", current => current.drafts.put("quay", draft))
+}
+
+fn force_publish(edit current: State, course: Course) {
+  current.editions.put("quay", Private("ann", Edition { course }))
+}
+
+fn may_publish(user_id: Str, change: fn(edit Course)) -> Bool {
+  var course = three_stops()
+  change(edit course)
+  is_allowed(user_id, current => force_publish(edit current, course))
+}
+
+test "only its setter can publish a trail" {
+  expect may_publish("ann", course => course.stops[0].name = "Pier")
+  expect not may_publish("bo", course => course.stops[0].name = "Pier")
+}
+
+test "every published formula is right" {
+  expect may_publish("ann", course => course.formulas["chapel"] = formula_from("A * 218 + 1011"))
+  expect may_publish("ann", course => course.formulas = Map())
+  expect not may_publish(
+    "ann",
+    course => course.formulas["chapel"] = formula_from("A * 218 + 1010"),
+  )
+  expect not may_publish(
+    "ann",
+    course => course.formulas["chapel"] = formula_from("C * 214 + 1283"),
+  )
+  expect not may_publish("ann", course => course.stops[0].plaques[1].is_gone = true)
+}
+
+test "a published trail keeps its stops, in their order" {
+  stops = three_stops().stops
+  rerouted = Course { stops: each(stops.reversed(), [stops[0], stops[1]], stops + [stops[0]]) }
+  expect not may_publish("ann", course => course = rerouted)
+  expect not is_allowed("ann", current => current.editions.remove("quay"))
 }

@@ -5,13 +5,25 @@ import ../share/course { Course, Directions, Name, Stop }
 import ../share/grid { Grid, GridText }
 import ../share/details { StopDetails }
 import ./access
-import ./state { State }
+import ./state { Draft, State }
 
 const max_stops = 30
 
 pub fn position_of(course: Course, stop_id: Str) -> Size {
   course.stops.find_where(stop => stop.id == stop_id)
     else fail calls.not_found("That stop has been removed.")
+}
+
+// A seeker's progress is a count of stops, so it only keeps its meaning while they keep their
+// order.
+fn draft_to_reroute(db: State, user: User, id: Str) -> Draft {
+  if access.own_trail(db, user, id).status != :draft {
+    fail calls.invalid(
+      "This trail has been published, so its stops can't be added to, removed or reordered."
+    )
+  }
+
+  access.own_draft(db, user, id)
 }
 
 export mutation add(
@@ -21,7 +33,7 @@ export mutation add(
   id: Text,
   details: StopDetails,
 ) -> Text {
-  var draft = access.own_draft(db, user, id)
+  var draft = draft_to_reroute(db, user, id)
   if draft.course.stops.size >= max_stops {
     fail calls.invalid("A trail can have up to {max_stops} stops.")
   }
@@ -50,7 +62,7 @@ export mutation change(
 
 // Puts a stop just before another, or last if `before_id` is none.
 export mutation move(user: User, edit db: State, id: Text, stop_id: Text, before_id: Text?) {
-  var draft = access.own_draft(db, user, id)
+  var draft = draft_to_reroute(db, user, id)
   stop = draft.course.stops.remove(position_of(draft.course, stop_id))
   position = if before_id is some(next_id) {
     position_of(draft.course, next_id)
@@ -63,7 +75,7 @@ export mutation move(user: User, edit db: State, id: Text, stop_id: Text, before
 }
 
 export mutation remove(user: User, edit db: State, id: Text, seen: Seen<Stop>) {
-  var draft = access.own_draft(db, user, id)
+  var draft = draft_to_reroute(db, user, id)
   stop = draft.course.stops.remove(position_of(draft.course, seen.value.id))
   seen.check_unchanged(stop)
   _ = draft.course.formulas.swap_remove(stop.id)

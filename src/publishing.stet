@@ -1,0 +1,71 @@
+// What changes the course that seekers see: publishing a draft, and losing a plaque.
+import calls { Seen }
+import server/backend { Tx, User }
+import server/private_rows { Private }
+import ../share/course { Course }
+import ./access
+import ./plaques
+import ./state { Draft, Edition, Message, Repair, State, Trail }
+
+// `revision` is that of the draft that she was looking at, so she can't publish edits unseen.
+export mutation publish(
+  user: User,
+  edit db: State,
+  edit tx: Tx,
+  id: Text,
+  revision: Seen<Int>,
+  message: Message = "",
+) {
+  (trail, draft) = (access.own_trail(db, user, id), access.own_draft(db, user, id))
+  revision.check_unchanged(draft.revision)
+  if draft.course.obstacle() is some(obstacle) { fail calls.invalid(obstacle) }
+
+  // A stop that has been moved to the front may still have a formula.
+  course = draft.course.without_wrong_formulas()
+  edition = next_edition(access.own_edition(db, user, id), course, Repair { at: tx.now, message })
+  db.editions.put(id, Private(user.id, edition))
+  access.save_draft(edit db, user, id, Draft { ..draft, course })
+  if trail.status == :draft {
+    db.trails.put(id, Trail { ..trail, status: :open, published_stops: course.stops.size })
+  }
+}
+
+fn next_edition(present: Edition?, course: Course, repair: Repair) -> Edition {
+  earlier = present else return Edition { course }
+  if earlier.course.stop_ids() != course.stop_ids() {
+    panic("stops.stet keeps a published route fixed")
+  }
+
+  var repairs = copy earlier.repairs
+  for stop in course.repaired_since(earlier.course) { repairs[stop.id] = repair }
+  Edition { course, repairs }
+}
+
+// This takes effect at once, since no published formula may use a clue that's gone. Those that did
+// are withdrawn, and stay in the draft for the repair to start from.
+export mutation mark_gone(user: User, edit db: State, id: Text, plaque_id: Text) {
+  set_gone_in_draft(edit db, user, id, plaque_id, true)
+
+  var edition = access.own_edition(db, user, id) else return
+  edition.course.edit_plaque(plaque_id, (edit plaque) => plaque.is_gone = true)
+  edition.course = edition.course.without_wrong_formulas()
+  db.editions.put(id, Private(user.id, edition))
+}
+
+// Like any other repair, this reaches seekers when it's published.
+export mutation mark_back(user: User, edit db: State, id: Text, plaque_id: Text) {
+  set_gone_in_draft(edit db, user, id, plaque_id, false)
+}
+
+fn set_gone_in_draft(edit db: State, user: User, id: Str, plaque_id: Str, is_gone: Bool) {
+  var draft = access.own_draft(db, user, id)
+  _ = plaques.find(draft.course, plaque_id)
+  draft.course.edit_plaque(plaque_id, (edit plaque) => plaque.is_gone = is_gone)
+  access.save_draft(edit db, user, id, draft)
+}
+
+export mutation set_open(user: User, edit db: State, id: Text, is_open: Bool) {
+  trail = access.own_trail(db, user, id)
+  if trail.status == :draft { fail calls.invalid("Publish this trail first.") }
+  db.trails.put(id, Trail { ..trail, status: if is_open { :open } else { :closed } })
+}

@@ -1,0 +1,94 @@
+import server/scenarios
+import ../share/details { formula_text }
+import ./account { joined }
+import ./fixtures { Harbor, drafted, published }
+import ./main { play }
+import ./setting { harbor }
+import ./stops { place }
+import ./formulas
+
+with scenarios
+
+const to_chapel = "A × 218 + B × 84 + 3"
+const to_beacon = "A × 200 + C × 19 + D × 43 + 20"
+
+fn live_formulas(trail: Harbor) -> List<Text> {
+  course = trail.workbench().published else return []
+  [formula_text(course, trail.chapel), formula_text(course, trail.beacon)]
+}
+
+test "a trail is published only when every stop after the first can be reached" {
+  play(() => {
+    ann = joined("ann")
+    empty = ann.send(Server.setting.create(harbor))
+    expect ann.send(Server.publishing.publish(empty, Seen.of(0))) fails e
+      and e.message == "A trail needs at least two stops."
+    expect ann.send(Server.publishing.set_open(empty, true)) fails e
+      and e.message == "Publish this trail first."
+
+    trail = drafted(ann)
+    trail.lose(trail.tablet)
+    expect trail.publish() fails e
+      and e.message == "Stop 3, The Beacon, needs a formula that works."
+    expect live_formulas(trail).is_empty()
+    ann.send(Server.publishing.mark_back(trail.id, trail.tablet))
+    trail.publish()
+    expect live_formulas(trail) == [to_chapel, to_beacon]
+  })
+}
+
+test "a lost plaque withdraws just the formulas that need it, until a repair is published" {
+  play(() => {
+    trail = published(joined("ann"))
+    trail.lose(trail.bench)
+    expect live_formulas(trail) == ["", to_beacon]
+
+    suggestions = trail.setter.send(Server.formulas.suggest(trail.id, trail.chapel))
+    expect suggestions.map(it => it.working) == ["1887 × 218 + 1011"]
+    trail.set_formula(trail.chapel, suggestions[0].text)
+    expect live_formulas(trail) == ["", to_beacon]
+    trail.publish()
+    expect live_formulas(trail) == ["A × 218 + 1011", to_beacon]
+  })
+}
+
+test "a repair isn't published if its own plaque has gone since" {
+  play(() => {
+    trail = published(joined("ann"))
+    trail.lose(trail.bench)
+    trail.set_formula(trail.chapel, "A * 218 + 1011")
+    stale = Seen.of(trail.workbench().revision)
+    trail.lose(trail.bell)
+    expect trail.setter.send(Server.publishing.publish(trail.id, stale)) fails e
+      and e.code == "changed_elsewhere"
+    expect trail.publish() fails e and e.message.starts_with("Stop 2")
+    expect live_formulas(trail) == ["", ""]
+  })
+}
+
+test "a stop that has become the first is published without its old formula" {
+  play(() => {
+    trail = drafted(joined("ann"))
+    trail.setter.send(Server.stops.remove(trail.id, Seen.of(trail.workbench().course.stops[0])))
+    trail.set_formula(trail.beacon, "C * 216 + 445")
+    trail.publish()
+    expect live_formulas(trail) == ["", "C × 216 + 445"]
+    expect trail.workbench().published == trail.workbench().course
+  })
+}
+
+test "nothing that seekers are walking can be taken from under them" {
+  play(() => {
+    trail = published(joined("ann"))
+    (ann, id, bench) = (trail.setter, trail.id, trail.workbench())
+    fixed = "This trail has been published, so its stops can't be added to, removed or reordered."
+    expect ann.send(Server.stops.add(id, place("Inn", "416 382"))) fails e and e.message == fixed
+    expect ann.send(Server.stops.move(id, trail.quay, none)) fails e and e.message == fixed
+    expect ann.send(Server.stops.remove(id, Seen.of(bench.course.stops[2]))) fails e
+      and e.message == fixed
+    expect ann.send(Server.setting.delete(id, Seen.of(bench.revision))) fails e
+      and e.message.ends_with("closed but not deleted.")
+    expect ann.send(Server.plaques.remove(id, Seen.of(bench.course.plaques()[0]))) fails e
+      and e.message.ends_with("Mark it as gone before you remove it.")
+  })
+}
