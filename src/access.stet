@@ -3,7 +3,11 @@
 import calls
 import server/backend { User }
 import server/private_rows { Private }
+import server/store
+import ../share/grid { Grid }
+import ./route { Route }
 import ./state { Draft, Edition, State, Trail }
+import ./walk { Walk }
 
 // Returns none if the row is someone else's.
 pub fn own<T>(user: User, stored: Private<T>) -> read T? {
@@ -19,13 +23,15 @@ fn no_such_trail() -> calls.CallError { calls.not_found("There's no such trail."
 
 // ## Setters
 
+pub fn is_setter(user: User, trail: Trail) -> Bool { trail.setter_id == user.id }
+
 // The trails that the user has set, with their ids, newest first.
 pub fn own_trails(db: State, user: User) -> List<(Text, Trail)> {
   db.trails.all_with_key(it => it.setter, user.id).reversed().to_list()
 }
 
 pub fn own_trail(db: State, user: User, id: Str) -> Trail {
-  if db.trails.get(id) is some(trail) and trail.setter_id == user.id { return trail }
+  if db.trails.get(id) is some(trail) and is_setter(user, trail) { return trail }
   fail no_such_trail()
 }
 
@@ -45,4 +51,54 @@ pub fn save_draft(edit db: State, user: User, id: Str, draft: Draft) {
   saved = own_draft(db, user, id)
   if draft == saved { return }
   db.drafts.put(id, Private(user.id, Draft { ..draft, revision: saved.revision + 1 }))
+}
+
+// ## Seekers
+
+// Newest first.
+pub fn open_trails(db: State) -> store.Iter<Text, Trail, store.InMemory, store.ByIndex<Text>> {
+  from db
+
+  db.trails.all_with_key(it => it.status, "open").reversed()
+}
+
+pub fn started_trails(db: State, user: User) -> List<(Text, Trail)> {
+  keys = db.walks.all_with_key(it => it.seeker, user.id).reversed().keys()
+  db.trails.get_all(keys.map(((trail_id, _)) => trail_id))
+}
+
+// Anyone may see the cover of a trail that's open, or that they've started.
+pub fn visible_trail(db: State, user: User, id: Str) -> Trail {
+  trail = db.trails.get(id) else fail no_such_trail()
+  if trail.status == :draft { fail no_such_trail() }
+  if trail.status == :closed and own_walk(db, user, id) is none {
+    fail calls.forbidden("This trail is closed to new seekers.")
+  }
+
+  trail
+}
+
+pub fn own_walk(db: State, user: User, id: Str) -> Walk? { db.walks.get((id, user.id)) }
+
+pub fn started_walk(db: State, user: User, id: Str) -> Walk {
+  own_walk(db, user, id) else fail calls.not_found("You haven't started that trail.")
+}
+
+// This and is_next_number are a seeker's only ways into a published course.
+pub fn route_so_far(db: State, user: User, id: Str) -> Route {
+  claim if succeeds { db.walks.get((id, user.id))?.reached() == result.stops.size }
+
+  walk = started_walk(db, user, id)
+  stored = db.editions.get(id) else panic("a trail that has been started stays published")
+  route.so_far(stored.read(private_rows.read_as(stored.owner)) else never, walk)
+}
+
+// A query mustn't call this, since nothing would count its misses.
+pub fn is_next_number(db: State, user: User, id: Str, typed: Grid) -> Bool {
+  walk = started_walk(db, user, id)
+  stored = db.editions.get(id) else panic("a trail that has been started stays published")
+  edition = stored.read(private_rows.read_as(stored.owner)) else never
+  next = edition.course.stops.get(walk.reached())
+    else fail calls.invalid("You've already finished this trail.")
+  typed == next.grid
 }

@@ -4,11 +4,15 @@ import server/scenarios { TestClient }
 import ../share/course { Name }
 import ../share/details { ClueDetails, PlaqueDetails, formula_text }
 import ../share/formula { Number }
+import ./account { joined }
 import ./formulas
 import ./plaques
 import ./publishing
+import ./route { Route }
+import ./seeking
 import ./setting { Workbench, bench_of, harbor }
 import ./stops { place }
+import ./walk { Verdict }
 
 // A trail's id, and those of its stops and plaques.
 pub data Harbor {
@@ -70,4 +74,20 @@ pub fn Harbor.publish(self, message: Str = "") {
 
 pub fn Harbor.lose(self, plaque_id: Str) {
   @setter.send(Server.publishing.mark_gone(@id, plaque_id))
+}
+
+// Has someone join, and walk until they've reached this many stops.
+pub fn Harbor.seeker(self, name: Str, reached: Size = 1) -> TestClient {
+  seeker = joined(name)
+  seeker.send(Server.seeking.start(@id))
+  for number in ["412377", "415381"][..reached - 1] { _ = @try_number(seeker, number) }
+  seeker
+}
+
+pub fn Harbor.route_of(self, seeker: TestClient) -> Route {
+  seeker.send(Server.seeking.outing(@id)).progress?.route else panic("they haven't started")
+}
+
+pub fn Harbor.try_number(self, seeker: TestClient, number: Str) -> Verdict {
+  seeker.send(Server.seeking.try_number(@id, @route_of(seeker).stops.size, number))
 }

@@ -4,10 +4,12 @@ import server/http
 import ./account
 import ./account_mail
 import ./formulas
+import ./listing
 import ./people
 import ./plaques
 import ./publishing
 import ./reset
+import ./seeking
 import ./setting
 import ./state { database }
 import ./stops
@@ -23,10 +25,12 @@ pub fn config() -> http.Config {
 pub fn add(edit router: backend.Router) {
   account.add_routes(edit router)
   formulas.add_routes(edit router)
+  listing.add_routes(edit router)
   people.add_routes(edit router)
   plaques.add_routes(edit router)
   publishing.add_routes(edit router)
   reset.add_routes(edit router)
+  seeking.add_routes(edit router)
   setting.add_routes(edit router)
   stops.add_routes(edit router)
   backend.add_sign_out(edit router, database)

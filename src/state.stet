@@ -6,6 +6,7 @@ import server/saved_state
 import server/store
 import ../share/course { Course }
 import ./roles { Role }
+import ./walk { Walk }
 
 // A form shows the message that follows each `where`.
 pub type UserName = Text
@@ -32,10 +33,13 @@ pub data Trail {
   published_stops: Size = 0,
 }
 
-pub data TrailIndexes { setter: store.Index<Text> }
+pub data TrailIndexes { setter: store.Index<Text>, status: store.Index<Text> }
 
 pub TrailIndexes is store.Indexes<Text, Trail> {
-  fn add_keys(edit self, _id: Text, trail: Trail) { @setter.add(trail.setter_id) }
+  fn add_keys(edit self, _id: Text, trail: Trail) {
+    @setter.add(trail.setter_id)
+    @status.add(trail.status.name)
+  }
 }
 
 // The course that a setter works on. `revision` goes up with each edit. Letters are handed out in
@@ -48,6 +52,17 @@ pub data Repair { at: Moment, message: Message }
 // The course that seekers walk. `repairs` has the latest change to each stop's formula, by its id.
 pub data Edition { course: Course, repairs: Map<Text, Repair> = Map() }
 
+// `progress` is a trail's id and a count of stops reached.
+pub data WalkIndexes { seeker: store.Index<Text>, progress: store.Index<(Text, Int)> }
+
+pub WalkIndexes is store.Indexes<(Text, Text), Walk> {
+  fn add_keys(edit self, key: (Text, Text), walk: Walk) {
+    (trail_id, seeker_id) = key
+    @seeker.add(seeker_id)
+    @progress.add((trail_id, walk.reached()))
+  }
+}
+
 pub type State {
   // By user id. Show these to others, and not email addresses.
   pub names: store.Table<Text, UserName> = store.Table(),
@@ -56,6 +71,9 @@ pub type State {
   // By trail id, and owned by the trail's setter.
   pub drafts: store.Table<Text, Private<Draft>> = store.Table(),
   pub editions: store.Table<Text, Private<Edition>> = store.Table(),
+
+  // By trail id and seeker id.
+  pub walks: store.Table<(Text, Text), Walk, store.InMemory, WalkIndexes> = store.Table(),
 }
 
 pub State is store.Tables
@@ -81,7 +99,7 @@ pub State is saved_state.Stored {
   // This runs after every change, whichever mutation, job or sign-up made it. If a rule is broken,
   // nothing is saved. state.tests breaks each one on purpose.
   fn rules(before: State, after: State, edit tx: saved_state.Tx) {
-    State { names, trails, drafts, editions } = after
+    State { names, trails, drafts, editions, walks } = after
 
     only_own_name = names.all_changes(before.names, (member_id, _, _) => member_id == tx.user_id)
     tx.guard_rule(
@@ -115,6 +133,19 @@ pub State is saved_state.Stored {
 
     kept_stops = tx.keeps_rule("a published trail keeps its stops, in their order", same_stops)
     proved require kept_stops
+
+    only_own_walks = walks.all_changes(before.walks, (key, _, _) => key.1 == tx.user_id)
+    kept_own_walks = tx.keeps_rule("only a seeker can change their walk", only_own_walks)
+    proved require kept_own_walks
+
+    only_forward = walks.all_changes(before.walks, (_, old_walk, new_walk) => {
+      walk = new_walk else return false
+      was = old_walk?.reached() else 0
+      was <= walk.reached() <= was + 1
+    })
+
+    kept_forward = tx.keeps_rule("a walk only goes forward, a stop at a time", only_forward)
+    proved require kept_forward
   }
 
   // A new release also tests these on the rows that it starts with.

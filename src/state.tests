@@ -3,11 +3,12 @@
 import ../share/course { formula_from, three_stops }
 
 // Returns whether the rules let `user_id` make this edit, starting from a State in which Ann has
-// published one trail.
+// published one trail, and Bo has reached its second stop.
 fn is_allowed(user_id: Str, role: Int = 0, make_edit: fn(edit State)) -> Bool {
   var before = State {}
   before.trails.insert("quay", trail_by("ann"))
   force_publish(edit before, three_stops())
+  force_walk(edit before, "bo", 2)
   var after = copy before, tx = saved_state.fake_tx(user_id, Moment.epoch(), role)
   make_edit(edit after)
   saved_state.run_rules(before, after, edit tx)
@@ -71,4 +72,20 @@ test "a published trail keeps its stops, in their order" {
   rerouted = Course { stops: each(stops.reversed(), [stops[0], stops[1]], stops + [stops[0]]) }
   expect not may_publish("ann", course => course = rerouted)
   expect not is_allowed("ann", current => current.editions.remove("quay"))
+}
+
+fn force_walk(edit current: State, seeker_id: Str, reached: Size) {
+  current.walks.put(("quay", seeker_id), Walk { arrivals: List.filled(reached, Moment.epoch()) })
+}
+
+test "only a seeker can change their walk" {
+  expect is_allowed("bo", current => force_walk(edit current, "bo", 3))
+  expect not is_allowed(each("ann", "cy"), current => force_walk(edit current, "bo", 3))
+}
+
+test "a walk only goes forward, a stop at a time" {
+  expect is_allowed("cy", current => force_walk(edit current, "cy", 1))
+  expect not is_allowed("cy", current => force_walk(edit current, "cy", 2))
+  expect not is_allowed("bo", current => force_walk(edit current, "bo", 1))
+  expect not is_allowed("bo", current => current.walks.remove(("quay", "bo")))
 }

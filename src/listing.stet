@@ -1,0 +1,52 @@
+// The trails that someone can choose from, and those that they've started.
+import text_search
+import server/backend { User }
+import ./access
+import ./account
+import ./setting { Cover }
+import ./state { State, Trail }
+
+const page_size = 24
+
+// `reached` is the user's own progress, which is 0 until they start.
+pub data Listing {
+  key id: Text,
+  cover: Cover,
+  setter: Text,
+  is_mine: Bool,
+  stops: Int,
+  finishers: Int,
+  reached: Int,
+}
+
+// `next` is what to pass as `before` for the following page, if there is one.
+pub data ListingPage { trails: List<Listing>, next: Text? }
+
+pub fn describe(db: State, user: User, id: Str, trail: Trail) -> Listing {
+  Listing {
+    id,
+    cover: Cover(trail),
+    setter: account.name_of(db, trail.setter_id),
+    is_mine: access.is_setter(user, trail),
+    stops: trail.published_stops,
+    finishers: db.walks.count_by(it => it.progress, (id, trail.published_stops)),
+    reached: access.own_walk(db, user, id)?.reached() else 0,
+  }
+}
+
+// The open trails that the user hasn't started, newest first.
+export query open_trails(user: User, db: State, search: Text, before: Text?) -> ListingPage {
+  page = access.open_trails(db).page(before else "", page_size, (id, trail) => {
+    is_match = text_search.contains("{trail.title} {trail.area}", search.trim())
+    if not is_match or access.own_walk(db, user, id) is not none { return none }
+    some(describe(db, user, id, trail))
+  })
+
+  ListingPage { trails: page.items, next: page.next }
+}
+
+// Those that are unfinished come first.
+export query my_walks(user: User, db: State) -> List<Listing> {
+  started = access.started_trails(db, user).map(((id, trail)) => describe(db, user, id, trail))
+  started.sorted_by(trail => trail.reached == trail.stops)
+}

@@ -1,0 +1,51 @@
+// Starting a trail, and unlocking its stops.
+import calls
+import server/backend { Tx, User }
+import ../share/grid
+import ./access
+import ./listing { Listing }
+import ./route { Route }
+import ./state { State }
+import ./walk { Verdict, Walk }
+
+pub data Progress { route: Route, arrivals: List<Moment> }
+
+// `progress` is none until they start.
+pub data Outing { trail: Listing, progress: Progress? }
+
+export query outing(user: User, db: State, id: Text) -> Outing {
+  trail = listing.describe(db, user, id, access.visible_trail(db, user, id))
+  walk = access.own_walk(db, user, id) else return Outing { trail, progress: none }
+  Outing {
+    trail,
+    progress: Progress { route: access.route_so_far(db, user, id), arrivals: walk.arrivals },
+  }
+}
+
+// Starting again, as from a second device, leaves the walk where it is.
+export mutation start(user: User, edit db: State, edit tx: Tx, id: Text) {
+  if access.own_walk(db, user, id) is not none { return }
+  _ = access.visible_trail(db, user, id)
+  db.walks.insert((id, user.id), Walk { arrivals: [tx.now] })
+}
+
+// `reached` is how many stops their screen showed, so that a number is never tried against a
+// different stop from the one that they meant. A wrong number isn't a failure, since the miss has
+// to be saved.
+export mutation try_number(
+  user: User,
+  edit db: State,
+  edit tx: Tx,
+  id: Text,
+  reached: Int,
+  number: Text,
+) -> Verdict {
+  var walk = access.started_walk(db, user, id)
+  if reached != walk.reached() { fail calls.invalid("You're no longer at that stop.") }
+  typed = grid.parse(number)
+    else fail calls.invalid("Enter a grid number of up to six digits.", field: "number")
+
+  verdict = walk.attempt(access.is_next_number(db, user, id, typed), tx.now)
+  db.walks.put((id, user.id), walk)
+  verdict
+}

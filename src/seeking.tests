@@ -1,0 +1,92 @@
+import server/scenarios { TestClient, anonymous, wait }
+import ./account { joined }
+import ./fixtures { Harbor, drafted, published }
+import ./main { play }
+import ./publishing
+
+with scenarios
+
+pub fn ahead_of(trail: Harbor, seeker: TestClient) -> Text {
+  match trail.route_of(seeker).ahead {
+    :puzzle(puzzle) => puzzle.formula.text()
+    :awaiting_repair => "awaiting repair"
+    :finished => "finished"
+  }
+}
+
+test "only the next stop's own number unlocks it" {
+  play(() => {
+    trail = published(joined("ann"))
+    bo = trail.seeker("bo")
+    expect ahead_of(trail, bo) == "A × 218 + B × 84 + 3"
+    expect trail.try_number(bo, "409375") == :wrong(4)
+    expect trail.try_number(bo, "415381") == :wrong(3)
+    expect bo.send(Server.seeking.try_number(trail.id, 2, "415381")) fails e
+      and e.message == "You're no longer at that stop."
+    expect trail.route_of(bo).stops.map(stop => stop.name) == ["Old Quay"]
+
+    expect trail.try_number(bo, "412 377") == :unlocked
+    expect trail.try_number(bo, "412 377") == :wrong(4)
+    expect trail.try_number(bo, "415381") == :unlocked
+    expect ahead_of(trail, bo) == "finished"
+    expect trail.try_number(bo, "415381") fails e
+      and e.message == "You've already finished this trail."
+  })
+}
+
+test "after five misses even the right number has to wait five minutes, and starting again is no way round" {
+  play(() => {
+    trail = published(joined("ann"))
+    bo = trail.seeker("bo")
+    for left in reverse 0..5 { expect trail.try_number(bo, "1") == :wrong(left) }
+    bo.send(Server.seeking.start(trail.id))
+    expect trail.try_number(bo, "412377") == :paused(5)
+    wait(290s)
+    expect trail.try_number(bo, "412377") == :paused(1)
+    wait(10s)
+    expect trail.try_number(bo, "1") == :wrong(4)
+    expect trail.try_number(bo, "412377") == :unlocked
+  })
+}
+
+test "a repair leaves every seeker where they were" {
+  play(() => {
+    trail = published(joined("ann"))
+    seekers = [trail.seeker("bo", 1), trail.seeker("cy", 2), trail.seeker("di", 3)]
+    trail.lose(trail.bell)
+    trail.set_formula(trail.chapel, "B * 34364 + 9")
+    trail.set_formula(trail.beacon, "C * 216 + 445")
+    expect seekers.map(it => ahead_of(trail, it))
+      == ["awaiting repair", "awaiting repair", "finished"]
+    trail.publish()
+    expect seekers.map(it => ahead_of(trail, it)) == ["B × 34364 + 9", "C × 216 + 445", "finished"]
+    expect seekers.map(it => trail.route_of(it).stops.size) == [1, 2, 3]
+  })
+}
+
+test "a seeker who read a plaque before it went can still use their number" {
+  play(() => {
+    trail = published(joined("ann"))
+    bo = trail.seeker("bo")
+    trail.lose(trail.bell)
+    expect trail.try_number(bo, "412377") == :unlocked
+  })
+}
+
+test "only an open trail can be started, but closing it stops nobody who has" {
+  play(() => {
+    (trail, cy) = (drafted(joined("ann")), joined("cy"))
+    starting = Server.seeking.start(trail.id)
+    expect cy.send(starting) fails e and e.kind is :not_found
+    trail.publish()
+    expect anonymous().send(starting) fails e and e.kind is :signed_out
+    expect cy.send(Server.seeking.try_number(trail.id, 1, "412377")) fails e
+      and e.message == "You haven't started that trail."
+
+    bo = trail.seeker("bo")
+    trail.setter.send(Server.publishing.set_open(trail.id, false))
+    expect cy.send(starting) fails e and e.message == "This trail is closed to new seekers."
+    expect cy.send(Server.listing.open_trails("", none)).trails.is_empty()
+    expect trail.try_number(bo, "412377") == :unlocked
+  })
+}

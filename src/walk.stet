@@ -1,0 +1,35 @@
+// One seeker's progress along one trail.
+
+// Without a pause, someone could find a stop by trying every likely number.
+pub const max_misses = 5
+pub const pause = 5m
+
+// `arrivals` has the time at which each stop was unlocked, beginning with the first. A walk refers
+// to no formula or clue, which is why a repair can't affect it.
+pub data Walk { arrivals: List<Moment>, misses: Size = 0, paused_until: Moment? = none }
+  where arrivals.size >= 1
+
+pub type Verdict = unlocked | wrong(tries_left: Int) | paused(minutes: Int)
+
+pub fn Walk.reached(self) -> Size { @arrivals.size }
+
+pub fn Walk.attempt(edit self, is_right: Bool, now: Moment) -> Verdict {
+  spec was_paused = old @paused_until is some(until) and now < until
+  claim (result is :unlocked) == (is_right and not was_paused)
+  claim @arrivals == if result is :unlocked { old @arrivals + [now] } else { old @arrivals }
+
+  if @paused_until is some(until) and now < until {
+    return :paused((until - now).ms().ceil_div(60_000))
+  }
+
+  if is_right {
+    @arrivals.push(now)
+    @misses = 0
+    return :unlocked
+  }
+
+  @misses += 1
+  if @misses < max_misses { return :wrong(max_misses - @misses) }
+  (@misses, @paused_until) = (0, now + pause)
+  :wrong(0)
+}
