@@ -17,9 +17,29 @@
 .sign-in-again::backdrop { background: var(--background) }
 fieldset[name=code] { display: contents }
 
+.field > small { display: block; margin-top: .25rem }
 .form-dialog { width: 38rem }
 .form-dialog > h2 { margin-bottom: 1rem }
 
 .trail-cards { display: grid; grid-template-columns: repeat(auto-fill, minmax(min(19rem, 100%), 1fr)); gap: 1rem; padding: 0; list-style: none }
 .trail-card { position: relative; display: flex; flex-direction: column; gap: .5rem; overflow-wrap: anywhere }
 .trail-card h3 { font-size: 1.25rem }
+.trail-card h3 a { color: inherit; text-decoration: none }
+.trail-card h3 a::after { content: ""; position: absolute; inset: 0 }
+.trail-card:hover { border-color: var(--primary) }
+.trail-card > :last-child { margin-top: auto }
+
+.with-aside { display: grid; grid-template-columns: minmax(0, 1fr); gap: 1.5rem; align-items: start }
+@media (min-width: 56rem) {
+  .with-aside { grid-template-columns: minmax(0, 1fr) 21rem }
+}
+
+/* Stops */
+
+.stop { overflow-wrap: anywhere }
+.stop-heading { display: flex; align-items: center; gap: .25rem }
+.stop-heading > div { flex: 1; min-width: 0; margin-inline-start: .6rem }
+.stop-heading h2 { font-size: 1.25rem }
+.waymark { flex: none; display: grid; place-items: center; width: 2.25rem; height: 2.25rem; border-radius: 50%; background: var(--primary); color: var(--primary-foreground); font-weight: 700 }
+.grid-number { color: var(--muted-foreground); font-variant-numeric: tabular-nums }
+.directions { white-space: pre-line }

@@ -1,3 +1,4 @@
+import test_tabs { css }
 import server/scenarios { TestClient }
 import ./account { joined, signed_in }
 import ./main { play }
@@ -71,5 +72,32 @@ test "a trail has up to 30 stops" {
     adding = Server.stops.add(ann.send(Server.setting.create(harbor)), place("Quay", "409 375"))
     for _ in 0..30 { _ = ann.send(adding) }
     expect ann.send(adding) fails e and e.message == "A trail can have up to 30 stops."
+  })
+}
+
+test "a setter lays out her stops on the page" with test_tabs {
+  play(() => {
+    ann = joined("ann")
+    tab = ann.open_tab("/set/{ann.send(Server.setting.create(harbor))}")
+    for (name, number) in [("Quay", "409375"), ("Chapel", "012 007")] {
+      tab.click("Add a stop")
+      tab.type("Name", name)
+      tab.type("Grid number", "40937")
+      tab.click("Add stop")
+      expect tab.is_visible("Enter six digits, such as 412 377.")
+      tab.type("Grid number", number)
+      tab.click("Add stop")
+    }
+
+    expect tab.texts(css(".grid-number")) == ["Grid 409 375", "Grid 012 007"]
+    tab.click("Edit Quay")
+    tab.type("Name", "Pier")
+    tab.click("Save stop")
+    tab.focus("Move Pier")
+    for key in ["space", "down", "space"] { tab.press(key) }
+    expect tab.texts(css(".stop h2")) == ["Chapel", "Pier"]
+    tab.click("Remove Chapel")
+    tab.click("Remove")
+    expect tab.texts(css(".stop h2")) == ["Pier"]
   })
 }

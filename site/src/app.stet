@@ -6,7 +6,9 @@ import ./layout { Layout }
 import ./account_screen
 import ./people_screen
 import ./reset_screens
+import ./seeker/home_screen
 import ./setter/my_trails_screen
+import ./setter/workbench_screen
 import ./sign_in { SignInForm }
 
 // The page's settings, which an ordinary app leaves as they are.

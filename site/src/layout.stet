@@ -1,6 +1,7 @@
 // What the screens share.
 import avatar { Avatar }
 import icons { Icon }
+import router
 import widgets/dialog
 import widgets/toasts
 import ../../src/account
@@ -30,6 +31,7 @@ pub view VisitorLayout(children: view()) in Layout {
 // Goes around the screens that need an account.
 pub view Shell(children: view()) in Layout {
   live name = await Server.account.my_name()
+  live section = router.segments().first() else "trails"
 
   // This is how a repair reaches a seeker whose page is already open.
   task live { await Server.follow_changes() }
@@ -37,6 +39,14 @@ pub view Shell(children: view()) in Layout {
   <div class="shell">
     <header>
       <a class="brand" href="/"><Icon name={icons.signpost}/>"Puzzle Trails"</a>
+      <nav>
+        <a href="/" aria-current={if @section == "trails" { "page" }}>
+          <Icon name={icons.footprints}/>"Walk"
+        </a>
+        <a href="/set" aria-current={if @section == "set" { "page" }}>
+          <Icon name={icons.drafting_compass}/>"Set"
+        </a>
+      </nav>
       <div class="row">
         <a href="/account" aria-label="Your account"><Avatar name={@name}/></a>
         <button class="ghost small" on.click={Server.sign_out("/")}>"Sign out"</button>
@@ -48,13 +58,17 @@ pub view Shell(children: view()) in Layout {
 
 // An input and its label. If what's typed is refused, Stet puts the reason after the label, inside
 // the div.
-pub view Field(label: Str, hint: Str = "", ...input) {
-  <div>
-    <label>
-      {label}
-      <input .../>
-      if not hint.is_empty() { <small>{hint}</small> }
-    </label>
+pub view Field(label: Str, hint: Str? = none, ...input) {
+  <div class="field">
+    <label>{label} <input aria-description={hint} .../></label>
+    if hint is some(text) { <small class="muted">{text}</small> }
+  </div>
+}
+
+pub view LongField(label: Str, hint: Str, ...textarea) {
+  <div class="field">
+    <label>{label} <textarea aria-description={hint} ...></textarea></label>
+    <small class="muted">{hint}</small>
   </div>
 }
 

@@ -1,10 +1,13 @@
 // The trails that this person has set, and the form for a new one.
 import editing { Draft }
 import icons { Icon }
+import router
 import /src/setting { Cover, OwnTrail }
-import ../layout { Field, FormButtons, FormDialog, Shell }
+import /src/state { Status }
+import ../layout { FormButtons, FormDialog, Shell }
+import ./cover_tab { CoverFields }
 
-view MyTrails() at "/" in Shell {
+view MyTrails() at "/set" in Shell {
   live trails = await Server.setting.mine()
   var is_adding = false
 
@@ -29,8 +32,16 @@ view MyTrails() at "/" in Shell {
 
 view OwnTrailCard(trail: OwnTrail) {
   <li class="card trail-card">
-    <h3>{trail.cover.title}</h3>
+    <h3><a href="/set/{trail.id}">{trail.cover.title}</a></h3>
     <p class="muted">{trail.cover.area}</p>
+    <p class="row">
+      <StatusBadge status={trail.status}/>
+      if trail.withdrawn > 0 {
+        <span class="badge danger">
+          "{trail.withdrawn.with_noun("formula", "formulas")} to repair"
+        </span>
+      }
+    </p>
   </li>
 }
 
@@ -42,8 +53,8 @@ view NewTrailDialog(on.close) {
       edits={edit @draft}
       key={1}
       on.submit={
-        _ = await Server.setting.create(form)
-        on.close()
+        id = await Server.setting.create(form)
+        router.push("/set/{id}")
       }
     >
       <CoverFields cover={edit @draft}/>
@@ -52,14 +63,10 @@ view NewTrailDialog(on.close) {
   </FormDialog>
 }
 
-pub view CoverFields(edit cover: Draft<Cover>) {
-  <Field label="Title" value={edit @cover.title} required/>
-  <Field label="Town or area" value={edit @cover.area} required/>
-  <div>
-    <label>
-      "Summary"
-      <textarea value={edit @cover.summary}></textarea>
-      <small>"Everyone can read this, so say what the walk is like, and not where it goes."</small>
-    </label>
-  </div>
+pub view StatusBadge(status: Status) {
+  match status {
+    :draft => <span class="badge">"Draft"</span>
+    :open => <span class="badge success">"Open"</span>
+    :closed => <span class="badge">"Closed"</span>
+  }
 }

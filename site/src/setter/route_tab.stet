@@ -1,0 +1,104 @@
+// The draft's stops in order, with the formula that leads to each.
+import calls
+import icons { Icon }
+import extra/sortable { Sortable }
+import widgets/dialog
+import /share/course { Stop }
+import /src/setting { Workbench }
+import /src/stops
+import ../trail_parts { StopHeading }
+import ./stop_dialogs { EditStopDialog, NewStopDialog }
+
+pub view RouteTab(bench: Workbench) {
+  var is_adding = false
+
+  <div class="with-aside">
+    <div class="stack">
+      if bench.course.stops.is_empty() {
+        <p class="empty">
+          "Begin with the place where seekers set out. They're given that one, and work out the rest."
+        </p>
+      }
+      for position, stop in bench.course.stops {
+        <StopCard bench={bench} stop={stop} position={position}/>
+      }
+      if bench.status == :draft {
+        <button on.click={@is_adding = true}><Icon name={icons.map_pin_plus}/>"Add a stop"</button>
+      }
+    </div>
+    <aside class="stack">
+      if bench.status == :draft and bench.course.stops.size > 1 { <StopOrder bench={bench}/> }
+    </aside>
+  </div>
+  if @is_adding {
+    <NewStopDialog trail_id={bench.id} on.close={@is_adding = false}/>
+  }
+}
+
+view StopCard(bench: Workbench, stop: Stop, position: Size) {
+  var is_editing = false
+
+  <article class="card stack stop">
+    <StopHeading number={position + 1} name={stop.name} grid_number={stop.grid}>
+      <button class="ghost icon" aria-label="Edit {stop.name}" on.click={@is_editing = true}>
+        <Icon name={icons.pencil}/>
+      </button>
+      if bench.status == :draft { <RemoveStop trail_id={bench.id} stop={stop}/> }
+    </StopHeading>
+    if not stop.directions.is_blank() { <p class="directions">{stop.directions}</p> }
+  </article>
+  if @is_editing {
+    <EditStopDialog trail_id={bench.id} stop={stop} on.close={@is_editing = false}/>
+  }
+}
+
+view RemoveStop(trail_id: Text, stop: Stop) {
+  live decision = calls.deciding_on(stop)
+
+  <button
+    class="ghost icon"
+    aria-label="Remove {stop.name}"
+    on.click={
+      if await dialog.confirm(
+        "Remove {stop.name} and its plaques?",
+        accept: "Remove",
+        is_destructive: true,
+      ) {
+        await Server.stops.remove(trail_id, @decision.seen)
+      }
+    }
+  >
+    <Icon name={icons.trash_2}/>
+  </button>
+}
+
+view StopOrder(bench: Workbench) {
+  // A stop stays where it was dropped while the move is being saved.
+  live shown = {
+    var order = copy bench.course.stops
+    for call in Server.stops.move.pending {
+      put_before(edit order, call.args.stop_id, call.args.before_id)
+    }
+
+    order
+  }
+
+  <div class="card stack">
+    <h2>"Order of stops"</h2>
+    <Sortable
+      items={@shown}
+      id={stop => stop.id}
+      name={stop => stop.name}
+      label="Order of stops"
+      on.move={Server.stops.move(bench.id, value.id, value.before)}
+    >
+      view row(stop) { {stop.name} }
+    </Sortable>
+    <small class="muted">"Drag to reorder. The order is fixed once you publish."</small>
+  </div>
+}
+
+fn put_before(edit order: List<Stop>, stop_id: Str, before_id: Text?) {
+  moved = order.remove(order.find_where(stop => stop.id == stop_id) else return)
+  order.insert(order.find_where(stop => before_id == stop.id) else order.size, moved)
+}

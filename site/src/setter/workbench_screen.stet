@@ -1,0 +1,39 @@
+// Where a setter builds one trail, and looks after it.
+import widgets/tabs
+import /src/setting
+import ../layout { Shell }
+import ./cover_tab { CoverTab }
+import ./my_trails_screen { StatusBadge }
+import ./route_tab { RouteTab }
+
+table Tab | label: Str {
+  route   | "Route"
+  cover   | "Cover"
+}
+
+view WorkbenchScreen(id: Text, edit tab: Tab = :route) at "/set/{id}" in Shell {
+  live bench = await Server.setting.workbench(id)
+
+  <title>{@bench.cover.title}</title>
+  <header>
+    <hgroup>
+      <h1>{@bench.cover.title}</h1>
+      <p class="row"><StatusBadge status={@bench.status}/>{@bench.cover.area}</p>
+    </hgroup>
+  </header>
+  <tabs.Tabs
+    id="workbench"
+    aria-label="This trail"
+    items={Tab.all}
+    selected={@tab}
+    on.select={@tab = value}
+  >
+    view label(item) { {item.label} }
+  </tabs.Tabs>
+  <tabs.Panel id="workbench">
+    match @tab {
+      :route => <RouteTab bench={@bench}/>
+      :cover => <CoverTab bench={@bench}/>
+    }
+  </tabs.Panel>
+}

@@ -1,0 +1,14 @@
+// The pieces that a trail is drawn with, for setters and seekers alike.
+import /share/grid { Grid }
+
+// `children` are the buttons at its end.
+pub view StopHeading(number: Int, name: Str, grid_number: Grid, children: view()) {
+  <div class="stop-heading">
+    <span class="waymark">"{number}"</span>
+    <div>
+      <h2>{name}</h2>
+      <p class="grid-number">"Grid {grid.text(grid_number)}"</p>
+    </div>
+    children()
+  </div>
+}
