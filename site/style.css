@@ -43,3 +43,19 @@ fieldset[name=code] { display: contents }
 .waymark { flex: none; display: grid; place-items: center; width: 2.25rem; height: 2.25rem; border-radius: 50%; background: var(--primary); color: var(--primary-foreground); font-weight: 700 }
 .grid-number { color: var(--muted-foreground); font-variant-numeric: tabular-nums }
 .directions { white-space: pre-line }
+
+/* Plaques and clues */
+
+.plaque { display: grid; gap: .5rem; padding: .6rem .85rem .85rem; border: 1px solid var(--brass); border-radius: var(--radius); background: color-mix(in srgb, var(--brass) 22%, var(--card)) }
+.plaque.gone { border: 1px dashed var(--input); background: none; color: var(--muted-foreground) }
+.plaque.gone :is(.question, .answer) { text-decoration: line-through }
+.plaque.gone .letter { background: var(--muted); color: inherit }
+.plaque-heading { display: flex; flex-wrap: wrap; align-items: center; gap: .25rem .5rem; min-height: 2rem }
+.plaque-heading .row { --gap: .25rem; margin-inline-start: auto }
+.clue { display: flex; align-items: center; gap: .6rem }
+.question { flex: 1; min-width: 0 }
+.answer { font-variant-numeric: tabular-nums }
+.letter { flex: none; display: inline-block; min-width: 1.6em; padding-inline: .25em; border-radius: .3em; background: var(--brass); color: var(--brass-text); font-family: var(--font-heading); font-weight: 700; line-height: 1.6; text-align: center }
+.clue-fields { display: grid; grid-template-columns: minmax(0, 1fr) 6rem auto; gap: .5rem; align-items: start }
+.clue-fields > button { margin-top: 1.6rem }
+.stop > button { align-self: start; justify-self: start }

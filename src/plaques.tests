@@ -1,3 +1,4 @@
+import test_tabs { css }
 import server/scenarios
 import ../share/formula { Number }
 import ./account { joined }
@@ -47,5 +48,33 @@ test "a plaque has 1 to 4 clues, and a stop has up to 8 plaques" {
     adding = Server.plaques.add(trail.id, trail.beacon, plaque_of("Gate", [("Bars", 7)]))
     for _ in 0..8 { _ = trail.setter.send(adding) }
     expect trail.setter.send(adding) fails e and e.message == "A stop can have up to 8 plaques."
+  })
+}
+
+test "a setter adds a plaque with two clues, edits it and removes it" with test_tabs {
+  play(() => {
+    trail = drafted(joined("ann"))
+    tab = trail.setter.open_tab("/set/{trail.id}")
+    tab.click("Add a plaque at The Beacon")
+    tab.type("Plaque", "Gate")
+    tab.type("Question 1", "Bars")
+    tab.type("Answer 1", "-7")
+    tab.click("Add a question")
+    tab.type("Question 2", "Year")
+    tab.type("Answer 2", "1953")
+    tab.click("Add plaque")
+    expect tab.is_visible("Enter a whole number from 0 to 999,999.")
+    tab.type("Answer 1", "7")
+    tab.click("Add plaque")
+    expect tab.texts(css(".clue .letter")) == ["A", "B", "C", "D", "E", "F"]
+    expect tab.texts(css(".answer")) == ["1887", "12", "1921", "34", "7", "1953"]
+
+    tab.click("Edit Gate")
+    tab.click("Remove question 1")
+    tab.click("Save plaque")
+    tab.click("Remove Tablet")
+    tab.click("Remove")
+    expect tab.texts(css(".clue .letter")) == ["A", "B", "F"]
+    expect tab.texts(css(".question")) == ["Year cast", "Crew saved", "Year"]
   })
 }

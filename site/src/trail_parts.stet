@@ -12,3 +12,16 @@ pub view StopHeading(number: Int, name: Str, grid_number: Grid, children: view()
     children()
   </div>
 }
+
+pub view PlaqueFrame(name: Str, is_gone: Bool, buttons: view(), children: view()) {
+  <div class="plaque" class.gone={is_gone}>
+    <div class="plaque-heading">
+      <h3>{name}</h3>
+      if is_gone { <span class="badge danger">"Gone"</span> }
+      <div class="row end">buttons()</div>
+    </div>
+    children()
+  </div>
+}
+
+pub view Letter(letter: Str) { <b class="letter">{letter}</b> }

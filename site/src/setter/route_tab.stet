@@ -7,6 +7,8 @@ import /share/course { Stop }
 import /src/setting { Workbench }
 import /src/stops
 import ../trail_parts { StopHeading }
+import ./plaque_card { PlaqueCard }
+import ./plaque_dialogs { NewPlaqueDialog }
 import ./stop_dialogs { EditStopDialog, NewStopDialog }
 
 pub view RouteTab(bench: Workbench) {
@@ -37,6 +39,7 @@ pub view RouteTab(bench: Workbench) {
 
 view StopCard(bench: Workbench, stop: Stop, position: Size) {
   var is_editing = false
+  var is_adding_plaque = false
 
   <article class="card stack stop">
     <StopHeading number={position + 1} name={stop.name} grid_number={stop.grid}>
@@ -46,7 +49,18 @@ view StopCard(bench: Workbench, stop: Stop, position: Size) {
       if bench.status == :draft { <RemoveStop trail_id={bench.id} stop={stop}/> }
     </StopHeading>
     if not stop.directions.is_blank() { <p class="directions">{stop.directions}</p> }
+    for plaque in stop.plaques { <PlaqueCard bench={bench} plaque={plaque}/> }
+    <button
+      class="ghost small"
+      aria-label="Add a plaque at {stop.name}"
+      on.click={@is_adding_plaque = true}
+    >
+      <Icon name={icons.plus}/>"Add a plaque"
+    </button>
   </article>
+  if @is_adding_plaque {
+    <NewPlaqueDialog trail_id={bench.id} stop={stop} on.close={@is_adding_plaque = false}/>
+  }
   if @is_editing {
     <EditStopDialog trail_id={bench.id} stop={stop} on.close={@is_editing = false}/>
   }
