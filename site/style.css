@@ -59,3 +59,17 @@ fieldset[name=code] { display: contents }
 .clue-fields { display: grid; grid-template-columns: minmax(0, 1fr) 6rem auto; gap: .5rem; align-items: start }
 .clue-fields > button { margin-top: 1.6rem }
 .stop > button { align-self: start; justify-self: start }
+
+/* Formulas */
+
+.formula { font-size: 1.15rem; line-height: 1.9; font-variant-numeric: tabular-nums }
+.leg { display: grid; gap: .4rem; margin-inline-start: clamp(.5rem, 4vw, 2.4rem); padding-inline-start: 1rem; border-inline-start: 3px dotted var(--primary); scroll-margin-block: 6rem; outline: none }
+.leg.broken { border-color: var(--destructive) }
+.leg-title, .outcome { display: flex; align-items: center; gap: .4rem }
+.leg-title { color: var(--muted-foreground); font-weight: 600 }
+.outcome > svg { flex: none }
+.suggestions { display: grid; gap: .5rem; padding: 0; list-style: none }
+.suggestions li { display: flex; align-items: center; gap: .75rem; padding: .6rem .85rem; border: 1px solid var(--border); border-radius: var(--radius); background: var(--card) }
+.suggestions li > div { flex: 1; min-width: 0; display: grid; gap: .2rem }
+.suggestions .badge { white-space: normal }
+.suggestions .row, .usable-clues { --gap: .35rem }

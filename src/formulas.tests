@@ -1,3 +1,4 @@
+import test_tabs { css }
 import server/scenarios { kill, start }
 import ./account { joined }
 import ./fixtures { drafted }
@@ -28,5 +29,45 @@ test "a formula as long and deep as they come is still there after a restart" {
     kill()
     start([])
     expect formula_text(trail.workbench().course, trail.chapel) == longest
+  })
+}
+
+test "a formula is checked as it's typed" with test_tabs {
+  play(() => {
+    trail = drafted(joined("ann"))
+    tab = trail.setter.open_tab("/set/{trail.id}")
+    tab.click("Write the formula for Sailors' Chapel")
+    expect tab.texts(css(".usable-clues .badge")) == ["A = 1887", "B = 12"]
+    tab.type("Formula", "(a + b) * 217")
+    expect tab.texts(css("dialog .outcome"))
+      == ["That comes to 412083, which is 294 short of 412 377."]
+    tab.type("Formula", "(a + b) * 217 + 294")
+    tab.click("Save formula")
+    expect tab.texts(css(".formula")) == ["(A + B) × 217 + 294", "A × 200 + C × 19 + D × 43 + 20"]
+    expect tab.texts(css(".outcome"))
+      == ["(1887 + 12) × 217 + 294 = 412377", "1887 × 200 + 1921 × 19 + 34 × 43 + 20 = 415381"]
+  })
+}
+
+test "a broken formula gets proposals, which say whether seekers would have to go back"
+    with test_tabs {
+  play(() => {
+    trail = drafted(joined("ann"))
+    trail.lose(trail.bell)
+    tab = trail.setter.open_tab("/set/{trail.id}")
+    expect tab.texts(css("#to-stop-3 .outcome")) == ["Clue A was on “Fog bell”, which is gone."]
+    expect tab.texts(css("#to-stop-3 .badge")) == [
+      "Keeps part of your formula",
+      "Needs a clue from back at Old Quay",
+      "No extra walking",
+      "No extra walking",
+    ]
+    tab.click("Use C × 19 + D × 43 + B × 31451 + 8")
+    expect tab.texts(css("#to-stop-3 .outcome"))
+      == ["1921 × 19 + 34 × 43 + 12 × 31451 + 8 = 415381"]
+
+    trail.lose(trail.bench)
+    tab.reload()
+    expect tab.has_text(css("#to-stop-2"), "Add a plaque at an earlier one.")
   })
 }

@@ -25,3 +25,25 @@ pub view PlaqueFrame(name: Str, is_gone: Bool, buttons: view(), children: view()
 }
 
 pub view Letter(letter: Str) { <b class="letter">{letter}</b> }
+
+// A formula, with its letters drawn as they are beside their clues.
+pub view FormulaText(text: Str) {
+  <p class="formula">
+    for i, run in runs_in(text) key i {
+      if run.is_letter { <Letter letter={run.text}/> } else { {run.text} }
+    }
+  </p>
+}
+
+data Run { text: Text, is_letter: Bool }
+
+fn runs_in(text: Str) -> List<Run> {
+  var runs = List<Run>()
+  for character in text.chars {
+    is_letter = character is 'A'..='Z'
+    if runs.last()?.is_letter != is_letter { runs.push(Run { text: "", is_letter }) }
+    runs[runs.size - 1].text.push_char(character)
+  }
+
+  runs
+}

@@ -7,6 +7,7 @@ import /share/course { Stop }
 import /src/setting { Workbench }
 import /src/stops
 import ../trail_parts { StopHeading }
+import ./formula_box { FormulaBox }
 import ./plaque_card { PlaqueCard }
 import ./plaque_dialogs { NewPlaqueDialog }
 import ./stop_dialogs { EditStopDialog, NewStopDialog }
@@ -22,6 +23,9 @@ pub view RouteTab(bench: Workbench) {
         </p>
       }
       for position, stop in bench.course.stops {
+        if position > 0 {
+          <FormulaBox bench={bench} stop={stop} position={position}/>
+        }
         <StopCard bench={bench} stop={stop} position={position}/>
       }
       if bench.status == :draft {
