@@ -73,3 +73,9 @@ fieldset[name=code] { display: contents }
 .suggestions li > div { flex: 1; min-width: 0; display: grid; gap: .2rem }
 .suggestions .badge { white-space: normal }
 .suggestions .row, .usable-clues { --gap: .35rem }
+
+/* Publishing */
+
+.publish-bar { display: flex; flex-wrap: wrap; align-items: center; gap: .5rem 1rem; padding-block: .75rem }
+.publish-bar > div { flex: 1 1 16rem }
+.publish-bar.urgent { border-color: var(--destructive); background: color-mix(in srgb, var(--destructive) 7%, var(--card)) }

@@ -41,6 +41,13 @@ fn next_edition(present: Edition?, course: Course, repair: Repair) -> Edition {
   Edition { course, repairs }
 }
 
+export mutation discard_changes(user: User, edit db: State, id: Text, revision: Seen<Int>) {
+  draft = access.own_draft(db, user, id)
+  revision.check_unchanged(draft.revision)
+  edition = access.own_edition(db, user, id) else fail calls.invalid("Publish this trail first.")
+  access.save_draft(edit db, user, id, Draft { ..draft, course: edition.course })
+}
+
 // This takes effect at once, since no published formula may use a clue that's gone. Those that did
 // are withdrawn, and stay in the draft for the repair to start from.
 export mutation mark_gone(user: User, edit db: State, id: Text, plaque_id: Text) {

@@ -1,3 +1,4 @@
+import test_tabs { css }
 import server/scenarios
 import ../share/details { formula_text }
 import ./account { joined }
@@ -90,5 +91,58 @@ test "nothing that seekers are walking can be taken from under them" {
       and e.message.ends_with("closed but not deleted.")
     expect ann.send(Server.plaques.remove(id, Seen.of(bench.course.plaques()[0]))) fails e
       and e.message.ends_with("Mark it as gone before you remove it.")
+  })
+}
+
+// ## Through the page
+
+test "a setter publishes a trail, loses a plaque and publishes the repair" with test_tabs {
+  play(() => {
+    trail = drafted(joined("ann"))
+    tab = trail.setter.open_tab("/set/{trail.id}")
+    tab.click("Publish")
+    tab.click("Publish now")
+    expect tab.is_visible("Seekers have the latest version.") and not tab.is_visible("Add a stop")
+
+    tab.click("Mark Bench as gone")
+    expect tab.is_visible(
+      "1 formula will be withdrawn from seekers now, and you'll be offered repairs."
+    )
+    tab.click("Yes, it's gone")
+    expect tab.is_visible("1 formula is withdrawn until you publish a repair.")
+    expect tab.is_disabled("Publish repair")
+    expect trail.setter.open_tab("/set").is_visible("1 formula to repair")
+
+    tab.click("Use A × 218 + 1011")
+    tab.click("Publish repair")
+    expect tab.texts(css("dialog .formula")) == ["A × 218 + 1011"]
+    tab.click("Publish now")
+    expect tab.is_visible("Seekers have the latest version.")
+    expect live_formulas(trail) == ["A × 218 + 1011", to_beacon]
+  })
+}
+
+test "a plaque that was marked by mistake comes back with its formulas" with test_tabs {
+  play(() => {
+    trail = published(joined("ann"))
+    trail.lose(trail.bell)
+    tab = trail.setter.open_tab("/set/{trail.id}")
+    expect tab.is_visible("2 formulas are withdrawn until you publish a repair.")
+    tab.click("Fog bell is back")
+    tab.click("Publish repair")
+    tab.click("Publish now")
+    expect live_formulas(trail) == [to_chapel, to_beacon]
+  })
+}
+
+test "changes that haven't been published can be discarded" with test_tabs {
+  play(() => {
+    trail = published(joined("ann"))
+    trail.set_formula(trail.chapel, "A * 218 + 1011")
+    tab = trail.setter.open_tab("/set/{trail.id}")
+    expect tab.is_visible("Seekers can't see your latest changes yet.")
+    tab.click("Discard changes")
+    tab.click("Discard")
+    expect tab.texts(css(".formula")) == [to_chapel, to_beacon]
   })
 }

@@ -2,8 +2,9 @@
 import calls
 import icons { Icon }
 import widgets/dialog
-import /share/course { Plaque }
+import /share/course { Course, Plaque }
 import /src/plaques
+import /src/publishing
 import /src/setting { Workbench }
 import ../trail_parts { Letter, PlaqueFrame }
 import ./plaque_dialogs { EditPlaqueDialog }
@@ -14,6 +15,17 @@ pub view PlaqueCard(bench: Workbench, plaque: Plaque) {
 
   <PlaqueFrame name={plaque.name} is_gone={plaque.is_gone}>
     view buttons() {
+      if plaque.is_gone {
+        <button
+          class="ghost small"
+          aria-label="{plaque.name} is back"
+          on.click={await Server.publishing.mark_back(bench.id, plaque.id)}
+        >
+          "It's back"
+        </button>
+      } else {
+        <MarkGone bench={bench} plaque={plaque}/>
+      }
       <button
         class="ghost icon small"
         aria-label="Edit {plaque.name}"
@@ -34,6 +46,33 @@ pub view PlaqueCard(bench: Workbench, plaque: Plaque) {
   if @is_editing {
     <EditPlaqueDialog trail_id={bench.id} plaque={plaque} on.close={@is_editing = false}/>
   }
+}
+
+pub view MarkGone(bench: Workbench, plaque: Plaque) {
+  <button
+    class="small"
+    aria-label="Mark {plaque.name} as gone"
+    on.click={
+      detail = effect_of_losing(plaque, bench.published)
+      if await dialog.confirm("Has {plaque.name} gone?", detail, accept: "Yes, it's gone") {
+        await Server.publishing.mark_gone(bench.id, plaque.id)
+      }
+    }
+  >
+    "Mark as gone"
+  </button>
+}
+
+fn effect_of_losing(plaque: Plaque, published: Course?) -> Text {
+  course = published else return "You'll be offered a new formula for each one that uses it."
+  letters = course.plaque(plaque.id)?.clues.map(clue => clue.letter) else []
+  count =
+    course.formulas.count((_, formula) => formula.letters().any(letter => letters.has(letter)))
+  if count == 0 {
+    return "No published formula uses it. Seekers will see that it's gone."
+  }
+
+  "{count.with_noun("formula", "formulas")} will be withdrawn from seekers now, and you'll be offered repairs."
 }
 
 view RemovePlaque(trail_id: Text, plaque: Plaque) {

@@ -4,6 +4,7 @@ import /src/setting
 import ../layout { Shell }
 import ./cover_tab { CoverTab }
 import ./my_trails_screen { StatusBadge }
+import ./publish_bar { PublishBar }
 import ./route_tab { RouteTab }
 
 table Tab | label: Str {
@@ -21,6 +22,7 @@ view WorkbenchScreen(id: Text, edit tab: Tab = :route) at "/set/{id}" in Shell {
       <p class="row"><StatusBadge status={@bench.status}/>{@bench.cover.area}</p>
     </hgroup>
   </header>
+  <PublishBar bench={@bench}/>
   <tabs.Tabs
     id="workbench"
     aria-label="This trail"

@@ -1,0 +1,126 @@
+// Says how the draft differs from what seekers have, and what to do about that.
+import calls
+import icons { Icon }
+import widgets/dialog
+import widgets/toasts
+import /share/course { Stop }
+import /share/details { formula_text }
+import /src/publishing
+import /src/setting { Workbench }
+import ../layout { FormButtons, FormDialog, LongField }
+import ../trail_parts { FormulaText }
+
+type Stage = unpublished | repairing(withdrawn: Int) | edited | up_to_date
+
+fn stage_of(bench: Workbench) -> Stage {
+  published = bench.published else return :unpublished
+  withdrawn = published.unreachable_stops().size
+  if withdrawn > 0 { return :repairing(withdrawn) }
+  if published == bench.course { :up_to_date } else { :edited }
+}
+
+pub view PublishBar(bench: Workbench) {
+  var is_publishing = false
+  live stage = stage_of(bench)
+  live obstacle = bench.course.obstacle()
+
+  <div class="card publish-bar" class.urgent={@stage is :repairing(_)}>
+    <div role="status">
+      <strong>
+        match @stage {
+          :unpublished => "Only you can see this trail."
+          :repairing(
+            count
+          ) => "{count.with_noun("formula is", "formulas are")} withdrawn until you publish a repair."
+          :edited => "Seekers can't see your latest changes yet."
+          :up_to_date => "Seekers have the latest version."
+        }
+      </strong>
+      if @obstacle is some(obstacle) { <Obstacle bench={bench} text={obstacle}/> }
+    </div>
+    if bench.published is some(published) and published != bench.course.without_wrong_formulas() {
+      <DiscardButton bench={bench}/>
+    }
+    if @stage is not :up_to_date {
+      <button class="primary" disabled={@obstacle is not none} on.click={@is_publishing = true}>
+        <Icon name={icons.send}/>
+        if @stage is :repairing(_) { "Publish repair" } else { "Publish" }
+      </button>
+    } else if bench.status == :open {
+      <a class="button" href="/trails/{bench.id}">"Open as a seeker"</a>
+    }
+  </div>
+  if @is_publishing {
+    <PublishDialog bench={bench} on.close={@is_publishing = false}/>
+  }
+}
+
+view Obstacle(bench: Workbench, text: Str) {
+  <p>
+    if bench.course.unreachable_stops().first() is some(position) {
+      <a href="/set/{bench.id}#to-stop-{position + 1}">{text}</a>
+    } else {
+      {text}
+    }
+  </p>
+}
+
+view DiscardButton(bench: Workbench) {
+  live decision = calls.deciding_on(bench.revision)
+
+  <button
+    class="ghost"
+    on.click={
+      if await dialog.confirm(
+        "Discard the changes that you haven't published?",
+        accept: "Discard",
+        is_destructive: true,
+      ) {
+        await Server.publishing.discard_changes(bench.id, @decision.seen)
+      }
+    }
+  >
+    "Discard changes"
+  </button>
+}
+
+view PublishDialog(bench: Workbench, on.close) {
+  live decision = calls.deciding_on(bench.revision)
+  live repaired = if bench.published is some(earlier) {
+    bench.course.repaired_since(earlier)
+  } else {
+    List<Stop>()
+  }
+
+  <FormDialog title="Publish {bench.cover.title}" on.close={on.close()}>
+    <form
+      on.submit={
+        await Server.publishing.publish(bench.id, @decision.seen, form)
+        toasts.show("Published.", kind: :success)
+        on.close()
+      }
+    >
+      <p>
+        if bench.published is none {
+          "Anyone will be able to start this trail. You can go on correcting it, but you won't be able to add, remove or reorder its stops."
+        } else {
+          "Seekers who are underway will see this at once. They keep every stop that they've unlocked."
+        }
+      </p>
+      for stop in @repaired {
+        <div>
+          <small class="muted">"To {stop.name}"</small>
+          <FormulaText text={formula_text(bench.course, stop.id)}/>
+        </div>
+      }
+      <div hidden={@repaired.is_empty()}>
+        <LongField
+          label="Message to seekers"
+          name="message"
+          hint="This is optional. It's shown with each of those formulas, so don't name a stop in it."
+        />
+      </div>
+      <FormButtons submit="Publish now" on.cancel={on.close()}/>
+    </form>
+  </FormDialog>
+}
