@@ -21,9 +21,10 @@ export query suggest(user: User, db: State, id: Text, stop_id: Text) -> List<Sug
     text: proposal.formula.text(),
     working: proposal.formula.text(answers_before(course.stops, position)),
     keeps_old_terms: proposal.keeps_old_terms,
-    back_to: match proposal.earliest_stop {
-      some(earliest) if earliest + 1 < position => course.stops[earliest].name
-      else => none
+    back_to: if proposal.earliest_stop + 1 < position {
+      course.stops[proposal.earliest_stop].name
+    } else {
+      none
     },
   })
 }

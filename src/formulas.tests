@@ -59,8 +59,8 @@ test "a broken formula gets proposals, which say whether seekers would have to g
     expect tab.texts(css("#to-stop-3 .badge")) == [
       "Keeps part of your formula",
       "Needs a clue from back at Old Quay",
-      "No extra walking",
-      "No extra walking",
+      "No going back",
+      "No going back",
     ]
     tab.click("Use C × 19 + D × 43 + B × 31451 + 8")
     expect tab.texts(css("#to-stop-3 .outcome"))

@@ -8,9 +8,9 @@ import ./fitting { Term }
 const max_proposals = 3
 const max_clues_tried = 6
 
-// `earliest_stop` is the position of the earliest stop with a clue that the present formula doesn't
-// need. Seekers may have left that stop without noting it.
-pub data Proposal { formula: Formula, keeps_old_terms: Bool, earliest_stop: Size? }
+// `earliest_stop` is the position of the first stop that it needs a clue from. Seekers may have
+// left that stop without noting it.
+pub data Proposal { formula: Formula, keeps_old_terms: Bool, earliest_stop: Size }
 
 // The best come first. If part of a wrong formula can be kept, the first one keeps it.
 pub fn for_stop(course: Course, position: Size) -> List<Proposal> {
@@ -53,26 +53,26 @@ fn best(course: Course, position: Size, kept: [Term]) -> List<Proposal> {
     formula = fitting.fit(kept, terms, target, avoided) else continue
     if formula_parser.is_too_long(formula.text()) { continue }
     if is_right(formula, course.stops, position) and keeps_secrets(formula, course, position) {
-      earliest_stop = earliest_new_stop(formula, course, position)
+      earliest_stop = first_stop_used(formula, course)
       found.push(Proposal { formula, keeps_old_terms: not kept.is_empty(), earliest_stop })
     }
   }
 
-  found.sort_by(proposal => rank(proposal, position))
+  found.sort_by(rank)
   found
 }
 
 // Not sending seekers back matters most. After that, more clues and smaller constants make a stop
 // harder to guess.
-fn rank(proposal: Proposal, position: Size) -> (Int, Int, Int) {
-  stops_back = if proposal.earliest_stop is some(earliest) { position - 1 - earliest } else { 0 }
-  (stops_back, -proposal.formula.letters().size, proposal.formula.constants().max() else 0)
+fn rank(proposal: Proposal) -> (Int, Int, Int) {
+  formula = proposal.formula
+  (-proposal.earliest_stop, -formula.letters().size, formula.constants().max() else 0)
 }
 
-fn earliest_new_stop(formula: Formula, course: Course, position: Size) -> Size? {
-  old_letters = course.formulas.get(course.stops[position].id)?.letters() else []
-  new_letters = formula.letters().filter(letter => not old_letters.has(letter))
-  course.stops.find_where(stop => stop.answers().any(answer => new_letters.has(answer.letter)))
+fn first_stop_used(formula: Formula, course: Course) -> Size {
+  letters = formula.letters()
+  course.stops.find_where(stop => stop.answers().any(answer => letters.has(answer.letter)))
+    else panic("a right formula uses a clue")
 }
 
 // The parts of a wrong formula's sum that have clues in them, and can still be worked out.

@@ -22,16 +22,16 @@ test "the first repair keeps the terms that still work" {
   expect repairs[0].formula.text() == "C × 19 + D × 43 + B × 31451 + 8"
   expect repairs.map(repair => repair.keeps_old_terms) == [true, false, false]
 
-  // B is back at the quay, and the others need nothing that the old formula didn't.
-  expect repairs.map(repair => repair.earliest_stop) == [some(0), none, none]
+  // B is back at the quay, and the others use only the chapel's clues.
+  expect repairs.map(repair => repair.earliest_stop) == [0, 1, 1]
 }
 
 test "a new formula uses the stop just before, if that has clues" {
   var course = three_stops()
   course.formulas = Map()
-  expect for_stop(course, 2).map(proposal => proposal.earliest_stop) == [some(1), some(1), some(1)]
+  expect for_stop(course, 2).map(proposal => proposal.earliest_stop) == [1, 1, 1]
   course.stops[1].plaques[0].is_gone = true
-  expect for_stop(course, 2).map(proposal => proposal.earliest_stop) == [some(0), some(0), some(0)]
+  expect for_stop(course, 2).map(proposal => proposal.earliest_stop) == [0, 0, 0]
 }
 
 test "a lost answer isn't written into its repair" {

@@ -132,7 +132,7 @@ view Merits(suggestion: Suggestion) {
     if suggestion.back_to is some(name) {
       <span class="badge warning">"Needs a clue from back at {name}"</span>
     } else {
-      <span class="badge">"No extra walking"</span>
+      <span class="badge">"No going back"</span>
     }
   </p>
 }
