@@ -21,13 +21,15 @@ fieldset[name=code] { display: contents }
 .form-dialog { width: 38rem }
 .form-dialog > h2 { margin-bottom: 1rem }
 
+:is(.trail-card, .stop, .leg, .suggestions, .publish-bar, .way-on, .finish) :is(h2, h3, p) { margin-block: 0 }
+
 .trail-cards { display: grid; grid-template-columns: repeat(auto-fill, minmax(min(19rem, 100%), 1fr)); gap: 1rem; padding: 0; list-style: none }
 .trail-card { position: relative; display: flex; flex-direction: column; gap: .5rem; overflow-wrap: anywhere }
-.trail-card h3 { font-size: 1.25rem }
+.trail-card h3 { font-family: var(--font-heading); font-size: 1.25rem }
 .trail-card h3 a { color: inherit; text-decoration: none }
 .trail-card h3 a::after { content: ""; position: absolute; inset: 0 }
 .trail-card:hover { border-color: var(--primary) }
-.trail-card > :last-child { margin-top: auto }
+.trail-cards .trail-card > :last-child { margin-top: auto }
 
 .with-aside { display: grid; grid-template-columns: minmax(0, 1fr); gap: 1.5rem; align-items: start }
 @media (min-width: 56rem) {
@@ -39,7 +41,7 @@ fieldset[name=code] { display: contents }
 .stop { overflow-wrap: anywhere }
 .stop-heading { display: flex; align-items: center; gap: .25rem }
 .stop-heading > div { flex: 1; min-width: 0; margin-inline-start: .6rem }
-.stop-heading h2 { font-size: 1.25rem }
+.stop-heading h2 { font-family: var(--font-heading); font-size: 1.25rem }
 .waymark { flex: none; display: grid; place-items: center; width: 2.25rem; height: 2.25rem; border-radius: 50%; background: var(--primary); color: var(--primary-foreground); font-weight: 700 }
 .grid-number { color: var(--muted-foreground); font-variant-numeric: tabular-nums }
 .directions { white-space: pre-line }
@@ -79,3 +81,26 @@ fieldset[name=code] { display: contents }
 .publish-bar { display: flex; flex-wrap: wrap; align-items: center; gap: .5rem 1rem; padding-block: .75rem }
 .publish-bar > div { flex: 1 1 16rem }
 .publish-bar.urgent { border-color: var(--destructive); background: color-mix(in srgb, var(--destructive) 7%, var(--card)) }
+@media (min-width: 56rem) {
+  .publish-bar { position: sticky; top: calc(var(--look-bars) + .5rem); z-index: 1; box-shadow: 0 2px 10px #0001 }
+}
+
+/* Walking */
+
+.invitation { max-width: 42rem; font-size: 1rem }
+.how-to-play { display: grid; gap: .85rem; padding: 0; list-style: none }
+.how-to-play li { display: flex; align-items: center; gap: .75rem }
+.how-to-play svg { flex: none; box-sizing: content-box; padding: .55rem; border-radius: 50%; background: var(--brass); color: var(--brass-text) }
+.standing { outline: none; scroll-margin-top: 5rem }
+.standing progress { width: 100% }
+.behind { margin-top: 1rem; color: var(--muted-foreground) }
+.way-on { border: 2px solid var(--primary) }
+.way-on h2 { display: flex; align-items: center; gap: .5rem }
+.way-on .formula { font-size: clamp(1.2rem, 4vw, 1.6rem) }
+.repair-notice { display: grid; gap: .25rem; overflow-wrap: anywhere }
+.unlock { display: grid; grid-template-columns: minmax(0, 18rem) auto; gap: .5rem; align-items: start; justify-content: start }
+.unlock input { height: 2.75rem; font-size: 1.25rem; letter-spacing: .08em }
+.unlock > button { height: 2.75rem; margin-top: 1.6rem; padding-inline: 1.25rem }
+.finish { display: grid; justify-items: center; gap: .5rem; padding-block: 2rem; text-align: center; border-color: var(--brass); background: color-mix(in srgb, var(--brass) 45%, var(--card)) }
+.finish svg { width: 2.5rem; height: 2.5rem; color: var(--primary-text) }
+.finish h2 { font-family: var(--font-heading); font-size: 1.6rem }

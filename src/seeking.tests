@@ -1,4 +1,5 @@
-import server/scenarios { TestClient, anonymous, wait }
+import test_tabs { css }
+import server/scenarios { TestClient, anonymous, becomes_true, wait }
 import ./account { joined }
 import ./fixtures { Harbor, drafted, published }
 import ./main { play }
@@ -88,5 +89,56 @@ test "only an open trail can be started, but closing it stops nobody who has" {
     expect cy.send(starting) fails e and e.message == "This trail is closed to new seekers."
     expect cy.send(Server.listing.open_trails("", none)).trails.is_empty()
     expect trail.try_number(bo, "412377") == :unlocked
+  })
+}
+
+// ## Through the page
+
+test "a seeker walks a trail from its cover to its end" with test_tabs {
+  play(() => {
+    _ = published(joined("ann"))
+    tab = joined("bo").open_tab("/")
+    tab.click("Harbor Lights")
+    expect not tab.has_text(css("body"), "Old Quay")
+    tab.click("Start walking")
+    expect tab.is_visible("Stop 1 of 3") and tab.texts(css(".stop h2")) == ["Old Quay"]
+    expect tab.texts(css(".question")) == ["Year cast", "Crew saved"]
+    expect tab.texts(css(".formula")) == ["A × 218 + B × 84 + 3"]
+
+    for (typed, reply) in [
+      ("north", "Enter a grid number of up to six digits."),
+      ("412376", "That isn't it. You have 4 tries left before a short pause."),
+      ("412,377", "That's it! Stop 2 is unlocked."),
+    ] {
+      tab.type("Your result", typed)
+      tab.click("Unlock")
+      expect tab.is_visible(reply)
+    }
+
+    expect tab.texts(css(".grid-number")) == ["Grid 412 377", "Grid 409 375"]
+    expect tab.texts(css(".waymark")) == ["2", "1"] and tab.value("Your result") == ""
+    wait(12m)
+    tab.type("Your result", "415381")
+    tab.click("Unlock")
+    expect tab.is_visible("You unlocked all 3 stops in 12 min. Here's where it ends.")
+  })
+}
+
+test "an open page shows a repair once it's published, and a later seeker isn't told of it"
+    with test_tabs {
+  play(() => {
+    trail = published(joined("ann"))
+    tab = trail.seeker("bo").open_tab("/trails/{trail.id}")
+    trail.lose(trail.bench)
+    trail.set_formula(trail.chapel, "A * 218 + 1011")
+    wait(15s)
+    expect tab.has_text(css(".way-on"), "ann is repairing this formula")
+      and tab.count(css(".formula")) == 0
+    expect tab.texts(css(".plaque.gone h3")) == ["Bench"]
+
+    trail.publish("The bench was washed away.")
+    expect becomes_true(15s, () => tab.texts(css(".formula")) == ["A × 218 + 1011"])
+    expect tab.is_visible("“The bench was washed away.”") and tab.count(css(".repair-notice")) == 1
+    expect trail.seeker("cy").open_tab("/trails/{trail.id}").count(css(".repair-notice")) == 0
   })
 }

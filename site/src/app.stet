@@ -7,6 +7,7 @@ import ./account_screen
 import ./people_screen
 import ./reset_screens
 import ./seeker/home_screen
+import ./seeker/trail_screen
 import ./setter/my_trails_screen
 import ./setter/workbench_screen
 import ./sign_in { SignInForm }
