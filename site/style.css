@@ -104,3 +104,6 @@ fieldset[name=code] { display: contents }
 .finish { display: grid; justify-items: center; gap: .5rem; padding-block: 2rem; text-align: center; border-color: var(--brass); background: color-mix(in srgb, var(--brass) 45%, var(--card)) }
 .finish svg { width: 2.5rem; height: 2.5rem; color: var(--primary-text) }
 .finish h2 { font-family: var(--font-heading); font-size: 1.6rem }
+.clue input { flex: none; width: 6.5rem; height: 2.5rem; font-size: 1rem; text-align: center }
+.working { overflow-wrap: anywhere }
+.working strong { color: var(--foreground) }

@@ -6,7 +6,7 @@ import server/private_rows { Private }
 import server/store
 import ../share/grid { Grid }
 import ./route { Route }
-import ./state { Draft, Edition, State, Trail }
+import ./state { Draft, Edition, Note, State, Trail }
 import ./walk { Walk }
 
 // Returns none if the row is someone else's.
@@ -82,6 +82,10 @@ pub fn own_walk(db: State, user: User, id: Str) -> Walk? { db.walks.get((id, use
 
 pub fn started_walk(db: State, user: User, id: Str) -> Walk {
   own_walk(db, user, id) else fail calls.not_found("You haven't started that trail.")
+}
+
+pub fn own_notes(db: State, user: User, id: Str) -> List<Note> {
+  db.notes.all().under((id, user.id)).values().filter_map(stored => copy own(user, stored))
 }
 
 // This and is_next_number are a seeker's only ways into a published course.

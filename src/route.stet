@@ -24,6 +24,8 @@ pub type Ahead = puzzle(Puzzle) | awaiting_repair | finished
 // repaired could give away an answer that they never found.
 pub data Route { stops: List<ShownStop>, ahead: Ahead }
 
+pub fn Route.plaques(self) -> List<ShownPlaque> { @stops.flat_map(stop => stop.plaques) }
+
 pub fn so_far(edition: Edition, walk: Walk) -> Route {
   require walk.reached() <= edition.course.stops.size
   claim result.stops.size == walk.reached()

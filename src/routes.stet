@@ -5,6 +5,7 @@ import ./account
 import ./account_mail
 import ./formulas
 import ./listing
+import ./notebook
 import ./people
 import ./plaques
 import ./publishing
@@ -26,6 +27,7 @@ pub fn add(edit router: backend.Router) {
   account.add_routes(edit router)
   formulas.add_routes(edit router)
   listing.add_routes(edit router)
+  notebook.add_routes(edit router)
   people.add_routes(edit router)
   plaques.add_routes(edit router)
   publishing.add_routes(edit router)

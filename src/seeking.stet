@@ -4,11 +4,12 @@ import server/backend { Tx, User }
 import ../share/grid
 import ./access
 import ./listing { Listing }
+import ./notebook { OwnNote }
 import ./route { Route }
 import ./state { State }
 import ./walk { Verdict, Walk }
 
-pub data Progress { route: Route, arrivals: List<Moment> }
+pub data Progress { route: Route, arrivals: List<Moment>, notes: List<OwnNote> }
 
 // `progress` is none until they start.
 pub data Outing { trail: Listing, progress: Progress? }
@@ -18,7 +19,11 @@ export query outing(user: User, db: State, id: Text) -> Outing {
   walk = access.own_walk(db, user, id) else return Outing { trail, progress: none }
   Outing {
     trail,
-    progress: Progress { route: access.route_so_far(db, user, id), arrivals: walk.arrivals },
+    progress: Progress {
+      route: access.route_so_far(db, user, id),
+      arrivals: walk.arrivals,
+      notes: notebook.notes_on(db, user, id),
+    },
   }
 }
 

@@ -5,6 +5,7 @@ import server/private_rows { Private, read_as }
 import server/saved_state
 import server/store
 import ../share/course { Course }
+import ../share/formula { Number }
 import ./roles { Role }
 import ./walk { Walk }
 
@@ -63,6 +64,9 @@ pub WalkIndexes is store.Indexes<(Text, Text), Walk> {
   }
 }
 
+// What a seeker read for a clue, and what its question was at the time.
+pub data Note { letter: Text, number: Number, question: Text }
+
 pub type State {
   // By user id. Show these to others, and not email addresses.
   pub names: store.Table<Text, UserName> = store.Table(),
@@ -74,6 +78,9 @@ pub type State {
 
   // By trail id and seeker id.
   pub walks: store.Table<(Text, Text), Walk, store.InMemory, WalkIndexes> = store.Table(),
+
+  // By trail id, seeker id and letter, and owned by the seeker.
+  pub notes: store.Table<(Text, Text, Text), Private<Note>> = store.Table(),
 }
 
 pub State is store.Tables
@@ -99,7 +106,7 @@ pub State is saved_state.Stored {
   // This runs after every change, whichever mutation, job or sign-up made it. If a rule is broken,
   // nothing is saved. state.tests breaks each one on purpose.
   fn rules(before: State, after: State, edit tx: saved_state.Tx) {
-    State { names, trails, drafts, editions, walks } = after
+    State { names, trails, drafts, editions, walks, notes } = after
 
     only_own_name = names.all_changes(before.names, (member_id, _, _) => member_id == tx.user_id)
     tx.guard_rule(
@@ -146,6 +153,10 @@ pub State is saved_state.Stored {
 
     kept_forward = tx.keeps_rule("a walk only goes forward, a stop at a time", only_forward)
     proved require kept_forward
+
+    only_own_notes = notes.all_changes(before.notes, (key, _, _) => key.1 == tx.user_id)
+    kept_own_notes = tx.keeps_rule("only a seeker can change their notes", only_own_notes)
+    proved require kept_own_notes
   }
 
   // A new release also tests these on the rows that it starts with.

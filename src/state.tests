@@ -89,3 +89,9 @@ test "a walk only goes forward, a stop at a time" {
   expect not is_allowed("bo", current => force_walk(edit current, "bo", 1))
   expect not is_allowed("bo", current => current.walks.remove(("quay", "bo")))
 }
+
+test "only a seeker can change their notes" {
+  note = Private("bo", Note { letter: "A", number: 1, question: "How many?" })
+  expect is_allowed("bo", current => current.notes.put(("quay", "bo", "A"), note))
+  expect not is_allowed("ann", current => current.notes.put(("quay", "bo", "A"), note))
+}

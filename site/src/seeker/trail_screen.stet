@@ -41,7 +41,8 @@ view Invitation(trail: Listing) {
 pub view HowToPlay() {
   <ol class="how-to-play">
     <li>
-      <Icon name={icons.search}/>"Find the plaques at your stop, and read a number from each."
+      <Icon name={icons.search}/>
+      "Find the plaques at your stop, and note each number. You may need it again later."
     </li>
     <li>
       <Icon name={icons.calculator}/>
@@ -63,7 +64,12 @@ view WalkSoFar(trail: Listing, progress: Progress) {
       if progress.route.ahead is :finished { <Finish trail={trail} arrivals={progress.arrivals}/> }
       for from_last, stop in @stops.reversed() {
         if from_last == 1 { <h2 class="behind">"Behind you"</h2> }
-        <ReachedStop stop={stop} number={@stops.size - from_last}/>
+        <ReachedStop
+          trail_id={trail.id}
+          progress={progress}
+          stop={stop}
+          number={@stops.size - from_last}
+        />
         if from_last == 0 and progress.route.ahead is not :finished {
           <WayOn trail={trail} progress={progress}/>
         }

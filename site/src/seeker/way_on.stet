@@ -9,6 +9,7 @@ import /src/state { Repair }
 import /src/walk { Verdict }
 import ../layout { Field }
 import ../trail_parts { FormulaText }
+import ./notes { Working }
 
 pub view WayOn(trail: Listing, progress: Progress) {
   live reached = progress.route.stops.size
@@ -19,6 +20,7 @@ pub view WayOn(trail: Listing, progress: Progress) {
       if progress.route.ahead is :puzzle(puzzle) {
         if puzzle.repair is some(repair) { <RepairNotice repair={repair} setter={trail.setter}/> }
         <FormulaText text={puzzle.formula.text()}/>
+        <Working formula={puzzle.formula} notes={progress.notes}/>
       } else {
         <p class="alert warning">
           "A plaque has gone, so {trail.setter} is repairing this formula. The new one will appear here, and your progress is safe. If you already have the number, you can use it."

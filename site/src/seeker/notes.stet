@@ -1,0 +1,45 @@
+// A seeker's notes, and the sum that they add up to.
+import /share/formula { Formula, Number, Reading, look_up }
+import /src/notebook { OwnNote }
+import /src/route { ShownClue }
+import ../trail_parts { Letter }
+
+pub view ClueWithNote(trail_id: Text, clue: ShownClue, notes: [OwnNote]) {
+  live saved = notes.first_where(note => note.letter == clue.letter)
+  live saving = Server.notebook.write.pending.last_where(
+    call => call.args.id == trail_id and call.args.letter == clue.letter
+  )
+  live number: Number? = if @saving is some(call) { call.args.number } else { @saved?.number }
+
+  <div class="clue">
+    <Letter letter={clue.letter}/>
+    <span class="question">{clue.question}</span>
+    <input
+      aria-label="Your number for {clue.letter}"
+      inputmode="numeric"
+      autocomplete="off"
+      placeholder="?"
+      value={@number}
+      on.change={Server.notebook.write(trail_id, clue.letter, value)}
+    />
+  </div>
+  if @saved is some(note) and note.question != clue.question {
+    <small class="warning">"When you noted this, the question was “{note.question}”."</small>
+  }
+}
+
+// This works from the seeker's own notes, so it's only as right as they are.
+pub view Working(formula: Formula, notes: [OwnNote]) {
+  live readings = notes.map(note => Reading { letter: note.letter, number: note.number })
+  live missing = formula.letters().filter(letter => look_up(@readings, letter) is none)
+
+  <p class="working muted">
+    if not @missing.is_empty() {
+      "Note {@missing.join(", ")} to see the sum worked out."
+    } else if formula.value(@readings) is some(value) {
+      "From your notes: {formula.text(@readings)} = " <strong>"{value}"</strong>
+    } else {
+      "Your notes come to far more than any grid number."
+    }
+  </p>
+}

@@ -1,0 +1,30 @@
+// The numbers that a seeker has read so far. A later formula or a repair may need them again.
+import calls
+import server/backend { User }
+import server/private_rows { Private }
+import ../share/formula { Number }
+import ./access
+import ./state { Note, State }
+
+pub data OwnNote { letter: Text, number: Number, question: Text }
+
+pub fn notes_on(db: State, user: User, id: Str) -> List<OwnNote> {
+  access.own_notes(db, user, id)
+    .map(note => OwnNote { letter: note.letter, number: note.number, question: note.question })
+}
+
+// A note is never compared with the answer, since that would let a seeker guess one clue at a time.
+export mutation write(user: User, edit db: State, id: Text, letter: Text, number: Number?) {
+  clues = access.route_so_far(db, user, id).plaques().flat_map(plaque => plaque.clues)
+  clue = clues.first_where(clue => clue.letter == letter)
+    else fail calls.not_found("That clue isn't at any stop that you've reached.")
+
+  match number {
+    some(noted) => db.notes.put((id, user.id, letter), Private(user.id, Note {
+      letter,
+      number: noted,
+      question: clue.question,
+    }))
+    none => db.notes.remove((id, user.id, letter))
+  }
+}

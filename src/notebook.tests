@@ -1,0 +1,63 @@
+import calls { Edit }
+import test_tabs { BrowserTab, css }
+import server/scenarios
+import ../share/details { PlaqueDetails }
+import ./account { joined }
+import ./fixtures { published }
+import ./main { play }
+import ./plaques
+
+with scenarios
+
+fn note(tab: BrowserTab, letter: Str, number: Str) {
+  tab.type("Your number for {letter}", number)
+  tab.press("enter")
+}
+
+test "notes are worked into the formula, right or wrong, and last through a repair" with test_tabs {
+  play(() => {
+    trail = published(joined("ann"))
+    bo = trail.seeker("bo")
+    tab = bo.open_tab("/trails/{trail.id}")
+    expect tab.texts(css(".working")) == ["Note A, B to see the sum worked out."]
+    note(tab, "A", "1887")
+    note(tab, "B", "10")
+    expect tab.texts(css(".working")) == ["From your notes: 1887 × 218 + 10 × 84 + 3 = 412209"]
+    note(tab, "B", "")
+    expect tab.texts(css(".working")) == ["Note B to see the sum worked out."]
+
+    trail.lose(trail.bench)
+    trail.set_formula(trail.chapel, "A * 218 + 1011")
+    trail.publish()
+    phone = bo.open_tab("/trails/{trail.id}", browser: "phone")
+    expect phone.texts(css(".working")) == ["From your notes: 1887 × 218 + 1011 = 412377"]
+    expect phone.value("Your number for A") == "1887"
+    expect trail.seeker("cy").open_tab("/trails/{trail.id}").value("Your number for A") == ""
+  })
+}
+
+test "a seeker is warned if a question has changed since they noted it" with test_tabs {
+  play(() => {
+    trail = published(joined("ann"))
+    tab = trail.seeker("bo").open_tab("/trails/{trail.id}")
+    note(tab, "A", "1887")
+    warning = "When you noted this, the question was “Year cast”."
+    expect not tab.is_visible(warning)
+
+    was = PlaqueDetails(plaques.find(trail.workbench().course, trail.bell))
+    var reworded = copy was
+    reworded.clues[0].question = "Year hung"
+    _ = trail.setter.send(Server.plaques.change(trail.id, trail.bell, Edit.of(was, reworded)))
+    trail.publish()
+    tab.reload()
+    expect tab.is_visible(warning) and tab.value("Your number for A") == "1887"
+  })
+}
+
+test "a clue that's further on is refused just as one that doesn't exist is" {
+  play(() => {
+    trail = published(joined("ann"))
+    expect trail.seeker("bo").send(Server.notebook.write(trail.id, each("C", "Z"), 1)) fails e
+      and e.message == "That clue isn't at any stop that you've reached."
+  })
+}
