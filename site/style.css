@@ -107,3 +107,9 @@ fieldset[name=code] { display: contents }
 .clue input { flex: none; width: 6.5rem; height: 2.5rem; font-size: 1rem; text-align: center }
 .working { overflow-wrap: anywhere }
 .working strong { color: var(--foreground) }
+
+/* Reports */
+
+.report { display: flex; flex-wrap: wrap; align-items: center; gap: .5rem .75rem; padding-block: .75rem; border-color: var(--brass); background: color-mix(in srgb, var(--brass) 45%, var(--card)) }
+.report > div { flex: 1 1 14rem; overflow-wrap: anywhere }
+.report p { margin: 0 }

@@ -53,6 +53,11 @@ pub fn save_draft(edit db: State, user: User, id: Str, draft: Draft) {
   db.drafts.put(id, Private(user.id, Draft { ..draft, revision: saved.revision + 1 }))
 }
 
+pub fn reports_to_setter(db: State, user: User, id: Str) -> List<((Text, Text, Text), Moment)> {
+  _ = own_trail(db, user, id)
+  db.reports.all().under(id).to_list()
+}
+
 // ## Seekers
 
 // Newest first.
@@ -86,6 +91,10 @@ pub fn started_walk(db: State, user: User, id: Str) -> Walk {
 
 pub fn own_notes(db: State, user: User, id: Str) -> List<Note> {
   db.notes.all().under((id, user.id)).values().filter_map(stored => copy own(user, stored))
+}
+
+pub fn has_reported(db: State, user: User, id: Str, plaque_id: Str) -> Bool {
+  db.reports.has((id, plaque_id, user.id))
 }
 
 // This and is_next_number are a seeker's only ways into a published course.

@@ -9,6 +9,7 @@ import ./notebook
 import ./people
 import ./plaques
 import ./publishing
+import ./reports
 import ./reset
 import ./seeking
 import ./setting
@@ -31,6 +32,7 @@ pub fn add(edit router: backend.Router) {
   people.add_routes(edit router)
   plaques.add_routes(edit router)
   publishing.add_routes(edit router)
+  reports.add_routes(edit router)
   reset.add_routes(edit router)
   seeking.add_routes(edit router)
   setting.add_routes(edit router)

@@ -9,22 +9,28 @@ import ./route { Route }
 import ./state { State }
 import ./walk { Verdict, Walk }
 
-pub data Progress { route: Route, arrivals: List<Moment>, notes: List<OwnNote> }
+// `reported` has the ids of the plaques that this seeker has reported.
+pub data Progress {
+  route: Route,
+  arrivals: List<Moment>,
+  notes: List<OwnNote>,
+  reported: List<Text>,
+}
 
 // `progress` is none until they start.
 pub data Outing { trail: Listing, progress: Progress? }
 
 export query outing(user: User, db: State, id: Text) -> Outing {
   trail = listing.describe(db, user, id, access.visible_trail(db, user, id))
-  walk = access.own_walk(db, user, id) else return Outing { trail, progress: none }
-  Outing {
-    trail,
-    progress: Progress {
-      route: access.route_so_far(db, user, id),
-      arrivals: walk.arrivals,
-      notes: notebook.notes_on(db, user, id),
-    },
-  }
+  Outing { trail, progress: progress_on(db, user, id) }
+}
+
+fn progress_on(db: State, user: User, id: Str) -> Progress? {
+  arrivals = (try access.own_walk(db, user, id)).arrivals
+  so_far = access.route_so_far(db, user, id)
+  plaque_ids = so_far.plaques().map(plaque => plaque.id)
+  reported = plaque_ids.filter(plaque_id => access.has_reported(db, user, id, plaque_id))
+  Progress { route: so_far, arrivals, notes: notebook.notes_on(db, user, id), reported }
 }
 
 // Starting again, as from a second device, leaves the walk where it is.

@@ -4,6 +4,7 @@ import server/backend { Tx, User }
 import server/private_rows { Private }
 import ../share/course { Course }
 import ./access
+import ./reports
 import ./state { Area, Draft, State, Status, Summary, Title, Trail }
 
 const max_trails = 50
@@ -11,7 +12,13 @@ const max_trails = 50
 pub data Cover { title: Title, area: Area, summary: Summary }
 
 // `withdrawn` counts the formulas that seekers are missing until she publishes a repair.
-pub data OwnTrail { key id: Text, cover: Cover, status: Status, withdrawn: Int }
+pub data OwnTrail {
+  key id: Text,
+  cover: Cover,
+  status: Status,
+  withdrawn: Int,
+  reported_plaques: Int,
+}
 
 // A trail as its setter sees it, answers and all. `course` is her draft.
 pub data Workbench {
@@ -33,6 +40,7 @@ export query mine(user: User, db: State) -> List<OwnTrail> {
     cover: Cover(trail),
     status: trail.status,
     withdrawn: access.own_edition(db, user, id)?.course.unreachable_stops().size else 0,
+    reported_plaques: reports.on_trail(db, user, id).size,
   })
 }
 

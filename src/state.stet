@@ -81,6 +81,9 @@ pub type State {
 
   // By trail id, seeker id and letter, and owned by the seeker.
   pub notes: store.Table<(Text, Text, Text), Private<Note>> = store.Table(),
+
+  // When a seeker said that they couldn't find a plaque, by trail id, plaque id and seeker id.
+  pub reports: store.Table<(Text, Text, Text), Moment> = store.Table(),
 }
 
 pub State is store.Tables
@@ -106,7 +109,7 @@ pub State is saved_state.Stored {
   // This runs after every change, whichever mutation, job or sign-up made it. If a rule is broken,
   // nothing is saved. state.tests breaks each one on purpose.
   fn rules(before: State, after: State, edit tx: saved_state.Tx) {
-    State { names, trails, drafts, editions, walks, notes } = after
+    State { names, trails, drafts, editions, walks, notes, reports } = after
 
     only_own_name = names.all_changes(before.names, (member_id, _, _) => member_id == tx.user_id)
     tx.guard_rule(
@@ -157,6 +160,14 @@ pub State is saved_state.Stored {
     only_own_notes = notes.all_changes(before.notes, (key, _, _) => key.1 == tx.user_id)
     kept_own_notes = tx.keeps_rule("only a seeker can change their notes", only_own_notes)
     proved require kept_own_notes
+
+    honest_reports = reports.all_changes(before.reports, (key, _, report) => {
+      if report is none { before.is_setter(tx.user_id, key.0) } else { key.2 == tx.user_id }
+    })
+
+    kept_reports =
+      tx.keeps_rule("a report is made by its seeker, and cleared by the setter", honest_reports)
+    proved require kept_reports
   }
 
   // A new release also tests these on the rows that it starts with.

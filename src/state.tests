@@ -3,12 +3,13 @@
 import ../share/course { formula_from, three_stops }
 
 // Returns whether the rules let `user_id` make this edit, starting from a State in which Ann has
-// published one trail, and Bo has reached its second stop.
+// published one trail, and Bo has reached its second stop and reported a plaque.
 fn is_allowed(user_id: Str, role: Int = 0, make_edit: fn(edit State)) -> Bool {
   var before = State {}
   before.trails.insert("quay", trail_by("ann"))
   force_publish(edit before, three_stops())
   force_walk(edit before, "bo", 2)
+  before.reports.put(("quay", "bell", "bo"), Moment.epoch())
   var after = copy before, tx = saved_state.fake_tx(user_id, Moment.epoch(), role)
   make_edit(edit after)
   saved_state.run_rules(before, after, edit tx)
@@ -94,4 +95,14 @@ test "only a seeker can change their notes" {
   note = Private("bo", Note { letter: "A", number: 1, question: "How many?" })
   expect is_allowed("bo", current => current.notes.put(("quay", "bo", "A"), note))
   expect not is_allowed("ann", current => current.notes.put(("quay", "bo", "A"), note))
+}
+
+test "a report is made by its seeker, and cleared by the setter" {
+  expect is_allowed("bo", current => current.reports.put(("quay", "bench", "bo"), Moment.epoch()))
+  expect not is_allowed(
+    "cy",
+    current => current.reports.put(("quay", "bench", "bo"), Moment.epoch()),
+  )
+  expect is_allowed("ann", current => current.reports.remove(("quay", "bell", "bo")))
+  expect not is_allowed("cy", current => current.reports.remove(("quay", "bell", "bo")))
 }

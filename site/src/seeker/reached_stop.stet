@@ -1,5 +1,7 @@
 // A stop that the seeker has unlocked.
-import /src/route { ShownStop }
+import widgets/dialog
+import /src/reports
+import /src/route { ShownPlaque, ShownStop }
 import /src/seeking { Progress }
 import ../trail_parts { PlaqueFrame, StopHeading }
 import ./notes { ClueWithNote }
@@ -10,10 +12,32 @@ pub view ReachedStop(trail_id: Text, progress: Progress, stop: ShownStop, number
     if not stop.directions.is_blank() { <p class="directions">{stop.directions}</p> }
     for plaque in stop.plaques {
       <PlaqueFrame name={plaque.name} is_gone={plaque.is_gone}>
+        view buttons() {
+          if progress.reported.has(plaque.id) {
+            <span class="badge warning">"Reported"</span>
+          } else if not plaque.is_gone {
+            <ReportButton trail_id={trail_id} plaque={plaque}/>
+          }
+        }
         for clue in plaque.clues {
           <ClueWithNote trail_id={trail_id} clue={clue} notes={progress.notes}/>
         }
       </PlaqueFrame>
     }
   </article>
+}
+
+view ReportButton(trail_id: Text, plaque: ShownPlaque) {
+  <button
+    class="ghost small"
+    aria-label="I can't find {plaque.name}"
+    on.click={
+      detail = "If it has gone, the setter can give you a formula that doesn't need it."
+      if await dialog.confirm("Can't find {plaque.name}?", detail, accept: "Tell the setter") {
+        await Server.reports.send(trail_id, plaque.id)
+      }
+    }
+  >
+    "I can't find it"
+  </button>
 }

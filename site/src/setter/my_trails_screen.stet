@@ -36,6 +36,11 @@ view OwnTrailCard(trail: OwnTrail) {
     <p class="muted">{trail.cover.area}</p>
     <p class="row">
       <StatusBadge status={trail.status}/>
+      if trail.reported_plaques > 0 {
+        <span class="badge warning">
+          "{trail.reported_plaques.with_noun("plaque", "plaques")} reported"
+        </span>
+      }
       if trail.withdrawn > 0 {
         <span class="badge danger">
           "{trail.withdrawn.with_noun("formula", "formulas")} to repair"

@@ -1,10 +1,12 @@
 // Where a setter builds one trail, and looks after it.
 import widgets/tabs
+import /src/reports
 import /src/setting
 import ../layout { Shell }
 import ./cover_tab { CoverTab }
 import ./my_trails_screen { StatusBadge }
 import ./publish_bar { PublishBar }
+import ./report { Report }
 import ./route_tab { RouteTab }
 
 table Tab | label: Str {
@@ -14,6 +16,7 @@ table Tab | label: Str {
 
 view WorkbenchScreen(id: Text, edit tab: Tab = :route) at "/set/{id}" in Shell {
   live bench = await Server.setting.workbench(id)
+  live reported = await Server.reports.list(id)
 
   <title>{@bench.cover.title}</title>
   <header>
@@ -22,6 +25,7 @@ view WorkbenchScreen(id: Text, edit tab: Tab = :route) at "/set/{id}" in Shell {
       <p class="row"><StatusBadge status={@bench.status}/>{@bench.cover.area}</p>
     </hgroup>
   </header>
+  for report in @reported { <Report bench={@bench} report={report}/> }
   <PublishBar bench={@bench}/>
   <tabs.Tabs
     id="workbench"
