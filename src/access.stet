@@ -53,6 +53,11 @@ pub fn save_draft(edit db: State, user: User, id: Str, draft: Draft) {
   db.drafts.put(id, Private(user.id, Draft { ..draft, revision: saved.revision + 1 }))
 }
 
+pub fn walks_for_setter(db: State, user: User, id: Str) -> List<((Text, Text), Walk)> {
+  _ = own_trail(db, user, id)
+  db.walks.all().under(id).to_list()
+}
+
 pub fn reports_to_setter(db: State, user: User, id: Str) -> List<((Text, Text, Text), Moment)> {
   _ = own_trail(db, user, id)
   db.reports.all().under(id).to_list()

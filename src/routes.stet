@@ -11,6 +11,7 @@ import ./plaques
 import ./publishing
 import ./reports
 import ./reset
+import ./seekers
 import ./seeking
 import ./setting
 import ./state { database }
@@ -34,6 +35,7 @@ pub fn add(edit router: backend.Router) {
   publishing.add_routes(edit router)
   reports.add_routes(edit router)
   reset.add_routes(edit router)
+  seekers.add_routes(edit router)
   seeking.add_routes(edit router)
   setting.add_routes(edit router)
   stops.add_routes(edit router)

@@ -8,9 +8,11 @@ import ./my_trails_screen { StatusBadge }
 import ./publish_bar { PublishBar }
 import ./report { Report }
 import ./route_tab { RouteTab }
+import ./seekers_tab { SeekersTab }
 
 table Tab | label: Str {
   route   | "Route"
+  seekers | "Seekers"
   cover   | "Cover"
 }
 
@@ -39,6 +41,7 @@ view WorkbenchScreen(id: Text, edit tab: Tab = :route) at "/set/{id}" in Shell {
   <tabs.Panel id="workbench">
     match @tab {
       :route => <RouteTab bench={@bench}/>
+      :seekers => <SeekersTab trail_id={id}/>
       :cover => <CoverTab bench={@bench}/>
     }
   </tabs.Panel>

@@ -1,0 +1,34 @@
+// Everyone who has started the trail, and where they are.
+import extra/data_table { DataTable, column }
+import widgets/relative_time { RelativeTime }
+import /src/seekers { Standing }
+
+pub view SeekersTab(trail_id: Text) {
+  live everyone = Server.seekers.list(trail_id)
+  live columns = [
+    column("name", "Seeker"),
+    column("reached", "Stop"),
+    column("stop", "Place"),
+    column("standing", "Status", filter: true),
+    column("arrived", "Unlocked"),
+  ]
+  live table = data_table.table(@everyone, seeker => seeker.id, @columns, default_sort: "-arrived")
+
+  <DataTable table={@table} label="Seekers" empty="Nobody has started this trail yet.">
+    view cell(seeker, field) {
+      match field {
+        "standing" => <StandingBadge standing={seeker.standing}/>
+        "arrived" => <RelativeTime at={seeker.arrived} is_past={true}/>
+        else => "{@table.cell_text(seeker, field)}"
+      }
+    }
+  </DataTable>
+}
+
+view StandingBadge(standing: Standing) {
+  match standing {
+    :walking => <span class="badge">"Walking"</span>
+    :awaiting_repair => <span class="badge danger">"Awaiting repair"</span>
+    :finished => <span class="badge success">"Finished"</span>
+  }
+}

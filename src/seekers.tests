@@ -1,0 +1,28 @@
+import test_tabs { css }
+import server/scenarios { wait }
+import ./account { joined }
+import ./fixtures { published }
+import ./main { play }
+
+with scenarios
+
+test "a setter sees where her seekers are, and who is waiting for her" with test_tabs {
+  play(() => {
+    trail = published(joined("ann"))
+    _ = published(trail.setter).seeker("ed")
+    for i, name in ["bo", "cy", "di"] {
+      seeker = trail.seeker(name, i + 1)
+      expect seeker.send(Server.seekers.list(trail.id)) fails e and e.kind is :not_found
+      wait(10m)
+    }
+
+    trail.lose(trail.tablet)
+    tab = trail.setter.open_tab("/set/{trail.id}")
+    tab.click("Seekers")
+    expect tab.texts(css("tbody tr")) == [
+      "di 3 The Beacon Finished 10 minutes ago",
+      "cy 2 Sailors' Chapel Awaiting repair 20 minutes ago",
+      "bo 1 Old Quay Walking 30 minutes ago",
+    ]
+  })
+}
