@@ -117,6 +117,8 @@ test "a seeker walks a trail from its cover to its end" with test_tabs {
 
     expect tab.texts(css(".grid-number")) == ["Grid 412 377", "Grid 409 375"]
     expect tab.texts(css(".waymark")) == ["2", "1"] and tab.value("Your result") == ""
+    expect tab.texts(css(".pin")) == ["1", "2"]
+    expect tab.texts(css(".legs li")) == ["1 to 2: 400 m northeast"]
     wait(12m)
     tab.type("Your result", "415381")
     tab.click("Unlock")

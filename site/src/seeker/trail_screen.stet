@@ -3,6 +3,7 @@ import icons { Icon }
 import /src/listing { Listing }
 import /src/seeking { Progress }
 import ../layout { Shell }
+import ../sketch_map { SketchMap }
 import ./reached_stop { ReachedStop }
 import ./way_on { Finish, WayOn }
 
@@ -75,5 +76,6 @@ view WalkSoFar(trail: Listing, progress: Progress) {
         }
       }
     </div>
+    <aside><SketchMap title="Your walk so far" grids={@stops.map(stop => stop.grid)}/></aside>
   </div>
 }

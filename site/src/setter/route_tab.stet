@@ -6,6 +6,7 @@ import widgets/dialog
 import /share/course { Stop }
 import /src/setting { Workbench }
 import /src/stops
+import ../sketch_map { SketchMap }
 import ../trail_parts { StopHeading }
 import ./formula_box { FormulaBox }
 import ./plaque_card { PlaqueCard }
@@ -33,6 +34,7 @@ pub view RouteTab(bench: Workbench) {
       }
     </div>
     <aside class="stack">
+      <SketchMap title="The route" grids={bench.course.stops.map(stop => stop.grid)}/>
       if bench.status == :draft and bench.course.stops.size > 1 { <StopOrder bench={bench}/> }
     </aside>
   </div>

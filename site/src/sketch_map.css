@@ -1,0 +1,8 @@
+svg { width: 100%; max-width: 24rem; height: auto; border-radius: var(--radius); background: light-dark(#f3f6ea, #1a2119) }
+line { stroke: light-dark(#c3d8e0, #2f4048) }
+.path { stroke: var(--primary-text); stroke-width: 3; stroke-dasharray: 1 7; stroke-linecap: round }
+circle { fill: var(--primary); stroke: var(--card); stroke-width: 2 }
+text { fill: var(--muted-foreground); font-size: 12px; font-weight: 700 }
+.pin { fill: var(--primary-foreground); text-anchor: middle; dominant-baseline: central }
+.legs { padding: 0; list-style: none }
+.legs:not(:has(li)) { display: none }
