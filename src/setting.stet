@@ -57,6 +57,10 @@ export query workbench(user: User, db: State, id: Text) -> Workbench {
 }
 
 export mutation create(user: User, edit db: State, edit tx: Tx, cover: Cover) -> Text {
+  add_trail(edit db, edit tx, user, cover, Draft {})
+}
+
+pub fn add_trail(edit db: State, edit tx: Tx, user: User, cover: Cover, draft: Draft) -> Text {
   if access.own_trails(db, user).size >= max_trails {
     fail calls.invalid("You can set up to {max_trails} trails.")
   }
@@ -64,7 +68,7 @@ export mutation create(user: User, edit db: State, edit tx: Tx, cover: Cover) ->
   id = tx.new_id()
   Cover { title, area, summary } = cover
   db.trails.insert(id, Trail { setter_id: user.id, title, area, summary })
-  db.drafts.insert(id, Private(user.id, Draft {}))
+  db.drafts.insert(id, Private(user.id, draft))
   id
 }
 

@@ -2,6 +2,7 @@
 import editing { Draft }
 import icons { Icon }
 import router
+import /src/example
 import /src/setting { Cover, OwnTrail }
 import /src/state { Status }
 import ../layout { FormButtons, FormDialog, Shell }
@@ -22,7 +23,17 @@ view MyTrails() at "/set" in Shell {
     </button>
   </header>
   if @trails.is_empty() {
-    <p class="empty">"You haven't set a trail yet."</p>
+    <div class="empty">
+      <p>"You haven't set a trail yet."</p>
+      <button
+        on.click={
+          id = await Server.example.copy_to_draft()
+          router.push("/set/{id}")
+        }
+      >
+        "Try an example"
+      </button>
+    </div>
   }
   <ul class="trail-cards">
     for trail in @trails { <OwnTrailCard trail={trail}/> }
