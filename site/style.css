@@ -5,6 +5,8 @@
 
 :root {
   --font-heading: "Iowan Old Style", "Palatino Linotype", Palatino, Georgia, serif;
+  --map-paper: light-dark(#f3f6ea, #1a2119);
+  --map-line: light-dark(#cfe0e4, #2f4048);
   --brass: light-dark(#f1dfae, #54431a);
   --brass-text: light-dark(#553f08, #f7e7b9);
 }
@@ -33,6 +35,11 @@ fieldset[name=code] { display: contents }
 .trail-card h3 a::after { content: ""; position: absolute; inset: 0 }
 .trail-card:hover { border-color: var(--primary) }
 .trail-cards .trail-card > :last-child { margin-top: auto }
+.waymarks { display: flex; align-items: center; justify-content: space-between; height: 4rem; margin-bottom: .25rem; padding-inline: 1.25rem; border-radius: var(--radius); background: repeating-linear-gradient(90deg, var(--primary-text) 0 3px, transparent 0 8px) center / calc(100% - 3rem) 2px no-repeat, linear-gradient(var(--map-line) 1px, transparent 0) center / 1.25rem 1.25rem, linear-gradient(90deg, var(--map-line) 1px, transparent 0) center / 1.25rem 1.25rem, var(--map-paper) }
+.waymarks span { flex: 0 1 1.1rem; aspect-ratio: 1; border: 2px solid var(--primary-text); border-radius: 50%; background: var(--card) }
+.waymarks .reached { background: var(--primary-text) }
+section:has(> .trail-cards) { border-top: 0; padding-top: 0 }
+section:has(> .trail-cards) input[type=search] { width: 16rem }
 
 .with-aside { display: grid; grid-template-columns: minmax(0, 1fr); gap: 1.5rem; align-items: start }
 @media (min-width: 56rem) {
@@ -68,7 +75,7 @@ fieldset[name=code] { display: contents }
 /* Formulas */
 
 .formula { font-size: 1.15rem; line-height: 1.9; font-variant-numeric: tabular-nums }
-.leg { display: grid; gap: .4rem; margin-inline-start: clamp(.5rem, 4vw, 2.4rem); padding-inline-start: 1rem; border-inline-start: 3px dotted var(--primary); scroll-margin-block: 6rem; outline: none }
+.leg { display: grid; gap: .4rem; margin-inline-start: clamp(.5rem, 4vw, 2.4rem); padding-inline-start: 1rem; border-inline-start: 3px dotted var(--primary); scroll-margin-block: 7rem; outline: none }
 .leg.broken { border-color: var(--destructive) }
 .leg-title, .outcome { display: flex; align-items: center; gap: .4rem }
 .leg-title { color: var(--muted-foreground); font-weight: 600 }
@@ -85,7 +92,7 @@ fieldset[name=code] { display: contents }
 .publish-bar > div { flex: 1 1 16rem }
 .publish-bar.urgent { border-color: var(--destructive); background: color-mix(in srgb, var(--destructive) 7%, var(--card)) }
 @media (min-width: 56rem) {
-  .publish-bar { position: sticky; top: calc(var(--look-bars) + .5rem); z-index: 1; box-shadow: 0 2px 10px #0001 }
+  .publish-bar { position: sticky; top: var(--look-bars); z-index: 1; box-shadow: 0 2px 10px #0001 }
 }
 
 /* Walking */

@@ -13,6 +13,7 @@ test "the first screen shows open trails, and each person's own progress" with t
     (bo, cy) = (trail.seeker("bo", 2), trail.seeker("cy", 3))
     _ = trail.seeker("di", 2)
     expect bo.open_tab("/").texts(css(".standing")) == ["At stop 2 of 3"]
+    expect bo.open_tab("/").count(css(".waymarks .reached")) == 2
     expect cy.open_tab("/").texts(css(".standing")) == ["Finished"]
 
     tab = joined("ed").open_tab("/")

@@ -23,6 +23,8 @@ test "notes are worked into the formula, right or wrong, and last through a repa
     note(tab, "A", "1887")
     note(tab, "B", "10")
     expect tab.texts(css(".working")) == ["From your notes: 1887 × 218 + 10 × 84 + 3 = 412209"]
+    note(tab, "B", "twelve")
+    expect tab.has_text(css("body"), "That wasn't noted.")
     note(tab, "B", "")
     expect tab.texts(css(".working")) == ["Note B to see the sum worked out."]
 

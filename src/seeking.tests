@@ -119,6 +119,7 @@ test "a seeker walks a trail from its cover to its end" with test_tabs {
     expect tab.texts(css(".waymark")) == ["2", "1"] and tab.value("Your result") == ""
     expect tab.texts(css(".pin")) == ["1", "2"]
     expect tab.texts(css(".legs li")) == ["1 to 2: 400 m northeast"]
+    expect tab.texts(css(".bearing")) == ["From Old Quay, it's 400 m northeast."]
     wait(12m)
     tab.type("Your result", "415381")
     tab.click("Unlock")

@@ -1,5 +1,5 @@
-svg { width: 100%; max-width: 24rem; height: auto; border-radius: var(--radius); background: light-dark(#f3f6ea, #1a2119) }
-line { stroke: light-dark(#c3d8e0, #2f4048) }
+svg { width: 100%; max-width: 24rem; height: auto; border-radius: var(--radius); background: var(--map-paper) }
+line { stroke: var(--map-line) }
 .path { stroke: var(--primary-text); stroke-width: 3; stroke-dasharray: 1 7; stroke-linecap: round }
 circle { fill: var(--primary); stroke: var(--card); stroke-width: 2 }
 text { fill: var(--muted-foreground); font-size: 12px; font-weight: 700 }

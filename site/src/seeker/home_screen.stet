@@ -56,6 +56,9 @@ view Home(edit search: Text = "", edit before: Text? = none) at "/" in Shell {
 
 view TrailCard(trail: Listing) {
   <li class="card trail-card">
+    <div class="waymarks" aria-hidden="true">
+      for position in 0..trail.stops { <span class.reached={position < trail.reached}></span> }
+    </div>
     <h3><a href="/trails/{trail.id}">{trail.cover.title}</a></h3>
     <p class="muted">"{trail.cover.area} · set by {trail.setter}"</p>
     if trail.reached == 0 {
@@ -67,10 +70,9 @@ view TrailCard(trail: Listing) {
     } else if trail.reached == trail.stops {
       <p class="standing"><span class="badge success"><Icon name={icons.flag}/>"Finished"</span></p>
     } else {
-      <label class="standing">
-        "At stop {trail.reached} of {trail.stops}"
-        <progress value={trail.reached} max={trail.stops}></progress>
-      </label>
+      <p class="standing">
+        <span class="badge primary">"At stop {trail.reached} of {trail.stops}"</span>
+      </p>
     }
   </li>
 }

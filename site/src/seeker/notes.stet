@@ -1,4 +1,5 @@
 // A seeker's notes, and the sum that they add up to.
+import calls
 import /share/formula { Formula, Number, Reading, look_up }
 import /src/notebook { OwnNote }
 import /src/route { ShownClue }
@@ -10,6 +11,7 @@ pub view ClueWithNote(trail_id: Text, clue: ShownClue, notes: [OwnNote]) {
     call => call.args.id == trail_id and call.args.letter == clue.letter
   )
   live number: Number? = if @saving is some(call) { call.args.number } else { @saved?.number }
+  live shown: Text = if @number is some(noted) { "{noted}" } else { "" }
 
   <div class="clue">
     <Letter letter={clue.letter}/>
@@ -19,13 +21,22 @@ pub view ClueWithNote(trail_id: Text, clue: ShownClue, notes: [OwnNote]) {
       inputmode="numeric"
       autocomplete="off"
       placeholder="?"
-      value={@number}
-      on.change={Server.notebook.write(trail_id, clue.letter, value)}
+      value={@shown}
+      on.change={Server.notebook.write(trail_id, clue.letter, read_note(value))}
     />
   </div>
   if @saved is some(note) and note.question != clue.question {
     <small class="warning">"When you noted this, the question was “{note.question}”."</small>
   }
+}
+
+// A blank field rubs the note out.
+fn read_note(typed: Str) -> Number? {
+  if typed.is_blank() { return none }
+  if typed.trim().to_int() is some(whole) and Number.of(whole) is some(number) { return number }
+  fail calls.invalid(
+    "That wasn't noted. Every answer is a whole number under a million, in digits."
+  )
 }
 
 // This works from the seeker's own notes, so it's only as right as they are.

@@ -3,12 +3,18 @@ import widgets/dialog
 import /src/reports
 import /src/route { ShownPlaque, ShownStop }
 import /src/seeking { Progress }
+import ../sketch { step_between }
 import ../trail_parts { PlaqueFrame, StopHeading }
 import ./notes { ClueWithNote }
 
 pub view ReachedStop(trail_id: Text, progress: Progress, stop: ShownStop, number: Int) {
   <article class="card stack stop">
     <StopHeading number={number} name={stop.name} grid_number={stop.grid}/>
+    if progress.route.stops.get(number - 2) is some(previous) {
+      <p class="bearing">
+        "From {previous.name}, it's {step_between(previous.grid, stop.grid).text()}."
+      </p>
+    }
     if not stop.directions.is_blank() { <p class="directions">{stop.directions}</p> }
     for plaque in stop.plaques {
       <PlaqueFrame name={plaque.name} is_gone={plaque.is_gone}>

@@ -54,7 +54,7 @@ fn complaint_about(verdict: Verdict) -> Text? {
 
 view RepairNotice(repair: Repair, setter: Str) {
   <div class="alert success repair-notice">
-    <p>"{setter} repaired this formula " <RelativeTime at={repair.at} is_past={true}/> "."</p>
+    <p>"{setter} has repaired this formula · " <RelativeTime at={repair.at} is_past={true}/></p>
     if not repair.message.is_blank() { <p>"“{repair.message}”"</p> }
   </div>
 }
