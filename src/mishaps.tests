@@ -1,0 +1,110 @@
+// What happens when people act at once, replies get lost, and the server stops.
+import calls { Seen }
+import tasks
+import test_tabs { css }
+import server/scenarios { kill, start, wait }
+import ./account { joined }
+import ./fixtures { published }
+import ./main { play }
+import ./publishing
+import ./seeking { ahead_of }
+
+with scenarios
+
+test "a plaque goes just as a repair that uses it is published, and as a seeker unlocks a stop" {
+  play(() => {
+    simulate(only: [], () => {
+      trail = published(joined("ann"))
+      bo = trail.seeker("bo")
+      trail.lose(trail.tablet)
+      trail.set_formula(trail.beacon, "A * 220 + 241")
+      publishing = Server.publishing.publish(trail.id, Seen.of(trail.workbench().revision))
+      _ = tasks.map_index(3, i => match i {
+        0 => trail.setter.post_call(publishing)
+        1 => trail.setter.post_call(Server.publishing.mark_gone(trail.id, trail.bell))
+        else => bo.post_call(Server.seeking.try_number(trail.id, 1, "412377"))
+      })
+
+      expect trail.route_of(bo).stops.size == 2 and ahead_of(trail, bo) == "awaiting repair"
+    })
+  })
+}
+
+test "of eight guesses that are sent at once, only five are tried" {
+  play(() => {
+    simulate(only: [], () => {
+      trail = published(joined("ann"))
+      bo = trail.seeker("bo")
+      verdicts = tasks.map_index(8, i => bo.send(Server.seeking.try_number(trail.id, 1, "{i + 1}")))
+      expect verdicts.count(verdict => verdict is :wrong(_)) == 5
+    })
+  })
+}
+
+test "a miss and an unlock each count once, whatever the network does" with test_tabs {
+  play(() => {
+    trail = published(joined("ann"))
+    tab = trail.seeker("bo").open_tab("/trails/{trail.id}")
+    trouble = each(0..3)
+    for (typed, shown) in [
+      ("1", "That isn't it. You have 4 tries left before a short pause."),
+      ("412377", "Stop 2 of 3"),
+    ] {
+      tab.type("Your result", typed)
+      tab.set_network(match trouble {
+        0 => :lost_request(1)
+        1 => :lost_reply(1)
+        else => :repeat(5s)
+      })
+
+      tab.click("Unlock")
+      wait(45s)
+      expect tab.is_visible(shown)
+    }
+  })
+}
+
+test "an unlock is saved once, even if the server crashes or its disk fails" {
+  play(() => {
+    trail = published(joined("ann"))
+    bo = trail.seeker("bo")
+    (same_call, unlocking) =
+      (bo.with_header("idempotency-key", "k1"), Server.seeking.try_number(trail.id, 1, "412377"))
+    _ = simulate(() => same_call.post_call(unlocking))
+    expect same_call.send(unlocking) == :unlocked and trail.route_of(bo).stops.size == 2
+  })
+}
+
+test "a restart in the middle of a repair loses neither the repair nor anyone's progress" {
+  play(() => {
+    trail = published(joined("ann"))
+    bo = trail.seeker("bo", 2)
+    trail.lose(trail.tablet)
+    trail.set_formula(trail.beacon, "A * 220 + 241")
+    kill()
+    start([])
+    expect ahead_of(trail, bo) == "awaiting repair"
+    trail.publish()
+    expect ahead_of(trail, bo) == "A × 220 + 241"
+  })
+}
+
+test "a result that was typed during a pause outlasts a repair, and works afterward"
+    with test_tabs {
+  play(() => {
+    trail = published(joined("ann"))
+    bo = trail.seeker("bo")
+    for _ in 0..5 { _ = trail.try_number(bo, "1") }
+    tab = bo.open_tab("/trails/{trail.id}")
+    tab.type("Your result", "412377")
+    tab.click("Unlock")
+    expect tab.is_visible("That's too many tries for now. Try again in 5 minutes.")
+    trail.lose(trail.bench)
+    trail.set_formula(trail.chapel, "A * 218 + 1011")
+    trail.publish()
+    wait(5m)
+    expect tab.texts(css(".formula")) == ["A × 218 + 1011"]
+    tab.click("Unlock")
+    expect tab.is_visible("Stop 2 of 3")
+  })
+}
