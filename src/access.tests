@@ -1,9 +1,23 @@
+import calls { Edit, Seen }
 import server/access_test { Customer }
-import server/scenarios { anonymous }
+import server/scenarios { Reply, TestClient, anonymous }
 import server/two_worlds
+import ../share/course { Name }
+import ../share/details { PlaqueDetails, StopDetails }
+import ../share/formula { Number }
+import ../share/grid
 import ./account { joined, signed_in }
+import ./fixtures { Harbor, drafted, plaque_of, published }
+import ./formulas
 import ./main { play }
+import ./notebook
 import ./people { invited }
+import ./plaques
+import ./publishing
+import ./reports
+import ./seeking
+import ./setting { Cover, harbor }
+import ./stops { place }
 
 // This fails if a user can see or change what's another's, or use what's only for staff. It finds
 // each export by itself. What the app is meant to share is listed here.
@@ -12,12 +26,13 @@ test "each route keeps users apart" with scenarios {
   access_test.run(play, set_up_users, [
     :shared("/_calls/account/join"),
     :shared("/_calls/reset/*"),
+    :shared_reply("/_calls/listing/open_trails"),
+    :shared("/_calls/seeking/outing /_calls/seeking/start"),
   ])
 }
 
 // The test above lets a `:shared` route send anything. This one plays a scene twice, changing only
-// a secret, and fails if any route then sends an outsider something different. Copy it for each
-// thing that your app hides, such as a private title or a bid.
+// a secret, and fails if any route then sends an outsider something different.
 test "only staff can tell what a member's email address is" with scenarios {
   set_time_limit(5m)
   two_worlds.run(play, worlds => {
@@ -29,6 +44,58 @@ test "only staff can tell what a member's email address is" with scenarios {
       () => admin.post_call(Server.people.invite("Ann", "amy@example.com", :member)),
     )
   })
+}
+
+// Trying a number is left out, since it's meant to tell the right one from the rest.
+test "a seeker can't tell what the answers are, what's further on, or what others have noted"
+    with scenarios {
+  set_time_limit(10m)
+  two_worlds.run(
+    play,
+    worlds => {
+      trail = published(joined("ann"))
+      (bo, cy) = (trail.seeker("bo"), trail.seeker("cy"))
+      _ = worlds.secretly_either(
+        owner: trail.setter,
+        outsiders: [bo],
+        () => republish_with(trail, cy, year: 1890, name: "Windmill"),
+        () => republish_with(trail, cy, year: 1905, name: "Boathouse"),
+      )
+
+      // The test can't make these up by itself.
+      was = place("Windmill", "413 031")
+      _ = bo.post_call(Server.stops.add(trail.id, was))
+      _ = bo.post_call(Server.stops.change(trail.id, trail.chapel, Edit.of(was, was)))
+      guess = Edit.of(Text("A × 218 + B × 84 + 3"), Text("B + 413019"))
+      _ = bo.post_call(Server.formulas.set(trail.id, trail.chapel, guess))
+    },
+    except: ["POST /_calls/seeking/try_number"],
+  )
+}
+
+// Changes all that's hidden from a seeker at the first stop, and leaves their formula as it is.
+fn republish_with(trail: Harbor, rival: TestClient, year: Number, name: Name) -> Reply {
+  set_first_answer(trail, trail.bell, year)
+  set_first_answer(trail, trail.tablet, year + 1)
+  relocate(trail, 1, place(name, grid.text(year * 218 + 1011)))
+  relocate(trail, 2, place(name, grid.text(year * 220)))
+  trail.set_formula(trail.beacon, "A * 219 + {year}")
+  rival.send(Server.notebook.write(trail.id, "A", year))
+  trail.setter.post_call(
+    Server.publishing.publish(trail.id, Seen.of(trail.workbench().revision), name)
+  )
+}
+
+fn set_first_answer(trail: Harbor, plaque_id: Str, answer: Number) {
+  was = PlaqueDetails(plaques.find(trail.workbench().course, plaque_id))
+  var now = copy was
+  now.clues[0].answer = answer
+  _ = trail.setter.send(Server.plaques.change(trail.id, plaque_id, Edit.of(was, now)))
+}
+
+fn relocate(trail: Harbor, position: Size, details: StopDetails) {
+  stop = trail.workbench().course.stops[position]
+  _ = trail.setter.send(Server.stops.change(trail.id, stop.id, Edit.of(StopDetails(stop), details)))
 }
 
 // List what a lower role may use after `except`, so that a route that's added later is refused too.
@@ -44,6 +111,7 @@ fn set_up_users(name: Str) -> Customer {
   expect signed_out.post("/_calls/sign_out", "").status() == 204
   ((clerk, _), (leaver, leaver_id)) =
     (invited("clerk-{name}", :staff), invited("left-{name}", :staff))
+  set_and_walk_a_trail(user, name)
   Customer {
     people: [user],
     staff: [copy admin, copy clerk],  // They may see every user's data.
@@ -51,4 +119,27 @@ fn set_up_users(name: Str) -> Customer {
     refused: [(signed_out, "/_calls/account/my_name"), (clerk, only_for_admins)],
     leavers: [(leaver, admin.new_call(Server.people.set_disabled(leaver_id, true)))],
   }
+}
+
+// This sends one working request to each export that the test can't find one for.
+fn set_and_walk_a_trail(user: TestClient, name: Name) {
+  trail = drafted(user)
+  _ = user.send(Server.setting.change_cover(trail.id, Edit.of(harbor, Cover {
+    ..harbor,
+    title: name,
+  })))
+
+  relocate(trail, 0, place(name, "409 375"))
+  set_first_answer(trail, trail.bell, 1887)
+  trail.publish()
+  user.send(Server.publishing.discard_changes(trail.id, Seen.of(trail.workbench().revision)))
+  user.send(Server.seeking.start(trail.id))
+  user.send(Server.reports.send(trail.id, trail.bell))
+  _ = trail.try_number(user, "1")
+  user.send(Server.notebook.write(trail.id, "B", 7))
+
+  draft = drafted(user)
+  user.send(Server.stops.move(draft.id, draft.chapel, draft.beacon))
+  user.send(Server.plaques.remove(draft.id, Seen.of(draft.workbench().course.plaques()[2])))
+  user.send(Server.stops.remove(draft.id, Seen.of(draft.workbench().course.stops[2])))
 }
