@@ -71,6 +71,18 @@ fn leads_to(formula: Formula, stops: [Stop], stop_id: Str) -> Bool {
 
 // Whether all of its formulas are right. A stop may have none, as it does while it awaits repair.
 pub fn Course.is_sound(self) -> Bool {
+  // The store's rule and the code that keeps it both call this, so only this claim would notice a
+  // mistake in it.
+  claim if result {
+    every stop_id, formula in @formulas {
+      any position in 0..@stops.size {
+        @stops[position].id == stop_id
+          and formula.uses_only(answers_before(@stops, position))
+          and formula.exact_value(answers_before(@stops, position)) == @stops[position].grid
+      }
+    }
+  }
+
   @formulas.all((stop_id, formula) => leads_to(formula, @stops, stop_id))
 }
 

@@ -111,7 +111,6 @@ pub fn route_so_far(db: State, user: User, id: Str) -> Route {
   route.so_far(stored.read(private_rows.read_as(stored.owner)) else never, walk)
 }
 
-// A query mustn't call this, since nothing would count its misses.
 pub fn is_next_number(db: State, user: User, id: Str, typed: Grid) -> Bool {
   walk = started_walk(db, user, id)
   stored = db.editions.get(id) else panic("a trail that has been started stays published")

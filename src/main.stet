@@ -15,6 +15,7 @@ import server/saved_state
 import ./access
 import ./people
 import ./routes
+import ./seeking
 import ./state { database }
 
 // Only these functions can look inside a private row.
@@ -25,6 +26,9 @@ claim never uses private_rows.read_as except [
   state.State.rules,
   state.State.invariants,
 ]
+
+// Any other way to test a number would let a seeker guess without a pause.
+claim never uses access.is_next_number except [seeking.try_number]
 
 fn main() {
   system.private_file_modes()  // so that this machine's other users can't read what it saves

@@ -53,7 +53,7 @@ export mutation discard_changes(user: User, edit db: State, id: Text, revision: 
 // are withdrawn, and stay in the draft for the repair to start from.
 export mutation mark_gone(user: User, edit db: State, id: Text, plaque_id: Text) {
   set_gone_in_draft(edit db, user, id, plaque_id, true)
-  reports.clear(edit db, id, plaque_id)
+  reports.clear(edit db, user, id, plaque_id)
 
   var edition = access.own_edition(db, user, id) else return
   edition.course.edit_plaque(plaque_id, (edit plaque) => plaque.is_gone = true)

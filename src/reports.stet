@@ -38,9 +38,12 @@ export mutation dismiss(user: User, edit db: State, id: Text, seen: Seen<Reporte
   reported = on_trail(db, user, id)
   saved = reported.first_where(it => it.plaque_id == seen.value.plaque_id) else return
   seen.check_unchanged(saved)
-  clear(edit db, id, saved.plaque_id)
+  clear(edit db, user, id, saved.plaque_id)
 }
 
-pub fn clear(edit db: State, id: Str, plaque_id: Str) {
-  for key in db.reports.all().under((id, plaque_id)).keys() { db.reports.remove(key) }
+pub fn clear(edit db: State, user: User, id: Str, plaque_id: Str) {
+  _ = access.own_trail(db, user, id)
+  for (_, _, seeker_id) in db.reports.all().under((id, plaque_id)).keys() {
+    db.reports.remove((id, plaque_id, seeker_id))
+  }
 }

@@ -1,6 +1,6 @@
 // The part of a published course that a seeker may see. None of these types can hold an answer.
 import ../share/course { Plaque, Stop }
-import ../share/formula { Formula }
+import ../share/formula { Formula, Number }
 import ../share/grid { Grid }
 import ./state { Edition, Repair }
 import ./walk { Walk }
@@ -51,4 +51,28 @@ fn ahead(edition: Edition, walk: Walk) -> Ahead {
     some(repair) if repair.at >= walk.arrivals[0] => :puzzle(Puzzle { formula, repair })
     else => :puzzle(Puzzle { formula, repair: none })
   }
+}
+
+// ## What's proved about secrets
+
+// Whatever an answer is changed to, a seeker is shown the same.
+pub fn hides_answers(edition: Edition, walk: Walk, at: (Size, Size, Size), other: Number) -> Bool {
+  require walk.reached() <= edition.course.stops.size
+  claim result
+
+  (stop, plaque, clue) = at
+  var changed = copy edition
+  changed.course.stops[stop].plaques[plaque].clues[clue].answer = other
+  so_far(changed, walk) == so_far(edition, walk)
+}
+
+// The same goes if a stop that they haven't reached gets another name, place, directions and
+// plaques.
+pub fn hides_later_stops(edition: Edition, walk: Walk, position: Size, other: Stop) -> Bool {
+  require walk.reached() <= position < edition.course.stops.size
+  claim result
+
+  var changed = copy edition
+  changed.course.stops[position] = Stop { ..other, id: edition.course.stops[position].id }
+  so_far(changed, walk) == so_far(edition, walk)
 }

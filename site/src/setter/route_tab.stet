@@ -13,6 +13,7 @@ import ./plaque_card { PlaqueCard }
 import ./plaque_dialogs { NewPlaqueDialog }
 import ./stop_dialogs { EditStopDialog, NewStopDialog }
 
+// allow(old-index): a position is only used for drawing, and the handlers go by ids.
 pub view RouteTab(bench: Workbench) {
   var is_adding = false
 
