@@ -90,6 +90,7 @@ section:has(> .trail-cards) input[type=search] { width: 16rem }
 
 .publish-bar { display: flex; flex-wrap: wrap; align-items: center; gap: .5rem 1rem; padding-block: .75rem }
 .publish-bar > div { flex: 1 1 16rem }
+.publish-bar .link { height: auto; white-space: normal; text-align: start; overflow-wrap: anywhere }
 .publish-bar.urgent { border-color: var(--destructive); background: color-mix(in srgb, var(--destructive) 7%, var(--card)) }
 @media (min-width: 56rem) {
   .publish-bar { position: sticky; top: var(--look-bars); z-index: 1; box-shadow: 0 2px 10px #0001 }

@@ -27,7 +27,8 @@ test "each route keeps users apart" with scenarios {
     :shared("/_calls/account/join"),
     :shared("/_calls/reset/*"),
     :shared_reply("/_calls/listing/open_trails"),
-    :shared("/_calls/seeking/outing /_calls/seeking/start"),
+    :shared("/_calls/seeking/outing"),
+    :shared_input("/_calls/seeking/start", "id"),
   ])
 }
 

@@ -108,3 +108,19 @@ test "a result that was typed during a pause outlasts a repair, and works afterw
     expect tab.is_visible("Stop 2 of 3")
   })
 }
+
+test "neither page breaks under random use, or spills off a phone" with test_tabs {
+  set_time_limit(3m)
+  play(() => {
+    trail = published(joined("ann"))
+    trail.lose(trail.bell)
+    for tab in [
+      trail.setter.open_tab("/set/{trail.id}"),
+      trail.seeker("bo", 2).open_tab("/trails/{trail.id}"),
+    ] {
+      tab.resize(360, 740)
+      expect not tab.overflows_horizontally(css("html"))
+      tab.run_random_steps(40)
+    }
+  })
+}

@@ -63,3 +63,11 @@ test "a clue that's further on is refused just as one that doesn't exist is" {
       and e.message == "That clue isn't at any stop that you've reached."
   })
 }
+
+test "someone who hasn't started a trail can't keep notes on it" {
+  play(() => {
+    trail = published(joined("ann"))
+    expect joined("bo").send(Server.notebook.write(trail.id, "A", 1)) fails e
+      and e.message == "You haven't started that trail."
+  })
+}

@@ -6,7 +6,7 @@ import ../share/formula_parser
 import ./fitting { Term }
 
 const max_proposals = 3
-const max_clues_tried = 6
+const max_clues_combined = 6
 
 // `earliest_stop` is the position of the first stop that it needs a clue from. Seekers may have
 // left that stop without noting it.
@@ -47,9 +47,16 @@ fn best(course: Course, position: Size, kept: [Term]) -> List<Proposal> {
       and keeps_secrets(proposal.formula, course, position)
   }
 
+  // The nearest clues are tried together. If that finds too few, the rest are tried one by one.
+  clues = usable_clues(course, position, kept)
+  split = max(0, clues.size - max_clues_combined)
+  near = shapes(clues[split..])
+  far = clues[..split].reversed().map(clue => List.filled(1, clue))
+
   (target, avoided) = (course.stops[position].grid, Set.of(all_answers(course)))
   var found = List<Proposal>()
-  for terms in shapes(nearest_clues(course, position, kept)) {
+  for i, terms in near + far {
+    if i >= near.size and found.size >= max_proposals { break }
     formula = fitting.fit(kept, terms, target, avoided) else continue
     if formula_parser.is_too_long(formula.text()) { continue }
     if is_right(formula, course.stops, position) and keeps_secrets(formula, course, position) {
@@ -89,15 +96,12 @@ fn summands(formula: Formula) -> List<Formula> {
   if formula is :sum(left, right) { summands(left) + summands(right) } else { [formula] }
 }
 
-// The last few clues that could be added. An answer of 0 or 1 would hide nothing.
-fn nearest_clues(course: Course, position: Size, kept: [Term]) -> List<Term> {
+// The clues that could be added, in walking order. An answer of 0 or 1 would hide nothing.
+fn usable_clues(course: Course, position: Size, kept: [Term]) -> List<Term> {
   (used, target) = (kept.flat_map(term => term.formula.letters()), course.stops[position].grid)
   answers = answers_before(course.stops, position)
   usable = answers.filter(it => 1 < it.number <= target and not used.has(it.letter))
-  usable[max(0, usable.size - max_clues_tried)..].map(it => Term {
-    formula: :clue(it.letter),
-    value: it.number,
-  })
+  usable.map(it => Term { formula: :clue(it.letter), value: it.number })
 }
 
 // The ways to combine up to three clues, before they're given multipliers.

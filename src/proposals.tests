@@ -84,3 +84,20 @@ test "each proposal comes out right by hand, and can be saved" (
     expect is_right(formula_from(proposal.formula.text()), course.stops, 1)
   }
 }
+
+test "the largest course gets proposals, though every number up to 961 is an answer" {
+  var course = Course {}, answer = 2
+  for stop_number in 0..30 {
+    var plaques = List<Plaque>()
+    for _ in 0..8 {
+      plaques.push(
+        plaque_with("sign", List.filled_by(4, i => (Text("N{answer + i}"), Number(answer + i))))
+      )
+      answer += 4
+    }
+
+    course.stops.push(stop_with("stop {stop_number}", 412_000 + stop_number, plaques))
+  }
+
+  expect for_stop(course, each(1, 29)).size == 3
+}

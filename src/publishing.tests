@@ -146,3 +146,28 @@ test "changes that haven't been published can be discarded" with test_tabs {
     expect tab.texts(css(".formula")) == [to_chapel, to_beacon]
   })
 }
+
+test "a setter closes a trail, and reopens it" with test_tabs {
+  play(() => {
+    trail = published(joined("ann"))
+    (tab, other) = (trail.setter.open_tab("/set/{trail.id}"), joined("bo").open_tab("/"))
+    tab.click("Cover")
+    tab.click("Close trail")
+    trail.publish()  // Publishing doesn't reopen it.
+    other.visit("/trails/{trail.id}")
+    expect other.is_visible("This trail is closed to new seekers.")
+    tab.click("Reopen trail")
+    other.reload()
+    expect other.is_visible("Start walking")
+  })
+}
+
+test "the notice of a broken formula leads to it from any tab" with test_tabs {
+  play(() => {
+    trail = published(joined("ann"))
+    trail.lose(trail.tablet)
+    tab = trail.setter.open_tab("/set/{trail.id}?tab=seekers")
+    tab.click("Stop 3, The Beacon, needs a formula that works.")
+    expect tab.is_focused(css("#to-stop-3"))
+  })
+}

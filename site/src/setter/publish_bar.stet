@@ -19,7 +19,8 @@ fn stage_of(bench: Workbench) -> Stage {
   if published == bench.course { :up_to_date } else { :edited }
 }
 
-pub view PublishBar(bench: Workbench) {
+// `on.show` asks for the formula that leads to the stop at that position.
+pub view PublishBar(bench: Workbench, on.show: Size) {
   var is_publishing = false
   live stage = stage_of(bench)
   live obstacle = bench.course.obstacle()
@@ -36,7 +37,9 @@ pub view PublishBar(bench: Workbench) {
           :up_to_date => "Seekers have the latest version."
         }
       </strong>
-      if @obstacle is some(obstacle) { <Obstacle bench={bench} text={obstacle}/> }
+      if @obstacle is some(obstacle) {
+        <Obstacle bench={bench} text={obstacle} on.show={on.show(value)}/>
+      }
     </div>
     if bench.published is some(published) and published != bench.course.without_wrong_formulas() {
       <DiscardButton bench={bench}/>
@@ -55,10 +58,10 @@ pub view PublishBar(bench: Workbench) {
   }
 }
 
-view Obstacle(bench: Workbench, text: Str) {
+view Obstacle(bench: Workbench, text: Str, on.show: Size) {
   <p>
     if bench.course.unreachable_stops().first() is some(position) {
-      <a href="/set/{bench.id}#to-stop-{position + 1}">{text}</a>
+      <button class="link" on.click={on.show(position)}>{text}</button>
     } else {
       {text}
     }

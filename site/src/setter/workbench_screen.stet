@@ -28,7 +28,13 @@ view WorkbenchScreen(id: Text, edit tab: Tab = :route) at "/set/{id}" in Shell {
     </hgroup>
   </header>
   for report in @reported { <Report bench={@bench} report={report}/> }
-  <PublishBar bench={@bench}/>
+  <PublishBar
+    bench={@bench}
+    on.show={
+      @tab = :route
+      Window.focus("to-stop-{value + 1}")
+    }
+  />
   <tabs.Tabs
     id="workbench"
     aria-label="This trail"
