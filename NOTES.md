@@ -29,3 +29,13 @@
 - A trail can be published once it has two stops, and every stop but the first has a right formula.
 - A plaque can carry several clues, and they all go when it does.
 - A seeker who already has the right number can use it while its formula is withdrawn.
+- After five wrong numbers in a row, a seeker has to wait five minutes.
+- A seeker's notes are never checked against the answers. They're kept through repairs, with a warning if the question has changed.
+- A seeker is told of a repair, with the setter's message, only if it was published after they set out.
+- Up to three formulas are proposed. The first keeps what it can of the broken one, and the others favor the nearest stop's clues. None has an answer written in it, or a constant over half of the grid number, though comparing one with the formula that it replaces may reveal the lost plaque's number.
+- Clues get letters in the order that they're entered, and a letter is never used again.
+- A plaque that seekers can see has to be marked as gone before it's removed. One that comes back reaches them when that's published.
+- Changes to a trail's title, area and summary show at once.
+- A published trail can be closed, but not deleted. Those who have started it can still finish.
+- A setter can walk her own trail, and then counts as a seeker.
+- A person can set 50 trails. A trail has up to 30 stops, a stop 8 plaques, and a plaque 4 clues. Answers and constants run from 0 to 999,999, and a formula has up to 60 characters besides spaces. No stop can be at 000 000.
