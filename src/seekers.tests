@@ -1,6 +1,6 @@
 import test_tabs { css }
 import server/scenarios { wait }
-import ./account { joined }
+import ./account { joined, signed_in }
 import ./fixtures { published }
 import ./main { play }
 
@@ -24,5 +24,9 @@ test "a setter sees where her seekers are, and who is waiting for her" with test
       "cy 2 Sailors' Chapel Awaiting repair 20 minutes ago",
       "bo 1 Old Quay Walking 30 minutes ago",
     ]
+
+    _ = trail.try_number(signed_in("bo"), "412377")
+    tab.reload()
+    expect tab.texts(css("tbody tr"))[0] == "bo 2 Sailors' Chapel Awaiting repair now"
   })
 }

@@ -65,6 +65,20 @@ test "a repair leaves every seeker where they were" {
   })
 }
 
+test "a seeker is told of a repair when they come to its formula, and not before" {
+  play(() => {
+    trail = published(joined("ann"))
+    bo = trail.seeker("bo")
+    trail.lose(trail.tablet)
+    trail.set_formula(trail.beacon, "A * 220 + 241")
+    trail.publish("Sorry!")
+    expect trail.route_of(bo).ahead is :puzzle(first) and first.repair is none
+    wait(1m)
+    _ = trail.try_number(bo, "412377")
+    expect trail.route_of(bo).ahead is :puzzle(second) and second.repair?.message == "Sorry!"
+  })
+}
+
 test "a seeker who read a plaque before it went can still use their number" {
   play(() => {
     trail = published(joined("ann"))
