@@ -32,6 +32,14 @@ pub fn for_stop(course: Course, position: Size) -> List<Proposal> {
 // The plainest repair would write a lost answer in place of its letter, or add one huge constant.
 // The first shows seekers an answer, and the second shows them roughly where the stop is.
 fn keeps_secrets(formula: Formula, course: Course, position: Size) -> Bool {
+  claim if result {
+    every stop in course.stops {
+      every plaque in stop.plaques {
+        every clue in plaque.clues { not formula.constants().has(Int(clue.answer)) }
+      }
+    }
+  }
+
   (answers, target) = (all_answers(course), course.stops[position].grid)
   formula.constants().all(constant => not answers.has(constant) and constant <= target / 2)
 }
