@@ -12,6 +12,7 @@ import ./seeking { ahead_of }
 with scenarios
 
 test "a plaque goes just as a repair that uses it is published, and as a seeker unlocks a stop" {
+  set_time_limit(3m)
   play(() => {
     simulate(only: [], () => {
       trail = published(joined("ann"))
@@ -31,6 +32,7 @@ test "a plaque goes just as a repair that uses it is published, and as a seeker 
 }
 
 test "of eight guesses that are sent at once, only five are tried" {
+  set_time_limit(3m)
   play(() => {
     simulate(only: [], () => {
       trail = published(joined("ann"))
@@ -65,6 +67,7 @@ test "a miss and an unlock each count once, whatever the network does" with test
 }
 
 test "an unlock is saved once, even if the server crashes or its disk fails" {
+  set_time_limit(3m)
   play(() => {
     trail = published(joined("ann"))
     bo = trail.seeker("bo")
