@@ -39,7 +39,7 @@ fieldset[name=code] { display: contents }
 .waymarks span { flex: 0 1 1.1rem; aspect-ratio: 1; border: 2px solid var(--primary-text); border-radius: 50%; background: var(--card) }
 .waymarks .reached { background: var(--primary-text) }
 section:has(> .trail-cards) { border-top: 0; padding-top: 0 }
-section:has(> .trail-cards) input[type=search] { width: 16rem }
+section:has(> .trail-cards) input[type=search] { flex: 0 1 16rem; max-width: 16rem; margin-inline-start: auto }
 
 .with-aside { display: grid; grid-template-columns: minmax(0, 1fr); gap: 1.5rem; align-items: start }
 @media (min-width: 56rem) {
