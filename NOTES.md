@@ -12,7 +12,7 @@
 3. A seeker is never shown a stop that they haven't reached. All they get of the next one is its formula, which never has that stop's number written in it.
 4. A seeker reaches the next stop only by typing its grid number.
 5. Nothing undoes a seeker's progress. Only they can change their walk, it only goes forward, and a published trail keeps its stops in their order.
-6. Seekers see a repair, or any other edit to the stops, only once it's published.
+6. Seekers see a repair, or any other edit to the stops, only once it's published. That a plaque has gone shows at once.
 7. Only a trail's setter can see its draft, or change the trail.
 
 | Who | May see | May do |

@@ -24,7 +24,7 @@ Anyone can join, with a code that's mailed to them. Staff can invite and disable
 | Whatever is called, each published formula comes to exactly its stop's number, from clues at earlier stops whose plaques aren't marked as gone | That marking a plaque marks the right one, that a formula is read and printed faithfully, and that a trail is published only with a formula for every stop after the first |
 | Whatever is called, a seeker's count of stops never goes down, only they can change it, and a published trail keeps its stops in order | That a repair, or any other edit, reaches seekers only when it's published |
 | An attempt unlocks a stop just when it's judged right and the seeker isn't paused | Judging it against the next stop's number, and when a pause begins |
-| The route that's built for a seeker has just as many stops as they've reached, and is the same whatever the answers and the later stops are | That no other reply gives those away. Drafts, published courses and notes are private rows, and a test compares a seeker's replies under two sets of secrets |
+| The route that's built for a seeker has just as many stops as they've reached, and nothing in it is worked out from an answer or a later stop. It has the next formula as that was published | That no other reply gives those away. Drafts, published courses and notes are private rows, and a test compares a seeker's replies under two sets of secrets |
 | Each proposed formula is right, and has no clue's answer written in it | That any are found, and their order. The search may find none, and the setter is then told |
 | Only its setter can change a trail, and only a seeker can change their notes or report in their name | Who can see drafts, notes, reports and the list of seekers |
 
