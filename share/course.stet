@@ -49,15 +49,33 @@ pub fn answers_before(stops: [Stop], position: Size) -> List<Reading> {
     }
   }
 
+  // None of those is left out.
+  claim every stop in stops[..position] {
+    every plaque in stop.plaques {
+      plaque.is_gone or every clue in plaque.clues {
+        result.has(Reading { letter: clue.letter, number: clue.answer })
+      }
+    }
+  }
+
   stops[..position].flat_map(stop => stop.answers())
+}
+
+// What NOTES.md asks of a formula for `stops[position]`.
+pub spec fn meets_the_rules(formula: Formula, stops: [Stop], position: Size) -> Bool {
+  require position < stops.size
+
+  (answers, target) = (answers_before(stops, position), stops[position].grid)
+  formula.uses_a_clue()
+    and formula.uses_only(answers)
+    and formula.exact_value(answers) == target
+    and not formula.has_written(target)
 }
 
 pub fn is_right(formula: Formula, stops: [Stop], position: Size) -> Bool {
   require position < stops.size
-  claim if result {
-    formula.uses_only(answers_before(stops, position))
-      and formula.exact_value(answers_before(stops, position)) == stops[position].grid
-  }
+  claim result
+    == (meets_the_rules(formula, stops, position) and formula.fits(answers_before(stops, position)))
 
   target = Int(stops[position].grid)
   hides_target = not formula.letters().is_empty() and not formula.constants().has(target)
@@ -76,9 +94,7 @@ pub fn Course.is_sound(self) -> Bool {
   claim if result {
     every stop_id, formula in @formulas {
       any position in 0..@stops.size {
-        @stops[position].id == stop_id
-          and formula.uses_only(answers_before(@stops, position))
-          and formula.exact_value(answers_before(@stops, position)) == @stops[position].grid
+        @stops[position].id == stop_id and meets_the_rules(formula, @stops, position)
       }
     }
   }

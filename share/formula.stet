@@ -20,6 +20,8 @@ pub fn look_up(readings: [Reading], letter: Str) -> Number? {
 
 // What the formula comes to on paper, where numbers have no limit.
 pub spec fn Formula.exact_value(self, readings: [Reading]) -> Int {
+  claim result >= 0
+
   match self {
     :number(number) => number
     :clue(letter) => look_up(readings, letter) else 0
@@ -37,9 +39,45 @@ pub spec fn Formula.uses_only(self, readings: [Reading]) -> Bool {
   }
 }
 
+pub spec fn Formula.uses_letter(self, letter: Str) -> Bool {
+  match self {
+    :number(_) => false
+    :clue(own) => own == letter
+    :sum(left, right) | :product(left, right) =>
+      left.uses_letter(letter) or right.uses_letter(letter)
+  }
+}
+
+pub spec fn Formula.uses_a_clue(self) -> Bool {
+  match self {
+    :number(_) => false
+    :clue(_) => true
+    :sum(left, right) | :product(left, right) => left.uses_a_clue() or right.uses_a_clue()
+  }
+}
+
+pub spec fn Formula.has_written(self, number: Int) -> Bool {
+  match self {
+    :number(own) => own == number
+    :clue(_) => false
+    :sum(left, right) | :product(left, right) =>
+      left.has_written(number) or right.has_written(number)
+  }
+}
+
+// Whether each step of working it out fits in an Int.
+pub spec fn Formula.fits(self, readings: [Reading]) -> Bool {
+  match self {
+    :number(_) | :clue(_) => true
+    :sum(left, right) | :product(left, right) =>
+      left.fits(readings) and right.fits(readings) and @exact_value(readings) <= Int.max_value()
+  }
+}
+
 // Returns none if a letter has no reading, or if the value is too large for an Int.
 pub fn Formula.value(self, readings: [Reading]) -> Int? {
-  claim if result is some(value) { @uses_only(readings) and value == @exact_value(readings) }
+  claim if result is some(value) { value == @exact_value(readings) }
+  claim (result is not none) == (@uses_only(readings) and @fits(readings))
 
   match self {
     :number(number) => Int(number)
@@ -51,6 +89,8 @@ pub fn Formula.value(self, readings: [Reading]) -> Int? {
 
 // The letters that it uses, each once, from left to right.
 pub fn Formula.letters(self) -> List<Text> {
+  claim result.is_empty() == not @uses_a_clue()
+
   match self {
     :number(_) => []
     :clue(letter) => [letter]
@@ -63,6 +103,8 @@ pub fn Formula.letters(self) -> List<Text> {
 
 // The numbers that are written in it.
 pub fn Formula.constants(self) -> List<Int> {
+  claim every number: Int { result.has(number) == @has_written(number) }
+
   match self {
     :number(number) => [number]
     :clue(_) => []

@@ -68,6 +68,11 @@ test "every published formula is right" {
   expect not may_publish("ann", course => course.stops[0].plaques[1].is_gone = true)
 }
 
+test "a published formula uses a clue, and doesn't have its stop's number written in it" {
+  giveaway = formula_from(each("412000 + 377", "A * 0 + 412377", "(412377 + B * 0) * 1"))
+  expect not may_publish("ann", course => course.formulas["chapel"] = giveaway)
+}
+
 test "a published trail keeps its stops, in their order" {
   stops = three_stops().stops
   rerouted = Course { stops: each(stops.reversed(), [stops[0], stops[1]], stops + [stops[0]]) }
