@@ -18,3 +18,7 @@ pub fn parse(typed: Str) -> Grid? {
 expect text(12_007) == "012 007"
 expect parse(each("012 007", "12007", " 12,007 ")) == 12_007
 expect parse(each("", "0", "-5", "1.5", "1234567", "412 37a")) is none
+
+test "every grid number reads back, as it's shown or as it's worked out" (grid: Grid) {
+  expect parse(text(grid)) == grid and parse("{grid}") == grid and parse(grid.with_commas()) == grid
+}

@@ -111,7 +111,16 @@ pub fn route_so_far(db: State, user: User, id: Str) -> Route {
   route.so_far(stored.read(private_rows.read_as(stored.owner)) else never, walk)
 }
 
+// The published number of the stop after the seeker's last, if they've started and not finished.
+pub spec fn next_number(db: State, user: User, id: Text) -> Grid? {
+  walk = try db.walks.row((id, user.id))
+  (try db.edition(id)).course.stops.get(walk.arrivals.size)?.grid
+}
+
 pub fn is_next_number(db: State, user: User, id: Str, typed: Grid) -> Bool {
+  claim succeeds == (next_number(db, user, id) is not none)
+  claim if succeeds { result == (next_number(db, user, id) == typed) }
+
   walk = started_walk(db, user, id)
   stored = db.editions.get(id) else panic("a trail that has been started stays published")
   edition = stored.read(private_rows.read_as(stored.owner)) else never

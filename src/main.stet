@@ -30,6 +30,9 @@ claim never uses private_rows.read_as except [
 // Any other way to test a number would let a seeker guess without a pause.
 claim never uses access.is_next_number except [seeking.try_number]
 
+// Nothing else moves a walk, and the claims of these two say exactly when they do.
+claim never uses state.State.save_walk except [seeking.start, seeking.try_number]
+
 fn main() {
   system.private_file_modes()  // so that this machine's other users can't read what it saves
   host = settings.host("HOST") else "127.0.0.1"

@@ -6,7 +6,7 @@ import ./access
 import ./listing { Listing }
 import ./notebook { OwnNote }
 import ./route { Route }
-import ./state { State }
+import ./state { State, Status }
 import ./walk { Verdict, Walk }
 
 // `reported` has the ids of the plaques that this seeker has reported.
@@ -35,9 +35,17 @@ fn progress_on(db: State, user: User, id: Str) -> Progress? {
 
 // Starting again, as from a second device, leaves the walk where it is.
 export mutation start(user: User, edit db: State, edit tx: Tx, id: Text) {
+  claim db.walks.differs_only_at(old db.walks, (id, user.id))
+  claim if old db.walks.row((id, user.id)) is some(walk) {
+    db.walks.row((id, user.id)) == walk
+  } else {
+    succeeds == (db.trails.row(id)?.status == Status.open)
+      and db.reached(id, user.id) == if succeeds { 1 } else { 0 }
+  }
+
   if access.own_walk(db, user, id) is not none { return }
   _ = access.visible_trail(db, user, id)
-  db.walks.insert((id, user.id), Walk { arrivals: [tx.now] })
+  db.save_walk(id, user.id, Walk { arrivals: [tx.now] })
 }
 
 // `reached` is how many stops their screen showed, so that a number is never tried against a
@@ -51,12 +59,37 @@ export mutation try_number(
   reached: Int,
   number: Text,
 ) -> Verdict {
+  spec next = access.next_number(old db, user, id)
+  spec was = old db.walks.row((id, user.id))
+  spec is_tried = reached == old db.reached(id, user.id)
+    and was?.is_paused(old tx.now) == false
+    and next is not none
+    and grid.parse(number) is not none
+  spec unlocks = is_tried and grid.parse(number) == next
+
+  // The next stop is reached just when its own number is typed, and no other walk moves.
+  claim db.reached(id, user.id) == old db.reached(id, user.id) + if unlocks { 1 } else { 0 }
+  claim (succeeds and result is :unlocked) == unlocks
+  claim db.walks.differs_only_at(old db.walks, (id, user.id))
+
+  // No guess is free: a miss is saved, and nothing else clears the count or the pause.
+  claim if not is_tried { db.walks.row((id, user.id)) == was }
+  claim if is_tried and not unlocks {
+    was is some(before)
+      and db.walks.row((id, user.id)) is some(after)
+      and if before.misses < 4 {
+        after.misses == before.misses + 1
+      } else {
+        after.paused_until == tx.now + 5m
+      }
+  }
+
   var walk = access.started_walk(db, user, id)
   if reached != walk.reached() { fail calls.invalid("You're no longer at that stop.") }
   typed = grid.parse(number)
     else fail calls.invalid("Enter a grid number of up to six digits.", field: "number")
 
   verdict = walk.attempt(access.is_next_number(db, user, id, typed), tx.now)
-  db.walks.put((id, user.id), walk)
+  db.save_walk(id, user.id, walk)
   verdict
 }

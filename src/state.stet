@@ -76,8 +76,8 @@ pub type State {
   pub drafts: store.Table<Text, Private<Draft>> = store.Table(),
   pub editions: store.Table<Text, Private<Edition>> = store.Table(),
 
-  // By trail id and seeker id.
-  pub walks: store.Table<(Text, Text), Walk, store.InMemory, WalkIndexes> = store.Table(),
+  // By trail id and seeker id. Only save_walk changes it.
+  pub readonly walks: store.Table<(Text, Text), Walk, store.InMemory, WalkIndexes> = store.Table(),
 
   // By trail id, seeker id and letter, and owned by the seeker.
   pub notes: store.Table<(Text, Text, Text), Private<Note>> = store.Table(),
@@ -87,6 +87,22 @@ pub type State {
 }
 
 pub State is store.Tables
+
+// main.stet lists the mutations that may call this.
+pub fn State.save_walk(edit self, trail_id: Str, seeker_id: Str, take walk: Walk) {
+  @walks.put((trail_id, seeker_id), walk)
+}
+
+// Lets a claim look inside a private row. No code can call it.
+pub spec fn State.edition(self, trail_id: Text) -> Edition? {
+  stored = try @editions.row(trail_id)
+  stored.read(read_as(stored.owner))
+}
+
+// How many stops a seeker has reached, which is 0 until they start.
+pub spec fn State.reached(self, trail_id: Text, seeker_id: Text) -> Int {
+  @walks.row((trail_id, seeker_id))?.arrivals.size else 0
+}
 
 pub const database = saved_state.Database<State>.new()
 

@@ -13,10 +13,25 @@ pub type Verdict = unlocked | wrong(tries_left: Int) | paused(minutes: Int)
 
 pub fn Walk.reached(self) -> Size { @arrivals.size }
 
+pub spec fn Walk.is_paused(self, now: Moment) -> Bool {
+  @paused_until is some(until) and now < until
+}
+
 pub fn Walk.attempt(edit self, is_right: Bool, now: Moment) -> Verdict {
-  spec was_paused = old @paused_until is some(until) and now < until
+  spec was_paused = (old self).is_paused(now)
   claim (result is :unlocked) == (is_right and not was_paused)
   claim @arrivals == if result is :unlocked { old @arrivals + [now] } else { old @arrivals }
+
+  // The fifth miss in a row begins a pause of five minutes, which no attempt shortens.
+  claim if was_paused {
+    self == old self
+  } else if is_right {
+    @misses == 0 and not @is_paused(now)
+  } else if old @misses < 4 {
+    @misses == old @misses + 1 and not @is_paused(now)
+  } else {
+    @misses == 0 and @paused_until == now + 5m
+  }
 
   if @paused_until is some(until) and now < until {
     return :paused((until - now).ms().ceil_div(60_000))
