@@ -105,9 +105,18 @@ pub fn Course.is_sound(self) -> Bool {
 pub fn Course.without_wrong_formulas(self) -> Course {
   claim result.is_sound() and result.stops == @stops
 
-  // No right formula is lost.
+  // No right formula is lost, and none is added or changed.
   claim every stop_id, formula in @formulas {
-    if leads_to(formula, @stops, stop_id) { result.formulas.has(stop_id) }
+    if leads_to(formula, @stops, stop_id) { result.formulas.get(stop_id) == formula }
+  }
+
+  claim every stop_id, formula in result.formulas { @formulas.get(stop_id) == formula }
+
+  // So a course that's ready to publish can only lose a formula for its first stop.
+  claim if @obstacle() is none {
+    every stop in @stops {
+      stop.id == @stops[0].id or result.formulas.get(stop.id) == @formulas.get(stop.id)
+    }
   }
 
   var formulas = copy @formulas
@@ -128,6 +137,11 @@ pub fn Course.unreachable_stops(self) -> List<Size> {
 
 // Returns why it can't be published yet, or none if it can.
 pub fn Course.obstacle(self) -> Text? {
+  claim (result is none)
+    == (@stops.size >= 2 and every later in 1..@stops.size {
+      @formulas.get(@stops[later].id) is some(formula) and is_right(formula, @stops, later)
+    })
+
   if @stops.size < 2 { return "A trail needs at least two stops." }
   position = try @unreachable_stops().first()
   "Stop {position + 1}, {@stops[position].name}, needs a formula that works."

@@ -14,6 +14,7 @@ import server/private_rows
 import server/saved_state
 import ./access
 import ./people
+import ./publishing
 import ./routes
 import ./seeking
 import ./state { database }
@@ -32,6 +33,9 @@ claim never uses access.is_next_number except [seeking.try_number]
 
 // Nothing else moves a walk, and the claims of these two say exactly when they do.
 claim never uses state.State.save_walk except [seeking.start, seeking.try_number]
+
+// The same goes for a published course.
+claim never uses state.State.save_edition except [publishing.publish, publishing.mark_gone]
 
 fn main() {
   system.private_file_modes()  // so that this machine's other users can't read what it saves

@@ -1,7 +1,6 @@
 // What changes the course that seekers see: publishing a draft, and losing a plaque.
 import calls { Seen }
 import server/backend { Tx, User }
-import server/private_rows { Private }
 import ../share/course { Course }
 import ./access
 import ./plaques
@@ -17,6 +16,30 @@ export mutation publish(
   revision: Seen<Int>,
   message: Message = "",
 ) {
+  claim db.editions.differs_only_at(old db.editions, id)
+
+  // What's published is the draft that she saw, with its formula for each stop after the first.
+  claim if succeeds {
+    old db.draft(id) is some(seen)
+      and seen.revision == revision.value
+      and seen.course.obstacle() is none
+      and db.edition(id) is some(published)
+      and published.course.stops == seen.course.stops
+      and every stop in seen.course.stops {
+        stop.id == seen.course.stops[0].id
+          or published.course.formulas.get(stop.id) == seen.course.formulas.get(stop.id)
+      }
+  }
+
+  // A setter whose draft is ready isn't refused.
+  claim if old db.trails.row(id)?.setter_id == user.id
+      and (old db.editions.row(id)?.owner else user.id) == user.id
+      and old db.draft(id) is some(ready)
+      and ready.revision == revision.value
+      and ready.course.obstacle() is none {
+    succeeds
+  }
+
   (trail, draft) = (access.own_trail(db, user, id), access.own_draft(db, user, id))
   revision.check_unchanged(draft.revision)
   if draft.course.obstacle() is some(obstacle) { fail calls.invalid(obstacle) }
@@ -24,7 +47,7 @@ export mutation publish(
   // A stop that has been moved to the front may still have a formula.
   course = draft.course.without_wrong_formulas()
   edition = next_edition(access.own_edition(db, user, id), course, Repair { at: tx.now, message })
-  db.editions.put(id, Private(user.id, edition))
+  db.save_edition(id, user.id, edition)
   access.save_draft(edit db, user, id, Draft { ..draft, course })
   if trail.status == :draft {
     db.trails.put(id, Trail { ..trail, status: :open, published_stops: course.stops.size })
@@ -32,6 +55,8 @@ export mutation publish(
 }
 
 fn next_edition(present: Edition?, course: Course, repair: Repair) -> Edition {
+  claim identical(result.course, course)
+
   earlier = present else return Edition { course }
   if earlier.course.stop_ids() != course.stop_ids() {
     panic("stops.stet keeps a published route fixed")
@@ -58,7 +83,7 @@ export mutation mark_gone(user: User, edit db: State, id: Text, plaque_id: Text)
   var edition = access.own_edition(db, user, id) else return
   edition.course.edit_plaque(plaque_id, (edit plaque) => plaque.is_gone = true)
   edition.course = edition.course.without_wrong_formulas()
-  db.editions.put(id, Private(user.id, edition))
+  db.save_edition(id, user.id, edition)
 }
 
 // Like any other repair, this reaches seekers when it's published.

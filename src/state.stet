@@ -72,9 +72,9 @@ pub type State {
   pub names: store.Table<Text, UserName> = store.Table(),
   pub trails: store.Table<Text, Trail, store.InMemory, TrailIndexes> = store.Table(),  // by id
 
-  // By trail id, and owned by the trail's setter.
+  // By trail id, and owned by the trail's setter. Only save_edition changes an edition.
   pub drafts: store.Table<Text, Private<Draft>> = store.Table(),
-  pub editions: store.Table<Text, Private<Edition>> = store.Table(),
+  pub readonly editions: store.Table<Text, Private<Edition>> = store.Table(),
 
   // By trail id and seeker id. Only save_walk changes it.
   pub readonly walks: store.Table<(Text, Text), Walk, store.InMemory, WalkIndexes> = store.Table(),
@@ -88,12 +88,21 @@ pub type State {
 
 pub State is store.Tables
 
-// main.stet lists the mutations that may call this.
+// main.stet lists the mutations that may call this and the next.
 pub fn State.save_walk(edit self, trail_id: Str, seeker_id: Str, take walk: Walk) {
   @walks.put((trail_id, seeker_id), walk)
 }
 
-// Lets a claim look inside a private row. No code can call it.
+pub fn State.save_edition(edit self, trail_id: Str, setter_id: Str, take edition: Edition) {
+  @editions.put(trail_id, Private(setter_id, edition))
+}
+
+// This and the next let a claim look inside a private row. No code can call them.
+pub spec fn State.draft(self, trail_id: Text) -> Draft? {
+  stored = try @drafts.row(trail_id)
+  stored.read(read_as(stored.owner))
+}
+
 pub spec fn State.edition(self, trail_id: Text) -> Edition? {
   stored = try @editions.row(trail_id)
   stored.read(read_as(stored.owner))
