@@ -4,6 +4,7 @@ import server/backend { Tx, User }
 import ../share/course { Clue, Course, Plaque }
 import ../share/details { ClueDetails, PlaqueDetails, max_clues }
 import ./access
+import ./letters { letter_at }
 import ./state { State }
 import ./stops
 
@@ -82,13 +83,4 @@ fn give_letters(rows: [ClueDetails], saved: [Clue], edit letters_used: Size) -> 
   }
 
   clues
-}
-
-// Letters run as a spreadsheet's columns do: A to Z, and then AA, AB and so on.
-// allow(deep-input): each level divides the index by 26.
-fn letter_at(index: Size) -> Text {
-  claim terminates
-
-  last = Char(u8('A' + index % 26))
-  if index < 26 { "{last}" } else { "{letter_at(index / 26 - 1)}{last}" }
 }

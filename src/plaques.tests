@@ -7,9 +7,6 @@ import ./main { play }
 
 with scenarios
 
-expect [0, 25, 26, 27, 701, 702].map(index => letter_at(index))
-  == ["A", "Z", "AA", "AB", "ZZ", "AAA"]
-
 fn letters_in(trail: Harbor) -> List<Text> {
   trail.workbench().course.plaques().flat_map(plaque => plaque.clues.map(clue => clue.letter))
 }

@@ -6,6 +6,7 @@ import server/saved_state
 import server/store
 import ../share/course { Course }
 import ../share/formula { Number }
+import ./letters
 import ./roles { Role }
 import ./walk { Walk }
 
@@ -154,6 +155,15 @@ pub State is saved_state.Stored {
     kept_own_drafts = tx.keeps_rule("only its setter can change a draft", only_own_drafts)
     proved require kept_own_drafts
 
+    none_reused = drafts.all_changes(before.drafts, (_, old_row, new_row) => {
+      (some(was), some(now)) = (old_row, new_row) else return true
+      (was.read(read_as(was.owner)) else never).letters_used
+        <= (now.read(read_as(now.owner)) else never).letters_used
+    })
+
+    kept_letters = tx.keeps_rule("a letter isn't handed out again", none_reused)
+    proved require kept_letters
+
     only_own_editions =
       editions.all_changes(before.editions, (id, _, _) => before.is_setter(tx.user_id, id))
     kept_own_editions = tx.keeps_rule("only its setter can publish a trail", only_own_editions)
@@ -204,9 +214,23 @@ pub State is saved_state.Stored {
 
     kept_sound = checks.keeps_rule("every published formula is right", all_sound)
     proved require kept_sound
+
+    own_letters = after.drafts.all_changes(before.drafts, (id, _, _) => after.check_letters(id))
+      and after.editions.all_changes(before.editions, (id, _, _) => after.check_letters(id))
+    checks.guard_rule("each letter belongs to one clue alone", own_letters)
   }
 }
 
 fn State.is_setter(self, user_id: Str, trail_id: Str) -> Bool {
   @trails.get(trail_id) is some(trail) and trail.setter_id == user_id
+}
+
+// The published course can become the draft again, so its letters count as handed out too.
+fn State.check_letters(self, trail_id: Str) -> Bool {
+  stored = @drafts.get(trail_id) else return not @editions.has(trail_id)
+  draft = stored.read(read_as(stored.owner)) else never
+  if not letters.check_unique(draft.course.stops, draft.letters_used) { return false }
+  published = @editions.get(trail_id) else return true
+  edition = published.read(read_as(published.owner)) else never
+  letters.check_unique(edition.course.stops, draft.letters_used)
 }

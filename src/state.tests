@@ -1,12 +1,13 @@
 // These tests break each rule on purpose. The mutations never do, so nothing else would notice if a
 // rule were weakened or removed.
-import ../share/course { formula_from, three_stops }
+import ../share/course { formula_from, plaque_with, three_stops }
 
 // Returns whether the rules let `user_id` make this edit, starting from a State in which Ann has
 // published one trail, and Bo has reached its second stop and reported a plaque.
 fn is_allowed(user_id: Str, role: Int = 0, make_edit: fn(edit State)) -> Bool {
   var before = State {}
   before.trails.insert("quay", trail_by("ann"))
+  force_draft(edit before, three_stops())
   force_publish(edit before, three_stops())
   force_walk(edit before, "bo", 2)
   before.reports.put(("quay", "bell", "bo"), Moment.epoch())
@@ -33,9 +34,20 @@ test "only its setter can change a trail" {
   expect not is_allowed("bo", Role.admin.rank(), current => current.trails.remove("quay"))
 }
 
+fn force_draft(edit current: State, course: Course, letters_used: Size = 5) {
+  current.drafts.put("quay", Private("ann", Draft { course, letters_used }))
+}
+
+fn may_draft(change: fn(edit Course)) -> Bool {
+  var course = three_stops()
+  change(edit course)
+  is_allowed("ann", current => force_draft(edit current, course))
+}
+
 test "only its setter can change a draft" {
-  draft = Private(each("ann", "bo"), Draft {})
-  expect is_allowed("ann", current => current.drafts.put("quay", Private("ann", Draft {})))
+  edited = Draft { course: three_stops(), revision: 1, letters_used: 5 }
+  draft = Private(each("ann", "bo"), edited)
+  expect is_allowed("ann", current => current.drafts.put("quay", Private("ann", edited)))
   expect not is_allowed("bo", current => current.drafts.put("quay", draft))
 }
 
@@ -71,6 +83,23 @@ test "every published formula is right" {
 test "a published formula uses a clue, and doesn't have its stop's number written in it" {
   giveaway = formula_from(each("412000 + 377", "A * 0 + 412377", "(412377 + B * 0) * 1"))
   expect not may_publish("ann", course => course.formulas["chapel"] = giveaway)
+}
+
+// The beacon is the last stop, so its clues can't affect a formula.
+fn add_clue(edit course: Course, letter: Text) {
+  course.stops[2].plaques.push(plaque_with("gate", [(letter, 7)]))
+}
+
+// A to D are in use, E was on a clue that has been removed, and F is the next to be handed out.
+test "each letter belongs to one clue alone" {
+  letter = each("A", "D", "E", "F", "AA")
+  expect may_draft(course => add_clue(edit course, letter)) == (letter == "E")
+  expect may_publish("ann", course => add_clue(edit course, letter)) == (letter == "E")
+}
+
+test "a letter isn't handed out again" {
+  expect is_allowed("ann", current => force_draft(edit current, three_stops(), letters_used: 6))
+  expect not is_allowed("ann", current => force_draft(edit current, three_stops(), letters_used: 4))
 }
 
 test "a published trail keeps its stops, in their order" {
