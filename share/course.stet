@@ -158,10 +158,24 @@ pub fn Course.plaques(self) -> List<Plaque> { @stops.flat_map(stop => stop.plaqu
 pub fn Course.plaque(self, id: Str) -> Plaque? { @plaques().first_where(plaque => plaque.id == id) }
 
 // Does nothing if there's no such plaque.
-pub fn Course.edit_plaque(edit self, id: Str, change: fn(edit Plaque)) {
-  for edit stop in @stops {
-    for edit plaque in stop.plaques {
-      if plaque.id == id { change(edit plaque) }
-    }
+pub fn Course.set_gone(edit self, plaque_id: Str, is_gone: Bool) {
+  claim identical(@formulas, old @formulas) and @stop_ids() == old @stop_ids()
+  claim is_marking(old @stops, @stops, plaque_id, is_gone)
+
+  @stops = @stops.map(stop => Stop {
+    ..stop,
+    plaques: stop.plaques.map(it => if it.id == plaque_id { Plaque { ..it, is_gone } } else { it }),
+  })
+}
+
+// Whether `now` is `was` with one plaque marked as gone or as back, and no other change.
+pub spec fn is_marking(was: [Stop], now: [Stop], plaque_id: Str, is_gone: Bool) -> Bool {
+  now.size == was.size and every i, stop in was {
+    now[i] == Stop { ..stop, plaques: now[i].plaques }
+      and now[i].plaques.size == stop.plaques.size
+      and every j, plaque in stop.plaques {
+        now[i].plaques[j]
+          == if plaque.id == plaque_id { Plaque { ..plaque, is_gone } } else { plaque }
+      }
   }
 }

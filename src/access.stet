@@ -36,6 +36,9 @@ pub fn own_trail(db: State, user: User, id: Str) -> Trail {
 }
 
 pub fn own_draft(db: State, user: User, id: Str) -> Draft {
+  claim if succeeds { db.draft(id) is some(saved) and identical(result, saved) }
+  claim if succeeds and db.is_valid() { result.has_unique_letters() }
+
   _ = own_trail(db, user, id)
   stored = db.drafts.get(id) else panic("a trail is created with its draft")
   own(user, stored) else panic("a draft is its setter's")
@@ -48,6 +51,10 @@ pub fn own_edition(db: State, user: User, id: Str) -> Edition? {
 }
 
 pub fn save_draft(edit db: State, user: User, id: Str, draft: Draft) {
+  proved require if db.is_valid() { draft.has_unique_letters() }
+  proved require draft.letters_used >= (db.draft(id)?.letters_used else 0)
+  claim if (old db).is_valid() { db.is_valid() }
+
   saved = own_draft(db, user, id)
   if draft == saved { return }
   db.drafts.put(id, Private(user.id, Draft { ..draft, revision: saved.revision + 1 }))

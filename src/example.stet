@@ -3,13 +3,21 @@ import server/backend { Tx, User }
 import ../share/course { Clue, Course, Name, Plaque, Question, Stop }
 import ../share/formula { Number }
 import ../share/formula_parser
+import ./letters
 import ./setting { Cover }
 import ./state { Draft, State }
 
 export mutation copy_to_draft(user: User, edit db: State, edit tx: Tx) -> Text {
+  setting.add_trail(edit db, edit tx, user, cover, example_draft())
+}
+
+fn example_draft() -> Draft {
+  claim result.has_unique_letters()
+
   course = example_course()
   letters_used = course.plaques().sum(plaque => plaque.clues.size)
-  setting.add_trail(edit db, edit tx, user, cover, Draft { course, letters_used })
+  if not letters.check_unique(course.stops, letters_used) { panic("the example has a typo") }
+  Draft { course, letters_used }
 }
 
 const cover = Cover {

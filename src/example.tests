@@ -16,9 +16,7 @@ test "a setter copies the example, which is ready to publish" with scenarios, te
 test "whichever two plaques go, the first proposals repair it, so long as the quay has one left" {
   var course = example_course()
   lost = [course.plaques()[each(0..8)].id, course.plaques()[each(2..8)].id]
-  for plaque_id in lost {
-    course.edit_plaque(plaque_id, (edit it) => it.is_gone = true)
-  }
+  for plaque_id in lost { course.set_gone(plaque_id, true) }
 
   expect course.obstacle() is not none
 

@@ -1,5 +1,5 @@
 // Clues' letters. A formula or a note names a clue by its letter alone, so no two may share one.
-import ../share/course { Clue, Course, Plaque, Stop }
+import ../share/course { Clue, Course, Plaque, Stop, is_marking }
 
 // Letters run as a spreadsheet's columns do: A to Z, and then AA, AB and so on.
 // allow(deep-input): each level divides the index by 26.
@@ -79,4 +79,9 @@ fn in_order(stops: [Stop]) -> List<Text> {
   }
 
   letters
+}
+
+pub proof fn marking_keeps_letters(was: [Stop], now: [Stop], plaque_id: Str, is_gone: Bool) {
+  require is_marking(was, now, plaque_id, is_gone)
+  claim every letter: Text { among_stops(now, letter) == among_stops(was, letter) }
 }

@@ -3,6 +3,7 @@ import calls { Seen }
 import server/backend { Tx, User }
 import ../share/course { Course }
 import ./access
+import ./letters
 import ./plaques
 import ./reports
 import ./state { Draft, Edition, Message, Repair, State, Trail }
@@ -24,6 +25,7 @@ export mutation publish(
       and seen.revision == revision.value
       and seen.course.obstacle() is none
       and db.edition(id) is some(published)
+      and published.course.is_sound()
       and published.course.stops == seen.course.stops
       and every stop in seen.course.stops {
         stop.id == seen.course.stops[0].id
@@ -81,7 +83,9 @@ export mutation mark_gone(user: User, edit db: State, id: Text, plaque_id: Text)
   reports.clear(edit db, user, id, plaque_id)
 
   var edition = access.own_edition(db, user, id) else return
-  edition.course.edit_plaque(plaque_id, (edit plaque) => plaque.is_gone = true)
+  spec was = edition.course
+  edition.course.set_gone(plaque_id, true)
+  proof letters.marking_keeps_letters(was.stops, edition.course.stops, plaque_id, true)
   edition.course = edition.course.without_wrong_formulas()
   db.save_edition(id, user.id, edition)
 }
@@ -94,7 +98,9 @@ export mutation mark_back(user: User, edit db: State, id: Text, plaque_id: Text)
 fn set_gone_in_draft(edit db: State, user: User, id: Str, plaque_id: Str, is_gone: Bool) {
   var draft = access.own_draft(db, user, id)
   _ = plaques.find(draft.course, plaque_id)
-  draft.course.edit_plaque(plaque_id, (edit plaque) => plaque.is_gone = is_gone)
+  spec was = draft.course
+  draft.course.set_gone(plaque_id, is_gone)
+  proof letters.marking_keeps_letters(was.stops, draft.course.stops, plaque_id, is_gone)
   access.save_draft(edit db, user, id, draft)
 }
 

@@ -48,6 +48,10 @@ pub TrailIndexes is store.Indexes<Text, Trail> {
 // order and never reused, so a seeker's old note can't end up under a new clue.
 pub data Draft { course: Course = Course {}, revision: Int = 0, letters_used: Size = 0 }
 
+pub spec fn Draft.has_unique_letters(self) -> Bool {
+  letters.are_unique(@course.stops, @letters_used)
+}
+
 pub type Message = Text where it.char_count() <= 200, "Keep the message to 200 characters."
 pub data Repair { at: Moment, message: Message }
 
@@ -203,6 +207,11 @@ pub State is saved_state.Stored {
     kept_reports =
       tx.keeps_rule("a report is made by its seeker, and cleared by the setter", honest_reports)
     proved require kept_reports
+
+    // No route trips the guard on letters, below.
+    if not tx.skips_proof {
+      proved require if before.is_valid() { after.is_valid() }
+    }
   }
 
   // A new release also tests these on the rows that it starts with.
@@ -226,7 +235,23 @@ fn State.is_setter(self, user_id: Str, trail_id: Str) -> Bool {
 }
 
 // The published course can become the draft again, so its letters count as handed out too.
+pub spec fn State.has_unique_letters(self, trail_id: Text) -> Bool {
+  draft = @draft(trail_id) else return @edition(trail_id) is none
+  draft.has_unique_letters()
+    and if @edition(trail_id) is some(edition) {
+      letters.are_unique(edition.course.stops, draft.letters_used)
+    }
+}
+
+pub spec fn State.is_valid(self) -> Bool {
+  every trail_id: Text { @has_unique_letters(trail_id) }
+}
+
+pub proof fn new_state_is_valid() { claim State {}.is_valid() }
+
 fn State.check_letters(self, trail_id: Str) -> Bool {
+  claim result == @has_unique_letters(trail_id)
+
   stored = @drafts.get(trail_id) else return not @editions.has(trail_id)
   draft = stored.read(read_as(stored.owner)) else never
   if not letters.check_unique(draft.course.stops, draft.letters_used) { return false }
