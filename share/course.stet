@@ -82,7 +82,7 @@ pub fn is_right(formula: Formula, stops: [Stop], position: Size) -> Bool {
   hides_target and formula.value(answers_before(stops, position)) == target
 }
 
-fn leads_to(formula: Formula, stops: [Stop], stop_id: Str) -> Bool {
+pub fn leads_to(formula: Formula, stops: [Stop], stop_id: Str) -> Bool {
   stops.find_where(stop => stop.id == stop_id) is some(position)
     and is_right(formula, stops, position)
 }

@@ -85,3 +85,7 @@ pub proof fn marking_keeps_letters(was: [Stop], now: [Stop], plaque_id: Str, is_
   require is_marking(was, now, plaque_id, is_gone)
   claim every letter: Text { among_stops(now, letter) == among_stops(was, letter) }
 }
+
+pub spec fn are_distinct(stops: [Stop]) -> Bool {
+  every letter: Text { among_stops(stops, letter) <= 1 }
+}

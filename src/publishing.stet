@@ -1,12 +1,13 @@
 // What changes the course that seekers see: publishing a draft, and losing a plaque.
 import calls { Seen }
 import server/backend { Tx, User }
-import ../share/course { Course }
+import ../share/course { Course, is_marking }
 import ./access
 import ./letters
 import ./plaques
 import ./reports
 import ./state { Draft, Edition, Message, Repair, State, Trail }
+import ./withdrawal { is_withdrawal, without_plaque }
 
 // `revision` is that of the draft that she was looking at, so she can't publish edits unseen.
 export mutation publish(
@@ -79,15 +80,37 @@ export mutation discard_changes(user: User, edit db: State, id: Text, revision: 
 // This takes effect at once, since no published formula may use a clue that's gone. Those that did
 // are withdrawn, and stay in the draft for the repair to start from.
 export mutation mark_gone(user: User, edit db: State, id: Text, plaque_id: Text) {
+  claim db.editions.differs_only_at(old db.editions, id)
+  claim if old db.edition(id) is none { db.edition(id) is none }
+  claim if succeeds and (old db).is_valid() { db.is_valid() }
+
+  // It's marked in the draft too, so that her next publishing doesn't bring it back.
+  claim if succeeds {
+    old db.draft(id) is some(before)
+      and db.draft(id) is some(after)
+      and is_marking(before.course.stops, after.course.stops, plaque_id, true)
+  }
+
+  // Seekers lose that plaque and the formulas that need it, and get none of her other edits.
+  claim if succeeds and old db.edition(id) is some(was) {
+    db.edition(id) is some(now)
+      and is_marking(was.course.stops, now.course.stops, plaque_id, true)
+      and identical(now.repairs, was.repairs)
+      and now.course.is_sound()
+      and if was.course.is_sound() and (old db).has_unique_letters(id) {
+        is_withdrawal(was.course, now.course, plaque_id)
+      }
+  }
+
   set_gone_in_draft(edit db, user, id, plaque_id, true)
   reports.clear(edit db, user, id, plaque_id)
 
-  var edition = access.own_edition(db, user, id) else return
-  spec was = edition.course
-  edition.course.set_gone(plaque_id, true)
-  proof letters.marking_keeps_letters(was.stops, edition.course.stops, plaque_id, true)
-  edition.course = edition.course.without_wrong_formulas()
-  db.save_edition(id, user.id, edition)
+  edition = access.own_edition(db, user, id) else return
+  prove if (old db).is_valid() { db.is_valid() }
+  prove if db.is_valid() { db.has_unique_letters(id) }
+  course = without_plaque(edition.course, plaque_id)
+  proof letters.marking_keeps_letters(edition.course.stops, course.stops, plaque_id, true)
+  db.save_edition(id, user.id, Edition { ..edition, course })
 }
 
 // Like any other repair, this reaches seekers when it's published.
@@ -96,6 +119,8 @@ export mutation mark_back(user: User, edit db: State, id: Text, plaque_id: Text)
 }
 
 fn set_gone_in_draft(edit db: State, user: User, id: Str, plaque_id: Str, is_gone: Bool) {
+  claim if succeeds and (old db).is_valid() { db.is_valid() }
+
   var draft = access.own_draft(db, user, id)
   _ = plaques.find(draft.course, plaque_id)
   spec was = draft.course

@@ -99,6 +99,12 @@ pub fn State.save_walk(edit self, trail_id: Str, seeker_id: Str, take walk: Walk
 }
 
 pub fn State.save_edition(edit self, trail_id: Str, setter_id: Str, take edition: Edition) {
+  proved require if @is_valid() {
+    @draft(trail_id) is some(draft) and letters.are_unique(edition.course.stops, draft.letters_used)
+  }
+
+  claim if (old self).is_valid() { @is_valid() }
+
   @editions.put(trail_id, Private(setter_id, edition))
 }
 
