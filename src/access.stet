@@ -105,8 +105,14 @@ pub fn own_notes(db: State, user: User, id: Str) -> List<Note> {
   db.notes.all().under((id, user.id)).values().filter_map(stored => copy own(user, stored))
 }
 
-pub fn has_reported(db: State, user: User, id: Str, plaque_id: Str) -> Bool {
-  db.reports.has((id, plaque_id, user.id))
+// This takes just the one table, which is how secrecy.stet can tell that it reads no other.
+pub fn reported_among(
+  reports: store.Table<(Text, Text, Text), Moment>,
+  user: User,
+  id: Str,
+  plaque_ids: [Text],
+) -> List<Text> {
+  plaque_ids.filter(plaque_id => reports.has((id, plaque_id, user.id)))
 }
 
 // This and is_next_number are a seeker's only ways into a published course.

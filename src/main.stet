@@ -16,6 +16,7 @@ import ./access
 import ./people
 import ./publishing
 import ./routes
+import ./secrecy  // so that it's proved with the program
 import ./seeking
 import ./state { database }
 

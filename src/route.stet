@@ -1,5 +1,5 @@
 // The part of a published course that a seeker may see. None of these types can hold an answer.
-import ../share/course { Plaque, Stop }
+import ../share/course { Clue, Plaque, Stop }
 import ../share/formula { Formula, Number }
 import ../share/grid { Grid }
 import ./state { Edition, Repair }
@@ -29,6 +29,20 @@ pub fn Route.plaques(self) -> List<ShownPlaque> { @stops.flat_map(stop => stop.p
 pub fn so_far(edition: Edition, walk: Walk) -> Route {
   require walk.reached() <= edition.course.stops.size
   claim result.stops.size == walk.reached()
+  claim every i, shown in result.stops {
+    shown.id == edition.course.stops[i].id and shown.grid == edition.course.stops[i].grid
+  }
+
+  // The formula that's shown is the one that's published for the next stop.
+  claim if edition.course.stops.get(walk.reached()) is some(next) {
+    match result.ahead {
+      :puzzle(puzzle) => edition.course.formulas.get(next.id) == puzzle.formula
+      :awaiting_repair => not edition.course.formulas.has(next.id)
+      :finished => false
+    }
+  } else {
+    result.ahead is :finished
+  }
 
   stops = edition.course.stops[..walk.reached()].map(shown_stop)
   Route { stops, ahead: ahead(edition, walk) }
@@ -63,6 +77,7 @@ pub fn hides_answers(edition: Edition, walk: Walk, at: (Size, Size, Size), other
   (stop, plaque, clue) = at
   var changed = copy edition
   changed.course.stops[stop].plaques[plaque].clues[clue].answer = other
+  prove look_alike(edition, changed, walk.reached())  // so secrecy.stet covers this change too
   so_far(changed, walk) == so_far(edition, walk)
 }
 
@@ -74,5 +89,35 @@ pub fn hides_later_stops(edition: Edition, walk: Walk, position: Size, other: St
 
   var changed = copy edition
   changed.course.stops[position] = Stop { ..other, id: edition.course.stops[position].id }
+  prove look_alike(edition, changed, walk.reached())  // so secrecy.stet covers this change too
   so_far(changed, walk) == so_far(edition, walk)
+}
+
+// Whether two editions differ only in what's hidden from someone who has reached this many stops:
+// any of the answers, all of the later stops, and every formula and repair but the next.
+pub spec fn look_alike(one: Edition, other: Edition, reached: Int) -> Bool {
+  (stops, others) = (one.course.stops, other.course.stops)
+  0 <= reached <= stops.size
+    and stops.size == others.size
+    and (every i in 0..reached { same_but_answers(stops[i], others[i]) })
+    and if reached < stops.size {
+      one.course.formulas.get(stops[reached].id) == other.course.formulas.get(others[reached].id)
+        and one.repairs.get(stops[reached].id) == other.repairs.get(others[reached].id)
+    }
+}
+
+spec fn same_but_answers(stop: Stop, other: Stop) -> Bool {
+  other == Stop { ..stop, plaques: other.plaques }
+    and other.plaques.size == stop.plaques.size
+    and every j, plaque in stop.plaques {
+      clues = other.plaques[j].clues
+      other.plaques[j] == Plaque { ..plaque, clues }
+        and clues.size == plaque.clues.size
+        and every k, clue in plaque.clues { clues[k] == Clue { ..clue, answer: clues[k].answer } }
+    }
+}
+
+pub proof fn hides_all_at_once(one: Edition, other: Edition, walk: Walk) {
+  require look_alike(one, other, walk.reached())
+  claim identical(so_far(one, walk), so_far(other, walk))
 }

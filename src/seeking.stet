@@ -21,6 +21,11 @@ pub data Progress {
 pub data Outing { trail: Listing, progress: Progress? }
 
 export query outing(user: User, db: State, id: Text) -> Outing {
+  // secrecy.stet proves what the reply leaves out, and this is what it has.
+  claim if succeeds and db.walks.row((id, user.id)) is some(walk) {
+    db.edition(id) is some(edition) and result.progress?.route == route.so_far(edition, walk)
+  }
+
   trail = listing.describe(db, user, id, access.visible_trail(db, user, id))
   Outing { trail, progress: progress_on(db, user, id) }
 }
@@ -29,7 +34,7 @@ fn progress_on(db: State, user: User, id: Str) -> Progress? {
   arrivals = (try access.own_walk(db, user, id)).arrivals
   so_far = access.route_so_far(db, user, id)
   plaque_ids = so_far.plaques().map(plaque => plaque.id)
-  reported = plaque_ids.filter(plaque_id => access.has_reported(db, user, id, plaque_id))
+  reported = access.reported_among(db.reports, user, id, plaque_ids)
   Progress { route: so_far, arrivals, notes: notebook.notes_on(db, user, id), reported }
 }
 
