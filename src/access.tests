@@ -137,7 +137,10 @@ fn set_and_walk_a_trail(user: TestClient, name: Name) {
   user.send(Server.seeking.start(trail.id))
   user.send(Server.reports.send(trail.id, trail.bell))
   _ = trail.try_number(user, "1")
+
+  // The test repeats this request, and can't use it unless that changes a row. So it's rubbed out.
   user.send(Server.notebook.write(trail.id, "B", 7))
+  user.send(Server.notebook.write(trail.id, "B", none))
 
   draft = drafted(user)
   user.send(Server.stops.move(draft.id, draft.chapel, draft.beacon))
