@@ -1,12 +1,12 @@
 import calls { Edit, Seen }
 import server/access_test { Customer }
-import server/scenarios { Reply, TestClient, anonymous }
+import server/scenarios { Reply, TestClient, anonymous, checkpoint }
 import server/two_worlds
 import ../share/course { Name }
 import ../share/details { PlaqueDetails, StopDetails }
 import ../share/formula { Number }
 import ../share/grid
-import ./account { joined, signed_in }
+import ./account { joined, mailed_code, signed_in }
 import ./fixtures { Harbor, drafted, plaque_of, published }
 import ./formulas
 import ./main { play }
@@ -15,6 +15,7 @@ import ./people { invited }
 import ./plaques
 import ./publishing
 import ./reports
+import ./reset
 import ./seeking
 import ./setting { Cover, harbor }
 import ./stops { place }
@@ -44,34 +45,90 @@ test "only staff can tell what a member's email address is" with scenarios {
       () => admin.post_call(Server.people.invite("Ann", "ann@example.com", :member)),
       () => admin.post_call(Server.people.invite("Ann", "amy@example.com", :member)),
     )
+
+    set_and_walk_a_trail(bo, "bo")
   })
 }
 
-// Trying a number is left out, since it's meant to tell the right one from the rest.
 test "a seeker can't tell what the answers are, what's further on, or what others have noted"
     with scenarios {
   set_time_limit(10m)
-  two_worlds.run(
-    play,
-    worlds => {
-      trail = published(joined("ann"))
-      (bo, cy) = (trail.seeker("bo"), trail.seeker("cy"))
-      _ = worlds.secretly_either(
-        owner: trail.setter,
-        outsiders: [bo],
-        () => republish_with(trail, cy, year: 1890, name: "Windmill"),
-        () => republish_with(trail, cy, year: 1905, name: "Boathouse"),
-      )
+  two_worlds.run(play, worlds => {
+    trail = published(joined("ann"))
+    (bo, cy) = (trail.seeker("bo"), trail.seeker("cy"))
+    _ = worlds.secretly_either(
+      owner: trail.setter,
+      outsiders: [bo],
+      () => republish_with(trail, cy, year: 1890, name: "Windmill"),
+      () => republish_with(trail, cy, year: 1905, name: "Boathouse"),
+    )
 
-      // The test can't make these up by itself.
-      was = place("Windmill", "413 031")
-      _ = bo.post_call(Server.stops.add(trail.id, was))
-      _ = bo.post_call(Server.stops.change(trail.id, trail.chapel, Edit.of(was, was)))
-      guess = Edit.of(Text("A × 218 + B × 84 + 3"), Text("B + 413019"))
-      _ = bo.post_call(Server.formulas.set(trail.id, trail.chapel, guess))
-    },
-    except: ["POST /_calls/seeking/try_number"],
-  )
+    // The next stop is at 413 031 or 416 301, and the last at 415 800 or 419 100.
+    for miss in ["413030", "416302", "415800"] { _ = trail.try_number(bo, miss) }
+    try_the_rest(bo, trail)
+    reset_a_password(bo)
+  })
+}
+
+// Bo is at the second of four stops, and the formula for the third has been withdrawn.
+test "a seeker who awaits a repair can't tell what's drafted, what was lost, or what's been repaired further on"
+    with scenarios {
+  set_time_limit(10m)
+  two_worlds.run(play, worlds => {
+    trail = drafted(joined("ann"))
+    inn = trail.setter.send(Server.stops.add(trail.id, place("The Inn", "417 390")))
+    trail.set_formula(inn, "A * 221 + 363")
+    trail.publish()
+    bo = trail.seeker("bo", 2)
+    bo.send(Server.notebook.write(trail.id, "C", 1900))
+    _ = worlds.secretly_either(
+      owner: trail.setter,
+      outsiders: [bo],
+      () => lose_tablet_after(trail, inn, year: 1900, to_inn: "A * 221 + 363", draft: none),
+      () => lose_tablet_after(
+        trail,
+        inn,
+        year: 1910,
+        to_inn: "C * 218 + 1010",
+        draft: "A * 220 + 241",
+      ),
+    )
+
+    // The last of these is right in the second world, but it comes during a pause.
+    for guess in ["415380", "417390", "3", "4", "5", "415381"] { _ = trail.try_number(bo, guess) }
+    try_the_rest(bo, trail)
+    reset_a_password(bo)
+  })
+}
+
+// Publishes a new answer on the tablet, a place for the beacon and a formula for the inn. Then it
+// loses the tablet, and may draft a repair.
+fn lose_tablet_after(trail: Harbor, inn: Str, year: Number, to_inn: Text, draft: Text?) -> Reply {
+  set_first_answer(trail, trail.tablet, year)
+  relocate(trail, 2, place("The Beacon", grid.text(year * 217 + 911)))
+  trail.set_formula(trail.beacon, "C * 217 + 911")
+  trail.set_formula(inn, to_inn)
+  trail.publish("It's now {to_inn}.")
+  lost = trail.setter.post_call(Server.publishing.mark_gone(trail.id, trail.tablet))
+  if draft is some(repair) { trail.set_formula(trail.beacon, repair) }
+  lost
+}
+
+// two_worlds can't make up arguments for these by itself.
+fn try_the_rest(outsider: TestClient, trail: Harbor) {
+  was = place("Windmill", "413 031")
+  _ = outsider.post_call(Server.stops.add(trail.id, was))
+  _ = outsider.post_call(Server.stops.change(trail.id, trail.chapel, Edit.of(was, was)))
+  guess = Edit.of(Text("A × 218 + B × 84 + 3"), Text("B + 413019"))
+  _ = outsider.post_call(Server.formulas.set(trail.id, trail.chapel, guess))
+}
+
+// Nor can it make up a mailed code. This is for a second account, so the first stays signed in.
+fn reset_a_password(outsider: TestClient) {
+  _ = joined("spare")
+  since = checkpoint()
+  outsider.send(Server.reset.send_link("spare@example.com"))
+  outsider.send(Server.reset.set_password(mailed_code("spare", since), "another-password"))
 }
 
 // Changes all that's hidden from a seeker at the first stop, and leaves their formula as it is.
