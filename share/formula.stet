@@ -114,6 +114,8 @@ pub fn Formula.constants(self) -> List<Int> {
 
 // Writes it with only the brackets that it needs. A letter that has a reading is written as that.
 pub fn Formula.text(self, readings: [Reading] = []) -> Text {
+  claim if readings.is_empty() { result.size <= @size_limit() }
+
   match self {
     :number(number) => "{number}"
     :clue(letter) => if look_up(readings, letter) is some(number) { "{number}" } else { letter }
@@ -123,5 +125,16 @@ pub fn Formula.text(self, readings: [Reading] = []) -> Text {
 }
 
 fn Formula.factor_text(self, readings: [Reading]) -> Text {
+  claim if readings.is_empty() { result.size <= @size_limit() + 2 }
+
   if self is :sum(_, _) { "({@text(readings)})" } else { @text(readings) }
+}
+
+// The most bytes that it can take to write, with its signs, spaces and brackets.
+pub spec fn Formula.size_limit(self) -> Int {
+  match self {
+    :number(_) => 6
+    :clue(letter) => letter.size
+    :sum(left, right) | :product(left, right) => left.size_limit() + right.size_limit() + 8
+  }
 }

@@ -10,7 +10,11 @@ const max_length = 60
 const digits = ascii_set_where(c => c is '0'..='9')
 const letters = ascii_set_where(c => c is 'a'..='z' | 'A'..='Z')
 
-pub fn is_too_long(text: Str) -> Bool { text.replace(" ", "").char_count() > max_length }
+pub fn is_too_long(text: Str) -> Bool {
+  claim if text.size <= 60 { not result }
+
+  text.replace(" ", "").char_count() > max_length
+}
 
 pub fn parse(text: Str) -> Formula fails Unreadable {
   if is_too_long(text) {

@@ -1,7 +1,9 @@
 // Proposes formulas for a stop from the clues that remain. The search only suggests candidates, and
 // the same check that guards publishing decides which are offered.
+part proofs/proposals
+
 import ../share/course { Course, answers_before, is_right }
-import ../share/formula { Formula, Reading }
+import ../share/formula { Formula, Reading, look_up }
 import ../share/formula_parser
 import ./fitting { Term }
 
@@ -17,6 +19,8 @@ pub fn for_stop(course: Course, position: Size) -> List<Proposal> {
   require position < course.stops.size
   claim every proposal in result { is_right(proposal.formula, course.stops, position) }
   claim every proposal in result { keeps_secrets(proposal.formula, course, position) }
+  claim result.size <= 3
+  claim if has_plain_repair(course, position) { result.size >= 1 }
 
   kept = surviving_terms(course, position)
   var found = if kept.is_empty() { List<Proposal>() } else { best(course, position, kept) }
@@ -29,14 +33,36 @@ pub fn for_stop(course: Course, position: Size) -> List<Proposal> {
   found
 }
 
+// Whether some clue that's left could lead to the stop by itself, as in "A × 218 + 1011".
+spec fn has_plain_repair(course: Course, position: Size) -> Bool {
+  require position < course.stops.size
+
+  any answer in answers_before(course.stops, position) { is_enough(answer, course, position) }
+}
+
+// No letter that's handed out is longer than this, or shared by two clues.
+spec fn is_enough(answer: Reading, course: Course, position: Size) -> Bool {
+  require position < course.stops.size
+
+  answer.letter.size <= 12
+    and look_up(answers_before(course.stops, position), answer.letter) == answer.number
+    and fitting.can_fit(answer.number, course.stops[position].grid, Set.of(all_answers(course)))
+}
+
 // The plainest repair would write a lost answer in place of its letter, or add one huge constant.
 // The first shows seekers an answer, and the second shows them roughly where the stop is.
 fn keeps_secrets(formula: Formula, course: Course, position: Size) -> Bool {
   claim if result {
     every stop in course.stops {
       every plaque in stop.plaques {
-        every clue in plaque.clues { not formula.constants().has(Int(clue.answer)) }
+        every clue in plaque.clues { not formula.has_written(clue.answer) }
       }
+    }
+  }
+
+  claim result == every number: Int {
+    if formula.has_written(number) {
+      2 * number <= course.stops[position].grid and not all_answers(course).has(number)
     }
   }
 
@@ -45,6 +71,12 @@ fn keeps_secrets(formula: Formula, course: Course, position: Size) -> Bool {
 }
 
 fn all_answers(course: Course) -> List<Int> {
+  claim every number in result {
+    any plaque in course.plaques() {
+      any clue in plaque.clues { clue.answer == number }
+    }
+  }
+
   course.plaques().flat_map(plaque => plaque.clues.map(clue => Int(clue.answer)))
 }
 
@@ -55,6 +87,8 @@ fn best(course: Course, position: Size, kept: [Term]) -> List<Proposal> {
       and keeps_secrets(proposal.formula, course, position)
   }
 
+  claim if kept.is_empty() and has_plain_repair(course, position) { result.size >= 1 }
+
   // The nearest clues are tried together. If that finds too few, the rest are tried one by one.
   clues = usable_clues(course, position, kept)
   split = max(0, clues.size - max_clues_combined)
@@ -63,9 +97,24 @@ fn best(course: Course, position: Size, kept: [Term]) -> List<Proposal> {
 
   (target, avoided) = (course.stops[position].grid, Set.of(all_answers(course)))
   var found = List<Proposal>()
-  for i, terms in near + far {
+  candidates = near + far
+  prove every clue in clues {
+    any terms in candidates { terms.size == 1 and terms[0] == clue }
+  }
+
+  for i, terms in candidates {
+    invariant if kept.is_empty() and found.is_empty() {
+      every tried in candidates[..i] { not is_sure(tried, course, position) }
+    }
+
     if i >= near.size and found.size >= max_proposals { break }
     formula = fitting.fit(kept, terms, target, avoided) else continue
+    prove if kept.is_empty() and is_sure(terms, course, position) {
+      is_acceptable(formula, course, position)
+    } by {
+      plain_fit_is_acceptable(formula, terms, course, position)
+    }
+
     if formula_parser.is_too_long(formula.text()) { continue }
     if is_right(formula, course.stops, position) and keeps_secrets(formula, course, position) {
       earliest_stop = first_stop_used(formula, course)
@@ -106,6 +155,13 @@ fn summands(formula: Formula) -> List<Formula> {
 
 // The clues that could be added, in walking order. An answer of 0 or 1 would hide nothing.
 fn usable_clues(course: Course, position: Size, kept: [Term]) -> List<Term> {
+  require position < course.stops.size
+  claim every answer in answers_before(course.stops, position) {
+    if kept.is_empty() and 1 < answer.number <= course.stops[position].grid {
+      result.has(Term { formula: :clue(answer.letter), value: answer.number })
+    }
+  }
+
   (used, target) = (kept.flat_map(term => term.formula.letters()), course.stops[position].grid)
   answers = answers_before(course.stops, position)
   usable = answers.filter(it => 1 < it.number <= target and not used.has(it.letter))
@@ -114,6 +170,10 @@ fn usable_clues(course: Course, position: Size, kept: [Term]) -> List<Term> {
 
 // The ways to combine up to three clues, before they're given multipliers.
 fn shapes(clues: [Term]) -> List<List<Term>> {
+  claim every clue in clues {
+    any shape in result { shape.size == 1 and shape[0] == clue }
+  }
+
   var found: List<List<Term>> = [[]]
   for i, first in clues {
     found.push([first])
