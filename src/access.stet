@@ -25,6 +25,10 @@ fn no_such_trail() -> calls.CallError { calls.not_found("There's no such trail."
 
 pub fn is_setter(user: User, trail: Trail) -> Bool { trail.setter_id == user.id }
 
+pub spec fn has_set(db: State, user: User, id: Text) -> Bool {
+  db.trails.row(id)?.setter_id == user.id
+}
+
 // The trails that the user has set, with their ids, newest first.
 pub fn own_trails(db: State, user: User) -> List<(Text, Trail)> {
   db.trails.all_with_key(it => it.setter, user.id).reversed().to_list()

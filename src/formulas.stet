@@ -15,6 +15,8 @@ import ./stops
 pub data Suggestion { key text: Text, working: Text, keeps_old_terms: Bool, back_to: Text? }
 
 export query suggest(user: User, db: State, id: Text, stop_id: Text) -> List<Suggestion> {
+  claim if succeeds { access.has_set(db, user, id) }
+
   course = access.own_draft(db, user, id).course
   position = stops.position_of(course, stop_id)
   proposals.for_stop(course, position).map(proposal => Suggestion {

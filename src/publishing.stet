@@ -35,7 +35,7 @@ export mutation publish(
   }
 
   // A setter whose draft is ready isn't refused.
-  claim if old db.trails.row(id)?.setter_id == user.id
+  claim if access.has_set(old db, user, id)
       and (old db.editions.row(id)?.owner else user.id) == user.id
       and old db.draft(id) is some(ready)
       and ready.revision == revision.value

@@ -9,6 +9,8 @@ import ./state { State }
 pub data ReportedPlaque { key plaque_id: Text, seekers: List<Text> = [], latest: Moment }
 
 export query list(user: User, db: State, id: Text) -> List<ReportedPlaque> {
+  claim if succeeds { access.has_set(db, user, id) }
+
   on_trail(db, user, id)
 }
 

@@ -21,6 +21,8 @@ pub data Seeker {
 pub Seeker is fields.Fields
 
 export query list(user: User, db: State, id: Text) -> List<Seeker> {
+  claim if succeeds { access.has_set(db, user, id) }
+
   walks = access.walks_for_setter(db, user, id)
   course = access.own_edition(db, user, id)?.course else return []
   walks.map((((_, seeker_id), walk)) => Seeker {

@@ -45,6 +45,8 @@ export query mine(user: User, db: State) -> List<OwnTrail> {
 }
 
 export query workbench(user: User, db: State, id: Text) -> Workbench {
+  claim if succeeds { access.has_set(db, user, id) }
+
   (trail, draft) = (access.own_trail(db, user, id), access.own_draft(db, user, id))
   Workbench {
     id,

@@ -206,6 +206,13 @@ pub State is saved_state.Stored {
     kept_own_notes = tx.keeps_rule("only a seeker can change their notes", only_own_notes)
     proved require kept_own_notes
 
+    // With the rules above, this makes a course its setter's, and a note its seeker's.
+    all_owned = drafts.all_new_values(before.drafts, row => row.owner, id => id == tx.user_id)
+      and editions.all_new_values(before.editions, row => row.owner, id => id == tx.user_id)
+      and notes.all_new_values(before.notes, row => row.owner, id => id == tx.user_id)
+    kept_owners = tx.keeps_rule("a private row is owned by whoever saves it", all_owned)
+    proved require kept_owners
+
     honest_reports = reports.all_changes(before.reports, (key, _, report) => {
       if report is none { before.is_setter(tx.user_id, key.0) } else { key.2 == tx.user_id }
     })

@@ -131,6 +131,15 @@ test "only a seeker can change their notes" {
   expect not is_allowed("ann", current => current.notes.put(("quay", "bo", "A"), note))
 }
 
+test "a private row is owned by whoever saves it" {
+  draft = Private("bo", Draft { course: three_stops(), letters_used: 5 })
+  edition = Private("bo", Edition { course: three_stops() })
+  note = Private("cy", Note { letter: "A", number: 1, question: "How many?" })
+  expect not is_allowed("ann", current => current.drafts.put("quay", draft))
+  expect not is_allowed("ann", current => current.editions.put("quay", edition))
+  expect not is_allowed("bo", current => current.notes.put(("quay", "bo", "A"), note))
+}
+
 test "a report is made by its seeker, and cleared by the setter" {
   expect is_allowed("bo", current => current.reports.put(("quay", "bench", "bo"), Moment.epoch()))
   expect not is_allowed(
