@@ -157,6 +157,11 @@ pub fn Course.plaques(self) -> List<Plaque> { @stops.flat_map(stop => stop.plaqu
 
 pub fn Course.plaque(self, id: Str) -> Plaque? { @plaques().first_where(plaque => plaque.id == id) }
 
+pub fn Course.has_distinct_ids(self) -> Bool {
+  ids = @stop_ids() + @stops.flat_map(stop => stop.plaques.map(plaque => plaque.id))
+  Set.of(ids).size == ids.size
+}
+
 // Does nothing if there's no such plaque.
 pub fn Course.set_gone(edit self, plaque_id: Str, is_gone: Bool) {
   claim identical(@formulas, old @formulas) and @stop_ids() == old @stop_ids()

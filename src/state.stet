@@ -240,6 +240,18 @@ pub State is saved_state.Stored {
     own_letters = after.drafts.all_changes(before.drafts, (id, _, _) => after.check_letters(id))
       and after.editions.all_changes(before.editions, (id, _, _) => after.check_letters(id))
     checks.guard_rule("each letter belongs to one clue alone", own_letters)
+
+    // No proof can tell that the store's ids differ, so this rule and the next are only guarded.
+    own_ids = after.drafts.all_changes(before.drafts, (_, _, new_row) => {
+      stored = new_row else return true
+      stored.read(read_as(stored.owner))?.course.has_distinct_ids() == true
+    })
+
+    checks.guard_rule("no two stops or plaques share an id", own_ids)
+
+    in_step = after.drafts.all_changes(before.drafts, (id, _, _) => after.shows_losses(id))
+      and after.editions.all_changes(before.editions, (id, _, _) => after.shows_losses(id))
+    checks.guard_rule("a plaque that's gone from the draft is gone for seekers", in_step)
   }
 }
 
@@ -271,4 +283,13 @@ fn State.check_letters(self, trail_id: Str) -> Bool {
   published = @editions.get(trail_id) else return true
   edition = published.read(read_as(published.owner)) else never
   letters.check_unique(edition.course.stops, draft.letters_used)
+}
+
+fn State.shows_losses(self, trail_id: Str) -> Bool {
+  (some(stored), some(published)) =
+    (@drafts.get(trail_id), @editions.get(trail_id)) else return true
+  draft = stored.read(read_as(stored.owner)) else never
+  edition = published.read(read_as(published.owner)) else never
+  still_there = Set.of(draft.course.plaques().filter(it => not it.is_gone).map(it => it.id))
+  edition.course.plaques().all(plaque => plaque.is_gone or still_there.has(plaque.id))
 }

@@ -1,6 +1,6 @@
 // These tests break each rule on purpose. The mutations never do, so nothing else would notice if a
 // rule were weakened or removed.
-import ../share/course { formula_from, plaque_with, three_stops }
+import ../share/course { Clue, formula_from, plaque_with, three_stops }
 
 // Returns whether the rules let `user_id` make this edit, starting from a State in which Ann has
 // published one trail, and Bo has reached its second stop and reported a plaque.
@@ -64,6 +64,8 @@ fn may_publish(user_id: Str, change: fn(edit Course)) -> Bool {
 test "only its setter can publish a trail" {
   expect may_publish("ann", course => course.stops[0].name = "Pier")
   expect not may_publish("bo", course => course.stops[0].name = "Pier")
+  taken_over = Private("bo", Edition { course: three_stops() })
+  expect not is_allowed("bo", current => current.editions.put("quay", taken_over))
 }
 
 test "every published formula is right" {
@@ -85,9 +87,9 @@ test "a published formula uses a clue, and doesn't have its stop's number writte
   expect not may_publish("ann", course => course.formulas["chapel"] = giveaway)
 }
 
-// The beacon is the last stop, so its clues can't affect a formula.
+// It comes after all the other clues, so it can't affect a formula.
 fn add_clue(edit course: Course, letter: Text) {
-  course.stops[2].plaques.push(plaque_with("gate", [(letter, 7)]))
+  course.stops[1].plaques[0].clues.push(Clue { letter, question: "How many?", answer: 7 })
 }
 
 // A to D are in use, E was on a clue that has been removed, and F is the next to be handed out.
@@ -100,6 +102,26 @@ test "each letter belongs to one clue alone" {
 test "a letter isn't handed out again" {
   expect is_allowed("ann", current => force_draft(edit current, three_stops(), letters_used: 6))
   expect not is_allowed("ann", current => force_draft(edit current, three_stops(), letters_used: 4))
+}
+
+test "no two stops or plaques share an id" {
+  expect may_draft(course => course.stops[2].plaques.push(plaque_with("gate", [])))
+  expect not may_draft(course => course.stops[2].plaques.push(plaque_with("bell", [])))
+  expect not may_draft(course => course.stops[2].id = "chapel")
+}
+
+test "a plaque that's gone from the draft is gone for seekers" {
+  expect not may_draft(course => course.set_gone("tablet", true))
+  expect not may_draft(course => course.stops[1].plaques.clear())
+
+  var lost = Course { stops: three_stops().stops }
+  lost.set_gone("tablet", true)
+  expect is_allowed("ann", current => {
+    force_draft(edit current, lost)
+    force_publish(edit current, lost)
+  })
+
+  expect not may_publish("ann", course => course.stops[2].plaques.push(plaque_with("gate", [])))
 }
 
 test "a published trail keeps its stops, in their order" {
@@ -129,6 +151,7 @@ test "only a seeker can change their notes" {
   note = Private("bo", Note { letter: "A", number: 1, question: "How many?" })
   expect is_allowed("bo", current => current.notes.put(("quay", "bo", "A"), note))
   expect not is_allowed("ann", current => current.notes.put(("quay", "bo", "A"), note))
+  expect not is_allowed("bo", current => current.notes.put(("quay", "cy", "A"), note))
 }
 
 test "a private row is owned by whoever saves it" {
