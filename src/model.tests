@@ -1,0 +1,225 @@
+// Plays generated actions on the server and on a plain model of NOTES.md, and compares what each
+// seeker is shown after every one. The model shares no code with the server.
+import calls { Edit, Seen }
+import server/scenarios { TestClient, kill, start }
+import ../share/details { PlaqueDetails, StopDetails }
+import ./account { joined }
+import ./fixtures { Harbor, published }
+import ./formulas
+import ./main { play }
+import ./plaques
+import ./publishing
+import ./seeking { ahead_of }
+import ./stops
+
+with scenarios
+
+type Sign = bell | bench | tablet
+type Leg = to_chapel | to_beacon
+type Seeker = bo | cy
+type Guess = published_number | drafted_number
+
+type Action =
+  | lose(Sign)
+  | bring_back(Sign)
+  | remove(Sign)
+  | change_answer(Sign)
+  | move_stop(Leg)
+  | take_proposals
+  | publish
+  | repair_and_publish
+  | discard
+  | guess(Seeker, Guess)
+  | crash
+
+type Actions = List<Action> where it.size <= 20
+
+data ModelClue { sign: Sign, stop: Int, letter: Text, answer: Int, is_gone: Bool = false }
+
+// Leg 0 leads to the second stop, and leg 1 to the third.
+data ModelLeg { number: Int, formula: Text? }
+data ModelCourse { clues: List<ModelClue>, legs: List<ModelLeg> }
+data ModelWalk { reached: Int, misses: Int = 0 }
+data Model { draft: ModelCourse, shown: ModelCourse, walks: List<ModelWalk> }
+
+const harbor = ModelCourse {
+  clues: [
+    ModelClue { sign: :bell, stop: 0, letter: "A", answer: 1887 },
+    ModelClue { sign: :bench, stop: 0, letter: "B", answer: 12 },
+    ModelClue { sign: :tablet, stop: 1, letter: "C", answer: 1921 },
+    ModelClue { sign: :tablet, stop: 1, letter: "D", answer: 34 },
+  ],
+  legs: [
+    ModelLeg { number: 412_377, formula: "A × 218 + B × 84 + 3" },
+    ModelLeg { number: 415_381, formula: "A × 200 + C × 19 + D × 43 + 20" },
+  ],
+}
+
+fn ModelCourse.readable(self, leg: Int) -> List<ModelClue> {
+  @clues.filter(clue => clue.stop <= leg and not clue.is_gone)
+}
+
+// Works the formula out as a seeker would, from the plaques that they can find.
+fn ModelCourse.can_walk(self, leg: Int) -> Bool {
+  formula = @legs[leg].formula else return false
+  var total = 0
+  for term in formula.split_text(" + ") {
+    var product = 1
+    for factor in term.split_text(" × ") {
+      read_out = @readable(leg).first_where(clue => clue.letter == factor)?.answer
+      product *= read_out else (factor.to_int() else return false)
+    }
+
+    total += product
+  }
+
+  total == @legs[leg].number
+}
+
+fn ModelCourse.mark(edit self, sign: Sign, is_gone: Bool) {
+  for edit clue in @clues {
+    if clue.sign == sign { clue.is_gone = is_gone }
+  }
+}
+
+fn id_of(trail: Harbor, sign: Sign) -> Text { [trail.bell, trail.bench, trail.tablet][Int(sign)] }
+
+fn act(edit model: Model, trail: Harbor, seekers: [TestClient], action: Action) {
+  (ann, id, bench) = (trail.setter, trail.id, trail.workbench())
+  match action {
+    :lose(sign) | :bring_back(sign) | :remove(sign) | :change_answer(sign)
+        if not model.draft.clues.any(clue => clue.sign == sign) => {
+      expect trail.lose(id_of(trail, sign)) fails e and e.kind is :not_found
+    }
+    :lose(sign) => {
+      trail.lose(id_of(trail, sign))
+      model.draft.mark(sign, true)
+      model.shown.mark(sign, true)
+      for leg in 0..2 {
+        if not model.shown.can_walk(leg) { model.shown.legs[leg].formula = none }
+      }
+    }
+    :bring_back(sign) => {
+      ann.send(Server.publishing.mark_back(id, id_of(trail, sign)))
+      model.draft.mark(sign, false)
+    }
+    :remove(sign) => {
+      removing = Server.plaques.remove(id, Seen.of(plaques.find(bench.course, id_of(trail, sign))))
+      if model.shown.clues.any(clue => clue.sign == sign and not clue.is_gone) {
+        expect ann.send(removing) fails e and e.kind is :invalid
+      } else {
+        ann.send(removing)
+        model.draft.clues.retain(clue => clue.sign != sign)
+      }
+    }
+    :change_answer(sign) => {
+      was = PlaqueDetails(plaques.find(bench.course, id_of(trail, sign)))
+      var now = copy was
+      for edit clue in now.clues { clue.answer += 1 }
+      _ = ann.send(Server.plaques.change(id, id_of(trail, sign), Edit.of(was, now)))
+      for edit clue in model.draft.clues {
+        if clue.sign == sign { clue.answer += 1 }
+      }
+    }
+    :move_stop(leg) => {
+      model.draft.legs[Int(leg)].number += 1001
+      stop = bench.course.stops[Int(leg) + 1]
+      moved = StopDetails { ..StopDetails(stop), grid: "{model.draft.legs[Int(leg)].number}" }
+      _ = ann.send(Server.stops.change(id, stop.id, Edit.of(StopDetails(stop), moved)))
+    }
+    :take_proposals => take_proposals(edit model, trail)
+    :publish => try_publishing(edit model, trail)
+    :repair_and_publish => {
+      take_proposals(edit model, trail)
+      try_publishing(edit model, trail)
+    }
+    :discard => {
+      ann.send(Server.publishing.discard_changes(id, Seen.of(bench.revision)))
+      model.draft = model.shown
+    }
+    :guess(seeker, kind) => guess(edit model, trail, seekers[Int(seeker)], seeker, kind)
+    :crash => {
+      kill()
+      start([])
+    }
+  }
+}
+
+fn take_proposals(edit model: Model, trail: Harbor) {
+  for leg, stop_id in [trail.chapel, trail.beacon] {
+    if model.draft.can_walk(leg) { continue }
+    suggestions = trail.setter.send(Server.formulas.suggest(trail.id, stop_id))
+    expect suggestions.is_empty() == model.draft.readable(leg).is_empty()
+    first = suggestions.first() else continue
+    trail.set_formula(stop_id, first.text)
+    model.draft.legs[leg].formula = first.text
+    expect model.draft.can_walk(leg)
+  }
+}
+
+fn try_publishing(edit model: Model, trail: Harbor) {
+  if model.draft.can_walk(0) and model.draft.can_walk(1) {
+    trail.publish()
+    model.shown = model.draft
+  } else {
+    expect trail.publish() fails e and e.message.ends_with("needs a formula that works.")
+  }
+}
+
+// A scene is over long before a pause is.
+fn guess(edit model: Model, trail: Harbor, client: TestClient, seeker: Seeker, kind: Guess) {
+  edit walk = model.walks[Int(seeker)]
+  leg = walk.reached - 1
+  if leg == 2 { return }
+  right = model.shown.legs[leg].number
+  typed = if kind is :drafted_number { model.draft.legs[leg].number } else { right }
+  unlocks = typed == right and walk.misses < 5
+  expect (trail.try_number(client, "{typed}") is :unlocked) == unlocks
+  if unlocks { walk = ModelWalk { reached: walk.reached + 1 } } else { walk.misses += 1 }
+}
+
+fn compare(shown: ModelCourse, reached: Int, trail: Harbor, seeker: TestClient) {
+  route = trail.route_of(seeker)
+  expect route.stops[1..].map(stop => Int(stop.grid))
+    == shown.legs[..reached - 1].map(leg => leg.number)
+  expect route.plaques().flat_map(plaque => plaque.clues.map(clue => (clue.letter, plaque.is_gone)))
+    == shown.clues.filter(clue => clue.stop < reached).map(clue => (clue.letter, clue.is_gone))
+  expect ahead_of(trail, seeker)
+    == if reached == 3 {
+      "finished"
+    } else {
+      shown.legs[reached - 1].formula else "awaiting repair"
+    }
+}
+
+fn play_both(actions: [Action]) {
+  play(() => {
+    trail = published(joined("ann"))
+    seekers = [trail.seeker("bo", 1), trail.seeker("cy", 2)]
+    walks: List<ModelWalk> = [ModelWalk { reached: 1 }, ModelWalk { reached: 2 }]
+    var model = Model { draft: harbor, shown: harbor, walks }
+    for action in actions {
+      act(edit model, trail, seekers, action)
+      for i, seeker in seekers { compare(model.shown, model.walks[i].reached, trail, seeker) }
+    }
+  })
+}
+
+test "seekers are shown what a plain model says, whatever the setter does" (actions: Actions) {
+  set_time_limit(3m)
+  play_both(actions + [:repair_and_publish])
+}
+
+test "a lost plaque stays gone through an edit or a discard, and the publishing after it" {
+  play_both([:lose(:bench), each(Action.change_answer(:bench), :discard), :repair_and_publish])
+}
+
+test "a stop's new number isn't right until it's published, even if a plaque goes meanwhile" {
+  play_both([
+    :move_stop(:to_chapel),
+    :lose(:tablet),
+    :guess(:bo, :drafted_number),
+    :repair_and_publish,
+    :guess(:bo, :drafted_number),
+  ])
+}
