@@ -52,7 +52,11 @@ pub spec fn among_stops(stops: [Stop], letter: Text) -> Int {
   stops.sum(stop => among_plaques(stop.plaques, letter))
 }
 
-// A letter that has been handed out is on one clue at most, and any other is on none.
+pub spec fn are_distinct(stops: [Stop]) -> Bool {
+  every letter: Text { among_stops(stops, letter) <= 1 }
+}
+
+// They're distinct, and have all been handed out, so no new clue's letter can clash with one.
 pub spec fn are_unique(stops: [Stop], letters_used: Size) -> Bool {
   every letter: Text {
     among_stops(stops, letter) <= if ordinal(letter) <= letters_used { 1 } else { 0 }
@@ -84,8 +88,4 @@ fn in_order(stops: [Stop]) -> List<Text> {
 pub proof fn marking_keeps_letters(was: [Stop], now: [Stop], plaque_id: Str, is_gone: Bool) {
   require is_marking(was, now, plaque_id, is_gone)
   claim every letter: Text { among_stops(now, letter) == among_stops(was, letter) }
-}
-
-pub spec fn are_distinct(stops: [Stop]) -> Bool {
-  every letter: Text { among_stops(stops, letter) <= 1 }
 }

@@ -38,6 +38,10 @@ claim never uses state.State.save_walk except [seeking.start, seeking.try_number
 // The same goes for a published course.
 claim never uses state.State.save_edition except [publishing.publish, publishing.mark_gone]
 
+// Nor can another file's route get round those, by trying a number or publishing on its own.
+claim never uses seeking.try_number except [seeking.add_routes]
+claim never uses publishing.publish except [publishing.add_routes]
+
 fn main() {
   system.private_file_modes()  // so that this machine's other users can't read what it saves
   host = settings.host("HOST") else "127.0.0.1"
