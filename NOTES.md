@@ -7,7 +7,7 @@
 - **Who may set a trail?** Anyone with an account. Nobody reviews a trail before it's listed.
 
 ## Rules that must always hold
-1. Every published formula gives its stop's grid number exactly. It adds and multiplies whole numbers, and uses only clues at earlier stops whose plaques are still there.
+1. Every published formula gives its stop's grid number exactly. It adds and multiplies whole numbers, and uses only clues at earlier stops whose plaques are still there. Each letter in it stands for one clue alone.
 2. A seeker is never shown a clue's answer, or another seeker's notes.
 3. A seeker is never shown a stop that they haven't reached. All they get of the next one is its formula, which never has that stop's number written in it.
 4. A seeker reaches the next stop only by typing its grid number.

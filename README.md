@@ -19,21 +19,30 @@ Anyone can join, with a code that's mailed to them. Staff can invite and disable
 
 ## What's proved, and what's tested
 
-| Proved | Only tested |
-|-|-|
-| Whatever is called, each published formula comes to exactly its stop's number, from clues at earlier stops whose plaques aren't marked as gone | That marking a plaque marks the right one, that a formula is read and printed faithfully, and that a trail is published only with a formula for every stop after the first |
-| Whatever is called, a seeker's count of stops never goes down, only they can change it, and a published trail keeps its stops in order | That a repair, or any other edit, reaches seekers only when it's published |
-| An attempt unlocks a stop just when it's judged right and the seeker isn't paused | Judging it against the next stop's number, and when a pause begins |
-| The route that's built for a seeker has just as many stops as they've reached, and nothing in it is worked out from an answer or a later stop. It has the next formula as that was published | That no other reply gives those away. Drafts, published courses and notes are private rows, and a test compares a seeker's replies under two sets of secrets |
-| Each proposed formula is right, and has no clue's answer written in it | That any are found, and their order. The search may find none, and the setter is then told |
-| Only its setter can change a trail, and only a seeker can change their notes or report in their name | Who can see drafts, notes, reports and the list of seekers |
+The numbers are those of the rules in NOTES.md.
 
-Nothing about the page is proved. Its tests read back what each person sees, and cover stale screens, races, lost replies and restarts. Nothing stops a setter from giving away an answer in her own words or formulas.
+| Rule | Proved | Where the proof stops |
+|-|-|-|
+| 1 | Whatever is called, each published formula comes to exactly its stop's number, from clues at earlier stops whose plaques aren't marked as gone. It uses at least one clue, and none of its constants is that number. A trail is published only with a formula for every stop after the first | Reading and printing a formula are only tested |
+| 1 | Marking a plaque as gone marks that one alone, in the draft and for seekers. The published formulas that use its clues are withdrawn, and the others stay as they were | It's only tested that she can mark one, and that it stays marked through her later edits |
+| 1 | Whatever is called, each letter belongs to one clue alone, in a draft and in a published course. The count of letters that have been handed out never goes down | That a clue keeps its letter, and that a removed clue's isn't taken over, is only tested |
+| 2, 3 | A seeker is sent just the stops that they've reached, and the next formula as it was published. Their trail, their lists of trails, and the reply or refusal to a start, a note, a report or a wrong number are the same whatever the answers, the drafts, the later stops, and the other formulas and repair messages are | Any other reply is only tested, by playing scenes under two sets of secrets. Nothing checks how long a reply takes |
+| 4 | A walk begins at the first stop, and moves on just when its seeker sends the next stop's published number, from the stop that they're at and outside a pause. The fifth miss in a row begins a pause of five minutes. No other code saves a walk | Reading the digits that were typed is only tested |
+| 5 | Whatever is called, a seeker's count of stops never goes down, only they can change it, and a published trail keeps its stops in order | |
+| 6 | Only publishing and marking a plaque as gone can change what seekers walk. Publishing gives them the stops and formulas of the draft that she saw, and isn't refused if that's ready | Which repair a seeker is told of is only tested. So is that the other mutations in publishing.stet don't call `publish` |
+| 2, 7 | Only its setter can change a trail, or get its draft, proposals, reports or list of seekers from the queries for those. Only a seeker can change their notes, or report in their name. A draft or a note is saved as its author's private row | That no other reply gives those away is only tested, though the compiler limits which functions can open a private row |
+| Proposals | There are at most three. Each is right, and has no answer written in it, nor a constant over half of the stop's number. There's at least one if a single clue can make such a formula, as in A × 218 + 1011, with one of its 40 largest multipliers | Those with several clues, their order, and the text that's sent are only tested. The search may find none, and the setter is then told |
+
+**Checked at run time, and not proved:** no two of a draft's stops or plaques share an id, and a plaque that's gone from the draft is gone for seekers too. A change that breaks either isn't saved. The proofs go by ids, so they rely on the first.
+
+The proofs take the store's and the sign-in's libraries on trust, and say nothing of a call that panics. Rows that an earlier release saved are checked as the server starts, for their formulas, letters, ids and lost plaques.
+
+Nothing about the page is proved. Its tests read back what each person sees, and cover stale screens, races, lost replies and restarts. src/model.tests plays generated losses, repairs and guesses against a plain model. Nothing stops a setter from giving away an answer or a stop in her own words or formulas.
 
 ## Finding your way
 
 - share/ has formulas and courses, and says when a formula is right. Both the server and the page use it.
-- src/ is the server. Start with state.stet, which has the data and its rules, and access.stet. Then publishing.stet and proposals.stet have the repairs, and route.stet has what a seeker is shown.
+- src/ is the server. Start with state.stet, which has the data and its rules, and access.stet. Then publishing.stet, withdrawal.stet and proposals.stet have the repairs, route.stet has what a seeker is shown, and secrecy.stet proves what they aren't. The longer lemmas are in src/proofs.
 - site/ is the page, with the setter's screens in site/src/setter and the seeker's in site/src/seeker.
 
 The page uses Stet's look, data table, sortable list, dialogs, tabs, toasts and icons. It leaves out extra/zoomable, since the sketch map has no finer detail to zoom in on, and extra/diff_view, since a formula is one line that's replaced whole. It has no menus or tooltips, so that every action is in plain view on a phone.
