@@ -19,6 +19,9 @@ export mutation publish(
   message: Message = "",
 ) {
   claim db.editions.differs_only_at(old db.editions, id)
+  claim if succeeds and old db.edition(id) is some(was) {
+    db.edition(id)?.course.stop_ids() == was.course.stop_ids()
+  }
 
   // What's published is the draft that she saw, with its formula for each stop after the first.
   claim if succeeds {
@@ -51,6 +54,7 @@ export mutation publish(
   course = draft.course.without_wrong_formulas()
   edition = next_edition(access.own_edition(db, user, id), course, Repair { at: tx.now, message })
   db.save_edition(id, user.id, edition)
+  prove db.edition(id) is some(saved) and identical(saved.course, course)
   access.save_draft(edit db, user, id, Draft { ..draft, course })
   if trail.status == :draft {
     db.trails.put(id, Trail { ..trail, status: :open, published_stops: course.stops.size })
@@ -59,6 +63,7 @@ export mutation publish(
 
 fn next_edition(present: Edition?, course: Course, repair: Repair) -> Edition {
   claim identical(result.course, course)
+  claim if present is some(was) { was.course.stop_ids() == course.stop_ids() }
 
   earlier = present else return Edition { course }
   if earlier.course.stop_ids() != course.stop_ids() {
