@@ -147,6 +147,23 @@ test "changes that haven't been published can be discarded" with test_tabs {
   })
 }
 
+test "a withdrawn formula outlasts a discard, even if a repair had taken its place" with test_tabs {
+  play(() => {
+    trail = published(joined("ann"))
+    trail.lose(trail.bell)
+    tab = trail.setter.open_tab("/set/{trail.id}")
+    tab.click("Use B × 34364 + 9")
+    tab.click("Discard changes")
+    tab.click("Discard")
+    expect tab.texts(css(".leg > .formula")) == [to_chapel, to_beacon]
+    expect live_formulas(trail) == ["", ""] and not tab.is_visible("Discard changes")
+
+    tab.click("Fog bell is back")
+    trail.publish()
+    expect live_formulas(trail) == [to_chapel, to_beacon]
+  })
+}
+
 test "a setter closes a trail, and reopens it" with test_tabs {
   play(() => {
     trail = published(joined("ann"))
