@@ -1,8 +1,9 @@
-// Plays generated actions on the server and on a plain model of NOTES.md, and compares what each
-// seeker is shown after every one. The model shares no code with the server.
+// Plays generated actions on the server and on a plain model of NOTES.md. After every one, it
+// compares the setter's draft, and what each seeker is shown. The model shares no code with the
+// server.
 import calls { Edit, Seen }
 import server/scenarios { TestClient, kill, start }
-import ../share/details { PlaqueDetails, StopDetails }
+import ../share/details { PlaqueDetails, StopDetails, formula_text }
 import ./account { joined }
 import ./fixtures { Harbor, published }
 import ./formulas
@@ -40,7 +41,13 @@ data ModelClue { sign: Sign, stop: Int, letter: Text, answer: Int, is_gone: Bool
 data ModelLeg { number: Int, formula: Text? }
 data ModelCourse { clues: List<ModelClue>, legs: List<ModelLeg> }
 data ModelWalk { reached: Int, misses: Int = 0 }
-data Model { draft: ModelCourse, shown: ModelCourse, walks: List<ModelWalk> }
+
+data Model {
+  draft: ModelCourse,
+  shown: ModelCourse,
+  last_published: List<ModelLeg>,
+  walks: List<ModelWalk>,
+}
 
 const harbor = ModelCourse {
   clues: [
@@ -135,7 +142,7 @@ fn act(edit model: Model, trail: Harbor, seekers: [TestClient], action: Action) 
     }
     :discard => {
       ann.send(Server.publishing.discard_changes(id, Seen.of(bench.revision)))
-      model.draft = model.shown
+      model.draft = ModelCourse { clues: model.shown.clues, legs: model.last_published }
     }
     :guess(seeker, kind) => guess(edit model, trail, seekers[Int(seeker)], seeker, kind)
     :crash => {
@@ -161,6 +168,7 @@ fn try_publishing(edit model: Model, trail: Harbor) {
   if model.draft.can_walk(0) and model.draft.can_walk(1) {
     trail.publish()
     model.shown = model.draft
+    model.last_published = model.draft.legs
   } else {
     expect trail.publish() fails e and e.message.ends_with("needs a formula that works.")
   }
@@ -192,22 +200,35 @@ fn compare(shown: ModelCourse, reached: Int, trail: Harbor, seeker: TestClient) 
     }
 }
 
+// Nothing that she has entered is lost or changed, unless she asked for that.
+fn compare_draft(draft: ModelCourse, trail: Harbor) {
+  course = trail.workbench().course
+  expect course.stops[1..].map(stop => (Int(stop.grid), formula_text(course, stop.id)))
+    == draft.legs.map(leg => (leg.number, Text(leg.formula else "")))
+  expect course.plaques()
+      .flat_map(it => it.clues.map(clue => (clue.letter, Int(clue.answer), it.is_gone)))
+    == draft.clues.map(clue => (clue.letter, clue.answer, clue.is_gone))
+}
+
 fn play_both(actions: [Action]) {
   play(() => {
     trail = published(joined("ann"))
     seekers = [trail.seeker("bo", 1), trail.seeker("cy", 2)]
     walks: List<ModelWalk> = [ModelWalk { reached: 1 }, ModelWalk { reached: 2 }]
-    var model = Model { draft: harbor, shown: harbor, walks }
+    var model = Model { draft: harbor, shown: harbor, last_published: harbor.legs, walks }
     for action in actions {
       act(edit model, trail, seekers, action)
+      compare_draft(model.draft, trail)
       for i, seeker in seekers { compare(model.shown, model.walks[i].reached, trail, seeker) }
     }
   })
 }
 
-test "seekers are shown what a plain model says, whatever the setter does" (actions: Actions) {
+test "the setter and her seekers see what a plain model says, whatever she does" (
+  actions: Actions,
+) {
   set_time_limit(3m)
-  play_both(actions + [:repair_and_publish])
+  play_both(actions + [each(Action.repair_and_publish, :discard)])
 }
 
 test "a lost plaque stays gone through an edit or a discard, and the publishing after it" {
@@ -222,4 +243,8 @@ test "a stop's new number isn't right until it's published, even if a plaque goe
     :repair_and_publish,
     :guess(:bo, :drafted_number),
   ])
+}
+
+test "a discard goes back to the formulas that were last published, through any losses since" {
+  play_both([:lose(:bench), :repair_and_publish, :lose(:tablet), :lose(:bell), :discard])
 }
