@@ -35,6 +35,7 @@
 - Up to three formulas are proposed. The first keeps what it can of the broken one, and the others favor the nearest stop's clues. None has an answer written in it, or a constant over half of the grid number, though comparing one with the formula that it replaces may reveal the lost plaque's number.
 - Clues get letters in the order that they're entered, and a letter is never used again.
 - A plaque that seekers can see has to be marked as gone before it's removed. One that comes back reaches them when that's published.
+- Discarding changes takes the draft back to what was last published, withdrawn formulas included. A plaque that's gone for seekers stays gone.
 - Changes to a trail's title, area and summary show at once.
 - A published trail can be closed, but not deleted. Those who have started it can still finish.
 - A setter can walk her own trail, and then counts as a seeker.

@@ -75,11 +75,13 @@ fn next_edition(present: Edition?, course: Course, repair: Repair) -> Edition {
   Edition { course, repairs }
 }
 
+// A plaque that has gone stays gone, and the formulas that it broke are there to be repaired again.
 export mutation discard_changes(user: User, edit db: State, id: Text, revision: Seen<Int>) {
   draft = access.own_draft(db, user, id)
   revision.check_unchanged(draft.revision)
   edition = access.own_edition(db, user, id) else fail calls.invalid("Publish this trail first.")
-  access.save_draft(edit db, user, id, Draft { ..draft, course: edition.course })
+  course = Course { stops: edition.course.stops, formulas: edition.published_formulas() }
+  access.save_draft(edit db, user, id, Draft { ..draft, course })
 }
 
 // This takes effect at once, since no published formula may use a clue that's gone. Those that did
@@ -115,7 +117,9 @@ export mutation mark_gone(user: User, edit db: State, id: Text, plaque_id: Text)
   prove if db.is_valid() { db.has_unique_letters(id) }
   course = without_plaque(edition.course, plaque_id)
   proof letters.marking_keeps_letters(edition.course.stops, course.stops, plaque_id, true)
-  db.save_edition(id, user.id, Edition { ..edition, course })
+  var withdrawn = edition.published_formulas()
+  withdrawn.retain((stop_id, _) => not course.formulas.has(stop_id))
+  db.save_edition(id, user.id, Edition { ..edition, course, withdrawn })
 }
 
 // Like any other repair, this reaches seekers when it's published.

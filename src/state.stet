@@ -5,7 +5,7 @@ import server/private_rows { Private, read_as }
 import server/saved_state
 import server/store
 import ../share/course { Course }
-import ../share/formula { Number }
+import ../share/formula { Formula, Number }
 import ./letters
 import ./roles { Role }
 import ./walk { Walk }
@@ -55,8 +55,20 @@ pub spec fn Draft.has_unique_letters(self) -> Bool {
 pub type Message = Text where it.char_count() <= 200, "Keep the message to 200 characters."
 pub data Repair { at: Moment, message: Message }
 
-// The course that seekers walk. `repairs` has the latest change to each stop's formula, by its id.
-pub data Edition { course: Course, repairs: Map<Text, Repair> = Map() }
+// The course that seekers walk. `repairs` has the latest change to each stop's formula, and
+// `withdrawn` has the formulas that lost plaques have taken out of the course. Both go by stop id.
+pub data Edition {
+  course: Course,
+  repairs: Map<Text, Repair> = Map(),
+  withdrawn: Map<Text, Formula> = Map(),
+}
+
+// All the formulas that she last published, whether or not seekers still have them.
+pub fn Edition.published_formulas(self) -> Map<Text, Formula> {
+  var formulas = copy @course.formulas
+  for stop_id, formula in @withdrawn { formulas[stop_id] = formula }
+  formulas
+}
 
 // `progress` is a trail's id and a count of stops reached.
 pub data WalkIndexes { seeker: store.Index<Text>, progress: store.Index<(Text, Int)> }
