@@ -1,8 +1,10 @@
+import calls { Seen }
 import test_tabs { css }
 import server/scenarios { kill, start }
 import ./account { joined }
-import ./fixtures { drafted }
+import ./fixtures { drafted, plaque_of }
 import ./main { play }
+import ./plaques
 
 with scenarios
 
@@ -29,6 +31,21 @@ test "a formula as long and deep as they come is still there after a restart" {
     kill()
     start([])
     expect formula_text(trail.workbench().course, trail.chapel) == longest
+  })
+}
+
+test "a lost answer isn't written into its repair, though its plaque has been removed" {
+  play(() => {
+    trail = drafted(joined("ann"))
+    post = plaque_of("Post", [("Height", 1011)])
+    post_id = trail.setter.send(Server.plaques.add(trail.id, trail.quay, post))
+    trail.set_formula(trail.chapel, "A * 218 + E")
+    trail.publish()
+    trail.lose(post_id)
+    seen = Seen.of(plaques.find(trail.workbench().course, post_id))
+    trail.setter.send(Server.plaques.remove(trail.id, seen))
+    suggestions = trail.setter.send(Server.formulas.suggest(trail.id, trail.chapel))
+    expect suggestions.size == 3 and suggestions.all(it => not it.text.contains("1011"))
   })
 }
 
