@@ -72,6 +72,15 @@ pub spec fn meets_the_rules(formula: Formula, stops: [Stop], position: Size) -> 
     and not formula.has_written(target)
 }
 
+// Whether the formula has none of these stops' answers written in it, even a lost one.
+pub spec fn hides_answers(formula: Formula, stops: [Stop]) -> Bool {
+  every stop in stops {
+    every plaque in stop.plaques {
+      every clue in plaque.clues { not formula.has_written(clue.answer) }
+    }
+  }
+}
+
 pub fn is_right(formula: Formula, stops: [Stop], position: Size) -> Bool {
   require position < stops.size
   claim result

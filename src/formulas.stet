@@ -1,9 +1,10 @@
 // The formulas in a setter's draft.
 import calls { Edit }
 import server/backend { User }
-import ../share/course { answers_before }
+import ../share/course { answers_before, hides_answers }
 import ../share/details { formula_text }
 import ../share/faults
+import ../share/formula { Formula }
 import ../share/formula_parser
 import ./access
 import ./proposals
@@ -16,6 +17,17 @@ pub data Suggestion { key text: Text, working: Text, keeps_old_terms: Bool, back
 
 export query suggest(user: User, db: State, id: Text, stop_id: Text) -> List<Suggestion> {
   claim if succeeds { access.has_set(db, user, id) }
+
+  // No suggestion has an answer written in it, either from her draft or from what seekers have.
+  claim if succeeds {
+    every suggestion in result {
+      any formula: Formula {
+        formula.text() == suggestion.text
+          and (if db.draft(id) is some(draft) { hides_answers(formula, draft.course.stops) })
+          and if db.edition(id) is some(edition) { hides_answers(formula, edition.course.stops) }
+      }
+    }
+  }
 
   course = access.own_draft(db, user, id).course
   position = stops.position_of(course, stop_id)

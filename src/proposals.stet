@@ -2,7 +2,7 @@
 // the same check that guards publishing decides which are offered.
 part proofs/proposals
 
-import ../share/course { Course, answers_before, is_right }
+import ../share/course { Course, answers_before, hides_answers, is_right }
 import ../share/formula { Formula, Reading, look_up }
 import ../share/formula_parser
 import ./fitting { Term }
@@ -52,14 +52,7 @@ spec fn is_enough(answer: Reading, course: Course, position: Size) -> Bool {
 // The plainest repair would write a lost answer in place of its letter, or add one huge constant.
 // The first shows seekers an answer, and the second shows them roughly where the stop is.
 fn keeps_secrets(formula: Formula, course: Course, position: Size) -> Bool {
-  claim if result {
-    every stop in course.stops {
-      every plaque in stop.plaques {
-        every clue in plaque.clues { not formula.has_written(clue.answer) }
-      }
-    }
-  }
-
+  claim if result { hides_answers(formula, course.stops) }
   claim result == every number: Int {
     if formula.has_written(number) {
       2 * number <= course.stops[position].grid and not all_answers(course).has(number)
