@@ -1,7 +1,7 @@
 // The formulas in a setter's draft.
 import calls { Edit }
 import server/backend { User }
-import ../share/course { answers_before, hides_answers }
+import ../share/course { Course, answers_before, hides_answers }
 import ../share/details { formula_text }
 import ../share/faults
 import ../share/formula { Formula }
@@ -31,7 +31,8 @@ export query suggest(user: User, db: State, id: Text, stop_id: Text) -> List<Sug
 
   course = access.own_draft(db, user, id).course
   position = stops.position_of(course, stop_id)
-  proposals.for_stop(course, position).map(proposal => Suggestion {
+  published = access.own_edition(db, user, id)?.course else Course {}
+  proposals.for_stop(course, position, published).map(proposal => Suggestion {
     text: proposal.formula.text(),
     working: proposal.formula.text(answers_before(course.stops, position)),
     keeps_old_terms: proposal.keeps_old_terms,

@@ -5,6 +5,7 @@ part proofs/proposals
 import ../share/course { Course, answers_before, hides_answers, is_right }
 import ../share/formula { Formula, Reading, look_up }
 import ../share/formula_parser
+import ../share/grid { Grid }
 import ./fitting { Term }
 
 const max_proposals = 3
@@ -15,17 +16,27 @@ const max_clues_combined = 6
 pub data Proposal { formula: Formula, keeps_old_terms: Bool, earliest_stop: Size }
 
 // The best come first. If part of a wrong formula can be kept, the first one keeps it.
-pub fn for_stop(course: Course, position: Size) -> List<Proposal> {
+// They hide the answers in `published` too, since the draft may have dropped one that seekers were
+// asked for.
+pub fn for_stop(course: Course, position: Size, published: Course) -> List<Proposal> {
   require position < course.stops.size
   claim every proposal in result { is_right(proposal.formula, course.stops, position) }
-  claim every proposal in result { keeps_secrets(proposal.formula, course, position) }
-  claim result.size <= 3
-  claim if has_plain_repair(course, position) { result.size >= 1 }
+  claim every proposal in result {
+    hides_answers(proposal.formula, course.stops)
+      and hides_answers(proposal.formula, published.stops)
+      and every number: Int {
+        if proposal.formula.has_written(number) { 2 * number <= course.stops[position].grid }
+      }
+  }
 
+  claim result.size <= 3
+  claim if has_plain_repair(course, position, all_answers(course, published)) { result.size >= 1 }
+
+  secrets = all_answers(course, published)
   kept = surviving_terms(course, position)
-  var found = if kept.is_empty() { List<Proposal>() } else { best(course, position, kept) }
+  var found = if kept.is_empty() { List<Proposal>() } else { best(course, position, secrets, kept) }
   found.truncate(1)
-  for fresh in best(course, position, []) {
+  for fresh in best(course, position, secrets, []) {
     is_new = not found.any(other => other.formula.text() == fresh.formula.text())
     if is_new and found.size < max_proposals { found.push(fresh) }
   }
@@ -34,53 +45,58 @@ pub fn for_stop(course: Course, position: Size) -> List<Proposal> {
 }
 
 // Whether some clue that's left could lead to the stop by itself, as in "A × 218 + 1011".
-spec fn has_plain_repair(course: Course, position: Size) -> Bool {
+spec fn has_plain_repair(course: Course, position: Size, secrets: Set<Int>) -> Bool {
   require position < course.stops.size
 
-  any answer in answers_before(course.stops, position) { is_enough(answer, course, position) }
+  any answer in answers_before(course.stops, position) {
+    is_enough(answer, course, position, secrets)
+  }
 }
 
 // No letter that's handed out is longer than this, or shared by two clues.
-spec fn is_enough(answer: Reading, course: Course, position: Size) -> Bool {
+spec fn is_enough(answer: Reading, course: Course, position: Size, secrets: Set<Int>) -> Bool {
   require position < course.stops.size
 
   answer.letter.size <= 12
     and look_up(answers_before(course.stops, position), answer.letter) == answer.number
-    and fitting.can_fit(answer.number, course.stops[position].grid, Set.of(all_answers(course)))
+    and fitting.can_fit(answer.number, course.stops[position].grid, secrets)
 }
 
 // The plainest repair would write a lost answer in place of its letter, or add one huge constant.
 // The first shows seekers an answer, and the second shows them roughly where the stop is.
-fn keeps_secrets(formula: Formula, course: Course, position: Size) -> Bool {
-  claim if result { hides_answers(formula, course.stops) }
+fn keeps_secrets(formula: Formula, target: Grid, secrets: Set<Int>) -> Bool {
   claim result == every number: Int {
-    if formula.has_written(number) {
-      2 * number <= course.stops[position].grid and not all_answers(course).has(number)
-    }
+    if formula.has_written(number) { 2 * number <= target and not secrets.has(number) }
   }
 
-  (answers, target) = (all_answers(course), course.stops[position].grid)
-  formula.constants().all(constant => not answers.has(constant) and constant <= target / 2)
+  formula.constants().all(constant => not secrets.has(constant) and constant <= target / 2)
 }
 
-fn all_answers(course: Course) -> List<Int> {
-  claim every number in result {
-    any plaque in course.plaques() {
+fn all_answers(course: Course, published: Course) -> Set<Int> {
+  claim every number: Int {
+    result.has(number) == (is_answer(number, course) or is_answer(number, published))
+  }
+
+  plaques = course.plaques() + published.plaques()
+  Set.of(plaques.flat_map(plaque => plaque.clues.map(clue => Int(clue.answer))))
+}
+
+spec fn is_answer(number: Int, course: Course) -> Bool {
+  any stop in course.stops {
+    any plaque in stop.plaques {
       any clue in plaque.clues { clue.answer == number }
     }
   }
-
-  course.plaques().flat_map(plaque => plaque.clues.map(clue => Int(clue.answer)))
 }
 
 // Every acceptable formula that the search finds beginning with `kept`, the best first.
-fn best(course: Course, position: Size, kept: [Term]) -> List<Proposal> {
+fn best(course: Course, position: Size, secrets: Set<Int>, kept: [Term]) -> List<Proposal> {
   claim every proposal in result {
     is_right(proposal.formula, course.stops, position)
-      and keeps_secrets(proposal.formula, course, position)
+      and keeps_secrets(proposal.formula, course.stops[position].grid, secrets)
   }
 
-  claim if kept.is_empty() and has_plain_repair(course, position) { result.size >= 1 }
+  claim if kept.is_empty() and has_plain_repair(course, position, secrets) { result.size >= 1 }
 
   // The nearest clues are tried together. If that finds too few, the rest are tried one by one.
   clues = usable_clues(course, position, kept)
@@ -88,7 +104,7 @@ fn best(course: Course, position: Size, kept: [Term]) -> List<Proposal> {
   near = shapes(clues[split..])
   far = clues[..split].reversed().map(clue => List.filled(1, clue))
 
-  (target, avoided) = (course.stops[position].grid, Set.of(all_answers(course)))
+  target = course.stops[position].grid
   var found = List<Proposal>()
   candidates = near + far
   prove every clue in clues {
@@ -97,19 +113,19 @@ fn best(course: Course, position: Size, kept: [Term]) -> List<Proposal> {
 
   for i, terms in candidates {
     invariant if kept.is_empty() and found.is_empty() {
-      every tried in candidates[..i] { not is_sure(tried, course, position) }
+      every tried in candidates[..i] { not is_sure(tried, course, position, secrets) }
     }
 
     if i >= near.size and found.size >= max_proposals { break }
-    formula = fitting.fit(kept, terms, target, avoided) else continue
-    prove if kept.is_empty() and is_sure(terms, course, position) {
+    formula = fitting.fit(kept, terms, target, secrets) else continue
+    prove if kept.is_empty() and is_sure(terms, course, position, secrets) {
       is_acceptable(formula, course, position)
     } by {
-      plain_fit_is_acceptable(formula, terms, course, position)
+      plain_fit_is_acceptable(formula, terms, course, position, secrets)
     }
 
     if formula_parser.is_too_long(formula.text()) { continue }
-    if is_right(formula, course.stops, position) and keeps_secrets(formula, course, position) {
+    if is_right(formula, course.stops, position) and keeps_secrets(formula, target, secrets) {
       earliest_stop = first_stop_used(formula, course)
       found.push(Proposal { formula, keeps_old_terms: not kept.is_empty(), earliest_stop })
     }

@@ -1,9 +1,8 @@
 import ../share/course { Plaque, formula_from, plaque_with, stop_with, three_stops }
 import ../share/formula { Number }
-import ../share/grid { Grid }
 
 fn texts_for(course: Course, position: Size) -> List<Text> {
-  for_stop(course, position).map(proposal => proposal.formula.text())
+  for_stop(course, position, Course {}).map(proposal => proposal.formula.text())
 }
 
 fn two_stops(answers: [Number], target: Grid) -> Course {
@@ -18,7 +17,7 @@ fn two_stops(answers: [Number], target: Grid) -> Course {
 test "the first repair keeps the terms that still work" {
   var course = three_stops()
   course.stops[0].plaques[0].is_gone = true
-  repairs = for_stop(course, 2)
+  repairs = for_stop(course, 2, Course {})
   expect repairs[0].formula.text() == "C × 19 + D × 43 + B × 31451 + 8"
   expect repairs.map(repair => repair.keeps_old_terms) == [true, false, false]
 
@@ -29,9 +28,9 @@ test "the first repair keeps the terms that still work" {
 test "a new formula uses the stop just before, if that has clues" {
   var course = three_stops()
   course.formulas = Map()
-  expect for_stop(course, 2).map(proposal => proposal.earliest_stop) == [1, 1, 1]
+  expect for_stop(course, 2, Course {}).map(proposal => proposal.earliest_stop) == [1, 1, 1]
   course.stops[1].plaques[0].is_gone = true
-  expect for_stop(course, 2).map(proposal => proposal.earliest_stop) == [0, 0, 0]
+  expect for_stop(course, 2, Course {}).map(proposal => proposal.earliest_stop) == [0, 0, 0]
 }
 
 test "a lost answer isn't written into its repair" {
@@ -79,7 +78,7 @@ test "each proposal comes out right by hand, and can be saved" (
   target: Grid,
 ) {
   course = two_stops([a, b, c], target)
-  for proposal in for_stop(course, 1) {
+  for proposal in for_stop(course, 1, Course {}) {
     expect by_hand(proposal.formula.text(course.stops[0].answers())) == target
     expect is_right(formula_from(proposal.formula.text()), course.stops, 1)
   }
@@ -99,5 +98,5 @@ test "the largest course gets proposals, though every number up to 961 is an ans
     course.stops.push(stop_with("stop {stop_number}", 412_000 + stop_number, plaques))
   }
 
-  expect for_stop(course, each(1, 29)).size == 3
+  expect for_stop(course, each(1, 29), Course {}).size == 3
 }
