@@ -25,6 +25,14 @@ test "the first repair keeps the terms that still work" {
   expect repairs.map(repair => repair.earliest_stop) == [0, 1, 1]
 }
 
+test "a term whose multiplier is also an answer is dropped, and the others are still kept" {
+  var course = three_stops()
+  course.stops[0].plaques[0].is_gone = true
+  course.stops[0].plaques[1].clues[0].answer = 43
+  repair = for_stop(course, 2, Course {})[0]
+  expect repair.keeps_old_terms and repair.formula.text().starts_with("C × 19 + ")
+}
+
 test "a new formula uses the stop just before, if that has clues" {
   var course = three_stops()
   course.formulas = Map()
