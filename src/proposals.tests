@@ -67,6 +67,27 @@ test "any one ordinary clue is enough for a repair" (year: Year, count: Count, t
   expect not texts_for(two_stops([each(Int(year), Int(count))], target), 1).is_empty()
 }
 
+// These are small, so that a multiplier often equals an answer.
+type Few = Int where 2 <= it <= 9
+
+test "the first repair keeps each term that still works and shows no answer" (
+  answers: (Few, Few, Few),
+  multipliers: (Few, Few),
+) {
+  (b, c, spare) = answers
+  terms: List<(Text, Int)> = [("AA", multipliers.0), ("AAA", multipliers.1)]
+  written = terms.map(((letter, multiplier)) => Text("{letter} × {multiplier}"))
+  target = 1887 * 200 + b * multipliers.0 + c * multipliers.1
+  var course = two_stops([1887, b, c, spare], Grid(target))
+  course.formulas["end"] = formula_from("A × 200 + {written.join(" + ")}")
+  _ = course.stops[0].plaques[0].clues.remove(0)
+
+  repair = texts_for(course, 1)[0].split_text(" + ").list()
+  for i, (_, multiplier) in terms {
+    expect repair.has(written[i]) == not [b, c, spare].any(answer => answer == multiplier)
+  }
+}
+
 // This works the written sum out by itself, without the parser or Formula.value.
 fn by_hand(text: Str) -> Int {
   var total = 0
