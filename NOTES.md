@@ -32,7 +32,7 @@
 - After five wrong numbers in a row, a seeker has to wait five minutes.
 - A seeker's notes are never checked against the answers. They're kept through repairs, with a warning if the question has changed.
 - A seeker is told of a repair, with the setter's message, only if it was published after they set out.
-- Up to three formulas are proposed. The first keeps what it can of the broken one, and the others favor the nearest stop's clues. None has an answer written in it, or a constant over half of the grid number, though comparing one with the formula that it replaces may reveal the lost plaque's number.
+- Up to three formulas are proposed. The first keeps the broken one's terms that still work and give nothing away, if it can make up the rest, and the others favor the nearest stop's clues. None has an answer written in it, or a constant over half of the grid number, though comparing one with the formula that it replaces may reveal the lost plaque's number.
 - Clues get letters in the order that they're entered, and a letter is never used again.
 - A plaque that seekers can see has to be marked as gone before it's removed. One that comes back reaches them when that's published.
 - Discarding changes takes the draft back to what was last published, withdrawn formulas included. A plaque that's gone for seekers stays gone.

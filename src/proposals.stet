@@ -34,6 +34,7 @@ pub fn for_stop(course: Course, position: Size, published: Course) -> List<Propo
 
   secrets = all_answers(course, published)
   kept = surviving_terms(course, position)
+    .filter(term => keeps_secrets(term.formula, course.stops[position].grid, secrets))
   var found = if kept.is_empty() { List<Proposal>() } else { best(course, position, secrets, kept) }
   found.truncate(1)
   for fresh in best(course, position, secrets, []) {
