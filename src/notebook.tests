@@ -38,6 +38,26 @@ test "notes are worked into the formula, right or wrong, and last through a repa
   })
 }
 
+test "a note that's still being typed is given back if the tab is lost" with test_tabs {
+  play(() => {
+    trail = published(joined("ann"))
+    bo = trail.seeker("bo")
+    tab = bo.open_tab("/trails/{trail.id}")
+    note(tab, "B", "12")
+    tab.type("Your number for A", "1887")
+    tab.close()
+    again = bo.open_tab("/trails/{trail.id}")
+    expect again.has_text(css("body"), "You had typed: “1887”")
+    expect again.value("Your number for B") == "12"
+
+    // One that was saved needs no such notice.
+    again.click("Dismiss")
+    note(again, "A", "1887")
+    again.reload()
+    expect again.value("Your number for A") == "1887" and not again.is_visible("Dismiss")
+  })
+}
+
 test "a seeker is warned if a question has changed since they noted it" with test_tabs {
   play(() => {
     trail = published(joined("ann"))
