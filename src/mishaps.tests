@@ -1,10 +1,10 @@
 // What happens when people act at once, replies get lost, and the server stops.
 import calls { Seen }
 import tasks
-import test_tabs { css }
-import server/scenarios { kill, start, wait }
+import test_tabs { BrowserTab, css }
+import server/scenarios { TestClient, kill, start, wait }
 import ./account { joined }
-import ./fixtures { published }
+import ./fixtures { drafted, published }
 import ./main { play }
 import ./publishing
 import ./seeking { ahead_of }
@@ -109,6 +109,54 @@ test "a result that was typed during a pause outlasts a repair, and works afterw
     expect tab.texts(css(".formula")) == ["A × 218 + 1011"]
     tab.click("Unlock")
     expect tab.is_visible("Stop 2 of 3")
+  })
+}
+
+// The labels of the fields that Tab comes to.
+fn fields_of(tab: BrowserTab) -> List<Text> {
+  focused = css("input:focus, textarea:focus")
+  var labels = Set<Text>()
+  for _ in 0..25 {
+    if tab.count(focused) == 1 { labels.add(tab.name_of(focused)) }
+    tab.press("tab")
+  }
+
+  labels.keys()
+}
+
+fn open_form(person: TestClient, address: Str, button: Str?) -> BrowserTab {
+  tab = person.open_tab(address)
+  if button is some(label) { tab.click(label) }
+  tab
+}
+
+test "whatever is being typed at a reload is put back or quoted" with test_tabs {
+  set_time_limit(3m)
+  play(() => {
+    trail = published(joined("ann"))
+    trail.set_formula(trail.chapel, "A * 218 + 1011")
+    (ann, draft) = (trail.setter, drafted(trail.setter))
+    forms: List<(TestClient, Text, Text?)> = [
+      (trail.seeker("bo", 2), "/trails/{trail.id}", none),
+      (ann, "/set", "New trail"),
+      (ann, "/set/{trail.id}", "Publish"),
+      (ann, "/set/{draft.id}?tab=cover", none),
+      (ann, "/set/{draft.id}", "Add a stop"),
+      (ann, "/set/{draft.id}", "Edit Old Quay"),
+      (ann, "/set/{draft.id}", "Add a plaque at Old Quay"),
+      (ann, "/set/{draft.id}", "Edit Tablet"),
+      (ann, "/set/{draft.id}", "Write the formula for The Beacon"),
+    ]
+
+    (person, address, button) = forms[each(0..forms.size)]
+    labels = fields_of(open_form(person, address, button))
+    expect not labels.is_empty()
+    for i, label in labels {
+      tab = open_form(person, address, button)
+      tab.type(label, "7654{i}")
+      tab.reload()
+      expect tab.screen().contains("7654{i}")
+    }
   })
 }
 
