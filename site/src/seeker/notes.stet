@@ -13,7 +13,8 @@ pub view ClueWithNote(trail_id: Text, clue: ShownClue, notes: [OwnNote]) {
   live number: Number? = if @saving is some(call) { call.args.number } else { @saved?.number }
   live shown: Text = if @number is some(noted) { "{noted}" } else { "" }
 
-  <div class="clue">
+  // A note is saved as its field is left. Until then, the page only keeps it if it's in a form.
+  <form class="clue" key={clue.letter} on.submit={}>
     <Letter letter={clue.letter}/>
     <span class="question">{clue.question}</span>
     <input
@@ -24,7 +25,7 @@ pub view ClueWithNote(trail_id: Text, clue: ShownClue, notes: [OwnNote]) {
       value={@shown}
       on.change={Server.notebook.write(trail_id, clue.letter, read_note(value))}
     />
-  </div>
+  </form>
   if @saved is some(note) and note.question != clue.question {
     <small class="warning">"When you noted this, the question was “{note.question}”."</small>
   }
