@@ -29,15 +29,17 @@ The numbers are those of the rules in NOTES.md.
 | 2, 3 | A seeker is sent just the stops that they've reached, and the next formula as it was published. Their trail, their lists of trails, and the reply or refusal to a start, a note, a report or a wrong number are the same whatever the answers, the drafts, the later stops, and the other formulas and repair messages are | Any other reply is only tested, by playing scenes under two sets of secrets. Nothing checks how long a reply takes |
 | 4 | A walk begins at the first stop, and moves on just when its seeker sends the next stop's published number, from the stop that they're at and outside a pause. The fifth miss in a row begins a pause of five minutes. No other code saves a walk | Reading the digits that were typed is only tested |
 | 5 | Whatever is called, a seeker's count of stops never goes down, only they can change it, and a published trail keeps its stops in order | |
-| 6 | Only publishing and marking a plaque as gone can change what seekers walk. Publishing gives them the stops and formulas of the draft that she saw, and isn't refused if that's ready | Which repair a seeker is told of is only tested. So is that the other mutations in publishing.stet don't call `publish` |
+| 6 | Only publishing and marking a plaque as gone can change what seekers walk. Publishing gives them the stops and formulas of the draft that she saw, and isn't refused if that's ready | Which repair a seeker is told of is only tested. So is what a discard restores, and that the other mutations in publishing.stet don't call `publish` |
 | 2, 7 | Only its setter can change a trail, or get its draft, proposals, reports or list of seekers from the queries for those. Only a seeker can change their notes, or report in their name. A draft or a note is saved as its author's private row | That no other reply gives those away is only tested, though the compiler limits which functions can open a private row |
-| Proposals | There are at most three. Each is right, and has no answer written in it, nor a constant over half of the stop's number. There's at least one if a single clue can make such a formula, as in A × 218 + 1011, with one of its 40 largest multipliers | Those with several clues, their order, and the text that's sent are only tested. The search may find none, and the setter is then told |
+| Proposals | There are at most three. Each is right, and has no answer from the draft or the published trail written in it, nor a constant over half of the stop's number. There's at least one if a single clue can make such a formula, as in A × 218 + 1011, with one of its 40 largest multipliers | Finding those with several clues, what they keep of the broken formula, their order and their printing are only tested. The search may find none, and the setter is then told |
 
 **Checked at run time, and not proved:** no two of a draft's stops or plaques share an id, and a plaque that's gone from the draft is gone for seekers too. A change that breaks either isn't saved. The proofs go by ids, so they rely on the first.
 
 The proofs take the store's and the sign-in's libraries on trust, and say nothing of a call that panics. Rows that an earlier release saved are checked as the server starts, for their formulas, letters, ids and lost plaques.
 
-Nothing about the page is proved. Its tests read back what each person sees, and cover stale screens, races, lost replies and restarts. src/model.tests plays generated losses, repairs and guesses against a plain model. Nothing stops a setter from giving away an answer or a stop in her own words or formulas.
+Nothing about the page is proved. Its tests read back what each person sees, and cover stale screens, races, lost replies, reloads and restarts. src/model.tests plays generated losses, repairs, discards and guesses against a plain model.
+
+Nothing stops a setter from giving away an answer or a stop in her own words or formulas, or a seeker from deducing one from the formulas that they've seen. NOTES.md puts both to the owner.
 
 ## Finding your way
 
