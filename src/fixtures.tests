@@ -5,6 +5,7 @@ import ../share/course { Name }
 import ../share/details { ClueDetails, PlaqueDetails, formula_text }
 import ../share/formula { Number }
 import ./account { joined }
+import ./example
 import ./formulas
 import ./plaques
 import ./publishing
@@ -61,6 +62,24 @@ pub fn published(setter: TestClient) -> Harbor {
   trail
 }
 
+// The example, published. It has the Ropewalk and the Customs House too, and its plaques' ids are
+// their names.
+pub fn published_example(setter: TestClient) -> Harbor {
+  trail = Harbor {
+    setter,
+    id: setter.send(Server.example.copy_to_draft()),
+    quay: "quay",
+    chapel: "chapel",
+    beacon: "beacon",
+    bell: "Fog bell",
+    bench: "Lifeboat bench",
+    tablet: "Slate tablet",
+  }
+
+  trail.publish()
+  trail
+}
+
 pub fn Harbor.workbench(self) -> Workbench { bench_of(@setter, @id) }
 
 pub fn Harbor.set_formula(self, stop_id: Str, text: Text) {
@@ -74,6 +93,11 @@ pub fn Harbor.publish(self, message: Str = "") {
 
 pub fn Harbor.lose(self, plaque_id: Str) {
   @setter.send(Server.publishing.mark_gone(@id, plaque_id))
+}
+
+pub fn Harbor.remove(self, plaque_id: Str) {
+  seen = Seen.of(plaques.find(@workbench().course, plaque_id))
+  @setter.send(Server.plaques.remove(@id, seen))
 }
 
 // Has someone join, and walk until they've reached this many stops.

@@ -1,8 +1,7 @@
-import calls { Seen }
 import test_tabs { css }
 import server/scenarios { kill, start }
 import ./account { joined }
-import ./fixtures { drafted, plaque_of }
+import ./fixtures { drafted, plaque_of, published_example }
 import ./main { play }
 import ./plaques
 
@@ -42,10 +41,54 @@ test "a lost answer isn't written into its repair, though its plaque has been re
     trail.set_formula(trail.chapel, "A * 218 + E")
     trail.publish()
     trail.lose(post_id)
-    seen = Seen.of(plaques.find(trail.workbench().course, post_id))
-    trail.setter.send(Server.plaques.remove(trail.id, seen))
+    trail.remove(post_id)
     suggestions = trail.setter.send(Server.formulas.suggest(trail.id, trail.chapel))
     expect suggestions.size == 3 and suggestions.all(it => not it.text.contains("1011"))
+  })
+}
+
+const shows_b = "That has 12 written in it, which gives away the answer to clue B."
+const needs_no_plaque = "That gives the grid number with every clue as 0, so it needs no plaque."
+
+test "a formula with a lost answer in it is refused, even once its plaque is removed" {
+  play(() => {
+    trail = published_example(joined("ann"))
+    trail.lose(trail.bench)
+    expect trail.set_formula(trail.chapel, "A × 218 + 12 × 84 + 3") fails e and e.message == shows_b
+    trail.remove(trail.bench)
+    expect trail.set_formula(trail.chapel, "A × 218 + 12 × 84 + 3") fails e and e.message == shows_b
+    trail.set_formula(trail.chapel, "A × 218 + 1011")
+    expect formula_text(trail.workbench().course, trail.chapel) == "A × 218 + 1011"
+  })
+}
+
+test "so is one that needs no plaque, or shows an answer that's still there" {
+  play(() => {
+    trail = published_example(joined("ann"))
+    expect trail.set_formula(trail.chapel, "A × 0 + 412376 + 1") fails e
+      and e.message == needs_no_plaque
+    expect trail.set_formula(trail.chapel, "1887 × 218 + B × 84 + 3") fails e
+      and e.message == "That has 1887 written in it, which gives away the answer to clue A."
+    expect trail.set_formula(trail.chapel, "A × 218 + 1003 + 8") fails e
+      and e.message == "That has 8 written in it, which gives away the answer to clue K."
+    trail.set_formula(trail.chapel, "412000 + B × 31 + 5")
+    expect formula_text(trail.workbench().course, trail.chapel) == "412000 + B × 31 + 5"
+  })
+}
+
+test "a saved formula stays valid when a later answer matches a number in it" with test_tabs {
+  play(() => {
+    trail = published_example(joined("ann"))
+    formulas_before = trail.workbench().course.formulas
+    _ = trail.setter.send(Server.plaques.add(trail.id, "customs", plaque_of("Door", [
+      ("Bolts", 3),
+    ])))
+    tab = trail.setter.open_tab("/set/{trail.id}")
+    expect tab.count(css(".outcome.success")) == 4
+    tab.click("Publish")
+    tab.click("Publish now")
+    expect tab.is_visible("Seekers have the latest version.")
+    expect trail.workbench().published?.formulas == formulas_before
   })
 }
 
