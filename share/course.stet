@@ -81,6 +81,11 @@ pub spec fn hides_answers(formula: Formula, stops: [Stop]) -> Bool {
   }
 }
 
+// Whether it would miss the stop if every clue were 0, as a letter with no reading is here.
+pub spec fn needs_its_clues(formula: Formula, target: Grid) -> Bool {
+  formula.exact_value([]) != target
+}
+
 pub fn is_right(formula: Formula, stops: [Stop], position: Size) -> Bool {
   require position < stops.size
   claim result

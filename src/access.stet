@@ -57,6 +57,14 @@ pub fn own_edition(db: State, user: User, id: Str) -> Edition? {
 pub fn save_draft(edit db: State, user: User, id: Str, draft: Draft) {
   proved require if db.is_valid() { draft.has_unique_letters() }
   proved require draft.letters_used >= (db.draft(id)?.letters_used else 0)
+
+  // No new formula gives anything away. One that she already has isn't judged again.
+  proved require every stop_id, formula in draft.course.formulas {
+    db.has_formula(id, stop_id, formula) or any stop in draft.course.stops {
+      stop.id == stop_id and db.keeps_secrets(id, formula, stop)
+    }
+  }
+
   claim if (old db).is_valid() { db.is_valid() }
 
   saved = own_draft(db, user, id)

@@ -1,7 +1,7 @@
 // The formulas in a setter's draft.
 import calls { Edit }
 import server/backend { User }
-import ../share/course { Course, answers_before, hides_answers }
+import ../share/course { Course, answers_before, leads_to }
 import ../share/details { formula_text }
 import ../share/faults
 import ../share/formula { Formula }
@@ -18,13 +18,16 @@ pub data Suggestion { key text: Text, working: Text, keeps_old_terms: Bool, back
 export query suggest(user: User, db: State, id: Text, stop_id: Text) -> List<Suggestion> {
   claim if succeeds { access.has_set(db, user, id) }
 
-  // No suggestion has an answer written in it, either from her draft or from what seekers have.
+  // Each suggestion is right, and passes the same test for secrets as a formula that she saves.
   claim if succeeds {
     every suggestion in result {
       any formula: Formula {
         formula.text() == suggestion.text
-          and (if db.draft(id) is some(draft) { hides_answers(formula, draft.course.stops) })
-          and if db.edition(id) is some(edition) { hides_answers(formula, edition.course.stops) }
+          and db.draft(id) is some(draft)
+          and leads_to(formula, draft.course.stops, stop_id)
+          and any stop in draft.course.stops {
+            stop.id == stop_id and db.keeps_secrets(id, formula, stop)
+          }
       }
     }
   }

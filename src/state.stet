@@ -4,7 +4,7 @@ import server/members
 import server/private_rows { Private, read_as }
 import server/saved_state
 import server/store
-import ../share/course { Course }
+import ../share/course { Course, Stop, hides_answers, needs_its_clues }
 import ../share/formula { Formula, Number }
 import ./letters
 import ./roles { Role }
@@ -129,6 +129,20 @@ pub spec fn State.draft(self, trail_id: Text) -> Draft? {
 pub spec fn State.edition(self, trail_id: Text) -> Edition? {
   stored = try @editions.row(trail_id)
   stored.read(read_as(stored.owner))
+}
+
+// What NOTES.md asks of a formula as it's saved, besides being right.
+pub spec fn State.keeps_secrets(self, trail_id: Text, formula: Formula, stop: Stop) -> Bool {
+  needs_its_clues(formula, stop.grid)
+    and (if @draft(trail_id) is some(draft) { hides_answers(formula, draft.course.stops) })
+    and if @edition(trail_id) is some(edition) { hides_answers(formula, edition.course.stops) }
+}
+
+// Whether the stop already has this formula, in the draft or as it was last published.
+pub spec fn State.has_formula(self, trail_id: Text, stop_id: Text, formula: Formula) -> Bool {
+  @draft(trail_id)?.course.formulas.get(stop_id) == formula
+    or @edition(trail_id)?.course.formulas.get(stop_id) == formula
+    or @edition(trail_id)?.withdrawn.get(stop_id) == formula
 }
 
 // How many stops a seeker has reached, which is 0 until they start.
