@@ -1,7 +1,6 @@
 # Notes
 
 ## Open questions
-- **Should a setter be stopped from writing an answer into her own formula?** The brief says that seekers are never shown answers. But when B = 12 is lost, she may publish A × 218 + 12 × 84 + 3, and A × 0 + 412376 + 1 is accepted too. Refusing every constant that equals an answer would also refuse innocent ones, such as a 3, so the alternative is a warning.
 - **Does it matter that a repair lets seekers deduce an answer?** When A × 218 + B × 84 + 3 becomes A × 218 + 1011, B must be 12, and comparing two formulas can narrow down a clue that's still there too. With one clue, as in B × 34364 + 9, only 12 lands near the last stop. The alternative is to propose only wholly new formulas with several clues, and often to have none.
 - **May one repair be published while another stop has none?** It can't be now. So if every plaque at the first stop goes, seekers further on wait for their repair until she has found a new one there.
 - **Should a seeker be told that an answer has changed since they noted it?** They're only warned if its question has. Otherwise their old note gives a wrong sum. A warning would tell them that the answer has changed, though not what it is.
@@ -19,6 +18,7 @@
 5. Nothing undoes a seeker's progress. Only they can change their walk, it only goes forward, and a published trail keeps its stops in their order.
 6. Seekers see a repair, or any other edit to the stops, only once it's published. That a plaque has gone shows at once.
 7. Only a trail's setter can see its draft, or change the trail.
+8. No formula is saved with an answer written in it, or if it would give its stop's number with every clue as 0. That's any clue's answer, lost or not, in the draft or the published trail. Every proposal can be saved.
 
 | Who | May see | May do |
 |-|-|-|
@@ -31,6 +31,7 @@
 ## Other rules
 - Starting a trail reveals its first stop, which has no formula.
 - A formula has to use at least one clue.
+- Rule 8 applies only as a formula is saved. One that's already saved stays valid, and can be published or restored by a discard, even if a later answer matches a number in it.
 - A trail can be published once it has two stops, and every stop but the first has a right formula.
 - A plaque can carry several clues, and they all go when it does.
 - A seeker who already has the right number can use it while its formula is withdrawn.
@@ -38,7 +39,7 @@
 - A note is saved when its field is left. If the tab is reloaded or closed first, what was typed is quoted back.
 - A seeker's notes are never checked against the answers. They're kept through repairs, with a warning if the question has changed.
 - A seeker is told of a repair, with the setter's message, only if it was published after they set out.
-- Up to three formulas are proposed. The first keeps the broken one's terms that still work and give nothing away, if it can make up the rest, and the others favor the nearest stop's clues. None has a constant that's over half of the grid number, or that's an answer in the draft or the published trail.
+- Up to three formulas are proposed. The first keeps the broken one's terms that still work and give nothing away, if it can make up the rest, and the others favor the nearest stop's clues. None has a constant that's over half of the grid number.
 - Clues get letters in the order that they're entered, and a letter is never used again.
 - A plaque that seekers can see has to be marked as gone before it's removed. One that comes back reaches them when that's published.
 - Discarding changes takes the draft back to what was last published, withdrawn formulas included. A plaque that's gone for seekers stays gone.

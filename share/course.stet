@@ -169,6 +169,13 @@ pub fn Course.repaired_since(self, earlier: Course) -> List<Stop> {
 pub fn Course.stop_ids(self) -> List<Text> { @stops.map(stop => stop.id) }
 pub fn Course.plaques(self) -> List<Plaque> { @stops.flat_map(stop => stop.plaques) }
 
+// Every clue's answer, even a lost one.
+pub fn Course.all_answers(self) -> List<Reading> {
+  claim every formula: Formula { formula.hides(result) == hides_answers(formula, @stops) }
+
+  @plaques().flat_map(plaque => plaque.answers())
+}
+
 pub fn Course.plaque(self, id: Str) -> Plaque? { @plaques().first_where(plaque => plaque.id == id) }
 
 pub fn Course.has_distinct_ids(self) -> Bool {

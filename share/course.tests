@@ -81,3 +81,17 @@ test "a setter is told what's wrong with a formula" {
   course.stops[0].plaques[0].is_gone = true
   expect fault_at_chapel(course, "A * 218 + 1011") == "Clue A was on “bell”, which is gone."
 }
+
+fn refusal_at_chapel(text: Str, published_answers: [Reading] = []) -> Text? {
+  faults.refusal(formula_from(text), three_stops(), 1, published_answers)
+}
+
+test "a right formula is refused if it shows an answer, or needs no clue" {
+  expect refusal_at_chapel("A * 218 + 1011") is none
+  expect refusal_at_chapel("A * 218 + 1011", [Reading { letter: "E", number: 1011 }])
+    == "That has 1011 written in it, which gives away the answer to clue E."
+  expect refusal_at_chapel("A * 218 + (977 + 34)")
+    == "That has 34 written in it, which gives away the answer to clue D."
+  expect refusal_at_chapel(each("(B * 0 + 3) * 137459", "0 * (A + 999999 * 999999) + 412376 + 1"))
+    == "That gives the grid number with every clue as 0, so it needs no plaque."
+}

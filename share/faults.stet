@@ -1,6 +1,6 @@
-// Tells a setter why a formula isn't right.
-import ./course { Course, answers_before, is_right }
-import ./formula { Formula, look_up }
+// Tells a setter why a formula isn't right, or can't be saved.
+import ./course { Course, answers_before, hides_answers, is_right, needs_its_clues }
+import ./formula { Formula, Reading, look_up }
 import ./grid
 
 // Returns none if the formula is right for the stop at `position`.
@@ -24,6 +24,35 @@ pub fn explain(formula: Formula, course: Course, position: Size) -> Text? {
 
   gap = if value < target { "{target - value} short of" } else { "{value - target} more than" }
   "That comes to {value}, which is {gap} {grid.text(target)}."
+}
+
+// Returns none if she may save the formula for the stop at `position` in her draft. It has to hide
+// `published_answers` too, since the draft may have dropped one that seekers were asked for.
+pub fn refusal(
+  formula: Formula,
+  draft: Course,
+  position: Size,
+  published_answers: [Reading],
+) -> Text? {
+  require position < draft.stops.size
+  claim (result is none)
+    == (is_right(formula, draft.stops, position)
+      and hides_answers(formula, draft.stops)
+      and formula.hides(published_answers)
+      and needs_its_clues(formula, draft.stops[position].grid))
+
+  if explain(formula, draft, position) is some(fault) { return fault }
+
+  (written, answers) = (formula.constants(), draft.all_answers() + published_answers)
+  if answers.first_where(answer => written.has(answer.number)) is some(shown) {
+    return "That has {shown.number} written in it, which gives away the answer to clue {shown.letter}."
+  }
+
+  if formula.value_without_clues() == draft.stops[position].grid {
+    return "That gives the grid number with every clue as 0, so it needs no plaque."
+  }
+
+  none
 }
 
 fn explain_clue(letter: Str, course: Course) -> Text {

@@ -65,6 +65,10 @@ pub spec fn Formula.has_written(self, number: Int) -> Bool {
   }
 }
 
+pub spec fn Formula.hides(self, answers: [Reading]) -> Bool {
+  every answer in answers { not @has_written(answer.number) }
+}
+
 // Whether each step of working it out fits in an Int.
 pub spec fn Formula.fits(self, readings: [Reading]) -> Bool {
   match self {
@@ -84,6 +88,19 @@ pub fn Formula.value(self, readings: [Reading]) -> Int? {
     :clue(letter) => Int(try look_up(readings, letter))
     :sum(left, right) => (try left.value(readings)).checked_add(try right.value(readings))
     :product(left, right) => (try left.value(readings)).checked_mul(try right.value(readings))
+  }
+}
+
+// What it comes to with every clue as 0, or a million if that's less. No grid number is as large.
+pub fn Formula.value_without_clues(self) -> Int {
+  claim result == min(@exact_value([]), 1_000_000)
+
+  match self {
+    :number(number) => number
+    :clue(_) => 0
+    :sum(left, right) => min(left.value_without_clues() + right.value_without_clues(), 1_000_000)
+    :product(left, right) =>
+      min(left.value_without_clues() * right.value_without_clues(), 1_000_000)
   }
 }
 

@@ -4,6 +4,7 @@ import calls
 import server/backend { User }
 import server/private_rows { Private }
 import server/store
+import ../share/formula { Reading }
 import ../share/grid { Grid }
 import ./route { Route }
 import ./state { Draft, Edition, Note, State, Trail }
@@ -52,6 +53,10 @@ pub fn own_draft(db: State, user: User, id: Str) -> Draft {
 pub fn own_edition(db: State, user: User, id: Str) -> Edition? {
   stored = try db.editions.get(id)
   own(user, stored) else fail no_such_trail()
+}
+
+pub fn published_answers(db: State, user: User, id: Str) -> List<Reading> {
+  own_edition(db, user, id)?.answers() else []
 }
 
 pub fn save_draft(edit db: State, user: User, id: Str, draft: Draft) {

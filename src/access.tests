@@ -63,8 +63,8 @@ test "a seeker can't tell what the answers are, what's further on, or what other
       () => republish_with(trail, cy, year: 1905, name: "Boathouse"),
     )
 
-    // The next stop is at 413 031 or 416 301, and the last at 415 800 or 419 100.
-    for miss in ["413030", "416302", "415800"] { _ = trail.try_number(bo, miss) }
+    // The next stop is at 413 031 or 416 301, and the last at 415 807 or 419 107.
+    for miss in ["413030", "416302", "415807"] { _ = trail.try_number(bo, miss) }
     try_the_rest(bo, trail)
     reset_a_password(bo)
   })
@@ -136,8 +136,8 @@ fn republish_with(trail: Harbor, rival: TestClient, year: Number, name: Name) ->
   set_first_answer(trail, trail.bell, year)
   set_first_answer(trail, trail.tablet, year + 1)
   relocate(trail, 1, place(name, grid.text(year * 218 + 1011)))
-  relocate(trail, 2, place(name, grid.text(year * 220)))
-  trail.set_formula(trail.beacon, "A * 219 + {year}")
+  relocate(trail, 2, place(name, grid.text(year * 220 + 7)))
+  trail.set_formula(trail.beacon, "A * 219 + {year + 7}")
   rival.send(Server.notebook.write(trail.id, "A", year))
   trail.setter.post_call(
     Server.publishing.publish(trail.id, Seen.of(trail.workbench().revision), name)

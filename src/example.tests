@@ -21,7 +21,7 @@ test "whichever two plaques go, the first proposals repair it, so long as the qu
   expect course.obstacle() is not none
 
   for position in course.unreachable_stops() {
-    repair = proposals.for_stop(course, position, example_course())[0]
+    repair = proposals.for_stop(course, position, example_course().all_answers())[0]
     course.formulas[course.stops[position].id] = repair.formula
   }
 

@@ -1,7 +1,7 @@
 // The formulas in a setter's draft.
 import calls { Edit }
 import server/backend { User }
-import ../share/course { Course, answers_before, leads_to }
+import ../share/course { answers_before, meets_the_rules }
 import ../share/details { formula_text }
 import ../share/faults
 import ../share/formula { Formula }
@@ -24,9 +24,10 @@ export query suggest(user: User, db: State, id: Text, stop_id: Text) -> List<Sug
       any formula: Formula {
         formula.text() == suggestion.text
           and db.draft(id) is some(draft)
-          and leads_to(formula, draft.course.stops, stop_id)
-          and any stop in draft.course.stops {
-            stop.id == stop_id and db.keeps_secrets(id, formula, stop)
+          and any at, stop in draft.course.stops {
+            stop.id == stop_id
+              and meets_the_rules(formula, draft.course.stops, at)
+              and db.keeps_secrets(id, formula, stop)
           }
       }
     }
@@ -34,8 +35,8 @@ export query suggest(user: User, db: State, id: Text, stop_id: Text) -> List<Sug
 
   course = access.own_draft(db, user, id).course
   position = stops.position_of(course, stop_id)
-  published = access.own_edition(db, user, id)?.course else Course {}
-  proposals.for_stop(course, position, published).map(proposal => Suggestion {
+  published_answers = access.published_answers(db, user, id)
+  proposals.for_stop(course, position, published_answers).map(proposal => Suggestion {
     text: proposal.formula.text(),
     working: proposal.formula.text(answers_before(course.stops, position)),
     keeps_old_terms: proposal.keeps_old_terms,
@@ -47,13 +48,17 @@ export query suggest(user: User, db: State, id: Text, stop_id: Text) -> List<Sug
   })
 }
 
-// Only a right formula is saved, though a later edit to the draft may make it wrong.
+// Only a right formula that gives nothing away is saved. A later edit to the draft may make it
+// wrong, but a later answer that matches a number in it doesn't.
 export mutation set(user: User, edit db: State, id: Text, stop_id: Text, text: Edit<Text>) -> Text {
   var draft = access.own_draft(db, user, id)
   position = stops.position_of(draft.course, stop_id)
   typed = text.over(formula_text(draft.course, stop_id))
   formula = formula_parser.parse(typed) catch unreadable { fail calls.invalid(unreadable.reason) }
-  if faults.explain(formula, draft.course, position) is some(fault) { fail calls.invalid(fault) }
+  published_answers = access.published_answers(db, user, id)
+  if faults.refusal(formula, draft.course, position, published_answers) is some(reason) {
+    fail calls.invalid(reason)
+  }
 
   draft.course.formulas[stop_id] = formula
   access.save_draft(edit db, user, id, draft)

@@ -2,7 +2,7 @@
 // the same check that guards publishing decides which are offered.
 part proofs/proposals
 
-import ../share/course { Course, answers_before, hides_answers, is_right }
+import ../share/course { Course, answers_before, hides_answers, is_right, needs_its_clues }
 import ../share/formula { Formula, Reading, look_up }
 import ../share/formula_parser
 import ../share/grid { Grid }
@@ -16,23 +16,25 @@ const max_clues_combined = 6
 pub data Proposal { formula: Formula, keeps_old_terms: Bool, earliest_stop: Size }
 
 // The best come first. If part of a wrong formula can be kept, the first one keeps it.
-// They hide the answers in `published` too, since the draft may have dropped one that seekers were
-// asked for.
-pub fn for_stop(course: Course, position: Size, published: Course) -> List<Proposal> {
+// Like a formula that she types, they hide `published_answers` as well as the draft's.
+pub fn for_stop(course: Course, position: Size, published_answers: [Reading]) -> List<Proposal> {
   require position < course.stops.size
   claim every proposal in result { is_right(proposal.formula, course.stops, position) }
   claim every proposal in result {
     hides_answers(proposal.formula, course.stops)
-      and hides_answers(proposal.formula, published.stops)
+      and proposal.formula.hides(published_answers)
+      and needs_its_clues(proposal.formula, course.stops[position].grid)
       and every number: Int {
         if proposal.formula.has_written(number) { 2 * number <= course.stops[position].grid }
       }
   }
 
   claim result.size <= 3
-  claim if has_plain_repair(course, position, all_answers(course, published)) { result.size >= 1 }
+  claim if has_plain_repair(course, position, secrets_of(course, published_answers)) {
+    result.size >= 1
+  }
 
-  secrets = all_answers(course, published)
+  secrets = secrets_of(course, published_answers)
   kept = surviving_terms(course, position)
     .filter(term => keeps_secrets(term.formula, course.stops[position].grid, secrets))
   var found = if kept.is_empty() { List<Proposal>() } else { best(course, position, secrets, kept) }
@@ -66,20 +68,22 @@ spec fn is_enough(answer: Reading, course: Course, position: Size, secrets: Set<
 // The plainest repair would write a lost answer in place of its letter, or add one huge constant.
 // The first shows seekers an answer, and the second shows them roughly where the stop is.
 fn keeps_secrets(formula: Formula, target: Grid, secrets: Set<Int>) -> Bool {
-  claim result == every number: Int {
-    if formula.has_written(number) { 2 * number <= target and not secrets.has(number) }
-  }
+  claim result
+    == (needs_its_clues(formula, target) and every number: Int {
+      if formula.has_written(number) { 2 * number <= target and not secrets.has(number) }
+    })
 
   formula.constants().all(constant => not secrets.has(constant) and constant <= target / 2)
+    and formula.value_without_clues() != target
 }
 
-fn all_answers(course: Course, published: Course) -> Set<Int> {
+fn secrets_of(course: Course, published_answers: [Reading]) -> Set<Int> {
   claim every number: Int {
-    result.has(number) == (is_answer(number, course) or is_answer(number, published))
+    result.has(number)
+      == (is_answer(number, course) or any answer in published_answers { answer.number == number })
   }
 
-  plaques = course.plaques() + published.plaques()
-  Set.of(plaques.flat_map(plaque => plaque.clues.map(clue => Int(clue.answer))))
+  Set.of((course.all_answers() + published_answers).map(answer => Int(answer.number)))
 }
 
 spec fn is_answer(number: Int, course: Course) -> Bool {

@@ -2,7 +2,7 @@ import ../share/course { Plaque, formula_from, plaque_with, stop_with, three_sto
 import ../share/formula { Number }
 
 fn texts_for(course: Course, position: Size) -> List<Text> {
-  for_stop(course, position, Course {}).map(proposal => proposal.formula.text())
+  for_stop(course, position, []).map(proposal => proposal.formula.text())
 }
 
 fn two_stops(answers: [Number], target: Grid) -> Course {
@@ -17,7 +17,7 @@ fn two_stops(answers: [Number], target: Grid) -> Course {
 test "the first repair keeps the terms that still work" {
   var course = three_stops()
   course.stops[0].plaques[0].is_gone = true
-  repairs = for_stop(course, 2, Course {})
+  repairs = for_stop(course, 2, [])
   expect repairs[0].formula.text() == "C × 19 + D × 43 + B × 31451 + 8"
   expect repairs.map(repair => repair.keeps_old_terms) == [true, false, false]
 
@@ -29,16 +29,16 @@ test "a term whose multiplier is also an answer is dropped, and the others are s
   var course = three_stops()
   course.stops[0].plaques[0].is_gone = true
   course.stops[0].plaques[1].clues[0].answer = 43
-  repair = for_stop(course, 2, Course {})[0]
+  repair = for_stop(course, 2, [])[0]
   expect repair.keeps_old_terms and repair.formula.text().starts_with("C × 19 + ")
 }
 
 test "a new formula uses the stop just before, if that has clues" {
   var course = three_stops()
   course.formulas = Map()
-  expect for_stop(course, 2, Course {}).map(proposal => proposal.earliest_stop) == [1, 1, 1]
+  expect for_stop(course, 2, []).map(proposal => proposal.earliest_stop) == [1, 1, 1]
   course.stops[1].plaques[0].is_gone = true
-  expect for_stop(course, 2, Course {}).map(proposal => proposal.earliest_stop) == [0, 0, 0]
+  expect for_stop(course, 2, []).map(proposal => proposal.earliest_stop) == [0, 0, 0]
 }
 
 test "a lost answer isn't written into its repair" {
@@ -46,6 +46,14 @@ test "a lost answer isn't written into its repair" {
   course.stops[0].plaques[1] = Plaque { ..plaque_with("bench", [("B", 1011)]), is_gone: true }
   course.formulas["chapel"] = formula_from("A * 218 + B")
   expect texts_for(course, 1) == ["A × 217 + 2898"]
+}
+
+// This could be saved before such formulas were refused.
+test "a repair doesn't build on terms that would give the stop with no clue" {
+  var course = three_stops()
+  course.formulas["chapel"] = formula_from("(A * 0 + 3) * 137459 + E * 0")
+  repairs = for_stop(course, 1, [])
+  expect repairs.size == 3 and repairs.all(repair => not repair.keeps_old_terms)
 }
 
 test "nothing is proposed if no clue can hide the stop" {
@@ -107,7 +115,7 @@ test "each proposal comes out right by hand, and can be saved" (
   target: Grid,
 ) {
   course = two_stops([a, b, c], target)
-  for proposal in for_stop(course, 1, Course {}) {
+  for proposal in for_stop(course, 1, []) {
     expect by_hand(proposal.formula.text(course.stops[0].answers())) == target
     expect is_right(formula_from(proposal.formula.text()), course.stops, 1)
   }
@@ -127,5 +135,5 @@ test "the largest course gets proposals, though every number up to 961 is an ans
     course.stops.push(stop_with("stop {stop_number}", 412_000 + stop_number, plaques))
   }
 
-  expect for_stop(course, each(1, 29), Course {}).size == 3
+  expect for_stop(course, each(1, 29), []).size == 3
 }

@@ -5,7 +5,7 @@ import server/private_rows { Private, read_as }
 import server/saved_state
 import server/store
 import ../share/course { Course, Stop, hides_answers, needs_its_clues }
-import ../share/formula { Formula, Number }
+import ../share/formula { Formula, Number, Reading }
 import ./letters
 import ./roles { Role }
 import ./walk { Walk }
@@ -69,6 +69,9 @@ pub fn Edition.published_formulas(self) -> Map<Text, Formula> {
   for stop_id, formula in @withdrawn { formulas[stop_id] = formula }
   formulas
 }
+
+// The answers that a new formula has to hide, besides those in the draft.
+pub fn Edition.answers(self) -> List<Reading> { @course.all_answers() }
 
 // `progress` is a trail's id and a count of stops reached.
 pub data WalkIndexes { seeker: store.Index<Text>, progress: store.Index<(Text, Int)> }

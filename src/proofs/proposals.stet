@@ -18,6 +18,7 @@ spec fn is_acceptable(formula: Formula, course: Course, position: Size) -> Bool 
 
   meets_the_rules(formula, course.stops, position)
     and formula.fits(answers_before(course.stops, position))
+    and needs_its_clues(formula, course.stops[position].grid)
     and formula.size_limit() <= 60
     and every number: Int {
       if formula.has_written(number) { 2 * number <= course.stops[position].grid }
