@@ -109,6 +109,22 @@ test "a formula is checked as it's typed" with test_tabs {
   })
 }
 
+test "she's told as she types that a formula gives something away" with test_tabs {
+  play(() => {
+    trail = published_example(joined("ann"))
+    trail.lose(trail.bench)
+    trail.remove(trail.bench)
+    tab = trail.setter.open_tab("/set/{trail.id}")
+    tab.click("Write the formula for Sailors' Chapel")
+    tab.type("Formula", "A * 218 + 12 * 84 + 3")
+    expect tab.texts(css("dialog .outcome")) == [shows_b]
+    tab.type("Formula", "A * 0 + 412376 + 1")
+    expect tab.texts(css("dialog .outcome")) == [needs_no_plaque]
+    tab.type("Formula", "A * 218 + 1011")
+    expect tab.texts(css("dialog .outcome")) == ["1887 × 218 + 1011 = 412377"]
+  })
+}
+
 test "a broken formula gets proposals, which say whether seekers would have to go back"
     with test_tabs {
   play(() => {

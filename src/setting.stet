@@ -3,6 +3,7 @@ import calls { Edit, Seen }
 import server/backend { Tx, User }
 import server/private_rows { Private }
 import ../share/course { Course }
+import ../share/formula { Reading }
 import ./access
 import ./reports
 import ./state { Area, Draft, State, Status, Summary, Title, Trail }
@@ -28,6 +29,7 @@ pub data Workbench {
   course: Course,
   revision: Int,
   published: Course?,
+  published_answers: List<Reading>,
 }
 
 pub fn Cover.new(trail: Trail) -> Cover {
@@ -55,6 +57,7 @@ export query workbench(user: User, db: State, id: Text) -> Workbench {
     course: draft.course,
     revision: draft.revision,
     published: access.own_edition(db, user, id)?.course,
+    published_answers: access.published_answers(db, user, id),
   }
 }
 

@@ -2,7 +2,7 @@
 import calls { Edit }
 import editing { Draft }
 import icons { Icon }
-import /share/course { Course, Stop, answers_before }
+import /share/course { Stop, answers_before }
 import /share/details { formula_text }
 import /share/faults
 import /share/formula_parser
@@ -14,7 +14,7 @@ import ../trail_parts { FormulaText }
 pub view FormulaBox(bench: Workbench, stop: Stop, position: Size) {
   var is_editing = false
   live text = formula_text(bench.course, stop.id)
-  live outcome = try_out(@text, bench.course, position)
+  live outcome = try_out(@text, bench, position, is_saved: true)
 
   <div class="leg" class.broken={@outcome is :wrong(_)} id="to-stop-{position + 1}" tabindex="-1">
     <div class="row">
@@ -68,7 +68,7 @@ view FormulaDialog(bench: Workbench, stop: Stop, position: Size, on.close) {
         required
       />
       <div role="status">
-        <OutcomeText outcome={try_out(@draft.text(), bench.course, position)}/>
+        <OutcomeText outcome={try_out(@draft.text(), bench, position, is_saved: false)}/>
       </div>
       <Suggestions trail_id={bench.id} stop={stop} on.choose={@draft.set(value)}/>
       <FormButtons submit="Save formula" on.cancel={on.close()}/>
@@ -78,10 +78,18 @@ view FormulaDialog(bench: Workbench, stop: Stop, position: Size, on.close) {
 
 type Outcome = blank | right(working: Text) | wrong(fault: Text)
 
-fn try_out(text: Str, course: Course, position: Size) -> Outcome {
+// A formula that's already saved only has to be right.
+fn try_out(text: Str, bench: Workbench, position: Size, is_saved: Bool) -> Outcome {
   if text.is_blank() { return :blank }
   formula = formula_parser.parse(text) catch unreadable { return :wrong(unreadable.reason) }
-  if faults.explain(formula, course, position) is some(fault) { return :wrong(fault) }
+  course = bench.course
+  fault = if is_saved {
+    faults.explain(formula, course, position)
+  } else {
+    faults.refusal(formula, course, position, bench.published_answers)
+  }
+
+  if fault is some(reason) { return :wrong(reason) }
   :right("{formula.text(answers_before(course.stops, position))} = {course.stops[position].grid}")
 }
 
