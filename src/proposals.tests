@@ -1,4 +1,5 @@
 import ../share/course { Plaque, formula_from, plaque_with, stop_with, three_stops }
+import ../share/faults
 import ../share/formula { Number }
 
 fn texts_for(course: Course, position: Size) -> List<Text> {
@@ -119,6 +120,19 @@ test "each proposal comes out right by hand, and can be saved" (
     expect by_hand(proposal.formula.text(course.stops[0].answers())) == target
     expect is_right(formula_from(proposal.formula.text()), course.stops, 1)
   }
+}
+
+fn expect_savable_repairs(course: Course) {
+  for proposal in for_stop(course, 1, []) {
+    expect faults.refusal(formula_from(proposal.formula.text()), course, 1, []) is none
+  }
+}
+
+test "a term isn't kept if it overflows once it's written without its brackets" {
+  var course = three_stops()
+  course.formulas["chapel"] = formula_from("A * (A * (A * (A * (A * (A * 0))))) + A * 218 + E")
+  expect_savable_repairs(course)
+  expect texts_for(course, 1)[0] == "A × 218 + 1011"
 }
 
 test "the largest course gets proposals, though every number up to 961 is an answer" {
