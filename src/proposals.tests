@@ -128,6 +128,28 @@ fn expect_savable_repairs(course: Course) {
   }
 }
 
+// A is 1887, so two large factors overflow. 12 is an answer, and three thirds make the grid number.
+table Factor | text: Str {
+  large      | "A*A*A"
+  small      | "B"
+  lost       | "E"
+  zero       | "0"
+  answer     | "12"
+  third      | "137459"
+  three      | "(B*0+3)"
+}
+
+type Factors = List<Factor> where 1 <= it.size <= 3
+
+test "whatever a broken formula multiplies, its repairs can be saved as they're written" (
+  factors: Factors,
+) {
+  product = (factors + [each(Factor.zero, :third)]).map(factor => Text(factor.text))
+  var course = three_stops()
+  course.formulas["chapel"] = formula_from("E + {product.join("*(")}{")".repeat(factors.size)}")
+  expect_savable_repairs(course)
+}
+
 test "a term isn't kept if it overflows once it's written without its brackets" {
   var course = three_stops()
   course.formulas["chapel"] = formula_from("A * (A * (A * (A * (A * (A * 0))))) + A * 218 + E")
