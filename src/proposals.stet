@@ -160,7 +160,11 @@ fn surviving_terms(course: Course, position: Size) -> List<Term> {
 
   answers = answers_before(course.stops, position)
   with_clues = summands(present).filter(formula => not formula.letters().is_empty())
-  with_clues.filter_map(formula => Term { formula, value: try formula.value(answers) })
+  with_clues.filter_map(term => {
+    // She saves a proposal from its text, which has fewer brackets and so may overflow sooner.
+    formula = formula_parser.parse(term.text()) catch _ { return none }
+    Term { formula, value: try formula.value(answers) }
+  })
 }
 
 fn summands(formula: Formula) -> List<Formula> {

@@ -154,7 +154,7 @@ test "a term isn't kept if it overflows once it's written without its brackets" 
   var course = three_stops()
   course.formulas["chapel"] = formula_from("A * (A * (A * (A * (A * (A * 0))))) + A * 218 + E")
   expect_savable_repairs(course)
-  expect texts_for(course, 1)[0] == "A × 218 + 1011"
+  expect texts_for(course, 1)[0] == "A × 218 + B × 84 + 3"
 }
 
 test "the largest course gets proposals, though every number up to 961 is an answer" {
