@@ -3,7 +3,7 @@ import server/access_test { Customer }
 import server/scenarios { Reply, TestClient, anonymous, checkpoint }
 import server/two_worlds
 import ../share/course { Name }
-import ../share/details { PlaqueDetails, StopDetails }
+import ../share/details { StopDetails }
 import ../share/formula { Number }
 import ../share/grid
 import ./account { joined, mailed_code, signed_in }
@@ -104,7 +104,7 @@ test "a seeker who awaits a repair can't tell what's drafted, what was lost, or 
 // Publishes a new answer on the tablet, a place for the beacon and a formula for the inn. Then it
 // loses the tablet, and may draft a repair.
 fn lose_tablet_after(trail: Harbor, inn: Str, year: Number, to_inn: Text, draft: Text?) -> Reply {
-  set_first_answer(trail, trail.tablet, year)
+  trail.set_first_answer(trail.tablet, year)
   relocate(trail, 2, place("The Beacon", grid.text(year * 217 + 911)))
   trail.set_formula(trail.beacon, "C * 217 + 911")
   trail.set_formula(inn, to_inn)
@@ -133,8 +133,8 @@ fn reset_a_password(outsider: TestClient) {
 
 // Changes all that's hidden from a seeker at the first stop, and leaves their formula as it is.
 fn republish_with(trail: Harbor, rival: TestClient, year: Number, name: Name) -> Reply {
-  set_first_answer(trail, trail.bell, year)
-  set_first_answer(trail, trail.tablet, year + 1)
+  trail.set_first_answer(trail.bell, year)
+  trail.set_first_answer(trail.tablet, year + 1)
   relocate(trail, 1, place(name, grid.text(year * 218 + 1011)))
   relocate(trail, 2, place(name, grid.text(year * 220 + 7)))
   trail.set_formula(trail.beacon, "A * 219 + {year + 7}")
@@ -142,13 +142,6 @@ fn republish_with(trail: Harbor, rival: TestClient, year: Number, name: Name) ->
   trail.setter.post_call(
     Server.publishing.publish(trail.id, Seen.of(trail.workbench().revision), name)
   )
-}
-
-fn set_first_answer(trail: Harbor, plaque_id: Str, answer: Number) {
-  was = PlaqueDetails(plaques.find(trail.workbench().course, plaque_id))
-  var now = copy was
-  now.clues[0].answer = answer
-  _ = trail.setter.send(Server.plaques.change(trail.id, plaque_id, Edit.of(was, now)))
 }
 
 fn relocate(trail: Harbor, position: Size, details: StopDetails) {
@@ -188,9 +181,9 @@ fn set_and_walk_a_trail(user: TestClient, name: Name) {
   })))
 
   relocate(trail, 0, place(name, "409 375"))
-  set_first_answer(trail, trail.bell, 1887)
+  trail.set_first_answer(trail.bell, 1887)
   trail.publish()
-  user.send(Server.publishing.discard_changes(trail.id, Seen.of(trail.workbench().revision)))
+  trail.discard()
   user.send(Server.seeking.start(trail.id))
   user.send(Server.reports.send(trail.id, trail.bell))
   _ = trail.try_number(user, "1")

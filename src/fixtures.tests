@@ -91,6 +91,17 @@ pub fn Harbor.publish(self, message: Str = "") {
   @setter.send(Server.publishing.publish(@id, Seen.of(@workbench().revision), message))
 }
 
+pub fn Harbor.discard(self) {
+  @setter.send(Server.publishing.discard_changes(@id, Seen.of(@workbench().revision)))
+}
+
+pub fn Harbor.set_first_answer(self, plaque_id: Str, answer: Number) {
+  was = PlaqueDetails(plaques.find(@workbench().course, plaque_id))
+  var now = copy was
+  now.clues[0].answer = answer
+  _ = @setter.send(Server.plaques.change(@id, plaque_id, Edit.of(was, now)))
+}
+
 pub fn Harbor.lose(self, plaque_id: Str) {
   @setter.send(Server.publishing.mark_gone(@id, plaque_id))
 }

@@ -2,8 +2,9 @@ import test_tabs { css }
 import server/scenarios
 import ../share/details { formula_text }
 import ./account { joined }
-import ./fixtures { Harbor, drafted, published }
+import ./fixtures { Harbor, drafted, published, published_example }
 import ./main { play }
+import ./seeking { ahead_of }
 import ./setting { harbor }
 import ./stops { place }
 import ./formulas
@@ -91,6 +92,62 @@ test "nothing that seekers are walking can be taken from under them" {
       and e.message.ends_with("closed but not deleted.")
     expect ann.send(Server.plaques.remove(id, Seen.of(bench.course.plaques()[0]))) fails e
       and e.message.ends_with("Mark it as gone before you remove it.")
+  })
+}
+
+// ## While some stops wait
+
+const to_ropewalk = "(C + D) × 209 + 1786"
+
+test "one repair is published while other stops have none, and their seekers go on waiting" {
+  play(() => {
+    trail = published_example(joined("ann"))
+    (bo, cy) = (trail.seeker("bo", 1), trail.seeker("cy", 2))
+    for plaque_id in [trail.bell, trail.bench, "Sundial"] { trail.lose(plaque_id) }
+    trail.set_formula("ropewalk", to_ropewalk)
+    trail.publish("The sundial has gone.")
+    expect trail.route_of(cy).ahead is :puzzle(puzzle)
+      and puzzle.formula.text() == to_ropewalk
+      and puzzle.repair?.message == "The sundial has gone."
+    expect ahead_of(trail, bo) == "awaiting repair"
+    expect trail.try_number(bo, "412377") == :unlocked
+    expect trail.setter.send(Server.setting.mine()).map(it => it.withdrawn) == [2]
+  })
+}
+
+fn drafted_to_chapel(trail: Harbor) -> Text { formula_text(trail.workbench().course, trail.chapel) }
+
+// The Chapel is left waiting, and the bench is in neither the draft nor the published trail.
+fn publish_without_bench(trail: Harbor) {
+  for plaque_id in [trail.bench, "Sundial"] { trail.lose(plaque_id) }
+  trail.remove(trail.bench)
+  trail.set_formula("ropewalk", to_ropewalk)
+  trail.publish()
+}
+
+test "a stop that's left waiting keeps its broken formula, through a discard too" {
+  play(() => {
+    trail = published_example(joined("ann"))
+    bo = trail.seeker("bo")
+    publish_without_bench(trail)
+    expect drafted_to_chapel(trail) == to_chapel
+    trail.set_formula(trail.chapel, "A × 217 + 2898")
+    trail.discard()
+    expect drafted_to_chapel(trail) == to_chapel
+
+    trail.set_formula(trail.chapel, "A × 218 + 1011")
+    trail.publish()
+    expect ahead_of(trail, bo) == "A × 218 + 1011"
+  })
+}
+
+test "publishing is refused if it would take a formula that seekers have" {
+  play(() => {
+    trail = published_example(joined("ann"))
+    trail.lose("Sundial")
+    trail.set_first_answer("Flood marker", 1954)
+    expect trail.publish() fails e
+      and e.message == "Stop 5, The Beacon, needs a formula that works."
   })
 }
 
