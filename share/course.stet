@@ -149,6 +149,14 @@ pub fn Course.unreachable_stops(self) -> List<Size> {
   found
 }
 
+// What NOTES.md asks of a draft that's to be published.
+pub spec fn Course.is_ready(self, published: Course?) -> Bool {
+  @stops.size >= 2 and every later in 1..@stops.size {
+    (@formulas.get(@stops[later].id) is some(formula) and is_right(formula, @stops, later))
+      or (published is some(course) and not course.formulas.has(@stops[later].id))
+  }
+}
+
 // Returns why it can't be published yet, or none if it can.
 pub fn Course.obstacle(self) -> Text? {
   claim (result is none)

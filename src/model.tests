@@ -141,7 +141,7 @@ fn act(edit model: Model, trail: Harbor, seekers: [TestClient], action: Action) 
       try_publishing(edit model, trail)
     }
     :discard => {
-      ann.send(Server.publishing.discard_changes(id, Seen.of(bench.revision)))
+      trail.discard()
       model.draft = ModelCourse { clues: model.shown.clues, legs: model.last_published }
     }
     :guess(seeker, kind) => guess(edit model, trail, seekers[Int(seeker)], seeker, kind)
@@ -165,12 +165,22 @@ fn take_proposals(edit model: Model, trail: Harbor) {
 }
 
 fn try_publishing(edit model: Model, trail: Harbor) {
-  if model.draft.can_walk(0) and model.draft.can_walk(1) {
-    trail.publish()
-    model.shown = model.draft
-    model.last_published = model.draft.legs
-  } else {
-    expect trail.publish() fails e and e.message.ends_with("needs a formula that works.")
+  for leg, name in ["Stop 2, Sailors' Chapel", "Stop 3, The Beacon"] {
+    if not model.draft.can_walk(leg) and model.shown.legs[leg].formula is not none {
+      expect trail.publish() fails e and e.message == "{name}, needs a formula that works."
+      return
+    }
+  }
+
+  trail.publish()
+  model.shown = model.draft
+  for leg, drafted in model.draft.legs {
+    if model.draft.can_walk(leg) {
+      model.last_published[leg] = drafted
+    } else {
+      model.shown.legs[leg].formula = none
+      model.last_published[leg].number = drafted.number
+    }
   }
 }
 
@@ -228,7 +238,7 @@ test "the setter and her seekers see what a plain model says, whatever she does"
   actions: Actions,
 ) {
   set_time_limit(3m)
-  play_both(actions + [each(Action.repair_and_publish, :discard)])
+  play_both(actions + [each(Action.repair_and_publish, :publish, :discard)])
 }
 
 test "a lost plaque stays gone through an edit or a discard, and the publishing after it" {
@@ -247,4 +257,17 @@ test "a stop's new number isn't right until it's published, even if a plaque goe
 
 test "a discard goes back to the formulas that were last published, through any losses since" {
   play_both([:lose(:bench), :repair_and_publish, :lose(:tablet), :lose(:bell), :discard])
+}
+
+test "a stop waits through several publishings, even if it moves or a repair of it breaks" {
+  play_both([
+    :lose(:bench),
+    :take_proposals,
+    :lose(:bell),
+    :move_stop(:to_chapel),
+    :repair_and_publish,
+    :guess(:bo, :drafted_number),
+    :publish,
+    :discard,
+  ])
 }

@@ -1,7 +1,7 @@
 // What changes the course that seekers see: publishing a draft, and losing a plaque.
 import calls { Seen }
 import server/backend { Tx, User }
-import ../share/course { Course, is_marking }
+import ../share/course { Course, is_marking, leads_to }
 import ./access
 import ./letters
 import ./plaques
@@ -23,17 +23,38 @@ export mutation publish(
     db.edition(id)?.course.stop_ids() == was.course.stop_ids()
   }
 
-  // What's published is the draft that she saw, with its formula for each stop after the first.
+  // What's published is the draft that she saw, with just those of its formulas that are right.
   claim if succeeds {
     old db.draft(id) is some(seen)
       and seen.revision == revision.value
-      and seen.course.obstacle() is none
+      and seen.course.is_ready((old db.edition(id))?.course)
       and db.edition(id) is some(published)
       and published.course.is_sound()
       and published.course.stops == seen.course.stops
-      and every stop in seen.course.stops {
-        stop.id == seen.course.stops[0].id
-          or published.course.formulas.get(stop.id) == seen.course.formulas.get(stop.id)
+      and (every stop_id, formula in published.course.formulas {
+        seen.course.formulas.get(stop_id) == formula
+      })
+      and every stop_id, formula in seen.course.formulas {
+        if leads_to(formula, seen.course.stops, stop_id) { published.course.formulas.has(stop_id) }
+      }
+  }
+
+  // No seeker is left without a formula, unless they were already waiting for one.
+  claim if succeeds and db.edition(id) is some(now) {
+    every stop in now.course.stops {
+      stop.id == now.course.stops[0].id
+        or now.course.formulas.has(stop.id)
+        or (old db.edition(id) is some(was) and not was.course.formulas.has(stop.id))
+    }
+  }
+
+  // A stop that goes on waiting keeps its broken formula, in her draft and for a discard.
+  claim if succeeds and old db.edition(id) is some(was) {
+    db.draft(id)?.course == (old db.draft(id))?.course
+      and db.edition(id) is some(now)
+      and every stop_id: Text {
+        now.withdrawn.get(stop_id)
+          == if now.course.formulas.has(stop_id) { none } else { was.withdrawn.get(stop_id) }
       }
   }
 
@@ -42,7 +63,7 @@ export mutation publish(
       and (old db.editions.row(id)?.owner else user.id) == user.id
       and old db.draft(id) is some(ready)
       and ready.revision == revision.value
-      and ready.course.obstacle() is none {
+      and ready.course.is_ready((old db.edition(id))?.course) {
     succeeds
   }
 
