@@ -2,7 +2,6 @@
 
 ## Open questions
 - **Does it matter that a repair lets seekers deduce an answer?** When A × 218 + B × 84 + 3 becomes A × 218 + 1011, B must be 12, and comparing two formulas can narrow down a clue that's still there too. With one clue, as in B × 34364 + 9, only 12 lands near the last stop. The alternative is to propose only wholly new formulas with several clues, and often to have none.
-- **May one repair be published while another stop has none?** It can't be now. So if every plaque at the first stop goes, seekers further on wait for their repair until she has found a new one there.
 - **Should a seeker be told that an answer has changed since they noted it?** They're only warned if its question has. Otherwise their old note gives a wrong sum. A warning would tell them that the answer has changed, though not what it is.
 - **Should notes work without a signal?** One that can't be saved for 30 seconds is quoted back, and has to be typed again. The alternative is to queue it on the phone.
 - **What is a grid number?** It's taken to be a six-figure grid reference: three digits east and then three north, in steps of 100 m. So 412 377 is the number 412377.
@@ -18,7 +17,8 @@
 5. Nothing undoes a seeker's progress. Only they can change their walk, it only goes forward, and a published trail keeps its stops in their order.
 6. Seekers see a repair, or any other edit to the stops, only once it's published. That a plaque has gone shows at once.
 7. Only a trail's setter can see its draft, or change the trail.
-8. No formula is saved with an answer written in it, or if it would give its stop's number with every clue as 0. That's any clue's answer, lost or not, in the draft or the published trail. Every proposal can be saved.
+8. No formula is saved with an answer written in it, or if it would give its stop's number with every clue as 0. That's any clue's answer, lost or not, in the draft or the published trail, and each answer that a withdrawn formula used, until that stop's repair is published. Every proposal can be saved.
+9. Publishing never takes a working formula from seekers without giving them a right one.
 
 | Who | May see | May do |
 |-|-|-|
@@ -32,7 +32,8 @@
 - Starting a trail reveals its first stop, which has no formula.
 - A formula has to use at least one clue.
 - Rule 8 applies only as a formula is saved. One that's already saved stays valid, and can be published or restored by a discard, even if a later answer matches a number in it.
-- A trail can be published once it has two stops, and every stop but the first has a right formula.
+- A trail can first be published once it has two stops, and every stop but the first has a right formula.
+- After that, a stop whose formula is already withdrawn needn't have a right one. It stays withdrawn, its seekers go on waiting, and her draft keeps its broken formula.
 - A plaque can carry several clues, and they all go when it does.
 - A seeker who already has the right number can use it while its formula is withdrawn.
 - After five wrong numbers in a row, a seeker has to wait five minutes.

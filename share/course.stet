@@ -126,10 +126,13 @@ pub fn Course.without_wrong_formulas(self) -> Course {
 
   claim every stop_id, formula in result.formulas { @formulas.get(stop_id) == formula }
 
-  // So a course that's ready to publish can only lose a formula for its first stop.
-  claim if @obstacle() is none {
-    every stop in @stops {
-      stop.id == @stops[0].id or result.formulas.get(stop.id) == @formulas.get(stop.id)
+  // So a course that's ready to publish can only lose a formula for its first stop, or for one
+  // that's already waiting.
+  claim every published: Course? {
+    if @is_ready(published) {
+      every stop in @stops {
+        stop.id == @stops[0].id or is_waiting(stop, published) or result.formulas.has(stop.id)
+      }
     }
   }
 
@@ -140,6 +143,13 @@ pub fn Course.without_wrong_formulas(self) -> Course {
 
 // The positions of the stops that no right formula leads to. The first stop needs none.
 pub fn Course.unreachable_stops(self) -> List<Size> {
+  claim every position: Size {
+    result.has(position)
+      == (0 < position < @stops.size
+        and not (@formulas.get(@stops[position].id) is some(formula)
+          and is_right(formula, @stops, position)))
+  }
+
   var found = List<Size>()
   for position, stop in @stops {
     has_way_in = @formulas.get(stop.id) is some(formula) and is_right(formula, @stops, position)
@@ -149,8 +159,18 @@ pub fn Course.unreachable_stops(self) -> List<Size> {
   found
 }
 
+// Whether seekers are waiting for a repair of the formula that leads to this stop.
+fn is_waiting(stop: Stop, published: read Course?) -> Bool {
+  published is some(course) and not course.formulas.has(stop.id)
+}
+
+// The position of the first stop that needs a right formula before this can replace `published`.
+pub fn Course.holdup(self, published: read Course?) -> Size? {
+  @unreachable_stops().first_where(position => not is_waiting(@stops[position], published))
+}
+
 // What NOTES.md asks of a draft that's to be published.
-pub spec fn Course.is_ready(self, published: Course?) -> Bool {
+pub spec fn Course.is_ready(self, published: read Course?) -> Bool {
   @stops.size >= 2 and every later in 1..@stops.size {
     (@formulas.get(@stops[later].id) is some(formula) and is_right(formula, @stops, later))
       or (published is some(course) and not course.formulas.has(@stops[later].id))
@@ -158,14 +178,11 @@ pub spec fn Course.is_ready(self, published: Course?) -> Bool {
 }
 
 // Returns why it can't be published yet, or none if it can.
-pub fn Course.obstacle(self) -> Text? {
-  claim (result is none)
-    == (@stops.size >= 2 and every later in 1..@stops.size {
-      @formulas.get(@stops[later].id) is some(formula) and is_right(formula, @stops, later)
-    })
+pub fn Course.obstacle(self, published: read Course? = none) -> Text? {
+  claim (result is none) == @is_ready(published)
 
   if @stops.size < 2 { return "A trail needs at least two stops." }
-  position = try @unreachable_stops().first()
+  position = try @holdup(published)
   "Stop {position + 1}, {@stops[position].name}, needs a formula that works."
 }
 

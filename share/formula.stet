@@ -107,6 +107,7 @@ pub fn Formula.value_without_clues(self) -> Int {
 // The letters that it uses, each once, from left to right.
 pub fn Formula.letters(self) -> List<Text> {
   claim result.is_empty() == not @uses_a_clue()
+  claim every letter: Text { result.has(letter) == @uses_letter(letter) }
 
   match self {
     :number(_) => []

@@ -42,10 +42,12 @@ data ModelLeg { number: Int, formula: Text? }
 data ModelCourse { clues: List<ModelClue>, legs: List<ModelLeg> }
 data ModelWalk { reached: Int, misses: Int = 0 }
 
+// `last_used` has the clues that each leg's last published formula used, as they were then.
 data Model {
   draft: ModelCourse,
   shown: ModelCourse,
   last_published: List<ModelLeg>,
+  last_used: List<List<ModelClue>>,
   walks: List<ModelWalk>,
 }
 
@@ -81,6 +83,10 @@ fn ModelCourse.can_walk(self, leg: Int) -> Bool {
   }
 
   total == @legs[leg].number
+}
+
+fn ModelCourse.used_by(self, leg: Int) -> List<ModelClue> {
+  @clues.filter(clue => @legs[leg].formula?.contains(clue.letter) == true)
 }
 
 fn ModelCourse.mark(edit self, sign: Sign, is_gone: Bool) {
@@ -177,6 +183,7 @@ fn try_publishing(edit model: Model, trail: Harbor) {
   for leg, drafted in model.draft.legs {
     if model.draft.can_walk(leg) {
       model.last_published[leg] = drafted
+      model.last_used[leg] = model.draft.used_by(leg)
     } else {
       model.shown.legs[leg].formula = none
       model.last_published[leg].number = drafted.number
@@ -220,15 +227,30 @@ fn compare_draft(draft: ModelCourse, trail: Harbor) {
     == draft.clues.map(clue => (clue.letter, clue.answer, clue.is_gone))
 }
 
+// These are what her formulas and proposals have to hide, besides the answers in her draft.
+fn compare_answers(model: Model, trail: Harbor) {
+  clues = model.shown.clues + model.last_used[0] + model.last_used[1]
+  expect Set.of(trail.workbench().published_answers.map(it => (it.letter, Int(it.number))))
+    == Set.of(clues.map(clue => (clue.letter, clue.answer)))
+}
+
 fn play_both(actions: [Action]) {
   play(() => {
     trail = published(joined("ann"))
     seekers = [trail.seeker("bo", 1), trail.seeker("cy", 2)]
     walks: List<ModelWalk> = [ModelWalk { reached: 1 }, ModelWalk { reached: 2 }]
-    var model = Model { draft: harbor, shown: harbor, last_published: harbor.legs, walks }
+    var model = Model {
+      draft: harbor,
+      shown: harbor,
+      last_published: harbor.legs,
+      last_used: [harbor.used_by(0), harbor.used_by(1)],
+      walks,
+    }
+
     for action in actions {
       act(edit model, trail, seekers, action)
       compare_draft(model.draft, trail)
+      compare_answers(model, trail)
       for i, seeker in seekers { compare(model.shown, model.walks[i].reached, trail, seeker) }
     }
   })
@@ -265,8 +287,10 @@ test "a stop waits through several publishings, even if it moves or a repair of 
     :take_proposals,
     :lose(:bell),
     :move_stop(:to_chapel),
+    :change_answer(:bell),
     :repair_and_publish,
     :guess(:bo, :drafted_number),
+    :remove(:bell),
     :publish,
     :discard,
   ])

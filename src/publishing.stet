@@ -48,14 +48,11 @@ export mutation publish(
     }
   }
 
-  // A stop that goes on waiting keeps its broken formula, in her draft and for a discard.
+  // A stop that goes on waiting keeps its broken formula in her draft, and what was withdrawn.
   claim if succeeds and old db.edition(id) is some(was) {
     db.draft(id)?.course == (old db.draft(id))?.course
       and db.edition(id) is some(now)
-      and every stop_id: Text {
-        now.withdrawn.get(stop_id)
-          == if now.course.formulas.has(stop_id) { none } else { was.withdrawn.get(stop_id) }
-      }
+      and keeps_withdrawn(was, now)
   }
 
   // A setter whose draft is ready isn't refused.
@@ -69,14 +66,20 @@ export mutation publish(
 
   (trail, draft) = (access.own_trail(db, user, id), access.own_draft(db, user, id))
   revision.check_unchanged(draft.revision)
-  if draft.course.obstacle() is some(obstacle) { fail calls.invalid(obstacle) }
+  present = access.own_edition(db, user, id)
+  if draft.course.obstacle(present?.course) is some(obstacle) { fail calls.invalid(obstacle) }
 
-  // A stop that has been moved to the front may still have a formula.
   course = draft.course.without_wrong_formulas()
-  edition = next_edition(access.own_edition(db, user, id), course, Repair { at: tx.now, message })
+  edition = next_edition(present, course, Repair { at: tx.now, message })
   db.save_edition(id, user.id, edition)
   prove db.edition(id) is some(saved) and identical(saved.course, course)
-  access.save_draft(edit db, user, id, Draft { ..draft, course })
+
+  // A stop that was moved to the front may still have a formula. After a first publishing no stop
+  // can move, and her broken formulas are kept to repair from.
+  if present is none {
+    access.save_draft(edit db, user, id, Draft { ..draft, course })
+  }
+
   if trail.status == :draft {
     db.trails.put(id, Trail { ..trail, status: :open, published_stops: course.stops.size })
   }
@@ -85,6 +88,7 @@ export mutation publish(
 fn next_edition(present: Edition?, course: Course, repair: Repair) -> Edition {
   claim identical(result.course, course)
   claim if present is some(was) { was.course.stop_ids() == course.stop_ids() }
+  claim if present is some(was) { keeps_withdrawn(was, result) }
 
   earlier = present else return Edition { course }
   if earlier.course.stop_ids() != course.stop_ids() {
@@ -93,7 +97,25 @@ fn next_edition(present: Edition?, course: Course, repair: Repair) -> Edition {
 
   var repairs = copy earlier.repairs
   for stop in course.repaired_since(earlier.course) { repairs[stop.id] = repair }
-  Edition { course, repairs }
+
+  var withdrawn = copy earlier.withdrawn
+  withdrawn.retain((stop_id, _) => not course.formulas.has(stop_id))
+  waiting = course.stop_ids()[1..].filter(stop_id => not course.formulas.has(stop_id))
+  withdrawn_answers = Map.of(waiting, stop_id => (stop_id, earlier.answers_used_by(stop_id)))
+  Edition { course, repairs, withdrawn, withdrawn_answers }
+}
+
+// Each stop that still waits has its withdrawn formula, for a discard, and that formula's answers,
+// so that no repair can show them. A stop that's repaired has neither.
+spec fn keeps_withdrawn(was: Edition, now: Edition) -> Bool {
+  every stop in now.course.stops[1..] {
+    if now.course.formulas.has(stop.id) {
+      not now.withdrawn.has(stop.id) and not now.withdrawn_answers.has(stop.id)
+    } else {
+      now.withdrawn.get(stop.id) == was.withdrawn.get(stop.id)
+        and now.withdrawn_answers.get(stop.id) == was.answers_used_by(stop.id)
+    }
+  }
 }
 
 // A plaque that has gone stays gone, and the formulas that it broke are there to be repaired again.

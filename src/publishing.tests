@@ -1,8 +1,9 @@
 import test_tabs { css }
-import server/scenarios
+import server/scenarios { kill, start }
+import ../share/course { formula_from, three_stops }
 import ../share/details { formula_text }
 import ./account { joined }
-import ./fixtures { Harbor, drafted, published, published_example }
+import ./fixtures { Harbor, drafted, plaque_of, published, published_example }
 import ./main { play }
 import ./seeking { ahead_of }
 import ./setting { harbor }
@@ -63,7 +64,7 @@ test "a repair isn't published if its own plaque has gone since" {
     trail.lose(trail.bell)
     expect trail.setter.send(Server.publishing.publish(trail.id, stale)) fails e
       and e.code == "changed_elsewhere"
-    expect trail.publish() fails e and e.message.starts_with("Stop 2")
+    trail.publish()
     expect live_formulas(trail) == ["", ""]
   })
 }
@@ -139,6 +140,66 @@ test "a stop that's left waiting keeps its broken formula, through a discard too
     trail.publish()
     expect ahead_of(trail, bo) == "A × 218 + 1011"
   })
+}
+
+fn refuses_12(trail: Harbor) -> Bool {
+  trail.set_formula(trail.chapel, "A × 218 + 12 × 84 + 3") catch e {
+    return e.message == "That has 12 written in it, which gives away the answer to clue B."
+  }
+
+  false
+}
+
+test "a withdrawn formula's answers count until its own repair is published" {
+  play(() => {
+    trail = published_example(joined("ann"))
+    publish_without_bench(trail)
+    expect refuses_12(trail)
+    trail.set_formula("ropewalk", "(C + D) × 208 + 3741")
+    trail.publish()
+    trail.lose("Milestone")
+    kill()
+    start([])
+    trail.discard()
+    trail.set_formula(trail.chapel, "A × 218 + 1011")
+    expect refuses_12(trail)
+    trail.publish()
+    expect not refuses_12(trail)
+  })
+}
+
+test "nor is one of them proposed, though its plaque was removed and that was published" {
+  play(() => {
+    trail = published_example(joined("ann"))
+    post = plaque_of("Post", [("Height", 1011)])
+    post_id = trail.setter.send(Server.plaques.add(trail.id, trail.quay, post))
+    trail.set_formula(trail.chapel, "A × 218 + L")
+    trail.publish()
+    for plaque_id in [post_id, trail.bench] {
+      trail.lose(plaque_id)
+      trail.remove(plaque_id)
+    }
+
+    trail.publish()
+    suggestions = trail.setter.send(Server.formulas.suggest(trail.id, trail.chapel))
+    expect suggestions.map(it => it.text) == ["A × 217 + 2898"]
+
+    // The withdrawn formula didn't use B, so its 12 no longer counts.
+    expect not refuses_12(trail)
+  })
+}
+
+test "a stop that's waiting in an earlier release's data has its answers kept too" {
+  var earlier = Edition { course: without_plaque(three_stops(), "bench") }
+  var course = copy earlier.course
+  _ = course.stops[0].plaques.pop()
+  repair = Repair { at: Moment.epoch(), message: "" }
+  kept = next_edition(earlier, course, repair).answers_used_by("chapel")
+  expect kept.map(it => Int(it.number)) == [1887, 12, 1921, 34]
+
+  earlier.withdrawn["chapel"] = formula_from("A * 218 + B * 84 + 3")
+  used = next_edition(earlier, course, repair).answers_used_by("chapel")
+  expect used.map(it => Int(it.number)) == [1887, 12]
 }
 
 test "publishing is refused if it would take a formula that seekers have" {

@@ -56,11 +56,14 @@ pub type Message = Text where it.char_count() <= 200, "Keep the message to 200 c
 pub data Repair { at: Moment, message: Message }
 
 // The course that seekers walk. `repairs` has the latest change to each stop's formula, and
-// `withdrawn` has the formulas that lost plaques have taken out of the course. Both go by stop id.
+// `withdrawn` has the formulas that lost plaques have taken out of the course. A later publishing
+// may drop or change the answers that those used, so it keeps them in `withdrawn_answers`. All
+// three go by stop id.
 pub data Edition {
   course: Course,
   repairs: Map<Text, Repair> = Map(),
   withdrawn: Map<Text, Formula> = Map(),
+  withdrawn_answers: Map<Text, List<Reading>> = Map(),
 }
 
 // All the formulas that she last published, whether or not seekers still have them.
@@ -71,7 +74,38 @@ pub fn Edition.published_formulas(self) -> Map<Text, Formula> {
 }
 
 // The answers that a new formula has to hide, besides those in the draft.
-pub fn Edition.answers(self) -> List<Reading> { @course.all_answers() }
+pub fn Edition.answers(self) -> List<Reading> {
+  claim every formula: Formula { formula.hides(result) == hides_published(formula, self) }
+
+  @course.all_answers() + @withdrawn_answers.values().flat_map(answers => answers)
+}
+
+spec fn hides_published(formula: Formula, edition: Edition) -> Bool {
+  hides_answers(formula, edition.course.stops)
+    and every _, answers in edition.withdrawn_answers { formula.hides(answers) }
+}
+
+// The answers that a waiting stop's formula used, as they were when it was withdrawn.
+pub fn Edition.answers_used_by(self, stop_id: Str) -> List<Reading> {
+  claim if @withdrawn_answers.get(stop_id) is some(kept) {
+    result == kept
+  } else {
+    every stop in @course.stops {
+      every plaque in stop.plaques {
+        every clue in plaque.clues {
+          @withdrawn.get(stop_id)?.uses_letter(clue.letter) == false
+            or result.has(Reading { letter: clue.letter, number: clue.answer })
+        }
+      }
+    }
+  }
+
+  if @withdrawn_answers.get(stop_id) is some(kept) { return kept }
+
+  // The first release didn't keep a withdrawn formula, so that may have used any of them.
+  letters_used = @withdrawn.get(stop_id)?.letters() else return @course.all_answers()
+  @course.all_answers().filter(answer => letters_used.has(answer.letter))
+}
 
 // `progress` is a trail's id and a count of stops reached.
 pub data WalkIndexes { seeker: store.Index<Text>, progress: store.Index<(Text, Int)> }
@@ -138,7 +172,7 @@ pub spec fn State.edition(self, trail_id: Text) -> Edition? {
 pub spec fn State.keeps_secrets(self, trail_id: Text, formula: Formula, stop: Stop) -> Bool {
   needs_its_clues(formula, stop.grid)
     and (if @draft(trail_id) is some(draft) { hides_answers(formula, draft.course.stops) })
-    and if @edition(trail_id) is some(edition) { hides_answers(formula, edition.course.stops) }
+    and if @edition(trail_id) is some(edition) { hides_published(formula, edition) }
 }
 
 // Whether the stop already has this formula, in the draft or as it was last published.
