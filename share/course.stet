@@ -178,7 +178,7 @@ pub spec fn Course.is_ready(self, published: read Course?) -> Bool {
 }
 
 // Returns why it can't be published yet, or none if it can.
-pub fn Course.obstacle(self, published: read Course? = none) -> Text? {
+pub fn Course.obstacle(self, published: read Course?) -> Text? {
   claim (result is none) == @is_ready(published)
 
   if @stops.size < 2 { return "A trail needs at least two stops." }

@@ -92,6 +92,8 @@ section:has(> .trail-cards) input[type=search] { flex: 0 1 16rem; max-width: 16r
 .publish-bar > div { flex: 1 1 16rem }
 .publish-bar .link { height: auto; white-space: normal; text-align: start; overflow-wrap: anywhere }
 .publish-bar.urgent { border-color: var(--destructive); background: color-mix(in srgb, var(--destructive) 7%, var(--card)) }
+.still-waiting { display: grid; gap: .25rem; overflow-wrap: anywhere }
+.still-waiting > * { margin-block: 0 }
 @media (min-width: 56rem) {
   .publish-bar { position: sticky; top: var(--look-bars); z-index: 1; box-shadow: 0 2px 10px #0001 }
 }

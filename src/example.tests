@@ -18,12 +18,12 @@ test "whichever two plaques go, the first proposals repair it, so long as the qu
   lost = [course.plaques()[each(0..8)].id, course.plaques()[each(2..8)].id]
   for plaque_id in lost { course.set_gone(plaque_id, true) }
 
-  expect course.obstacle() is not none
+  expect course.obstacle(none) is not none
 
   for position in course.unreachable_stops() {
     repair = proposals.for_stop(course, position, example_course().all_answers())[0]
     course.formulas[course.stops[position].id] = repair.formula
   }
 
-  expect course.obstacle() is none
+  expect course.obstacle(none) is none
 }

@@ -1,5 +1,5 @@
 import test_tabs { css }
-import server/scenarios { kill, start }
+import server/scenarios { kill, start, wait }
 import ../share/course { formula_from, three_stops }
 import ../share/details { formula_text }
 import ./account { joined }
@@ -234,9 +234,46 @@ test "a setter publishes a trail, loses a plaque and publishes the repair" with 
     tab.click("Use A × 218 + 1011")
     tab.click("Publish repair")
     expect tab.texts(css("dialog .formula")) == ["A × 218 + 1011"]
+    expect tab.count(css(".still-waiting")) == 0
     tab.click("Publish now")
     expect tab.is_visible("Seekers have the latest version.")
     expect live_formulas(trail) == ["A × 218 + 1011", to_beacon]
+  })
+}
+
+test "the dialog names the stops that will still be waiting" with test_tabs {
+  play(() => {
+    trail = published_example(joined("ann"))
+    bo = trail.seeker("bo", 1).open_tab("/trails/{trail.id}")
+    cy = trail.seeker("cy", 2).open_tab("/trails/{trail.id}")
+    for plaque_id in [trail.bell, trail.bench, "Sundial"] { trail.lose(plaque_id) }
+    trail.set_formula("ropewalk", to_ropewalk)
+    tab = trail.setter.open_tab("/set/{trail.id}")
+    tab.click("Publish repair")
+    expect tab.texts(css("dialog .formula")) == [to_ropewalk]
+    expect tab.texts(css(".still-waiting li")) == ["Sailors' Chapel", "Customs House"]
+    tab.type("Message to seekers", "The sundial has gone.")
+    tab.click("Publish now")
+    expect tab.is_visible("2 formulas are withdrawn until you publish a repair.")
+    expect tab.texts(css(".leg.broken > .formula")) == [to_chapel, "F × 200 + G × H × 3 + A + 626"]
+    expect tab.is_disabled("Publish repair") and not tab.is_visible("Discard changes")
+
+    wait(5s)
+    expect cy.texts(css(".formula")) == [to_ropewalk] and cy.is_visible("“The sundial has gone.”")
+    expect bo.has_text(css(".way-on"), "is repairing this formula")
+  })
+}
+
+test "the page points to the stop that holds up publishing, and not to one that can wait"
+    with test_tabs {
+  play(() => {
+    trail = published_example(joined("ann"))
+    trail.lose("Sundial")
+    trail.set_first_answer("Flood marker", 1954)
+    tab = trail.setter.open_tab("/set/{trail.id}")
+    expect tab.is_disabled("Publish repair")
+    tab.click("Stop 5, The Beacon, needs a formula that works.")
+    expect tab.is_focused(css("#to-stop-5"))
   })
 }
 

@@ -3,7 +3,7 @@ import calls
 import icons { Icon }
 import widgets/dialog
 import widgets/toasts
-import /share/course { Stop }
+import /share/course { Course, Stop }
 import /share/details { formula_text }
 import /src/publishing
 import /src/setting { Workbench }
@@ -23,7 +23,8 @@ fn stage_of(bench: Workbench) -> Stage {
 pub view PublishBar(bench: Workbench, on.show: Size) {
   var is_publishing = false
   live stage = stage_of(bench)
-  live obstacle = bench.course.obstacle()
+  live is_ready = bench.course.obstacle(bench.published) is none
+  live has_changes = bench.published != bench.course.without_wrong_formulas()
 
   <div class="card publish-bar" class.urgent={@stage is :repairing(_)}>
     <div role="status">
@@ -37,15 +38,22 @@ pub view PublishBar(bench: Workbench, on.show: Size) {
           :up_to_date => "Seekers have the latest version."
         }
       </strong>
-      if @obstacle is some(obstacle) {
-        <Obstacle bench={bench} text={obstacle} on.show={on.show(value)}/>
-      }
+      // If nothing holds up publishing, this goes on to the stops that can be left waiting.
+      <Obstacle
+        draft={bench.course}
+        published={if @is_ready { none } else { bench.published }}
+        on.show={on.show(value)}
+      />
     </div>
-    if bench.published is some(published) and published != bench.course.without_wrong_formulas() {
+    if bench.published is not none and @has_changes {
       <DiscardButton bench={bench}/>
     }
     if @stage is not :up_to_date {
-      <button class="primary" disabled={@obstacle is not none} on.click={@is_publishing = true}>
+      <button
+        class="primary"
+        disabled={not (@is_ready and @has_changes)}
+        on.click={@is_publishing = true}
+      >
         <Icon name={icons.send}/>
         if @stage is :repairing(_) { "Publish repair" } else { "Publish" }
       </button>
@@ -58,9 +66,11 @@ pub view PublishBar(bench: Workbench, on.show: Size) {
   }
 }
 
-view Obstacle(bench: Workbench, text: Str, on.show: Size) {
+view Obstacle(draft: Course, published: Course?, on.show: Size) {
+  text = draft.obstacle(published) else return
+
   <p>
-    if bench.course.unreachable_stops().first() is some(position) {
+    if draft.holdup(published) is some(position) {
       <button class="link" on.click={on.show(position)}>{text}</button>
     } else {
       {text}
@@ -90,10 +100,12 @@ view DiscardButton(bench: Workbench) {
 view PublishDialog(bench: Workbench, on.close) {
   live decision = calls.deciding_on(bench.revision)
   live repaired = if bench.published is some(earlier) {
-    bench.course.repaired_since(earlier)
+    bench.course.without_wrong_formulas().repaired_since(earlier)
   } else {
     List<Stop>()
   }
+
+  live waiting = bench.course.unreachable_stops().map(position => bench.course.stops[position].name)
 
   <FormDialog title="Publish {bench.cover.title}" on.close={on.close()}>
     <form
@@ -123,6 +135,14 @@ view PublishDialog(bench: Workbench, on.close) {
           hint="This is optional. It's shown with each of those formulas, so don't name a stop in it."
         />
       </div>
+      if not @waiting.is_empty() {
+        <div class="alert warning still-waiting">
+          <p>"Seekers will still be waiting for a formula to:"</p>
+          <ul>
+            for i, name in @waiting key i { <li>{name}</li> }
+          </ul>
+        </div>
+      }
       <FormButtons submit="Publish now" on.cancel={on.close()}/>
     </form>
   </FormDialog>
