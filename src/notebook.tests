@@ -1,9 +1,9 @@
 import calls { Edit }
 import test_tabs { BrowserTab, css }
-import server/scenarios
+import server/scenarios { kill, start, wait }
 import ../share/details { PlaqueDetails }
 import ./account { joined }
-import ./fixtures { published }
+import ./fixtures { Harbor, published, published_example }
 import ./main { play }
 import ./plaques
 
@@ -73,6 +73,43 @@ test "a seeker is warned if a question has changed since they noted it" with tes
     trail.publish()
     tab.reload()
     expect tab.is_visible(warning) and tab.value("Your number for A") == "1887"
+  })
+}
+
+const beside_b = "Clue B has changed since you noted it. Read it again."
+const in_sum = "This uses your note of B, which has changed. Read it again."
+
+fn warnings(tab: BrowserTab) -> List<Text> { tab.texts(css(".changed-clue")) }
+
+fn draft_b_as_13(trail: Harbor) {
+  trail.set_first_answer(trail.bench, 13)
+  trail.set_formula(trail.chapel, "A × 218 + B × 77 + 10")
+}
+
+test "everyone who noted a clue is warned once its new answer is published" with test_tabs {
+  play(() => {
+    trail = published_example(joined("ann"))
+    bo = trail.seeker("bo", 1).open_tab("/trails/{trail.id}")
+    cy = trail.seeker("cy", 2).open_tab("/trails/{trail.id}")
+    note(bo, "A", "1887")
+    note(bo, "B", "12")
+    note(cy, "B", "13")
+    draft_b_as_13(trail)
+    wait(5s)
+    expect warnings(bo).is_empty() and warnings(cy).is_empty()
+
+    trail.publish()
+    if each(false, true) {
+      kill()
+      start([])
+      for tab in [bo, cy] { tab.reload() }
+    }
+
+    // Cy's formula doesn't use B.
+    wait(5s)
+    expect warnings(bo) == [beside_b, in_sum] and warnings(cy) == [beside_b]
+    expect bo.value("Your number for B") == "12" and cy.value("Your number for B") == "13"
+    expect bo.texts(css(".working")) == ["From your notes: 1887 × 218 + 12 × 77 + 10 = 412300"]
   })
 }
 
