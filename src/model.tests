@@ -4,10 +4,12 @@
 import calls { Edit, Seen }
 import server/scenarios { TestClient, kill, start }
 import ../share/details { PlaqueDetails, StopDetails, formula_text }
+import ../share/formula { Number }
 import ./account { joined }
 import ./fixtures { Harbor, published }
 import ./formulas
 import ./main { play }
+import ./notebook
 import ./plaques
 import ./publishing
 import ./seeking { ahead_of }
@@ -18,6 +20,7 @@ with scenarios
 type Sign = bell | bench | tablet
 type Leg = to_chapel | to_beacon
 type Seeker = bo | cy
+type Jotting = published_answer | drafted_answer | blank
 type Guess = published_number | drafted_number
 
 type Action =
@@ -31,6 +34,7 @@ type Action =
   | repair_and_publish
   | discard
   | guess(Seeker, Guess)
+  | note(Seeker, Sign, Jotting)
   | crash
 
 type Actions = List<Action> where it.size <= 20
@@ -41,6 +45,7 @@ data ModelClue { sign: Sign, stop: Int, letter: Text, answer: Int, is_gone: Bool
 data ModelLeg { number: Int, formula: Text? }
 data ModelCourse { clues: List<ModelClue>, legs: List<ModelLeg> }
 data ModelWalk { reached: Int, misses: Int = 0 }
+data ModelNote { seeker: Seeker, letter: Text, number: Int, is_stale: Bool = false }
 
 // `last_used` has the clues that each leg's last published formula used, as they were then.
 data Model {
@@ -49,6 +54,7 @@ data Model {
   last_published: List<ModelLeg>,
   last_used: List<List<ModelClue>>,
   walks: List<ModelWalk>,
+  notes: List<ModelNote> = [],
 }
 
 const harbor = ModelCourse {
@@ -83,6 +89,10 @@ fn ModelCourse.can_walk(self, leg: Int) -> Bool {
   }
 
   total == @legs[leg].number
+}
+
+fn ModelCourse.answer(self, letter: Str) -> Int? {
+  @clues.first_where(clue => clue.letter == letter)?.answer
 }
 
 fn ModelCourse.used_by(self, leg: Int) -> List<ModelClue> {
@@ -151,6 +161,8 @@ fn act(edit model: Model, trail: Harbor, seekers: [TestClient], action: Action) 
       model.draft = ModelCourse { clues: model.shown.clues, legs: model.last_published }
     }
     :guess(seeker, kind) => guess(edit model, trail, seekers[Int(seeker)], seeker, kind)
+    :note(seeker, sign, jotting) =>
+      note(edit model, trail, seekers[Int(seeker)], seeker, sign, jotting)
     :crash => {
       kill()
       start([])
@@ -179,6 +191,11 @@ fn try_publishing(edit model: Model, trail: Harbor) {
   }
 
   trail.publish()
+  for edit noted in model.notes {
+    (was, now) = (model.shown.answer(noted.letter), model.draft.answer(noted.letter))
+    if now is not none and now != was { noted.is_stale = true }
+  }
+
   model.shown = model.draft
   for leg, drafted in model.draft.legs {
     if model.draft.can_walk(leg) {
@@ -201,6 +218,39 @@ fn guess(edit model: Model, trail: Harbor, client: TestClient, seeker: Seeker, k
   unlocks = typed == right and walk.misses < 5
   expect (trail.try_number(client, "{typed}") is :unlocked) == unlocks
   if unlocks { walk = ModelWalk { reached: walk.reached + 1 } } else { walk.misses += 1 }
+}
+
+// Notes the sign's first clue, if they can see it.
+fn note(
+  edit model: Model,
+  trail: Harbor,
+  client: TestClient,
+  seeker: Seeker,
+  sign: Sign,
+  jotting: Jotting,
+) {
+  reached = model.walks[Int(seeker)].reached
+  clue = copy model.shown.clues.first_where(it => it.sign == sign and it.stop < reached) else return
+  number: Int? = match jotting {
+    :published_answer => clue.answer
+    :drafted_answer => model.draft.answer(clue.letter)
+    :blank => none
+  }
+
+  client.send(Server.notebook.write(trail.id, clue.letter, number.map(it => Number(it))))
+  model.notes.retain(it => it.seeker != seeker or it.letter != clue.letter)
+  if number is some(noted) {
+    model.notes.push(ModelNote { seeker, letter: clue.letter, number: noted })
+  }
+}
+
+// A note of a clue that has been removed is no longer shown, so it has no warning.
+fn compare_notes(model: Model, trail: Harbor, client: TestClient, seeker: Seeker) {
+  notes = client.send(Server.seeking.outing(trail.id)).progress?.notes else panic("they've started")
+  own = model.notes.filter(it => it.seeker == seeker).sorted_by(it => it.letter)
+  expect notes.map(it => (it.letter, Int(it.number), it.is_stale)) == own.map(
+    it => (it.letter, it.number, it.is_stale and model.shown.answer(it.letter) is not none)
+  )
 }
 
 fn compare(shown: ModelCourse, reached: Int, trail: Harbor, seeker: TestClient) {
@@ -251,7 +301,10 @@ fn play_both(actions: [Action]) {
       act(edit model, trail, seekers, action)
       compare_draft(model.draft, trail)
       compare_answers(model, trail)
-      for i, seeker in seekers { compare(model.shown, model.walks[i].reached, trail, seeker) }
+      for i, seeker in seekers {
+        compare(model.shown, model.walks[i].reached, trail, seeker)
+        compare_notes(model, trail, seeker, Seeker.all[i])
+      }
     }
   })
 }
@@ -260,7 +313,11 @@ test "the setter and her seekers see what a plain model says, whatever she does"
   actions: Actions,
 ) {
   set_time_limit(3m)
-  play_both(actions + [each(Action.repair_and_publish, :publish, :discard)])
+  noting: List<Action> = [
+    :note(:bo, :bench, :published_answer), :note(:cy, :bell, :published_answer),
+    :note(:cy, :tablet, :published_answer),
+  ]
+  play_both(noting + actions + [each(Action.repair_and_publish, :publish, :discard)])
 }
 
 test "a lost plaque stays gone through an edit or a discard, and the publishing after it" {
@@ -293,5 +350,23 @@ test "a stop waits through several publishings, even if it moves or a repair of 
     :remove(:bell),
     :publish,
     :discard,
+  ])
+}
+
+test "a warning outlasts other publishings and losses, and comes back if the answer changes again" {
+  play_both([
+    :change_answer(:bench),
+    :note(:bo, :bench, :drafted_answer),
+    :note(:cy, :bench, :published_answer),
+    :repair_and_publish,
+    :note(:cy, :bench, :published_answer),
+    :lose(:tablet),
+    :repair_and_publish,
+    :change_answer(:bench),
+    :repair_and_publish,
+    :note(:bo, :bench, :blank),
+    :lose(:bench),
+    :remove(:bench),
+    :publish,
   ])
 }

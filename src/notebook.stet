@@ -6,7 +6,8 @@ import ../share/formula { Number }
 import ./access
 import ./state { Note, State }
 
-pub data OwnNote { letter: Text, number: Number, question: Text }
+// A note is stale if its clue's answer has changed since it was made, whatever its number is.
+pub data OwnNote { letter: Text, number: Number, question: Text, is_stale: Bool = false }
 
 pub fn notes_on(db: State, user: User, id: Str) -> List<OwnNote> {
   access.own_notes(db, user, id)
