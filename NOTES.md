@@ -2,7 +2,6 @@
 
 ## Open questions
 - **Does it matter that a repair lets seekers deduce an answer?** When A × 218 + B × 84 + 3 becomes A × 218 + 1011, B must be 12, and comparing two formulas can narrow down a clue that's still there too. With one clue, as in B × 34364 + 9, only 12 lands near the last stop. The alternative is to propose only wholly new formulas with several clues, and often to have none.
-- **Should a seeker be told that an answer has changed since they noted it?** They're only warned if its question has. Otherwise their old note gives a wrong sum. A warning would tell them that the answer has changed, though not what it is.
 - **Should notes work without a signal?** One that can't be saved for 30 seconds is quoted back, and has to be typed again. The alternative is to queue it on the phone.
 - **What is a grid number?** It's taken to be a six-figure grid reference: three digits east and then three north, in steps of 100 m. So 412 377 is the number 412377.
 - **What do seekers see between a plaque going and its repair?** The brief has them see the repair only once it's published, but also says that no published formula uses a missing clue. So marking a plaque as gone withdraws the formulas that need it at once, and seekers are told that a repair is coming.
@@ -19,6 +18,7 @@
 7. Only a trail's setter can see its draft, or change the trail.
 8. No formula is saved with an answer written in it, or if it would give its stop's number with every clue as 0. That's any clue's answer, lost or not, in the draft or the published trail, and each answer that a withdrawn formula used, until that stop's repair is published. Every proposal can be saved.
 9. Publishing never takes a working formula from seekers without giving them a right one.
+10. A warning tells a seeker only that a clue has changed, never its answer or whether their note is right.
 
 | Who | May see | May do |
 |-|-|-|
@@ -39,6 +39,7 @@
 - After five wrong numbers in a row, a seeker has to wait five minutes.
 - A note is saved when its field is left. If the tab is reloaded or closed first, what was typed is quoted back.
 - A seeker's notes are never checked against the answers. They're kept through repairs, with a warning if the question has changed.
+- When a publishing changes a clue's answer, everyone who noted that clue earlier is warned beside the note, and in the worked sum if that uses it. They keep their number. The warning stays, even if the answer is changed back, until they note the clue again or confirm the same number.
 - A seeker is told of a repair, with the setter's message, only if it was published after they set out.
 - Up to three formulas are proposed. The first keeps the broken one's terms that still work and give nothing away, if it can make up the rest, and the others favor the nearest stop's clues. None has a constant that's over half of the grid number.
 - Clues get letters in the order that they're entered, and a letter is never used again.

@@ -132,13 +132,19 @@ pub fn reported_among(
   plaque_ids.filter(plaque_id => reports.has((id, plaque_id, user.id)))
 }
 
-// This and is_next_number are a seeker's only ways into a published course.
+// This, changes_so_far and is_next_number are a seeker's only ways into a published course.
 pub fn route_so_far(db: State, user: User, id: Str) -> Route {
   claim if succeeds { db.walks.get((id, user.id))?.reached() == result.stops.size }
 
   walk = started_walk(db, user, id)
   stored = db.editions.get(id) else panic("a trail that has been started stays published")
   route.so_far(stored.read(private_rows.read_as(stored.owner)) else never, walk)
+}
+
+pub fn changes_so_far(db: State, user: User, id: Str) -> Map<Text, Int> {
+  walk = started_walk(db, user, id)
+  stored = db.editions.get(id) else panic("a trail that has been started stays published")
+  route.changes_so_far(stored.read(private_rows.read_as(stored.owner)) else never, walk)
 }
 
 // The published number of the stop after the seeker's last, if they've started and not finished.

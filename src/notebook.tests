@@ -1,11 +1,13 @@
 import calls { Edit }
 import test_tabs { BrowserTab, css }
 import server/scenarios { kill, start, wait }
-import ../share/details { PlaqueDetails }
+import ../share/details { PlaqueDetails, StopDetails }
 import ./account { joined }
 import ./fixtures { Harbor, published, published_example }
 import ./main { play }
 import ./plaques
+import ./seeking
+import ./stops
 
 with scenarios
 
@@ -110,6 +112,72 @@ test "everyone who noted a clue is warned once its new answer is published" with
     expect warnings(bo) == [beside_b, in_sum] and warnings(cy) == [beside_b]
     expect bo.value("Your number for B") == "12" and cy.value("Your number for B") == "13"
     expect bo.texts(css(".working")) == ["From your notes: 1887 × 218 + 12 × 77 + 10 = 412300"]
+  })
+}
+
+test "a warning goes when the clue is noted again, or the same number is confirmed" with test_tabs {
+  play(() => {
+    trail = published_example(joined("ann"))
+    bo = trail.seeker("bo", 1).open_tab("/trails/{trail.id}")
+    cy = trail.seeker("cy", 2).open_tab("/trails/{trail.id}")
+    note(bo, "A", "1887")
+    note(bo, "B", "12")
+    note(cy, "B", "13")
+    draft_b_as_13(trail)
+    trail.publish()
+    wait(5s)
+    note(bo, "B", "13")
+    cy.click("It's still 13, for B")
+    expect bo.texts(css(".working")) == ["From your notes: 1887 × 218 + 13 × 77 + 10 = 412377"]
+    expect cy.value("Your number for B") == "13"
+    di = trail.seeker("di").open_tab("/trails/{trail.id}")
+    note(di, "B", "12")
+    expect [bo, cy, di].all(tab => warnings(tab).is_empty())
+
+    was = StopDetails(trail.workbench().course.stops[0])
+    redirected = Edit.of(was, StopDetails { ..was, directions: "Start by the crane." })
+    _ = trail.setter.send(Server.stops.change(trail.id, trail.quay, redirected))
+    trail.publish()
+    wait(5s)
+    expect [bo, cy, di].all(
+      tab => tab.is_visible("Start by the crane.") and warnings(tab).is_empty()
+    )
+  })
+}
+
+test "the worked sum names each stale note that it uses" with test_tabs {
+  play(() => {
+    trail = published_example(joined("ann"))
+    tab = trail.seeker("bo").open_tab("/trails/{trail.id}")
+    note(tab, "A", "1887")
+    note(tab, "B", "12")
+    trail.set_first_answer(trail.bell, 1888)
+    trail.set_first_answer(trail.bench, 13)
+    trail.set_formula(trail.chapel, "A × 218 + B × 61")
+    trail.set_formula("customs", "F × 200 + G × H × 3 + A + 625")
+    trail.publish()
+    tab.reload()
+    expect tab.texts(css(".way-on .changed-clue"))
+      == ["This uses your notes of A, B, which have changed. Read them again."]
+  })
+}
+
+test "a seeker can't tell how often an answer has changed, or that it has changed back" {
+  play(() => {
+    trail = published_example(joined("ann"))
+    (bo, cy) = (trail.seeker("bo", 2), trail.seeker("cy", 2))
+    bo.send(Server.notebook.write(trail.id, "B", 12))
+    outing = Server.seeking.outing(trail.id)
+    with_no_note = cy.send(outing)
+    draft_b_as_13(trail)
+    trail.publish()
+    warned = bo.send(outing)
+    expect warned.progress?.notes.map(it => it.is_stale) == [true]
+
+    trail.set_first_answer(trail.bench, 12)
+    trail.set_formula(trail.chapel, "A × 218 + B × 84 + 3")
+    trail.publish()
+    expect bo.send(outing) == warned and cy.send(outing) == with_no_note
   })
 }
 

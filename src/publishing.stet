@@ -2,6 +2,7 @@
 import calls { Seen }
 import server/backend { Tx, User }
 import ../share/course { Course, is_marking, leads_to }
+import ../share/formula { Reading, look_up }
 import ./access
 import ./letters
 import ./plaques
@@ -55,6 +56,11 @@ export mutation publish(
       and keeps_withdrawn(was, now)
   }
 
+  // A clue's count goes up just when its answer changes, which is what makes a note of it stale.
+  claim if succeeds and old db.edition(id) is some(was) {
+    db.edition(id) is some(now) and counts_changes(was, now)
+  }
+
   // A setter whose draft is ready isn't refused.
   claim if access.has_set(old db, user, id)
       and (old db.editions.row(id)?.owner else user.id) == user.id
@@ -88,7 +94,7 @@ export mutation publish(
 fn next_edition(present: Edition?, course: Course, repair: Repair) -> Edition {
   claim identical(result.course, course)
   claim if present is some(was) { was.course.stop_ids() == course.stop_ids() }
-  claim if present is some(was) { keeps_withdrawn(was, result) }
+  claim if present is some(was) { keeps_withdrawn(was, result) and counts_changes(was, result) }
 
   earlier = present else return Edition { course }
   if earlier.course.stop_ids() != course.stop_ids() {
@@ -102,7 +108,45 @@ fn next_edition(present: Edition?, course: Course, repair: Repair) -> Edition {
   withdrawn.retain((stop_id, _) => not course.formulas.has(stop_id))
   waiting = course.stop_ids()[1..].filter(stop_id => not course.formulas.has(stop_id))
   withdrawn_answers = Map.of(waiting, stop_id => (stop_id, earlier.answers_used_by(stop_id)))
-  Edition { course, repairs, withdrawn, withdrawn_answers }
+  answer_changes = changes_after(earlier, earlier.course.all_answers(), course.all_answers())
+  Edition { course, repairs, withdrawn, withdrawn_answers, answer_changes }
+}
+
+// The counts of clues that have been removed are dropped.
+fn changes_after(earlier: Edition, before: [Reading], after: [Reading]) -> Map<Text, Int> {
+  claim every answer in after {
+    (result.get(answer.letter) else 0)
+      == earlier.changes_to(answer.letter) + Int(is_changed(answer.letter, before, after))
+  }
+
+  var counts = copy earlier.answer_changes
+  counts.retain((letter, _) => look_up(after, letter) is not none)
+  for done, answer in after {
+    invariant every later in after {
+      is_counted = after[..done].any(it => it.letter == later.letter)
+        and is_changed(later.letter, before, after)
+      (counts.get(later.letter) else 0) == earlier.changes_to(later.letter) + Int(is_counted)
+    }
+
+    if is_changed(answer.letter, before, after) {
+      counts[answer.letter] = earlier.changes_to(answer.letter) + 1
+    }
+  }
+
+  counts
+}
+
+fn is_changed(letter: Str, before: [Reading], after: [Reading]) -> Bool {
+  look_up(before, letter) is some(was) and look_up(after, letter) != was
+}
+
+spec fn counts_changes(was: Edition, now: Edition) -> Bool {
+  every letter: Text {
+    if look_up(was.course.all_answers(), letter) is some(before)
+        and look_up(now.course.all_answers(), letter) is some(after) {
+      now.changes_to(letter) == was.changes_to(letter) + if before == after { 0 } else { 1 }
+    }
+  }
 }
 
 // Each stop that still waits has its withdrawn formula, for a discard, and that formula's answers,
@@ -146,6 +190,8 @@ export mutation mark_gone(user: User, edit db: State, id: Text, plaque_id: Text)
     db.edition(id) is some(now)
       and is_marking(was.course.stops, now.course.stops, plaque_id, true)
       and identical(now.repairs, was.repairs)
+      and identical(now.withdrawn_answers, was.withdrawn_answers)
+      and identical(now.answer_changes, was.answer_changes)
       and now.course.is_sound()
       and if was.course.is_sound() and (old db).has_unique_letters(id) {
         is_withdrawal(was.course, now.course, plaque_id)

@@ -25,6 +25,7 @@ pub type Ahead = puzzle(Puzzle) | awaiting_repair | finished
 pub data Route { stops: List<ShownStop>, ahead: Ahead }
 
 pub fn Route.plaques(self) -> List<ShownPlaque> { @stops.flat_map(stop => stop.plaques) }
+pub fn Route.clues(self) -> List<ShownClue> { @plaques().flat_map(plaque => plaque.clues) }
 
 pub fn so_far(edition: Edition, walk: Walk) -> Route {
   require walk.reached() <= edition.course.stops.size
@@ -46,6 +47,28 @@ pub fn so_far(edition: Edition, walk: Walk) -> Route {
 
   stops = edition.course.stops[..walk.reached()].map(shown_stop)
   Route { stops, ahead: ahead(edition, walk) }
+}
+
+// How often the answer to each clue that they can see has changed. This is only compared with their
+// notes, and isn't sent to them.
+pub fn changes_so_far(edition: Edition, walk: Walk) -> Map<Text, Int> {
+  require walk.reached() <= edition.course.stops.size
+
+  claim every letter: Text {
+    result.get(letter)
+      == if so_far(edition, walk).clues().any(clue => clue.letter == letter) {
+        some(edition.changes_to(letter))
+      } else {
+        none
+      }
+  }
+
+  var changes = Map<Text, Int>()
+  for clue in so_far(edition, walk).clues() {
+    changes[clue.letter] = edition.changes_to(clue.letter)
+  }
+
+  changes
 }
 
 fn shown_stop(stop: Stop) -> ShownStop {
@@ -94,12 +117,18 @@ pub fn hides_later_stops(edition: Edition, walk: Walk, position: Size, other: St
 }
 
 // Whether two editions differ only in what's hidden from someone who has reached this many stops:
-// any of the answers, all of the later stops, and every formula and repair but the next.
+// any of the answers, all of the later stops, and every formula and repair but the next. That the
+// answer to a clue that they can see has changed isn't hidden.
 pub spec fn look_alike(one: Edition, other: Edition, reached: Int) -> Bool {
   (stops, others) = (one.course.stops, other.course.stops)
   0 <= reached <= stops.size
     and stops.size == others.size
     and (every i in 0..reached { same_but_answers(stops[i], others[i]) })
+    and (every stop in stops[..reached] {
+      every plaque in stop.plaques {
+        every clue in plaque.clues { one.changes_to(clue.letter) == other.changes_to(clue.letter) }
+      }
+    })
     and if reached < stops.size {
       one.course.formulas.get(stops[reached].id) == other.course.formulas.get(others[reached].id)
         and one.repairs.get(stops[reached].id) == other.repairs.get(others[reached].id)
@@ -120,4 +149,16 @@ spec fn same_but_answers(stop: Stop, other: Stop) -> Bool {
 pub proof fn hides_all_at_once(one: Edition, other: Edition, walk: Walk) {
   require look_alike(one, other, walk.reached())
   claim identical(so_far(one, walk), so_far(other, walk))
+  claim changes_so_far(one, walk) == changes_so_far(other, walk)
+
+  prove identical(so_far(one, walk), so_far(other, walk))
+  prove every stop in so_far(one, walk).stops {
+    every plaque in stop.plaques {
+      every clue in plaque.clues { one.changes_to(clue.letter) == other.changes_to(clue.letter) }
+    }
+  }
+
+  prove every clue in so_far(one, walk).clues() {
+    one.changes_to(clue.letter) == other.changes_to(clue.letter)
+  }
 }

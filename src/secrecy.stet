@@ -157,6 +157,7 @@ proof fn same_route(db: State, other: State, user: User, id: Text) {
       and other.edition(id) is some(two)
       and look_alike(one, two, walk.reached())
       and identical(route.so_far(one, walk), route.so_far(two, walk))
+      and route.changes_so_far(one, walk) == route.changes_so_far(two, walk)
   }
 
   if db.walks.row((id, user.id)) is some(walk)

@@ -58,13 +58,16 @@ pub data Repair { at: Moment, message: Message }
 // The course that seekers walk. `repairs` has the latest change to each stop's formula, and
 // `withdrawn` has the formulas that lost plaques have taken out of the course. A later publishing
 // may drop or change the answers that those used, so it keeps them in `withdrawn_answers`. All
-// three go by stop id.
+// three go by stop id. `answer_changes` counts, by letter, the publishings that changed an answer.
 pub data Edition {
   course: Course,
   repairs: Map<Text, Repair> = Map(),
   withdrawn: Map<Text, Formula> = Map(),
   withdrawn_answers: Map<Text, List<Reading>> = Map(),
+  answer_changes: Map<Text, Int> = Map(),
 }
+
+pub fn Edition.changes_to(self, letter: Str) -> Int { @answer_changes.get(letter) else 0 }
 
 // All the formulas that she last published, whether or not seekers still have them.
 pub fn Edition.published_formulas(self) -> Map<Text, Formula> {
@@ -118,8 +121,8 @@ pub WalkIndexes is store.Indexes<(Text, Text), Walk> {
   }
 }
 
-// What a seeker read for a clue, and what its question was at the time.
-pub data Note { letter: Text, number: Number, question: Text }
+// What a seeker read for a clue, with its question and its count of changes at the time.
+pub data Note { letter: Text, number: Number, question: Text, answer_changes: Int = 0 }
 
 pub type State {
   // By user id. Show these to others, and not email addresses.

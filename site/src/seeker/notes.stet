@@ -26,6 +26,20 @@ pub view ClueWithNote(trail_id: Text, clue: ShownClue, notes: [OwnNote]) {
       on.change={Server.notebook.write(trail_id, clue.letter, read_note(value))}
     />
   </form>
+  if @saved?.is_stale == true and @number is some(noted) {
+    <div class="row">
+      <small class="warning changed-clue">
+        "Clue {clue.letter} has changed since you noted it. Read it again."
+      </small>
+      <button
+        class="small end"
+        aria-label="It's still {noted}, for {clue.letter}"
+        on.click={await Server.notebook.write(trail_id, clue.letter, noted)}
+      >
+        "It's still {noted}"
+      </button>
+    </div>
+  }
   if @saved is some(note) and note.question != clue.question {
     <small class="warning">"When you noted this, the question was “{note.question}”."</small>
   }
@@ -44,6 +58,8 @@ fn read_note(typed: Str) -> Number? {
 pub view Working(formula: Formula, notes: [OwnNote]) {
   live readings = notes.map(note => Reading { letter: note.letter, number: note.number })
   live missing = formula.letters().filter(letter => look_up(@readings, letter) is none)
+  live stale =
+    formula.letters().filter(letter => notes.any(note => note.letter == letter and note.is_stale))
 
   <p class="working muted">
     if not @missing.is_empty() {
@@ -54,4 +70,13 @@ pub view Working(formula: Formula, notes: [OwnNote]) {
       "Your notes come to far more than any grid number."
     }
   </p>
+  if not @stale.is_empty() {
+    <p class="alert warning changed-clue">
+      if @stale is [letter] {
+        "This uses your note of {letter}, which has changed. Read it again."
+      } else {
+        "This uses your notes of {@stale.join(", ")}, which have changed. Read them again."
+      }
+    </p>
+  }
 }
