@@ -79,7 +79,7 @@ test "a seeker is warned if a question has changed since they noted it" with tes
 }
 
 const beside_b = "Clue B has changed since you noted it. Read it again."
-const in_sum = "This uses your note of B, which has changed. Read it again."
+const in_sum = "This uses clue B, which has changed since you noted it. Read it again."
 
 fn warnings(tab: BrowserTab) -> List<Text> { tab.texts(css(".changed-clue")) }
 
@@ -145,6 +145,22 @@ test "a warning goes when the clue is noted again, or the same number is confirm
   })
 }
 
+test "confirming straight after typing a new number doesn't put the old one back" with test_tabs {
+  play(() => {
+    trail = published_example(joined("ann"))
+    tab = trail.seeker("bo").open_tab("/trails/{trail.id}")
+    note(tab, "B", "12")
+    draft_b_as_13(trail)
+    trail.publish()
+    tab.reload()
+    tab.set_network(:late_request(2s))
+    tab.type("Your number for B", "13")
+    tab.click(css(".alert button"))
+    wait(20s)
+    expect tab.value("Your number for B") == "13" and warnings(tab).is_empty()
+  })
+}
+
 test "the worked sum names each stale note that it uses" with test_tabs {
   play(() => {
     trail = published_example(joined("ann"))
@@ -158,7 +174,7 @@ test "the worked sum names each stale note that it uses" with test_tabs {
     trail.publish()
     tab.reload()
     expect tab.texts(css(".way-on .changed-clue"))
-      == ["This uses your notes of A, B, which have changed. Read them again."]
+      == ["This uses clues A, B, which have changed since you noted them. Read them again."]
   })
 }
 

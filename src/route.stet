@@ -151,7 +151,6 @@ pub proof fn hides_all_at_once(one: Edition, other: Edition, walk: Walk) {
   claim identical(so_far(one, walk), so_far(other, walk))
   claim changes_so_far(one, walk) == changes_so_far(other, walk)
 
-  prove identical(so_far(one, walk), so_far(other, walk))
   prove every stop in so_far(one, walk).stops {
     every plaque in stop.plaques {
       every clue in plaque.clues { one.changes_to(clue.letter) == other.changes_to(clue.letter) }

@@ -27,10 +27,8 @@ pub view ClueWithNote(trail_id: Text, clue: ShownClue, notes: [OwnNote]) {
     />
   </form>
   if @saved?.is_stale == true and @number is some(noted) {
-    <div class="row">
-      <small class="warning changed-clue">
-        "Clue {clue.letter} has changed since you noted it. Read it again."
-      </small>
+    <div class="alert warning row">
+      <span class="changed-clue">"Clue {clue.letter} has changed since you noted it. Read it again."</span>
       <button
         class="small end"
         aria-label="It's still {noted}, for {clue.letter}"
@@ -73,9 +71,9 @@ pub view Working(formula: Formula, notes: [OwnNote]) {
   if not @stale.is_empty() {
     <p class="alert warning changed-clue">
       if @stale is [letter] {
-        "This uses your note of {letter}, which has changed. Read it again."
+        "This uses clue {letter}, which has changed since you noted it. Read it again."
       } else {
-        "This uses your notes of {@stale.join(", ")}, which have changed. Read them again."
+        "This uses clues {@stale.join(", ")}, which have changed since you noted them. Read them again."
       }
     </p>
   }
