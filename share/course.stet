@@ -197,6 +197,15 @@ pub fn Course.plaques(self) -> List<Plaque> { @stops.flat_map(stop => stop.plaqu
 // Every clue's answer, even a lost one.
 pub fn Course.all_answers(self) -> List<Reading> {
   claim every formula: Formula { formula.hides(result) == hides_answers(formula, @stops) }
+  claim every reading: Reading {
+    result.has(reading) == any stop in @stops {
+      any plaque in stop.plaques {
+        any clue in plaque.clues {
+          reading == Reading { letter: clue.letter, number: clue.answer }
+        }
+      }
+    }
+  }
 
   @plaques().flat_map(plaque => plaque.answers())
 }

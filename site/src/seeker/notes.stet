@@ -28,7 +28,9 @@ pub view ClueWithNote(trail_id: Text, clue: ShownClue, notes: [OwnNote]) {
   </form>
   if @saved?.is_stale == true and @number is some(noted) {
     <div class="alert warning row">
-      <span class="changed-clue">"Clue {clue.letter} has changed since you noted it. Read it again."</span>
+      <span class="changed-clue">
+        "Clue {clue.letter} has changed since you noted it. Read it again."
+      </span>
       <button
         class="small end"
         aria-label="It's still {noted}, for {clue.letter}"
