@@ -1,12 +1,7 @@
 # Notes
 
 ## Open questions
-- **Does it matter that a repair lets seekers deduce an answer?** When A × 218 + B × 84 + 3 becomes A × 218 + 1011, B must be 12, and comparing two formulas can narrow down a clue that's still there too. With one clue, as in B × 34364 + 9, only 12 lands near the last stop. The alternative is to propose only wholly new formulas with several clues, and often to have none.
-- **Should notes work without a signal?** One that can't be saved for 30 seconds is quoted back, and has to be typed again. The alternative is to queue it on the phone.
-- **What is a grid number?** It's taken to be a six-figure grid reference: three digits east and then three north, in steps of 100 m. So 412 377 is the number 412377.
-- **What do seekers see between a plaque going and its repair?** The brief has them see the repair only once it's published, but also says that no published formula uses a missing clue. So marking a plaque as gone withdraws the formulas that need it at once, and seekers are told that a repair is coming.
-- **May a published route change?** Adding, removing or reordering stops would change what a seeker's progress means, so those are refused. Everything else can be corrected, including a stop's grid number. So if she rewrites a stop as a different place, those who had reached it are shown the new one.
-- **Who may set a trail?** Anyone with an account. Nobody reviews a trail before it's listed, and staff can't close one. Nothing limits how often an account calls, or how many accounts someone has to guess with.
+There are none. README.md gives the limits that the owner has settled.
 
 ## Rules that must always hold
 1. Every published formula gives its stop's grid number exactly. It adds and multiplies whole numbers, and uses only clues at earlier stops whose plaques are still there. Each letter in it stands for one clue alone.
@@ -33,18 +28,18 @@
 - A formula has to use at least one clue.
 - Rule 8 applies only as a formula is saved. One that's already saved stays valid, and can be published or restored by a discard, even if a later answer matches a number in it.
 - A trail can first be published once it has two stops, and every stop but the first has a right formula.
-- After that, a stop whose formula is already withdrawn needn't have a right one. It stays withdrawn, its seekers go on waiting, and her draft keeps its broken formula.
+- After that, a stop whose formula is already withdrawn needn't have a right one. It stays withdrawn, its seekers go on waiting, and her draft keeps its broken formula. Her other edits to that stop are published, so a new grid number is the one that unlocks it.
 - A plaque can carry several clues, and they all go when it does.
 - A seeker who already has the right number can use it while its formula is withdrawn.
 - After five wrong numbers in a row, a seeker has to wait five minutes.
 - A note is saved when its field is left. If the tab is reloaded or closed first, what was typed is quoted back.
 - A seeker's notes are never checked against the answers. They're kept through repairs, with a warning if the question has changed.
-- When a publishing changes a clue's answer, everyone who noted that clue earlier is warned beside the note, and in the worked sum if that uses it. They keep their number. The warning stays, even if the answer is changed back, until they note the clue again or confirm the same number.
+- When a publishing changes a clue's answer, everyone who noted that clue earlier is warned beside the note, and in the worked sum if that uses it. They keep their number. The warning stays, even if the answer is changed back, until they note the clue again or confirm the same number. A note counts from when the server saves it.
 - A seeker is told of a repair, with the setter's message, only if it was published after they set out.
 - Up to three formulas are proposed. The first keeps the broken one's terms that still work and give nothing away, if it can make up the rest, and the others favor the nearest stop's clues. None has a constant that's over half of the grid number.
 - Clues get letters in the order that they're entered, and a letter is never used again.
 - A plaque that seekers can see has to be marked as gone before it's removed. One that comes back reaches them when that's published.
-- Discarding changes takes the draft back to what was last published, withdrawn formulas included. A plaque that's gone for seekers stays gone.
+- Discarding changes takes the draft back to what was last published. A stop that's waiting gets the formula that was withdrawn. A plaque that's gone for seekers stays gone.
 - Changes to a trail's title, area and summary show at once.
 - A published trail can be closed, but not deleted. Those who have started it can still finish.
 - A setter can walk her own trail, and then counts as a seeker.
