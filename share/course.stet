@@ -20,6 +20,7 @@ pub data Stop {
   grid: Grid,
   directions: Directions,
   plaques: List<Plaque> = [],
+  is_closed: Bool = false,
 }
 
 // Each formula is under the id of the stop that it leads to.
@@ -27,6 +28,7 @@ pub data Course { stops: List<Stop> = [], formulas: Map<Text, Formula> = Map() }
 
 // The answers that someone can still read at this stop.
 pub fn Stop.answers(self) -> List<Reading> {
+  if @is_closed { return [] }
   @plaques.filter(plaque => not plaque.is_gone).flat_map(plaque => plaque.answers())
 }
 
@@ -38,10 +40,10 @@ pub fn Plaque.answers(self) -> List<Reading> {
 pub fn answers_before(stops: [Stop], position: Size) -> List<Reading> {
   require position <= stops.size
 
-  // Each one is the answer to a clue at an earlier stop, on a plaque that's still there.
+  // Each one is the answer to a clue at an earlier, open stop, on a plaque that's still there.
   claim every reading in result {
     any stop in stops[..position] {
-      any plaque in stop.plaques {
+      not stop.is_closed and any plaque in stop.plaques {
         not plaque.is_gone and any clue in plaque.clues {
           clue.letter == reading.letter and clue.answer == reading.number
         }
@@ -51,7 +53,7 @@ pub fn answers_before(stops: [Stop], position: Size) -> List<Reading> {
 
   // None of those is left out.
   claim every stop in stops[..position] {
-    every plaque in stop.plaques {
+    stop.is_closed or every plaque in stop.plaques {
       plaque.is_gone or every clue in plaque.clues {
         result.has(Reading { letter: clue.letter, number: clue.answer })
       }
@@ -98,17 +100,21 @@ pub fn is_right(formula: Formula, stops: [Stop], position: Size) -> Bool {
 
 pub fn leads_to(formula: Formula, stops: [Stop], stop_id: Str) -> Bool {
   stops.find_where(stop => stop.id == stop_id) is some(position)
+    and not stops[position].is_closed
     and is_right(formula, stops, position)
 }
 
-// Whether all of its formulas are right. A stop may have none, as it does while it awaits repair.
+// Whether all of its formulas are right, and lead to open stops. A stop may have none, as it does
+// while it awaits repair.
 pub fn Course.is_sound(self) -> Bool {
   // The store's rule and the code that keeps it both call this, so only this claim would notice a
   // mistake in it.
   claim if result {
     every stop_id, formula in @formulas {
       any position in 0..@stops.size {
-        @stops[position].id == stop_id and meets_the_rules(formula, @stops, position)
+        @stops[position].id == stop_id
+          and not @stops[position].is_closed
+          and meets_the_rules(formula, @stops, position)
       }
     }
   }
@@ -127,11 +133,14 @@ pub fn Course.without_wrong_formulas(self) -> Course {
   claim every stop_id, formula in result.formulas { @formulas.get(stop_id) == formula }
 
   // So a course that's ready to publish can only lose a formula for its first stop, or for one
-  // that's already waiting.
+  // that's closed or already waiting.
   claim every published: Course? {
     if @is_ready(published) {
       every stop in @stops {
-        stop.id == @stops[0].id or is_waiting(stop, published) or result.formulas.has(stop.id)
+        stop.id == @stops[0].id
+          or stop.is_closed
+          or is_waiting(stop, published)
+          or result.formulas.has(stop.id)
       }
     }
   }
@@ -141,11 +150,13 @@ pub fn Course.without_wrong_formulas(self) -> Course {
   Course { stops: copy @stops, formulas }
 }
 
-// The positions of the stops that no right formula leads to. The first stop needs none.
+// The positions of the stops that no right formula leads to. The first stop needs none, and
+// nor does a closed one.
 pub fn Course.unreachable_stops(self) -> List<Size> {
   claim every position: Size {
     result.has(position)
       == (0 < position < @stops.size
+        and not @stops[position].is_closed
         and not (@formulas.get(@stops[position].id) is some(formula)
           and is_right(formula, @stops, position)))
   }
@@ -153,7 +164,7 @@ pub fn Course.unreachable_stops(self) -> List<Size> {
   var found = List<Size>()
   for position, stop in @stops {
     has_way_in = @formulas.get(stop.id) is some(formula) and is_right(formula, @stops, position)
-    if position > 0 and not has_way_in { found.push(position) }
+    if position > 0 and not stop.is_closed and not has_way_in { found.push(position) }
   }
 
   found
@@ -161,7 +172,7 @@ pub fn Course.unreachable_stops(self) -> List<Size> {
 
 // Whether seekers are waiting for a repair of the formula that leads to this stop.
 fn is_waiting(stop: Stop, published: read Course?) -> Bool {
-  published is some(course) and not course.formulas.has(stop.id)
+  published is some(course) and course.has_open(stop.id) and not course.formulas.has(stop.id)
 }
 
 // The position of the first stop that needs a right formula before this can replace `published`.
@@ -172,8 +183,11 @@ pub fn Course.holdup(self, published: read Course?) -> Size? {
 // What NOTES.md asks of a draft that's to be published.
 pub spec fn Course.is_ready(self, published: read Course?) -> Bool {
   @stops.size >= 2 and every later in 1..@stops.size {
-    (@formulas.get(@stops[later].id) is some(formula) and is_right(formula, @stops, later))
-      or (published is some(course) and not course.formulas.has(@stops[later].id))
+    @stops[later].is_closed
+      or (@formulas.get(@stops[later].id) is some(formula) and is_right(formula, @stops, later))
+      or (published is some(course)
+        and not course.formulas.has(@stops[later].id)
+        and any stop in course.stops { stop.id == @stops[later].id and not stop.is_closed })
   }
 }
 
@@ -192,9 +206,14 @@ pub fn Course.repaired_since(self, earlier: Course) -> List<Stop> {
 }
 
 pub fn Course.stop_ids(self) -> List<Text> { @stops.map(stop => stop.id) }
+
+pub fn Course.has_open(self, stop_id: Str) -> Bool {
+  @stops.any(stop => stop.id == stop_id and not stop.is_closed)
+}
+
 pub fn Course.plaques(self) -> List<Plaque> { @stops.flat_map(stop => stop.plaques) }
 
-// Every clue's answer, even a lost one.
+// Every clue's answer, even one that's lost or at a closed stop.
 pub fn Course.all_answers(self) -> List<Reading> {
   claim every formula: Formula { formula.hides(result) == hides_answers(formula, @stops) }
   claim every reading: Reading {

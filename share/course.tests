@@ -95,3 +95,34 @@ test "a right formula is refused if it shows an answer, or needs no clue" {
   expect refusal_at_chapel(each("(B * 0 + 3) * 137459", "0 * (A + 999999 * 999999) + 412376 + 1"))
     == "That gives the grid number with every clue as 0, so it needs no plaque."
 }
+
+fn with_chapel_closed() -> Course {
+  var course = three_stops()
+  course.stops[1].is_closed = true
+  course
+}
+
+test "a closed stop needs no formula, and breaks those that use its clues" {
+  var course = with_chapel_closed()
+  expect course.unreachable_stops() == [2] and course.without_wrong_formulas().formulas.is_empty()
+  expect faults.explain(course.formulas["beacon"], course, 2)
+    == "Clue C is at chapel, which is closed."
+
+  course.formulas["beacon"] = formula_from("A * 220 + 241")
+  expect course.obstacle(three_stops()) is none
+  expect course.without_wrong_formulas().formulas.keys() == ["beacon"]
+}
+
+test "a closed stop's answers stay secret" {
+  expect faults.refusal(formula_from("A * 220 + 207 + 34"), with_chapel_closed(), 2, [])
+    == "That has 34 written in it, which gives away the answer to clue D."
+}
+
+test "a stop that's reopened or new can't be left waiting, as one that seekers already have can" {
+  draft = Course { stops: three_stops().stops }
+  expect draft.obstacle(draft) is none
+
+  (closed, absent) = (with_chapel_closed().stops, draft.stops.filter(stop => stop.id != "chapel"))
+  expect draft.obstacle(Course { stops: each(closed, absent) })
+    == "Stop 2, chapel, needs a formula that works."
+}

@@ -64,5 +64,9 @@ fn explain_clue(letter: Str, course: Course) -> Text {
     return "Clue {letter} was on “{plaque.name}”, which is gone."
   }
 
+  if course.stops.first_where(stop => stop.is_closed and stop.plaques.has(plaque)) is some(stop) {
+    return "Clue {letter} is at {stop.name}, which is closed."
+  }
+
   "Clue {letter} isn't at an earlier stop, so seekers won't have it yet."
 }

@@ -14,6 +14,7 @@ pub data ShownStop {
   grid: Grid,
   directions: Text,
   plaques: List<ShownPlaque>,
+  is_closed: Bool,
 }
 
 // `repair` is there if the formula has changed since this seeker set out.
@@ -72,8 +73,8 @@ pub fn changes_so_far(edition: Edition, walk: Walk) -> Map<Text, Int> {
 }
 
 fn shown_stop(stop: Stop) -> ShownStop {
-  Stop { id, name, grid, directions, plaques } = stop
-  ShownStop { id, name, grid, directions, plaques: plaques.map(shown_plaque) }
+  Stop { id, name, grid, directions, plaques, is_closed } = stop
+  ShownStop { id, name, grid, directions, plaques: plaques.map(shown_plaque), is_closed }
 }
 
 fn shown_plaque(plaque: Plaque) -> ShownPlaque {
