@@ -1,0 +1,119 @@
+// Where a seeker goes next. They may have missed a stop, which was closed or not yet there when
+// they passed. `reached` always has the positions in the course of the stops that they have.
+import ../share/course { Course, Stop }
+import ../share/formula { Formula }
+
+// The position of their next stop, or none if they've finished.
+pub fn next_stop(course: Course, reached: [Size]) -> Size? {
+  claim (result is none) == open_ahead(course, reached).is_empty()
+  claim if result is some(next) {
+    goes_back_to(course, reached, open_ahead(course, reached)[0], next)
+  }
+
+  // They're never sent to a closed stop, or to one that they have, or to a sum that they can't do.
+  claim if result is some(next) {
+    next < course.stops.size
+      and not course.stops[next].is_closed
+      and not reached.has(next)
+      and if course.is_sound() and course.formulas.get(course.stops[next].id) is some(formula) {
+        has_all_clues(formula, course, reached)
+      }
+  }
+
+  first_within_reach(course, reached, try open_ahead(course, reached).first())
+}
+
+// allow(deep-input): each level is at an earlier stop, and a trail has up to 30.
+fn first_within_reach(course: Course, reached: [Size], position: Size) -> Size {
+  require position < course.stops.size
+  claim terminates
+  claim result <= position and goes_back_to(course, reached, position, result)
+  claim result == position or not (course.stops[result].is_closed or reached.has(result))
+  claim needed_first(course, reached, result).is_empty()
+
+  earliest = needed_first(course, reached, position).first() else return position
+  first_within_reach(course, reached, earliest)
+}
+
+// The open stops after the furthest that they've reached.
+pub fn open_ahead(course: Course, reached: [Size]) -> List<Size> {
+  claim every position: Size {
+    result.has(position)
+      == (position < course.stops.size
+        and not course.stops[position].is_closed
+        and every earlier in reached { earlier < position })
+  }
+
+  claim every position in result { result[0] <= position }
+
+  var found = List<Size>()
+  for position, stop in course.stops {
+    if not stop.is_closed and not is_behind(reached, position) { found.push(position) }
+  }
+
+  found
+}
+
+pub fn is_behind(reached: [Size], position: Size) -> Bool {
+  reached.any(other => other >= position)
+}
+
+// The stops that they have to reach before they can work out the formula for this one.
+fn needed_first(course: Course, reached: [Size], position: Size) -> List<Size> {
+  require position < course.stops.size
+
+  formula = course.formulas.get(course.stops[position].id) else return []
+  lacking(formula, course.stops[..position], reached)
+}
+
+// The stops that they haven't reached and whose clues the formula uses, in order.
+fn lacking(formula: Formula, stops: [Stop], reached: [Size]) -> List<Size> {
+  claim every position: Size {
+    result.has(position)
+      == (position < stops.size
+        and not reached.has(position)
+        and draws_on(formula, stops[position]))
+  }
+
+  claim every position in result { result[0] <= position }
+
+  letters = formula.letters()
+  var found = List<Size>()
+  for position, stop in stops {
+    if not reached.has(position) and stop.answers().any(answer => letters.has(answer.letter)) {
+      found.push(position)
+    }
+  }
+
+  found
+}
+
+// ## For the claims above
+
+// Whether this clue can still be read at the stop.
+pub spec fn offers(stop: Stop, letter: Text) -> Bool {
+  not stop.is_closed and any plaque in stop.plaques {
+    not plaque.is_gone and any clue in plaque.clues { clue.letter == letter }
+  }
+}
+
+spec fn draws_on(formula: Formula, stop: Stop) -> Bool {
+  any letter: Text { formula.uses_letter(letter) and offers(stop, letter) }
+}
+
+pub spec fn has_all_clues(formula: Formula, course: Course, reached: [Size]) -> Bool {
+  every letter: Text {
+    if formula.uses_letter(letter) {
+      any position, stop in course.stops { reached.has(position) and offers(stop, letter) }
+    }
+  }
+}
+
+// Whether going from `start` to the earliest unreached stop that its formula draws on, and so on
+// from there, ends at `end`.
+spec fn goes_back_to(course: Course, reached: [Size], start: Size, end: Size) -> Bool {
+  start < course.stops.size and match needed_first(course, reached, start).min() {
+    some(earliest) => earliest < start and goes_back_to(course, reached, earliest, end)
+    none => end == start
+  }
+}
