@@ -207,6 +207,10 @@ pub fn Course.repaired_since(self, earlier: Course) -> List<Stop> {
 
 pub fn Course.stop_ids(self) -> List<Text> { @stops.map(stop => stop.id) }
 
+pub fn Course.positions_of(self, stop_ids: [Text]) -> List<Size> {
+  stop_ids.map(id => @stops.find_where(stop => stop.id == id) else panic("a published stop stays"))
+}
+
 pub fn Course.has_open(self, stop_id: Str) -> Bool {
   @stops.any(stop => stop.id == stop_id and not stop.is_closed)
 }

@@ -6,7 +6,7 @@ import server/private_rows { Private }
 import server/store
 import ../share/formula { Reading }
 import ../share/grid { Grid }
-import ./route { Route }
+import ./route { Heading, Route }
 import ./state { Draft, Edition, Note, State, Trail }
 import ./walk { Walk }
 
@@ -132,7 +132,8 @@ pub fn reported_among(
   plaque_ids.filter(plaque_id => reports.has((id, plaque_id, user.id)))
 }
 
-// This, changes_so_far and is_next_number are a seeker's only ways into a published course.
+// This, changes_so_far, heading and is_next_number are a seeker's only ways into a published
+// course.
 pub fn route_so_far(db: State, user: User, id: Str) -> Route {
   claim if succeeds { db.walks.get((id, user.id))?.reached() == result.stops.size }
 
@@ -147,20 +148,30 @@ pub fn changes_so_far(db: State, user: User, id: Str) -> Map<Text, Int> {
   route.changes_so_far(stored.read(private_rows.read_as(stored.owner)) else never, walk)
 }
 
-// The published number of the stop after the seeker's last, if they've started and not finished.
+// Returns none if they've finished.
+pub fn heading(db: State, user: User, id: Str) -> Heading? {
+  walk = started_walk(db, user, id)
+  stored = db.editions.get(id) else panic("a trail that has been started stays published")
+  route.heading(stored.read(private_rows.read_as(stored.owner)) else never, walk)
+}
+
+// The published number of the seeker's next stop, if they've started and not finished.
 pub spec fn next_number(db: State, user: User, id: Text) -> Grid? {
   walk = try db.walks.row((id, user.id))
-  (try db.edition(id)).course.stops.get(walk.arrivals.size)?.grid
+  route.next_stop(try db.edition(id), walk)?.grid
+}
+
+pub spec fn next_serial(db: State, user: User, id: Text) -> Int? {
+  walk = try db.walks.row((id, user.id))
+  Int((try route.heading(try db.edition(id), walk)).serial)
 }
 
 pub fn is_next_number(db: State, user: User, id: Str, typed: Grid) -> Bool {
-  claim succeeds == (next_number(db, user, id) is not none)
+  claim succeeds == (db.reached(id, user.id) > 0)
   claim if succeeds { result == (next_number(db, user, id) == typed) }
 
   walk = started_walk(db, user, id)
   stored = db.editions.get(id) else panic("a trail that has been started stays published")
   edition = stored.read(private_rows.read_as(stored.owner)) else never
-  next = edition.course.stops.get(walk.reached())
-    else fail calls.invalid("You've already finished this trail.")
-  typed == next.grid
+  route.next_stop(edition, walk)?.grid == typed
 }

@@ -124,5 +124,7 @@ pub fn Harbor.route_of(self, seeker: TestClient) -> Route {
 }
 
 pub fn Harbor.try_number(self, seeker: TestClient, number: Str) -> Verdict {
-  seeker.send(Server.seeking.try_number(@id, @route_of(seeker).stops.size, number))
+  shown = @route_of(seeker)
+  toward = shown.heading.map(heading => Int(heading.serial))
+  seeker.send(Server.seeking.try_number(@id, shown.stops.size, number, toward))
 }

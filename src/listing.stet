@@ -29,7 +29,7 @@ pub fn describe(db: State, user: User, id: Str, trail: Trail) -> Listing {
     setter: account.name_of(db, trail.setter_id),
     is_mine: access.is_setter(user, trail),
     stops: trail.published_stops,
-    finishers: db.walks.count_by(it => it.progress, (id, trail.published_stops)),
+    finishers: db.walks.count_by(it => it.latest, (id, trail.published_stops - 1)),
     reached: access.own_walk(db, user, id)?.reached() else 0,
   }
 }

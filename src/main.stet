@@ -25,6 +25,7 @@ claim never uses private_rows.read_as except [
   access.own,
   access.route_so_far,
   access.changes_so_far,
+  access.heading,
   access.is_next_number,
   state.State.rules,
   state.State.invariants,

@@ -4,6 +4,7 @@ import ../share/formula { Formula, Number }
 import ../share/grid { Grid }
 import ./state { Edition, Repair }
 import ./walk { Walk }
+import ./wayfinding
 
 pub data ShownClue { key letter: Text, question: Text }
 pub data ShownPlaque { key id: Text, name: Text, is_gone: Bool, clues: List<ShownClue> }
@@ -21,22 +22,29 @@ pub data ShownStop {
 pub data Puzzle { formula: Formula, repair: Repair? }
 pub type Ahead = puzzle(Puzzle) | awaiting_repair | finished
 
-// Formulas that are behind the seeker are left out. Beside its stop's number, one that has been
-// repaired could give away an answer that they never found.
-pub data Route { stops: List<ShownStop>, ahead: Ahead }
+// What a seeker may know of their next stop, besides its formula. Their page sends `serial` back
+// with a number, since a stop's id could give away its name. `has_changed` says that it isn't the
+// stop that they were last given, and `stops_left` counts the open ones after their furthest.
+pub data Heading { serial: Size, is_back: Bool, has_changed: Bool, stops_left: Size }
+
+// `stops` are in the order that they were reached, and `heading` is none at the finish. Formulas
+// that are behind the seeker are left out. Beside its stop's number, one that has been repaired
+// could give away an answer that they never found.
+pub data Route { stops: List<ShownStop>, ahead: Ahead, heading: Heading? }
 
 pub fn Route.plaques(self) -> List<ShownPlaque> { @stops.flat_map(stop => stop.plaques) }
 pub fn Route.clues(self) -> List<ShownClue> { @plaques().flat_map(plaque => plaque.clues) }
 
 pub fn so_far(edition: Edition, walk: Walk) -> Route {
-  require walk.reached() <= edition.course.stops.size
   claim result.stops.size == walk.reached()
   claim every i, shown in result.stops {
-    shown.id == edition.course.stops[i].id and shown.grid == edition.course.stops[i].grid
+    shown.id == edition.stops_reached(walk)[i] and any stop in edition.course.stops {
+      shown.id == stop.id and shown.grid == stop.grid and shown.is_closed == stop.is_closed
+    }
   }
 
   // The formula that's shown is the one that's published for the next stop.
-  claim if edition.course.stops.get(walk.reached()) is some(next) {
+  claim if next_stop(edition, walk) is some(next) {
     match result.ahead {
       :puzzle(puzzle) => edition.course.formulas.get(next.id) == puzzle.formula
       :awaiting_repair => not edition.course.formulas.has(next.id)
@@ -46,15 +54,32 @@ pub fn so_far(edition: Edition, walk: Walk) -> Route {
     result.ahead is :finished
   }
 
-  stops = edition.course.stops[..walk.reached()].map(shown_stop)
-  Route { stops, ahead: ahead(edition, walk) }
+  stops = edition.positions_reached(walk).map(at => shown_stop(edition.course.stops[at]))
+  Route { stops, ahead: ahead(edition, walk), heading: heading(edition, walk) }
+}
+
+// This is the whole stop, so it's not for sending.
+pub fn next_stop(edition: Edition, walk: Walk) -> read Stop? {
+  from edition
+
+  edition.course.stops[try wayfinding.next_stop(edition.course, edition.positions_reached(walk))]
+}
+
+pub fn heading(edition: Edition, walk: Walk) -> Heading? {
+  (course, reached) = (edition.course, edition.positions_reached(walk))
+  next = try wayfinding.next_stop(course, reached)
+  serial = edition.ids_by_serial().find(course.stops[next].id) else panic("every stop has a serial")
+  Heading {
+    serial,
+    is_back: wayfinding.is_behind(reached, next),
+    has_changed: serial != walk.given(),
+    stops_left: wayfinding.open_ahead(course, reached).size,
+  }
 }
 
 // How often the answer to each clue that they can see has changed. This is only compared with their
 // notes, and isn't sent to them.
 pub fn changes_so_far(edition: Edition, walk: Walk) -> Map<Text, Int> {
-  require walk.reached() <= edition.course.stops.size
-
   claim every letter: Text {
     result.get(letter)
       == if so_far(edition, walk).clues().any(clue => clue.letter == letter) {
@@ -83,7 +108,7 @@ fn shown_plaque(plaque: Plaque) -> ShownPlaque {
 }
 
 fn ahead(edition: Edition, walk: Walk) -> Ahead {
-  next = edition.course.stops.get(walk.reached()) else return :finished
+  next = next_stop(edition, walk) else return :finished
   formula = edition.course.formulas.get(next.id) else return :awaiting_repair
   match edition.repairs.get(next.id) {
     some(repair) if repair.at >= walk.arrivals[0] => :puzzle(Puzzle { formula, repair })
@@ -95,44 +120,51 @@ fn ahead(edition: Edition, walk: Walk) -> Ahead {
 
 // Whatever an answer is changed to, a seeker is shown the same.
 pub fn hides_answers(edition: Edition, walk: Walk, at: (Size, Size, Size), other: Number) -> Bool {
-  require walk.reached() <= edition.course.stops.size
   claim result
 
   (stop, plaque, clue) = at
   var changed = copy edition
   changed.course.stops[stop].plaques[plaque].clues[clue].answer = other
-  prove look_alike(edition, changed, walk.reached())  // so secrecy.stet covers this change too
+  prove look_alike(edition, changed, walk)  // so secrecy.stet covers this change too
   so_far(changed, walk) == so_far(edition, walk)
 }
 
 // The same goes if a stop that they haven't reached gets another name, place, directions and
-// plaques.
-pub fn hides_later_stops(edition: Edition, walk: Walk, position: Size, other: Stop) -> Bool {
-  require walk.reached() <= position < edition.course.stops.size
+// plaques, even if it's behind them. Only which of its clues a formula uses can matter, since that
+// may send them back to it.
+pub fn hides_other_stops(edition: Edition, walk: Walk, position: Size, other: Stop) -> Bool {
+  require position < edition.course.stops.size
+  require not edition.positions_reached(walk).has(position)
+  require other.id == edition.course.stops[position].id
+  require other.is_closed == edition.course.stops[position].is_closed
+  proved require not wayfinding.is_behind(edition.positions_reached(walk), position)
+    or every letter: Text {
+      wayfinding.offers(other, letter) == wayfinding.offers(edition.course.stops[position], letter)
+    }
+
   claim result
 
   var changed = copy edition
-  changed.course.stops[position] = Stop { ..other, id: edition.course.stops[position].id }
-  prove look_alike(edition, changed, walk.reached())  // so secrecy.stet covers this change too
+  changed.course.stops[position] = other
+  prove look_alike(edition, changed, walk)  // so secrecy.stet covers this change too
   so_far(changed, walk) == so_far(edition, walk)
 }
 
-// Whether two editions differ only in what's hidden from someone who has reached this many stops:
-// any of the answers, all of the later stops, and every formula and repair but the next. That the
-// answer to a clue that they can see has changed isn't hidden.
-pub spec fn look_alike(one: Edition, other: Edition, reached: Int) -> Bool {
+// Whether two editions differ only in what's hidden from this seeker: any of the answers, all of
+// the stops that they haven't reached, and every formula and repair but the next. Their heading
+// isn't hidden, and nor is it that the answer to a clue that they can see has changed.
+pub spec fn look_alike(one: Edition, other: Edition, walk: Walk) -> Bool {
   (stops, others) = (one.course.stops, other.course.stops)
-  0 <= reached <= stops.size
-    and stops.size == others.size
-    and (every i in 0..reached { same_but_answers(stops[i], others[i]) })
-    and (every stop in stops[..reached] {
-      every plaque in stop.plaques {
+  one.positions_reached(walk) == other.positions_reached(walk)
+    and heading(one, walk) == heading(other, walk)
+    and (every i in one.positions_reached(walk) {
+      same_but_answers(stops[i], others[i]) and every plaque in stops[i].plaques {
         every clue in plaque.clues { one.changes_to(clue.letter) == other.changes_to(clue.letter) }
       }
     })
-    and if reached < stops.size {
-      one.course.formulas.get(stops[reached].id) == other.course.formulas.get(others[reached].id)
-        and one.repairs.get(stops[reached].id) == other.repairs.get(others[reached].id)
+    and if (next_stop(one, walk), next_stop(other, walk)) is (some(next), some(twin)) {
+      one.course.formulas.get(next.id) == other.course.formulas.get(twin.id)
+        and one.repairs.get(next.id) == other.repairs.get(twin.id)
     }
 }
 
@@ -148,7 +180,7 @@ spec fn same_but_answers(stop: Stop, other: Stop) -> Bool {
 }
 
 pub proof fn hides_all_at_once(one: Edition, other: Edition, walk: Walk) {
-  require look_alike(one, other, walk.reached())
+  require look_alike(one, other, walk)
   claim identical(so_far(one, walk), so_far(other, walk))
   claim changes_so_far(one, walk) == changes_so_far(other, walk)
 

@@ -36,10 +36,11 @@ spec fn differ_only_in_secrets(db: State, other: State, user: User) -> Bool {
     and identical(db.notes, other.notes)
     and identical(db.reports, other.reports)
     and every id: Text {
-      db.reached(id, user.id) == 0
-        or (db.edition(id) is some(one)
+      if db.walks.row((id, user.id)) is some(walk) {
+        db.edition(id) is some(one)
           and other.edition(id) is some(two)
-          and look_alike(one, two, db.reached(id, user.id)))
+          and look_alike(one, two, walk)
+      }
     }
 }
 
@@ -102,6 +103,7 @@ pub fn wrong_number_hides(
   id: Text,
   reached: Int,
   number: Text,
+  toward: Int?,
 ) -> ProofOnly<Bool> fails nothing {
   proved require differ_only_in_secrets(db, other, user)
   proved require if grid.parse(number) is some(typed) {
@@ -111,8 +113,8 @@ pub fn wrong_number_hides(
   claim result
 
   proof same_route(db, other, user, id)
-  first = outcome(() => seeking.try_number(user, edit db, edit tx, id, reached, number))
-  second = outcome(() => seeking.try_number(user, edit other, edit tx, id, reached, number))
+  first = outcome(() => seeking.try_number(user, edit db, edit tx, id, reached, number, toward))
+  second = outcome(() => seeking.try_number(user, edit other, edit tx, id, reached, number, toward))
   proof_only(identical(first, second) and differ_only_in_secrets(db, other, user))
 }
 
@@ -155,7 +157,7 @@ proof fn same_route(db: State, other: State, user: User, id: Text) {
   claim if db.walks.row((id, user.id)) is some(walk) {
     db.edition(id) is some(one)
       and other.edition(id) is some(two)
-      and look_alike(one, two, walk.reached())
+      and look_alike(one, two, walk)
       and identical(route.so_far(one, walk), route.so_far(two, walk))
       and route.changes_so_far(one, walk) == route.changes_so_far(two, walk)
   }

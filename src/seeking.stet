@@ -51,11 +51,20 @@ export mutation start(user: User, edit db: State, edit tx: Tx, id: Text) {
   if access.own_walk(db, user, id) is not none { return }
   _ = access.visible_trail(db, user, id)
   db.save_walk(id, user.id, Walk { arrivals: [tx.now] })
+  give_next_stop(edit db, user, id)
 }
 
-// `reached` is how many stops their screen showed, so that a number is never tried against a
-// different stop from the one that they meant. A wrong number isn't a failure, since the miss has
-// to be saved.
+// Remembers where they've been sent, so that they can be told if the route changes.
+fn give_next_stop(edit db: State, user: User, id: Str) {
+  var walk = access.started_walk(db, user, id)
+  walk.head_for(access.heading(db, user, id)?.serial else return)
+  db.save_walk(id, user.id, walk)
+}
+
+// `reached` is how many stops their screen showed, and `toward` is the serial in its heading, so
+// that a number is never tried against a different stop from the one that they meant. A page from
+// an earlier release sends no serial, and knows only the route as it was first published. A wrong
+// number isn't a failure, since the miss has to be saved.
 export mutation try_number(
   user: User,
   edit db: State,
@@ -63,12 +72,13 @@ export mutation try_number(
   id: Text,
   reached: Int,
   number: Text,
+  toward: Int? = none,
 ) -> Verdict {
   spec next = access.next_number(old db, user, id)
   spec was = old db.walks.row((id, user.id))
   spec is_tried = reached == old db.reached(id, user.id)
     and was?.is_paused(old tx.now) == false
-    and next is not none
+    and access.next_serial(old db, user, id) == (toward else reached)
     and grid.parse(number) is not none
   spec unlocks = is_tried and grid.parse(number) == next
 
@@ -76,6 +86,11 @@ export mutation try_number(
   claim db.reached(id, user.id) == old db.reached(id, user.id) + if unlocks { 1 } else { 0 }
   claim (succeeds and result is :unlocked) == unlocks
   claim db.walks.differs_only_at(old db.walks, (id, user.id))
+  claim if unlocks and was is some(before) and db.edition(id) is some(edition) {
+    db.walks.row((id, user.id)) is some(after)
+      and route.next_stop(edition, before) is some(stop)
+      and edition.stops_reached(after) == edition.stops_reached(before) + [stop.id]
+  }
 
   // No guess is free: a miss is saved, and nothing else clears the count or the pause.
   claim if not is_tried { db.walks.row((id, user.id)) == was }
@@ -93,8 +108,14 @@ export mutation try_number(
   if reached != walk.reached() { fail calls.invalid("You're no longer at that stop.") }
   typed = grid.parse(number)
     else fail calls.invalid("Enter a grid number of up to six digits.", field: "number")
+  heading =
+    access.heading(db, user, id) else fail calls.invalid("You've already finished this trail.")
+  if heading.serial != (toward else reached) {
+    fail calls.invalid("The route has changed, so that number wasn't tried.")
+  }
 
-  verdict = walk.attempt(access.is_next_number(db, user, id, typed), tx.now)
+  verdict = walk.attempt(heading.serial, access.is_next_number(db, user, id, typed), tx.now)
   db.save_walk(id, user.id, walk)
+  if verdict is :unlocked { give_next_stop(edit db, user, id) }
   verdict
 }

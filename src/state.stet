@@ -25,7 +25,8 @@ pub type Summary = Text where it.char_count() <= 500, "Keep the summary to 500 c
 // A closed trail takes no new seekers, but those who have started can go on.
 pub type Status = draft | open | closed
 
-// What's on a trail's cover. None of it is secret once the trail is open.
+// What's on a trail's cover. None of it is secret once the trail is open. `published_stops`
+// counts the stops that it was first published with.
 pub data Trail {
   setter_id: Text,
   title: Title,
@@ -59,12 +60,29 @@ pub data Repair { at: Moment, message: Message }
 // `withdrawn` has the formulas that lost plaques have taken out of the course. A later publishing
 // may drop or change the answers that those used, so it keeps them in `withdrawn_answers`. All
 // three go by stop id. `answer_changes` counts, by letter, the publishings that changed an answer.
+// `added` has the ids of the stops that came after the first publishing, oldest first.
 pub data Edition {
   course: Course,
   repairs: Map<Text, Repair> = Map(),
   withdrawn: Map<Text, Formula> = Map(),
   withdrawn_answers: Map<Text, List<Reading>> = Map(),
   answer_changes: Map<Text, Int> = Map(),
+  added: List<Text> = [],
+}
+
+// A walk names its stops by their places in this list, which only ever grows at its end.
+pub fn Edition.ids_by_serial(self) -> List<Text> {
+  @course.stop_ids().filter(id => not @added.has(id)) + @added
+}
+
+// The ids of the stops that a seeker has reached, in that order.
+pub fn Edition.stops_reached(self, walk: Walk) -> List<Text> {
+  ids = @ids_by_serial()
+  walk.serials().map(serial => ids[serial])
+}
+
+pub fn Edition.positions_reached(self, walk: Walk) -> List<Size> {
+  @course.positions_of(@stops_reached(walk))
 }
 
 pub fn Edition.changes_to(self, letter: Str) -> Int { @answer_changes.get(letter) else 0 }
@@ -110,14 +128,14 @@ pub fn Edition.answers_used_by(self, stop_id: Str) -> List<Reading> {
   @course.all_answers().filter(answer => letters_used.has(answer.letter))
 }
 
-// `progress` is a trail's id and a count of stops reached.
-pub data WalkIndexes { seeker: store.Index<Text>, progress: store.Index<(Text, Int)> }
+// `latest` is a trail's id, and the serial of the stop that the seeker reached most recently.
+pub data WalkIndexes { seeker: store.Index<Text>, latest: store.Index<(Text, Int)> }
 
 pub WalkIndexes is store.Indexes<(Text, Text), Walk> {
   fn add_keys(edit self, key: (Text, Text), walk: Walk) {
     (trail_id, seeker_id) = key
     @seeker.add(seeker_id)
-    @progress.add((trail_id, walk.reached()))
+    @latest.add((trail_id, walk.serial_at(walk.reached() - 1)))
   }
 }
 
@@ -267,6 +285,14 @@ pub State is saved_state.Stored {
 
     kept_forward = tx.keeps_rule("a walk only goes forward, a stop at a time", only_forward)
     proved require kept_forward
+
+    same_steps = walks.all_changes(before.walks, (_, old_walk, new_walk) => {
+      (some(was), some(now)) = (old_walk, new_walk) else return true
+      now.serials().starts_with(was.serials())
+    })
+
+    kept_steps = tx.keeps_rule("a walk keeps the stops that it has reached", same_steps)
+    proved require kept_steps
 
     only_own_notes = notes.all_changes(before.notes, (key, _, _) => key.1 == tx.user_id)
     kept_own_notes = tx.keeps_rule("only a seeker can change their notes", only_own_notes)

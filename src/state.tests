@@ -147,6 +147,16 @@ test "a walk only goes forward, a stop at a time" {
   expect not is_allowed("bo", current => current.walks.remove(("quay", "bo")))
 }
 
+test "a walk keeps the stops that it has reached" {
+  step = each(0..3)
+  turned = Walk {
+    arrivals: List.filled(2, Moment.epoch()),
+    turns: Map.of([Size(step)], it => (it, Size(5))),
+  }
+
+  expect is_allowed("bo", current => current.walks.put(("quay", "bo"), turned)) == (step == 2)
+}
+
 test "only a seeker can change their notes" {
   note = Private("bo", Note { letter: "A", number: 1, question: "How many?" })
   expect is_allowed("bo", current => current.notes.put(("quay", "bo", "A"), note))

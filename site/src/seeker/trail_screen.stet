@@ -71,8 +71,8 @@ view WalkSoFar(trail: Listing, progress: Progress) {
           stop={stop}
           number={@stops.size - from_last}
         />
-        if from_last == 0 and progress.route.ahead is not :finished {
-          <WayOn trail={trail} progress={progress}/>
+        if from_last == 0 and progress.route.heading is some(heading) {
+          <WayOn trail={trail} progress={progress} heading={heading}/>
         }
       }
     </div>

@@ -4,6 +4,7 @@ import icons { Icon }
 import widgets/relative_time { RelativeTime }
 import widgets/toasts
 import /src/listing { Listing }
+import /src/route { Heading }
 import /src/seeking { Progress }
 import /src/state { Repair }
 import /src/walk { Verdict }
@@ -11,7 +12,7 @@ import ../layout { Field }
 import ../trail_parts { FormulaText }
 import ./notes { Working }
 
-pub view WayOn(trail: Listing, progress: Progress) {
+pub view WayOn(trail: Listing, progress: Progress, heading: Heading) {
   live reached = progress.route.stops.size
 
   <div class="card stack way-on">
@@ -27,15 +28,15 @@ pub view WayOn(trail: Listing, progress: Progress) {
         </p>
       }
     </div>
-    <form class="unlock" on.submit={await try_number(trail.id, @reached, form)}>
+    <form class="unlock" on.submit={await try_number(trail.id, @reached, heading.serial, form)}>
       <Field label="Your result" name="number" inputmode="numeric" autocomplete="off" required/>
       <button class="primary">"Unlock"</button>
     </form>
   </div>
 }
 
-fn try_number(trail_id: Text, reached: Int, number: Text) {
-  verdict = await Server.seeking.try_number(trail_id, reached, number)
+fn try_number(trail_id: Text, reached: Int, toward: Int, number: Text) {
+  verdict = await Server.seeking.try_number(trail_id, reached, number, toward)
   if complaint_about(verdict) is some(complaint) { fail calls.invalid(complaint, field: "number") }
   toasts.show("That's it! Stop {reached + 1} is unlocked.", kind: :success)
   Window.focus("progress")
