@@ -211,6 +211,12 @@ pub fn Course.positions_of(self, stop_ids: [Text]) -> List<Size> {
   stop_ids.map(id => @stops.find_where(stop => stop.id == id) else panic("a published stop stays"))
 }
 
+pub fn Course.is_end(self, stop_id: Str) -> Bool {
+  @stops.first()?.id == stop_id or @stops.last()?.id == stop_id
+}
+
+pub fn Course.open_stops(self) -> Size { @stops.count(stop => not stop.is_closed) }
+
 pub fn Course.has_open(self, stop_id: Str) -> Bool {
   @stops.any(stop => stop.id == stop_id and not stop.is_closed)
 }
@@ -260,5 +266,20 @@ pub spec fn is_marking(was: [Stop], now: [Stop], plaque_id: Str, is_gone: Bool) 
         now[i].plaques[j]
           == if plaque.id == plaque_id { Plaque { ..plaque, is_gone } } else { plaque }
       }
+  }
+}
+
+// Does nothing if there's no such stop.
+pub fn Course.set_closed(edit self, stop_id: Str, is_closed: Bool) {
+  claim identical(@formulas, old @formulas) and @stop_ids() == old @stop_ids()
+  claim is_closing(old @stops, @stops, stop_id, is_closed)
+
+  @stops = @stops.map(stop => if stop.id == stop_id { Stop { ..stop, is_closed } } else { stop })
+}
+
+// Whether `now` is `was` with one stop closed or reopened, and no other change.
+pub spec fn is_closing(was: [Stop], now: [Stop], stop_id: Str, is_closed: Bool) -> Bool {
+  now.size == was.size and every i, stop in was {
+    now[i] == if stop.id == stop_id { Stop { ..stop, is_closed } } else { stop }
   }
 }

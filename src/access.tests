@@ -183,6 +183,9 @@ fn set_and_walk_a_trail(user: TestClient, name: Name) {
   relocate(trail, 0, place(name, "409 375"))
   trail.set_first_answer(trail.bell, 1887)
   trail.publish()
+  trail.close(trail.chapel)
+  trail.reopen(trail.chapel)
+  trail.publish()
   trail.discard()
   user.send(Server.seeking.start(trail.id))
   user.send(Server.reports.send(trail.id, trail.bell))

@@ -106,6 +106,12 @@ pub fn Harbor.lose(self, plaque_id: Str) {
   @setter.send(Server.publishing.mark_gone(@id, plaque_id))
 }
 
+pub fn Harbor.close(self, stop_id: Str) { @setter.send(Server.publishing.close_stop(@id, stop_id)) }
+
+pub fn Harbor.reopen(self, stop_id: Str) {
+  @setter.send(Server.publishing.reopen_stop(@id, stop_id))
+}
+
 pub fn Harbor.remove(self, plaque_id: Str) {
   seen = Seen.of(plaques.find(@workbench().course, plaque_id))
   @setter.send(Server.plaques.remove(@id, seen))

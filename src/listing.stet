@@ -8,7 +8,8 @@ import ./state { State, Trail }
 
 const page_size = 24
 
-// `reached` is the user's own progress, which is 0 until they start.
+// `stops` counts the open ones. `reached` and `total` are the user's own progress, as in "stop 2 of
+// 5". Until they start, they've reached none of the open stops.
 pub data Listing {
   key id: Text,
   cover: Cover,
@@ -17,20 +18,27 @@ pub data Listing {
   stops: Int,
   finishers: Int,
   reached: Int,
+  total: Int,
 }
 
 // `next` is what to pass as `before` for the following page, if there is one.
 pub data ListingPage { trails: List<Listing>, next: Text? }
 
 pub fn describe(db: State, user: User, id: Str, trail: Trail) -> Listing {
+  reached = access.own_walk(db, user, id)?.reached() else 0
   Listing {
     id,
     cover: Cover(trail),
     setter: account.name_of(db, trail.setter_id),
     is_mine: access.is_setter(user, trail),
-    stops: trail.published_stops,
+    stops: trail.open_stops(),
     finishers: db.walks.count_by(it => it.latest, (id, trail.published_stops - 1)),
-    reached: access.own_walk(db, user, id)?.reached() else 0,
+    reached,
+    total: if reached == 0 {
+      trail.open_stops()
+    } else {
+      reached + (access.heading(db, user, id)?.stops_left else 0)
+    },
   }
 }
 
@@ -48,5 +56,5 @@ export query open_trails(user: User, db: State, search: Text, before: Text?) -> 
 // Those that are unfinished come first.
 export query my_walks(user: User, db: State) -> List<Listing> {
   started = access.started_trails(db, user).map(((id, trail)) => describe(db, user, id, trail))
-  started.sorted_by(trail => trail.reached == trail.stops)
+  started.sorted_by(trail => trail.reached == trail.total)
 }

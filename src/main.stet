@@ -38,7 +38,11 @@ claim never uses access.is_next_number except [seeking.try_number]
 claim never uses state.State.save_walk except [seeking.start, seeking.try_number]
 
 // The same goes for a published course.
-claim never uses state.State.save_edition except [publishing.publish, publishing.mark_gone]
+claim never uses state.State.save_edition except [
+  publishing.publish,
+  publishing.mark_gone,
+  publishing.close_stop,
+]
 
 // Nor can another file's route get round those, by trying a number or publishing on its own.
 claim never uses seeking.try_number except [seeking.add_routes]

@@ -1,14 +1,15 @@
-// What changes the course that seekers see: publishing a draft, and losing a plaque.
+// What changes the course that seekers see: publishing a draft, losing a plaque and closing a stop.
 import calls { Seen }
 import server/backend { Tx, User }
-import ../share/course { Course, is_marking, leads_to }
+import ../share/course { Course, is_closing, is_marking, leads_to }
 import ../share/formula { Reading, look_up }
 import ./access
 import ./letters
 import ./plaques
 import ./reports
 import ./state { Draft, Edition, Message, Repair, State, Trail }
-import ./withdrawal { is_withdrawal, without_plaque }
+import ./stops
+import ./withdrawal { is_diversion, is_withdrawal, without_plaque, without_stop }
 
 // `revision` is that of the draft that she was looking at, so she can't publish edits unseen.
 export mutation publish(
@@ -40,12 +41,15 @@ export mutation publish(
       }
   }
 
-  // No seeker is left without a formula, unless they were already waiting for one.
+  // No open stop is left without a formula, unless seekers were already waiting for it.
   claim if succeeds and db.edition(id) is some(now) {
     every stop in now.course.stops {
       stop.id == now.course.stops[0].id
+        or stop.is_closed
         or now.course.formulas.has(stop.id)
-        or (old db.edition(id) is some(was) and not was.course.formulas.has(stop.id))
+        or (old db.edition(id) is some(was)
+          and was.course.has_open(stop.id)
+          and not was.course.formulas.has(stop.id))
     }
   }
 
@@ -59,6 +63,10 @@ export mutation publish(
   // A clue's count goes up just when its answer changes, which is what makes a note of it stale.
   claim if succeeds and old db.edition(id) is some(was) {
     db.edition(id) is some(now) and counts_changes(was, now)
+  }
+
+  claim if succeeds {
+    db.trails.row(id)?.open_stops() == db.edition(id)?.course.open_stops()
   }
 
   // A setter whose draft is ready isn't refused.
@@ -89,6 +97,14 @@ export mutation publish(
   if trail.status == :draft {
     db.trails.put(id, Trail { ..trail, status: :open, published_stops: course.stops.size })
   }
+
+  count_on_cover(edit db, user, id, course)
+}
+
+fn count_on_cover(edit db: State, user: User, id: Str, course: Course) {
+  trail = access.own_trail(db, user, id)
+  if trail.open_stops() == course.open_stops() { return }
+  db.trails.put(id, Trail { ..trail, stops_gained: course.open_stops() - trail.published_stops })
 }
 
 fn next_edition(present: Edition?, course: Course, repair: Repair) -> Edition {
@@ -162,7 +178,8 @@ spec fn keeps_withdrawn(was: Edition, now: Edition) -> Bool {
   }
 }
 
-// A plaque that has gone stays gone, and the formulas that it broke are there to be repaired again.
+// A plaque that has gone stays gone, and a closed stop stays closed. The formulas that they broke
+// are there to be repaired again.
 export mutation discard_changes(user: User, edit db: State, id: Text, revision: Seen<Int>) {
   draft = access.own_draft(db, user, id)
   revision.check_unchanged(draft.revision)
@@ -206,9 +223,7 @@ export mutation mark_gone(user: User, edit db: State, id: Text, plaque_id: Text)
   prove if db.is_valid() { db.has_unique_letters(id) }
   course = without_plaque(edition.course, plaque_id)
   proof letters.marking_keeps_letters(edition.course.stops, course.stops, plaque_id, true)
-  var withdrawn = edition.published_formulas()
-  withdrawn.retain((stop_id, _) => not course.formulas.has(stop_id))
-  db.save_edition(id, user.id, Edition { ..edition, course, withdrawn })
+  db.save_edition(id, user.id, edition.reduced_to(course))
 }
 
 // Like any other repair, this reaches seekers when it's published.
@@ -224,6 +239,65 @@ fn set_gone_in_draft(edit db: State, user: User, id: Str, plaque_id: Str, is_gon
   spec was = draft.course
   draft.course.set_gone(plaque_id, is_gone)
   proof letters.marking_keeps_letters(was.stops, draft.course.stops, plaque_id, is_gone)
+  access.save_draft(edit db, user, id, draft)
+}
+
+// Like a lost plaque, this takes effect at once. The stop's own formula is withdrawn with those
+// that use its clues, so it's there in her draft when she reopens the stop, even after a discard.
+export mutation close_stop(user: User, edit db: State, id: Text, stop_id: Text) {
+  claim db.editions.differs_only_at(old db.editions, id)
+  claim if succeeds and (old db).is_valid() { db.is_valid() }
+
+  // It's closed in the draft too, so that her next publishing doesn't reopen it.
+  claim if succeeds {
+    old db.draft(id) is some(before)
+      and db.draft(id) is some(after)
+      and is_closing(before.course.stops, after.course.stops, stop_id, true)
+  }
+
+  // Seekers lose that stop and the formulas that need it, and get none of her other edits.
+  claim if succeeds {
+    old db.edition(id) is some(was)
+      and db.edition(id) is some(now)
+      and not was.course.is_end(stop_id)
+      and is_closing(was.course.stops, now.course.stops, stop_id, true)
+      and identical(now, Edition { ..was, course: now.course, withdrawn: now.withdrawn })
+      and now.course.is_sound()
+      and db.trails.row(id)?.open_stops() == now.course.open_stops()
+      and if was.course.is_sound() and (old db).has_unique_letters(id) {
+        is_diversion(was.course, now.course, stop_id)
+      }
+  }
+
+  set_closed_in_draft(edit db, user, id, stop_id, true)
+  edition = access.own_edition(db, user, id) else fail calls.invalid("Publish this trail first.")
+  if not edition.course.stop_ids().has(stop_id) {
+    fail calls.invalid("That stop hasn't been published, so it can be removed but not closed.")
+  }
+
+  if edition.course.is_end(stop_id) {
+    fail calls.invalid("The first and last stops can't be closed.")
+  }
+
+  course = without_stop(edition.course, stop_id)
+  proof letters.closing_keeps_letters(edition.course.stops, course.stops, stop_id, true)
+  db.save_edition(id, user.id, edition.reduced_to(course))
+  count_on_cover(edit db, user, id, course)
+}
+
+// This reaches seekers when it's published.
+export mutation reopen_stop(user: User, edit db: State, id: Text, stop_id: Text) {
+  set_closed_in_draft(edit db, user, id, stop_id, false)
+}
+
+fn set_closed_in_draft(edit db: State, user: User, id: Str, stop_id: Str, is_closed: Bool) {
+  claim if succeeds and (old db).is_valid() { db.is_valid() }
+
+  var draft = access.own_draft(db, user, id)
+  _ = stops.position_of(draft.course, stop_id)
+  spec was = draft.course
+  draft.course.set_closed(stop_id, is_closed)
+  proof letters.closing_keeps_letters(was.stops, draft.course.stops, stop_id, is_closed)
   access.save_draft(edit db, user, id, draft)
 }
 

@@ -26,7 +26,8 @@ pub type Summary = Text where it.char_count() <= 500, "Keep the summary to 500 c
 pub type Status = draft | open | closed
 
 // What's on a trail's cover. None of it is secret once the trail is open. `published_stops`
-// counts the stops that it was first published with.
+// counts the stops that it was first published with, and `stops_gained` is how many more are
+// open now, which may be negative.
 pub data Trail {
   setter_id: Text,
   title: Title,
@@ -34,7 +35,10 @@ pub data Trail {
   summary: Summary,
   status: Status = :draft,
   published_stops: Size = 0,
+  stops_gained: Int = 0,
 }
+
+pub fn Trail.open_stops(self) -> Int { @published_stops + @stops_gained }
 
 pub data TrailIndexes { setter: store.Index<Text>, status: store.Index<Text> }
 
@@ -57,10 +61,11 @@ pub type Message = Text where it.char_count() <= 200, "Keep the message to 200 c
 pub data Repair { at: Moment, message: Message }
 
 // The course that seekers walk. `repairs` has the latest change to each stop's formula, and
-// `withdrawn` has the formulas that lost plaques have taken out of the course. A later publishing
-// may drop or change the answers that those used, so it keeps them in `withdrawn_answers`. All
-// three go by stop id. `answer_changes` counts, by letter, the publishings that changed an answer.
-// `added` has the ids of the stops that came after the first publishing, oldest first.
+// `withdrawn` has the formulas that lost plaques and closed stops have taken out of the course. A
+// later publishing may drop or change the answers that those used, so it keeps them in
+// `withdrawn_answers`. All three go by stop id. `answer_changes` counts, by letter, the publishings
+// that changed an answer. `added` has the ids of the stops that came after the first publishing,
+// oldest first.
 pub data Edition {
   course: Course,
   repairs: Map<Text, Repair> = Map(),
@@ -92,6 +97,13 @@ pub fn Edition.published_formulas(self) -> Map<Text, Formula> {
   var formulas = copy @course.formulas
   for stop_id, formula in @withdrawn { formulas[stop_id] = formula }
   formulas
+}
+
+// `course` is what's left of this edition's after a loss or a closing.
+pub fn Edition.reduced_to(self, course: Course) -> Edition {
+  var withdrawn = @published_formulas()
+  withdrawn.retain((stop_id, _) => not course.formulas.has(stop_id))
+  Edition { ..self, course, withdrawn }
 }
 
 // The answers that a new formula has to hide, besides those in the draft.
@@ -333,7 +345,7 @@ pub State is saved_state.Stored {
       and after.editions.all_changes(before.editions, (id, _, _) => after.check_letters(id))
     checks.guard_rule("each letter belongs to one clue alone", own_letters)
 
-    // No proof can tell that the store's ids differ, so this rule and the next are only guarded.
+    // No proof can tell that the store's ids differ, so this rule and the rest are only guarded.
     own_ids = after.drafts.all_changes(before.drafts, (_, _, new_row) => {
       stored = new_row else return true
       stored.read(read_as(stored.owner))?.course.has_distinct_ids() == true
@@ -344,6 +356,18 @@ pub State is saved_state.Stored {
     in_step = after.drafts.all_changes(before.drafts, (id, _, _) => after.shows_losses(id))
       and after.editions.all_changes(before.editions, (id, _, _) => after.shows_losses(id))
     checks.guard_rule("a plaque that's gone from the draft is gone for seekers", in_step)
+
+    both_closed = after.drafts.all_changes(before.drafts, (id, _, _) => after.shows_closings(id))
+      and after.editions.all_changes(before.editions, (id, _, _) => after.shows_closings(id))
+    checks.guard_rule("a stop that's closed in the draft is closed for seekers", both_closed)
+
+    open_ends = after.editions.all_changes(before.editions, (_, _, new_row) => {
+      stored = new_row else return true
+      course = (stored.read(read_as(stored.owner)) else never).course
+      course.stops.all(stop => not (stop.is_closed and course.is_end(stop.id)))
+    })
+
+    checks.guard_rule("a trail's first and last stops are open", open_ends)
   }
 }
 
@@ -384,4 +408,12 @@ fn State.shows_losses(self, trail_id: Str) -> Bool {
   edition = published.read(read_as(published.owner)) else never
   still_there = Set.of(draft.course.plaques().filter(it => not it.is_gone).map(it => it.id))
   edition.course.plaques().all(plaque => plaque.is_gone or still_there.has(plaque.id))
+}
+
+fn State.shows_closings(self, trail_id: Str) -> Bool {
+  (some(stored), some(published)) =
+    (@drafts.get(trail_id), @editions.get(trail_id)) else return true
+  draft = stored.read(read_as(stored.owner)) else never
+  edition = published.read(read_as(published.owner)) else never
+  draft.course.stops.all(stop => not (stop.is_closed and edition.course.has_open(stop.id)))
 }

@@ -124,6 +124,31 @@ test "a plaque that's gone from the draft is gone for seekers" {
   expect not may_publish("ann", course => course.stops[2].plaques.push(plaque_with("gate", [])))
 }
 
+fn may_close(stop_id: Str) -> Bool {
+  var closed = Course { stops: three_stops().stops }
+  closed.set_closed(stop_id, true)
+  is_allowed("ann", current => {
+    force_draft(edit current, closed)
+    force_publish(edit current, closed)
+  })
+}
+
+test "a stop that's closed in the draft is closed for seekers" {
+  expect may_close("chapel") and not may_draft(course => course.set_closed("chapel", true))
+}
+
+test "a trail's first and last stops are open" { expect not may_close(each("quay", "beacon")) }
+
+test "no published formula leads to a closed stop, or uses its clues" {
+  kept = each("chapel", "beacon", "neither")
+  is_sound = may_publish("ann", course => {
+    course.set_closed("chapel", true)
+    course.formulas.retain((stop_id, _) => stop_id == kept)
+  })
+
+  expect is_sound == (kept == "neither")
+}
+
 test "a published trail keeps its stops, in their order" {
   stops = three_stops().stops
   rerouted = Course { stops: each(stops.reversed(), [stops[0], stops[1]], stops + [stops[0]]) }

@@ -1,7 +1,7 @@
-// What the loss of a plaque does to a published course.
+// What the loss of a plaque, or the closing of a stop, does to a published course.
 part proofs/withdrawal
 
-import ../share/course { Course, Stop, is_marking }
+import ../share/course { Course, Stop, is_closing, is_marking }
 import ../share/formula { Formula }
 import ./letters { are_distinct }
 
@@ -54,13 +54,52 @@ spec fn is_on_plaque(letter: Text, stops: [Stop], plaque_id: Str) -> Bool {
   }
 }
 
+pub fn without_stop(course: Course, closed_id: Str) -> Course {
+  claim is_closing(course.stops, result.stops, closed_id, true)
+  claim result.is_sound() and result.stop_ids() == course.stop_ids()
+  claim if course.is_sound() and are_distinct(course.stops) {
+    is_diversion(course, result, closed_id)
+  }
+
+  var closed = copy course
+  closed.set_closed(closed_id, true)
+  closed.without_wrong_formulas()
+}
+
+// The stop's own formula has gone, with those that used its clues. All the others are as they were.
+pub spec fn is_diversion(was: Course, now: Course, closed_id: Str) -> Bool {
+  every stop_id: Text {
+    if was.formulas.get(stop_id) is some(formula)
+        and stop_id != closed_id
+        and not needs_stop(formula, was.stops, closed_id) {
+      now.formulas.get(stop_id) == formula
+    } else {
+      not now.formulas.has(stop_id)
+    }
+  }
+}
+
+spec fn needs_stop(formula: Formula, stops: [Stop], stop_id: Str) -> Bool {
+  any letter: Text {
+    formula.uses_letter(letter) and is_at_stop(letter, stops, stop_id)
+  }
+}
+
+spec fn is_at_stop(letter: Text, stops: [Stop], stop_id: Str) -> Bool {
+  any stop in stops {
+    stop.id == stop_id and any plaque in stop.plaques {
+      any clue in plaque.clues { clue.letter == letter }
+    }
+  }
+}
+
 // Every published course meets these conditions, so this holds after any later publishing too.
 pub proof fn nothing_gone_is_used(course: Course, stop_id: Text, letter: Text) {
   require course.is_sound() and are_distinct(course.stops)
   require course.formulas.get(stop_id)?.uses_letter(letter) == true
   claim every stop in course.stops {
     every plaque in stop.plaques {
-      if plaque.is_gone {
+      if plaque.is_gone or stop.is_closed {
         every clue in plaque.clues { clue.letter != letter }
       }
     }

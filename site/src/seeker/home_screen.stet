@@ -57,7 +57,7 @@ view Home(edit search: Text = "", edit before: Text? = none) at "/" in Shell {
 view TrailCard(trail: Listing) {
   <li class="card trail-card">
     <div class="waymarks" aria-hidden="true">
-      for position in 0..trail.stops { <span class.reached={position < trail.reached}></span> }
+      for position in 0..trail.total { <span class.reached={position < trail.reached}></span> }
     </div>
     <h3><a href="/trails/{trail.id}">{trail.cover.title}</a></h3>
     <p class="muted">"{trail.cover.area} · set by {trail.setter}"</p>
@@ -67,11 +67,11 @@ view TrailCard(trail: Listing) {
         <span class="badge primary">"{trail.stops} stops"</span>
         if trail.finishers > 0 { <span class="badge">"{trail.finishers} finished"</span> }
       </p>
-    } else if trail.reached == trail.stops {
+    } else if trail.reached == trail.total {
       <p class="standing"><span class="badge success"><Icon name={icons.flag}/>"Finished"</span></p>
     } else {
       <p class="standing">
-        <span class="badge primary">"At stop {trail.reached} of {trail.stops}"</span>
+        <span class="badge primary">"At stop {trail.reached} of {trail.total}"</span>
       </p>
     }
   </li>

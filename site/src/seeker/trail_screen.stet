@@ -59,8 +59,8 @@ view WalkSoFar(trail: Listing, progress: Progress) {
   <div class="with-aside">
     <div class="stack">
       <label id="progress" class="standing" tabindex="-1">
-        "Stop {@stops.size} of {trail.stops}"
-        <progress value={@stops.size} max={trail.stops}></progress>
+        "Stop {@stops.size} of {trail.total}"
+        <progress value={@stops.size} max={trail.total}></progress>
       </label>
       if progress.route.ahead is :finished { <Finish trail={trail} arrivals={progress.arrivals}/> }
       for from_last, stop in @stops.reversed() {

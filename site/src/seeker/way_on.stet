@@ -66,7 +66,7 @@ pub view Finish(trail: Listing, arrivals: [Moment]) {
     <h2>"You've solved the trail"</h2>
     if (arrivals.first(), arrivals.last()) is (some(first), some(last)) {
       <p>
-        "You unlocked all {trail.stops} stops in {time_taken(last - first)}. Here's where it ends."
+        "You unlocked all {trail.total} stops in {time_taken(last - first)}. Here's where it ends."
       </p>
     }
   </div>
