@@ -200,9 +200,13 @@ pub fn Course.obstacle(self, published: read Course?) -> Text? {
   "Stop {position + 1}, {@stops[position].name}, needs a formula that works."
 }
 
-// The stops whose formula reads differently from the one in `earlier`.
+// The stops whose formula reads differently from the one in `earlier`. A new stop's isn't a repair.
 pub fn Course.repaired_since(self, earlier: Course) -> List<Stop> {
-  @stops.filter(stop => @formulas.get(stop.id)?.text() != earlier.formulas.get(stop.id)?.text())
+  earlier_ids = earlier.stop_ids()
+  @stops.filter(
+    stop => earlier_ids.has(stop.id)
+      and @formulas.get(stop.id)?.text() != earlier.formulas.get(stop.id)?.text()
+  )
 }
 
 pub fn Course.stop_ids(self) -> List<Text> { @stops.map(stop => stop.id) }

@@ -1,15 +1,18 @@
 // Closing, reopening and adding stops while people are walking.
-import server/scenarios { TestClient }
+import calls { Seen }
+import server/scenarios { TestClient, kill, start, stored_rows }
 import ../share/details { formula_text }
 import ./account { joined }
-import ./fixtures { Harbor, drafted, published_example }
+import ./fixtures { Harbor, drafted, plaque_of, published_example }
 import ./formulas
 import ./listing { Listing }
 import ./main { play }
 import ./notebook
+import ./plaques
 import ./publishing
 import ./reports
 import ./seeking { ahead_of }
+import ./stops { place }
 
 with scenarios
 
@@ -18,6 +21,8 @@ pub const to_ropewalk = "(C + D) × 209 + E × 198 + 4"
 pub const to_customs = "F × 200 + G × H × 3 + A + 626"
 pub const to_beacon = "I × 214 + J × K × 3 + 30"
 pub const past_chapel = "A × 217 + B × 75 + 2"
+pub const to_market = "A × 218 + 10"
+pub const customs_by_market = "L × 217 + H × 28 + 25"
 
 // The example, with Bo at the Old Quay, Cy at the Chapel, Di at the Ropewalk and Ed finished.
 pub data Walkers { trail: Harbor, bo: TestClient, cy: TestClient, di: TestClient, ed: TestClient }
@@ -205,5 +210,137 @@ test "only its setter can close or reopen a stop, and only one that's in the mid
 
     draft = drafted(trail.setter)
     expect draft.close(draft.chapel) fails e and e.message == "Publish this trail first."
+  })
+}
+
+// ## Adding
+
+// Drafts it between the Old Quay and the Chapel, with the clue L, and returns its id.
+pub fn add_market(trail: Harbor) -> Text {
+  market = trail.setter.send(Server.stops.add(trail.id, place("Fish Market", "411 376"), "chapel"))
+  scales = plaque_of("Brass scales", [("Year stamped", 1902)])
+  _ = trail.setter.send(Server.plaques.add(trail.id, market, scales))
+  market
+}
+
+pub fn publish_market(trail: Harbor) -> Text {
+  market = add_market(trail)
+  trail.set_formula(market, to_market)
+  trail.publish()
+  market
+}
+
+test "a new stop is next for those who haven't passed it, and hidden from those who have" {
+  play(() => {
+    Walkers { trail, bo, cy, di, ed } = underway()
+    market = add_market(trail)
+    expect trail.publish() fails e
+      and e.message == "Stop 2, Fish Market, needs a formula that works."
+    trail.set_formula(market, to_market)
+    expect state_of(trail, bo) == "1 of 5: {to_chapel}"
+
+    trail.publish()
+    cover = cover_for(trail, trail.setter)
+    expect cover.stops == 6 and cover.finishers == 1
+    expect [bo, cy, di, ed].map(it => state_of(trail, it)) == [
+      "1 of 6, changed: {to_market}",
+      "2 of 5: {to_ropewalk}",
+      "3 of 5: {to_customs}",
+      "5 of 5: finished",
+    ]
+
+    secrets: List<Text> = [market, "Fish", "411376", "scales", "stamped"]
+    expect [bo, cy, di, ed].all(it => not is_sent(trail, it, secrets))
+    expect trail.route_of(bo).ahead is :puzzle(puzzle) and puzzle.repair is none
+    expect trail.try_number(cy, "411376") == :wrong(4)
+    expect trail.try_number(bo, "411376") == :unlocked
+    expect state_of(trail, bo) == "2 of 6: {to_chapel}" and is_sent(trail, bo, secrets)
+
+    // He now has as many stops as Ed finished with.
+    for number in ["412377", "410381", "414383"] { _ = trail.try_number(bo, number) }
+    expect state_of(trail, bo) == "5 of 6: {to_beacon}" and cover_for(trail, bo).finishers == 1
+  })
+}
+
+test "a formula that needs a missed stop's clue sends a seeker back, when they come to it" {
+  play(() => {
+    Walkers { trail, cy, di, ed, .. } = underway()
+    _ = publish_market(trail)
+    trail.set_formula("customs", customs_by_market)
+    trail.publish()
+    kill()
+    start([])
+    expect [cy, di, ed].map(it => state_of(trail, it))
+      == ["2 of 5: {to_ropewalk}", "3 of 5, changed, back: {to_market}", "5 of 5: finished"]
+    expect not is_sent(trail, di, ["Fish", "411376", "scales", "stamped"])
+
+    expect trail.try_number(di, "414383") == :wrong(4)
+    expect trail.try_number(di, "411376") == :unlocked
+    expect state_of(trail, di) == "4 of 6: {customs_by_market}"
+    expect trail.try_number(di, "414383") == :unlocked
+    expect names_for(trail, di)
+      == ["Old Quay", "Sailors' Chapel", "The Ropewalk", "Fish Market", "Customs House"]
+
+    // Cy is given the way back as she unlocks the Ropewalk, so for her that's no change.
+    expect trail.try_number(cy, "410381") == :unlocked
+    expect state_of(trail, cy) == "3 of 5, back: {to_market}"
+  })
+}
+
+fn drafted_names(trail: Harbor) -> List<Text> {
+  trail.workbench().course.stops.map(stop => Text(stop.name))
+}
+
+test "a new stop can go anywhere between the ends, and be moved or removed until it's published" {
+  play(() => {
+    trail = published_example(joined("ann"))
+    (ann, id, before) = (trail.setter, trail.id, trail.workbench().course)
+    market = add_market(trail)
+    between =
+      "This trail has been published, so a new stop has to go between the first and the last."
+    for end in [some(Text("quay")), none] {
+      expect ann.send(Server.stops.add(id, place("Inn", "416 382"), end)) fails e
+        and e.message == between
+      expect ann.send(Server.stops.move(id, market, end)) fails e and e.message == between
+    }
+
+    fixed = "That stop has been published, so it can't be moved or removed."
+    expect ann.send(Server.stops.move(id, "chapel", market)) fails e and e.message == fixed
+    expect ann.send(Server.stops.remove(id, Seen.of(before.stops[1]))) fails e
+      and e.message == fixed
+    expect trail.close(market) fails e and e.message.ends_with("can be removed but not closed.")
+
+    ann.send(Server.stops.move(id, market, "ropewalk"))
+    expect drafted_names(trail)[1..4] == ["Sailors' Chapel", "Fish Market", "The Ropewalk"]
+    if each(true, false) {
+      trail.discard()
+    } else {
+      ann.send(Server.stops.remove(id, Seen.of(trail.workbench().course.stops[2])))
+    }
+
+    expect trail.workbench().course == before
+    published_market = ann.send(Server.stops.add(id, place("Fish Market", "411 376"), "chapel"))
+    trail.set_formula(published_market, to_market)
+    trail.publish()
+    expect ann.send(Server.stops.move(id, published_market, "ropewalk")) fails e
+      and e.message == fixed
+  })
+}
+
+test "a closed stop counts toward the limit of 30" {
+  play(() => {
+    trail = published_example(joined("ann"))
+    trail.close("chapel")
+    adding = Server.stops.add(trail.id, place("Inn", "416 382"), "beacon")
+    for _ in 5..30 { _ = trail.setter.send(adding) }
+    expect trail.setter.send(adding) fails e and e.message == "A trail can have up to 30 stops."
+  })
+}
+
+// An earlier release's walks are read with no turns. So the scenes here start from just such rows.
+test "a walk that has never been diverted is saved as it always was" {
+  play(() => {
+    _ = underway()
+    expect stored_rows("walks").count(row => row.value.contains(`"turns":{}`)) == 4
   })
 }

@@ -21,9 +21,7 @@ export mutation publish(
   message: Message = "",
 ) {
   claim db.editions.differs_only_at(old db.editions, id)
-  claim if succeeds and old db.edition(id) is some(was) {
-    db.edition(id)?.course.stop_ids() == was.course.stop_ids()
-  }
+  claim if succeeds and old db.edition(id) is some(was) { db.edition(id)?.keeps_route(was) == true }
 
   // What's published is the draft that she saw, with just those of its formulas that are right.
   claim if succeeds {
@@ -88,8 +86,8 @@ export mutation publish(
   db.save_edition(id, user.id, edition)
   prove db.edition(id) is some(saved) and identical(saved.course, course)
 
-  // A stop that was moved to the front may still have a formula. After a first publishing no stop
-  // can move, and her broken formulas are kept to repair from.
+  // A stop that was moved to the front may still have a formula. After a first publishing the first
+  // stop is fixed, and her broken formulas are kept to repair from.
   if present is none {
     access.save_draft(edit db, user, id, Draft { ..draft, course })
   }
@@ -109,14 +107,10 @@ fn count_on_cover(edit db: State, user: User, id: Str, course: Course) {
 
 fn next_edition(present: Edition?, course: Course, repair: Repair) -> Edition {
   claim identical(result.course, course)
-  claim if present is some(was) { was.course.stop_ids() == course.stop_ids() }
+  claim if present is some(was) { result.keeps_route(was) }
   claim if present is some(was) { keeps_withdrawn(was, result) and counts_changes(was, result) }
 
   earlier = present else return Edition { course }
-  if earlier.course.stop_ids() != course.stop_ids() {
-    panic("stops.stet keeps a published route fixed")
-  }
-
   var repairs = copy earlier.repairs
   for stop in course.repaired_since(earlier.course) { repairs[stop.id] = repair }
 
@@ -125,7 +119,11 @@ fn next_edition(present: Edition?, course: Course, repair: Repair) -> Edition {
   waiting = course.stop_ids()[1..].filter(stop_id => not course.formulas.has(stop_id))
   withdrawn_answers = Map.of(waiting, stop_id => (stop_id, earlier.answers_used_by(stop_id)))
   answer_changes = changes_after(earlier, earlier.course.all_answers(), course.all_answers())
-  Edition { course, repairs, withdrawn, withdrawn_answers, answer_changes }
+  earlier_ids = earlier.course.stop_ids()
+  added = earlier.added + course.stop_ids().filter(stop_id => not earlier_ids.has(stop_id))
+  edition = Edition { course, repairs, withdrawn, withdrawn_answers, answer_changes, added }
+  if not edition.keeps_route(earlier) { panic("stops.stet only lets a new stop in between others") }
+  edition
 }
 
 // The counts of clues that have been removed are dropped.

@@ -84,8 +84,9 @@ test "nothing that seekers are walking can be taken from under them" {
   play(() => {
     trail = published(joined("ann"))
     (ann, id, bench) = (trail.setter, trail.id, trail.workbench())
-    fixed = "This trail has been published, so its stops can't be added to, removed or reordered."
-    expect ann.send(Server.stops.add(id, place("Inn", "416 382"))) fails e and e.message == fixed
+    fixed = "That stop has been published, so it can't be moved or removed."
+    expect ann.send(Server.stops.add(id, place("Inn", "416 382"))) fails e
+      and e.message.ends_with("a new stop has to go between the first and the last.")
     expect ann.send(Server.stops.move(id, trail.quay, none)) fails e and e.message == fixed
     expect ann.send(Server.stops.remove(id, Seen.of(bench.course.stops[2]))) fails e
       and e.message == fixed

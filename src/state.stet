@@ -80,6 +80,18 @@ pub fn Edition.ids_by_serial(self) -> List<Text> {
   @course.stop_ids().filter(id => not @added.has(id)) + @added
 }
 
+// Whether it has the earlier edition's stops in their order, with the same serials and the same
+// ends.
+pub fn Edition.keeps_route(self, earlier: Edition) -> Bool {
+  claim if @course.stop_ids() == earlier.course.stop_ids() and @added == earlier.added { result }
+
+  (ids, earlier_ids) = (@course.stop_ids(), earlier.course.stop_ids())
+  ids.filter(id => earlier_ids.has(id)) == earlier_ids
+    and ids.first() == earlier_ids.first()
+    and ids.last() == earlier_ids.last()
+    and @ids_by_serial().starts_with(earlier.ids_by_serial())
+}
+
 // The ids of the stops that a seeker has reached, in that order.
 pub fn Edition.stops_reached(self, walk: Walk) -> List<Text> {
   ids = @ids_by_serial()
@@ -278,8 +290,7 @@ pub State is saved_state.Stored {
     same_stops = editions.all_changes(before.editions, (_, old_row, new_row) => {
       was = old_row else return true
       now = new_row else return false
-      was.read(read_as(was.owner))?.course.stop_ids()
-        == now.read(read_as(now.owner))?.course.stop_ids()
+      (now.read(read_as(now.owner)) else never).keeps_route(was.read(read_as(was.owner)) else never)
     })
 
     kept_stops = tx.keeps_rule("a published trail keeps its stops, in their order", same_stops)

@@ -1,6 +1,6 @@
 // These tests break each rule on purpose. The mutations never do, so nothing else would notice if a
 // rule were weakened or removed.
-import ../share/course { Clue, formula_from, plaque_with, three_stops }
+import ../share/course { Clue, formula_from, plaque_with, stop_with, three_stops }
 
 // Returns whether the rules let `user_id` make this edit, starting from a State in which Ann has
 // published one trail, and Bo has reached its second stop and reported a plaque.
@@ -147,6 +147,21 @@ test "no published formula leads to a closed stop, or uses its clues" {
   })
 
   expect is_sound == (kept == "neither")
+}
+
+fn may_add(position: Size, added: List<Text>) -> Bool {
+  var course = three_stops()
+  course.stops.insert(position, stop_with("market", 411_376, []))
+  is_allowed("ann", current => current.editions.put("quay", Private("ann", Edition {
+    course,
+    added,
+  })))
+}
+
+test "a new stop goes between the first and the last, and takes no other stop's serial" {
+  position = each(0..=3)
+  expect may_add(Size(position), ["market"]) == (0 < position < 3)
+  expect not may_add(Size(position), [])
 }
 
 test "a published trail keeps its stops, in their order" {

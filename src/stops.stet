@@ -5,7 +5,7 @@ import ../share/course { Course, Directions, Name, Stop }
 import ../share/grid { Grid, GridText }
 import ../share/details { StopDetails }
 import ./access
-import ./state { Draft, State }
+import ./state { State, Status }
 
 const max_stops = 30
 
@@ -14,16 +14,30 @@ pub fn position_of(course: Course, stop_id: Str) -> Size {
     else fail calls.not_found("That stop has been removed.")
 }
 
-// A seeker's progress is a count of stops, so it only keeps its meaning while they keep their
-// order.
-fn draft_to_reroute(db: State, user: User, id: Str) -> Draft {
-  if access.own_trail(db, user, id).status != :draft {
+// Seekers' walks refer to the stops that have been published, and go by their order.
+fn check_unpublished(db: State, user: User, id: Str, stop_id: Str) {
+  if access.own_edition(db, user, id)?.course.stop_ids().has(stop_id) == true {
+    fail calls.invalid("That stop has been published, so it can't be moved or removed.")
+  }
+}
+
+// The position just before that stop, or the end if `before_id` is none.
+fn place_before(course: Course, status: Status, before_id: Text?) -> Size {
+  claim if succeeds { result <= course.stops.size }
+
+  position = if before_id is some(next_id) {
+    position_of(course, next_id)
+  } else {
+    course.stops.size
+  }
+
+  if status != :draft and (position == 0 or position == course.stops.size) {
     fail calls.invalid(
-      "This trail has been published, so its stops can't be added to, removed or reordered."
+      "This trail has been published, so a new stop has to go between the first and the last."
     )
   }
 
-  access.own_draft(db, user, id)
+  position
 }
 
 export mutation add(
@@ -32,14 +46,16 @@ export mutation add(
   edit tx: Tx,
   id: Text,
   details: StopDetails,
+  before_id: Text? = none,
 ) -> Text {
-  var draft = draft_to_reroute(db, user, id)
+  var draft = access.own_draft(db, user, id)
   if draft.course.stops.size >= max_stops {
     fail calls.invalid("A trail can have up to {max_stops} stops.")
   }
 
+  position = place_before(draft.course, access.own_trail(db, user, id).status, before_id)
   stop_id = tx.new_id()
-  draft.course.stops.push(details.to_stop(stop_id, plaques: []))
+  draft.course.stops.insert(position, details.to_stop(stop_id, plaques: []))
   access.save_draft(edit db, user, id, draft)
   stop_id
 }
@@ -62,20 +78,17 @@ export mutation change(
 
 // Puts a stop just before another, or last if `before_id` is none.
 export mutation move(user: User, edit db: State, id: Text, stop_id: Text, before_id: Text?) {
-  var draft = draft_to_reroute(db, user, id)
+  var draft = access.own_draft(db, user, id)
+  check_unpublished(db, user, id, stop_id)
   stop = draft.course.stops.remove(position_of(draft.course, stop_id))
-  position = if before_id is some(next_id) {
-    position_of(draft.course, next_id)
-  } else {
-    draft.course.stops.size
-  }
-
+  position = place_before(draft.course, access.own_trail(db, user, id).status, before_id)
   draft.course.stops.insert(position, stop)
   access.save_draft(edit db, user, id, draft)
 }
 
 export mutation remove(user: User, edit db: State, id: Text, seen: Seen<Stop>) {
-  var draft = draft_to_reroute(db, user, id)
+  var draft = access.own_draft(db, user, id)
+  check_unpublished(db, user, id, seen.value.id)
   stop = draft.course.stops.remove(position_of(draft.course, seen.value.id))
   seen.check_unchanged(stop)
   _ = draft.course.formulas.swap_remove(stop.id)
