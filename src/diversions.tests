@@ -287,6 +287,41 @@ test "a formula that needs a missed stop's clue sends a seeker back, when they c
   })
 }
 
+test "publishing is refused if it would take a seeker from a formula to a wait" {
+  play(() => {
+    Walkers { trail, bo, cy, di, .. } = underway()
+    market = publish_market(trail)
+    trail.lose(trail.bell)
+    expect live_formulas(trail) == ["", "", to_ropewalk, "", to_beacon]
+    trail.set_formula("ropewalk", "L × 215 + 1451")
+    expect trail.publish() fails e
+      and e.message
+        == "Stop 2, Fish Market, needs a formula that works, or a seeker who has one now would be left waiting."
+    expect state_of(trail, cy) == "2 of 5: {to_ropewalk}"
+
+    trail.set_formula(market, "B × 34281 + 4")
+    trail.publish()
+    expect [bo, cy, di].map(it => state_of(trail, it)) == [
+      "1 of 6, changed: B × 34281 + 4",
+      "2 of 5, changed, back: B × 34281 + 4",
+      "3 of 5: awaiting repair",
+    ]
+  })
+}
+
+test "it isn't refused for a seeker who is waiting already, or who would only wait later" {
+  play(() => {
+    Walkers { trail, cy, di, .. } = underway()
+    _ = publish_market(trail)
+    trail.lose(trail.bell)
+    trail.set_formula("customs", customs_by_market)
+    trail.publish()
+    expect state_of(trail, cy) == "2 of 5: {to_ropewalk}"
+    expect state_of(trail, di) == "3 of 5, changed, back: awaiting repair"
+    expect trail.try_number(di, "411376") == :unlocked
+  })
+}
+
 fn drafted_names(trail: Harbor) -> List<Text> {
   trail.workbench().course.stops.map(stop => Text(stop.name))
 }

@@ -4,7 +4,8 @@ import tasks
 import test_tabs { BrowserTab, css }
 import server/scenarios { TestClient, kill, start, wait }
 import ./account { joined }
-import ./fixtures { drafted, published }
+import ./diversions { publish_market }
+import ./fixtures { drafted, published, published_example }
 import ./main { play }
 import ./publishing
 import ./seeking { ahead_of }
@@ -27,6 +28,48 @@ test "a plaque goes just as a repair that uses it is published, and as a seeker 
       })
 
       expect trail.route_of(bo).stops.size == 2 and ahead_of(trail, bo) == "awaiting repair"
+    })
+  })
+}
+
+test "a stop closes just as one seeker unlocks it, and as another sets out" {
+  set_time_limit(3m)
+  play(() => {
+    simulate(only: [], () => {
+      trail = published(joined("ann"))
+      (bo, cy) = (trail.seeker("bo"), joined("cy"))
+      replies = tasks.map_index(3, i => match i {
+        0 => bo.post_call(Server.seeking.try_number(trail.id, 1, "412377", 1))
+        1 => trail.setter.post_call(Server.publishing.close_stop(trail.id, trail.chapel))
+        else => cy.post_call(Server.seeking.start(trail.id))
+      })
+
+      // He either got there first or was told of the change, and it cost him no try.
+      is_told = replies[0].contains("The route has changed")
+      expect trail.route_of(bo).stops.size == if is_told { 1 } else { 2 }
+      expect trail.route_of(bo).heading?.has_changed == is_told
+      expect [bo, cy].all(seeker => trail.try_number(seeker, "412377") == :wrong(4))
+    })
+  })
+}
+
+test "a seeker unlocks a stop just as a formula that would strand them there is published" {
+  set_time_limit(3m)
+  play(() => {
+    simulate(only: [], () => {
+      trail = published_example(joined("ann"))
+      bo = trail.seeker("bo", 2)
+      _ = publish_market(trail)
+      trail.lose(trail.bell)
+      trail.set_formula("ropewalk", "L × 215 + 1451")
+      publishing = Server.publishing.publish(trail.id, Seen.of(trail.workbench().revision))
+      replies = tasks.map_index(2, i => match i {
+        0 => trail.setter.post_call(publishing)
+        else => bo.post_call(Server.seeking.try_number(trail.id, 2, "410381", 2))
+      })
+
+      // The publishing is refused if it comes first, so his number works either way.
+      expect replies[1].contains("unlocked") and trail.route_of(bo).stops.size == 3
     })
   })
 }

@@ -4,9 +4,11 @@ import server/backend { Tx, User }
 import ../share/course { Course, is_closing, is_marking, leads_to }
 import ../share/formula { Reading, look_up }
 import ./access
+import ./impact
 import ./letters
 import ./plaques
 import ./reports
+import ./route
 import ./state { Draft, Edition, Message, Repair, State, Trail }
 import ./stops
 import ./withdrawal { is_diversion, is_withdrawal, without_plaque, without_stop }
@@ -51,6 +53,16 @@ export mutation publish(
     }
   }
 
+  // Nor is a seeker who had a formula sent to a stop that has none.
+  claim if succeeds and old db.edition(id) is some(was) and db.edition(id) is some(now) {
+    every seeker_id: Text {
+      if db.walks.row((id, seeker_id)) is some(walk)
+          and route.so_far(was, walk).ahead is :puzzle(_) {
+        route.so_far(now, walk).ahead is not :awaiting_repair
+      }
+    }
+  }
+
   // A stop that goes on waiting keeps its broken formula in her draft, and what was withdrawn.
   claim if succeeds and old db.edition(id) is some(was) {
     db.draft(id)?.course == (old db.draft(id))?.course
@@ -67,12 +79,13 @@ export mutation publish(
     db.trails.row(id)?.open_stops() == db.edition(id)?.course.open_stops()
   }
 
-  // A setter whose draft is ready isn't refused.
+  // A setter whose draft is ready isn't refused, unless it would leave such a seeker waiting.
   claim if access.has_set(old db, user, id)
       and (old db.editions.row(id)?.owner else user.id) == user.id
       and old db.draft(id) is some(ready)
       and ready.revision == revision.value
-      and ready.course.is_ready((old db.edition(id))?.course) {
+      and ready.course.is_ready((old db.edition(id))?.course)
+      and not would_strand(old db, id, ready.course) {
     succeeds
   }
 
@@ -82,6 +95,14 @@ export mutation publish(
   if draft.course.obstacle(present?.course) is some(obstacle) { fail calls.invalid(obstacle) }
 
   course = draft.course.without_wrong_formulas()
+  if present is some(earlier)
+      and impact.stranding(impact.parties_on(db, user, id), earlier.course, course)
+        is some(position) {
+    fail calls.invalid(
+      "Stop {position + 1}, {course.stops[position].name}, needs a formula that works, or a seeker who has one now would be left waiting."
+    )
+  }
+
   edition = next_edition(present, course, Repair { at: tx.now, message })
   db.save_edition(id, user.id, edition)
   prove db.edition(id) is some(saved) and identical(saved.course, course)
@@ -97,6 +118,13 @@ export mutation publish(
   }
 
   count_on_cover(edit db, user, id, course)
+}
+
+spec fn would_strand(db: State, id: Text, draft: Course) -> Bool {
+  db.edition(id) is some(was) and any seeker_id: Text {
+    db.walks.row((id, seeker_id)) is some(walk)
+      and impact.is_stranded(was.stops_reached(walk), was.course, draft.without_wrong_formulas())
+  }
 }
 
 fn count_on_cover(edit db: State, user: User, id: Str, course: Course) {
