@@ -53,6 +53,7 @@ section:has(> .trail-cards) input[type=search] { flex: 0 1 16rem; max-width: 16r
 .stop-heading > div { flex: 1; min-width: 0; margin-inline-start: .6rem }
 .stop-heading h2 { font-family: var(--font-heading); font-size: 1.25rem }
 .waymark { flex: none; display: grid; place-items: center; width: 2.25rem; height: 2.25rem; border-radius: 50%; background: var(--primary); color: var(--primary-foreground); font-weight: 700 }
+.stop-heading.closed .waymark { background: var(--muted); color: var(--muted-foreground); text-decoration: line-through }
 .grid-number { color: var(--muted-foreground); font-variant-numeric: tabular-nums }
 .directions { white-space: pre-line }
 

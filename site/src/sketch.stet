@@ -7,6 +7,16 @@ const margin = 36.0
 pub data Step { east: Int, north: Int }
 pub data Point { x: F64, y: F64 }
 
+// What sets a stop apart, on its card and on the map. Only its setter sees the last two.
+pub table Mark | label: Str {
+  closed       | "Closed"
+  added        | "Not published yet"
+  reopened     | "Reopens when you publish"
+}
+
+// The path goes round a pin that's bypassed.
+pub data Pin { grid: Grid, mark: Mark? = none, is_bypassed: Bool = false }
+
 // `square` is the side of a ruled square, and `scale` is the map's units for each grid step.
 pub data Sketch { points: List<Point>, scale: F64, square: Int }
 

@@ -6,3 +6,7 @@ text { fill: var(--muted-foreground); font-size: 12px; font-weight: 700 }
 .pin { fill: var(--primary-foreground); text-anchor: middle; dominant-baseline: central }
 .legs { padding: 0; list-style: none }
 .legs:not(:has(li)) { display: none }
+.closed circle { fill: var(--muted); stroke: var(--destructive) }
+.closed .pin { fill: var(--muted-foreground); text-decoration: line-through }
+.unpublished circle { fill: var(--card); stroke: var(--primary-text); stroke-dasharray: 4 3 }
+.unpublished .pin { fill: var(--primary-text) }

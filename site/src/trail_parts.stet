@@ -1,13 +1,19 @@
 // The pieces that a trail is drawn with, for setters and seekers alike.
 import /share/grid { Grid }
+import ./sketch { Mark }
 
 // `children` are the buttons at its end.
-pub view StopHeading(number: Int, name: Str, grid_number: Grid, children: view()) {
-  <div class="stop-heading">
+pub view StopHeading(number: Int, name: Str, grid_number: Grid, mark: Mark?, children: view()) {
+  <div class="stop-heading" class.closed={mark == Mark.closed}>
     <span class="waymark">"{number}"</span>
     <div>
       <h2>{name}</h2>
       <p class="grid-number">"Grid {grid.text(grid_number)}"</p>
+      if mark is some(shown) {
+        <span class="badge stop-mark {if shown is :closed { "danger" } else { "warning" }}">
+          {shown.label}
+        </span>
+      }
     </div>
     children()
   </div>

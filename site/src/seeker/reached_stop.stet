@@ -3,13 +3,13 @@ import widgets/dialog
 import /src/reports
 import /src/route { ShownPlaque, ShownStop }
 import /src/seeking { Progress }
-import ../sketch { step_between }
+import ../sketch { Mark, step_between }
 import ../trail_parts { PlaqueFrame, StopHeading }
 import ./notes { ClueWithNote }
 
 pub view ReachedStop(trail_id: Text, progress: Progress, stop: ShownStop, number: Int) {
   <article class="card stack stop">
-    <StopHeading number={number} name={stop.name} grid_number={stop.grid}/>
+    <StopHeading number={number} name={stop.name} grid_number={stop.grid} mark={mark_of(stop)}/>
     if progress.route.stops.get(number - 2) is some(previous) {
       <p class="bearing">
         "From {previous.name}, it's {step_between(previous.grid, stop.grid).text()}."
@@ -31,6 +31,10 @@ pub view ReachedStop(trail_id: Text, progress: Progress, stop: ShownStop, number
       </PlaqueFrame>
     }
   </article>
+}
+
+pub fn mark_of(stop: ShownStop) -> Mark? {
+  if stop.is_closed { Mark.closed } else { none }
 }
 
 view ReportButton(trail_id: Text, plaque: ShownPlaque) {

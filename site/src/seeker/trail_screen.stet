@@ -3,8 +3,9 @@ import icons { Icon }
 import /src/listing { Listing }
 import /src/seeking { Progress }
 import ../layout { Shell }
+import ../sketch { Pin }
 import ../sketch_map { SketchMap }
-import ./reached_stop { ReachedStop }
+import ./reached_stop { ReachedStop, mark_of }
 import ./way_on { Finish, WayOn }
 
 view TrailScreen(id: Text) at "/trails/{id}" in Shell {
@@ -76,6 +77,11 @@ view WalkSoFar(trail: Listing, progress: Progress) {
         }
       }
     </div>
-    <aside><SketchMap title="Your walk so far" grids={@stops.map(stop => stop.grid)}/></aside>
+    <aside>
+      <SketchMap
+        title="Your walk so far"
+        pins={@stops.map(stop => Pin { grid: stop.grid, mark: mark_of(stop) })}
+      />
+    </aside>
   </div>
 }

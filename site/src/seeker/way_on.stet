@@ -18,13 +18,23 @@ pub view WayOn(trail: Listing, progress: Progress, heading: Heading) {
   <div class="card stack way-on">
     <h2><Icon name={icons.lock}/>"Where is stop {@reached + 1}?"</h2>
     <div class="stack" aria-live="polite">
+      if heading.has_changed {
+        <p class="alert warning route-notice">
+          "The route has changed, so your next stop is a different one. You keep all of your stops and notes."
+        </p>
+      }
+      if heading.is_back {
+        <p class="alert warning route-notice">
+          "You need to go back for a clue, at a stop that wasn't on the route when you passed."
+        </p>
+      }
       if progress.route.ahead is :puzzle(puzzle) {
         if puzzle.repair is some(repair) { <RepairNotice repair={repair} setter={trail.setter}/> }
         <FormulaText text={puzzle.formula.text()}/>
         <Working formula={puzzle.formula} notes={progress.notes}/>
       } else {
         <p class="alert warning">
-          "A plaque has gone, so {trail.setter} is repairing this formula. The new one will appear here, and your progress is safe. If you already have the number, you can use it."
+          "A plaque has gone or a stop has closed, so {trail.setter} is repairing this formula. The new one will appear here, and your progress is safe. If you already have the number, you can use it."
         </p>
       }
     </div>

@@ -3,9 +3,10 @@ import calls
 import icons { Icon }
 import extra/sortable { Sortable }
 import widgets/dialog
-import /share/course { Stop }
+import /share/course { Course, Stop }
 import /src/setting { Workbench }
 import /src/stops
+import ../sketch { Mark, Pin }
 import ../sketch_map { SketchMap }
 import ../trail_parts { StopHeading }
 import ./formula_box { FormulaBox }
@@ -35,7 +36,14 @@ pub view RouteTab(bench: Workbench) {
       }
     </div>
     <aside class="stack">
-      <SketchMap title="The route" grids={bench.course.stops.map(stop => stop.grid)}/>
+      <SketchMap
+        title="The route"
+        pins={bench.course.stops.map(stop => Pin {
+          grid: stop.grid,
+          mark: mark_of(stop, bench.published),
+          is_bypassed: stop.is_closed,
+        })}
+      />
       if bench.status == :draft and bench.course.stops.size > 1 { <StopOrder bench={bench}/> }
     </aside>
   </div>
@@ -44,12 +52,25 @@ pub view RouteTab(bench: Workbench) {
   }
 }
 
+// Before a first publishing no stop is marked, since they're all alike.
+pub fn mark_of(stop: Stop, published: Course?) -> Mark? {
+  course = try published
+  if stop.is_closed { return Mark.closed }
+  if course.has_open(stop.id) { return none }
+  if course.stop_ids().has(stop.id) { Mark.reopened } else { Mark.added }
+}
+
 view StopCard(bench: Workbench, stop: Stop, position: Size) {
   var is_editing = false
   var is_adding_plaque = false
 
   <article class="card stack stop">
-    <StopHeading number={position + 1} name={stop.name} grid_number={stop.grid}>
+    <StopHeading
+      number={position + 1}
+      name={stop.name}
+      grid_number={stop.grid}
+      mark={mark_of(stop, bench.published)}
+    >
       <button class="ghost icon" aria-label="Edit {stop.name}" on.click={@is_editing = true}>
         <Icon name={icons.pencil}/>
       </button>
