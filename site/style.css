@@ -57,6 +57,8 @@ section:has(> .trail-cards) input[type=search] { flex: 0 1 16rem; max-width: 16r
 .grid-number { color: var(--muted-foreground); font-variant-numeric: tabular-nums }
 .directions { white-space: pre-line }
 
+.add-between { align-self: start; justify-self: start; margin-inline-start: clamp(.5rem, 4vw, 2.4rem) }
+
 /* Plaques and clues */
 
 .plaque { display: grid; gap: .5rem; padding: .6rem .85rem .85rem; border: 1px solid var(--brass); border-radius: var(--radius); background: color-mix(in srgb, var(--brass) 22%, var(--card)) }

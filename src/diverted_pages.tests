@@ -1,9 +1,14 @@
 // What the pages show of a trail that's diverted.
 import test_tabs { css }
 import server/scenarios { wait }
-import ./diversions { Walkers, customs_by_market, publish_market, to_market, underway }
+import ./account { joined }
+import ./diversions {
+  Walkers, customs_by_market, past_chapel, publish_market, to_chapel, to_market, underway,
+}
+import ./fixtures { published_example }
 import ./main { play }
 import ./notebook
+import ./seeking { ahead_of }
 
 with scenarios, test_tabs
 
@@ -81,5 +86,74 @@ test "a seeker who is sent back has her stops numbered and mapped as she reached
 
     expect ed.open_tab("/").texts(css(".standing")) == ["Finished"]
     expect ed.open_tab("/trails/{trail.id}").is_visible("Stop 5 of 5")
+  })
+}
+
+// ## The setter
+
+test "she closes a stop, repairs the way round it, and reopens it" {
+  play(() => {
+    Walkers { trail, bo, .. } = underway()
+    tab = trail.setter.open_tab("/set/{trail.id}")
+    expect not tab.is_visible("Close Old Quay") and not tab.is_visible("Close The Beacon")
+    tab.click("Close Sailors' Chapel")
+    expect tab.is_visible(
+      "Seekers will go round it at once. 1 formula will be withdrawn, and you'll be offered repairs."
+    )
+    expect ahead_of(trail, bo) == to_chapel
+    tab.click("Close stop")
+    expect tab.texts(css(".closed h2")) == ["Sailors' Chapel"]
+      and tab.texts(css(".closed .pin")) == ["2"]
+    expect tab.texts(css(".legs li")) == [
+      "1 to 3: 600 m north",
+      "3 to 4: 400 m northeast",
+      "4 to 5: 500 m southeast",
+      "Stop 2: Closed",
+    ]
+    expect tab.texts(css(".leg-title")) == ["To stop 3", "To stop 4", "To stop 5"]
+    expect tab.is_visible("Clue C is at Sailors' Chapel, which is closed.")
+    expect tab.is_visible("1 formula is withdrawn until you publish a repair.")
+
+    tab.click("Use {past_chapel}")
+    tab.click("Publish repair")
+    expect tab.count(css(".still-waiting")) == 0
+    tab.click("Publish now")
+    expect tab.is_visible("Seekers have the latest version.") and ahead_of(trail, bo) == past_chapel
+
+    tab.click("Reopen Sailors' Chapel")
+    expect tab.texts(css(".stop-mark")) == ["Reopens when you publish"]
+    expect tab.texts(css(".unpublished .pin")) == ["2"] and ahead_of(trail, bo) == past_chapel
+    tab.click("Publish")
+    tab.click("Publish now")
+    expect tab.count(css(".stop-mark")) == 0 and ahead_of(trail, bo) == to_chapel
+  })
+}
+
+test "she adds a stop to a published trail, moves it and removes it" {
+  play(() => {
+    trail = published_example(joined("ann"))
+    tab = trail.setter.open_tab("/set/{trail.id}")
+    expect not tab.is_visible("Add a stop before Old Quay") and not tab.is_visible("Order of stops")
+    tab.click("Add a stop before Sailors' Chapel")
+    tab.type("Name", "Fish Market")
+    tab.type("Grid number", "411 376")
+    tab.click("Add stop")
+    expect tab.texts(css(".stop h2"))[..3] == ["Old Quay", "Fish Market", "Sailors' Chapel"]
+    expect tab.texts(css(".stop-mark")) == ["Not published yet"]
+    expect tab.texts(css(".unpublished .pin")) == ["2"]
+    expect tab.is_disabled("Publish")
+      and tab.is_visible("Stop 2, Fish Market, needs a formula that works.")
+    expect not tab.is_visible("Close Fish Market") and not tab.is_visible("Remove Sailors' Chapel")
+
+    tab.focus("Move Fish Market")
+    for key in ["space", "down", "space"] { tab.press(key) }
+    expect tab.texts(css(".stop h2"))[..3] == ["Old Quay", "Sailors' Chapel", "Fish Market"]
+    tab.focus("Move The Ropewalk")
+    for key in ["space", "down", "space"] { tab.press(key) }
+    expect tab.is_visible("That stop has been published, so it can't be moved or removed.")
+
+    tab.click("Remove Fish Market")
+    tab.click("Remove")
+    expect tab.is_visible("Seekers have the latest version.")
   })
 }

@@ -183,6 +183,7 @@ test "whatever is being typed at a reload is put back or quoted" with test_tabs 
       (trail.seeker("bo", 2), "/trails/{trail.id}", none),
       (ann, "/set", "New trail"),
       (ann, "/set/{trail.id}", "Publish"),
+      (ann, "/set/{trail.id}", "Add a stop before The Beacon"),
       (ann, "/set/{draft.id}?tab=cover", none),
       (ann, "/set/{draft.id}", "Add a stop"),
       (ann, "/set/{draft.id}", "Edit Old Quay"),

@@ -1,4 +1,4 @@
-import test_tabs { css }
+import test_tabs { css, role }
 import server/scenarios { kill, start, wait }
 import ../share/course { formula_from, three_stops }
 import ../share/details { formula_text }
@@ -221,7 +221,8 @@ test "a setter publishes a trail, loses a plaque and publishes the repair" with 
     tab = trail.setter.open_tab("/set/{trail.id}")
     tab.click("Publish")
     tab.click("Publish now")
-    expect tab.is_visible("Seekers have the latest version.") and not tab.is_visible("Add a stop")
+    expect tab.is_visible("Seekers have the latest version.")
+      and not tab.is_visible(role(:button, "Add a stop"))
 
     tab.click("Mark Bench as gone")
     expect tab.is_visible(

@@ -16,7 +16,9 @@ fn stage_of(bench: Workbench) -> Stage {
   published = bench.published else return :unpublished
   withdrawn = published.unreachable_stops().size
   if withdrawn > 0 { return :repairing(withdrawn) }
-  if published == bench.course { :up_to_date } else { :edited }
+
+  // Her draft keeps a closed stop's formula, which seekers don't have.
+  if published == bench.course.without_wrong_formulas() { :up_to_date } else { :edited }
 }
 
 // `on.show` asks for the formula that leads to the stop at that position.
@@ -117,7 +119,7 @@ view PublishDialog(bench: Workbench, on.close) {
     >
       <p>
         if bench.published is none {
-          "Anyone will be able to start this trail. You can go on correcting it, but you won't be able to add, remove or reorder its stops."
+          "Anyone will be able to start this trail. You can go on correcting it, and add or close stops between the first and the last, but you won't be able to remove or reorder its stops."
         } else {
           "Seekers who are underway will see this at once. They keep every stop that they've unlocked."
         }

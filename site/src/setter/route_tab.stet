@@ -4,6 +4,8 @@ import icons { Icon }
 import extra/sortable { Sortable }
 import widgets/dialog
 import /share/course { Course, Stop }
+import /share/formula { look_up }
+import /src/publishing
 import /src/setting { Workbench }
 import /src/stops
 import ../sketch { Mark, Pin }
@@ -17,6 +19,7 @@ import ./stop_dialogs { EditStopDialog, NewStopDialog }
 // allow(old-index): a position is only used for drawing, and the handlers go by ids.
 pub view RouteTab(bench: Workbench) {
   var is_adding = false
+  live can_reorder = bench.course.stops.any(stop => not is_published(stop, bench.published))
 
   <div class="with-aside">
     <div class="stack">
@@ -26,7 +29,10 @@ pub view RouteTab(bench: Workbench) {
         </p>
       }
       for position, stop in bench.course.stops {
-        if position > 0 {
+        if position > 0 and bench.status != :draft {
+          <AddStopBefore trail_id={bench.id} next={stop}/>
+        }
+        if position > 0 and not stop.is_closed {
           <FormulaBox bench={bench} stop={stop} position={position}/>
         }
         <StopCard bench={bench} stop={stop} position={position}/>
@@ -44,12 +50,31 @@ pub view RouteTab(bench: Workbench) {
           is_bypassed: stop.is_closed,
         })}
       />
-      if bench.status == :draft and bench.course.stops.size > 1 { <StopOrder bench={bench}/> }
+      if @can_reorder and bench.course.stops.size > 1 { <StopOrder bench={bench}/> }
     </aside>
   </div>
   if @is_adding {
-    <NewStopDialog trail_id={bench.id} on.close={@is_adding = false}/>
+    <NewStopDialog trail_id={bench.id} before_id={none} on.close={@is_adding = false}/>
   }
+}
+
+view AddStopBefore(trail_id: Text, next: Stop) {
+  var is_adding = false
+
+  <button
+    class="ghost small add-between"
+    aria-label="Add a stop before {next.name}"
+    on.click={@is_adding = true}
+  >
+    <Icon name={icons.map_pin_plus}/>"Add a stop here"
+  </button>
+  if @is_adding {
+    <NewStopDialog trail_id={trail_id} before_id={next.id} on.close={@is_adding = false}/>
+  }
+}
+
+fn is_published(stop: Stop, published: Course?) -> Bool {
+  published is some(course) and course.stop_ids().has(stop.id)
 }
 
 // Before a first publishing no stop is marked, since they're all alike.
@@ -57,7 +82,7 @@ pub fn mark_of(stop: Stop, published: Course?) -> Mark? {
   course = try published
   if stop.is_closed { return Mark.closed }
   if course.has_open(stop.id) { return none }
-  if course.stop_ids().has(stop.id) { Mark.reopened } else { Mark.added }
+  if is_published(stop, published) { Mark.reopened } else { Mark.added }
 }
 
 view StopCard(bench: Workbench, stop: Stop, position: Size) {
@@ -74,7 +99,19 @@ view StopCard(bench: Workbench, stop: Stop, position: Size) {
       <button class="ghost icon" aria-label="Edit {stop.name}" on.click={@is_editing = true}>
         <Icon name={icons.pencil}/>
       </button>
-      if bench.status == :draft { <RemoveStop trail_id={bench.id} stop={stop}/> }
+      if not is_published(stop, bench.published) {
+        <RemoveStop trail_id={bench.id} stop={stop}/>
+      } else if stop.is_closed {
+        <button
+          class="small"
+          aria-label="Reopen {stop.name}"
+          on.click={await Server.publishing.reopen_stop(bench.id, stop.id)}
+        >
+          "Reopen"
+        </button>
+      } else if not bench.course.is_end(stop.id) {
+        <CloseStop bench={bench} stop={stop}/>
+      }
     </StopHeading>
     if not stop.directions.is_blank() { <p class="directions">{stop.directions}</p> }
     for plaque in stop.plaques { <PlaqueCard bench={bench} plaque={plaque}/> }
@@ -92,6 +129,34 @@ view StopCard(bench: Workbench, stop: Stop, position: Size) {
   if @is_editing {
     <EditStopDialog trail_id={bench.id} stop={stop} on.close={@is_editing = false}/>
   }
+}
+
+view CloseStop(bench: Workbench, stop: Stop) {
+  <button
+    class="small"
+    aria-label="Close {stop.name}"
+    on.click={
+      detail = effect_of_closing(stop, bench.published else return)
+      if await dialog.confirm("Close {stop.name}?", detail, accept: "Close stop") {
+        await Server.publishing.close_stop(bench.id, stop.id)
+      }
+    }
+  >
+    "Close"
+  </button>
+}
+
+fn effect_of_closing(stop: Stop, published: Course) -> Text {
+  answers = published.stops.first_where(it => it.id == stop.id)?.answers() else []
+  count = published.formulas.count((_, formula) => {
+    formula.letters().any(letter => look_up(answers, letter) is not none)
+  })
+
+  if count == 0 {
+    return "Seekers will go round it at once. No published formula uses its clues."
+  }
+
+  "Seekers will go round it at once. {count.with_noun("formula", "formulas")} will be withdrawn, and you'll be offered repairs."
 }
 
 view RemoveStop(trail_id: Text, stop: Stop) {
@@ -136,7 +201,13 @@ view StopOrder(bench: Workbench) {
     >
       view row(stop) { {stop.name} }
     </Sortable>
-    <small class="muted">"Drag to reorder. The order is fixed once you publish."</small>
+    <small class="muted">
+      if bench.status == :draft {
+        "Drag to reorder. A stop can't be moved once it's published."
+      } else {
+        "Drag a stop that isn't published yet to anywhere between the first and the last."
+      }
+    </small>
   </div>
 }
 

@@ -5,7 +5,8 @@ import /share/details { StopDetails }
 import /src/stops
 import ../layout { Field, FormButtons, FormDialog, LongField }
 
-pub view NewStopDialog(trail_id: Text, on.close) {
+// The stop goes last if `before_id` is none.
+pub view NewStopDialog(trail_id: Text, before_id: Text?, on.close) {
   var draft = Draft<StopDetails>.blank()
 
   <FormDialog title="A new stop" on.close={on.close()}>
@@ -13,7 +14,7 @@ pub view NewStopDialog(trail_id: Text, on.close) {
       edits={edit @draft}
       key={trail_id}
       on.submit={
-        _ = await Server.stops.add(trail_id, form)
+        _ = await Server.stops.add(trail_id, form, before_id: before_id)
         on.close()
       }
     >
