@@ -95,6 +95,7 @@ section:has(> .trail-cards) input[type=search] { flex: 0 1 16rem; max-width: 16r
 .publish-bar > div { flex: 1 1 16rem }
 .publish-bar .link { height: auto; white-space: normal; text-align: start; overflow-wrap: anywhere }
 .publish-bar.urgent { border-color: var(--destructive); background: color-mix(in srgb, var(--destructive) 7%, var(--card)) }
+.route-changes { margin-block: 0; font-weight: 600; overflow-wrap: anywhere }
 .still-waiting { display: grid; gap: .25rem; overflow-wrap: anywhere }
 .still-waiting > * { margin-block: 0 }
 @media (min-width: 56rem) {

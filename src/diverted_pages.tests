@@ -3,9 +3,11 @@ import test_tabs { css }
 import server/scenarios { wait }
 import ./account { joined }
 import ./diversions {
-  Walkers, customs_by_market, past_chapel, publish_market, to_chapel, to_market, underway,
+  Walkers, add_market, customs_by_market, past_chapel, publish_market, to_chapel, to_market,
+  underway,
 }
 import ./fixtures { published_example }
+import ./formulas
 import ./main { play }
 import ./notebook
 import ./seeking { ahead_of }
@@ -124,6 +126,7 @@ test "she closes a stop, repairs the way round it, and reopens it" {
     expect tab.texts(css(".stop-mark")) == ["Reopens when you publish"]
     expect tab.texts(css(".unpublished .pin")) == ["2"] and ahead_of(trail, bo) == past_chapel
     tab.click("Publish")
+    expect tab.texts(css(".route-changes li")) == ["Reopens Sailors' Chapel"]
     tab.click("Publish now")
     expect tab.count(css(".stop-mark")) == 0 and ahead_of(trail, bo) == to_chapel
   })
@@ -155,5 +158,81 @@ test "she adds a stop to a published trail, moves it and removes it" {
     tab.click("Remove Fish Market")
     tab.click("Remove")
     expect tab.is_visible("Seekers have the latest version.")
+  })
+}
+
+test "the dialog names a new stop, and counts the unfinished seekers who would have to go back" {
+  play(() => {
+    Walkers { trail, .. } = underway()
+    market = add_market(trail)
+    trail.set_formula(market, to_market)
+    tab = trail.setter.open_tab("/set/{trail.id}")
+    tab.click("Publish")
+    expect tab.texts(css(".route-changes li")) == ["Adds Fish Market"]
+    expect tab.is_visible("0 seekers would have to go back for a missed stop, now or later.")
+    tab.click("Publish now")
+
+    trail.set_formula("customs", customs_by_market)
+    tab.reload()
+    tab.click("Publish")
+    expect tab.count(css(".route-changes")) == 0
+    expect tab.is_visible("2 seekers would have to go back for a missed stop, now or later.")
+  })
+}
+
+test "the dialog says which stop needs a formula, if a seeker would be left waiting for it" {
+  play(() => {
+    Walkers { trail, .. } = underway()
+    _ = publish_market(trail)
+    trail.lose(trail.bell)
+    trail.set_formula("ropewalk", "L × 215 + 1451")
+    tab = trail.setter.open_tab("/set/{trail.id}")
+    tab.click("Publish repair")
+    tab.click("Publish now")
+    expect tab.has_text(css("dialog"), "Stop 2, Fish Market, needs a formula that works")
+  })
+}
+
+test "a proposal says if it would send anyone back for a missed stop" {
+  play(() => {
+    Walkers { trail, .. } = underway()
+    _ = publish_market(trail)
+    trail.close("chapel")
+
+    // Cy missed the market and has the Ropewalk ahead of her. Di and Ed are past it.
+    proposals = trail.setter.send(Server.formulas.suggest(trail.id, "ropewalk"))
+    expect proposals.all(it => it.sent_back == Int(it.text.contains("L")))
+    tab = trail.setter.open_tab("/set/{trail.id}")
+    expect tab.texts(css(".suggestions .badge.danger"))[0]
+      == "Sends 1 seeker back for a missed stop"
+    expect not tab.is_visible("No going back")
+
+    trail.lose(trail.workbench().course.stops[1].plaques[0].id)
+    expect trail.setter.send(Server.formulas.suggest(trail.id, "ropewalk")).map(it => it.sent_back)
+      == [0, 0, 0]
+  })
+}
+
+test "her list has each seeker's latest and next stop, and who is going back or waiting" {
+  play(() => {
+    Walkers { trail, di, .. } = underway()
+    _ = publish_market(trail)
+    trail.set_formula("customs", customs_by_market)
+    trail.publish()
+    trail.lose("Sundial")
+    tab = trail.setter.open_tab("/set/{trail.id}?tab=seekers")
+    expect tab.texts(css("tbody tr")) == [
+      "ed 5 The Beacon Finished now",
+      "di 3 The Ropewalk Fish Market Going back now",
+      "cy 2 Sailors' Chapel The Ropewalk Awaiting repair now",
+      "bo 1 Old Quay Fish Market Walking now",
+    ]
+
+    trail.lose(trail.bell)
+    tab.reload()
+    expect tab.texts(css("tbody tr"))[1] == "di 3 The Ropewalk Fish Market Waiting to go back now"
+    _ = trail.try_number(di, "411376")
+    tab.reload()
+    expect tab.texts(css("tbody tr"))[0] == "di 4 Fish Market Customs House Walking now"
   })
 }

@@ -7,13 +7,20 @@ import ../share/faults
 import ../share/formula { Formula }
 import ../share/formula_parser
 import ./access
+import ./impact
 import ./proposals
 import ./state { State }
 import ./stops
 
 // `working` is the formula with the answers filled in. `back_to` names a stop that seekers may have
-// to go back to.
-pub data Suggestion { key text: Text, working: Text, keeps_old_terms: Bool, back_to: Text? }
+// to go back to, and `sent_back` counts those who would have to, for a stop that they missed.
+pub data Suggestion {
+  key text: Text,
+  working: Text,
+  keeps_old_terms: Bool,
+  back_to: Text?,
+  sent_back: Int,
+}
 
 export query suggest(user: User, db: State, id: Text, stop_id: Text) -> List<Suggestion> {
   claim if succeeds { access.has_set(db, user, id) }
@@ -36,6 +43,7 @@ export query suggest(user: User, db: State, id: Text, stop_id: Text) -> List<Sug
   course = access.own_draft(db, user, id).course
   position = stops.position_of(course, stop_id)
   published_answers = access.published_answers(db, user, id)
+  parties = impact.parties_on(db, user, id)
   proposals.for_stop(course, position, published_answers).map(proposal => Suggestion {
     text: proposal.formula.text(),
     working: proposal.formula.text(answers_before(course.stops, position)),
@@ -45,6 +53,7 @@ export query suggest(user: User, db: State, id: Text, stop_id: Text) -> List<Sug
     } else {
       none
     },
+    sent_back: impact.count_sent_back_by(proposal.formula, position, parties, course),
   })
 }
 

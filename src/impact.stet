@@ -1,6 +1,7 @@
 // What publishing a draft would do to the seekers who are underway.
 import server/backend { User }
 import ../share/course { Course }
+import ../share/formula { Formula }
 import ./access
 import ./state { State }
 import ./wayfinding
@@ -43,4 +44,31 @@ pub spec fn is_stranded(stop_ids: [Text], was: Course, now: Course) -> Bool {
 fn awaited(course: Course, stop_ids: [Text]) -> Size? {
   next = try wayfinding.next_stop(course, course.positions_of(stop_ids))
   if course.formulas.has(course.stops[next].id) { none } else { next }
+}
+
+// How many would have to go back, now or later.
+pub fn count_going_back(parties: Parties, draft: Course) -> Int {
+  count_among(parties, draft, (course, reached) => wayfinding.will_go_back(course, reached))
+}
+
+pub fn count_sent_back_by(
+  formula: Formula,
+  position: Size,
+  parties: Parties,
+  draft: Course,
+) -> Int {
+  require position < draft.stops.size
+
+  count_among(parties, draft, (course, reached) => {
+    wayfinding.is_sent_back_by(formula, position, course, reached)
+  })
+}
+
+// Most seekers have missed no stop, and then there are no formulas to check.
+fn count_among(parties: Parties, draft: Course, goes_back: fn(Course, [Size]) -> Bool) -> Int {
+  placed = parties.map((stop_ids, size) => (draft.positions_of(stop_ids), size))
+  at_risk = placed.filter(((reached, _)) => wayfinding.has_missed_any(reached))
+  if at_risk.is_empty() { return 0 }
+  course = draft.without_wrong_formulas()
+  at_risk.sum(((reached, size)) => if goes_back(course, reached) { size } else { 0 })
 }

@@ -21,12 +21,12 @@ test "a setter sees where her seekers are, and who is waiting for her" with test
     tab.click("Seekers")
     expect tab.texts(css("tbody tr")) == [
       "di 3 The Beacon Finished 10 minutes ago",
-      "cy 2 Sailors' Chapel Awaiting repair 20 minutes ago",
-      "bo 1 Old Quay Walking 30 minutes ago",
+      "cy 2 Sailors' Chapel The Beacon Awaiting repair 20 minutes ago",
+      "bo 1 Old Quay Sailors' Chapel Walking 30 minutes ago",
     ]
 
     _ = trail.try_number(signed_in("bo"), "412377")
     tab.reload()
-    expect tab.texts(css("tbody tr"))[0] == "bo 2 Sailors' Chapel Awaiting repair now"
+    expect tab.texts(css("tbody tr"))[0] == "bo 2 Sailors' Chapel The Beacon Awaiting repair now"
   })
 }

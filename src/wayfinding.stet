@@ -58,6 +58,33 @@ pub fn is_behind(reached: [Size], position: Size) -> Bool {
   reached.any(other => other >= position)
 }
 
+// Whether a stop that's behind them is one that they haven't reached.
+pub fn has_missed_any(reached: [Size]) -> Bool { is_behind(reached, reached.size) }
+
+// Whether they'll have to go back, now or later, if the course stays as it is.
+pub fn will_go_back(course: Course, reached: [Size]) -> Bool {
+  stops_due(course, reached).any(position => is_behind(reached, position))
+}
+
+// Whether they'd have to go back for a clue in this formula, if it led to the stop at `position`.
+pub fn is_sent_back_by(formula: Formula, position: Size, course: Course, reached: [Size]) -> Bool {
+  require position < course.stops.size
+
+  lacking(formula, course.stops[..position], reached).any(needed => is_behind(reached, needed))
+    and stops_due(course, reached).has(position)
+}
+
+// Every stop that they have yet to unlock, if the course stays as it is.
+fn stops_due(course: Course, reached: [Size]) -> Set<Size> {
+  var due = Set.of(open_ahead(course, reached))
+  for position in reverse 0..course.stops.size {
+    if not due.has(position) { continue }
+    for needed in needed_first(course, reached, position) { due.add(needed) }
+  }
+
+  due
+}
+
 // The stops that they have to reach before they can work out the formula for this one.
 fn needed_first(course: Course, reached: [Size], position: Size) -> List<Size> {
   require position < course.stops.size

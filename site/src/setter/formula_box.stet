@@ -137,9 +137,14 @@ view Merits(suggestion: Suggestion) {
     if suggestion.keeps_old_terms {
       <span class="badge primary">"Keeps part of your formula"</span>
     }
+    if suggestion.sent_back > 0 {
+      <span class="badge danger">
+        "Sends {suggestion.sent_back.with_noun("seeker", "seekers")} back for a missed stop"
+      </span>
+    }
     if suggestion.back_to is some(name) {
       <span class="badge warning">"Needs a clue from back at {name}"</span>
-    } else {
+    } else if suggestion.sent_back == 0 {
       <span class="badge">"No going back"</span>
     }
   </p>

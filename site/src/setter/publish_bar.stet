@@ -6,6 +6,7 @@ import widgets/toasts
 import /share/course { Course, Stop }
 import /share/details { formula_text }
 import /src/publishing
+import /src/seekers
 import /src/setting { Workbench }
 import ../layout { FormButtons, FormDialog, LongField }
 import ../trail_parts { FormulaText }
@@ -124,6 +125,7 @@ view PublishDialog(bench: Workbench, on.close) {
           "Seekers who are underway will see this at once. They keep every stop that they've unlocked."
         }
       </p>
+      if bench.published is some(earlier) { <RouteChanges bench={bench} published={earlier}/> }
       for stop in @repaired {
         <div>
           <small class="muted">"To {stop.name}"</small>
@@ -148,4 +150,25 @@ view PublishDialog(bench: Workbench, on.close) {
       <FormButtons submit="Publish now" on.cancel={on.close()}/>
     </form>
   </FormDialog>
+}
+
+view RouteChanges(bench: Workbench, published: Course) {
+  live going_back = Server.seekers.count_going_back(bench.id)
+  live opening =
+    bench.course.stops.filter(stop => not (stop.is_closed or published.has_open(stop.id)))
+
+  if not @opening.is_empty() {
+    <ul class="route-changes">
+      for stop in @opening {
+        <li>
+          if published.stop_ids().has(stop.id) { "Reopens {stop.name}" } else { "Adds {stop.name}" }
+        </li>
+      }
+    </ul>
+  }
+  if @going_back is some(count) and (count > 0 or not @opening.is_empty()) {
+    <p class="going-back" class.alert={count > 0} class.warning={count > 0}>
+      "{count.with_noun("seeker", "seekers")} would have to go back for a missed stop, now or later."
+    </p>
+  }
 }

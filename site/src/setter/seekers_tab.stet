@@ -9,6 +9,7 @@ pub view SeekersTab(trail_id: Text) {
     column("name", "Seeker"),
     column("reached", "Stop"),
     column("stop", "Place"),
+    column("next_stop", "Next"),
     column("standing", "Status", filter: true),
     column("arrived", "Unlocked"),
   ]
@@ -28,6 +29,8 @@ pub view SeekersTab(trail_id: Text) {
 view StandingBadge(standing: Standing) {
   match standing {
     :walking => <span class="badge">"Walking"</span>
+    :going_back => <span class="badge warning">"Going back"</span>
+    :waiting_to_go_back => <span class="badge danger">"Waiting to go back"</span>
     :awaiting_repair => <span class="badge danger">"Awaiting repair"</span>
     :finished => <span class="badge success">"Finished"</span>
   }
