@@ -1,7 +1,7 @@
 // Closing, reopening and adding stops while people are walking.
-import calls { Seen }
+import calls { Edit, Seen }
 import server/scenarios { TestClient, kill, start, stored_rows }
-import ../share/details { formula_text }
+import ../share/details { StopDetails, formula_text }
 import ./account { joined }
 import ./fixtures { Harbor, drafted, plaque_of, published_example }
 import ./formulas
@@ -163,6 +163,18 @@ test "a discard undoes a reopening, and a reopened stop needs a right formula" {
     // That's the stop that Bo was given at the start, so his notice has gone.
     expect state_of(trail, bo) == "1 of 5: A × 218 + 1011"
     expect live_formulas(trail) == ["A × 218 + 1011", to_ropewalk, to_customs, to_beacon]
+  })
+}
+
+test "editing a closed stop doesn't reopen it" {
+  play(() => {
+    trail = published_example(joined("ann"))
+    trail.close("chapel")
+    was = StopDetails(trail.workbench().course.stops[1])
+    fenced = StopDetails { ..was, directions: "It's fenced off until May." }
+    _ = trail.setter.send(Server.stops.change(trail.id, "chapel", Edit.of(was, fenced)))
+    trail.publish()
+    expect state_of(trail, trail.seeker("bo")) == "1 of 4: awaiting repair"
   })
 }
 

@@ -70,7 +70,8 @@ export mutation change(
   var draft = access.own_draft(db, user, id)
   position = position_of(draft.course, stop_id)
   saved = draft.course.stops[position]
-  changed = details.over(StopDetails(saved)).to_stop(stop_id, saved.plaques)
+  typed = details.over(StopDetails(saved)).to_stop(stop_id, saved.plaques)
+  changed = Stop { ..typed, is_closed: saved.is_closed }
   draft.course.stops[position] = changed
   access.save_draft(edit db, user, id, draft)
   StopDetails(changed)
