@@ -6,29 +6,60 @@ import server/scenarios { TestClient, kill, start }
 import ../share/details { PlaqueDetails, StopDetails, formula_text }
 import ../share/formula { Number }
 import ./account { joined }
-import ./fixtures { Harbor, published }
+import ./diversions { state_of }
+import ./fixtures { Harbor, plaque_of, published }
 import ./formulas
 import ./main { play }
 import ./notebook
 import ./plaques
 import ./publishing
-import ./seeking { ahead_of }
+import ./seekers
+import ./seeking
 import ./stops
 
 with scenarios
 
-type Sign = bell | bench | tablet
-type Leg = to_chapel | to_beacon
+// The market and the inn aren't on the trail until she adds them.
+table Place | title: Str        | number: Int {
+  quay      | "Old Quay"        | 409_375
+  chapel    | "Sailors' Chapel" | 412_377
+  beacon    | "The Beacon"      | 415_381
+  market    | "Fish Market"     | 511_376
+  inn       | "The Inn"         | 616_382
+}
+
+table Sign | title: Str {
+  bell     | "Fog bell"
+  bench    | "Bench"
+  tablet   | "Tablet"
+  scales   | "Scales"
+  board    | "Board"
+}
+
+table NewPlace | place: Place | sign: Sign | answer: Number {
+  market       | :market      | :scales    | 1902
+  inn          | :inn         | :board     | 1750
+}
+
 type Seeker = bo | cy
 type Jotting = published_answer | drafted_answer | blank
-type Guess = published_number | drafted_number
+type Guess = published_number | drafted_number | number_of(Place)
+
+type Diversion =
+  | close(Place)
+  | reopen(Place)
+  | add(NewPlace, before: Place)
+  | reorder(Place, before: Place)
+  | drop(Place)
+  | rewrite(Place)
 
 type Action =
   | lose(Sign)
   | bring_back(Sign)
   | remove(Sign)
   | change_answer(Sign)
-  | move_stop(Leg)
+  | move_stop(Place)
+  | divert(Diversion)
   | take_proposals
   | publish
   | repair_and_publish
@@ -39,64 +70,83 @@ type Action =
 
 type Actions = List<Action> where it.size <= 20
 
-data ModelClue { sign: Sign, stop: Int, letter: Text, answer: Int, is_gone: Bool = false }
-
-// Leg 0 leads to the second stop, and leg 1 to the third.
-data ModelLeg { number: Int, formula: Text? }
-data ModelCourse { clues: List<ModelClue>, legs: List<ModelLeg> }
-data ModelWalk { reached: Int, misses: Int = 0 }
+data ModelClue { sign: Sign, place: Place, letter: Text, answer: Int, is_gone: Bool = false }
+data ModelStop { place: Place, number: Int, formula: Text? = none, is_closed: Bool = false }
+data ModelCourse { clues: List<ModelClue>, stops: List<ModelStop> }
+data ModelWalk { reached: List<Place>, given: Place?, misses: Int = 0 }
 data ModelNote { seeker: Seeker, letter: Text, number: Int, is_stale: Bool = false }
 
-// `last_used` has the clues that each leg's last published formula used, as they were then.
+// A stop's last published formula, and the clues that it used, as they were then.
+data LastFormula { text: Text?, used: List<ModelClue> }
+
 data Model {
   draft: ModelCourse,
   shown: ModelCourse,
-  last_published: List<ModelLeg>,
-  last_used: List<List<ModelClue>>,
+  last_published: Map<Place, LastFormula>,
   walks: List<ModelWalk>,
   notes: List<ModelNote> = [],
+  letters_used: Int = 4,
 }
 
 const harbor = ModelCourse {
   clues: [
-    ModelClue { sign: :bell, stop: 0, letter: "A", answer: 1887 },
-    ModelClue { sign: :bench, stop: 0, letter: "B", answer: 12 },
-    ModelClue { sign: :tablet, stop: 1, letter: "C", answer: 1921 },
-    ModelClue { sign: :tablet, stop: 1, letter: "D", answer: 34 },
+    ModelClue { sign: :bell, place: :quay, letter: "A", answer: 1887 },
+    ModelClue { sign: :bench, place: :quay, letter: "B", answer: 12 },
+    ModelClue { sign: :tablet, place: :chapel, letter: "C", answer: 1921 },
+    ModelClue { sign: :tablet, place: :chapel, letter: "D", answer: 34 },
   ],
-  legs: [
-    ModelLeg { number: 412_377, formula: "A × 218 + B × 84 + 3" },
-    ModelLeg { number: 415_381, formula: "A × 200 + C × 19 + D × 43 + 20" },
+  stops: [
+    ModelStop { place: :quay, number: 409_375 },
+    ModelStop { place: :chapel, number: 412_377, formula: "A × 218 + B × 84 + 3" },
+    ModelStop { place: :beacon, number: 415_381, formula: "A × 200 + C × 19 + D × 43 + 20" },
   ],
 }
 
-fn ModelCourse.readable(self, leg: Int) -> List<ModelClue> {
-  @clues.filter(clue => clue.stop <= leg and not clue.is_gone)
+fn ModelCourse.find(self, place: Place) -> Size? { @stops.find_where(stop => stop.place == place) }
+fn ModelCourse.at(self, place: Place) -> Size { @find(place) else panic("it's on the trail") }
+
+fn ModelCourse.clues_at(self, places: [Place]) -> List<ModelClue> {
+  places.flat_map(place => @clues.filter(clue => clue.place == place))
+}
+
+fn ModelCourse.readable(self, at: Size) -> List<ModelClue> {
+  open = @stops[..at].filter(stop => not stop.is_closed).map(stop => stop.place)
+  @clues_at(open).filter(clue => not clue.is_gone)
 }
 
 // Works the formula out as a seeker would, from the plaques that they can find.
-fn ModelCourse.can_walk(self, leg: Int) -> Bool {
-  formula = @legs[leg].formula else return false
+fn ModelCourse.can_walk(self, at: Size) -> Bool {
+  formula = @stops[at].formula else return false
   var total = 0
   for term in formula.split_text(" + ") {
     var product = 1
     for factor in term.split_text(" × ") {
-      read_out = @readable(leg).first_where(clue => clue.letter == factor)?.answer
+      read_out = @readable(at).first_where(clue => clue.letter == factor)?.answer
       product *= read_out else (factor.to_int() else return false)
     }
 
     total += product
   }
 
-  total == @legs[leg].number
+  total == @stops[at].number and not @stops[at].is_closed
+}
+
+fn ModelCourse.withdraw_wrong(edit self) {
+  for at in 0..@stops.size {
+    if not @can_walk(at) { @stops[at].formula = none }
+  }
 }
 
 fn ModelCourse.answer(self, letter: Str) -> Int? {
   @clues.first_where(clue => clue.letter == letter)?.answer
 }
 
-fn ModelCourse.used_by(self, leg: Int) -> List<ModelClue> {
-  @clues.filter(clue => @legs[leg].formula?.contains(clue.letter) == true)
+fn ModelCourse.used_by(self, stop: ModelStop) -> List<ModelClue> {
+  @clues.filter(clue => stop.formula?.contains(clue.letter) == true)
+}
+
+fn ModelCourse.last_formula(self, stop: ModelStop) -> LastFormula {
+  LastFormula { text: stop.formula, used: @used_by(stop) }
 }
 
 fn ModelCourse.mark(edit self, sign: Sign, is_gone: Bool) {
@@ -105,7 +155,43 @@ fn ModelCourse.mark(edit self, sign: Sign, is_gone: Bool) {
   }
 }
 
-fn id_of(trail: Harbor, sign: Sign) -> Text { [trail.bell, trail.bench, trail.tablet][Int(sign)] }
+fn ModelCourse.after_furthest(self, reached: [Place]) -> List<ModelStop> {
+  furthest = @stops.find_last_where(stop => reached.has(stop.place)) else panic("they've started")
+  @stops[furthest + 1..].filter(stop => not stop.is_closed)
+}
+
+fn ModelCourse.next(self, reached: [Place]) -> ModelStop? {
+  var next = try @after_furthest(reached).first()
+  loop {
+    needed = @used_by(next).map(clue => clue.place).filter(place => not reached.has(place))
+    next = @stops.first_where(stop => needed.has(stop.place)) else return next
+  }
+}
+
+fn ModelCourse.is_going_back(self, reached: [Place]) -> Bool {
+  @next(reached) != @after_furthest(reached).first()
+}
+
+// Walks on to the end.
+fn ModelCourse.will_go_back(self, reached: List<Place>) -> Bool {
+  var walked = copy reached
+  while @next(walked) is some(stop) {
+    if @is_going_back(walked) { return true }
+    walked.push(stop.place)
+  }
+
+  false
+}
+
+fn id_of(trail: Harbor, sign: Sign) -> Text {
+  drafted = trail.workbench().course.plaques().first_where(plaque => plaque.name == sign.title)
+  [trail.bell, trail.bench, trail.tablet].get(Int(sign)) else (drafted?.id else "no such plaque")
+}
+
+fn stop_id_of(trail: Harbor, place: Place) -> Text {
+  trail.workbench().course.stops.first_where(stop => stop.name == place.title)?.id
+    else "no such stop"
+}
 
 fn act(edit model: Model, trail: Harbor, seekers: [TestClient], action: Action) {
   (ann, id, bench) = (trail.setter, trail.id, trail.workbench())
@@ -118,9 +204,7 @@ fn act(edit model: Model, trail: Harbor, seekers: [TestClient], action: Action) 
       trail.lose(id_of(trail, sign))
       model.draft.mark(sign, true)
       model.shown.mark(sign, true)
-      for leg in 0..2 {
-        if not model.shown.can_walk(leg) { model.shown.legs[leg].formula = none }
-      }
+      model.shown.withdraw_wrong()
     }
     :bring_back(sign) => {
       ann.send(Server.publishing.mark_back(id, id_of(trail, sign)))
@@ -144,12 +228,14 @@ fn act(edit model: Model, trail: Harbor, seekers: [TestClient], action: Action) 
         if clue.sign == sign { clue.answer += 1 }
       }
     }
-    :move_stop(leg) => {
-      model.draft.legs[Int(leg)].number += 1001
-      stop = bench.course.stops[Int(leg) + 1]
-      moved = StopDetails { ..StopDetails(stop), grid: "{model.draft.legs[Int(leg)].number}" }
+    :move_stop(place) => {
+      at = model.draft.find(place) else return
+      model.draft.stops[at].number += 1001
+      stop = bench.course.stops[at]
+      moved = StopDetails { ..StopDetails(stop), grid: "{model.draft.stops[at].number}" }
       _ = ann.send(Server.stops.change(id, stop.id, Edit.of(StopDetails(stop), moved)))
     }
+    :divert(diversion) => divert(edit model, trail, diversion)
     :take_proposals => take_proposals(edit model, trail)
     :publish => try_publishing(edit model, trail)
     :repair_and_publish => {
@@ -158,7 +244,8 @@ fn act(edit model: Model, trail: Harbor, seekers: [TestClient], action: Action) 
     }
     :discard => {
       trail.discard()
-      model.draft = ModelCourse { clues: model.shown.clues, legs: model.last_published }
+      model.draft = model.shown
+      for edit stop in model.draft.stops { stop.formula = model.last_published[stop.place].text }
     }
     :guess(seeker, kind) => guess(edit model, trail, seekers[Int(seeker)], seeker, kind)
     :note(seeker, sign, jotting) =>
@@ -170,54 +257,148 @@ fn act(edit model: Model, trail: Harbor, seekers: [TestClient], action: Action) 
   }
 }
 
-fn take_proposals(edit model: Model, trail: Harbor) {
-  for leg, stop_id in [trail.chapel, trail.beacon] {
-    if model.draft.can_walk(leg) { continue }
-    suggestions = trail.setter.send(Server.formulas.suggest(trail.id, stop_id))
-    expect suggestions.is_empty() == model.draft.readable(leg).is_empty()
-    first = suggestions.first() else continue
-    trail.set_formula(stop_id, first.text)
-    model.draft.legs[leg].formula = first.text
-    expect model.draft.can_walk(leg)
+// Expects the call to be refused unless it's allowed, and returns whether it was made.
+fn is_done(is_allowed: Bool, call: fn() fails calls.CallError) -> Bool {
+  if is_allowed { call() } else { expect call() fails e and e.kind is :invalid | :not_found }
+  is_allowed
+}
+
+fn divert(edit model: Model, trail: Harbor, diversion: Diversion) {
+  (ann, id) = (trail.setter, trail.id)
+  match diversion {
+    :close(place) => {
+      may_close = model.shown.find(place) is not none and place is not :quay | :beacon
+      if not is_done(may_close, () => trail.close(stop_id_of(trail, place))) { return }
+      model.draft.stops[model.draft.at(place)].is_closed = true
+      model.shown.stops[model.shown.at(place)].is_closed = true
+      model.shown.withdraw_wrong()
+    }
+    :reopen(place) => {
+      at = model.draft.find(place) else return
+      trail.reopen(stop_id_of(trail, place))
+      model.draft.stops[at].is_closed = false
+    }
+    :add(new, before) => add(edit model, trail, new, before)
+    :reorder(place, before) => {
+      may_move = is_new(model, place) and may_go_before(model, before) and before != place
+      moving = Server.stops.move(id, stop_id_of(trail, place), stop_id_of(trail, before))
+      if not is_done(may_move, () => ann.send(moving)) { return }
+      stop = model.draft.stops.remove(model.draft.at(place))
+      model.draft.stops.insert(model.draft.at(before), stop)
+    }
+    :drop(place) => {
+      at = model.draft.find(place) else return
+      removing = Server.stops.remove(id, Seen.of(trail.workbench().course.stops[at]))
+      if not is_done(is_new(model, place), () => ann.send(removing)) { return }
+      _ = model.draft.stops.remove(at)
+      model.draft.clues.retain(clue => clue.place != place)
+    }
+    :rewrite(place) => take_proposal(edit model, trail, model.draft.find(place) else return)
   }
 }
 
-fn try_publishing(edit model: Model, trail: Harbor) {
-  for leg, name in ["Stop 2, Sailors' Chapel", "Stop 3, The Beacon"] {
-    if not model.draft.can_walk(leg) and model.shown.legs[leg].formula is not none {
-      expect trail.publish() fails e and e.message == "{name}, needs a formula that works."
-      return
+fn is_new(model: Model, place: Place) -> Bool {
+  model.draft.find(place) is not none and model.shown.find(place) is none
+}
+
+fn may_go_before(model: Model, place: Place) -> Bool {
+  model.draft.find(place) is not none and place != :quay
+}
+
+fn add(edit model: Model, trail: Harbor, new: NewPlace, before: Place) {
+  (ann, place) = (trail.setter, new.place)
+  if model.draft.find(place) is not none { return }
+  details = stops.place(place.title, "{place.number}")
+  adding = Server.stops.add(trail.id, details, stop_id_of(trail, before))
+  if not is_done(may_go_before(model, before), () => { _ = ann.send(adding) }) { return }
+
+  plaque = plaque_of(new.sign.title, [("Year", new.answer)])
+  _ = ann.send(Server.plaques.add(trail.id, stop_id_of(trail, place), plaque))
+  letter = "{Char(u8('A' + model.letters_used))}"
+  model.letters_used += 1
+  model.draft.stops.insert(model.draft.at(before), ModelStop { place, number: place.number })
+  model.draft.clues.push(ModelClue { sign: new.sign, place, letter, answer: new.answer })
+}
+
+fn take_proposals(edit model: Model, trail: Harbor) {
+  for at in 1..model.draft.stops.size {
+    if not model.draft.can_walk(at) { take_proposal(edit model, trail, at) }
+  }
+}
+
+fn take_proposal(edit model: Model, trail: Harbor, at: Size) {
+  if model.draft.stops[at].is_closed { return }
+  stop_id = stop_id_of(trail, model.draft.stops[at].place)
+  suggestions = trail.setter.send(Server.formulas.suggest(trail.id, stop_id))
+  expect suggestions.is_empty() == model.draft.readable(at).is_empty()
+  first = suggestions.first() else return
+  trail.set_formula(stop_id, first.text)
+  model.draft.stops[at].formula = first.text
+  expect model.draft.can_walk(at)
+}
+
+// Why her draft can't be published as `now`, if it can't.
+fn refusal(model: Model, now: ModelCourse) -> Text? {
+  for at, stop in now.stops {
+    is_waiting = model.shown.stops.any(
+      it => it.place == stop.place and not it.is_closed and it.formula is none
+    )
+    if at > 0 and not stop.is_closed and stop.formula is none and not is_waiting {
+      return "Stop {at + 1}, {stop.place.title}, needs a formula that works."
     }
+  }
+
+  with_formulas = model.walks.filter(walk => model.shown.next(walk.reached)?.formula is not none)
+  for at, stop in now.stops {
+    if stop.formula is none and with_formulas.any(walk => now.next(walk.reached) == stop) {
+      return "Stop {at + 1}, {stop.place.title}, needs a formula that works, or a seeker who has one now would be left waiting."
+    }
+  }
+
+  none
+}
+
+fn try_publishing(edit model: Model, trail: Harbor) {
+  var now = copy model.draft
+  now.withdraw_wrong()
+  expect trail.setter.send(Server.seekers.count_going_back(trail.id))
+    == model.walks.count(walk => now.will_go_back(walk.reached))
+  if refusal(model, now) is some(reason) {
+    expect trail.publish() fails e and e.message == reason
+    return
   }
 
   trail.publish()
   for edit noted in model.notes {
-    (was, now) = (model.shown.answer(noted.letter), model.draft.answer(noted.letter))
-    if now is not none and now != was { noted.is_stale = true }
+    (was, answer) = (model.shown.answer(noted.letter), now.answer(noted.letter))
+    if answer is not none and answer != was { noted.is_stale = true }
   }
 
-  model.shown = model.draft
-  for leg, drafted in model.draft.legs {
-    if model.draft.can_walk(leg) {
-      model.last_published[leg] = drafted
-      model.last_used[leg] = model.draft.used_by(leg)
-    } else {
-      model.shown.legs[leg].formula = none
-      model.last_published[leg].number = drafted.number
-    }
+  for stop in now.stops {
+    if stop.formula is not none { model.last_published[stop.place] = now.last_formula(stop) }
   }
+
+  model.shown = now
 }
 
 // A scene is over long before a pause is.
 fn guess(edit model: Model, trail: Harbor, client: TestClient, seeker: Seeker, kind: Guess) {
   edit walk = model.walks[Int(seeker)]
-  leg = walk.reached - 1
-  if leg == 2 { return }
-  right = model.shown.legs[leg].number
-  typed = if kind is :drafted_number { model.draft.legs[leg].number } else { right }
-  unlocks = typed == right and walk.misses < 5
+  next = model.shown.next(walk.reached) else return
+  typed = match kind {
+    :published_number => next.number
+    :drafted_number => model.draft.stops[model.draft.at(next.place)].number
+    :number_of(place) => place.number
+  }
+
+  unlocks = typed == next.number and walk.misses < 5
   expect (trail.try_number(client, "{typed}") is :unlocked) == unlocks
-  if unlocks { walk = ModelWalk { reached: walk.reached + 1 } } else { walk.misses += 1 }
+  if unlocks {
+    reached = walk.reached + [next.place]
+    walk = ModelWalk { reached, given: model.shown.next(reached)?.place }
+  } else {
+    walk.misses += 1
+  }
 }
 
 // Notes the sign's first clue, if they can see it.
@@ -230,7 +411,8 @@ fn note(
   jotting: Jotting,
 ) {
   reached = model.walks[Int(seeker)].reached
-  clue = copy model.shown.clues.first_where(it => it.sign == sign and it.stop < reached) else return
+  clue =
+    copy model.shown.clues.first_where(it => it.sign == sign and reached.has(it.place)) else return
   number: Int? = match jotting {
     :published_answer => clue.answer
     :drafted_answer => model.draft.answer(clue.letter)
@@ -253,33 +435,43 @@ fn compare_notes(model: Model, trail: Harbor, client: TestClient, seeker: Seeker
   )
 }
 
-fn compare(shown: ModelCourse, reached: Int, trail: Harbor, seeker: TestClient) {
-  route = trail.route_of(seeker)
-  expect route.stops[1..].map(stop => Int(stop.grid))
-    == shown.legs[..reached - 1].map(leg => leg.number)
+fn compare(shown: ModelCourse, walk: ModelWalk, trail: Harbor, seeker: TestClient) {
+  (route, reached) = (trail.route_of(seeker), walk.reached)
+  expect route.stops.map(stop => (stop.name, Int(stop.grid), stop.is_closed))
+    == reached
+      .map(place => shown.stops[shown.at(place)])
+      .map(stop => (Text(stop.place.title), stop.number, stop.is_closed))
   expect route.plaques().flat_map(plaque => plaque.clues.map(clue => (clue.letter, plaque.is_gone)))
-    == shown.clues.filter(clue => clue.stop < reached).map(clue => (clue.letter, clue.is_gone))
-  expect ahead_of(trail, seeker)
-    == if reached == 3 {
-      "finished"
-    } else {
-      shown.legs[reached - 1].formula else "awaiting repair"
-    }
+    == shown.clues_at(reached).map(clue => (clue.letter, clue.is_gone))
+
+  next = shown.next(reached)
+  total = reached.size + shown.after_furthest(reached).size
+  changed = if next?.place != walk.given { ", changed" } else { "" }
+  back = if shown.is_going_back(reached) { ", back" } else { "" }
+  ahead = if next is some(stop) { stop.formula else "awaiting repair" } else { "finished" }
+  expect state_of(trail, seeker) == "{reached.size} of {total}{changed}{back}: {ahead}"
+}
+
+fn compare_cover(model: Model, trail: Harbor) {
+  cover = trail.setter.send(Server.seeking.outing(trail.id)).trail
+  expect cover.stops == model.shown.stops.count(stop => not stop.is_closed)
+  expect cover.finishers == model.walks.count(walk => walk.reached.has(:beacon))
 }
 
 // Nothing that she has entered is lost or changed, unless she asked for that.
 fn compare_draft(draft: ModelCourse, trail: Harbor) {
   course = trail.workbench().course
-  expect course.stops[1..].map(stop => (Int(stop.grid), formula_text(course, stop.id)))
-    == draft.legs.map(leg => (leg.number, Text(leg.formula else "")))
+  expect course.stops.map(stop => (Int(stop.grid), formula_text(course, stop.id), stop.is_closed))
+    == draft.stops.map(stop => (stop.number, Text(stop.formula else ""), stop.is_closed))
   expect course.plaques()
       .flat_map(it => it.clues.map(clue => (clue.letter, Int(clue.answer), it.is_gone)))
-    == draft.clues.map(clue => (clue.letter, clue.answer, clue.is_gone))
+    == draft.clues_at(draft.stops.map(stop => stop.place))
+      .map(clue => (clue.letter, clue.answer, clue.is_gone))
 }
 
 // These are what her formulas and proposals have to hide, besides the answers in her draft.
 fn compare_answers(model: Model, trail: Harbor) {
-  clues = model.shown.clues + model.last_used[0] + model.last_used[1]
+  clues = model.shown.clues + model.last_published.values().flat_map(formula => formula.used)
   expect Set.of(trail.workbench().published_answers.map(it => (it.letter, Int(it.number))))
     == Set.of(clues.map(clue => (clue.letter, clue.answer)))
 }
@@ -287,22 +479,24 @@ fn compare_answers(model: Model, trail: Harbor) {
 fn play_both(actions: [Action]) {
   play(() => {
     trail = published(joined("ann"))
-    seekers = [trail.seeker("bo", 1), trail.seeker("cy", 2)]
-    walks: List<ModelWalk> = [ModelWalk { reached: 1 }, ModelWalk { reached: 2 }]
+    clients = [trail.seeker("bo", 1), trail.seeker("cy", 2)]
     var model = Model {
       draft: harbor,
       shown: harbor,
-      last_published: harbor.legs,
-      last_used: [harbor.used_by(0), harbor.used_by(1)],
-      walks,
+      last_published: Map.of(harbor.stops, stop => (stop.place, harbor.last_formula(stop))),
+      walks: [
+        ModelWalk { reached: [:quay], given: Place.chapel },
+        ModelWalk { reached: [:quay, :chapel], given: Place.beacon },
+      ],
     }
 
     for action in actions {
-      act(edit model, trail, seekers, action)
+      act(edit model, trail, clients, action)
       compare_draft(model.draft, trail)
       compare_answers(model, trail)
-      for i, seeker in seekers {
-        compare(model.shown, model.walks[i].reached, trail, seeker)
+      compare_cover(model, trail)
+      for i, seeker in clients {
+        compare(model.shown, model.walks[i], trail, seeker)
         compare_notes(model, trail, seeker, Seeker.all[i])
       }
     }
@@ -326,7 +520,7 @@ test "a lost plaque stays gone through an edit or a discard, and the publishing 
 
 test "a stop's new number isn't right until it's published, even if a plaque goes meanwhile" {
   play_both([
-    :move_stop(:to_chapel),
+    :move_stop(:chapel),
     :lose(:tablet),
     :guess(:bo, :drafted_number),
     :repair_and_publish,
@@ -343,7 +537,7 @@ test "a stop waits through several publishings, even if it moves or a repair of 
     :lose(:bench),
     :take_proposals,
     :lose(:bell),
-    :move_stop(:to_chapel),
+    :move_stop(:chapel),
     :change_answer(:bell),
     :repair_and_publish,
     :guess(:bo, :drafted_number),
@@ -368,5 +562,46 @@ test "a warning outlasts other publishings and losses, and comes back if the ans
     :lose(:bench),
     :remove(:bench),
     :publish,
+  ])
+}
+
+type Rounds = List<(Diversion, Action, Seeker?)> where it.size <= 5
+
+// Cy misses both new stops, and her formula needs the inn, whose own needs the market.
+const two_missed: List<Action> = [
+  :divert(:add(:market, before: :chapel)),
+  :divert(:add(:inn, before: :chapel)),
+  :repair_and_publish,
+  :divert(:close(:chapel)),
+  :repair_and_publish,
+]
+
+test "they still do as she closes, reopens and adds stops, and they walk on" (rounds: Rounds) {
+  set_time_limit(3m)
+  played = rounds.flat_map(((diversion, action, walker)) => {
+    var round: List<Action> = [:divert(diversion), action, :repair_and_publish]
+    if walker is some(seeker) { round.push(:guess(seeker, :published_number)) }
+    round
+  })
+
+  play_both(two_missed[..each(3, 5)] + played)
+}
+
+test "a seeker goes back for two stops in turn, and only the next one's number unlocks anything" {
+  onward = List.filled(3, Action.guess(:cy, :published_number))
+  play_both(two_missed + [Action.guess(:cy, :number_of(each(Place.all)))] + onward)
+}
+
+test "a closed stop's formula and its answers outlast other publishings, until it reopens" {
+  play_both([
+    :divert(:close(:chapel)),
+    :lose(:bench),
+    :remove(:bench),
+    :change_answer(:bell),
+    :repair_and_publish,
+    :discard,
+    :divert(:reopen(:chapel)),
+    :publish,
+    :repair_and_publish,
   ])
 }
