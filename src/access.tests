@@ -101,6 +101,39 @@ test "a seeker who awaits a repair can't tell what's drafted, what was lost, or 
   })
 }
 
+// Bo is at the Chapel. A stop is added behind him, and his formula needs its clue.
+test "a seeker who is sent back can't tell what stop they missed, or what formula needs it"
+    with scenarios {
+  set_time_limit(10m)
+  two_worlds.run(play, worlds => {
+    trail = published(joined("ann"))
+    bo = trail.seeker("bo", 2)
+    added = trail.setter.send(Server.stops.add(trail.id, place("New", "411 376"), trail.chapel))
+    _ = worlds.secretly_either(
+      owner: trail.setter,
+      outsiders: [bo],
+      () => send_back_to(trail, added, "Fish Market", year: 1890, to_beacon: "E * 219 + 1471"),
+      () => send_back_to(trail, added, "Boathouse", year: 1905, to_beacon: "E * 218 + 91"),
+    )
+
+    expect trail.route_of(bo).heading?.is_back == true
+    for miss in ["411376", "415381"] { _ = trail.try_number(bo, miss) }
+    try_the_rest(bo, trail)
+    reset_a_password(bo)
+  })
+}
+
+// The stop's formula is the same in both worlds, and its name, place and question aren't.
+fn send_back_to(trail: Harbor, stop_id: Str, name: Name, year: Number, to_beacon: Text) -> Reply {
+  trail.set_first_answer(trail.bell, year)
+  relocate(trail, 1, place(name, grid.text(year * 218 + 10)))
+  _ = trail.setter.send(Server.plaques.add(trail.id, stop_id, plaque_of(name, [(name, year)])))
+  trail.set_formula(stop_id, "A * 218 + 10")
+  trail.set_formula(trail.chapel, "B * 34364 + 9")
+  trail.set_formula(trail.beacon, to_beacon)
+  trail.setter.post_call(Server.publishing.publish(trail.id, Seen.of(trail.workbench().revision)))
+}
+
 // Publishes a new answer on the tablet, a place for the beacon and a formula for the inn. Then it
 // loses the tablet, and may draft a repair.
 fn lose_tablet_after(trail: Harbor, inn: Str, year: Number, to_inn: Text, draft: Text?) -> Reply {
@@ -190,6 +223,10 @@ fn set_and_walk_a_trail(user: TestClient, name: Name) {
   user.send(Server.seeking.start(trail.id))
   user.send(Server.reports.send(trail.id, trail.bell))
   _ = trail.try_number(user, "1")
+
+  // With the tablet gone, the proposals name the first stop, which is named after the user.
+  trail.lose(trail.tablet)
+  _ = user.send(Server.formulas.suggest(trail.id, trail.beacon))
 
   // The test repeats this request, and can't use it unless that changes a row. So it's rubbed out.
   user.send(Server.notebook.write(trail.id, "B", 7))

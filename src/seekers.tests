@@ -13,6 +13,7 @@ test "a setter sees where her seekers are, and who is waiting for her" with test
     for i, name in ["bo", "cy", "di"] {
       seeker = trail.seeker(name, i + 1)
       expect seeker.send(Server.seekers.list(trail.id)) fails e and e.kind is :not_found
+      expect seeker.send(Server.seekers.count_going_back(trail.id)) fails e and e.kind is :not_found
       wait(10m)
     }
 
