@@ -138,7 +138,7 @@ pub fn Course.without_wrong_formulas(self) -> Course {
     if @is_ready(published) {
       every stop in @stops {
         stop.id == @stops[0].id
-          or stop.is_closed
+          or @has_closed(stop.id)
           or is_waiting(stop, published)
           or result.formulas.has(stop.id)
       }
@@ -212,6 +212,13 @@ pub fn Course.repaired_since(self, earlier: Course) -> List<Stop> {
 pub fn Course.stop_ids(self) -> List<Text> { @stops.map(stop => stop.id) }
 
 pub fn Course.positions_of(self, stop_ids: [Text]) -> List<Size> {
+  claim result.size == stop_ids.size
+  claim every i, position in result {
+    position < @stops.size
+      and @stops[position].id == stop_ids[i]
+      and every earlier in 0..position { @stops[earlier].id != stop_ids[i] }
+  }
+
   stop_ids.map(id => @stops.find_where(stop => stop.id == id) else panic("a published stop stays"))
 }
 
@@ -223,6 +230,10 @@ pub fn Course.open_stops(self) -> Size { @stops.count(stop => not stop.is_closed
 
 pub fn Course.has_open(self, stop_id: Str) -> Bool {
   @stops.any(stop => stop.id == stop_id and not stop.is_closed)
+}
+
+pub spec fn Course.has_closed(self, stop_id: Str) -> Bool {
+  any stop in @stops { stop.id == stop_id and stop.is_closed }
 }
 
 pub fn Course.plaques(self) -> List<Plaque> { @stops.flat_map(stop => stop.plaques) }

@@ -48,6 +48,14 @@ pub spec fn Formula.uses_letter(self, letter: Str) -> Bool {
   }
 }
 
+pub proof fn reads_its_letters(formula: Formula, readings: [Reading]) {
+  claim every letter: Text {
+    if formula.uses_only(readings) and formula.uses_letter(letter) {
+      look_up(readings, letter) is not none
+    }
+  }
+}
+
 pub spec fn Formula.uses_a_clue(self) -> Bool {
   match self {
     :number(_) => false

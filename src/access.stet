@@ -78,6 +78,20 @@ pub fn save_draft(edit db: State, user: User, id: Str, draft: Draft) {
 }
 
 pub fn walks_for_setter(db: State, user: User, id: Str) -> List<((Text, Text), Walk)> {
+  claim if succeeds {
+    every row in result {
+      row.0.0 == id and db.walks.row((id, row.0.1)) is some(walk) and identical(walk, row.1)
+    }
+  }
+
+  claim if succeeds {
+    every seeker_id: Text {
+      if db.walks.row((id, seeker_id)) is some(walk) {
+        any row in result { identical(row.1, walk) }
+      }
+    }
+  }
+
   _ = own_trail(db, user, id)
   db.walks.all().under(id).to_list()
 }
@@ -148,9 +162,9 @@ pub fn changes_so_far(db: State, user: User, id: Str) -> Map<Text, Int> {
   route.changes_so_far(stored.read(private_rows.read_as(stored.owner)) else never, walk)
 }
 
-// Returns none if they've finished.
+// Returns none if they haven't started, or have finished.
 pub fn heading(db: State, user: User, id: Str) -> Heading? {
-  walk = started_walk(db, user, id)
+  walk = try own_walk(db, user, id)
   stored = db.editions.get(id) else panic("a trail that has been started stays published")
   route.heading(stored.read(private_rows.read_as(stored.owner)) else never, walk)
 }

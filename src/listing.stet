@@ -25,7 +25,12 @@ pub data Listing {
 pub data ListingPage { trails: List<Listing>, next: Text? }
 
 pub fn describe(db: State, user: User, id: Str, trail: Trail) -> Listing {
-  reached = access.own_walk(db, user, id)?.reached() else 0
+  listing = before_starting(db, user, id, trail)
+  reached = access.own_walk(db, user, id)?.reached() else return listing
+  Listing { ..listing, reached, total: reached + (access.heading(db, user, id)?.stops_left else 0) }
+}
+
+fn before_starting(db: State, user: User, id: Str, trail: Trail) -> Listing {
   Listing {
     id,
     cover: Cover(trail),
@@ -33,12 +38,8 @@ pub fn describe(db: State, user: User, id: Str, trail: Trail) -> Listing {
     is_mine: access.is_setter(user, trail),
     stops: trail.open_stops(),
     finishers: db.walks.count_by(it => it.latest, (id, trail.published_stops - 1)),
-    reached,
-    total: if reached == 0 {
-      trail.open_stops()
-    } else {
-      reached + (access.heading(db, user, id)?.stops_left else 0)
-    },
+    reached: 0,
+    total: trail.open_stops(),
   }
 }
 
@@ -47,7 +48,7 @@ export query open_trails(user: User, db: State, search: Text, before: Text?) -> 
   page = access.open_trails(db).page(before else "", page_size, (id, trail) => {
     is_match = text_search.contains("{trail.title} {trail.area}", search.trim())
     if not is_match or access.own_walk(db, user, id) is not none { return none }
-    some(describe(db, user, id, trail))
+    some(before_starting(db, user, id, trail))
   })
 
   ListingPage { trails: page.items, next: page.next }

@@ -8,7 +8,6 @@ import ./impact
 import ./letters
 import ./plaques
 import ./reports
-import ./route
 import ./state { Draft, Edition, Message, Repair, State, Trail }
 import ./stops
 import ./withdrawal { is_diversion, is_withdrawal, without_plaque, without_stop }
@@ -45,7 +44,7 @@ export mutation publish(
   claim if succeeds and db.edition(id) is some(now) {
     every stop in now.course.stops {
       stop.id == now.course.stops[0].id
-        or stop.is_closed
+        or now.course.has_closed(stop.id)
         or now.course.formulas.has(stop.id)
         or (old db.edition(id) is some(was)
           and was.course.has_open(stop.id)
@@ -56,10 +55,7 @@ export mutation publish(
   // Nor is a seeker who had a formula sent to a stop that has none.
   claim if succeeds and old db.edition(id) is some(was) and db.edition(id) is some(now) {
     every seeker_id: Text {
-      if db.walks.row((id, seeker_id)) is some(walk)
-          and route.so_far(was, walk).ahead is :puzzle(_) {
-        route.so_far(now, walk).ahead is not :awaiting_repair
-      }
+      if db.walks.row((id, seeker_id)) is some(walk) { impact.keeps_a_formula(was, now, walk) }
     }
   }
 
@@ -85,7 +81,7 @@ export mutation publish(
       and old db.draft(id) is some(ready)
       and ready.revision == revision.value
       and ready.course.is_ready((old db.edition(id))?.course)
-      and not would_strand(old db, id, ready.course) {
+      and not impact.would_strand(old db, id, ready.course.without_wrong_formulas()) {
     succeeds
   }
 
@@ -95,17 +91,15 @@ export mutation publish(
   if draft.course.obstacle(present?.course) is some(obstacle) { fail calls.invalid(obstacle) }
 
   course = draft.course.without_wrong_formulas()
-  if present is some(earlier)
-      and impact.stranding(impact.parties_on(db, user, id), earlier.course, course)
-        is some(position) {
-    fail calls.invalid(
-      "Stop {position + 1}, {course.stops[position].name}, needs a formula that works, or a seeker who has one now would be left waiting."
-    )
-  }
-
+  impact.check_none_stranded(db, user, id, course)
   edition = next_edition(present, course, Repair { at: tx.now, message })
+  proof impact.none_is_stranded(db, id, edition)
+  spec next = edition
   db.save_edition(id, user.id, edition)
-  prove db.edition(id) is some(saved) and identical(saved.course, course)
+  prove db.edition(id) is some(saved) and identical(saved, next)
+  prove if old db.edition(id) is some(was) {
+    keeps_withdrawn(was, next) and counts_changes(was, next)
+  }
 
   // A stop that was moved to the front may still have a formula. After a first publishing the first
   // stop is fixed, and her broken formulas are kept to repair from.
@@ -120,14 +114,9 @@ export mutation publish(
   count_on_cover(edit db, user, id, course)
 }
 
-spec fn would_strand(db: State, id: Text, draft: Course) -> Bool {
-  db.edition(id) is some(was) and any seeker_id: Text {
-    db.walks.row((id, seeker_id)) is some(walk)
-      and impact.is_stranded(was.stops_reached(walk), was.course, draft.without_wrong_formulas())
-  }
-}
-
 fn count_on_cover(edit db: State, user: User, id: Str, course: Course) {
+  claim identical(db.editions, old db.editions) and identical(db.drafts, old db.drafts)
+
   trail = access.own_trail(db, user, id)
   if trail.open_stops() == course.open_stops() { return }
   db.trails.put(id, Trail { ..trail, stops_gained: course.open_stops() - trail.published_stops })
@@ -232,6 +221,7 @@ export mutation mark_gone(user: User, edit db: State, id: Text, plaque_id: Text)
   claim if succeeds and old db.edition(id) is some(was) {
     db.edition(id) is some(now)
       and is_marking(was.course.stops, now.course.stops, plaque_id, true)
+      and identical(now.added, was.added)
       and identical(now.repairs, was.repairs)
       and identical(now.withdrawn_answers, was.withdrawn_answers)
       and identical(now.answer_changes, was.answer_changes)
@@ -240,6 +230,8 @@ export mutation mark_gone(user: User, edit db: State, id: Text, plaque_id: Text)
         is_withdrawal(was.course, now.course, plaque_id)
       }
   }
+
+  claim if succeeds and old db.edition(id) is some(was) { db.edition(id)?.keeps_route(was) == true }
 
   set_gone_in_draft(edit db, user, id, plaque_id, true)
   reports.clear(edit db, user, id, plaque_id)

@@ -1,4 +1,6 @@
 // The part of a published course that a seeker may see. None of these types can hold an answer.
+part proofs/route
+
 import ../share/course { Clue, Plaque, Stop }
 import ../share/formula { Formula, Number }
 import ../share/grid { Grid }
@@ -54,8 +56,23 @@ pub fn so_far(edition: Edition, walk: Walk) -> Route {
     result.ahead is :finished
   }
 
+  // It leads to an open stop, and each of its clues can still be read at a stop that they're shown.
+  claim if edition.course.is_sound() and result.ahead is :puzzle(puzzle) {
+    next_stop(edition, walk)?.is_closed == false and every letter: Text {
+      if puzzle.formula.uses_letter(letter) {
+        any stop in result.stops { can_read(stop, letter) }
+      }
+    }
+  }
+
   stops = edition.positions_reached(walk).map(at => shown_stop(edition.course.stops[at]))
   Route { stops, ahead: ahead(edition, walk), heading: heading(edition, walk) }
+}
+
+spec fn can_read(stop: ShownStop, letter: Text) -> Bool {
+  not stop.is_closed and any plaque in stop.plaques {
+    not plaque.is_gone and any clue in plaque.clues { clue.letter == letter }
+  }
 }
 
 // This is the whole stop, so it's not for sending.
@@ -66,6 +83,12 @@ pub fn next_stop(edition: Edition, walk: Walk) -> read Stop? {
 }
 
 pub fn heading(edition: Edition, walk: Walk) -> Heading? {
+  claim (result is none) == (next_stop(edition, walk) is none)
+  claim if result is some(found) {
+    edition.ids_by_serial()[found.serial] == next_stop(edition, walk)?.id
+      and found.has_changed == (found.serial != walk.given())
+  }
+
   (course, reached) = (edition.course, edition.positions_reached(walk))
   next = try wayfinding.next_stop(course, reached)
   serial = edition.ids_by_serial().find(course.stops[next].id) else panic("every stop has a serial")
@@ -89,15 +112,30 @@ pub fn changes_so_far(edition: Edition, walk: Walk) -> Map<Text, Int> {
       }
   }
 
-  var changes = Map<Text, Int>()
-  for clue in so_far(edition, walk).clues() {
-    changes[clue.letter] = edition.changes_to(clue.letter)
+  changes_to_each(edition, so_far(edition, walk).clues())
+}
+
+fn changes_to_each(edition: Edition, clues: [ShownClue]) -> Map<Text, Int> {
+  claim every letter: Text {
+    result.get(letter)
+      == if clues.any(clue => clue.letter == letter) {
+        some(edition.changes_to(letter))
+      } else {
+        none
+      }
   }
+
+  var changes = Map<Text, Int>()
+  for clue in clues { changes[clue.letter] = edition.changes_to(clue.letter) }
 
   changes
 }
 
 fn shown_stop(stop: Stop) -> ShownStop {
+  claim every letter: Text {
+    if wayfinding.offers(stop, letter) { can_read(result, letter) }
+  }
+
   Stop { id, name, grid, directions, plaques, is_closed } = stop
   ShownStop { id, name, grid, directions, plaques: plaques.map(shown_plaque), is_closed }
 }
@@ -116,6 +154,22 @@ fn ahead(edition: Edition, walk: Walk) -> Ahead {
   }
 }
 
+// Every change to an edition keeps its route, so none takes a stop or a finish, or gives a stop.
+pub proof fn keeps_progress(was: Edition, now: Edition, walk: Walk) {
+  require now.keeps_route(was)
+  claim if was.stops_reached(walk) returns before and now.stops_reached(walk) returns after {
+    before == after
+  }
+
+  claim if now.course.has_distinct_ids()
+      and was.course.stops.last() is some(last)
+      and was.stops_reached(walk) returns before
+      and before.has(last.id)
+      and next_stop(now, walk) returns next {
+    next is none
+  }
+}
+
 // ## What's proved about secrets
 
 // Whatever an answer is changed to, a seeker is shown the same.
@@ -125,46 +179,68 @@ pub fn hides_answers(edition: Edition, walk: Walk, at: (Size, Size, Size), other
   (stop, plaque, clue) = at
   var changed = copy edition
   changed.course.stops[stop].plaques[plaque].clues[clue].answer = other
+  (shown, twin) = (so_far(edition, walk), so_far(changed, walk))
+  proof answers_look_alike(edition, changed, walk)
   prove look_alike(edition, changed, walk)  // so secrecy.stet covers this change too
-  so_far(changed, walk) == so_far(edition, walk)
+  proof hides_all_at_once(edition, changed, walk)
+  shown == twin
 }
 
 // The same goes if a stop that they haven't reached gets another name, place, directions and
-// plaques, even if it's behind them. Only which of its clues a formula uses can matter, since that
-// may send them back to it.
+// plaques. If it's behind them, it keeps its clues' letters, since those may send them back to it.
 pub fn hides_other_stops(edition: Edition, walk: Walk, position: Size, other: Stop) -> Bool {
   require position < edition.course.stops.size
-  require not edition.positions_reached(walk).has(position)
   require other.id == edition.course.stops[position].id
   require other.is_closed == edition.course.stops[position].is_closed
-  proved require not wayfinding.is_behind(edition.positions_reached(walk), position)
-    or every letter: Text {
-      wayfinding.offers(other, letter) == wayfinding.offers(edition.course.stops[position], letter)
-    }
+  proved require edition.positions_reached(walk) returns _
+    and not edition.positions_reached(walk).has(position)
+    and ((every earlier in edition.positions_reached(walk) { earlier < position })
+      or every letter: Text {
+        wayfinding.offers(other, letter)
+          == wayfinding.offers(edition.course.stops[position], letter)
+      })
 
   claim result
 
   var changed = copy edition
   changed.course.stops[position] = other
+  (shown, twin) = (so_far(edition, walk), so_far(changed, walk))
+  proof same_way_looks_alike(edition, changed, walk)
   prove look_alike(edition, changed, walk)  // so secrecy.stet covers this change too
-  so_far(changed, walk) == so_far(edition, walk)
+  proof hides_all_at_once(edition, changed, walk)
+  shown == twin
 }
 
 // Whether two editions differ only in what's hidden from this seeker: any of the answers, all of
 // the stops that they haven't reached, and every formula and repair but the next. Their heading
 // isn't hidden, and nor is it that the answer to a clue that they can see has changed.
 pub spec fn look_alike(one: Edition, other: Edition, walk: Walk) -> Bool {
-  (stops, others) = (one.course.stops, other.course.stops)
-  one.positions_reached(walk) == other.positions_reached(walk)
+  opaque
+
+  has_place(one, walk)
+    and has_place(other, walk)
+    and one.positions_reached(walk) == other.positions_reached(walk)
+    and (every i in one.positions_reached(walk) { is_seen_alike(one, other, i) })
     and heading(one, walk) == heading(other, walk)
-    and (every i in one.positions_reached(walk) {
-      same_but_answers(stops[i], others[i]) and every plaque in stops[i].plaques {
-        every clue in plaque.clues { one.changes_to(clue.letter) == other.changes_to(clue.letter) }
-      }
-    })
-    and if (next_stop(one, walk), next_stop(other, walk)) is (some(next), some(twin)) {
-      one.course.formulas.get(next.id) == other.course.formulas.get(twin.id)
-        and one.repairs.get(next.id) == other.repairs.get(twin.id)
+    and if next_stop(one, walk) is some(stop) and next_stop(other, walk) is some(twin) {
+      one.course.formulas.get(stop.id) == other.course.formulas.get(twin.id)
+        and one.repairs.get(stop.id) == other.repairs.get(twin.id)
+    }
+}
+
+// Whether the edition has the stops that the walk names, as it does for any walk that's saved.
+spec fn has_place(edition: Edition, walk: Walk) -> Bool {
+  edition.positions_reached(walk) returns _
+    and heading(edition, walk) returns _
+    and next_stop(edition, walk) returns _
+}
+
+spec fn is_seen_alike(one: Edition, other: Edition, position: Size) -> Bool {
+  one.course.stops.get(position) is some(stop)
+    and other.course.stops.get(position) is some(twin)
+    and same_but_answers(stop, twin)
+    and every plaque in stop.plaques {
+      every clue in plaque.clues { one.changes_to(clue.letter) == other.changes_to(clue.letter) }
     }
 }
 
@@ -177,20 +253,4 @@ spec fn same_but_answers(stop: Stop, other: Stop) -> Bool {
         and clues.size == plaque.clues.size
         and every k, clue in plaque.clues { clues[k] == Clue { ..clue, answer: clues[k].answer } }
     }
-}
-
-pub proof fn hides_all_at_once(one: Edition, other: Edition, walk: Walk) {
-  require look_alike(one, other, walk)
-  claim identical(so_far(one, walk), so_far(other, walk))
-  claim changes_so_far(one, walk) == changes_so_far(other, walk)
-
-  prove every stop in so_far(one, walk).stops {
-    every plaque in stop.plaques {
-      every clue in plaque.clues { one.changes_to(clue.letter) == other.changes_to(clue.letter) }
-    }
-  }
-
-  prove every clue in so_far(one, walk).clues() {
-    one.changes_to(clue.letter) == other.changes_to(clue.letter)
-  }
 }

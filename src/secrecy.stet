@@ -50,6 +50,21 @@ pub fn outing_hides(db: State, other: State, user: User, id: Text) -> ProofOnly<
   claim result
 
   proof same_route(db, other, user, id)
+  prove if access.heading(db, user, id) returns way
+      and access.heading(other, user, id) returns twin {
+    way == twin
+  }
+
+  prove if access.route_so_far(db, user, id) returns shown
+      and access.route_so_far(other, user, id) returns twin {
+    identical(shown, twin)
+  }
+
+  prove if notebook.notes_on(db, user, id) returns notes
+      and notebook.notes_on(other, user, id) returns twin {
+    identical(notes, twin)
+  }
+
   first = outcome(() => seeking.outing(user, db, id))
   second = outcome(() => seeking.outing(user, other, id))
   proof_only(identical(first, second))
@@ -73,6 +88,16 @@ pub fn open_trails_hides(
 pub fn my_walks_hides(db: State, other: State, user: User) -> ProofOnly<Bool> fails nothing {
   proved require differ_only_in_secrets(db, other, user)
   claim result
+
+  prove every id: Text {
+    if db.walks.row((id, user.id)) is some(walk) {
+      db.edition(id) is some(one)
+        and other.edition(id) is some(two)
+        and route.show_alike(one, two, walk)
+    }
+  } by {
+    same_route(db, other, user, id)
+  }
 
   first = outcome(() => listing.my_walks(user, db))
   second = outcome(() => listing.my_walks(user, other))
@@ -157,9 +182,7 @@ proof fn same_route(db: State, other: State, user: User, id: Text) {
   claim if db.walks.row((id, user.id)) is some(walk) {
     db.edition(id) is some(one)
       and other.edition(id) is some(two)
-      and look_alike(one, two, walk)
-      and identical(route.so_far(one, walk), route.so_far(two, walk))
-      and route.changes_so_far(one, walk) == route.changes_so_far(two, walk)
+      and route.show_alike(one, two, walk)
   }
 
   if db.walks.row((id, user.id)) is some(walk)

@@ -46,6 +46,7 @@ export mutation start(user: User, edit db: State, edit tx: Tx, id: Text) {
   } else {
     succeeds == (db.trails.row(id)?.status == Status.open)
       and db.reached(id, user.id) == if succeeds { 1 } else { 0 }
+      and if db.walks.row((id, user.id)) is some(walk) { walk.serial_at(0) == 0 }
   }
 
   if access.own_walk(db, user, id) is not none { return }
@@ -90,6 +91,11 @@ export mutation try_number(
     db.walks.row((id, user.id)) is some(after)
       and route.next_stop(edition, before) is some(stop)
       and edition.stops_reached(after) == edition.stops_reached(before) + [stop.id]
+  }
+
+  // The stop that they're given next is no change of route.
+  claim if unlocks and access.next_serial(db, user, id) is some(serial) {
+    db.walks.row((id, user.id)) is some(after) and after.given() == serial
   }
 
   // No guess is free: a miss is saved, and nothing else clears the count or the pause.

@@ -1,13 +1,16 @@
 // Where a seeker goes next. They may have missed a stop, which was closed or not yet there when
 // they passed. `reached` always has the positions in the course of the stops that they have.
+part proofs/wayfinding
+
 import ../share/course { Course, Stop }
 import ../share/formula { Formula }
 
 // The position of their next stop, or none if they've finished.
 pub fn next_stop(course: Course, reached: [Size]) -> Size? {
-  claim (result is none) == open_ahead(course, reached).is_empty()
   claim if result is some(next) {
-    goes_back_to(course, reached, open_ahead(course, reached)[0], next)
+    next_by_the_rules(course, reached) == Int(next)
+  } else {
+    next_by_the_rules(course, reached) is none
   }
 
   // They're never sent to a closed stop, or to one that they have, or to a sum that they can't do.
@@ -20,30 +23,35 @@ pub fn next_stop(course: Course, reached: [Size]) -> Size? {
       }
   }
 
-  first_within_reach(course, reached, try open_ahead(course, reached).first())
+  start = try open_ahead(course, reached).first()
+  proof is_first(start, course.stops.size, at => is_open_ahead(course, reached, at))
+  next = first_within_reach(course, reached, start)
+  proof needs_no_other_stop(course, reached, next)
+  next
 }
 
 // allow(deep-input): each level is at an earlier stop, and a trail has up to 30.
 fn first_within_reach(course: Course, reached: [Size], position: Size) -> Size {
   require position < course.stops.size
+  decreases position
   claim terminates
-  claim result <= position and goes_back_to(course, reached, position, result)
+  claim result <= position and result == followed_back(course, reached, position)
   claim result == position or not (course.stops[result].is_closed or reached.has(result))
-  claim needed_first(course, reached, result).is_empty()
+  claim every earlier in 0..result { not is_needed(course, reached, result, earlier) }
 
   earliest = needed_first(course, reached, position).first() else return position
+  proof is_first(earliest, position, at => is_needed(course, reached, position, at))
   first_within_reach(course, reached, earliest)
 }
 
 // The open stops after the furthest that they've reached.
 pub fn open_ahead(course: Course, reached: [Size]) -> List<Size> {
   claim every position: Size {
-    result.has(position)
-      == (position < course.stops.size
-        and not course.stops[position].is_closed
-        and every earlier in reached { earlier < position })
+    result.has(position) == is_open_ahead(course, reached, position)
   }
 
+  claim result.size
+    == range_list(0, course.stops.size).count(at => is_open_ahead(course, reached, at))
   claim every position in result { result[0] <= position }
 
   var found = List<Size>()
@@ -88,6 +96,11 @@ fn stops_due(course: Course, reached: [Size]) -> Set<Size> {
 // The stops that they have to reach before they can work out the formula for this one.
 fn needed_first(course: Course, reached: [Size], position: Size) -> List<Size> {
   require position < course.stops.size
+  claim every earlier: Size {
+    result.has(earlier) == is_needed(course, reached, position, earlier)
+  }
+
+  claim every earlier in result { result[0] <= earlier }
 
   formula = course.formulas.get(course.stops[position].id) else return []
   lacking(formula, course.stops[..position], reached)
@@ -136,11 +149,35 @@ pub spec fn has_all_clues(formula: Formula, course: Course, reached: [Size]) -> 
   }
 }
 
-// Whether going from `start` to the earliest unreached stop that its formula draws on, and so on
-// from there, ends at `end`.
-spec fn goes_back_to(course: Course, reached: [Size], start: Size, end: Size) -> Bool {
-  start < course.stops.size and match needed_first(course, reached, start).min() {
-    some(earliest) => earliest < start and goes_back_to(course, reached, earliest, end)
-    none => end == start
-  }
+pub spec fn is_open_ahead(course: Course, reached: [Size], position: Int) -> Bool {
+  0 <= position < course.stops.size
+    and not course.stops[position].is_closed
+    and every earlier in reached { earlier < position }
+}
+
+// Whether the formula for the stop at `start` uses a clue at that earlier one, which they lack.
+spec fn is_needed(course: Course, reached: [Size], start: Int, earlier: Int) -> Bool {
+  0 <= earlier < start < course.stops.size
+    and not reached.has(Size(earlier))
+    and course.formulas.get(course.stops[start].id) is some(formula)
+    and draws_on(formula, course.stops[earlier])
+}
+
+// Where it ends if they go from `start` to the earliest stop that's needed, and so on from there.
+spec fn followed_back(course: Course, reached: [Size], start: Int) -> Int {
+  decreases max(0, start)
+
+  earliest = range_list(0, start).first_where(earlier => is_needed(course, reached, start, earlier))
+    else return start
+  followed_back(course, reached, earliest)
+}
+
+// What NOTES.md says that their next stop is.
+pub spec fn next_by_the_rules(course: Course, reached: [Size]) -> Int? {
+  positions = range_list(0, course.stops.size)
+  followed_back(
+    course,
+    reached,
+    try positions.first_where(at => is_open_ahead(course, reached, at)),
+  )
 }

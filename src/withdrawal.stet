@@ -63,6 +63,16 @@ pub fn without_stop(course: Course, closed_id: Str) -> Course {
 
   var closed = copy course
   closed.set_closed(closed_id, true)
+  prove every stop_id, formula in course.formulas {
+    if course.is_sound()
+        and are_distinct(course.stops)
+        and leads_to(formula, closed.stops, stop_id) returns is_kept {
+      is_kept == (stop_id != closed_id and not needs_stop(formula, course.stops, closed_id))
+    }
+  } by {
+    survives_closing(formula, course.stops, closed.stops, closed_id, stop_id)
+  }
+
   closed.without_wrong_formulas()
 }
 

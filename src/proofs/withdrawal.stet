@@ -1,8 +1,8 @@
-// Why a lost plaque breaks the formulas that need it, and no others.
+// Why a lost plaque or a closed stop breaks the formulas that need it, and no others.
 part of withdrawal
 
 import ../../share/course { Clue, Plaque, answers_before, is_right, leads_to }
-import ../../share/formula { Reading, look_up }
+import ../../share/formula { Reading, look_up, reads_its_letters }
 import ../letters { among_clues, among_plaques, among_stops }
 
 proof fn survives_unless_needed(
@@ -57,11 +57,56 @@ proof fn loses_only_its_answers(
   }
 }
 
-proof fn reads_its_letters(formula: Formula, readings: [Reading]) {
-  claim every letter: Text {
-    if formula.uses_only(readings) and formula.uses_letter(letter) {
-      look_up(readings, letter) is not none
+proof fn survives_closing(
+  formula: Formula,
+  was: [Stop],
+  now: [Stop],
+  closed_id: Str,
+  stop_id: Str,
+) {
+  require are_distinct(was) and is_closing(was, now, closed_id, true)
+  require leads_to(formula, was, stop_id)
+  claim leads_to(formula, now, stop_id)
+    == (stop_id != closed_id and not needs_stop(formula, was, closed_id))
+
+  if was.find_where(stop => stop.id == stop_id) is some(position) {
+    prove now.find_where(stop => stop.id == stop_id) == position
+    (before, after) = (answers_before(was, position), answers_before(now, position))
+    prove every letter: Text {
+      look_up(after, letter)
+        == if is_at_stop(letter, was, closed_id) { none } else { look_up(before, letter) }
+    } by {
+      closes_only_its_answers(letter, was, now, closed_id, position)
     }
+
+    reads_its_letters(formula, after)
+    reads_no_others(formula, before, after)
+  }
+}
+
+proof fn closes_only_its_answers(
+  letter: Text,
+  was: [Stop],
+  now: [Stop],
+  closed_id: Str,
+  position: Size,
+) {
+  require are_distinct(was) and is_closing(was, now, closed_id, true) and position < was.size
+  claim look_up(answers_before(now, position), letter)
+    == if is_at_stop(letter, was, closed_id) {
+      none
+    } else {
+      look_up(answers_before(was, position), letter)
+    }
+
+  names_one_clue(was, letter)
+  (before, after) = (answers_before(was, position), answers_before(now, position))
+  prove every reading in after {
+    reading.letter != letter or (before.has(reading) and not is_at_stop(letter, was, closed_id))
+  }
+
+  prove every reading in before {
+    reading.letter != letter or after.has(reading) or is_at_stop(letter, was, closed_id)
   }
 }
 
@@ -88,18 +133,18 @@ proof fn names_one_clue(stops: [Stop], letter: Text) {
   require are_distinct(stops)
   claim every stop in stops {
     every plaque in stop.plaques {
-      every clue in plaque.clues { clue.letter != letter or is_alone(clue, plaque, stops) }
+      every clue in plaque.clues { clue.letter != letter or is_alone(clue, plaque, stop, stops) }
     }
   }
 
   has_one_place(stops, letter)
 }
 
-spec fn is_alone(own: Clue, own_plaque: Plaque, stops: [Stop]) -> Bool {
+spec fn is_alone(own: Clue, own_plaque: Plaque, own_stop: Stop, stops: [Stop]) -> Bool {
   every stop in stops {
     every plaque in stop.plaques {
       every clue in plaque.clues {
-        if clue.letter == own.letter { clue == own and plaque == own_plaque }
+        if clue.letter == own.letter { clue == own and plaque == own_plaque and stop == own_stop }
       }
     }
   }

@@ -1,0 +1,94 @@
+// Why editions that look alike show a seeker the same, and why a change to a secret leaves them so.
+part of route
+
+import ../../share/course { Course }
+
+// Whether all that's read from them for this seeker is the same.
+pub spec fn show_alike(one: Edition, other: Edition, walk: Walk) -> Bool {
+  (if heading(one, walk) returns way and heading(other, walk) returns twin { way == twin })
+    and (if so_far(one, walk) returns shown and so_far(other, walk) returns twin {
+      identical(shown, twin)
+    })
+    and if changes_so_far(one, walk) returns counts and changes_so_far(other, walk) returns twin {
+      counts == twin
+    }
+}
+
+pub proof fn hides_all_at_once(one: Edition, other: Edition, walk: Walk) {
+  require look_alike(one, other, walk)
+  claim show_alike(one, other, walk)
+
+  prove has_place(one, walk) by { unfold look_alike(one, other, walk) 1 }
+
+  if so_far(one, walk) returns shown and so_far(other, walk) returns twin {
+    prove identical(shown.stops, twin.stops)
+    prove identical(shown.ahead, twin.ahead)
+    prove identical(shown, twin)
+    prove every stop in shown.stops {
+      every plaque in stop.plaques {
+        every clue in plaque.clues { one.changes_to(clue.letter) == other.changes_to(clue.letter) }
+      }
+    }
+
+    if shown.clues() returns clues {
+      prove every clue in clues { one.changes_to(clue.letter) == other.changes_to(clue.letter) }
+    }
+  }
+
+  if changes_so_far(one, walk) returns counts and changes_so_far(other, walk) returns twin {
+    prove so_far(one, walk) returns _ and so_far(other, walk) returns _
+    prove so_far(one, walk).clues() == so_far(other, walk).clues()
+    prove every letter: Text { counts.get(letter) == twin.get(letter) }
+  }
+}
+
+proof fn answers_look_alike(one: Edition, other: Edition, walk: Walk) {
+  require so_far(one, walk) returns _ and so_far(other, walk) returns _
+  require identical(other, Edition {
+    ..one,
+    course: Course { ..one.course, stops: other.course.stops },
+  })
+
+  require one.course.stops.size == other.course.stops.size
+  require every i, stop in one.course.stops { same_but_answers(stop, other.course.stops[i]) }
+  claim look_alike(one, other, walk)
+
+  prove every i in 0..one.course.stops.size {
+    every letter: Text {
+      wayfinding.offers(one.course.stops[i], letter)
+        == wayfinding.offers(other.course.stops[i], letter)
+    }
+  } by {
+    same_offers(one.course.stops[i], other.course.stops[i], letter)
+  }
+
+  same_way_looks_alike(one, other, walk)
+}
+
+proof fn same_offers(stop: Stop, other: Stop, letter: Text) {
+  require same_but_answers(stop, other)
+  claim wayfinding.offers(stop, letter) == wayfinding.offers(other, letter)
+}
+
+proof fn same_way_looks_alike(one: Edition, other: Edition, walk: Walk) {
+  require so_far(one, walk) returns _ and so_far(other, walk) returns _
+  require identical(other, Edition { ..one, course: other.course })
+  require wayfinding.lead_alike(one.course, other.course, one.positions_reached(walk))
+  require every i in one.positions_reached(walk) {
+    same_but_answers(one.course.stops[i], other.course.stops[i])
+  }
+
+  claim look_alike(one, other, walk)
+
+  if one.positions_reached(walk) returns reached
+      and other.positions_reached(walk) returns also_reached {
+    prove one.course.stop_ids() == other.course.stop_ids()
+    prove one.ids_by_serial() == other.ids_by_serial()
+    prove one.stops_reached(walk) == other.stops_reached(walk)
+    prove reached == also_reached
+    wayfinding.same_next_stop(one.course, other.course, reached)
+    prove every i in reached { is_seen_alike(one, other, i) }
+    prove next_stop(one, walk)?.id == next_stop(other, walk)?.id
+    prove heading(one, walk) == heading(other, walk)
+  }
+}
