@@ -120,12 +120,19 @@ fn lacking(formula: Formula, stops: [Stop], reached: [Size]) -> List<Size> {
   letters = formula.letters()
   var found = List<Size>()
   for position, stop in stops {
-    if not reached.has(position) and stop.answers().any(answer => letters.has(answer.letter)) {
-      found.push(position)
-    }
+    if not reached.has(position) and has_any(stop, letters) { found.push(position) }
   }
 
   found
+}
+
+// This copies no answers, since it runs for each missed stop at each step back.
+fn has_any(stop: Stop, letters: [Text]) -> Bool {
+  claim result == any letter in letters { offers(stop, letter) }
+
+  not stop.is_closed and stop.plaques.any(plaque => {
+    not plaque.is_gone and plaque.clues.any(clue => letters.has(clue.letter))
+  })
 }
 
 // ## For the claims above
