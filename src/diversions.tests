@@ -186,10 +186,11 @@ test "a number for the old route costs no try, and a change of route clears no m
 
     // A page from before this release sends no serial.
     toward = each(trail.route_of(bo).heading.map(it => Int(it.serial)), none)
+    advice = if toward is none { " Reload this page to go on." } else { "" }
     trail.close("chapel")
     for number in ["412377", "410381"] {
       expect bo.send(Server.seeking.try_number(trail.id, 1, number, toward)) fails e
-        and e.message == "The route has changed, so that number wasn't tried."
+        and e.message == "The route has changed, so that number wasn't tried.{advice}"
     }
 
     expect trail.try_number(bo, "1") == :wrong(0)

@@ -117,7 +117,8 @@ export mutation try_number(
   heading =
     access.heading(db, user, id) else fail calls.invalid("You've already finished this trail.")
   if heading.serial != (toward else reached) {
-    fail calls.invalid("The route has changed, so that number wasn't tried.")
+    advice = if toward is none { " Reload this page to go on." } else { "" }
+    fail calls.invalid("The route has changed, so that number wasn't tried.{advice}")
   }
 
   verdict = walk.attempt(heading.serial, access.is_next_number(db, user, id, typed), tx.now)
