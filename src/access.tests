@@ -224,10 +224,6 @@ fn set_and_walk_a_trail(user: TestClient, name: Name) {
   user.send(Server.reports.send(trail.id, trail.bell))
   _ = trail.try_number(user, "1")
 
-  // With the tablet gone, the proposals name the first stop, which is named after the user.
-  trail.lose(trail.tablet)
-  _ = user.send(Server.formulas.suggest(trail.id, trail.beacon))
-
   // The test repeats this request, and can't use it unless that changes a row. So it's rubbed out.
   user.send(Server.notebook.write(trail.id, "B", 7))
   user.send(Server.notebook.write(trail.id, "B", none))

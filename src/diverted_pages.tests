@@ -195,9 +195,10 @@ test "the dialog says which stop needs a formula, if a seeker would be left wait
 
 test "a proposal says if it would send anyone back for a missed stop" {
   play(() => {
-    Walkers { trail, .. } = underway()
+    Walkers { trail, cy, .. } = underway()
     _ = publish_market(trail)
     trail.close("chapel")
+    expect cy.send(Server.formulas.suggest(trail.id, "ropewalk")) fails e and e.kind is :not_found
 
     // Cy missed the market and has the Ropewalk ahead of her. Di and Ed are past it.
     proposals = trail.setter.send(Server.formulas.suggest(trail.id, "ropewalk"))
