@@ -1,7 +1,9 @@
 # Notes
 
 ## Open questions
-There are none. README.md gives the limits that the owner has settled.
+- **Should an answer from 0 to 9 have a digit sum?** Its sum is the answer itself, which rule 2 forbids showing. So it has none, as with E and K in the example. A seeker who knows this can tell that such an answer has one digit. To show those sums, rule 2 would need an exception.
+
+README.md gives the limits that the owner has settled.
 
 ## Rules that must always hold
 1. Every published formula gives its stop's grid number exactly. It adds and multiplies whole numbers, and uses only clues at earlier, open stops whose plaques are still there. Each letter in it stands for one clue alone.
@@ -15,12 +17,15 @@ There are none. README.md gives the limits that the owner has settled.
 9. Publishing never takes a working formula from seekers without giving them a right one. So it's refused, naming the stop that needs a formula, if a seeker who now has one would be left waiting.
 10. A warning tells a seeker only that a clue has changed, never its answer or whether their note is right.
 11. Every formula that a seeker is shown leads to an open stop, and uses only clues that still exist at open stops that they themselves have reached.
+12. A digit sum that's shown is always that of the clue's published answer.
+13. While a trail's "Show digit sums" is off, seekers are sent nothing about any answer's digits.
+14. Turning that setting on or off changes nobody's stops, notes or tries.
 
 | Who | May see | May do |
 |-|-|-|
 | A visitor | Nothing | Join, and sign in |
 | Anyone signed in | Each open trail's title, area, summary and setter, how many open stops it has, and how many people have finished | Start an open trail, and set trails of their own |
-| A seeker | The stops that they've reached, with their plaques and questions, the next formula, and their own notes | Keep notes, try a number, and report a missing plaque |
+| A seeker | The stops that they've reached, with their plaques and questions, the next formula, their own notes, and digit sums if the trail shows them | Keep notes, try a number, and report a missing plaque |
 | A trail's setter | All of her trail, each seeker's latest and next stop, and who has reported a plaque | Edit, publish, repair, divert and close it |
 | Staff and admins | The list of accounts, and no more of a trail than anyone else | Look after accounts |
 
@@ -37,11 +42,11 @@ There are none. README.md gives the limits that the owner has settled.
 - A seeker's notes are never checked against the answers. They're kept through repairs, with a warning if the question has changed.
 - When a publishing changes a clue's answer, everyone who noted that clue earlier is warned beside the note, and in the worked sum if that uses it. They keep their number. The warning stays, even if the answer is changed back, until they note the clue again or confirm the same number. A note counts from when the server saves it.
 - A seeker is told of a repair, with the setter's message, only if it was published after they set out.
-- Up to three formulas are proposed. The first keeps the broken one's terms that still work and give nothing away, if it can make up the rest, and the others favor the nearest stop's clues. None has a constant that's over half of the grid number.
+- Up to three formulas are proposed. The first keeps the broken one's terms that still work and give nothing away, if it can make up the rest, and the others favor the nearest stop's clues. None has a constant that's over half of the grid number. They keep that order even when all three would send someone back.
 - Clues get letters in the order that they're entered, and a letter is never used again.
 - A plaque that seekers can see has to be marked as gone before it's removed. One that comes back reaches them when that's published.
 - Discarding changes takes the draft back to what was last published. A stop that's waiting gets the formula that was withdrawn. A plaque that's gone for seekers stays gone, and a stop that's closed for them stays closed.
-- Changes to a trail's title, area and summary show at once.
+- Changes to a trail's title, area, summary and "Show digit sums" show at once, and a discard doesn't undo them.
 - A published trail can be closed, but not deleted. Those who have started it can still finish.
 - A setter can walk her own trail, and then counts as a seeker.
 - A person can set 50 trails. A trail has up to 30 stops, counting closed ones, a stop 8 plaques, and a plaque 4 clues. Answers and constants run from 0 to 999,999, and a formula has up to 60 characters besides spaces. No stop can be at 000 000.
@@ -59,3 +64,9 @@ There are none. README.md gives the limits that the owner has settled.
 - Her route and map number all of her stops, and mark those that are closed or unpublished. Her list of seekers says who is going back, waiting, or both.
 - The publishing dialog names the stops being added or reopened. It counts the unfinished seekers who would have to go back, now or later, including any who already have to. A formula that stays withdrawn sends nobody back.
 - A proposal says how many seekers it would send back for a missed stop, if it were published with the rest of her draft.
+
+## Digit sums
+- "Show digit sums" is on a trail's cover, and is off until its setter turns it on. Her form says that it makes the trail easier to guess from home.
+- While it's on, each clue at a stop that a seeker has reached has a line such as "Its digits add up to 24", whether or not they've made a note. The digits are added once, so 1887 gives 24, and not 6.
+- A clue has no sum if its plaque has gone, its stop is closed, or its answer has just one digit. It then looks as it does with the setting off.
+- Seekers do the comparing. No note is checked against a sum.
