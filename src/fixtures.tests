@@ -11,7 +11,7 @@ import ./plaques
 import ./publishing
 import ./route { Route }
 import ./seeking
-import ./setting { Workbench, bench_of, harbor }
+import ./setting { Cover, Workbench, bench_of, harbor }
 import ./stops { place }
 import ./walk { Verdict }
 
@@ -81,6 +81,11 @@ pub fn published_example(setter: TestClient) -> Harbor {
 }
 
 pub fn Harbor.workbench(self) -> Workbench { bench_of(@setter, @id) }
+
+pub fn Harbor.show_digit_sums(self, shows_digit_sums: Bool) {
+  was = @workbench().cover
+  _ = @setter.send(Server.setting.change_cover(@id, Edit.of(was, Cover { ..was, shows_digit_sums })))
+}
 
 pub fn Harbor.set_formula(self, stop_id: Str, text: Text) {
   was = formula_text(@workbench().course, stop_id)

@@ -155,9 +155,9 @@ test "a result that was typed during a pause outlasts a repair, and works afterw
   })
 }
 
-// The labels of the fields that Tab comes to.
+// The labels of the text fields that Tab comes to.
 fn fields_of(tab: BrowserTab) -> List<Text> {
-  focused = css("input:focus, textarea:focus")
+  focused = css("input:focus:not([type=checkbox]), textarea:focus")
   var labels = Set<Text>()
   for _ in 0..25 {
     if tab.count(focused) == 1 { labels.add(tab.name_of(focused)) }

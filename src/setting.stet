@@ -10,7 +10,7 @@ import ./state { Area, Draft, State, Status, Summary, Title, Trail }
 
 const max_trails = 50
 
-pub data Cover { title: Title, area: Area, summary: Summary }
+pub data Cover { title: Title, area: Area, summary: Summary, shows_digit_sums: Bool = false }
 
 // `withdrawn` counts the formulas that seekers are missing until she publishes a repair.
 pub data OwnTrail {
@@ -33,7 +33,8 @@ pub data Workbench {
 }
 
 pub fn Cover.new(trail: Trail) -> Cover {
-  Cover { title: trail.title, area: trail.area, summary: trail.summary }
+  Trail { title, area, summary, shows_digit_sums, .. } = trail
+  Cover { title, area, summary, shows_digit_sums }
 }
 
 export query mine(user: User, db: State) -> List<OwnTrail> {
@@ -71,17 +72,17 @@ pub fn add_trail(edit db: State, edit tx: Tx, user: User, cover: Cover, draft: D
   }
 
   id = tx.new_id()
-  Cover { title, area, summary } = cover
-  db.trails.insert(id, Trail { setter_id: user.id, title, area, summary })
+  Cover { title, area, summary, shows_digit_sums } = cover
+  db.trails.insert(id, Trail { setter_id: user.id, title, area, summary, shows_digit_sums })
   db.drafts.insert(id, Private(user.id, draft))
   id
 }
 
 export mutation change_cover(user: User, edit db: State, id: Text, cover: Edit<Cover>) -> Cover {
   trail = access.own_trail(db, user, id)
-  Cover { title, area, summary } = cover.over(Cover(trail))
-  db.trails.put(id, Trail { ..trail, title, area, summary })
-  Cover { title, area, summary }
+  Cover { title, area, summary, shows_digit_sums } = cover.over(Cover(trail))
+  db.trails.put(id, Trail { ..trail, title, area, summary, shows_digit_sums })
+  Cover { title, area, summary, shows_digit_sums }
 }
 
 export mutation delete(user: User, edit db: State, id: Text, revision: Seen<Int>) {

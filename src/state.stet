@@ -36,6 +36,7 @@ pub data Trail {
   status: Status = :draft,
   published_stops: Size = 0,
   stops_gained: Int = 0,
+  shows_digit_sums: Bool = false,
 }
 
 pub fn Trail.open_stops(self) -> Int { @published_stops + @stops_gained }

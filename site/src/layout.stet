@@ -72,6 +72,13 @@ pub view LongField(label: Str, hint: Str, ...textarea) {
   </div>
 }
 
+pub view CheckField(label: Str, hint: Str, ...input) {
+  <div class="field">
+    <label><input type="checkbox" aria-description={hint} .../> {label}</label>
+    <small class="muted">{hint}</small>
+  </div>
+}
+
 // A dialog around one form.
 pub view FormDialog(title: Str, on.close, children: view()) {
   <dialog.Dialog aria-label={title} class="form-dialog" on.close={on.close()}>

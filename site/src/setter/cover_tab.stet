@@ -1,4 +1,4 @@
-// A trail's title and summary, and closing or deleting it.
+// A trail's title, summary and digit sums, and closing or deleting it.
 import calls
 import editing { Draft }
 import router
@@ -6,7 +6,7 @@ import widgets/dialog
 import widgets/toasts
 import /src/publishing
 import /src/setting { Cover, Workbench }
-import ../layout { Field, LongField }
+import ../layout { CheckField, Field, LongField }
 
 pub view CoverTab(bench: Workbench) {
   var draft = Draft.of(bench.cover)
@@ -41,6 +41,11 @@ pub view CoverFields(edit cover: Draft<Cover>) {
     label="Summary"
     hint="Everyone can read this, so say what the walk is like, and not where it goes."
     value={edit @cover.summary}
+  />
+  <CheckField
+    label="Show digit sums"
+    hint="Seekers can check what they've read against its digits' sum, but this makes the trail easier to guess from home. A one-digit answer has no sum, since that would give it away."
+    checked={edit @cover.shows_digit_sums}
   />
 }
 
