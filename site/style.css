@@ -69,6 +69,7 @@ section:has(> .trail-cards) input[type=search] { flex: 0 1 16rem; max-width: 16r
 .plaque-heading .row { --gap: .25rem; margin-inline-start: auto }
 .clue { display: flex; align-items: center; gap: .6rem }
 .question { flex: 1; min-width: 0 }
+.digit-sum { display: block }
 .answer { font-variant-numeric: tabular-nums }
 .letter { flex: none; display: inline-block; min-width: 1.6em; padding-inline: .25em; border-radius: .3em; background: var(--brass); color: var(--brass-text); font-family: var(--font-heading); font-weight: 700; line-height: 1.6; text-align: center }
 .clue-fields { display: grid; grid-template-columns: minmax(0, 1fr) 6rem auto; gap: .5rem; align-items: start }

@@ -153,7 +153,8 @@ pub fn route_so_far(db: State, user: User, id: Str) -> Route {
 
   walk = started_walk(db, user, id)
   stored = db.editions.get(id) else panic("a trail that has been started stays published")
-  route.so_far(stored.read(private_rows.read_as(stored.owner)) else never, walk)
+  edition = stored.read(private_rows.read_as(stored.owner)) else never
+  route.so_far(edition, walk, with_sums: db.trails.get(id)?.shows_digit_sums == true)
 }
 
 pub fn changes_so_far(db: State, user: User, id: Str) -> Map<Text, Int> {

@@ -1,14 +1,26 @@
 // The digit sums that a setter can give her seekers, to check their reading by.
 import calls { Edit }
-import test_tabs { css }
-import server/scenarios { kill, start }
+import test_tabs { BrowserTab, css }
+import server/scenarios { TestClient, kill, start, wait }
+import ../share/formula { Number }
 import ./account { joined }
-import ./fixtures { Harbor, drafted, published_example }
+import ./diversions { walker }
+import ./fixtures { Harbor, drafted, plaque_of, published_example }
 import ./main { play }
+import ./notebook { beside_b, draft_b_as_13, in_sum, note, warnings }
+import ./plaques
 import ./publishing
+import ./seeking
 import ./setting { Cover }
 
 with scenarios
+
+test "an answer's digits are added once" {
+  expect [1887, 10, 19, 1000, 100_000, 999_999].map(it => hint_for(Number(it)))
+    == [24, 1, 10, 1, 1, 54]
+}
+
+test "an answer with one digit has no sum" { expect hint_for(Number(each(0..10))) is none }
 
 // ## The setting
 
@@ -86,5 +98,162 @@ test "a cover that was opened earlier can't turn the digit sums off unseen" {
     renamed = Edit.of(was, Cover { ..was, title: "Bells" })
     expect trail.setter.send(Server.setting.change_cover(trail.id, renamed)) fails _
     expect is_on(trail)
+  })
+}
+
+// ## What seekers see
+
+// The example, with Bo at the Old Quay and Di at the Ropewalk.
+data Walkers { trail: Harbor, bo: TestClient, di: TestClient }
+
+fn underway(has_sums: Bool = true) -> Walkers {
+  trail = published_example(joined("ann"))
+  (bo, di) = (walker(trail, "bo", []), walker(trail, "di", ["412377", "410381"]))
+  if has_sums { trail.show_digit_sums(true) }
+  Walkers { trail, bo, di }
+}
+
+fn sums_sent(trail: Harbor, seeker: TestClient) -> Text {
+  clues = trail.route_of(seeker).clues()
+  clues.filter_map(clue => clue.digit_sum.map(sum => "{clue.letter} {sum}")).join(", ")
+}
+
+fn sums_on(tab: BrowserTab) -> List<Text> { tab.texts(css(".digit-sum")) }
+fn lines(sums: [Int]) -> List<Text> { sums.map(sum => "Its digits add up to {sum}") }
+
+test "sums come and go on an open page with the setting, and need no publishing" with test_tabs {
+  play(() => {
+    Walkers { trail, bo, .. } = underway(has_sums: false)
+    tab = bo.open_tab("/trails/{trail.id}")
+    without_sums = tab.screen()
+    expect not without_sums.contains("digits add up") and sums_sent(trail, bo) == ""
+
+    trail.show_digit_sums(true)
+    wait(5s)
+    expect sums_on(tab) == lines([24, 3])
+    trail.discard()
+    wait(5s)
+    expect sums_on(tab) == lines([24, 3])
+    kill()
+    start([])
+    tab.reload()
+    expect sums_on(tab) == lines([24, 3])
+
+    trail.show_digit_sums(false)
+    wait(5s)
+    expect tab.screen() == without_sums and sums_sent(trail, bo) == ""
+  })
+}
+
+test "a seeker has sums for the stops that they've reached, and no others" with test_tabs {
+  play(() => {
+    Walkers { trail, bo, di } = underway()
+    expect sums_sent(trail, bo) == "A 24, B 3"
+    expect sums_sent(trail, di) == "A 24, B 3, C 13, D 7, F 21, G 8, H 13"
+    expect sums_on(di.open_tab("/trails/{trail.id}")) == lines([21, 8, 13, 13, 7, 24, 3])
+  })
+}
+
+test "a seeker isn't shown a one-digit answer as its own sum" with test_tabs {
+  play(() => {
+    Walkers { trail, di, .. } = underway()
+    expect trail.route_of(di).clues().filter(it => it.digit_sum is none).map(it => it.letter)
+      == ["E"]
+    expect di.open_tab("/trails/{trail.id}")
+      .texts(css(".question"))
+      .has("How many words are in its motto?")
+  })
+}
+
+test "a note that doesn't match the sum is saved and used like any other" with test_tabs {
+  play(() => {
+    Walkers { trail, bo, .. } = underway()
+    tab = bo.open_tab("/trails/{trail.id}")
+    note(tab, "A", "1837")
+    note(tab, "B", "12")
+    tab.reload()
+    expect tab.value("Your number for A") == "1837" and tab.count(css(".warning")) == 0
+    expect sums_on(tab) == lines([24, 3])
+    expect tab.texts(css(".working")) == ["From your notes: 1837 × 218 + 12 × 84 + 3 = 401477"]
+    expect trail.try_number(bo, "401477") == :wrong(4)
+  })
+}
+
+test "a changed answer gets its new sum when it's published" with test_tabs {
+  play(() => {
+    Walkers { trail, bo, .. } = underway()
+    tab = bo.open_tab("/trails/{trail.id}")
+    note(tab, "B", "12")
+    draft_b_as_13(trail)
+    wait(5s)
+    expect sums_on(tab) == lines([24, 3]) and warnings(tab).is_empty()
+    trail.publish()
+    wait(5s)
+    expect sums_on(tab) == lines([24, 4]) and warnings(tab) == [beside_b, in_sum]
+  })
+}
+
+test "a new plaque's clues get their sums when it's published" with test_tabs {
+  play(() => {
+    Walkers { trail, bo, .. } = underway()
+    crane = plaque_of("Crane", [("Pounds lifted", 1000), ("Year built", 1900)])
+    _ = trail.setter.send(Server.plaques.add(trail.id, trail.quay, crane))
+    expect sums_sent(trail, bo) == "A 24, B 3"
+    trail.publish()
+    expect sums_sent(trail, bo) == "A 24, B 3, L 1, M 10"
+    expect sums_on(bo.open_tab("/trails/{trail.id}")) == lines([24, 3, 1, 10])
+  })
+}
+
+test "a lost plaque's sum goes at once, and is back only when that's published" {
+  play(() => {
+    Walkers { trail, bo, .. } = underway()
+    trail.lose(trail.bell)
+    expect sums_sent(trail, bo) == "B 3"
+    trail.setter.send(Server.publishing.mark_back(trail.id, trail.bell))
+    expect sums_sent(trail, bo) == "B 3"
+    trail.publish()
+    expect sums_sent(trail, bo) == "A 24, B 3"
+  })
+}
+
+test "a closed stop's sums go at once, and its notes stay" {
+  play(() => {
+    Walkers { trail, di, .. } = underway()
+    di.send(Server.notebook.write(trail.id, "F", 1794))
+    trail.close("ropewalk")
+    expect sums_sent(trail, di) == "A 24, B 3, C 13, D 7"
+    notes = di.send(Server.seeking.outing(trail.id)).progress?.notes else []
+    expect notes.map(it => (it.letter, Int(it.number))) == [("F", 1794)]
+
+    trail.reopen("ropewalk")
+    expect sums_sent(trail, di) == "A 24, B 3, C 13, D 7"
+    trail.publish()
+    expect sums_sent(trail, di) == "A 24, B 3, C 13, D 7, F 21, G 8, H 13"
+  })
+}
+
+test "each of her trails has its own setting" {
+  play(() => {
+    Walkers { trail, bo, .. } = underway()
+    second = published_example(trail.setter)
+    bo.send(Server.seeking.start(second.id))
+    expect sums_sent(second, bo) == "" and sums_sent(trail, bo) == "A 24, B 3"
+  })
+}
+
+test "switching sums leaves a seeker's tries, and a note that they're typing" with test_tabs {
+  play(() => {
+    Walkers { trail, bo, .. } = underway(has_sums: false)
+    tab = bo.open_tab("/trails/{trail.id}")
+    note(tab, "B", "12")
+    expect trail.try_number(bo, "1") == :wrong(4)
+    tab.type("Your number for A", "18")
+    for i, has_sums in [true, false] {
+      trail.show_digit_sums(has_sums)
+      wait(5s)
+      expect tab.value("Your number for A") == "18" and tab.value("Your number for B") == "12"
+      expect trail.try_number(bo, "1") == :wrong(3 - i)
+    }
   })
 }

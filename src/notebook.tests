@@ -11,7 +11,7 @@ import ./stops
 
 with scenarios
 
-fn note(tab: BrowserTab, letter: Str, number: Str) {
+pub fn note(tab: BrowserTab, letter: Str, number: Str) {
   tab.type("Your number for {letter}", number)
   tab.press("enter")
 }
@@ -78,12 +78,12 @@ test "a seeker is warned if a question has changed since they noted it" with tes
   })
 }
 
-const beside_b = "Clue B has changed since you noted it. Read it again."
-const in_sum = "This uses clue B, which has changed since you noted it. Read it again."
+pub const beside_b = "Clue B has changed since you noted it. Read it again."
+pub const in_sum = "This uses clue B, which has changed since you noted it. Read it again."
 
-fn warnings(tab: BrowserTab) -> List<Text> { tab.texts(css(".changed-clue")) }
+pub fn warnings(tab: BrowserTab) -> List<Text> { tab.texts(css(".changed-clue")) }
 
-fn draft_b_as_13(trail: Harbor) {
+pub fn draft_b_as_13(trail: Harbor) {
   trail.set_first_answer(trail.bench, 13)
   trail.set_formula(trail.chapel, "A × 218 + B × 77 + 10")
 }

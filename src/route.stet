@@ -4,11 +4,12 @@ part proofs/route
 import ../share/course { Clue, Plaque, Stop }
 import ../share/formula { Formula, Number }
 import ../share/grid { Grid }
+import ./digit_sums
 import ./state { Edition, Repair }
 import ./walk { Walk }
 import ./wayfinding
 
-pub data ShownClue { key letter: Text, question: Text }
+pub data ShownClue { key letter: Text, question: Text, digit_sum: Int? }
 pub data ShownPlaque { key id: Text, name: Text, is_gone: Bool, clues: List<ShownClue> }
 
 pub data ShownStop {
@@ -37,7 +38,7 @@ pub data Route { stops: List<ShownStop>, ahead: Ahead, heading: Heading? }
 pub fn Route.plaques(self) -> List<ShownPlaque> { @stops.flat_map(stop => stop.plaques) }
 pub fn Route.clues(self) -> List<ShownClue> { @plaques().flat_map(plaque => plaque.clues) }
 
-pub fn so_far(edition: Edition, walk: Walk) -> Route {
+pub fn so_far(edition: Edition, walk: Walk, with_sums: Bool = false) -> Route {
   claim result.stops.size == walk.reached()
   claim every i, shown in result.stops {
     shown.id == edition.stops_reached(walk)[i] and any stop in edition.course.stops {
@@ -65,7 +66,7 @@ pub fn so_far(edition: Edition, walk: Walk) -> Route {
     }
   }
 
-  stops = edition.positions_reached(walk).map(at => shown_stop(edition.course.stops[at]))
+  stops = edition.positions_reached(walk).map(at => shown_stop(edition.course.stops[at], with_sums))
   Route { stops, ahead: ahead(edition, walk), heading: heading(edition, walk) }
 }
 
@@ -131,17 +132,23 @@ fn changes_to_each(edition: Edition, clues: [ShownClue]) -> Map<Text, Int> {
   changes
 }
 
-fn shown_stop(stop: Stop) -> ShownStop {
+fn shown_stop(stop: Stop, with_sums: Bool) -> ShownStop {
   claim every letter: Text {
     if wayfinding.offers(stop, letter) { can_read(result, letter) }
   }
 
   Stop { id, name, grid, directions, plaques, is_closed } = stop
-  ShownStop { id, name, grid, directions, plaques: plaques.map(shown_plaque), is_closed }
+  shown = plaques.map(plaque => shown_plaque(plaque, with_sums and not is_closed))
+  ShownStop { id, name, grid, directions, plaques: shown, is_closed }
 }
 
-fn shown_plaque(plaque: Plaque) -> ShownPlaque {
-  clues = plaque.clues.map(clue => ShownClue { letter: clue.letter, question: clue.question })
+fn shown_plaque(plaque: Plaque, with_sums: Bool) -> ShownPlaque {
+  clues = plaque.clues.map(clue => ShownClue {
+    letter: clue.letter,
+    question: clue.question,
+    digit_sum: if with_sums and not plaque.is_gone { digit_sums.hint_for(clue.answer) } else { none },
+  })
+
   ShownPlaque { id: plaque.id, name: plaque.name, is_gone: plaque.is_gone, clues }
 }
 

@@ -230,6 +230,10 @@ pub spec fn State.has_formula(self, trail_id: Text, stop_id: Text, formula: Form
     or @edition(trail_id)?.withdrawn.get(stop_id) == formula
 }
 
+pub spec fn State.shows_sums(self, trail_id: Text) -> Bool {
+  @trails.row(trail_id)?.shows_digit_sums == true
+}
+
 // How many stops a seeker has reached, which is 0 until they start.
 pub spec fn State.reached(self, trail_id: Text, seeker_id: Text) -> Int {
   @walks.row((trail_id, seeker_id))?.arrivals.size else 0

@@ -16,7 +16,12 @@ pub view ClueWithNote(trail_id: Text, clue: ShownClue, notes: [OwnNote]) {
   // A note is saved as its field is left. Until then, the page only keeps it if it's in a form.
   <form class="clue" key={clue.letter} on.submit={}>
     <Letter letter={clue.letter}/>
-    <span class="question">{clue.question}</span>
+    <span class="question">
+      {clue.question}
+      if clue.digit_sum is some(sum) {
+        <small class="digit-sum muted">"Its digits add up to {sum}"</small>
+      }
+    </span>
     <input
       aria-label="Your number for {clue.letter}"
       inputmode="numeric"
