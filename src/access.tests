@@ -70,6 +70,30 @@ test "a seeker can't tell what the answers are, what's further on, or what other
   })
 }
 
+// 1890 and 1809 have the same digit sum, and the answers at the next stop don't. The test above has
+// sums off, and years whose sums differ.
+test "with digit sums on, a seeker learns no more of an answer than its sum, and no sum further on"
+    with scenarios {
+  set_time_limit(10m)
+  two_worlds.run(play, worlds => {
+    trail = published(joined("ann"))
+    trail.show_digit_sums(true)
+    (bo, cy) = (trail.seeker("bo"), trail.seeker("cy"))
+    _ = worlds.secretly_either(
+      owner: trail.setter,
+      outsiders: [bo],
+      () => republish_with(trail, cy, year: 1890, name: "Windmill"),
+      () => republish_with(trail, cy, year: 1809, name: "Boathouse"),
+    )
+
+    expect trail.route_of(bo).clues().filter_map(clue => clue.digit_sum) == [18, 3]
+    bo.send(Server.notebook.write(trail.id, "A", 1890))
+    _ = trail.try_number(bo, "413030")
+    try_the_rest(bo, trail)
+    reset_a_password(bo)
+  })
+}
+
 // Bo is at the second of four stops, and the formula for the third has been withdrawn.
 test "a seeker who awaits a repair can't tell what's drafted, what was lost, or what's been repaired further on"
     with scenarios {

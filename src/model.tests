@@ -64,6 +64,7 @@ type Action =
   | publish
   | repair_and_publish
   | discard
+  | switch_sums
   | guess(Seeker, Guess)
   | note(Seeker, Sign, Jotting)
   | crash
@@ -86,6 +87,7 @@ data Model {
   walks: List<ModelWalk>,
   notes: List<ModelNote> = [],
   letters_used: Int = 4,
+  shows_sums: Bool = false,
 }
 
 const harbor = ModelCourse {
@@ -246,6 +248,10 @@ fn act(edit model: Model, trail: Harbor, seekers: [TestClient], action: Action) 
       trail.discard()
       model.draft = model.shown
       for edit stop in model.draft.stops { stop.formula = model.last_published[stop.place].text }
+    }
+    :switch_sums => {
+      model.shows_sums = not model.shows_sums
+      trail.show_digit_sums(model.shows_sums)
     }
     :guess(seeker, kind) => guess(edit model, trail, seekers[Int(seeker)], seeker, kind)
     :note(seeker, sign, jotting) =>
@@ -452,6 +458,17 @@ fn compare(shown: ModelCourse, walk: ModelWalk, trail: Harbor, seeker: TestClien
   expect state_of(trail, seeker) == "{reached.size} of {total}{changed}{back}: {ahead}"
 }
 
+fn compare_sums(model: Model, walk: ModelWalk, trail: Harbor, seeker: TestClient) {
+  readable = model.shown.readable(model.shown.stops.size)
+  expected = model.shown.clues_at(walk.reached).map(clue => {
+    digits = "{clue.answer}"
+    has_sum = model.shows_sums and readable.has(clue) and digits.size > 1
+    if has_sum { some(digits.bytes.sum(digit => Int(digit - '0'))) } else { none }
+  })
+
+  expect trail.route_of(seeker).clues().map(clue => clue.digit_sum) == expected
+}
+
 fn compare_cover(model: Model, trail: Harbor) {
   cover = trail.setter.send(Server.seeking.outing(trail.id)).trail
   expect cover.stops == model.shown.stops.count(stop => not stop.is_closed)
@@ -498,6 +515,7 @@ fn play_both(actions: [Action]) {
       for i, seeker in clients {
         compare(model.shown, model.walks[i], trail, seeker)
         compare_notes(model, trail, seeker, Seeker.all[i])
+        compare_sums(model, model.walks[i], trail, seeker)
       }
     }
   })
@@ -584,7 +602,7 @@ test "they still do as she closes, reopens and adds stops, and they walk on" (ro
     round
   })
 
-  play_both(two_missed[..each(3, 5)] + played)
+  play_both(two_missed[..each(3, 5)] + [Action.switch_sums] + played)
 }
 
 test "a seeker goes back for two stops in turn, and only the next one's number unlocks anything" {
@@ -604,4 +622,25 @@ test "a closed stop's formula and its answers outlast other publishings, until i
     :publish,
     :repair_and_publish,
   ])
+}
+
+test "digit sums follow what's published, and switching them disturbs no note, stop or pause" {
+  misses = List.filled(5, Action.guess(:bo, :number_of(:inn)))
+  play_both(
+    misses + [
+      Action.note(:cy, :bench, :published_answer),
+      :switch_sums,
+      :guess(:bo, :published_number),
+      :change_answer(:bench),
+      :lose(:bell),
+      :repair_and_publish,
+      :switch_sums,
+      :guess(:bo, :published_number),
+      :switch_sums,
+      :bring_back(:bell),
+      :change_answer(:bell),
+      :divert(:close(:chapel)),
+      each(Action.repair_and_publish, :discard),
+    ]
+  )
 }
