@@ -84,7 +84,10 @@ pub fn Harbor.workbench(self) -> Workbench { bench_of(@setter, @id) }
 
 pub fn Harbor.show_digit_sums(self, shows_digit_sums: Bool) {
   was = @workbench().cover
-  _ = @setter.send(Server.setting.change_cover(@id, Edit.of(was, Cover { ..was, shows_digit_sums })))
+  _ = @setter.send(Server.setting.change_cover(@id, Edit.of(was, Cover {
+    ..was,
+    shows_digit_sums,
+  })))
 }
 
 pub fn Harbor.set_formula(self, stop_id: Str, text: Text) {

@@ -46,6 +46,11 @@ pub fn so_far(edition: Edition, walk: Walk, with_sums: Bool = false) -> Route {
     }
   }
 
+  // Each clue has the sum that's due for its published answer, and none otherwise.
+  claim every i, position in edition.positions_reached(walk) {
+    has_due_sums(result.stops[i], edition.course.stops[position], with_sums)
+  }
+
   // The formula that's shown is the one that's published for the next stop.
   claim if next_stop(edition, walk) is some(next) {
     match result.ahead {
@@ -74,6 +79,23 @@ spec fn can_read(stop: ShownStop, letter: Text) -> Bool {
   not stop.is_closed and any plaque in stop.plaques {
     not plaque.is_gone and any clue in plaque.clues { clue.letter == letter }
   }
+}
+
+spec fn has_due_sums(shown: ShownStop, stop: Stop, with_sums: Bool) -> Bool {
+  shown.plaques.size == stop.plaques.size and every j, plaque in stop.plaques {
+    clues = shown.plaques[j].clues
+    clues.size == plaque.clues.size and every k, clue in plaque.clues {
+      clues[k].letter == clue.letter
+        and clues[k].digit_sum == due_sum(stop, plaque, clue.answer, with_sums)
+        and clues[k].digit_sum != Int(clue.answer)
+    }
+  }
+}
+
+// All that NOTES.md lets a seeker know of an answer at a stop that they've reached.
+spec fn due_sum(stop: Stop, plaque: Plaque, answer: Number, with_sums: Bool) -> Int? {
+  if not with_sums or stop.is_closed or plaque.is_gone or answer <= 9 { return none }
+  digit_sums.sum_of_digits(answer)
 }
 
 // This is the whole stop, so it's not for sending.
@@ -133,6 +155,7 @@ fn changes_to_each(edition: Edition, clues: [ShownClue]) -> Map<Text, Int> {
 }
 
 fn shown_stop(stop: Stop, with_sums: Bool) -> ShownStop {
+  claim has_due_sums(result, stop, with_sums)
   claim every letter: Text {
     if wayfinding.offers(stop, letter) { can_read(result, letter) }
   }
@@ -146,7 +169,11 @@ fn shown_plaque(plaque: Plaque, with_sums: Bool) -> ShownPlaque {
   clues = plaque.clues.map(clue => ShownClue {
     letter: clue.letter,
     question: clue.question,
-    digit_sum: if with_sums and not plaque.is_gone { digit_sums.hint_for(clue.answer) } else { none },
+    digit_sum: if with_sums and not plaque.is_gone {
+      digit_sums.hint_for(clue.answer)
+    } else {
+      none
+    },
   })
 
   ShownPlaque { id: plaque.id, name: plaque.name, is_gone: plaque.is_gone, clues }
@@ -179,7 +206,7 @@ pub proof fn keeps_progress(was: Edition, now: Edition, walk: Walk) {
 
 // ## What's proved about secrets
 
-// Whatever an answer is changed to, a seeker is shown the same.
+// Whatever an answer is changed to, a seeker is shown the same with digit sums off.
 pub fn hides_answers(edition: Edition, walk: Walk, at: (Size, Size, Size), other: Number) -> Bool {
   claim result
 
@@ -188,14 +215,21 @@ pub fn hides_answers(edition: Edition, walk: Walk, at: (Size, Size, Size), other
   changed.course.stops[stop].plaques[plaque].clues[clue].answer = other
   (shown, twin) = (so_far(edition, walk), so_far(changed, walk))
   proof answers_look_alike(edition, changed, walk)
-  prove look_alike(edition, changed, walk)  // so secrecy.stet covers this change too
-  proof hides_all_at_once(edition, changed, walk)
+  prove look_alike(edition, changed, walk, false)  // so secrecy.stet covers this change too
+  proof hides_all_at_once(edition, changed, walk, false)
   shown == twin
 }
 
-// The same goes if a stop that they haven't reached gets another name, place, directions and
-// plaques. If it's behind them, it keeps its clues' letters, since those may send them back to it.
-pub fn hides_other_stops(edition: Edition, walk: Walk, position: Size, other: Stop) -> Bool {
+// The same goes, with sums on or off, if a stop that they haven't reached gets another name, place,
+// directions and plaques. If it's behind them, it keeps its clues' letters, since those may send
+// them back to it.
+pub fn hides_other_stops(
+  edition: Edition,
+  walk: Walk,
+  position: Size,
+  other: Stop,
+  with_sums: Bool,
+) -> Bool {
   require position < edition.course.stops.size
   require other.id == edition.course.stops[position].id
   require other.is_closed == edition.course.stops[position].is_closed
@@ -211,23 +245,24 @@ pub fn hides_other_stops(edition: Edition, walk: Walk, position: Size, other: St
 
   var changed = copy edition
   changed.course.stops[position] = other
-  (shown, twin) = (so_far(edition, walk), so_far(changed, walk))
-  proof same_way_looks_alike(edition, changed, walk)
-  prove look_alike(edition, changed, walk)  // so secrecy.stet covers this change too
-  proof hides_all_at_once(edition, changed, walk)
+  (shown, twin) = (so_far(edition, walk, with_sums), so_far(changed, walk, with_sums))
+  proof same_way_looks_alike(edition, changed, walk, with_sums)
+  prove look_alike(edition, changed, walk, with_sums)  // so secrecy.stet covers this change too
+  proof hides_all_at_once(edition, changed, walk, with_sums)
   shown == twin
 }
 
 // Whether two editions differ only in what's hidden from this seeker: any of the answers, all of
 // the stops that they haven't reached, and every formula and repair but the next. Their heading
-// isn't hidden, and nor is it that the answer to a clue that they can see has changed.
-pub spec fn look_alike(one: Edition, other: Edition, walk: Walk) -> Bool {
+// isn't hidden, and nor is it that the answer to a clue that they can see has changed, nor a
+// digit sum that's due to them.
+pub spec fn look_alike(one: Edition, other: Edition, walk: Walk, with_sums: Bool) -> Bool {
   opaque
 
   has_place(one, walk)
     and has_place(other, walk)
     and one.positions_reached(walk) == other.positions_reached(walk)
-    and (every i in one.positions_reached(walk) { is_seen_alike(one, other, i) })
+    and (every i in one.positions_reached(walk) { is_seen_alike(one, other, i, with_sums) })
     and heading(one, walk) == heading(other, walk)
     and if next_stop(one, walk) is some(stop) and next_stop(other, walk) is some(twin) {
       one.course.formulas.get(stop.id) == other.course.formulas.get(twin.id)
@@ -242,10 +277,11 @@ spec fn has_place(edition: Edition, walk: Walk) -> Bool {
     and next_stop(edition, walk) returns _
 }
 
-spec fn is_seen_alike(one: Edition, other: Edition, position: Size) -> Bool {
+spec fn is_seen_alike(one: Edition, other: Edition, position: Size, with_sums: Bool) -> Bool {
   one.course.stops.get(position) is some(stop)
     and other.course.stops.get(position) is some(twin)
     and same_but_answers(stop, twin)
+    and same_sums(stop, twin, with_sums)
     and every plaque in stop.plaques {
       every clue in plaque.clues { one.changes_to(clue.letter) == other.changes_to(clue.letter) }
     }
@@ -260,4 +296,13 @@ spec fn same_but_answers(stop: Stop, other: Stop) -> Bool {
         and clues.size == plaque.clues.size
         and every k, clue in plaque.clues { clues[k] == Clue { ..clue, answer: clues[k].answer } }
     }
+}
+
+spec fn same_sums(stop: Stop, other: Stop, with_sums: Bool) -> Bool {
+  every j, plaque in stop.plaques {
+    every k, clue in plaque.clues {
+      due_sum(stop, plaque, clue.answer, with_sums)
+        == due_sum(stop, plaque, other.plaques[j].clues[k].answer, with_sums)
+    }
+  }
 }

@@ -39,7 +39,7 @@ spec fn differ_only_in_secrets(db: State, other: State, user: User) -> Bool {
       if db.walks.row((id, user.id)) is some(walk) {
         db.edition(id) is some(one)
           and other.edition(id) is some(two)
-          and look_alike(one, two, walk)
+          and look_alike(one, two, walk, db.shows_sums(id))
       }
     }
 }
@@ -93,7 +93,7 @@ pub fn my_walks_hides(db: State, other: State, user: User) -> ProofOnly<Bool> fa
     if db.walks.row((id, user.id)) is some(walk) {
       db.edition(id) is some(one)
         and other.edition(id) is some(two)
-        and route.show_alike(one, two, walk)
+        and route.show_alike(one, two, walk, db.shows_sums(id))
     }
   } by {
     same_route(db, other, user, id)
@@ -182,12 +182,12 @@ proof fn same_route(db: State, other: State, user: User, id: Text) {
   claim if db.walks.row((id, user.id)) is some(walk) {
     db.edition(id) is some(one)
       and other.edition(id) is some(two)
-      and route.show_alike(one, two, walk)
+      and route.show_alike(one, two, walk, db.shows_sums(id))
   }
 
   if db.walks.row((id, user.id)) is some(walk)
       and db.edition(id) is some(one)
       and other.edition(id) is some(two) {
-    route.hides_all_at_once(one, two, walk)
+    route.hides_all_at_once(one, two, walk, db.shows_sums(id))
   }
 }

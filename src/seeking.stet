@@ -23,7 +23,8 @@ pub data Outing { trail: Listing, progress: Progress? }
 export query outing(user: User, db: State, id: Text) -> Outing {
   // secrecy.stet proves what the reply leaves out, and this is what it has.
   claim if succeeds and db.walks.row((id, user.id)) is some(walk) {
-    db.edition(id) is some(edition) and result.progress?.route == route.so_far(edition, walk, db.shows_sums(id))
+    db.edition(id) is some(edition)
+      and result.progress?.route == route.so_far(edition, walk, db.shows_sums(id))
   }
 
   trail = listing.describe(db, user, id, access.visible_trail(db, user, id))

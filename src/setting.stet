@@ -79,6 +79,13 @@ pub fn add_trail(edit db: State, edit tx: Tx, user: User, cover: Cover, draft: D
 }
 
 export mutation change_cover(user: User, edit db: State, id: Text, cover: Edit<Cover>) -> Cover {
+  claim if succeeds { db.shows_sums(id) == result.shows_digit_sums }
+  claim db.trails.differs_only_at(old db.trails, id)
+
+  // So turning digit sums on or off changes nobody's stops, notes or tries.
+  claim identical(db.walks, old db.walks) and identical(db.notes, old db.notes)
+  claim identical(db.editions, old db.editions) and identical(db.drafts, old db.drafts)
+
   trail = access.own_trail(db, user, id)
   Cover { title, area, summary, shows_digit_sums } = cover.over(Cover(trail))
   db.trails.put(id, Trail { ..trail, title, area, summary, shows_digit_sums })
