@@ -29,33 +29,60 @@ Anyone can join, with a code that's mailed to them. Staff can invite and disable
 
 ## What's proved, and what's tested
 
-The numbers are those of the rules in NOTES.md.
+Each point gives what's proved, and then any part of the rule that isn't. The numbers are those of the rules in NOTES.md.
 
-| Rule | Proved | Where the proof stops |
-|-|-|-|
-| 1 | Whatever is called, each published formula comes to exactly its stop's number, from clues at earlier, open stops whose plaques aren't marked as gone. It uses at least one clue, and none of its constants is that number. A trail is first published only with a formula for every stop after the first | Reading and printing a formula are only tested |
-| 1 | Marking a plaque as gone marks that one alone, in the draft and for seekers. The published formulas that use its clues are withdrawn, and the others stay as they were | It's only tested that she can mark one, and that it stays marked through her later edits |
-| 1 | Closing a stop closes that one alone, in the draft and for seekers. Its own formula and those that use its clues are withdrawn, and the others stay as they were. After a closing or a publishing, the cover counts the open stops | It's only tested that she can close one, and that it stays closed through her later edits |
-| 1 | Whatever is called, each letter belongs to one clue alone, in a draft and in a published course. The count of letters that have been handed out never goes down | That a clue keeps its letter, and that a removed clue's isn't taken over, is only tested |
-| 2, 3 | A seeker is sent just the stops that they've reached, and the next formula as it was published. Their trail, their lists of trails, and the reply or refusal to a start, a note, a report or a wrong number are the same whatever the answers, the drafts, the stops that they haven't reached, and the other formulas and repair messages are, so long as they're headed for the same stop, and any digit sums that are due to them are the same | A seeker is sent their heading: the next stop's place in the order of publishing, whether it's behind them or has changed, and how many stops are left. So being sent back tells them that a formula needs a missed stop. The proof also lets a reply depend on how often the answer to a clue that they can see has changed. It's only tested that they aren't sent that count. Any other reply is only tested, by playing scenes under two sets of secrets. Nothing checks how long a reply takes |
-| 4 | A walk begins at the first stop, and moves on just when its seeker sends the next stop's published number, from a screen that showed the way to that stop, and outside a pause. That stop is the one that they gain. A number from any other screen changes nothing. The fifth miss in a row begins a pause of five minutes. No other code saves a walk | Reading the digits that were typed is only tested |
-| 4, 11 | A seeker's next stop is the one that NOTES.md gives. It's open, and they haven't reached it. Each clue in the formula that they're shown is on a plaque that's still there, at an open stop that they've reached | Their total, the notice that they're going back, the count of finishers, and what the setter is told of who would go back are only tested |
-| 5 | Whatever is called, a walk keeps the stops that it has, and only its seeker can change it or their notes. No change to a published trail alters which stops a walk has reached, or undoes a finish | That a publishing keeps the published stops in order, with the same first and last, is checked on every call. It's only tested that her edits never fail that check |
-| 6 | Only publishing, marking a plaque as gone and closing a stop can change what seekers walk. Publishing gives them the stops and the right formulas of the draft that she saw. It isn't refused if the only stops without one are the first and those that are closed or already waiting, unless a seeker would lose their formula | Which repair a seeker is told of is only tested. So is what a discard restores, and that the other mutations in publishing.stet don't call `publish` |
-| 2, 7 | Only its setter can change a trail, or get its draft, proposals, reports or list of seekers from the queries for those. Only a seeker can change their notes, or report in their name. A draft or a note is saved as its author's private row | That no other reply gives those away is only tested, though the compiler limits which functions can open a private row |
-| 8 | No edit saves a new formula that has an answer written in it, or that gives its stop's number with every clue as 0. The check refuses no other right formula. Publishing keeps the answers that each waiting stop's formula used, and drops them with its repair | The proof is on `save_draft`, which every edit calls, though nothing makes new code call it. Copying the example doesn't. It's only tested that a formula that she already has stays valid, and that formulas are recorded as they're withdrawn |
-| 9 | After a publishing, every open stop but the first has a right formula, unless it was already open and waiting for one. No seeker who was shown a formula is told to wait. A stop that goes on waiting keeps its formula in her draft, and the one that was withdrawn | Which stop a refusal names is only tested |
-| 10 | A clue's count of changes goes up just when a publishing changes its answer. Given those counts, a seeker's warnings are the same whatever the answers are | It's only tested that a note is stale just when the count has gone up since it was made, whatever its number |
-| 2, 12 | With the setting on, each clue that a seeker is sent has the sum of its published answer's digits, unless its plaque has gone, its stop is closed or its answer has one digit. Those have none. No clue's sum is its own answer | That the page puts each sum beside its clue is only tested |
-| 13 | With the setting off, no clue has a sum, and the replies listed for rules 2 and 3 are the same whatever the answers are. With it on, they tell no more of an answer than its sum, or that it has one digit | The limits for rules 2 and 3 apply |
-| 14 | Changing a cover changes no walk, note, draft or published course, and no other trail. A walk holds its seeker's stops and tries | It's only tested that she can change the setting, that it starts off, and that it lasts through her other changes |
-| Proposals | There are at most three. Each is right, keeps rule 8, and has no constant over half of the stop's number. There's at least one if a single clue can make such a formula, as in A × 218 + 1011, with one of its 40 largest multipliers | Finding those with several clues, what they keep of the broken formula, their order, and that their text can be saved are only tested. The search may find none, and the setter is then told |
+### Formulas (rules 1 and 8)
+- Every published formula comes to exactly its stop's number, from clues at earlier, open stops whose plaques aren't marked as gone. It uses at least one clue, and doesn't have that number written in it. Reading and printing a formula are only tested.
+- Marking a plaque as gone, or closing a stop, marks that one alone, in the draft and for seekers. The formulas that use its clues are withdrawn, as is a closed stop's own, and the others stay as they were. It's only tested that she can do either, and that it lasts through her later edits.
+- Each letter belongs to one clue alone. It's only tested that a clue keeps its letter, and that a removed clue's letter isn't used again.
+- No edit saves a new formula that has an answer written in it, or that gives its stop's number with every clue as 0. That check refuses no other right formula. The proof doesn't cover copying the example, or any later code that saves a draft without `save_draft`. It's only tested that a saved formula stays valid when a later answer matches a number in it.
+- Publishing remembers the answers that a withdrawn formula used, until its stop is repaired, so that no new formula can show them. Recording the formula as it's withdrawn is only tested.
 
-**Checked at run time, and not proved:** no two of a draft's stops or plaques share an id, a plaque that's gone from the draft is gone for seekers too, a stop that's closed in the draft is closed for them, and the first and last stops are open. A change that breaks one of those isn't saved. The proofs go by ids, so they rely on the first.
+### Proposals
+- There are at most three. Each is right, needs its clues, and has no answer written in it, nor a constant over half of the stop's number.
+- There's at least one if a single clue can make such a formula, as in A × 218 + 1011, with one of its 40 largest multipliers. Otherwise the search may find none, and the setter is told.
+- Finding those with several clues, what they keep of the broken formula, their order, and that their text can be saved are only tested.
+
+### Publishing (rules 6 and 9)
+- Only publishing, marking a plaque as gone and closing a stop can change the stops and formulas that seekers walk. It's only tested that her other actions, such as a discard, never publish.
+- Publishing gives seekers the stops and the right formulas of the draft that she saw. Every open stop but the first then has a formula, unless seekers were already waiting for its repair. No seeker who had a formula is left waiting. A draft that meets those conditions, and has two stops or more, isn't refused.
+- A stop that goes on waiting keeps its formula in her draft, and the one that was withdrawn.
+- After a closing or a publishing, the cover counts the open stops.
+- Which repair a seeker is told of, which stop a refusal names, and what a discard restores are only tested.
+
+### Walking (rules 4, 5 and 11)
+- A walk begins at the first stop. It gains the next just when its seeker sends that stop's published number, outside a pause, from a screen that showed the way there. A number from any other screen changes nothing. The fifth miss in a row begins a pause of five minutes. Reading the digits that were typed is only tested.
+- A seeker's next stop is the one that NOTES.md gives. It's open, and they haven't reached it. Each clue in their formula is on a plaque that's still there, at an open stop that they've reached.
+- A walk keeps the stops that it has. No change to a published trail alters which stops it has reached, or undoes a finish. That relies on a check, made at every publishing, that the published stops keep their order, and the first and last their places. It's only tested that her edits never fail that check.
+- A seeker's total of stops, the notice that they're going back, the count of finishers, and what the setter is told of who would go back are only tested.
+
+### Digit sums (rules 12 to 14)
+- With the setting off, no clue has a sum.
+- With it on, each clue that a seeker is sent has the sum of its published answer's digits, unless its plaque has gone, its stop is closed or its answer has one digit. No clue's sum is its own answer.
+- Changing a cover changes nobody's stops, notes or tries, and no draft, published stop or other trail.
+- It's only tested that she can change the setting, that it starts off, and that it lasts through her other changes.
+
+### What a seeker is sent (rules 2, 3, 10 and 13)
+- A seeker is sent just the stops that they've reached, and the next formula as it was published.
+- What they're sent is the same whatever the answers are, and whatever is in the draft, at the stops that they haven't reached, or in the other formulas and repair messages. That covers their trail, their lists of trails, and the reply or refusal to a start, a note, a report or a wrong number. Any other reply is only tested. There are three exceptions:
+  - With digit sums on, they learn each sum, or that an answer has one digit.
+  - They learn how many stops are left, whether their next stop has changed or is behind them, and its place in the order that the stops were published. So being sent back tells them that a formula needs a missed stop.
+  - They may learn that the answer to a clue that they can see has changed. The server counts just the publishings that change it. It's only tested that they aren't told that count, and that a note gets a warning just when the count has gone up since it was made.
+- With digit sums off, a warning can't depend on whether a note is right. With them on, it's only tested that a note is never checked against its sum.
+- None of this limits what a seeker can work out from a formula. One with a single clue, or one whose clues have sums, can be enough to find the answers and the next stop from home.
+- Nothing checks whether the time that a reply takes gives anything away.
+
+### Who can see and change what (rules 2, 5 and 7)
+- Only its setter can change a trail. The queries for its draft, proposals, reports and list of seekers answer her alone.
+- Only a seeker can change their walk or their notes, or report in their name.
+- Drafts and notes are saved as private to their authors, and the compiler limits which functions can open them. But it's only tested that a seeker is never sent another's notes or progress, or the cover of an unpublished trail, and that no other reply gives a draft away.
+
+### What applies to all of these
+**Checked on every change, and not proved:** no two of a draft's stops or plaques share an id, a plaque that's gone from the draft is gone for seekers too, a stop that's closed in the draft is closed for them, and the first and last stops are open. A change that breaks one of those isn't saved. The proofs go by ids, so they rely on the first.
 
 The proofs take the store's and the sign-in's libraries on trust, and say nothing of a call that panics. Rows that an earlier release saved are checked as the server starts, for their formulas, letters, ids, lost plaques and closed stops.
 
-Nothing about the page is proved. Its tests read back what each person sees, and cover stale screens, races, lost replies, reloads and restarts. src/model.tests plays generated losses, repairs, diversions, discards, digit sums, notes and guesses against a plain model.
+Nothing about the page is proved, not even that a sum is drawn beside the right clue. Its tests read back what each person sees, and cover stale screens, races, lost replies, reloads and restarts. src/model.tests plays generated losses, repairs, diversions, discards, digit sums, notes and guesses against a plain model.
 
 ## Finding your way
 
