@@ -10,7 +10,7 @@ Each case below starts from the example, published, with Bo at the Old Quay.
 
 1. **Notes that were typed with no signal can be lost without being quoted back.**
    - Input: Bo's signal drops. He notes 1887 for A and 12 for B, and pockets the phone five seconds later, which hides the tab. Ten minutes on he has a signal, and the tab reloads, as when a phone has discarded it. In a scene: `set_network(:offline)`, the two notes, `wait(5s)`, `hide()`, `wait(10m)`, `set_network(:ok)`, `reload()`, `show()`.
-   - Right answer: he's shown 1887 and 12. NOTES.md says that if the tab is reloaded or closed before a note is saved, what was typed is quoted back, and README.md promises that for a note that can't be saved. They are quoted if the tab is reloaded or closed in the first 30 seconds.
+   - Right answer: he's shown 1887 and 12. NOTES.md says that if the tab is reloaded or closed before a note is saved, what was typed is quoted back, and README.md promises that for a note that can't be saved. They are quoted if he reloads or closes the tab at five seconds, while it is still trying to save.
    - What it did: both fields are empty, and the page says only "Your last change wasn't saved before you left." He never sees the numbers again, and has to walk back to the plaques. If the tab stays in view for a minute with no signal, the numbers are quoted, but a reload or a closed tab then leaves empty fields and no notice at all.
 2. **A long word in a title runs off a phone's screen.** This only affects the look.
    - Input: the title "Llanfairpwllgwyngyllgogerychwyrndrobwllllantysiliogogogoch", at a width of 360.
