@@ -30,3 +30,33 @@ These are gaps that README.md or NOTES.md names, or that you could have meant. I
 - **An answer can be published in a formula, if the clue comes second.** She adds a clue at the Quay whose answer is 84, and Bo is still shown `A × 218 + B × 84 + 3`.
 - **A disabled setter's trail stays open and listed,** and nobody else can repair or close it.
 - **After a closing, proposals warn of going back when nobody would.** She closes the Chapel. All three proposals for the Ropewalk say "Needs a clue from back at Old Quay", though that's now the stop just before it, and Bo, her only seeker, is there.
+
+## 2027-01-08, a second review, in a real browser
+
+The code is the same as above, so those bugs and questions still stand.
+
+**What I tried.** I drove the built server from Chromium, and looked where the review above hadn't:
+- Tabs from three earlier releases, left open across a deploy with typing in them. Their calls worked, or they were asked to reload.
+- Typing while the page is still loading or its script never comes, a session that ends during a note, Back, a correction on a slow line, and an unlock from a second device.
+- The setter's dialogs, odd answers, search and paging, the list of seekers, and titles with markup and control characters.
+- Invitations, joining with an address that's invited, taken or disabled, staff acting on an admin, and a changed ADMIN_EMAIL.
+- The page for 30 stops and 960 clues, which had all its proposals in 1.5 seconds, and 400 seekers who walked and reported, 40 at a time.
+
+I found one small bug, and nothing wrong in the server. I couldn't try README.md's Docker and backup steps, or the `--verify` part of a release, since this toolchain lacks the tools for them.
+
+Each case below starts from the example, published, with Bo at the Old Quay.
+
+### Bugs
+
+1. **If a repair notice is showing, a note that's typed while the page loads is emptied and isn't saved.** It's quoted back, so he only has to type it again.
+   - Input: she marks the Lifeboat bench as gone, and publishes `A × 218 + 1011` for the Chapel. Bo opens the trail on a weak signal with nothing cached. I throttled Chromium to 100 kbit/s with 400 ms of latency, which leaves about five seconds between the page showing and its script starting. In that time he types 1887 for A, and leaves the field.
+   - Right answer: 1887 is saved, since NOTES.md says that a note is saved when its field is left. The same steps on a trail with no repair do save it.
+   - What it did: the field is emptied, no note is saved, and he's told "This page has changed, and your text may not have been saved. You had typed: “1887”", though nothing had changed. With another repair, a correction from 1837 to 1887 went back to 1837, and the worked sum used that. It happened in all five tries, one of them at 240 kbit/s.
+
+### For the owner to decide
+
+- **A tap outside a dialog throws away what she has typed in it.** She fills in a new stop with its directions, or a plaque with its question and answer, and taps beside the dialog, as one might to put a phone's keyboard away. It closes with no question and no quote, and is empty when she opens it again. A reload would have given the text back.
+- **A press while the page is loading is ignored, with no notice.** On the signal above, Bo types 412377 and presses Unlock. The number stays and nothing happens, even once the page has loaded, until he presses again. "Start walking" is ignored too.
+- **The notice of a reworded question can't be confirmed.** Bo notes 1887 for A, and she publishes new wording with the same answer. "When you noted this, the question was…" stays after he types 1887 again, and after a reload. Unlike the warning of a changed answer, it has no "It's still 1887" button.
+- **Her list of seekers numbers stops differently from her route.** She closes the Chapel and repairs the Ropewalk, and Bo unlocks it. Her list has him at "Stop" 2, The Ropewalk, while her route calls that stop 3 and the Chapel stop 2.
+- **A circular trail's map has no stop 1.** If the last stop has the first one's grid number, its pin covers the first.
