@@ -1,4 +1,5 @@
 // Notes that are typed with a weak signal, or with none.
+import test_server { NetworkMode }
 import test_tabs { BrowserTab, css, open_blank_tab, open_tab }
 import server/scenarios { TestClient, wait }
 import ./account { joined, sign_in_by_form }
@@ -139,4 +140,98 @@ test "a correction and a rubbing out wait for a signal too, and a mistake holds 
     note(tab, "A", "1888")
     expect saved(trail, bo) == ["A = 1888"] and marked(tab).is_empty()
   })
+}
+
+table Field | letter: Str {
+  a         | "A"
+  b         | "B"
+}
+
+table Signal   | mode: NetworkMode {
+  good         | :ok
+  gone         | :offline
+  loses_call   | :lost_request(2)
+  loses_reply  | :lost_reply(2)
+  delays_call  | :late_request(20s)
+  delays_reply | :late_reply(20s)
+  repeats      | :repeat(20s)
+}
+
+type Mishap = nothing | short_wait | long_wait | pocketed | reloaded | closed | second_tab
+
+// He types a number, or rubs one out, on some signal, and then something happens.
+data Round { signal: Signal, field: Field, number: u8?, mishap: Mishap }
+type Rounds = List<Round> where 4 <= it.size <= 6
+
+// Returns the tab that he goes on in. A page can't be loaded with no signal.
+fn suffer(mishap: Mishap, tab: BrowserTab, seeker: TestClient, signal: Signal) -> BrowserTab {
+  address = tab.address()
+  if mishap is :closed { tab.close() }
+  if mishap is :reloaded | :closed | :second_tab and signal is :gone { restore_signal("bo") }
+  match mishap {
+    :nothing => {}
+    :short_wait => wait(3s)
+    :long_wait => wait(90s)
+    :pocketed => {
+      tab.hide()
+      wait(90s)
+      tab.show()
+    }
+    :reloaded => tab.reload()
+    :closed | :second_tab => return seeker.open_tab(address)
+  }
+
+  tab
+}
+
+fn play_rounds(rounds: [Round]) {
+  play(() => {
+    trail = published_example(joined("ann"))
+    bo = trail.seeker("bo")
+    var tab = bo.open_tab("/trails/{trail.id}"), typed: List<Text> = ["", ""]
+    for round in rounds {
+      tab.set_network(round.signal.mode, optional: true)
+      typed[Int(round.field)] = if round.number is some(number) { "{number}" } else { "" }
+      note(tab, round.field.letter, typed[Int(round.field)])
+      tab = suffer(round.mishap, tab, bo, round.signal)
+      expect fields(tab) == typed
+      for field in Field.all {
+        expect marked(tab).has(field.letter) or saved_text(trail, bo, field) == typed[Int(field)]
+      }
+    }
+
+    tab.set_network(:ok)
+    wait(2m)
+    expect fields(tab) == typed and marked(tab).is_empty() and not tab.is_visible("Dismiss")
+    expect Field.all.map(field => saved_text(trail, bo, field)) == typed
+  })
+}
+
+fn saved_text(trail: Harbor, seeker: TestClient, field: Field) -> Text {
+  saved(trail, seeker).filter_map(it => it.strip_prefix("{field.letter} = ")).join("")
+}
+
+test "each field has what he last typed in it, saved or marked, whatever the signal and the tab do" (
+  rounds: Rounds,
+) with test_tabs {
+  set_time_limit(5m)
+  play_rounds(rounds)
+}
+
+test "that holds for each mishap on each signal" with test_tabs {
+  set_time_limit(5m)
+  signal = each(Signal.all)
+  play_rounds(Mishap.all.map(mishap => Round {
+    signal,
+    field: :a,
+    number: u8(Int(mishap)),
+    mishap,
+  }))
+}
+
+test "a note that's held up on its way doesn't undo what he types after a reload" with test_tabs {
+  play_rounds([
+    Round { signal: :delays_call, field: :a, number: 37, mishap: :reloaded },
+    Round { signal: :good, field: :a, number: each(some(u8(87)), none), mishap: :nothing },
+  ])
 }
