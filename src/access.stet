@@ -136,6 +136,11 @@ pub fn own_notes(db: State, user: User, id: Str) -> List<Note> {
   db.notes.all().under((id, user.id)).values().filter_map(stored => copy own(user, stored))
 }
 
+pub fn own_note(db: State, user: User, id: Str, letter: Str) -> Note? {
+  stored = try db.notes.get((id, user.id, letter))
+  own(user, stored)
+}
+
 // This takes just the one table, which is how secrecy.stet can tell that it reads no other.
 pub fn reported_among(
   reports: store.Table<(Text, Text, Text), Moment>,

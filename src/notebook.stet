@@ -11,28 +11,61 @@ pub data OwnNote { letter: Text, number: Number, question: Text, is_stale: Bool 
 
 pub fn notes_on(db: State, user: User, id: Str) -> List<OwnNote> {
   changes = access.changes_so_far(db, user, id)
-  access.own_notes(db, user, id).map(note => OwnNote {
+  access.own_notes(db, user, id).filter_map(note => some(OwnNote {
     letter: note.letter,
-    number: note.number,
+    number: try note.number,
     question: note.question,
     is_stale: changes.get(note.letter) is some(count) and count != note.answer_changes,
-  })
+  }))
+}
+
+// When they last typed or rubbed out a note. Their page dates the next one after this, so a device
+// whose clock is behind can still replace a note that it shows.
+pub fn last_typed(db: State, user: User, id: Str) -> Moment? {
+  access.own_notes(db, user, id).filter_map(note => note.typed_at).max()
 }
 
 // A note is never compared with the answer, since that would let a seeker guess one clue at a time.
-// Noting the same number again confirms it.
-export mutation write(user: User, edit db: State, id: Text, letter: Text, number: Number?) {
+// Noting the same number again confirms it. Notes can arrive late, twice or out of order, so the
+// one that was typed last is kept. A page from an earlier release doesn't say when that was.
+export mutation write(
+  user: User,
+  edit db: State,
+  id: Text,
+  letter: Text,
+  number: Number?,
+  typed_at: Moment? = none,
+) {
+  spec was = old db.note(id, user.id, letter)
+  spec is_overtaken = typed_at is some(this) and was?.typed_at is some(other) and this < other
+
+  // A page forgets a note once this succeeds, so that means that its number is saved.
+  claim if succeeds {
+    db.note(id, user.id, letter) is some(note) and note.number == number
+  }
+
+  claim if succeeds and not is_overtaken { db.note(id, user.id, letter)?.typed_at == typed_at }
+  claim if is_overtaken { identical(db.notes, old db.notes) }
+  claim db.notes.differs_only_at(old db.notes, (id, user.id, letter))
+
   clues = access.route_so_far(db, user, id).clues()
   clue = clues.first_where(clue => clue.letter == letter)
     else fail calls.not_found("That clue isn't at any stop that you've reached.")
 
-  match number {
-    some(noted) => db.notes.put((id, user.id, letter), Private(user.id, Note {
-      letter,
-      number: noted,
-      question: clue.question,
-      answer_changes: access.changes_so_far(db, user, id)[letter],
-    }))
-    none => db.notes.remove((id, user.id, letter))
+  if access.own_note(db, user, id, letter) is some(saved) and is_later(saved, typed_at) {
+    if saved.number == number { return }
+    fail calls.invalid("A later change to that note has been kept.")
   }
+
+  db.notes.put((id, user.id, letter), Private(user.id, Note {
+    letter,
+    number,
+    question: clue.question,
+    answer_changes: access.changes_so_far(db, user, id)[letter],
+    typed_at,
+  }))
+}
+
+fn is_later(note: Note, than: Moment?) -> Bool {
+  (note.typed_at, than) is (some(this), some(other)) and this > other
 }

@@ -1,6 +1,7 @@
 import calls { Edit }
+import tasks
 import test_tabs { BrowserTab, css }
-import server/scenarios { kill, start, wait }
+import server/scenarios { TestClient, kill, start, wait }
 import ../share/details { PlaqueDetails, StopDetails }
 import ./account { joined }
 import ./fixtures { Harbor, published, published_example }
@@ -194,6 +195,45 @@ test "a seeker can't tell how often an answer has changed, or that it has change
     trail.set_formula(trail.chapel, "A × 218 + B × 84 + 3")
     trail.publish()
     expect bo.send(outing) == warned and cy.send(outing) == with_no_note
+  })
+}
+
+fn number_for_a(trail: Harbor, seeker: TestClient) -> Number? {
+  notes = seeker.send(Server.seeking.outing(trail.id)).progress?.notes else panic("they've started")
+  notes.first()?.number
+}
+
+test "the note that was typed last is kept, and an earlier one that differs is refused" {
+  play(() => {
+    trail = published(joined("ann"))
+    (bo, now, later) = (trail.seeker("bo"), Clock.now(), each(some(Number(1887)), none))
+    bo.send(Server.notebook.write(trail.id, "A", 1837, now))
+    bo.send(Server.notebook.write(trail.id, "A", later, now + 1ms))
+    expect bo.send(Server.notebook.write(trail.id, "A", 1837, now)) fails e
+      and e.message == "A later change to that note has been kept."
+    bo.send(Server.notebook.write(trail.id, "A", later, now - 1h))
+    expect number_for_a(trail, bo) == later
+    expect bo.send(Server.seeking.outing(trail.id)).progress?.last_typed == now + 1ms
+
+    // Another clue's time doesn't matter, and nor does a page that gives none.
+    bo.send(Server.notebook.write(trail.id, "B", 12, now - 1h))
+    bo.send(Server.notebook.write(trail.id, "A", 1900))
+    expect number_for_a(trail, bo) == 1900
+  })
+}
+
+test "of several notes of one clue that arrive at once, the one that was typed last is kept" {
+  set_time_limit(3m)
+  play(() => {
+    simulate(only: [], () => {
+      trail = published(joined("ann"))
+      (bo, now) = (trail.seeker("bo"), Clock.now())
+      _ = tasks.map_index(4, i => {
+        bo.post_call(Server.notebook.write(trail.id, "A", Number(1880 + i), now - 1s * i))
+      })
+
+      expect number_for_a(trail, bo) == 1880
+    })
   })
 }
 

@@ -150,13 +150,14 @@ pub fn note_hides(
   id: Text,
   letter: Text,
   number: Number?,
+  typed_at: Moment?,
 ) -> ProofOnly<Bool> fails nothing {
   proved require differ_only_in_secrets(db, other, user)
   claim result
 
   proof same_route(db, other, user, id)
-  first = outcome(() => notebook.write(user, edit db, id, letter, number))
-  second = outcome(() => notebook.write(user, edit other, id, letter, number))
+  first = outcome(() => notebook.write(user, edit db, id, letter, number, typed_at))
+  second = outcome(() => notebook.write(user, edit other, id, letter, number, typed_at))
   proof_only(identical(first, second) and differ_only_in_secrets(db, other, user))
 }
 

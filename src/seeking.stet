@@ -14,6 +14,7 @@ pub data Progress {
   route: Route,
   arrivals: List<Moment>,
   notes: List<OwnNote>,
+  last_typed: Moment?,
   reported: List<Text>,
 }
 
@@ -36,7 +37,8 @@ fn progress_on(db: State, user: User, id: Str) -> Progress? {
   so_far = access.route_so_far(db, user, id)
   plaque_ids = so_far.plaques().map(plaque => plaque.id)
   reported = access.reported_among(db.reports, user, id, plaque_ids)
-  Progress { route: so_far, arrivals, notes: notebook.notes_on(db, user, id), reported }
+  (notes, last_typed) = (notebook.notes_on(db, user, id), notebook.last_typed(db, user, id))
+  Progress { route: so_far, arrivals, notes, last_typed, reported }
 }
 
 // Starting again, as from a second device, leaves the walk where it is.

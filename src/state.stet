@@ -166,8 +166,16 @@ pub WalkIndexes is store.Indexes<(Text, Text), Walk> {
   }
 }
 
-// What a seeker read for a clue, with its question and its count of changes at the time.
-pub data Note { letter: Text, number: Number, question: Text, answer_changes: Int = 0 }
+// What a seeker read for a clue, with its question and its count of changes at the time. One that's
+// rubbed out has no number, and is kept so that an earlier one can't arrive late and bring it back.
+// `typed_at` is by the seeker's own device, and is none if an earlier release's page sent the note.
+pub data Note {
+  letter: Text,
+  number: Number?,
+  question: Text,
+  answer_changes: Int = 0,
+  typed_at: Moment? = none,
+}
 
 pub type State {
   // By user id. Show these to others, and not email addresses.
@@ -205,7 +213,7 @@ pub fn State.save_edition(edit self, trail_id: Str, setter_id: Str, take edition
   @editions.put(trail_id, Private(setter_id, edition))
 }
 
-// This and the next let a claim look inside a private row. No code can call them.
+// This and the next two let a claim look inside a private row. No code can call them.
 pub spec fn State.draft(self, trail_id: Text) -> Draft? {
   stored = try @drafts.row(trail_id)
   stored.read(read_as(stored.owner))
@@ -214,6 +222,11 @@ pub spec fn State.draft(self, trail_id: Text) -> Draft? {
 pub spec fn State.edition(self, trail_id: Text) -> Edition? {
   stored = try @editions.row(trail_id)
   stored.read(read_as(stored.owner))
+}
+
+pub spec fn State.note(self, trail_id: Text, seeker_id: Text, letter: Text) -> Note? {
+  stored = try @notes.row((trail_id, seeker_id, letter))
+  stored.read(read_as(seeker_id))
 }
 
 // What NOTES.md asks of a formula as it's saved, besides being right.
