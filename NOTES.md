@@ -20,6 +20,7 @@ README.md gives the limits that the owner has settled.
 12. A digit sum that's shown is always that of the clue's published answer.
 13. While a trail's "Show digit sums" is off, seekers are sent nothing about any answer's digits.
 14. Turning that setting on or off changes nobody's stops, notes or tries.
+15. A note that a seeker has typed is never dropped without their being shown its number, and nobody else is shown it.
 
 | Who | May see | May do |
 |-|-|-|
@@ -38,7 +39,8 @@ README.md gives the limits that the owner has settled.
 - A plaque can carry several clues, and they all go when it does.
 - A seeker who already has the right number can use it while its formula is withdrawn.
 - After five wrong numbers in a row, a seeker has to wait five minutes.
-- A note is saved when its field is left. If the tab is reloaded or closed first, what was typed is quoted back.
+- A note is made when its field is left, or the tab is hidden, reloaded or closed. Until the server has it, it stays in its field, marked as unsaved, and counts in the worked sum. So does a rubbing out.
+- Unsaved notes wait on the device for that account, even through a sign-out, and are sent from any screen. One that the server refuses, as when its clue has been removed, is quoted at the top of every screen until it's dismissed or typed again.
 - A seeker's notes are never checked against the answers. They're kept through repairs, with a warning if the question has changed.
 - When a publishing changes a clue's answer, everyone who noted that clue earlier is warned beside the note, and in the worked sum if that uses it. They keep their number. The warning stays, even if the answer is changed back, until they note the clue again or confirm the same number. A note counts from when the server saves it.
 - A seeker is told of a repair, with the setter's message, only if it was published after they set out.

@@ -23,7 +23,8 @@ Anyone can join, with a code that's mailed to them. Staff can invite and disable
 - Seekers may deduce an answer from formulas that they've seen, such as one with a single clue, or a formula and its repair. A setter's own words aren't checked.
 - Digit sums make that deducing easier, and 54 can only be 999,999. An answer from 0 to 9 gets no sum, since that would be the answer itself, so the lack of one shows that it has a single digit.
 - A formula is refused if any number in it is an answer, even an innocent 3. That's only checked as it's saved.
-- Notes need a signal. One that can't be saved for 30 seconds is quoted back, and has to be typed again.
+- Loading the page and unlocking need a signal, and notes don't. A note stays on the device, marked as unsaved, until that account has the page open with a signal. Clearing the browser's data loses it.
+- If two devices note one clue, the note that was typed later is kept, going by their clocks. If the earlier one was still unsaved, its device shows the number that wasn't kept.
 - Published stops can't be removed or reordered, and the first and last can't be closed. A stop that she rewrites is still the same stop, and those who had reached it are shown the new place. To send people somewhere else, she closes it and adds another.
 - Anyone with an account may set a trail. Staff can't close one, and calls and accounts aren't capped.
 
@@ -90,7 +91,7 @@ Nothing about the page is proved, not even that a sum is drawn beside the right 
 - src/ is the server. Start with state.stet, which has the data and its rules, and access.stet. Then publishing.stet, withdrawal.stet and proposals.stet have the repairs, wayfinding.stet says where a seeker goes next, impact.stet says what a publishing would do to those underway, route.stet has what a seeker is shown, digit_sums.stet adds up an answer's digits, and secrecy.stet proves what they aren't. The longer lemmas are in src/proofs.
 - site/ is the page, with the setter's screens in site/src/setter and the seeker's in site/src/seeker.
 
-The page uses Stet's look, data table, sortable list, dialogs, tabs, toasts and icons. It leaves out extra/zoomable, since the sketch map has no finer detail to zoom in on, and extra/diff_view, since a formula is one line that's replaced whole. It has no menus or tooltips, so that every action is in plain view on a phone.
+The page uses Stet's look, data table, sortable list, dialogs, tabs, toasts and icons, and `typing.saver` holds unsaved notes. It leaves out that saver's own messages, which ask whose text to keep, since a note's time decides that. It also leaves out extra/zoomable, since the sketch map has no finer detail to zoom in on, and extra/diff_view, since a formula is one line that's replaced whole. It has no menus or tooltips, so that every action is in plain view on a phone.
 
 ## Putting it online
 Stet's pages are experimental, and `stet doc KNOWN.pages` lists their known bugs.

@@ -67,7 +67,7 @@ section:has(> .trail-cards) input[type=search] { flex: 0 1 16rem; max-width: 16r
 .plaque.gone .letter { background: var(--muted); color: inherit }
 .plaque-heading { display: flex; flex-wrap: wrap; align-items: center; gap: .25rem .5rem; min-height: 2rem }
 .plaque-heading .row { --gap: .25rem; margin-inline-start: auto }
-.clue { display: flex; align-items: center; gap: .6rem }
+.clue { position: relative; display: flex; align-items: center; gap: .6rem }
 .question { flex: 1; min-width: 0 }
 .digit-sum { display: block }
 .answer { font-variant-numeric: tabular-nums }
@@ -123,6 +123,9 @@ section:has(> .trail-cards) input[type=search] { flex: 0 1 16rem; max-width: 16r
 .finish svg { width: 2.5rem; height: 2.5rem; color: var(--primary-text) }
 .finish h2 { font-family: var(--font-heading); font-size: 1.6rem }
 .clue input { flex: none; width: 6.5rem; height: 2.5rem; font-size: 1rem; text-align: center }
+/* The mark lies over the field's edge, so that nothing moves under a finger as it comes and goes. */
+.unsaved { position: absolute; inset-inline-end: 1.25rem; top: calc(50% + .8rem); width: 4rem; border-radius: .3em; background: var(--brass); color: var(--brass-text); font-size: .75rem; font-weight: 600; line-height: 1.3; text-align: center; pointer-events: none }
+.refused-note { overflow-wrap: anywhere }
 .working { overflow-wrap: anywhere }
 .working strong { color: var(--foreground) }
 

@@ -41,7 +41,7 @@ test "notes are worked into the formula, right or wrong, and last through a repa
   })
 }
 
-test "a note that's still being typed is given back if the tab is lost" with test_tabs {
+test "a note that's still being typed is kept if the tab is closed or reloaded" with test_tabs {
   play(() => {
     trail = published(joined("ann"))
     bo = trail.seeker("bo")
@@ -50,14 +50,12 @@ test "a note that's still being typed is given back if the tab is lost" with tes
     tab.type("Your number for A", "1887")
     tab.close()
     again = bo.open_tab("/trails/{trail.id}")
-    expect again.has_text(css("body"), "You had typed: “1887”")
-    expect again.value("Your number for B") == "12"
+    expect again.value("Your number for A") == "1887" and again.value("Your number for B") == "12"
+    expect not again.is_visible("Dismiss")
 
-    // One that was saved needs no such notice.
-    again.click("Dismiss")
-    note(again, "A", "1887")
+    again.type("Your number for A", "1888")
     again.reload()
-    expect again.value("Your number for A") == "1887" and not again.is_visible("Dismiss")
+    expect again.value("Your number for A") == "1888" and not again.is_visible("Dismiss")
   })
 }
 

@@ -2,6 +2,7 @@
 import test_server { NetworkMode }
 import test_tabs { BrowserTab, css, open_blank_tab, open_tab }
 import server/scenarios { TestClient, wait }
+import ../share/formula { Number }
 import ./account { joined, sign_in_by_form }
 import ./fixtures { Harbor, published_example }
 import ./main { play }
@@ -234,4 +235,89 @@ test "a note that's held up on its way doesn't undo what he types after a reload
     Round { signal: :delays_call, field: :a, number: 37, mishap: :reloaded },
     Round { signal: :good, field: :a, number: each(some(u8(87)), none), mishap: :nothing },
   ])
+}
+
+test "a number whose field hasn't been left is noted when the phone is pocketed" with test_tabs {
+  play(() => {
+    trail = published_example(joined("ann"))
+    bo = trail.seeker("bo")
+    tab = bo.open_tab("/trails/{trail.id}")
+    tab.set_network(:offline)
+    tab.type("Your number for A", "1887")
+    tab.hide()
+    wait(5s)
+    tab.close()
+    wait(72h)
+    restore_signal("bo")
+    again = bo.open_tab("/trails/{trail.id}")
+    wait(5s)
+    expect fields(again) == ["1887", ""] and saved(trail, bo) == ["A = 1887"]
+  })
+}
+
+fn refused(tab: BrowserTab) -> List<Text> { tab.texts(css(".refused-note span")) }
+
+test "of two devices' notes, the one that was typed later is kept, and he's shown the other"
+    with test_tabs {
+  play(() => {
+    trail = published_example(joined("ann"))
+    bo = trail.seeker("bo")
+    (phone, tablet) =
+      (bo.open_tab("/trails/{trail.id}"), bo.open_tab("/trails/{trail.id}", browser: "tablet"))
+    phone.set_network(:offline)
+    note(phone, "A", "1837")
+    wait(1m)
+    note(tablet, "A", "1887")
+    note(tablet, "B", "21")
+    wait(1m)
+    note(phone, "B", "12")
+    phone.set_network(:ok)
+    wait(5s)
+    expect saved(trail, bo) == ["A = 1887", "B = 12"]
+    expect [phone, tablet].all(tab => fields(tab) == ["1887", "12"] and marked(tab).is_empty())
+    expect refused(tablet).is_empty()
+      and refused(phone) == [
+        "Your 1837 for A (“In what year was it cast?”) wasn't saved. A later change to that note has been kept.",
+      ]
+
+    note(phone, "A", "1837")
+    expect saved(trail, bo) == ["A = 1837", "B = 12"] and refused(phone).is_empty()
+  })
+}
+
+test "he can replace a note from a device whose clock is ahead" with test_tabs {
+  play(() => {
+    trail = published_example(joined("ann"))
+    bo = trail.seeker("bo")
+    bo.send(Server.notebook.write(trail.id, "A", each(some(Number(1837)), none), Clock.now() + 24h))
+    tab = bo.open_tab("/trails/{trail.id}")
+    for number in ["1887", "", "1888"] { note(tab, "A", number) }
+    expect saved(trail, bo) == ["A = 1888"] and refused(tab).is_empty()
+  })
+}
+
+test "a note whose clue has been removed is shown until he dismisses it, and holds up no other"
+    with test_tabs {
+  play(() => {
+    trail = published_example(joined("ann"))
+    bo = trail.seeker("bo")
+    tab = note_both_offline(trail, bo)
+    trail.lose(trail.bell)
+    trail.remove(trail.bell)
+    trail.publish()
+    tab.set_network(:ok)
+    wait(5s)
+    told: List<Text> = [
+      "Your 1887 for A (“In what year was it cast?”) wasn't saved. That clue isn't at any stop that you've reached.",
+    ]
+    expect refused(tab) == told and saved(trail, bo) == ["B = 12"]
+
+    tab.close()
+    again = bo.open_tab("/")
+    wait(1s)
+    expect refused(again) == told
+    again.click("Dismiss the unsaved note for A")
+    again.reload()
+    expect refused(again).is_empty()
+  })
 }

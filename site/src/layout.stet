@@ -5,6 +5,7 @@ import router
 import widgets/dialog
 import widgets/toasts
 import ../../src/account
+import ./seeker/unsaved_notes { RefusedNotes }
 import ./sign_in { SignInAgain }
 
 // Goes around every screen.
@@ -52,7 +53,10 @@ pub view Shell(children: view()) in Layout {
         <button class="ghost small" on.click={Server.sign_out("/")}>"Sign out"</button>
       </div>
     </header>
-    <main class="flow">children()</main>
+    <main class="flow">
+      <RefusedNotes/>
+      children()
+    </main>
   </div>
 }
 

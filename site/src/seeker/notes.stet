@@ -1,20 +1,47 @@
 // A seeker's notes, and the sum that they add up to.
 import calls
+import tab
 import /share/formula { Formula, Number, Reading, look_up }
 import /src/notebook { OwnNote }
 import /src/route { ShownClue }
+import /src/seeking { Progress }
 import ../trail_parts { Letter }
+import ./unsaved_notes { Jotting }
 
-pub view ClueWithNote(trail_id: Text, clue: ShownClue, notes: [OwnNote]) {
-  live saved = notes.first_where(note => note.letter == clue.letter)
-  live saving = Server.notebook.write.pending.last_where(
-    call => call.args.id == trail_id and call.args.letter == clue.letter
-  )
-  live number: Number? = if @saving is some(call) { call.args.number } else { @saved?.number }
-  live shown: Text = if @number is some(noted) { "{noted}" } else { "" }
+// `progress` has their unsaved notes too.
+pub view ClueWithNote(trail_id: Text, clue: ShownClue, progress: Progress) {
+  live note = progress.notes.first_where(it => it.letter == clue.letter)
+  live shown: Text = if @note is some(noted) { "{noted.number}" } else { "" }
+  live is_unsaved = unsaved_notes.has(trail_id, clue.letter)
+
+  // A note counts from its last keystroke, which may be long before its field is left.
+  var last_key: Jotting? = none
+
+  fn jotting_now() -> Jotting {
+    typed_at = unsaved_notes.next_time(progress)
+    Jotting {
+      trail_id,
+      letter: clue.letter,
+      number: @note?.number,
+      typed_at,
+      question: clue.question,
+    }
+  }
+
+  fn finish_typing(number: Number?) {
+    if @last_key is none and number == @note?.number { return }
+    unsaved_notes.add(Jotting { ..(@last_key.take() else jotting_now()), number })
+  }
+
+  // Hiding the tab counts as leaving the field, since a phone in a pocket may discard the tab.
+  task finish_when_hidden {
+    run while not tab.visible
+
+    if @last_key is not none { Window.report_change("note-{clue.letter}") }
+  }
 
   // A note is saved as its field is left. Until then, the page only keeps it if it's in a form.
-  <form class="clue" key={clue.letter} on.submit={}>
+  <form class="clue" key={clue.letter} on.input={@last_key = jotting_now()} on.submit={}>
     <Letter letter={clue.letter}/>
     <span class="question">
       {clue.question}
@@ -23,15 +50,18 @@ pub view ClueWithNote(trail_id: Text, clue: ShownClue, notes: [OwnNote]) {
       }
     </span>
     <input
+      id="note-{clue.letter}"
       aria-label="Your number for {clue.letter}"
       inputmode="numeric"
       autocomplete="off"
       placeholder="?"
       value={@shown}
-      on.change={Server.notebook.write(trail_id, clue.letter, read_note(value))}
+      aria-description={if @is_unsaved { "Unsaved" }}
+      on.change={finish_typing(read_note(value))}
     />
+    if @is_unsaved { <small class="unsaved">"Unsaved"</small> }
   </form>
-  if @saved?.is_stale == true and @number is some(noted) {
+  if @note is some(OwnNote { number: noted, is_stale: true, .. }) {
     <div class="alert warning row">
       <span class="changed-clue">
         "Clue {clue.letter} has changed since you noted it. Read it again."
@@ -39,13 +69,13 @@ pub view ClueWithNote(trail_id: Text, clue: ShownClue, notes: [OwnNote]) {
       <button
         class="small end"
         aria-label="It's still {noted}, for {clue.letter}"
-        on.click={await Server.notebook.write(trail_id, clue.letter, noted)}
+        on.click={unsaved_notes.add(jotting_now())}
       >
         "It's still {noted}"
       </button>
     </div>
   }
-  if @saved is some(note) and note.question != clue.question {
+  if @note is some(note) and note.question != clue.question {
     <small class="warning">"When you noted this, the question was “{note.question}”."</small>
   }
 }

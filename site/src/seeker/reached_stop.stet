@@ -26,7 +26,7 @@ pub view ReachedStop(trail_id: Text, progress: Progress, stop: ShownStop, number
           }
         }
         for clue in plaque.clues {
-          <ClueWithNote trail_id={trail_id} clue={clue} notes={progress.notes}/>
+          <ClueWithNote trail_id={trail_id} clue={clue} progress={progress}/>
         }
       </PlaqueFrame>
     }

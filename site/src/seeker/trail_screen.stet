@@ -6,6 +6,7 @@ import ../layout { Shell }
 import ../sketch { Pin }
 import ../sketch_map { SketchMap }
 import ./reached_stop { ReachedStop, mark_of }
+import ./unsaved_notes
 import ./way_on { Finish, WayOn }
 
 view TrailScreen(id: Text) at "/trails/{id}" in Shell {
@@ -21,7 +22,10 @@ view TrailScreen(id: Text) at "/trails/{id}" in Shell {
     if @trail.is_mine { <a class="button" href="/set/{id}">"Back to setting it"</a> }
   </header>
   if @outing.progress is some(progress) {
-    <WalkSoFar trail={@trail} progress={progress}/>
+    <WalkSoFar
+      trail={@trail}
+      progress={Progress { ..progress, notes: unsaved_notes.applied_to(id, progress) }}
+    />
   } else {
     <Invitation trail={@trail}/>
   }
