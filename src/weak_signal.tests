@@ -12,14 +12,14 @@ import ./seeking
 with scenarios
 
 // What's in the fields for A and B.
-fn fields(tab: BrowserTab) -> List<Text> {
+pub fn fields(tab: BrowserTab) -> List<Text> {
   ["A", "B"].map(letter => tab.value("Your number for {letter}"))
 }
 
 // The letters of the clues whose notes are marked as unsaved.
-fn marked(tab: BrowserTab) -> List<Text> { tab.texts(css(".clue:has(.unsaved) .letter")) }
+pub fn marked(tab: BrowserTab) -> List<Text> { tab.texts(css(".clue:has(.unsaved) .letter")) }
 
-fn saved(trail: Harbor, seeker: TestClient) -> List<Text> {
+pub fn saved(trail: Harbor, seeker: TestClient) -> List<Text> {
   notes = seeker.send(Server.seeking.outing(trail.id)).progress?.notes else panic("they've started")
   notes.map(it => "{it.letter} = {it.number}")
 }
@@ -33,7 +33,7 @@ fn note_both_offline(trail: Harbor, seeker: TestClient) -> BrowserTab {
 }
 
 // This is for a browser that has no page open.
-fn restore_signal(browser: Str) { open_blank_tab(browser).set_network(:ok) }
+pub fn restore_signal(browser: Str) { open_blank_tab(browser).set_network(:ok) }
 
 test "notes that are typed with no signal stay in their fields, and are saved when it returns"
     with test_tabs {

@@ -1,0 +1,93 @@
+// Notes and confirmations from a page that hasn't heard of a publishing.
+import calls { Edit }
+import test_tabs { css }
+import server/scenarios { wait }
+import ../share/details { PlaqueDetails }
+import ./account { joined }
+import ./fixtures { Harbor, published_example }
+import ./main { play }
+import ./notebook { beside_b, draft_b_as_13, in_sum, note, warnings }
+import ./plaques
+import ./weak_signal { fields, marked, restore_signal, saved }
+
+with scenarios
+
+fn publish_b_as_13(trail: Harbor) {
+  draft_b_as_13(trail)
+  trail.publish()
+}
+
+test "a note from a page that hadn't heard of a new answer gets the warning" with test_tabs {
+  set_time_limit(2m)
+  play(() => {
+    trail = published_example(joined("ann"))
+    bo = trail.seeker("bo")
+    var tab = bo.open_tab("/trails/{trail.id}")
+    (is_published_first, is_reloaded) = (each(true, false), each(false, true))
+    tab.set_network(:offline)
+    if is_published_first { publish_b_as_13(trail) }
+    note(tab, "A", "1887")
+    note(tab, "B", "12")
+    if not is_published_first { publish_b_as_13(trail) }
+    wait(10s)
+    if is_reloaded { tab.close() }
+    restore_signal("bo")
+    if is_reloaded { tab = bo.open_tab("/trails/{trail.id}") }
+    wait(10s)
+    expect saved(trail, bo) == ["A = 1887", "B = 12"] and warnings(tab) == [beside_b, in_sum]
+    expect tab.texts(css(".working")) == ["From your notes: 1887 × 218 + 12 × 77 + 10 = 412300"]
+  })
+}
+
+test "it gets it even if it's right, and a note from a page that's up to date doesn't"
+    with test_tabs {
+  play(() => {
+    trail = published_example(joined("ann"))
+    bo = trail.seeker("bo").open_tab("/trails/{trail.id}")
+    cy = trail.seeker("cy").open_tab("/trails/{trail.id}")
+    bo.set_network(:offline)
+    publish_b_as_13(trail)
+    wait(5s)
+    note(bo, "B", "13")
+    note(cy, "B", "12")
+    bo.set_network(:ok)
+    wait(10s)
+    expect warnings(bo) == [beside_b, in_sum] and warnings(cy).is_empty()
+
+    bo.click("It's still 13, for B")
+    bo.reload()
+    expect warnings(bo).is_empty() and fields(bo) == ["", "13"] and marked(bo).is_empty()
+  })
+}
+
+test "a note counts from when it was typed, though its field is left later" with test_tabs {
+  play(() => {
+    trail = published_example(joined("ann"))
+    tab = trail.seeker("bo").open_tab("/trails/{trail.id}")
+    tab.type("Your number for B", "12")
+    publish_b_as_13(trail)
+    wait(5s)
+    expect tab.texts(css(".formula")) == ["A × 218 + B × 77 + 10"]
+    if each(true, false) { tab.press("enter") } else { tab.reload() }
+    wait(5s)
+    expect fields(tab) == ["", "12"] and warnings(tab) == [beside_b, in_sum]
+  })
+}
+
+test "a late note keeps the question that its page showed" with test_tabs {
+  play(() => {
+    trail = published_example(joined("ann"))
+    tab = trail.seeker("bo").open_tab("/trails/{trail.id}")
+    tab.set_network(:offline)
+    was = PlaqueDetails(plaques.find(trail.workbench().course, trail.bell))
+    var reworded = copy was
+    reworded.clues[0].question = "Year hung"
+    _ = trail.setter.send(Server.plaques.change(trail.id, trail.bell, Edit.of(was, reworded)))
+    trail.publish()
+    note(tab, "A", "1887")
+    tab.set_network(:ok)
+    wait(10s)
+    expect tab.is_visible("When you noted this, the question was “In what year was it cast?”.")
+    expect warnings(tab).is_empty() and marked(tab).is_empty()
+  })
+}
