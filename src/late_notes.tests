@@ -91,3 +91,76 @@ test "a late note keeps the question that its page showed" with test_tabs {
     expect warnings(tab).is_empty() and marked(tab).is_empty()
   })
 }
+
+type Step =
+  | change_answer
+  | publish_something_else
+  | lose_signal
+  | regain_signal
+  | reopen
+  | note(is_right: Bool)
+  | confirm
+
+type Steps = List<Step> where 8 <= it.size <= 14
+
+// B's answer goes back and forth between 12 and 13. `changes` counts that, `heard` is the count
+// that his page has had, and `noted` is the count that it had at his latest note or confirmation.
+fn play_steps(steps: [Step]) {
+  play(() => {
+    trail = published_example(joined("ann"))
+    bo = trail.seeker("bo")
+    var tab = bo.open_tab("/trails/{trail.id}")
+    var changes = 0, heard = 0, noted = 0, has_signal = true
+    note(tab, "B", "12")
+    for i, step in steps + [Step.regain_signal] {
+      match step {
+        :change_answer => {
+          changes += 1
+          trail.set_first_answer(trail.bench, 12 + changes % 2)
+          trail.set_formula(trail.chapel, "A × 218 + 1011")
+          trail.publish()
+        }
+        :publish_something_else => {
+          trail.show_digit_sums(i % 2 == 0)
+          trail.publish()
+        }
+        :lose_signal | :regain_signal => {
+          has_signal = step is :regain_signal
+          tab.set_network(if has_signal { :ok } else { :offline }, optional: true)
+        }
+        :reopen => {
+          tab.close()
+          restore_signal("bo")
+          (tab, has_signal) = (bo.open_tab("/trails/{trail.id}"), true)
+        }
+        :note(is_right) => {
+          note(tab, "B", "")
+          note(tab, "B", "{12 + (changes + Int(not is_right)) % 2}")
+          noted = heard
+        }
+        :confirm => {
+          if noted != heard { tab.click(css(".stop .alert button")) }
+          noted = heard
+        }
+      }
+
+      wait(10s)
+      if has_signal { heard = changes }
+      expect warnings(tab).has(beside_b) == (noted != heard)
+    }
+  })
+}
+
+test "a note has the warning just when the answer has changed since what its page had heard" (
+  steps: Steps,
+) with test_tabs {
+  set_time_limit(5m)
+  play_steps(steps)
+}
+
+test "that holds for a note or a confirmation at any point in an outage" with test_tabs {
+  set_time_limit(5m)
+  var outage: List<Step> = [:lose_signal, :change_answer, :publish_something_else, :change_answer]
+  outage.insert(each(0..=4), each(Step.note(true), :confirm))
+  play_steps([Step.change_answer] + outage)
+}
