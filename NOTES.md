@@ -21,6 +21,7 @@ README.md gives the limits that the owner has settled.
 13. While a trail's "Show digit sums" is off, seekers are sent nothing about any answer's digits.
 14. Turning that setting on or off changes nobody's stops, notes or tries.
 15. A note that a seeker has typed is never dropped without their being shown its number, and nobody else is shown it.
+16. A note whose clue got a new answer that its page hadn't yet heard of gets the warning, whether or not its number is right.
 
 | Who | May see | May do |
 |-|-|-|
@@ -42,7 +43,8 @@ README.md gives the limits that the owner has settled.
 - A note is made when its field is left, or the tab is hidden, reloaded or closed. Until the server has it, it stays in its field, marked as unsaved, and counts in the worked sum. So does a rubbing out.
 - Unsaved notes wait on the device for that account, even through a sign-out, and are sent from any screen. One that the server refuses, as when its clue has been removed, is quoted at the top of every screen until it's dismissed or typed again.
 - A seeker's notes are never checked against the answers. They're kept through repairs, with a warning if the question has changed.
-- When a publishing changes a clue's answer, everyone who noted that clue earlier is warned beside the note, and in the worked sum if that uses it. They keep their number. The warning stays, even if the answer is changed back, until they note the clue again or confirm the same number. A note counts from when the server saves it.
+- When a publishing changes a clue's answer, everyone who noted that clue earlier is warned beside the note, and in the worked sum if that uses it. They keep their number. The warning stays, even if the answer is changed back, until they note the clue again or confirm the same number. A note or a confirmation counts from the trail as the page had it at the last keystroke or the press, however late it's saved. That goes for its question too.
+- A page that was loaded before notes had stamps can't say what it has heard. Its note gets the warning if the answer has changed since that release, and its seeker is asked to reload before confirming.
 - A seeker is told of a repair, with the setter's message, only if it was published after they set out.
 - Up to three formulas are proposed. The first keeps the broken one's terms that still work and give nothing away, if it can make up the rest, and the others favor the nearest stop's clues. None has a constant that's over half of the grid number. They keep that order even when all three would send someone back.
 - Clues get letters in the order that they're entered, and a letter is never used again.

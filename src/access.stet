@@ -7,7 +7,7 @@ import server/store
 import ../share/formula { Reading }
 import ../share/grid { Grid }
 import ./route { Heading, Route }
-import ./state { Draft, Edition, Note, State, Trail }
+import ./state { Draft, Edition, Note, State, Trail, Version }
 import ./walk { Walk }
 
 // Returns none if the row is someone else's.
@@ -151,7 +151,7 @@ pub fn reported_among(
   plaque_ids.filter(plaque_id => reports.has((id, plaque_id, user.id)))
 }
 
-// This, changes_so_far, heading and is_next_number are a seeker's only ways into a published
+// This, versions_so_far, heading and is_next_number are a seeker's only ways into a published
 // course.
 pub fn route_so_far(db: State, user: User, id: Str) -> Route {
   claim if succeeds { db.walks.get((id, user.id))?.reached() == result.stops.size }
@@ -162,10 +162,10 @@ pub fn route_so_far(db: State, user: User, id: Str) -> Route {
   route.so_far(edition, walk, with_sums: db.trails.get(id)?.shows_digit_sums == true)
 }
 
-pub fn changes_so_far(db: State, user: User, id: Str) -> Map<Text, Int> {
+pub fn versions_so_far(db: State, user: User, id: Str) -> Map<Text, Version> {
   walk = started_walk(db, user, id)
   stored = db.editions.get(id) else panic("a trail that has been started stays published")
-  route.changes_so_far(stored.read(private_rows.read_as(stored.owner)) else never, walk)
+  route.versions_so_far(stored.read(private_rows.read_as(stored.owner)) else never, walk)
 }
 
 // Returns none if they haven't started, or have finished.

@@ -24,7 +24,7 @@ import ./state { database }
 claim never uses private_rows.read_as except [
   access.own,
   access.route_so_far,
-  access.changes_so_far,
+  access.versions_so_far,
   access.heading,
   access.is_next_number,
   state.State.rules,

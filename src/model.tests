@@ -10,7 +10,7 @@ import ./diversions { state_of }
 import ./fixtures { Harbor, plaque_of, published }
 import ./formulas
 import ./main { play }
-import ./notebook
+import ./notebook { AsTyped }
 import ./plaques
 import ./publishing
 import ./seekers
@@ -67,6 +67,8 @@ type Action =
   | switch_sums
   | guess(Seeker, Guess)
   | note(Seeker, Sign, Jotting)
+  | note_offline(Seeker, Sign, Jotting)
+  | send_notes
   | crash
 
 type Actions = List<Action> where it.size <= 20
@@ -75,7 +77,14 @@ data ModelClue { sign: Sign, place: Place, letter: Text, answer: Int, is_gone: B
 data ModelStop { place: Place, number: Int, formula: Text? = none, is_closed: Bool = false }
 data ModelCourse { clues: List<ModelClue>, stops: List<ModelStop> }
 data ModelWalk { reached: List<Place>, given: Place?, misses: Int = 0 }
-data ModelNote { seeker: Seeker, letter: Text, number: Int, is_stale: Bool = false }
+
+data ModelNote {
+  seeker: Seeker,
+  letter: Text,
+  number: Int?,
+  typed: AsTyped,
+  is_stale: Bool = false,
+}
 
 // A stop's last published formula, and the clues that it used, as they were then.
 data LastFormula { text: Text?, used: List<ModelClue> }
@@ -86,6 +95,7 @@ data Model {
   last_published: Map<Place, LastFormula>,
   walks: List<ModelWalk>,
   notes: List<ModelNote> = [],
+  unsent: List<ModelNote> = [],
   letters_used: Int = 4,
   shows_sums: Bool = false,
 }
@@ -254,8 +264,19 @@ fn act(edit model: Model, trail: Harbor, seekers: [TestClient], action: Action) 
       trail.show_digit_sums(model.shows_sums)
     }
     :guess(seeker, kind) => guess(edit model, trail, seekers[Int(seeker)], seeker, kind)
-    :note(seeker, sign, jotting) =>
-      note(edit model, trail, seekers[Int(seeker)], seeker, sign, jotting)
+    :note(seeker, sign, jotting) | :note_offline(seeker, sign, jotting) => {
+      noted = type_note(model, trail, seekers[Int(seeker)], seeker, sign, jotting) else return
+      if action is :note(_, _, _) {
+        send_note(edit model, trail, seekers[Int(seeker)], noted)
+      } else {
+        model.unsent.push(noted)
+      }
+    }
+    :send_notes => {
+      while model.unsent.pop() is some(noted) {
+        send_note(edit model, trail, seekers[Int(noted.seeker)], noted)
+      }
+    }
     :crash => {
       kill()
       start([])
@@ -375,16 +396,20 @@ fn try_publishing(edit model: Model, trail: Harbor) {
   }
 
   trail.publish()
-  for edit noted in model.notes {
-    (was, answer) = (model.shown.answer(noted.letter), now.answer(noted.letter))
-    if answer is not none and answer != was { noted.is_stale = true }
-  }
-
+  mark_stale(edit model.notes, model.shown, now)
+  mark_stale(edit model.unsent, model.shown, now)
   for stop in now.stops {
     if stop.formula is not none { model.last_published[stop.place] = now.last_formula(stop) }
   }
 
   model.shown = now
+}
+
+fn mark_stale(edit notes: List<ModelNote>, was: ModelCourse, now: ModelCourse) {
+  for edit noted in notes {
+    answer = now.answer(noted.letter)
+    if answer is not none and answer != was.answer(noted.letter) { noted.is_stale = true }
+  }
 }
 
 // A scene is over long before a pause is.
@@ -407,36 +432,51 @@ fn guess(edit model: Model, trail: Harbor, client: TestClient, seeker: Seeker, k
   }
 }
 
-// Notes the sign's first clue, if they can see it.
-fn note(
-  edit model: Model,
+// A note of the sign's first clue, if they can see it.
+fn type_note(
+  model: Model,
   trail: Harbor,
   client: TestClient,
   seeker: Seeker,
   sign: Sign,
   jotting: Jotting,
-) {
+) -> ModelNote? {
   reached = model.walks[Int(seeker)].reached
-  clue =
-    copy model.shown.clues.first_where(it => it.sign == sign and reached.has(it.place)) else return
+  clue = copy model.shown.clues.first_where(it => it.sign == sign and reached.has(it.place))
+    else return none
   number: Int? = match jotting {
     :published_answer => clue.answer
     :drafted_answer => model.draft.answer(clue.letter)
     :blank => none
   }
 
-  client.send(Server.notebook.write(trail.id, clue.letter, number.map(it => Number(it))))
-  model.notes.retain(it => it.seeker != seeker or it.letter != clue.letter)
-  if number is some(noted) {
-    model.notes.push(ModelNote { seeker, letter: clue.letter, number: noted })
+  progress = client.send(Server.seeking.outing(trail.id)).progress else panic("they've started")
+  latest = (model.notes + model.unsent).map(it => it.typed.at).max() else Clock.now()
+  typed = AsTyped { at: latest + 1s, question: "What?", stamp: progress.stamps[clue.letter] }
+  ModelNote { seeker, letter: clue.letter, number, typed }
+}
+
+fn send_note(edit model: Model, trail: Harbor, client: TestClient, noted: ModelNote) {
+  (seeker, letter, number) = (noted.seeker, noted.letter, noted.number.map(it => Number(it)))
+  sending = Server.notebook.write(trail.id, letter, number, noted.typed)
+  later = copy model.notes.first_where(
+    it => it.seeker == seeker and it.letter == letter and it.typed.at > noted.typed.at
+  )
+  is_taken =
+    model.shown.answer(letter) is not none and (later is none or later?.number == noted.number)
+  if is_done(is_taken, () => client.send(sending)) and later is none {
+    model.notes.retain(it => it.seeker != seeker or it.letter != letter)
+    model.notes.push(noted)
   }
 }
 
 // A note of a clue that has been removed is no longer shown, so it has no warning.
 fn compare_notes(model: Model, trail: Harbor, client: TestClient, seeker: Seeker) {
   notes = client.send(Server.seeking.outing(trail.id)).progress?.notes else panic("they've started")
-  own = model.notes.filter(it => it.seeker == seeker).sorted_by(it => it.letter)
-  expect notes.map(it => (it.letter, Int(it.number), it.is_stale)) == own.map(
+  own = model.notes
+    .filter(it => it.seeker == seeker and it.number is not none)
+    .sorted_by(it => it.letter)
+  expect notes.map(it => (it.letter, some(Int(it.number)), it.is_stale)) == own.map(
     it => (it.letter, it.number, it.is_stale and model.shown.answer(it.letter) is not none)
   )
 }
@@ -526,10 +566,13 @@ test "the setter and her seekers see what a plain model says, whatever she does"
 ) {
   set_time_limit(3m)
   noting: List<Action> = [
-    :note(:bo, :bench, :published_answer), :note(:cy, :bell, :published_answer),
+    :note(:bo, :bench, :published_answer),
+    :note(:cy, :bell, :published_answer),
     :note(:cy, :tablet, :published_answer),
+    :note_offline(:bo, :bell, :published_answer),
+    :note_offline(:cy, :bench, :drafted_answer),
   ]
-  play_both(noting + actions + [each(Action.repair_and_publish, :publish, :discard)])
+  play_both(noting + actions + [each(Action.repair_and_publish, :publish, :discard), :send_notes])
 }
 
 test "a lost plaque stays gone through an edit or a discard, and the publishing after it" {
@@ -580,6 +623,22 @@ test "a warning outlasts other publishings and losses, and comes back if the ans
     :lose(:bench),
     :remove(:bench),
     :publish,
+  ])
+}
+
+test "a note that's sent late counts from when it was typed, and gives way to a later one" {
+  play_both([
+    :note_offline(:bo, :bench, :published_answer),
+    :note_offline(:bo, :bell, :published_answer),
+    :note_offline(:cy, :tablet, :published_answer),
+    :change_answer(:bench),
+    :note_offline(:cy, :bench, :drafted_answer),
+    :repair_and_publish,
+    :note(:bo, :bell, each(Jotting.blank, :published_answer)),
+    :lose(:tablet),
+    :remove(:tablet),
+    :repair_and_publish,
+    :send_notes,
   ])
 }
 

@@ -2,21 +2,30 @@
 import calls
 import server/backend { User }
 import server/private_rows { Private }
+import ../share/course { Question }
 import ../share/formula { Number }
 import ./access
-import ./state { Note, State }
+import ./state { Note, State, Version }
 
-// A note is stale if its clue's answer has changed since it was made, whatever its number is.
+// A note is stale if its clue's answer has changed since the trail that its page had, whatever its
+// number is.
 pub data OwnNote { letter: Text, number: Number, question: Text, is_stale: Bool }
 
+// When a note was typed or confirmed, and the clue as the page then had it.
+pub data AsTyped { at: Moment, question: Question, stamp: Text }
+
 pub fn notes_on(db: State, user: User, id: Str) -> List<OwnNote> {
-  changes = access.changes_so_far(db, user, id)
+  versions = access.versions_so_far(db, user, id)
   access.own_notes(db, user, id).filter_map(note => some(OwnNote {
     letter: note.letter,
     number: try note.number,
     question: note.question,
-    is_stale: changes.get(note.letter) is some(count) and count != note.answer_changes,
+    is_stale: versions.get(note.letter) is some(version) and is_stale(note, version),
   }))
+}
+
+fn is_stale(note: Note, version: Version) -> Bool {
+  note.missed_a_change or note.answer_changes != version.changes
 }
 
 // When they last typed or rubbed out a note. Their page dates the next one after this, so a device
@@ -27,42 +36,60 @@ pub fn last_typed(db: State, user: User, id: Str) -> Moment? {
 
 // A note is never compared with the answer, since that would let a seeker guess one clue at a time.
 // Noting the same number again confirms it. Notes can arrive late, twice or out of order, so the
-// one that was typed last is kept. A page from an earlier release doesn't say when that was.
+// one that was typed last is kept. A page from an earlier release sends no `typed`, and is taken
+// to have heard of no change that has a stamp.
 export mutation write(
   user: User,
   edit db: State,
   id: Text,
   letter: Text,
   number: Number?,
-  typed_at: Moment? = none,
+  typed: AsTyped? = none,
 ) {
   spec was = old db.note(id, user.id, letter)
-  spec is_overtaken = typed_at is some(this) and was?.typed_at is some(other) and this < other
+  spec is_overtaken = typed?.at is some(this) and was?.typed_at is some(other) and this < other
 
   // A page forgets a note once this succeeds, so that means that its number is saved.
   claim if succeeds {
     db.note(id, user.id, letter) is some(note) and note.number == number
   }
 
-  claim if succeeds and not is_overtaken { db.note(id, user.id, letter)?.typed_at == typed_at }
+  claim if succeeds and not is_overtaken { db.note(id, user.id, letter)?.typed_at == typed?.at }
   claim if is_overtaken { identical(db.notes, old db.notes) }
   claim db.notes.differs_only_at(old db.notes, (id, user.id, letter))
+
+  // It's stale from the start just if its page had another stamp, whatever its number is.
+  claim if succeeds and not is_overtaken {
+    db.note(id, user.id, letter) is some(note)
+      and db.edition(id) is some(edition)
+      and is_stale(note, edition.version_of(letter))
+        == ((typed?.stamp else "") != edition.stamp_of(letter))
+  }
 
   clues = access.route_so_far(db, user, id).clues()
   clue = clues.first_where(clue => clue.letter == letter)
     else fail calls.not_found("That clue isn't at any stop that you've reached.")
 
-  if access.own_note(db, user, id, letter) is some(saved) and is_later(saved, typed_at) {
-    if saved.number == number { return }
-    fail calls.invalid("A later change to that note has been kept.")
+  version = access.versions_so_far(db, user, id)[letter]
+  missed_a_change = (typed?.stamp else "") != version.stamp
+  if access.own_note(db, user, id, letter) is some(saved) {
+    if is_later(saved, typed?.at) {
+      if saved.number == number { return }
+      fail calls.invalid("A later change to that note has been kept.")
+    }
+
+    if typed is none and missed_a_change and saved.number == number {
+      fail calls.invalid("Reload this page to confirm that note.")
+    }
   }
 
   db.notes.put((id, user.id, letter), Private(user.id, Note {
     letter,
     number,
-    question: clue.question,
-    answer_changes: access.changes_so_far(db, user, id)[letter],
-    typed_at,
+    question: typed?.question else clue.question,
+    answer_changes: version.changes,
+    missed_a_change,
+    typed_at: typed?.at,
   }))
 }
 

@@ -7,7 +7,7 @@ import ./account { joined }
 import ./fixtures { Harbor, published, published_example }
 import ./main { play }
 import ./plaques
-import ./seeking
+import ./seeking { Outing }
 import ./stops
 
 with scenarios
@@ -192,9 +192,38 @@ test "a seeker can't tell how often an answer has changed, or that it has change
     trail.set_first_answer(trail.bench, 12)
     trail.set_formula(trail.chapel, "A × 218 + B × 84 + 3")
     trail.publish()
-    expect bo.send(outing) == warned and cy.send(outing) == with_no_note
+    (later, with_still_none) = (bo.send(outing), cy.send(outing))
+    expect but_for_b(later) == but_for_b(warned)
+    expect but_for_b(with_still_none) == but_for_b(with_no_note)
+
+    // B's stamp is new each time, and doesn't begin with the time as an id does.
+    stamps = [warned, later].map(it => it.progress?.stamps["B"] else "")
+    expect stamps.all(stamp => stamp.size == 18) and stamps[0][..9] != stamps[1][..9]
   })
 }
+
+fn but_for_b(take outing: Outing) -> Outing {
+  if edit outing.progress is some(progress) { progress.stamps["B"] = "" }
+  outing
+}
+
+test "a page from an earlier release gets the warning for a changed clue, and is told to reload" {
+  play(() => {
+    trail = published_example(joined("ann"))
+    bo = trail.seeker("bo")
+    draft_b_as_13(trail)
+    trail.publish()
+    bo.send(Server.notebook.write(trail.id, "A", 1887))
+    bo.send(Server.notebook.write(trail.id, "B", 13))
+    expect bo.send(Server.seeking.outing(trail.id)).progress?.notes.map(it => it.is_stale)
+      == [false, true]
+    expect bo.send(Server.notebook.write(trail.id, "B", 13)) fails e
+      and e.message == "Reload this page to confirm that note."
+  })
+}
+
+// For a clue whose answer has never changed.
+pub fn at(time: Moment) -> AsTyped { AsTyped { at: time, question: "Year cast", stamp: "" } }
 
 fn number_for_a(trail: Harbor, seeker: TestClient) -> Number? {
   notes = seeker.send(Server.seeking.outing(trail.id)).progress?.notes else panic("they've started")
@@ -205,16 +234,16 @@ test "the note that was typed last is kept, and an earlier one that differs is r
   play(() => {
     trail = published(joined("ann"))
     (bo, now, later) = (trail.seeker("bo"), Clock.now(), each(some(Number(1887)), none))
-    bo.send(Server.notebook.write(trail.id, "A", 1837, now))
-    bo.send(Server.notebook.write(trail.id, "A", later, now + 1ms))
-    expect bo.send(Server.notebook.write(trail.id, "A", 1837, now)) fails e
+    bo.send(Server.notebook.write(trail.id, "A", 1837, at(now)))
+    bo.send(Server.notebook.write(trail.id, "A", later, at(now + 1ms)))
+    expect bo.send(Server.notebook.write(trail.id, "A", 1837, at(now))) fails e
       and e.message == "A later change to that note has been kept."
-    bo.send(Server.notebook.write(trail.id, "A", later, now - 1h))
+    bo.send(Server.notebook.write(trail.id, "A", later, at(now - 1h)))
     expect number_for_a(trail, bo) == later
     expect bo.send(Server.seeking.outing(trail.id)).progress?.last_typed == now + 1ms
 
     // Another clue's time doesn't matter, and nor does a page that gives none.
-    bo.send(Server.notebook.write(trail.id, "B", 12, now - 1h))
+    bo.send(Server.notebook.write(trail.id, "B", 12, at(now - 1h)))
     bo.send(Server.notebook.write(trail.id, "A", 1900))
     expect number_for_a(trail, bo) == 1900
   })
@@ -227,7 +256,7 @@ test "of several notes of one clue that arrive at once, the one that was typed l
       trail = published(joined("ann"))
       (bo, now) = (trail.seeker("bo"), Clock.now())
       _ = tasks.map_index(4, i => {
-        bo.post_call(Server.notebook.write(trail.id, "A", Number(1880 + i), now - 1s * i))
+        bo.post_call(Server.notebook.write(trail.id, "A", Number(1880 + i), at(now - 1s * i)))
       })
 
       expect number_for_a(trail, bo) == 1880

@@ -92,7 +92,10 @@ export mutation publish(
 
   course = draft.course.without_wrong_formulas()
   impact.check_none_stranded(db, user, id, course)
-  edition = next_edition(present, course, Repair { at: tx.now, message })
+
+  // An id's first 14 digits give the time, and the rest are random.
+  stamp = Text(tx.new_id()[14..])
+  edition = next_edition(present, course, Repair { at: tx.now, message }, stamp)
   proof impact.none_is_stranded(db, id, edition)
   spec next = edition
   db.save_edition(id, user.id, edition)
@@ -122,10 +125,11 @@ fn count_on_cover(edit db: State, user: User, id: Str, course: Course) {
   db.trails.put(id, Trail { ..trail, stops_gained: course.open_stops() - trail.published_stops })
 }
 
-fn next_edition(present: Edition?, course: Course, repair: Repair) -> Edition {
+fn next_edition(present: Edition?, course: Course, repair: Repair, stamp: Text) -> Edition {
   claim identical(result.course, course)
   claim if present is some(was) { result.keeps_route(was) }
   claim if present is some(was) { keeps_withdrawn(was, result) and counts_changes(was, result) }
+  claim if present is some(was) { stamps_changes(was, result, stamp) }
 
   earlier = present else return Edition { course }
   var repairs = copy earlier.repairs
@@ -136,9 +140,19 @@ fn next_edition(present: Edition?, course: Course, repair: Repair) -> Edition {
   waiting = course.stop_ids()[1..].filter(stop_id => not course.formulas.has(stop_id))
   withdrawn_answers = Map.of(waiting, stop_id => (stop_id, earlier.answers_used_by(stop_id)))
   answer_changes = changes_after(earlier, earlier.course.all_answers(), course.all_answers())
+  answer_stamps = stamps_after(earlier, course.all_answers(), answer_changes, stamp)
   earlier_ids = earlier.course.stop_ids()
   added = earlier.added + course.stop_ids().filter(stop_id => not earlier_ids.has(stop_id))
-  edition = Edition { course, repairs, withdrawn, withdrawn_answers, answer_changes, added }
+  edition = Edition {
+    course,
+    repairs,
+    withdrawn,
+    withdrawn_answers,
+    answer_changes,
+    answer_stamps,
+    added,
+  }
+
   if not edition.keeps_route(earlier) { panic("stops.stet only lets a new stop in between others") }
   edition
 }
@@ -167,6 +181,18 @@ fn changes_after(earlier: Edition, before: [Reading], after: [Reading]) -> Map<T
   counts
 }
 
+fn stamps_after(
+  earlier: Edition,
+  answers: [Reading],
+  counts: Map<Text, Int>,
+  stamp: Text,
+) -> Map<Text, Text> {
+  Map.of(answers, answer => {
+    is_same = (counts.get(answer.letter) else 0) == earlier.changes_to(answer.letter)
+    (answer.letter, if is_same { earlier.stamp_of(answer.letter) } else { stamp })
+  })
+}
+
 fn is_changed(letter: Str, before: [Reading], after: [Reading]) -> Bool {
   look_up(before, letter) is some(was) and look_up(after, letter) != was
 }
@@ -176,6 +202,16 @@ spec fn counts_changes(was: Edition, now: Edition) -> Bool {
     if look_up(was.course.all_answers(), letter) is some(before)
         and look_up(now.course.all_answers(), letter) is some(after) {
       now.changes_to(letter) == was.changes_to(letter) + if before == after { 0 } else { 1 }
+    }
+  }
+}
+
+// Each clue whose answer has changed gets this publishing's stamp, and the others keep theirs.
+spec fn stamps_changes(was: Edition, now: Edition, stamp: Text) -> Bool {
+  every letter: Text {
+    if look_up(was.course.all_answers(), letter) is some(before)
+        and look_up(now.course.all_answers(), letter) is some(after) {
+      now.stamp_of(letter) == if before == after { was.stamp_of(letter) } else { stamp }
     }
   }
 }
@@ -225,6 +261,7 @@ export mutation mark_gone(user: User, edit db: State, id: Text, plaque_id: Text)
       and identical(now.repairs, was.repairs)
       and identical(now.withdrawn_answers, was.withdrawn_answers)
       and identical(now.answer_changes, was.answer_changes)
+      and identical(now.answer_stamps, was.answer_stamps)
       and now.course.is_sound()
       and if was.course.is_sound() and (old db).has_unique_letters(id) {
         is_withdrawal(was.course, now.course, plaque_id)

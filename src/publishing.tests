@@ -195,11 +195,11 @@ test "a stop that's waiting in an earlier release's data has its answers kept to
   var course = copy earlier.course
   _ = course.stops[0].plaques.pop()
   repair = Repair { at: Moment.epoch(), message: "" }
-  kept = next_edition(earlier, course, repair).answers_used_by("chapel")
+  kept = next_edition(earlier, course, repair, "stamp").answers_used_by("chapel")
   expect kept.map(it => Int(it.number)) == [1887, 12, 1921, 34]
 
   earlier.withdrawn["chapel"] = formula_from("A * 218 + B * 84 + 3")
-  used = next_edition(earlier, course, repair).answers_used_by("chapel")
+  used = next_edition(earlier, course, repair, "stamp").answers_used_by("chapel")
   expect used.map(it => Int(it.number)) == [1887, 12]
 }
 

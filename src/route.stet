@@ -1,15 +1,15 @@
 // The part of a published course that a seeker may see. None of these types can hold an answer.
 part proofs/route
 
-import ../share/course { Clue, Plaque, Stop }
+import ../share/course { Clue, Plaque, Question, Stop }
 import ../share/formula { Formula, Number }
 import ../share/grid { Grid }
 import ./digit_sums
-import ./state { Edition, Repair }
+import ./state { Edition, Repair, Version }
 import ./walk { Walk }
 import ./wayfinding
 
-pub data ShownClue { key letter: Text, question: Text, digit_sum: Int? }
+pub data ShownClue { key letter: Text, question: Question, digit_sum: Int? }
 pub data ShownPlaque { key id: Text, name: Text, is_gone: Bool, clues: List<ShownClue> }
 
 pub data ShownStop {
@@ -123,35 +123,35 @@ pub fn heading(edition: Edition, walk: Walk) -> Heading? {
   }
 }
 
-// How often the answer to each clue that they can see has changed. This is only compared with their
-// notes, and isn't sent to them.
-pub fn changes_so_far(edition: Edition, walk: Walk) -> Map<Text, Int> {
+// The version of each clue that they can see. Its count is only compared with their notes, and
+// isn't sent to them.
+pub fn versions_so_far(edition: Edition, walk: Walk) -> Map<Text, Version> {
   claim every letter: Text {
     result.get(letter)
       == if so_far(edition, walk).clues().any(clue => clue.letter == letter) {
-        some(edition.changes_to(letter))
+        some(edition.version_of(letter))
       } else {
         none
       }
   }
 
-  changes_to_each(edition, so_far(edition, walk).clues())
+  version_of_each(edition, so_far(edition, walk).clues())
 }
 
-fn changes_to_each(edition: Edition, clues: [ShownClue]) -> Map<Text, Int> {
+fn version_of_each(edition: Edition, clues: [ShownClue]) -> Map<Text, Version> {
   claim every letter: Text {
     result.get(letter)
       == if clues.any(clue => clue.letter == letter) {
-        some(edition.changes_to(letter))
+        some(edition.version_of(letter))
       } else {
         none
       }
   }
 
-  var changes = Map<Text, Int>()
-  for clue in clues { changes[clue.letter] = edition.changes_to(clue.letter) }
+  var versions = Map<Text, Version>()
+  for clue in clues { versions[clue.letter] = edition.version_of(clue.letter) }
 
-  changes
+  versions
 }
 
 fn shown_stop(stop: Stop, with_sums: Bool) -> ShownStop {
@@ -283,7 +283,7 @@ spec fn is_seen_alike(one: Edition, other: Edition, position: Size, with_sums: B
     and same_but_answers(stop, twin)
     and same_sums(stop, twin, with_sums)
     and every plaque in stop.plaques {
-      every clue in plaque.clues { one.changes_to(clue.letter) == other.changes_to(clue.letter) }
+      every clue in plaque.clues { one.version_of(clue.letter) == other.version_of(clue.letter) }
     }
 }
 

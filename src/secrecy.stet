@@ -8,7 +8,7 @@ import ../share/formula { Number }
 import ../share/grid
 import ./access
 import ./listing
-import ./notebook
+import ./notebook { AsTyped }
 import ./reports
 import ./route { look_alike }
 import ./seeking
@@ -150,14 +150,14 @@ pub fn note_hides(
   id: Text,
   letter: Text,
   number: Number?,
-  typed_at: Moment?,
+  typed: AsTyped?,
 ) -> ProofOnly<Bool> fails nothing {
   proved require differ_only_in_secrets(db, other, user)
   claim result
 
   proof same_route(db, other, user, id)
-  first = outcome(() => notebook.write(user, edit db, id, letter, number, typed_at))
-  second = outcome(() => notebook.write(user, edit other, id, letter, number, typed_at))
+  first = outcome(() => notebook.write(user, edit db, id, letter, number, typed))
+  second = outcome(() => notebook.write(user, edit other, id, letter, number, typed))
   proof_only(identical(first, second) and differ_only_in_secrets(db, other, user))
 }
 

@@ -9,12 +9,14 @@ import ./route { Route }
 import ./state { State, Status }
 import ./walk { Verdict, Walk }
 
-// `reported` has the ids of the plaques that this seeker has reported.
+// `reported` has the ids of the plaques that this seeker has reported, and `stamps` has each
+// clue's stamp by its letter, for their page to send back with a note.
 pub data Progress {
   route: Route,
   arrivals: List<Moment>,
   notes: List<OwnNote>,
   last_typed: Moment?,
+  stamps: Map<Text, Text>,
   reported: List<Text>,
 }
 
@@ -38,7 +40,9 @@ fn progress_on(db: State, user: User, id: Str) -> Progress? {
   plaque_ids = so_far.plaques().map(plaque => plaque.id)
   reported = access.reported_among(db.reports, user, id, plaque_ids)
   (notes, last_typed) = (notebook.notes_on(db, user, id), notebook.last_typed(db, user, id))
-  Progress { route: so_far, arrivals, notes, last_typed, reported }
+  versions = access.versions_so_far(db, user, id)
+  stamps = Map.of(so_far.clues(), clue => (clue.letter, versions[clue.letter].stamp))
+  Progress { route: so_far, arrivals, notes, last_typed, stamps, reported }
 }
 
 // Starting again, as from a second device, leaves the walk where it is.

@@ -65,16 +65,21 @@ pub data Repair { at: Moment, message: Message }
 // `withdrawn` has the formulas that lost plaques and closed stops have taken out of the course. A
 // later publishing may drop or change the answers that those used, so it keeps them in
 // `withdrawn_answers`. All three go by stop id. `answer_changes` counts, by letter, the publishings
-// that changed an answer. `added` has the ids of the stops that came after the first publishing,
-// oldest first.
+// that changed an answer, and `answer_stamps` has a random text from the latest of them. `added`
+// has the ids of the stops that came after the first publishing, oldest first.
 pub data Edition {
   course: Course,
   repairs: Map<Text, Repair> = Map(),
   withdrawn: Map<Text, Formula> = Map(),
   withdrawn_answers: Map<Text, List<Reading>> = Map(),
   answer_changes: Map<Text, Int> = Map(),
+  answer_stamps: Map<Text, Text> = Map(),
   added: List<Text> = [],
 }
+
+// Which of its answers a clue has. A seeker's page is sent only the stamp, which says nothing of
+// the answer or of how often it has changed. That's empty until the answer changes.
+pub data Version { changes: Int, stamp: Text }
 
 // A walk names its stops by their places in this list, which only ever grows at its end.
 pub fn Edition.ids_by_serial(self) -> List<Text> {
@@ -104,6 +109,11 @@ pub fn Edition.positions_reached(self, walk: Walk) -> List<Size> {
 }
 
 pub fn Edition.changes_to(self, letter: Str) -> Int { @answer_changes.get(letter) else 0 }
+pub fn Edition.stamp_of(self, letter: Str) -> Text { @answer_stamps.get(letter) else "" }
+
+pub fn Edition.version_of(self, letter: Str) -> Version {
+  Version { changes: @changes_to(letter), stamp: @stamp_of(letter) }
+}
 
 // All the formulas that she last published, whether or not seekers still have them.
 pub fn Edition.published_formulas(self) -> Map<Text, Formula> {
@@ -166,14 +176,17 @@ pub WalkIndexes is store.Indexes<(Text, Text), Walk> {
   }
 }
 
-// What a seeker read for a clue, with its question and its count of changes at the time. One that's
-// rubbed out has no number, and is kept so that an earlier one can't arrive late and bring it back.
-// `typed_at` is by the seeker's own device, and is none if an earlier release's page sent the note.
+// What a seeker read for a clue, with the question that their page showed, and the clue's count of
+// changes as the note was saved. `missed_a_change` says that their page hadn't heard of them all.
+// `typed_at` is by their own device, and is none if an earlier release's page sent the note. One
+// that's rubbed out has no number, and is kept so that an earlier one can't arrive late and bring
+// it back.
 pub data Note {
   letter: Text,
   number: Number?,
   question: Text,
   answer_changes: Int = 0,
+  missed_a_change: Bool = false,
   typed_at: Moment? = none,
 }
 

@@ -6,7 +6,7 @@ import ../share/formula { Number }
 import ./account { joined, sign_in_by_form }
 import ./fixtures { Harbor, published_example }
 import ./main { play }
-import ./notebook { note }
+import ./notebook { at, note }
 import ./seeking
 
 with scenarios
@@ -289,7 +289,9 @@ test "he can replace a note from a device whose clock is ahead" with test_tabs {
   play(() => {
     trail = published_example(joined("ann"))
     bo = trail.seeker("bo")
-    bo.send(Server.notebook.write(trail.id, "A", each(some(Number(1837)), none), Clock.now() + 24h))
+    bo.send(
+      Server.notebook.write(trail.id, "A", each(some(Number(1837)), none), at(Clock.now() + 24h))
+    )
     tab = bo.open_tab("/trails/{trail.id}")
     for number in ["1887", "", "1888"] { note(tab, "A", number) }
     expect saved(trail, bo) == ["A = 1888"] and refused(tab).is_empty()

@@ -10,9 +10,10 @@ pub spec fn show_alike(one: Edition, other: Edition, walk: Walk, with_sums: Bool
         and so_far(other, walk, with_sums) returns twin {
           identical(shown, twin)
         })
-    and if changes_so_far(one, walk) returns counts and changes_so_far(other, walk) returns twin {
-      counts == twin
-    }
+    and if versions_so_far(one, walk) returns versions
+        and versions_so_far(other, walk) returns twin {
+          versions == twin
+        }
 }
 
 pub proof fn hides_all_at_once(one: Edition, other: Edition, walk: Walk, with_sums: Bool) {
@@ -38,19 +39,19 @@ pub proof fn hides_all_at_once(one: Edition, other: Edition, walk: Walk, with_su
     prove identical(shown, twin)
     prove every stop in shown.stops {
       every plaque in stop.plaques {
-        every clue in plaque.clues { one.changes_to(clue.letter) == other.changes_to(clue.letter) }
+        every clue in plaque.clues { one.version_of(clue.letter) == other.version_of(clue.letter) }
       }
     }
 
     if shown.clues() returns clues {
-      prove every clue in clues { one.changes_to(clue.letter) == other.changes_to(clue.letter) }
+      prove every clue in clues { one.version_of(clue.letter) == other.version_of(clue.letter) }
     }
   }
 
-  if changes_so_far(one, walk) returns counts and changes_so_far(other, walk) returns twin {
+  if versions_so_far(one, walk) returns versions and versions_so_far(other, walk) returns twin {
     prove so_far(one, walk) returns _ and so_far(other, walk) returns _
     prove so_far(one, walk).clues() == so_far(other, walk).clues()
-    prove every letter: Text { counts.get(letter) == twin.get(letter) }
+    prove every letter: Text { versions.get(letter) == twin.get(letter) }
   }
 }
 

@@ -2,7 +2,7 @@
 import calls
 import tab
 import /share/formula { Formula, Number, Reading, look_up }
-import /src/notebook { OwnNote }
+import /src/notebook { AsTyped, OwnNote }
 import /src/route { ShownClue }
 import /src/seeking { Progress }
 import ../trail_parts { Letter }
@@ -15,22 +15,20 @@ pub view ClueWithNote(trail_id: Text, clue: ShownClue, progress: Progress) {
   live is_unsaved = unsaved_notes.has(trail_id, clue.letter)
 
   // A note counts from its last keystroke, which may be long before its field is left.
-  var last_key: Jotting? = none
+  var last_key: AsTyped? = none
 
-  fn jotting_now() -> Jotting {
-    typed_at = unsaved_notes.next_time(progress)
-    Jotting {
-      trail_id,
-      letter: clue.letter,
-      number: @note?.number,
-      typed_at,
-      question: clue.question,
-    }
+  fn as_of_now() -> AsTyped {
+    at = unsaved_notes.next_time(progress)
+    AsTyped { at, question: clue.question, stamp: progress.stamps[clue.letter] }
+  }
+
+  fn jot(number: Number?, typed: AsTyped) {
+    unsaved_notes.add(Jotting { trail_id, letter: clue.letter, number, typed })
   }
 
   fn finish_typing(number: Number?) {
     if @last_key is none and number == @note?.number { return }
-    unsaved_notes.add(Jotting { ..(@last_key.take() else jotting_now()), number })
+    jot(number, @last_key.take() else as_of_now())
   }
 
   // Hiding the tab counts as leaving the field, since a phone in a pocket may discard the tab.
@@ -41,7 +39,7 @@ pub view ClueWithNote(trail_id: Text, clue: ShownClue, progress: Progress) {
   }
 
   // A note is saved as its field is left. Until then, the page only keeps it if it's in a form.
-  <form class="clue" key={clue.letter} on.input={@last_key = jotting_now()} on.submit={}>
+  <form class="clue" key={clue.letter} on.input={@last_key = as_of_now()} on.submit={}>
     <Letter letter={clue.letter}/>
     <span class="question">
       {clue.question}
@@ -69,7 +67,7 @@ pub view ClueWithNote(trail_id: Text, clue: ShownClue, progress: Progress) {
       <button
         class="small end"
         aria-label="It's still {noted}, for {clue.letter}"
-        on.click={unsaved_notes.add(jotting_now())}
+        on.click={jot(noted, as_of_now())}
       >
         "It's still {noted}"
       </button>

@@ -4,11 +4,11 @@ import calls { SavedText }
 import json { Json }
 import typing
 import /share/formula { Number }
-import /src/notebook { OwnNote }
+import /src/notebook { AsTyped, OwnNote }
 import /src/seeking { Progress }
 
 // A note as it was typed. One with no number rubs the note out.
-pub data Jotting { trail_id: Text, letter: Text, number: Number?, typed_at: Moment, question: Text }
+pub data Jotting { trail_id: Text, letter: Text, number: Number?, typed: AsTyped }
 Jotting is Json { is_saved = true }
 
 fn Jotting.field(self) -> Text { "{@trail_id}/{@letter}" }
@@ -17,7 +17,8 @@ fn read_jotting(text: Str) -> Jotting {
   json.try_decode<Jotting>(text) else panic("the saver is only given jottings")
 }
 
-// Each of its texts is a Jotting's JSON. The server goes by `typed_at`, and keeps no SavedText.
+// Each of its texts is a Jotting's JSON. The server goes by when it was typed, and keeps no
+// SavedText.
 live saver = typing.saver("notes", send_delay: 0s)
 
 live waiting: List<Jotting> = @saver.edited_fields()
@@ -25,9 +26,9 @@ live waiting: List<Jotting> = @saver.edited_fields()
   .map(field => read_jotting(@saver.get(field, SavedText {})))
 
 task send_notes {
-  await @saver.keep_saving((_, typed) => {
-    Jotting { trail_id, letter, number, typed_at, .. } = read_jotting(typed.text)
-    await Server.notebook.write(trail_id, letter, number, typed_at)
+  await @saver.keep_saving((_, change) => {
+    Jotting { trail_id, letter, number, typed } = read_jotting(change.text)
+    await Server.notebook.write(trail_id, letter, number, typed)
   })
 }
 
@@ -40,7 +41,7 @@ pub fn add(jotting: Jotting) {
 pub fn next_time(progress: Progress) -> Moment {
   var time = Clock.now()
   if progress.last_typed is some(saved) { time = max(time, saved + 1ms) }
-  for jotting in @waiting { time = max(time, jotting.typed_at + 1ms) }
+  for jotting in @waiting { time = max(time, jotting.typed.at + 1ms) }
   time
 }
 
@@ -56,8 +57,9 @@ pub fn applied_to(trail_id: Str, progress: Progress) -> List<OwnNote> {
       notes.push(OwnNote {
         letter: jotting.letter,
         number,
-        question: jotting.question,
-        is_stale: false,
+        question: jotting.typed.question,
+        is_stale: progress.stamps.get(jotting.letter) is some(stamp)
+          and stamp != jotting.typed.stamp,
       })
     }
   }
@@ -71,7 +73,7 @@ pub view RefusedNotes() {
 
   for refusal in @saver.refusals_elsewhere() key refusal.field {
     jotting = read_jotting(refusal.text)
-    clue = "{jotting.letter} (“{jotting.question}”)"
+    clue = "{jotting.letter} (“{jotting.typed.question}”)"
     <div class="alert warning row refused-note" role="alert">
       <span>
         if jotting.number is some(number) {
