@@ -2,6 +2,7 @@
 // import that file here.
 import calls { CallError }
 import site
+import widgets/dialog
 import ./layout { Layout }
 import ./account_screen
 import ./people_screen
@@ -11,6 +12,10 @@ import ./seeker/trail_screen
 import ./setter/my_trails_screen
 import ./setter/workbench_screen
 import ./welcome { Welcome }
+
+// A tap outside one of these closes it, and would throw away what's been typed there.
+claim never uses dialog.Dialog
+claim never uses dialog.Sheet
 
 // The page's settings, which an ordinary app leaves as they are.
 const config = site.Config {}
