@@ -52,6 +52,7 @@ README.md gives the limits that the owner has settled.
 - Discarding changes takes the draft back to what was last published. A stop that's waiting gets the formula that was withdrawn. A plaque that's gone for seekers stays gone, and a stop that's closed for them stays closed.
 - Changes to a trail's title, area, summary and "Show digit sums" show at once, and a discard doesn't undo them.
 - A published trail can be closed, but not deleted. Those who have started it can still finish.
+- A dialog that she types in closes at Cancel or Escape, and not at a tap outside it.
 - A setter can walk her own trail, and then counts as a seeker.
 - A person can set 50 trails. A trail has up to 30 stops, counting closed ones, a stop 8 plaques, and a plaque 4 clues. Answers and constants run from 0 to 999,999, and a formula has up to 60 characters besides spaces. No stop can be at 000 000.
 

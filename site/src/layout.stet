@@ -83,12 +83,12 @@ pub view CheckField(label: Str, hint: Str, ...input) {
   </div>
 }
 
-// A dialog around one form.
+// A dialog around one form. A tap outside leaves it open, since that may be to put a keyboard away.
 pub view FormDialog(title: Str, on.close, children: view()) {
-  <dialog.Dialog aria-label={title} class="form-dialog" on.close={on.close()}>
+  <dialog.AlertDialog role="dialog" aria-label={title} class="form-dialog" on.close={on.close()}>
     <h2>{title}</h2>
     children()
-  </dialog.Dialog>
+  </dialog.AlertDialog>
 }
 
 pub view FormButtons(submit: Str, on.cancel) {
