@@ -1,7 +1,8 @@
 import test_tabs { css }
 import server/scenarios { kill, start }
+import ../share/formula { Number }
 import ./account { joined }
-import ./fixtures { drafted, plaque_of, published_example }
+import ./fixtures { Harbor, drafted, plaque_of, published_example }
 import ./main { play }
 import ./plaques
 
@@ -145,5 +146,46 @@ test "a broken formula gets proposals, which say whether seekers would have to g
     trail.lose(trail.bench)
     tab.reload()
     expect tab.has_text(css("#to-stop-2"), "Add a plaque at an earlier one.")
+  })
+}
+
+fn saved_as(trail: Harbor, stop_id: Str, typed: Text) -> Text {
+  trail.set_formula(stop_id, typed)
+  formula_text(trail.workbench().course, stop_id)
+}
+
+test "an x between a clue and a number or a bracket is a times sign, with no space before it" {
+  play(() => {
+    trail = published_example(joined("ann"))
+    for typed in ["Ax218+1011", "ax218+1011", "AX218+1011", "Ax 218+1011"] {
+      expect saved_as(trail, trail.chapel, typed) == "A × 218 + 1011"
+    }
+
+    expect saved_as(trail, trail.chapel, "Ax(200+18)+1011") == "A × (200 + 18) + 1011"
+    expect saved_as(trail, trail.chapel, "Ax218+Bx84+3") == "A × 218 + B × 84 + 3"
+    expect trail.set_formula(trail.chapel, "A218+1011") fails e
+      and e.message == "Put + or × between one part and the next."
+    expect trail.set_formula(trail.chapel, "AxB+389733") fails e
+      and e.message == "There's no clue AXB."
+  })
+}
+
+test "a clue whose letters end in X can be multiplied either way" {
+  play(() => {
+    trail = published_example(joined("ann"))
+
+    // The example has 11 clues, and AX is the 50th.
+    for i in 0..10 {
+      clues: List<(Text, Number)> = [
+        ("One", 5000),
+        ("Two", 5000),
+        ("Three", if i == 9 { 1900 } else { 5000 }),
+        ("Four", 5000),
+      ]
+      stop_id = if i < 6 { "chapel" } else { "ropewalk" }
+      _ = trail.setter.send(Server.plaques.add(trail.id, stop_id, plaque_of("Sign {i}", clues)))
+    }
+
+    expect saved_as(trail, "customs", each("AX × 218 + 183", "AXx218+183")) == "AX × 218 + 183"
   })
 }
