@@ -21,3 +21,45 @@ test "a mistake is explained" {
 }
 
 test "no text makes it panic" (text: Text) { _ = reason_for(text) }
+
+type Value = a | x | ax | xx | axb | number(u8) | sum_in_brackets
+
+fn as_typed(value: Value) -> (Text, Formula) {
+  match value {
+    :number(number) => ("{number}", :number(Int(number)))
+    :sum_in_brackets => ("(x+1)", :sum(:clue("X"), :number(1)))
+    :a => ("A", :clue("A"))
+    :x => ("X", :clue("X"))
+    :ax => ("Ax", :clue("AX"))
+    :xx => ("xx", :clue("XX"))
+    :axb => ("AxB", :clue("AXB"))
+  }
+}
+
+table Sign  | text: Str {
+  times     | "×"
+  star      | "*"
+  small_x   | "x"
+  capital_x | "X"
+}
+
+data Factor { sign: Sign, space_before: Bool, space_after: Bool, value: Value }
+type Factors = List<Factor> where it.size <= 6
+
+test "a product is read as it was meant, with any sign and spacing" (first: Value, rest: Factors) {
+  var (text, meant) = as_typed(first)
+  for factor in rest {
+    (typed, formula) = as_typed(factor.value)
+
+    // Between two clues, an x that follows the first with no space is one of its letters.
+    is_between_clues = letters.has(text[text.size - 1]) and formula is :clue(_)
+    if factor.space_before or (is_between_clues and factor.sign is :small_x | :capital_x) {
+      text.add(" ")
+    }
+
+    text.add("{factor.sign.text}{if factor.space_after { " " } else { "" }}{typed}")
+    meant = :product(meant, formula)
+  }
+
+  expect parse(text) == meant and parse("{text}+{text.size}") == :sum(meant, :number(text.size))
+}
