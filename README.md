@@ -22,6 +22,7 @@ Anyone can join, with a code that's mailed to them. Staff can invite and disable
 - A lost plaque or a closed stop withdraws its formulas at once. Their seekers are told that a repair is coming.
 - Seekers may deduce an answer from formulas that they've seen, such as one with a single clue, or a formula and its repair. A setter's own words aren't checked.
 - Digit sums make that deducing easier, and 54 can only be 999,999. An answer from 0 to 9 gets no sum, since that would be the answer itself, so the lack of one shows that it has a single digit.
+- A formula's times sign can be ×, * or x. An x that ends two or more letters is a times sign if a number or an opening bracket comes next, so `Ax218` is A × 218 and `AXx218` is AX × 218. But `AxB` names the clue AXB, so write `A x B` or `A*B`.
 - A formula is refused if any number in it is an answer, even an innocent 3. That's only checked as it's saved.
 - Loading the page and unlocking need a signal, and notes don't. A note stays on the device, marked as unsaved, until that account has the page open with a signal. Clearing the browser's data loses it.
 - If two devices note one clue, the note that was typed later is kept, going by their clocks. If the earlier one was still unsaved, its device shows the number that wasn't kept.

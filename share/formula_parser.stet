@@ -56,7 +56,7 @@ fn parse_factor(edit input: Scanner) -> Formula {
     return inner
   }
 
-  letter = input.eat_word(letters)
+  letter = eat_clue(edit input)
   if not letter.is_empty() { return :clue(letter.upper_ascii()) }
 
   figures = input.eat_word(digits)
@@ -65,6 +65,18 @@ fn parse_factor(edit input: Scanner) -> Formula {
   }
 
   :number(read_number(figures) else fail Unreadable { reason: "Keep each number under a million." })
+}
+
+// Leaves the last of several letters if it's a times sign, as in "Ax218" or "Ax(B + 1)".
+fn eat_clue(edit input: Scanner) -> Text {
+  var ahead = copy input
+  word = ahead.eat_word(letters)
+  ends_in_sign = word.size >= 2
+    and word[word.size - 1] is 'x' | 'X'
+    and ahead.skip_to_token() is some('0'..='9' | '(')
+  clue = if ends_in_sign { word.first_bytes(word.size - 1) } else { word }
+  _ = input.eat_token(clue)
+  clue
 }
 
 fn read_number(figures: Str) -> Number? { Number.of(try figures.to_int()) }
