@@ -1,0 +1,154 @@
+#!/usr/bin/env node
+// Types into screens that the built server has drawn, before the page's script has come. The page
+// only keeps that typing if its own first draw matches the server's, and no scene draws on the
+// server. One account both sets the trail and walks it.
+import assert from "node:assert/strict"
+import { spawn } from "node:child_process"
+import { once } from "node:events"
+import { writeFileSync } from "node:fs"
+import { setTimeout as sleep } from "node:timers/promises"
+
+const { PROGRAM, URL: site, SKIP_FILE, CHROME_PATH = "chromium" } = process.env
+const account = { email: "ann@example.com", password: "a-password" }
+
+// Waits until `look` gives what's expected, and fails with what it gives if that takes too long.
+async function expectSoon(look, expected, what) {
+  for (const end = Date.now() + 60_000; ; await sleep(50)) {
+    try {
+      return assert.deepEqual({ [what]: await look() }, { [what]: expected })
+    } catch (failure) {
+      if (Date.now() > end) throw failure
+    }
+  }
+}
+
+// ## The server
+
+const server = spawn(PROGRAM, {
+  env: { ...process.env, ADMIN_EMAIL: account.email, ADMIN_PASSWORD: account.password },
+  stdio: "ignore",
+})
+process.on("exit", () => server.kill())
+await expectSoon(async () => (await fetch(`${site}/healthz`)).ok, true, "the server is up")
+
+let cookie = ""
+
+async function call(name, args) {
+  const reply = await fetch(`${site}/_calls/${name}`, {
+    method: "POST",
+    headers: { cookie, origin: site, "content-type": "application/json" },
+    body: JSON.stringify(args),
+  })
+  cookie = reply.headers.get("set-cookie")?.split(";")[0] ?? cookie
+  assert(reply.ok, `${name} was refused: ${await reply.clone().text()}`)
+  return reply.json()
+}
+
+async function publish(id) {
+  const { revision } = await call("setting/workbench", { id })
+  await call("publishing/publish", { id, revision, message: "The bench has gone." })
+}
+
+async function startExample() {
+  const id = await call("example/copy_to_draft", {})
+  await publish(id)
+  await call("seeking/start", { id })
+  return id
+}
+
+async function repair(id) {
+  await call("publishing/mark_gone", { id, plaque_id: "Lifeboat bench" })
+  const text = { was: "A × 218 + B × 84 + 3", now: "A × 218 + 1011" }
+  await call("formulas/set", { id, stop_id: "chapel", text })
+  await publish(id)
+}
+
+async function numberForA(id) {
+  const { notes } = (await call("seeking/outing", { id })).progress
+  return notes.find(note => note.letter === "A")?.number
+}
+
+// ## The browser, by its DevTools protocol
+
+const flags = ["--headless", "--remote-debugging-pipe", `--user-data-dir=${process.cwd()}/profile`]
+if (process.getuid() === 0) flags.push("--no-sandbox") // It won't start as root otherwise.
+const browser = spawn(CHROME_PATH, flags, { stdio: ["ignore", "ignore", "ignore", "pipe", "pipe"] })
+await once(browser, "spawn").catch(() => {
+  writeFileSync(SKIP_FILE, "Chromium wasn't found.")
+  process.exit(0)
+})
+process.on("exit", () => browser.kill())
+setTimeout(() => assert.fail("this has taken five minutes"), 300_000)
+
+const awaited = new Map()
+let unread = ""
+browser.stdio[4].setEncoding("utf8").on("data", text => {
+  const messages = (unread + text).split("\0")
+  unread = messages.pop()
+  for (const message of messages.map(it => JSON.parse(it))) awaited.get(message.id)?.(message)
+})
+
+async function send(method, params, sessionId) {
+  const id = awaited.size + 1
+  browser.stdio[3].write(`${JSON.stringify({ id, method, params, sessionId })}\0`)
+  const { result, error } = await new Promise(resolve => awaited.set(id, resolve))
+  assert(!error, `${method} failed: ${error?.message}`)
+  return result
+}
+
+// A signed-in tab, in a browser that has nothing cached.
+async function newTab() {
+  const { browserContextId } = await send("Target.createBrowserContext")
+  const { targetId } = await send("Target.createTarget", { url: "about:blank", browserContextId })
+  const { sessionId } = await send("Target.attachToTarget", { targetId, flatten: true })
+  const tab = (method, params) => send(method, params, sessionId)
+  const [name, value] = cookie.split("=")
+  await tab("Network.enable")
+  await tab("Network.setCookie", { name, value, url: site })
+  return tab
+}
+
+async function evaluate(tab, expression) {
+  return (await tab("Runtime.evaluate", { expression, returnByValue: true })).result.value
+}
+
+// The document has this comment until the page's script takes over.
+const isLoading = tab => evaluate(tab, `document.body.innerHTML.includes("<!--first-draw-->")`)
+
+// Types each text into its field as soon as that shows, lets the page load, and looks at them again.
+async function typeWhileLoading(tab, address, entries, what) {
+  const fields = Object.keys(entries).map(selector => `document.querySelector('${selector}')`)
+  const texts = Object.values(entries)
+  await tab("Page.navigate", { url: site + address })
+  for (const [i, field] of fields.entries()) {
+    const isShown = () => evaluate(tab, `${field}?.checkVisibility({ visibilityProperty: true })`)
+    await expectSoon(isShown, true, `${what}: ${field} shows`)
+    await evaluate(tab, `${field}.focus(); ${field}.select()`)
+    await tab("Input.insertText", { text: texts[i] })
+  }
+
+  assert(await isLoading(tab), `${what}: the script came before the typing`)
+  await expectSoon(() => isLoading(tab), false, `${what}: it's still loading`)
+  await sleep(500)
+  const shown = {
+    texts: await evaluate(tab, `[${fields}].map(field => field.value)`),
+    notice: await evaluate(tab, `document.querySelector("#notices")?.innerText ?? ""`),
+  }
+  assert.deepEqual({ [what]: shown }, { [what]: { texts, notice: "" } })
+}
+
+// ## The tests
+
+await call("account/sign_in", account)
+const noteAndResult = { '[aria-label="Your number for A"]': "1887", ".unlock input": "412377" }
+
+{
+  const [id, tab] = [await startExample(), await newTab()]
+  await repair(id)
+  const line = { latency: 400, downloadThroughput: 12_500, uploadThroughput: 12_500 } // 100 kbit/s
+  await tab("Network.emulateNetworkConditions", { offline: false, ...line })
+  await typeWhileLoading(tab, `/trails/${id}`, noteAndResult, "a repair, on a slow line")
+  await expectSoon(() => numberForA(id), 1887, "the saved note")
+}
+
+process.exit(0)
