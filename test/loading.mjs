@@ -119,6 +119,7 @@ const isLoading = tab => evaluate(tab, `document.body.innerHTML.includes("<!--fi
 async function typeWhileLoading(tab, address, entries, what) {
   const fields = Object.keys(entries).map(selector => `document.querySelector('${selector}')`)
   const texts = Object.values(entries)
+  await tab("Fetch.enable", { patterns: [{ urlPattern: "*.js" }] }) // This holds the scripts back.
   await tab("Page.navigate", { url: site + address })
   for (const [i, field] of fields.entries()) {
     const isShown = () => evaluate(tab, `${field}?.checkVisibility({ visibilityProperty: true })`)
@@ -128,6 +129,7 @@ async function typeWhileLoading(tab, address, entries, what) {
   }
 
   assert(await isLoading(tab), `${what}: the script came before the typing`)
+  await tab("Fetch.disable")
   await expectSoon(() => isLoading(tab), false, `${what}: it's still loading`)
   await sleep(500)
   const shown = {
@@ -140,15 +142,55 @@ async function typeWhileLoading(tab, address, entries, what) {
 // ## The tests
 
 await call("account/sign_in", account)
-const noteAndResult = { '[aria-label="Your number for A"]': "1887", ".unlock input": "412377" }
+const [fieldA, result] = ['[aria-label="Your number for A"]', ".unlock input"]
 
 {
   const [id, tab] = [await startExample(), await newTab()]
   await repair(id)
   const line = { latency: 400, downloadThroughput: 12_500, uploadThroughput: 12_500 } // 100 kbit/s
   await tab("Network.emulateNetworkConditions", { offline: false, ...line })
-  await typeWhileLoading(tab, `/trails/${id}`, noteAndResult, "a repair, on a slow line")
+  const entries = { [fieldA]: "1887", [result]: "412377" }
+  await typeWhileLoading(tab, `/trails/${id}`, entries, "a repair, on a slow line")
   await expectSoon(() => numberForA(id), 1887, "the saved note")
 }
+
+// One trail goes through all that a seeker's screen can show, and each stage has a new note for A.
+const id = await startExample()
+const unlock = (reached, number) => call("seeking/try_number", { id, reached, number })
+
+async function showSums() {
+  const was = (await call("setting/workbench", { id })).cover
+  await call("setting/change_cover", { id, cover: { was, now: { ...was, shows_digit_sums: true } } })
+}
+
+async function changeB() {
+  await call("notebook/write", { id, letter: "B", number: 12 })
+  const { name, clues } = (await call("setting/workbench", { id })).course.stops[0].plaques[1]
+  const details = (question, answer) => ({ name, clues: [{ id: "B", question, answer }] })
+  const change = { was: details(clues[0].question, 12), now: details("How many?", 13) }
+  await call("plaques/change", { id, plaque_id: name, details: change })
+}
+
+const stages = {
+  "the start": () => {},
+  "digit sums": showSums,
+  "a report": () => call("reports/send", { id, plaque_id: "Fog bell" }),
+  "a repair and a changed clue": () => changeB().then(() => repair(id)),
+  "a second stop": () => unlock(1, "412377"),
+  "a third stop": () => unlock(2, "410381"),
+  "a changed route and a wait": () => call("publishing/close_stop", { id, stop_id: "customs" }),
+}
+
+let number = 1800
+for (const [what, reach] of Object.entries(stages)) {
+  await reach()
+  const entries = { [fieldA]: `${++number}`, [result]: "1" }
+  await typeWhileLoading(await newTab(), `/trails/${id}`, entries, what)
+  await expectSoon(() => numberForA(id), number, `${what}: the saved note`)
+}
+
+await typeWhileLoading(await newTab(), "/", { "[type=search]": "Salt" }, "the list of trails")
+const cover = `/set/${id}?tab=cover`
+await typeWhileLoading(await newTab(), cover, { textarea: "An hour." }, "the cover, with a report")
 
 process.exit(0)

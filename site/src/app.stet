@@ -3,6 +3,7 @@
 import calls { CallError }
 import site
 import widgets/dialog
+import widgets/relative_time
 import ./layout { Layout }
 import ./account_screen
 import ./people_screen
@@ -16,6 +17,10 @@ import ./welcome { Welcome }
 // A tap outside one of these closes it, and would throw away what's been typed there.
 claim never uses dialog.Dialog
 claim never uses dialog.Sheet
+
+// Its title differs between the server's first draw and the page's, and the page then drops what was
+// typed while it loaded.
+claim never uses relative_time.RelativeTime
 
 // The page's settings, which an ordinary app leaves as they are.
 const config = site.Config {}
