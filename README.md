@@ -92,7 +92,7 @@ Nothing about the page is proved, not even that a sum is drawn beside the right 
 - src/ is the server. Start with state.stet, which has the data and its rules, and access.stet. Then publishing.stet, withdrawal.stet and proposals.stet have the repairs, wayfinding.stet says where a seeker goes next, impact.stet says what a publishing would do to those underway, route.stet has what a seeker is shown, digit_sums.stet adds up an answer's digits, and secrecy.stet proves what they aren't. The longer lemmas are in src/proofs.
 - site/ is the page, with the setter's screens in site/src/setter and the seeker's in site/src/seeker.
 
-The page uses Stet's look, data table, sortable list, dialogs, tabs, toasts and icons, and `typing.saver` holds unsaved notes. It leaves out that saver's own messages, which ask whose text to keep, since a note's time decides that. It also leaves out extra/zoomable, since the sketch map has no finer detail to zoom in on, and extra/diff_view, since a formula is one line that's replaced whole. It has no menus or tooltips, so that every action is in plain view on a phone.
+The page uses Stet's look, data table, sortable list, dialogs, tabs, toasts and icons, and `typing.saver` holds unsaved notes. It leaves out that saver's own messages, which ask whose text to keep, since a note's time decides that. It also leaves out extra/zoomable, since the sketch map has no finer detail to zoom in on, extra/diff_view, since a formula is one line that's replaced whole, and widgets/relative_time, since the server draws its title differently, which makes a page drop what was typed while it loaded. It has no menus or tooltips, so that every action is in plain view on a phone.
 
 ## Putting it online
 Stet's pages are experimental, and `stet doc KNOWN.pages` lists their known bugs.

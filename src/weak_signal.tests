@@ -323,3 +323,19 @@ test "a note whose clue has been removed is shown until he dismisses it, and hol
     expect refused(again).is_empty()
   })
 }
+
+test "a repair's age keeps up with the clock, and its date only shows once it's pointed at"
+    with test_tabs {
+  play(() => {
+    trail = published_example(joined("ann"))
+    bo = trail.seeker("bo")
+    trail.set_formula(trail.chapel, "A × 218 + 1011")
+    trail.publish()
+    tab = bo.open_tab("/trails/{trail.id}")
+    expect tab.attribute(css("time"), "title") is none and tab.texts(css("time")) == ["now"]
+    wait(190s)
+    expect tab.texts(css("time")) == ["3 minutes ago"]
+    tab.hover(css("time"))
+    expect tab.attribute(css("time"), "title")?.starts_with("Mar 1, 2027, 9:00") == true
+  })
+}

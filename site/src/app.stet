@@ -18,8 +18,7 @@ import ./welcome { Welcome }
 claim never uses dialog.Dialog
 claim never uses dialog.Sheet
 
-// Its title differs between the server's first draw and the page's, and the page then drops what was
-// typed while it loaded.
+// Its title would make the page drop what was typed while it loaded. Use trail_parts.TimeAgo.
 claim never uses relative_time.RelativeTime
 
 // The page's settings, which an ordinary app leaves as they are.

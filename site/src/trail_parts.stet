@@ -1,4 +1,5 @@
 // The pieces that a trail is drawn with, for setters and seekers alike.
+import locale
 import /share/grid { Grid }
 import ./sketch { Mark }
 
@@ -28,6 +29,29 @@ pub view PlaqueFrame(name: Str, is_gone: Bool, buttons: view(), children: view()
     </div>
     children()
   </div>
+}
+
+// Text such as "3 minutes ago". Its title waits until it's pointed at, since the server words that
+// differently, and a page whose first draw doesn't match the server's drops what's been typed.
+pub view TimeAgo(at: Moment) {
+  var now = Clock.now()
+  var is_pointed_at = false
+
+  task keep_up {
+    loop {
+      await sleep(10s)
+      @now = Clock.now()
+    }
+  }
+
+  <time
+    datetime="{at}"
+    title={if @is_pointed_at { locale.date_time(at) }}
+    on.pointerenter={@is_pointed_at = true}
+  >
+    // The device's clock may be behind the server's.
+    {locale.relative_time(at, max(at, @now))}
+  </time>
 }
 
 pub view Letter(letter: Str) { <b class="letter">{letter}</b> }

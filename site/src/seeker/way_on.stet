@@ -1,7 +1,6 @@
 // What's ahead of a seeker: the next formula and the place to type its result, or the finish.
 import calls
 import icons { Icon }
-import widgets/relative_time { RelativeTime }
 import widgets/toasts
 import /src/listing { Listing }
 import /src/route { Heading }
@@ -9,7 +8,7 @@ import /src/seeking { Progress }
 import /src/state { Repair }
 import /src/walk { Verdict }
 import ../layout { Field }
-import ../trail_parts { FormulaText }
+import ../trail_parts { FormulaText, TimeAgo }
 import ./notes { Working }
 
 pub view WayOn(trail: Listing, progress: Progress, heading: Heading) {
@@ -65,7 +64,7 @@ fn complaint_about(verdict: Verdict) -> Text? {
 
 view RepairNotice(repair: Repair, setter: Str) {
   <div class="alert success repair-notice">
-    <p>"{setter} has repaired this formula · " <RelativeTime at={repair.at} is_past={true}/></p>
+    <p>"{setter} has repaired this formula · " <TimeAgo at={repair.at}/></p>
     if not repair.message.is_blank() { <p>"“{repair.message}”"</p> }
   </div>
 }

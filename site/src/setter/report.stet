@@ -1,9 +1,9 @@
 // A plaque that seekers can't find, for the setter to decide on.
 import calls
 import icons { Icon }
-import widgets/relative_time { RelativeTime }
 import /src/reports { ReportedPlaque }
 import /src/setting { Workbench }
+import ../trail_parts { TimeAgo }
 import ./plaque_card { MarkGone }
 
 pub view Report(bench: Workbench, report: ReportedPlaque) {
@@ -18,7 +18,7 @@ pub view Report(bench: Workbench, report: ReportedPlaque) {
       <p>
         "{who(report.seekers)} couldn't find " <strong>{plaque.name}</strong> " at {stop.name}."
       </p>
-      <small class="muted"><RelativeTime at={report.latest} is_past={true}/></small>
+      <small class="muted"><TimeAgo at={report.latest}/></small>
     </div>
     <button
       class="ghost small"

@@ -1,7 +1,7 @@
 // Everyone who has started the trail, and where they are.
 import extra/data_table { DataTable, column }
-import widgets/relative_time { RelativeTime }
 import /src/seekers { Standing }
+import ../trail_parts { TimeAgo }
 
 pub view SeekersTab(trail_id: Text) {
   live everyone = Server.seekers.list(trail_id)
@@ -19,7 +19,7 @@ pub view SeekersTab(trail_id: Text) {
     view cell(seeker, field) {
       match field {
         "standing" => <StandingBadge standing={seeker.standing}/>
-        "arrived" => <RelativeTime at={seeker.arrived} is_past={true}/>
+        "arrived" => <TimeAgo at={seeker.arrived}/>
         else => "{@table.cell_text(seeker, field)}"
       }
     }
