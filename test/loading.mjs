@@ -96,16 +96,19 @@ async function send(method, params, sessionId) {
   return result
 }
 
-// A signed-in tab, in a browser that has nothing cached.
-async function newTab() {
-  const { browserContextId } = await send("Target.createBrowserContext")
+const newDevice = async () => (await send("Target.createBrowserContext")).browserContextId
+
+// A signed-in tab that has nothing cached.
+async function newTab(device) {
+  const browserContextId = device ?? (await newDevice())
   const { targetId } = await send("Target.createTarget", { url: "about:blank", browserContextId })
   const { sessionId } = await send("Target.attachToTarget", { targetId, flatten: true })
   const tab = (method, params) => send(method, params, sessionId)
   const [name, value] = cookie.split("=")
   await tab("Network.enable")
+  await tab("Network.setCacheDisabled", { cacheDisabled: true })
   await tab("Network.setCookie", { name, value, url: site })
-  return tab
+  return Object.assign(tab, { close: () => send("Target.closeTarget", { targetId }) })
 }
 
 async function evaluate(tab, expression) {
@@ -116,7 +119,8 @@ async function evaluate(tab, expression) {
 const isLoading = tab => evaluate(tab, `document.body.innerHTML.includes("<!--first-draw-->")`)
 
 // Types each text into its field as soon as that shows, lets the page load, and looks at them again.
-async function typeWhileLoading(tab, address, entries, what) {
+// `meanwhile` runs between the typing and the script.
+async function typeWhileLoading(tab, address, entries, what, meanwhile) {
   const fields = Object.keys(entries).map(selector => `document.querySelector('${selector}')`)
   const texts = Object.values(entries)
   await tab("Fetch.enable", { patterns: [{ urlPattern: "*.js" }] }) // This holds the scripts back.
@@ -129,6 +133,7 @@ async function typeWhileLoading(tab, address, entries, what) {
   }
 
   assert(await isLoading(tab), `${what}: the script came before the typing`)
+  await meanwhile?.()
   await tab("Fetch.disable")
   await expectSoon(() => isLoading(tab), false, `${what}: it's still loading`)
   await sleep(500)
@@ -154,6 +159,35 @@ const [fieldA, result] = ['[aria-label="Your number for A"]', ".unlock input"]
   await expectSoon(() => numberForA(id), 1887, "the saved note")
 }
 
+async function changeB(id) {
+  const { name, clues } = (await call("setting/workbench", { id })).course.stops[0].plaques[1]
+  const details = (question, answer) => ({ name, clues: [{ id: "B", question, answer }] })
+  const change = { was: details(clues[0].question, 12), now: details("How many?", 13) }
+  await call("plaques/change", { id, plaque_id: name, details: change })
+  await repair(id)
+}
+
+{
+  const [id, tab] = [await startExample(), await newTab()]
+  const entries = { '[aria-label="Your number for B"]': "12", [result]: "1" }
+  await typeWhileLoading(tab, `/trails/${id}`, entries, "a new answer", () => changeB(id))
+  const notes = async () => (await call("seeking/outing", { id })).progress.notes
+  await expectSoon(async () => (await notes()).map(it => it.is_stale), [true], "the warning")
+}
+
+// The device has a note from an outage, which the server knows nothing of as it draws.
+{
+  const [id, device] = [await startExample(), await newDevice()]
+  const tab = await newTab(device)
+  await tab("Network.setBlockedURLs", { urls: ["*/_calls/notebook/*"] })
+  await typeWhileLoading(tab, `/trails/${id}`, { [fieldA]: "1887", [result]: "" }, "in an outage")
+  await tab.close()
+  assert.equal(await numberForA(id), undefined)
+  const entries = { '[aria-label="Your number for B"]': "12", [result]: "2" }
+  await typeWhileLoading(await newTab(device), `/trails/${id}`, entries, "after an outage")
+  await expectSoon(() => numberForA(id), 1887, "the note from the outage")
+}
+
 // One trail goes through all that a seeker's screen can show, and each stage has a new note for A.
 const id = await startExample()
 const unlock = (reached, number) => call("seeking/try_number", { id, reached, number })
@@ -163,19 +197,12 @@ async function showSums() {
   await call("setting/change_cover", { id, cover: { was, now: { ...was, shows_digit_sums: true } } })
 }
 
-async function changeB() {
-  await call("notebook/write", { id, letter: "B", number: 12 })
-  const { name, clues } = (await call("setting/workbench", { id })).course.stops[0].plaques[1]
-  const details = (question, answer) => ({ name, clues: [{ id: "B", question, answer }] })
-  const change = { was: details(clues[0].question, 12), now: details("How many?", 13) }
-  await call("plaques/change", { id, plaque_id: name, details: change })
-}
-
 const stages = {
   "the start": () => {},
   "digit sums": showSums,
   "a report": () => call("reports/send", { id, plaque_id: "Fog bell" }),
-  "a repair and a changed clue": () => changeB().then(() => repair(id)),
+  "a repair and a changed clue": () =>
+    call("notebook/write", { id, letter: "B", number: 12 }).then(() => changeB(id)),
   "a second stop": () => unlock(1, "412377"),
   "a third stop": () => unlock(2, "410381"),
   "a changed route and a wait": () => call("publishing/close_stop", { id, stop_id: "customs" }),
