@@ -21,8 +21,13 @@ fn read_jotting(text: Str) -> Jotting {
 // SavedText.
 live saver = typing.saver("notes", send_delay: 0s)
 
+// The server can't draw what's on the device. So the page leaves that out of its own first draw
+// too, or it would drop what was typed while it loaded. RefusedNotes, which is on every screen,
+// sets this.
+var is_drawn = false
+
 live waiting: List<Jotting> = @saver.edited_fields()
-  .filter(field => @saver.refusal(field) is none)
+  .filter(field => @is_drawn and @saver.refusal(field) is none)
   .map(field => read_jotting(@saver.get(field, SavedText {})))
 
 task send_notes {
@@ -70,6 +75,13 @@ pub fn applied_to(trail_id: Str, progress: Progress) -> List<OwnNote> {
 // A note that the server won't take stays on the device, and is shown until it's dismissed.
 pub view RefusedNotes() {
   task mark_as_shown { await @saver.mark_status_as_shown() }
+
+  task finish_first_draw {
+    await next_draw()
+    @is_drawn = true
+  }
+
+  if not @is_drawn { return }
 
   for refusal in @saver.refusals_elsewhere() key refusal.field {
     jotting = read_jotting(refusal.text)
