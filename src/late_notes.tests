@@ -74,6 +74,22 @@ test "a note counts from when it was typed, though its field is left later" with
   })
 }
 
+test "typing that leaves the number as it was isn't a confirmation, even if the tab is then hidden"
+    with test_tabs {
+  play(() => {
+    trail = published_example(joined("ann"))
+    tab = trail.seeker("bo").open_tab("/trails/{trail.id}")
+    note(tab, "B", "12")
+    publish_b_as_13(trail)
+    wait(5s)
+    note(tab, "B", each("13a", "12"))
+    tab.hide()
+    wait(5s)
+    tab.show()
+    expect fields(tab) == ["", "12"] and warnings(tab) == [beside_b, in_sum]
+  })
+}
+
 test "a late note keeps the question that its page showed" with test_tabs {
   play(() => {
     trail = published_example(joined("ann"))
@@ -100,6 +116,8 @@ type Step =
   | reopen
   | note(is_right: Bool)
   | confirm
+  | mistype
+  | pocket
 
 type Steps = List<Step> where 8 <= it.size <= 14
 
@@ -137,6 +155,12 @@ fn play_steps(steps: [Step]) {
           note(tab, "B", "")
           note(tab, "B", "{12 + (changes + Int(not is_right)) % 2}")
           noted = heard
+        }
+        :mistype => note(tab, "B", "13a")
+        :pocket => {
+          tab.hide()
+          wait(10s)
+          tab.show()
         }
         :confirm => {
           if noted != heard { tab.click(css(".stop .alert button")) }
