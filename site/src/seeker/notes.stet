@@ -27,8 +27,8 @@ pub view ClueWithNote(trail_id: Text, clue: ShownClue, progress: Progress) {
   }
 
   fn finish_typing(number: Number?) {
-    if @last_key is none and number == @note?.number { return }
-    jot(number, @last_key.take() else as_of_now())
+    typed = @last_key.take() else as_of_now()
+    if number != @note?.number { jot(number, typed) }
   }
 
   // Hiding the tab counts as leaving the field, since a phone in a pocket may discard the tab.
