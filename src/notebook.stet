@@ -16,16 +16,24 @@ pub data AsTyped { at: Moment, question: Question, stamp: Text }
 
 pub fn notes_on(db: State, user: User, id: Str) -> List<OwnNote> {
   versions = access.versions_so_far(db, user, id)
-  access.own_notes(db, user, id).filter_map(note => some(OwnNote {
+  noted = access.own_notes(db, user, id).filter(note => note.number is not none)
+  noted.map(note => OwnNote {
     letter: note.letter,
-    number: try note.number,
+    number: note.number else panic("those that are rubbed out have been left out"),
     question: note.question,
     is_stale: versions.get(note.letter) is some(version) and is_stale(note, version),
-  }))
+  })
 }
 
 fn is_stale(note: Note, version: Version) -> Bool {
   note.missed_a_change or note.answer_changes != version.changes
+}
+
+pub fn stamps_on(db: State, user: User, id: Str) -> Map<Text, Text> {
+  versions = access.versions_so_far(db, user, id)
+  clues = access.route_so_far(db, user, id).clues()
+  stamps = clues.map(clue => (clue.letter, versions[clue.letter].stamp))
+  Map.of(stamps, entry => entry)
 }
 
 // When they last typed or rubbed out a note. Their page dates the next one after this, so a device
@@ -57,6 +65,14 @@ export mutation write(
   claim if succeeds and not is_overtaken { db.note(id, user.id, letter)?.typed_at == typed?.at }
   claim if is_overtaken { identical(db.notes, old db.notes) }
   claim db.notes.differs_only_at(old db.notes, (id, user.id, letter))
+
+  // No other note of a clue that they can see is refused, if its page is of this release.
+  claim if typed is not none
+      and not is_overtaken
+      and access.route_so_far(old db, user, id) returns shown
+      and shown.clues().any(clue => clue.letter == letter) {
+    succeeds
+  }
 
   // It's stale from the start just if its page had another stamp, whatever its number is.
   claim if succeeds and not is_overtaken {

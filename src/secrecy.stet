@@ -65,6 +65,11 @@ pub fn outing_hides(db: State, other: State, user: User, id: Text) -> ProofOnly<
     identical(notes, twin)
   }
 
+  prove if notebook.stamps_on(db, user, id) returns stamps
+      and notebook.stamps_on(other, user, id) returns twin {
+    identical(stamps, twin)
+  }
+
   first = outcome(() => seeking.outing(user, db, id))
   second = outcome(() => seeking.outing(user, other, id))
   proof_only(identical(first, second))

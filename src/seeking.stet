@@ -39,10 +39,14 @@ fn progress_on(db: State, user: User, id: Str) -> Progress? {
   so_far = access.route_so_far(db, user, id)
   plaque_ids = so_far.plaques().map(plaque => plaque.id)
   reported = access.reported_among(db.reports, user, id, plaque_ids)
-  (notes, last_typed) = (notebook.notes_on(db, user, id), notebook.last_typed(db, user, id))
-  versions = access.versions_so_far(db, user, id)
-  stamps = Map.of(so_far.clues(), clue => (clue.letter, versions[clue.letter].stamp))
-  Progress { route: so_far, arrivals, notes, last_typed, stamps, reported }
+  Progress {
+    route: so_far,
+    arrivals,
+    notes: notebook.notes_on(db, user, id),
+    last_typed: notebook.last_typed(db, user, id),
+    stamps: notebook.stamps_on(db, user, id),
+    reported,
+  }
 }
 
 // Starting again, as from a second device, leaves the walk where it is.
