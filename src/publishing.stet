@@ -71,6 +71,11 @@ export mutation publish(
     db.edition(id) is some(now) and counts_changes(was, now)
   }
 
+  // Those clues get one stamp, and no other clue's stamp changes.
+  claim if succeeds and old db.edition(id) is some(was) {
+    db.edition(id) is some(now) and any given: Text { stamps_changes(was, now, given) }
+  }
+
   claim if succeeds {
     db.trails.row(id)?.open_stops() == db.edition(id)?.course.open_stops()
   }
@@ -101,7 +106,7 @@ export mutation publish(
   db.save_edition(id, user.id, edition)
   prove db.edition(id) is some(saved) and identical(saved, next)
   prove if old db.edition(id) is some(was) {
-    keeps_withdrawn(was, next) and counts_changes(was, next)
+    keeps_withdrawn(was, next) and counts_changes(was, next) and stamps_changes(was, next, stamp)
   }
 
   // A stop that was moved to the front may still have a formula. After a first publishing the first
