@@ -1,13 +1,13 @@
 # Notes
 
 ## Open questions
-- **Should an answer from 0 to 9 have a digit sum?** Its sum is the answer itself, which rule 2 forbids showing. So it has none, as with E and K in the example. A seeker who knows this can tell that such an answer has one digit. To show those sums, rule 2 would need an exception.
+There are none.
 
 README.md gives the limits that the owner has settled.
 
 ## Rules that must always hold
 1. Every published formula gives its stop's grid number exactly. It adds and multiplies whole numbers, and uses only clues at earlier, open stops whose plaques are still there. Each letter in it stands for one clue alone.
-2. A seeker is never shown a clue's answer, or another seeker's notes.
+2. A seeker is never shown a clue's answer, even as its digit sum, or another seeker's notes.
 3. A seeker is never shown the name, place, directions or questions of a stop that they haven't reached, even one that's behind them. They're shown only the next one's formula, which never has that stop's number written in it.
 4. A seeker reaches a stop only by typing its grid number while it's their next. Nobody can unlock a closed stop.
 5. Nothing undoes a seeker's progress. Only they can change their walk, and it only grows. No change of route takes a stop, a note or a finish from them, or gives them a stop. Published stops are never removed or reordered, and the first and last stay first, last and open.
@@ -42,9 +42,10 @@ README.md gives the limits that the owner has settled.
 - After five wrong numbers in a row, a seeker has to wait five minutes.
 - A note is made when its field is left, or the tab is hidden, reloaded or closed. Until the server has it, it stays in its field, marked as unsaved, and counts in the worked sum. So does a rubbing out.
 - Unsaved notes wait on the device for that account, even through a sign-out, and are sent from any screen. One that the server refuses, as when its clue has been removed, is quoted at the top of every screen until it's dismissed or typed again.
+- What's typed while a page is loading is kept, and a note that's left then is saved once it has loaded.
 - A seeker's notes are never checked against the answers. They're kept through repairs, with a warning if the question has changed.
 - When a publishing changes a clue's answer, everyone who noted that clue earlier is warned beside the note, and in the worked sum if that uses it. They keep their number. The warning stays, even if the answer is changed back, until they note the clue again or confirm the same number. A note or a confirmation counts from the trail as the page had it at the last keystroke or the press, however late it's saved. That goes for its question too.
-- A page that was loaded before notes had stamps can't say what it has heard. Its note gets the warning if the answer has changed since that release, and its seeker is asked to reload before confirming.
+- A page from a release that had no unsaved notes can't say what it has heard. Its note gets the warning if the answer has changed since that release was replaced, and its seeker is asked to reload before confirming.
 - A seeker is told of a repair, with the setter's message, only if it was published after they set out.
 - Up to three formulas are proposed. The first keeps the broken one's terms that still work and give nothing away, if it can make up the rest, and the others favor the nearest stop's clues. None has a constant that's over half of the grid number. They keep that order even when all three would send someone back.
 - Clues get letters in the order that they're entered, and a letter is never used again.
