@@ -1,9 +1,9 @@
 // Notes that are typed with a weak signal, or with none.
 import test_server { NetworkMode }
 import test_tabs { BrowserTab, css, open_blank_tab, open_tab }
-import server/scenarios { TestClient, wait }
+import server/scenarios { TestClient, kill, start, wait }
 import ../share/formula { Number }
-import ./account { joined, sign_in_by_form }
+import ./account { joined, sign_in_by_form, signed_in }
 import ./fixtures { Harbor, published_example }
 import ./main { play }
 import ./notebook { at, note }
@@ -37,6 +37,7 @@ pub fn restore_signal(browser: Str) { open_blank_tab(browser).set_network(:ok) }
 
 test "notes that are typed with no signal stay in their fields, and are saved when it returns"
     with test_tabs {
+  set_time_limit(2m)
   play(() => {
     trail = published_example(joined("ann"))
     bo = trail.seeker("bo")
@@ -54,6 +55,7 @@ test "notes that are typed with no signal stay in their fields, and are saved wh
 }
 
 test "unsaved notes last through a hidden tab's reload" with test_tabs {
+  set_time_limit(2m)
   play(() => {
     trail = published_example(joined("ann"))
     bo = trail.seeker("bo")
@@ -115,6 +117,48 @@ test "unsaved notes wait for their own seeker, if someone else signs in on the d
     wait(5s)
     expect fields(again) == ["1887", "12"] and saved(trail, bo) == ["A = 1887", "B = 12"]
     expect saved(trail, cy).is_empty()
+  })
+}
+
+test "a note outlasts a stopped server, or a line that loses every call or reply" with test_tabs {
+  set_time_limit(2m)
+  play(() => {
+    trail = published_example(joined("ann"))
+    bo = trail.seeker("bo")
+    (tab, trouble) = (bo.open_tab("/trails/{trail.id}"), each(0..3))
+    match trouble {
+      0 => kill()
+      1 => tab.set_network(:lost_request(test_server.every_time))
+      else => tab.set_network(:lost_reply(test_server.every_time))
+    }
+
+    note(tab, "A", "1887")
+    wait(10m)
+    expect fields(tab) == ["1887", ""] and marked(tab) == ["A"]
+    if trouble == 0 { start([]) } else { tab.set_network(:ok) }
+    wait(1m)
+    expect saved(trail, bo) == ["A = 1887"] and marked(tab).is_empty() and refused(tab).is_empty()
+  })
+}
+
+test "unsaved notes outlast his session, and aren't given to whoever signs in next" with test_tabs {
+  play(() => {
+    trail = published_example(joined("ann"))
+    (bo, _) = (trail.seeker("bo"), trail.seeker("cy"))
+    tab = open_tab("/trails/{trail.id}", browser: "borrowed")
+    sign_in_by_form(tab, "bo", "a-password")
+    tab.set_network(:offline)
+    note(tab, "A", "1887")
+
+    // This ends his other sessions.
+    bo.send(Server.account.change_password("a-password", "a-password"))
+    tab.set_network(:ok)
+    wait(1m)
+    name = each("bo", "cy")
+    sign_in_by_form(tab, name, "a-password")
+    wait(1m)
+    expect saved(trail, signed_in(name)) == if name == "bo" { ["A = 1887"] } else { [] }
+    expect tab.screen().contains("1887") == (name == "bo")
   })
 }
 
