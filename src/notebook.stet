@@ -54,6 +54,8 @@ export mutation write(
   number: Number?,
   typed: AsTyped? = none,
 ) {
+  run in background  // so that a note that's being resent doesn't hold up a screen or an unlock
+
   spec was = old db.note(id, user.id, letter)
   spec is_overtaken = typed?.at is some(this) and was?.typed_at is some(other) and this < other
 

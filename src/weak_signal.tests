@@ -281,6 +281,21 @@ test "a note that's held up on its way doesn't undo what he types after a reload
   ])
 }
 
+test "a note that isn't getting through holds up neither the next page nor an unlock"
+    with test_tabs {
+  play(() => {
+    trail = published_example(joined("ann"))
+    tab = trail.seeker("bo").open_tab("/trails/{trail.id}")
+    tab.set_network(:lost_reply(test_server.every_time), only: "notebook/write")
+    note(tab, "A", "1887")
+    tab.reload()
+    expect fields(tab) == ["1887", ""]
+    tab.type("Your result", "412377")
+    tab.click("Unlock")
+    expect tab.is_visible("Stop 2 of 5")
+  })
+}
+
 test "a number whose field hasn't been left is noted when the phone is pocketed" with test_tabs {
   play(() => {
     trail = published_example(joined("ann"))
