@@ -14,12 +14,13 @@ NOTES.md has the rules, and who may see and do what.
     stet prove
     stet test --scripts # also drives the built server from Chromium
 
-Create an account, go to Set and choose "Try an example". Publish it, and then mark a plaque as gone or close a stop.
+Create an account, go to Set and choose "Try an example". Publish it, and then mark a plaque as gone or close a stop. A setter can walk her own trail, and then counts as a seeker. Starting a trail reveals its first stop, which has no formula.
 
 Anyone can join, with a code that's mailed to them. Staff can invite and disable members. Admins give roles, and can demote or disable each other.
 
 ## Limits
-- A grid number has six figures: three east and then three north, in steps of 100 m. So 412 377 is the number 412377.
+- A grid number has six figures: three east and then three north, in steps of 100 m. So 412 377 is the number 412377. No stop can be at 000 000.
+- A person can set 50 trails. A trail has up to 30 stops, counting closed ones, a stop 8 plaques, and a plaque 4 clues. Answers and constants run from 0 to 999,999, and a formula has up to 60 characters besides spaces.
 - A lost plaque or a closed stop withdraws its formulas at once. Their seekers are told that a repair is coming.
 - Seekers may deduce an answer from formulas that they've seen, such as one with a single clue, or a formula and its repair. That can give the next stop away too, and nothing warns her of a proposal that would. A setter's own words aren't checked.
 - Digit sums make that deducing easier, so they can give away a stop along with its answers, and 54 can only be 999,999. An answer from 0 to 9 gets no sum, since that would be the answer itself, so the lack of one shows that it has a single digit.
@@ -59,24 +60,24 @@ Each point gives what's proved, and then any part of the rule that isn't. The nu
 - After a closing or a publishing, the cover counts the open stops.
 - Which repair a seeker is told of, which stop a refusal names, and what a discard restores are only tested.
 
-### Walking (rules 4, 5 and 11)
+### Walking (rules 4, 5 and 10)
 - A walk begins at the first stop. It gains the next just when its seeker sends that stop's published number, outside a pause, from a screen that showed the way there. A number from any other screen changes nothing. The fifth miss in a row begins a pause of five minutes. Reading the digits that were typed is only tested.
 - A seeker's next stop is the one that NOTES.md gives. It's open, and they haven't reached it. Each clue in their formula is on a plaque that's still there, at an open stop that they've reached.
 - A walk keeps the stops that it has. No change to a published trail alters which stops it has reached, or undoes a finish. That relies on a check, made at every publishing, that the published stops keep their order, and the first and last their places. It's only tested that her edits never fail that check.
 - A seeker's total of stops, the notice that they're going back, the count of finishers, and what the setter is told of who would go back are only tested.
 
-### Digit sums (rules 12 to 14)
+### Digit sums (rule 13)
 - With the setting off, no clue has a sum.
 - With it on, each clue that a seeker is sent has the sum of its published answer's digits, unless its plaque has gone, its stop is closed or its answer has one digit. No clue's sum is its own answer.
 - Changing a cover changes nobody's stops, notes or tries, and no draft, published stop or other trail.
 - It's only tested that she can change the setting, that it starts off, and that it lasts through her other changes.
 
-### Notes (rules 15 and 16)
+### Notes (rules 11 and 12)
 - When the server accepts a note, that's the number that is saved, and no other note changes. Unless it's from an earlier release's page, a note never replaces one that was typed later, and isn't otherwise refused if the seeker can see its clue.
 - A page sends each note with the stamp that it had for the clue. The note is saved as stale just if that isn't the clue's stamp now, whatever its number is. A publishing stamps the clues whose answers it changes, and no others. It's only tested that each publishing's stamp, which is random, is a new one, and that a stale note is shown with its warning.
 - All that the page does with a note is only tested: keeping it for its own account through outages and reloads, giving it the right time and stamp, and quoting it if it's refused.
 
-### What a seeker is sent (rules 2, 3, 10 and 13)
+### What a seeker is sent (rules 2, 3, 12 and 13)
 - A seeker is sent just the stops that they've reached, and the next formula as it was published.
 - What they're sent is the same whatever the answers are, and whatever is in the draft, at the stops that they haven't reached, or in the other formulas and repair messages. That covers their trail, their lists of trails, and the reply or refusal to a start, a note, a report or a wrong number. Any other reply is only tested. There are three exceptions:
   - With digit sums on, they learn each sum, or that an answer has one digit.
@@ -107,7 +108,7 @@ Nothing about the page is proved, not even that a sum is drawn beside the right 
 The page uses Stet's look, data table, sortable list, dialogs, tabs, toasts and icons, and `typing.saver` holds unsaved notes. It leaves out that saver's own messages, which ask whose text to keep, since a note's time decides that. It also leaves out extra/zoomable, since the sketch map has no finer detail to zoom in on, extra/diff_view, since a formula is one line that's replaced whole, and widgets/relative_time, since the server draws its title differently, which makes a page drop what was typed while it loaded. It has no menus or tooltips, so that every action is in plain view on a phone.
 
 ## Putting it online
-Stet's pages are experimental, and `stet doc KNOWN.pages` lists their known bugs.
+Stet's pages are experimental, and `stet doc KNOWN.pages` lists their known bugs. The Docker and backup steps below are untried, as is `--verify`, since the toolchain that the app was written with lacks the tools for them.
 
 For a hosting service, run `stet release --verify --target x86_64-linux-gnu` and then `stet deploy docker`, which adds a Dockerfile and out/backup. Ship everything in out/, and give it these settings. `stet doc DEPLOY BACKUPS` has the rest.
 - HOST=0.0.0.0 serves other machines, and PORT is 8080 by default. HOSTS lists the names that people call it by, separated by commas, such as notes.example.com or a router's nas.lan or nas.fritz.box. The server refuses any other, apart from an address or a local name such as localhost.
