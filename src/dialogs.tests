@@ -3,7 +3,7 @@ import test_tabs { BrowserTab, css, role }
 import server/scenarios { wait }
 import server/scenarios
 import ./account { joined }
-import ./fixtures { published_example }
+import ./fixtures/example_trail { published_example }
 import ./main { play }
 
 with scenarios
@@ -35,7 +35,7 @@ test "each dialog that she types in stays through a tap outside, and goes at Can
   set_time_limit(3m)
   play(() => {
     trail = published_example(joined("ann"))
-    trail.set_formula(trail.chapel, "A × 218 + 1011")
+    trail.set_formula("chapel", "A × 218 + 1011")
     before = trail.workbench()
     dialogs: List<(Text, Text, Text)> = [
       ("/set", "New trail", "Title"),

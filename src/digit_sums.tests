@@ -4,8 +4,9 @@ import test_tabs { BrowserTab, css }
 import server/scenarios { TestClient, kill, start, wait }
 import ../share/formula { Number }
 import ./account { joined }
-import ./diversions { walker }
-import ./fixtures { Harbor, drafted, plaque_of, published_example }
+import ./fixtures/example_trail { Walkers, published_example, underway }
+import ./fixtures/harbor { Harbor, drafted_harbor }
+import ./fixtures/test_trail { TestTrail, plaque_of }
 import ./main { play }
 import ./notebook { beside_b, draft_b_as_13, in_sum, note, warnings }
 import ./plaques
@@ -24,7 +25,7 @@ test "an answer with one digit has no sum" { expect hint_for(Number(each(0..10))
 
 // ## The setting
 
-fn is_on(trail: Harbor) -> Bool { trail.workbench().cover.shows_digit_sums }
+fn is_on(trail: TestTrail) -> Bool { trail.workbench().cover.shows_digit_sums }
 
 test "she turns digit sums on and off from the cover, which says what they cost" with test_tabs {
   play(() => {
@@ -66,10 +67,10 @@ test "a new trail has no digit sums, unless she asks for them" with test_tabs {
 
 test "the setting outlasts her other changes, and a restart" {
   play(() => {
-    trail = drafted(joined("ann"))
+    Harbor { trail, chapel, .. } = drafted_harbor(joined("ann"))
     trail.show_digit_sums(true)
     trail.publish()
-    trail.close(trail.chapel)
+    trail.close(chapel)
     trail.discard()
     trail.setter.send(Server.publishing.set_open(trail.id, false))
     kill()
@@ -103,17 +104,13 @@ test "a cover that was opened earlier can't turn the digit sums off unseen" {
 
 // ## What seekers see
 
-// The example, with Bo at the Old Quay and Di at the Ropewalk.
-data Walkers { trail: Harbor, bo: TestClient, di: TestClient }
-
-fn underway(has_sums: Bool = true) -> Walkers {
-  trail = published_example(joined("ann"))
-  (bo, di) = (walker(trail, "bo", []), walker(trail, "di", ["412377", "410381"]))
-  if has_sums { trail.show_digit_sums(true) }
-  Walkers { trail, bo, di }
+fn underway_with_sums() -> Walkers {
+  walkers = underway()
+  walkers.trail.show_digit_sums(true)
+  walkers
 }
 
-fn sums_sent(trail: Harbor, seeker: TestClient) -> Text {
+fn sums_sent(trail: TestTrail, seeker: TestClient) -> Text {
   clues = trail.route_of(seeker).clues()
   clues.filter_map(clue => clue.digit_sum.map(sum => "{clue.letter} {sum}")).join(", ")
 }
@@ -123,7 +120,7 @@ fn lines(sums: [Int]) -> List<Text> { sums.map(sum => "Its digits add up to {sum
 
 test "sums come and go on an open page with the setting, and need no publishing" with test_tabs {
   play(() => {
-    Walkers { trail, bo, .. } = underway(has_sums: false)
+    Walkers { trail, bo, .. } = underway()
     tab = bo.open_tab("/trails/{trail.id}")
     without_sums = tab.screen()
     expect not without_sums.contains("digits add up") and sums_sent(trail, bo) == ""
@@ -147,7 +144,7 @@ test "sums come and go on an open page with the setting, and need no publishing"
 
 test "a seeker has sums for the stops that they've reached, and no others" with test_tabs {
   play(() => {
-    Walkers { trail, bo, di } = underway()
+    Walkers { trail, bo, di, .. } = underway_with_sums()
     expect sums_sent(trail, bo) == "A 24, B 3"
     expect sums_sent(trail, di) == "A 24, B 3, C 13, D 7, F 21, G 8, H 13"
     expect sums_on(di.open_tab("/trails/{trail.id}")) == lines([21, 8, 13, 13, 7, 24, 3])
@@ -156,7 +153,7 @@ test "a seeker has sums for the stops that they've reached, and no others" with 
 
 test "a seeker isn't shown a one-digit answer as its own sum" with test_tabs {
   play(() => {
-    Walkers { trail, di, .. } = underway()
+    Walkers { trail, di, .. } = underway_with_sums()
     expect trail.route_of(di).clues().filter(it => it.digit_sum is none).map(it => it.letter)
       == ["E"]
     expect di.open_tab("/trails/{trail.id}")
@@ -167,7 +164,7 @@ test "a seeker isn't shown a one-digit answer as its own sum" with test_tabs {
 
 test "a note that doesn't match the sum is saved and used like any other" with test_tabs {
   play(() => {
-    Walkers { trail, bo, .. } = underway()
+    Walkers { trail, bo, .. } = underway_with_sums()
     tab = bo.open_tab("/trails/{trail.id}")
     note(tab, "A", "1837")
     note(tab, "B", "12")
@@ -181,7 +178,7 @@ test "a note that doesn't match the sum is saved and used like any other" with t
 
 test "a changed answer gets its new sum when it's published" with test_tabs {
   play(() => {
-    Walkers { trail, bo, .. } = underway()
+    Walkers { trail, bo, .. } = underway_with_sums()
     tab = bo.open_tab("/trails/{trail.id}")
     note(tab, "B", "12")
     draft_b_as_13(trail)
@@ -195,9 +192,9 @@ test "a changed answer gets its new sum when it's published" with test_tabs {
 
 test "a new plaque's clues get their sums when it's published" with test_tabs {
   play(() => {
-    Walkers { trail, bo, .. } = underway()
+    Walkers { trail, bo, .. } = underway_with_sums()
     crane = plaque_of("Crane", [("Pounds lifted", 1000), ("Year built", 1900)])
-    _ = trail.setter.send(Server.plaques.add(trail.id, trail.quay, crane))
+    _ = trail.setter.send(Server.plaques.add(trail.id, "quay", crane))
     expect sums_sent(trail, bo) == "A 24, B 3"
     trail.publish()
     expect sums_sent(trail, bo) == "A 24, B 3, L 1, M 10"
@@ -207,10 +204,10 @@ test "a new plaque's clues get their sums when it's published" with test_tabs {
 
 test "a lost plaque's sum goes at once, and is back only when that's published" {
   play(() => {
-    Walkers { trail, bo, .. } = underway()
-    trail.lose(trail.bell)
+    Walkers { trail, bo, .. } = underway_with_sums()
+    trail.lose("Fog bell")
     expect sums_sent(trail, bo) == "B 3"
-    trail.setter.send(Server.publishing.mark_back(trail.id, trail.bell))
+    trail.setter.send(Server.publishing.mark_back(trail.id, "Fog bell"))
     expect sums_sent(trail, bo) == "B 3"
     trail.publish()
     expect sums_sent(trail, bo) == "A 24, B 3"
@@ -219,7 +216,7 @@ test "a lost plaque's sum goes at once, and is back only when that's published" 
 
 test "a closed stop's sums go at once, and its notes stay" {
   play(() => {
-    Walkers { trail, di, .. } = underway()
+    Walkers { trail, di, .. } = underway_with_sums()
     di.send(Server.notebook.write(trail.id, "F", 1794))
     trail.close("ropewalk")
     expect sums_sent(trail, di) == "A 24, B 3, C 13, D 7"
@@ -235,7 +232,7 @@ test "a closed stop's sums go at once, and its notes stay" {
 
 test "each of her trails has its own setting" {
   play(() => {
-    Walkers { trail, bo, .. } = underway()
+    Walkers { trail, bo, .. } = underway_with_sums()
     second = published_example(trail.setter)
     bo.send(Server.seeking.start(second.id))
     expect sums_sent(second, bo) == "" and sums_sent(trail, bo) == "A 24, B 3"
@@ -244,7 +241,7 @@ test "each of her trails has its own setting" {
 
 test "switching sums leaves a seeker's tries, and a note that they're typing" with test_tabs {
   play(() => {
-    Walkers { trail, bo, .. } = underway(has_sums: false)
+    Walkers { trail, bo, .. } = underway()
     tab = bo.open_tab("/trails/{trail.id}")
     note(tab, "B", "12")
     expect trail.try_number(bo, "1") == :wrong(4)

@@ -3,72 +3,43 @@ import calls { Edit, Seen }
 import server/scenarios { TestClient, kill, start, stored_rows }
 import ../share/details { StopDetails, formula_text }
 import ./account { joined }
-import ./fixtures { Harbor, drafted, plaque_of, published_example }
+import ./fixtures/example_trail {
+  Walkers, add_market, customs_by_market, past_chapel, publish_market, published_example, to_beacon,
+  to_chapel, to_customs, to_market, to_ropewalk, underway,
+}
+import ./fixtures/harbor { drafted_harbor }
+import ./fixtures/test_trail { TestTrail, place }
 import ./formulas
 import ./listing { Listing }
 import ./main { play }
 import ./notebook
-import ./plaques
 import ./publishing
 import ./reports
 import ./seeking { ahead_of }
-import ./stops { place }
+import ./stops
 
 with scenarios
 
-pub const to_chapel = "A × 218 + B × 84 + 3"
-pub const to_ropewalk = "(C + D) × 209 + E × 198 + 4"
-pub const to_customs = "F × 200 + G × H × 3 + A + 626"
-pub const to_beacon = "I × 214 + J × K × 3 + 30"
-pub const past_chapel = "A × 217 + B × 75 + 2"
-pub const to_market = "A × 218 + 10"
-pub const customs_by_market = "L × 217 + H × 28 + 25"
-
-// The example, with Bo at the Old Quay, Cy at the Chapel, Di at the Ropewalk and Ed finished.
-pub data Walkers { trail: Harbor, bo: TestClient, cy: TestClient, di: TestClient, ed: TestClient }
-
-pub fn underway() -> Walkers {
-  trail = published_example(joined("ann"))
-  Walkers {
-    trail,
-    bo: walker(trail, "bo", []),
-    cy: walker(trail, "cy", ["412377"]),
-    di: walker(trail, "di", ["412377", "410381"]),
-    ed: walker(trail, "ed", ["412377", "410381", "414383", "418380"]),
-  }
-}
-
-pub fn walker(trail: Harbor, name: Str, numbers: [Text]) -> TestClient {
-  seeker = trail.seeker(name)
-  for number in numbers { expect trail.try_number(seeker, number) == :unlocked }
-  seeker
-}
-
-fn cover_for(trail: Harbor, person: TestClient) -> Listing {
+fn cover_for(trail: TestTrail, person: TestClient) -> Listing {
   person.send(Server.seeking.outing(trail.id)).trail
 }
 
 // Their progress, their notices and what's ahead of them.
-pub fn state_of(trail: Harbor, seeker: TestClient) -> Text {
+pub fn state_of(trail: TestTrail, seeker: TestClient) -> Text {
   (cover, heading) = (cover_for(trail, seeker), trail.route_of(seeker).heading)
   changed = if heading?.has_changed == true { ", changed" } else { "" }
   back = if heading?.is_back == true { ", back" } else { "" }
   "{cover.reached} of {cover.total}{changed}{back}: {ahead_of(trail, seeker)}"
 }
 
-fn names_for(trail: Harbor, seeker: TestClient) -> List<Text> {
+fn names_for(trail: TestTrail, seeker: TestClient) -> List<Text> {
   trail.route_of(seeker).stops.map(stop => stop.name)
 }
 
 // Whether any of these is anywhere in what they're sent.
-fn is_sent(trail: Harbor, seeker: TestClient, words: [Text]) -> Bool {
+fn is_sent(trail: TestTrail, seeker: TestClient, words: [Text]) -> Bool {
   reply = seeker.post_call(Server.seeking.outing(trail.id))
   words.any(word => reply.contains(word))
-}
-
-fn live_formulas(trail: Harbor) -> List<Text> {
-  course = trail.workbench().published else return []
-  course.stops[1..].map(stop => formula_text(course, stop.id))
 }
 
 // ## Closing and reopening
@@ -80,7 +51,7 @@ test "closing a stop takes effect at once, and outlasts a discard" {
     trail.close("chapel")
     if each(false, true) { trail.discard() }
 
-    expect live_formulas(trail) == ["", "", to_customs, to_beacon]
+    expect trail.live_formulas() == ["", "", to_customs, to_beacon]
     expect trail.workbench().course.stops[1].is_closed and cover_for(trail, trail.setter).stops == 4
     expect [bo, cy, di, ed].map(it => state_of(trail, it)) == [
       "1 of 4, changed: awaiting repair",
@@ -152,7 +123,7 @@ test "a discard undoes a reopening, and a reopened stop needs a right formula" {
     trail.discard()
     expect trail.workbench().course.stops[1].is_closed
 
-    trail.lose(trail.bench)
+    trail.lose("Lifeboat bench")
     trail.publish()
     trail.reopen("chapel")
     expect trail.publish() fails e
@@ -162,7 +133,7 @@ test "a discard undoes a reopening, and a reopened stop needs a right formula" {
 
     // That's the stop that Bo was given at the start, so his notice has gone.
     expect state_of(trail, bo) == "1 of 5: A × 218 + 1011"
-    expect live_formulas(trail) == ["A × 218 + 1011", to_ropewalk, to_customs, to_beacon]
+    expect trail.live_formulas() == ["A × 218 + 1011", to_ropewalk, to_customs, to_beacon]
   })
 }
 
@@ -221,27 +192,12 @@ test "only its setter can close or reopen a stop, and only one that's in the mid
     trail.publish()
     expect [bo, cy, di].all(it => ahead_of(trail, it) == "A × 221 + 1353")
 
-    draft = drafted(trail.setter)
-    expect draft.close(draft.chapel) fails e and e.message == "Publish this trail first."
+    draft = drafted_harbor(trail.setter)
+    expect draft.trail.close(draft.chapel) fails e and e.message == "Publish this trail first."
   })
 }
 
 // ## Adding
-
-// Drafts it between the Old Quay and the Chapel, with the clue L, and returns its id.
-pub fn add_market(trail: Harbor) -> Text {
-  market = trail.setter.send(Server.stops.add(trail.id, place("Fish Market", "411 376"), "chapel"))
-  scales = plaque_of("Brass scales", [("Year stamped", 1902)])
-  _ = trail.setter.send(Server.plaques.add(trail.id, market, scales))
-  market
-}
-
-pub fn publish_market(trail: Harbor) -> Text {
-  market = add_market(trail)
-  trail.set_formula(market, to_market)
-  trail.publish()
-  market
-}
 
 test "a new stop is next for those who haven't passed it, and hidden from those who have" {
   play(() => {
@@ -304,8 +260,8 @@ test "publishing is refused if it would take a seeker from a formula to a wait" 
   play(() => {
     Walkers { trail, bo, cy, di, .. } = underway()
     market = publish_market(trail)
-    trail.lose(trail.bell)
-    expect live_formulas(trail) == ["", "", to_ropewalk, "", to_beacon]
+    trail.lose("Fog bell")
+    expect trail.live_formulas() == ["", "", to_ropewalk, "", to_beacon]
     trail.set_formula("ropewalk", "L × 215 + 1451")
     expect trail.publish() fails e
       and e.message
@@ -326,17 +282,13 @@ test "it isn't refused for a seeker who is waiting already, or who would only wa
   play(() => {
     Walkers { trail, cy, di, .. } = underway()
     _ = publish_market(trail)
-    trail.lose(trail.bell)
+    trail.lose("Fog bell")
     trail.set_formula("customs", customs_by_market)
     trail.publish()
     expect state_of(trail, cy) == "2 of 5: {to_ropewalk}"
     expect state_of(trail, di) == "3 of 5, changed, back: awaiting repair"
     expect trail.try_number(di, "411376") == :unlocked
   })
-}
-
-fn drafted_names(trail: Harbor) -> List<Text> {
-  trail.workbench().course.stops.map(stop => Text(stop.name))
 }
 
 test "a new stop can go anywhere between the ends, and be moved or removed until it's published" {
@@ -359,7 +311,7 @@ test "a new stop can go anywhere between the ends, and be moved or removed until
     expect trail.close(market) fails e and e.message.ends_with("can be removed but not closed.")
 
     ann.send(Server.stops.move(id, market, "ropewalk"))
-    expect drafted_names(trail)[1..4] == ["Sailors' Chapel", "Fish Market", "The Ropewalk"]
+    expect trail.drafted_names()[1..4] == ["Sailors' Chapel", "Fish Market", "The Ropewalk"]
     if each(true, false) {
       trail.discard()
     } else {

@@ -2,11 +2,10 @@
 import test_tabs { css }
 import server/scenarios { wait }
 import ./account { joined }
-import ./diversions {
-  Walkers, add_market, customs_by_market, past_chapel, publish_market, to_chapel, to_market,
-  underway,
+import ./fixtures/example_trail {
+  Walkers, add_market, customs_by_market, past_chapel, publish_market, published_example, to_chapel,
+  to_market, underway,
 }
-import ./fixtures { published_example }
 import ./formulas
 import ./main { play }
 import ./notebook
@@ -184,7 +183,7 @@ test "the dialog says which stop needs a formula, if a seeker would be left wait
   play(() => {
     Walkers { trail, .. } = underway()
     _ = publish_market(trail)
-    trail.lose(trail.bell)
+    trail.lose("Fog bell")
     trail.set_formula("ropewalk", "L × 215 + 1451")
     tab = trail.setter.open_tab("/set/{trail.id}")
     tab.click("Publish repair")
@@ -229,7 +228,7 @@ test "her list has each seeker's latest and next stop, and who is going back or 
       "bo 1 Old Quay Fish Market Walking now",
     ]
 
-    trail.lose(trail.bell)
+    trail.lose("Fog bell")
     tab.reload()
     expect tab.texts(css("tbody tr"))[1] == "di 3 The Ropewalk Fish Market Waiting to go back now"
     _ = trail.try_number(di, "411376")

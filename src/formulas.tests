@@ -2,7 +2,9 @@ import test_tabs { css }
 import server/scenarios { kill, start }
 import ../share/formula { Number }
 import ./account { joined }
-import ./fixtures { Harbor, drafted, plaque_of, published_example }
+import ./fixtures/example_trail { published_example }
+import ./fixtures/harbor { Harbor, drafted_harbor }
+import ./fixtures/test_trail { TestTrail, plaque_of }
 import ./main { play }
 import ./plaques
 
@@ -10,40 +12,40 @@ with scenarios
 
 test "the server refuses a formula that's unreadable, inexact or uses a later clue" {
   play(() => {
-    trail = drafted(joined("ann"))
-    expect trail.set_formula(trail.chapel, "A * 219 - 876") fails e
+    Harbor { trail, quay, chapel, .. } = drafted_harbor(joined("ann"))
+    expect trail.set_formula(chapel, "A * 219 - 876") fails e
       and e.message == "A formula can only add and multiply."
-    expect trail.set_formula(trail.chapel, "A * 218 + 1010") fails e
+    expect trail.set_formula(chapel, "A * 218 + 1010") fails e
       and e.message == "That comes to 412376, which is 1 short of 412 377."
-    expect trail.set_formula(trail.chapel, "C * 214 + 1283") fails e
+    expect trail.set_formula(chapel, "C * 214 + 1283") fails e
       and e.message.starts_with("Clue C isn't at an earlier stop")
-    expect trail.set_formula(trail.quay, "A * 216 + 1783") fails e
+    expect trail.set_formula(quay, "A * 216 + 1783") fails e
       and e.message.starts_with("Clue A isn't at an earlier stop")
-    expect formula_text(trail.workbench().course, trail.chapel) == "A × 218 + B × 84 + 3"
+    expect formula_text(trail.workbench().course, chapel) == "A × 218 + B × 84 + 3"
   })
 }
 
 test "a formula as long and deep as they come is still there after a restart" {
   play(() => {
-    trail = drafted(joined("ann"))
+    Harbor { trail, chapel, .. } = drafted_harbor(joined("ann"))
     longest: Text = "A × 218{" × 1".repeat(25)} + 1011"
-    trail.set_formula(trail.chapel, longest)
+    trail.set_formula(chapel, longest)
     kill()
     start([])
-    expect formula_text(trail.workbench().course, trail.chapel) == longest
+    expect formula_text(trail.workbench().course, chapel) == longest
   })
 }
 
 test "a lost answer isn't written into its repair, though its plaque has been removed" {
   play(() => {
-    trail = drafted(joined("ann"))
+    Harbor { trail, quay, chapel, .. } = drafted_harbor(joined("ann"))
     post = plaque_of("Post", [("Height", 1011)])
-    post_id = trail.setter.send(Server.plaques.add(trail.id, trail.quay, post))
-    trail.set_formula(trail.chapel, "A * 218 + E")
+    post_id = trail.setter.send(Server.plaques.add(trail.id, quay, post))
+    trail.set_formula(chapel, "A * 218 + E")
     trail.publish()
     trail.lose(post_id)
     trail.remove(post_id)
-    suggestions = trail.setter.send(Server.formulas.suggest(trail.id, trail.chapel))
+    suggestions = trail.setter.send(Server.formulas.suggest(trail.id, chapel))
     expect suggestions.size == 3 and suggestions.all(it => not it.text.contains("1011"))
   })
 }
@@ -54,26 +56,26 @@ const needs_no_plaque = "That gives the grid number with every clue as 0, so it 
 test "a formula with a lost answer in it is refused, even once its plaque is removed" {
   play(() => {
     trail = published_example(joined("ann"))
-    trail.lose(trail.bench)
-    expect trail.set_formula(trail.chapel, "A × 218 + 12 × 84 + 3") fails e and e.message == shows_b
-    trail.remove(trail.bench)
-    expect trail.set_formula(trail.chapel, "A × 218 + 12 × 84 + 3") fails e and e.message == shows_b
-    trail.set_formula(trail.chapel, "A × 218 + 1011")
-    expect formula_text(trail.workbench().course, trail.chapel) == "A × 218 + 1011"
+    trail.lose("Lifeboat bench")
+    expect trail.set_formula("chapel", "A × 218 + 12 × 84 + 3") fails e and e.message == shows_b
+    trail.remove("Lifeboat bench")
+    expect trail.set_formula("chapel", "A × 218 + 12 × 84 + 3") fails e and e.message == shows_b
+    trail.set_formula("chapel", "A × 218 + 1011")
+    expect formula_text(trail.workbench().course, "chapel") == "A × 218 + 1011"
   })
 }
 
 test "so is one that needs no plaque, or shows an answer that's still there" {
   play(() => {
     trail = published_example(joined("ann"))
-    expect trail.set_formula(trail.chapel, "A × 0 + 412376 + 1") fails e
+    expect trail.set_formula("chapel", "A × 0 + 412376 + 1") fails e
       and e.message == needs_no_plaque
-    expect trail.set_formula(trail.chapel, "1887 × 218 + B × 84 + 3") fails e
+    expect trail.set_formula("chapel", "1887 × 218 + B × 84 + 3") fails e
       and e.message == "That has 1887 written in it, which gives away the answer to clue A."
-    expect trail.set_formula(trail.chapel, "A × 218 + 1003 + 8") fails e
+    expect trail.set_formula("chapel", "A × 218 + 1003 + 8") fails e
       and e.message == "That has 8 written in it, which gives away the answer to clue K."
-    trail.set_formula(trail.chapel, "412000 + B × 31 + 5")
-    expect formula_text(trail.workbench().course, trail.chapel) == "412000 + B × 31 + 5"
+    trail.set_formula("chapel", "412000 + B × 31 + 5")
+    expect formula_text(trail.workbench().course, "chapel") == "412000 + B × 31 + 5"
   })
 }
 
@@ -95,7 +97,7 @@ test "a saved formula stays valid when a later answer matches a number in it" wi
 
 test "a formula is checked as it's typed" with test_tabs {
   play(() => {
-    trail = drafted(joined("ann"))
+    trail = drafted_harbor(joined("ann")).trail
     tab = trail.setter.open_tab("/set/{trail.id}")
     tab.click("Write the formula for Sailors' Chapel")
     expect tab.texts(css(".usable-clues .badge")) == ["A = 1887", "B = 12"]
@@ -113,8 +115,8 @@ test "a formula is checked as it's typed" with test_tabs {
 test "she's told as she types that a formula gives something away" with test_tabs {
   play(() => {
     trail = published_example(joined("ann"))
-    trail.lose(trail.bench)
-    trail.remove(trail.bench)
+    trail.lose("Lifeboat bench")
+    trail.remove("Lifeboat bench")
     tab = trail.setter.open_tab("/set/{trail.id}")
     tab.click("Write the formula for Sailors' Chapel")
     tab.type("Formula", "A * 218 + 12 * 84 + 3")
@@ -129,8 +131,8 @@ test "she's told as she types that a formula gives something away" with test_tab
 test "a broken formula gets proposals, which say whether seekers would have to go back"
     with test_tabs {
   play(() => {
-    trail = drafted(joined("ann"))
-    trail.lose(trail.bell)
+    Harbor { trail, bell, bench, .. } = drafted_harbor(joined("ann"))
+    trail.lose(bell)
     tab = trail.setter.open_tab("/set/{trail.id}")
     expect tab.texts(css("#to-stop-3 .outcome")) == ["Clue A was on “Fog bell”, which is gone."]
     expect tab.texts(css("#to-stop-3 .badge")) == [
@@ -143,13 +145,13 @@ test "a broken formula gets proposals, which say whether seekers would have to g
     expect tab.texts(css("#to-stop-3 .outcome"))
       == ["1921 × 19 + 34 × 43 + 12 × 31451 + 8 = 415381"]
 
-    trail.lose(trail.bench)
+    trail.lose(bench)
     tab.reload()
     expect tab.has_text(css("#to-stop-2"), "Add a plaque at an earlier one.")
   })
 }
 
-fn saved_as(trail: Harbor, stop_id: Str, typed: Text) -> Text {
+fn saved_as(trail: TestTrail, stop_id: Str, typed: Text) -> Text {
   trail.set_formula(stop_id, typed)
   formula_text(trail.workbench().course, stop_id)
 }
@@ -158,15 +160,14 @@ test "an x between a clue and a number or a bracket is a times sign, with no spa
   play(() => {
     trail = published_example(joined("ann"))
     for typed in ["Ax218+1011", "ax218+1011", "AX218+1011", "Ax 218+1011"] {
-      expect saved_as(trail, trail.chapel, typed) == "A × 218 + 1011"
+      expect saved_as(trail, "chapel", typed) == "A × 218 + 1011"
     }
 
-    expect saved_as(trail, trail.chapel, "Ax(200+18)+1011") == "A × (200 + 18) + 1011"
-    expect saved_as(trail, trail.chapel, "Ax218+Bx84+3") == "A × 218 + B × 84 + 3"
-    expect trail.set_formula(trail.chapel, "A218+1011") fails e
+    expect saved_as(trail, "chapel", "Ax(200+18)+1011") == "A × (200 + 18) + 1011"
+    expect saved_as(trail, "chapel", "Ax218+Bx84+3") == "A × 218 + B × 84 + 3"
+    expect trail.set_formula("chapel", "A218+1011") fails e
       and e.message == "Put + or × between one part and the next."
-    expect trail.set_formula(trail.chapel, "AxB+389733") fails e
-      and e.message == "There's no clue AXB."
+    expect trail.set_formula("chapel", "AxB+389733") fails e and e.message == "There's no clue AXB."
   })
 }
 

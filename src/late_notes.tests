@@ -4,7 +4,8 @@ import test_tabs { css }
 import server/scenarios { wait }
 import ../share/details { PlaqueDetails }
 import ./account { joined }
-import ./fixtures { Harbor, published_example }
+import ./fixtures/example_trail { published_example }
+import ./fixtures/test_trail { TestTrail }
 import ./main { play }
 import ./notebook { beside_b, draft_b_as_13, in_sum, note, warnings }
 import ./plaques
@@ -12,7 +13,7 @@ import ./weak_signal { fields, marked, restore_signal, saved }
 
 with scenarios
 
-fn publish_b_as_13(trail: Harbor) {
+fn publish_b_as_13(trail: TestTrail) {
   draft_b_as_13(trail)
   trail.publish()
 }
@@ -95,10 +96,10 @@ test "a late note keeps the question that its page showed" with test_tabs {
     trail = published_example(joined("ann"))
     tab = trail.seeker("bo").open_tab("/trails/{trail.id}")
     tab.set_network(:offline)
-    was = PlaqueDetails(plaques.find(trail.workbench().course, trail.bell))
+    was = PlaqueDetails(plaques.find(trail.workbench().course, "Fog bell"))
     var reworded = copy was
     reworded.clues[0].question = "Year hung"
-    _ = trail.setter.send(Server.plaques.change(trail.id, trail.bell, Edit.of(was, reworded)))
+    _ = trail.setter.send(Server.plaques.change(trail.id, "Fog bell", Edit.of(was, reworded)))
     trail.publish()
     note(tab, "A", "1887")
     tab.set_network(:ok)
@@ -134,8 +135,8 @@ fn play_steps(steps: [Step]) {
       match step {
         :change_answer => {
           changes += 1
-          trail.set_first_answer(trail.bench, 12 + changes % 2)
-          trail.set_formula(trail.chapel, "A × 218 + 1011")
+          trail.set_first_answer("Lifeboat bench", 12 + changes % 2)
+          trail.set_formula("chapel", "A × 218 + 1011")
           trail.publish()
         }
         :publish_something_else => {

@@ -1,15 +1,15 @@
 import test_tabs { css }
 import server/scenarios
 import ./account { joined }
-import ./fixtures { drafted, published }
+import ./fixtures/harbor { drafted_harbor, published_harbor }
 import ./main { play }
 
 with scenarios
 
 test "the first screen shows open trails, and each person's own progress" with test_tabs {
   play(() => {
-    trail = published(joined("ann"))
-    _ = drafted(trail.setter)
+    trail = published_harbor(joined("ann")).trail
+    _ = drafted_harbor(trail.setter)
     (bo, cy) = (trail.seeker("bo", 2), trail.seeker("cy", 3))
     _ = trail.seeker("di", 2)
     expect bo.open_tab("/").texts(css(".standing")) == ["At stop 2 of 3"]
@@ -28,7 +28,7 @@ test "the first screen shows open trails, and each person's own progress" with t
 test "older trails are on the next page, and a search starts from the newest" with test_tabs {
   play(() => {
     ann = joined("ann")
-    for _ in 0..25 { _ = published(ann) }
+    for _ in 0..25 { _ = published_harbor(ann) }
     tab = ann.open_tab("/")
     tab.click("Older trails")
     expect tab.count(css(".trail-card")) == 1

@@ -4,8 +4,8 @@ import tasks
 import test_tabs { BrowserTab, css }
 import server/scenarios { TestClient, kill, start, wait }
 import ./account { joined }
-import ./diversions { publish_market }
-import ./fixtures { drafted, published, published_example }
+import ./fixtures/example_trail { publish_market, published_example }
+import ./fixtures/harbor { Harbor, drafted_harbor, published_harbor }
 import ./main { play }
 import ./publishing
 import ./seeking { ahead_of }
@@ -16,14 +16,14 @@ test "a plaque goes just as a repair that uses it is published, and as a seeker 
   set_time_limit(3m)
   play(() => {
     simulate(only: [], () => {
-      trail = published(joined("ann"))
+      Harbor { trail, beacon, bell, tablet, .. } = published_harbor(joined("ann"))
       bo = trail.seeker("bo")
-      trail.lose(trail.tablet)
-      trail.set_formula(trail.beacon, "A * 220 + 241")
+      trail.lose(tablet)
+      trail.set_formula(beacon, "A * 220 + 241")
       publishing = Server.publishing.publish(trail.id, Seen.of(trail.workbench().revision))
       _ = tasks.map_index(3, i => match i {
         0 => trail.setter.post_call(publishing)
-        1 => trail.setter.post_call(Server.publishing.mark_gone(trail.id, trail.bell))
+        1 => trail.setter.post_call(Server.publishing.mark_gone(trail.id, bell))
         else => bo.post_call(Server.seeking.try_number(trail.id, 1, "412377"))
       })
 
@@ -36,11 +36,11 @@ test "a stop closes just as one seeker unlocks it, and as another sets out" {
   set_time_limit(3m)
   play(() => {
     simulate(only: [], () => {
-      trail = published(joined("ann"))
+      Harbor { trail, chapel, .. } = published_harbor(joined("ann"))
       (bo, cy) = (trail.seeker("bo"), joined("cy"))
       replies = tasks.map_index(3, i => match i {
         0 => bo.post_call(Server.seeking.try_number(trail.id, 1, "412377", 1))
-        1 => trail.setter.post_call(Server.publishing.close_stop(trail.id, trail.chapel))
+        1 => trail.setter.post_call(Server.publishing.close_stop(trail.id, chapel))
         else => cy.post_call(Server.seeking.start(trail.id))
       })
 
@@ -60,7 +60,7 @@ test "a seeker unlocks a stop just as a formula that would strand them there is 
       trail = published_example(joined("ann"))
       bo = trail.seeker("bo", 2)
       _ = publish_market(trail)
-      trail.lose(trail.bell)
+      trail.lose("Fog bell")
       trail.set_formula("ropewalk", "L × 215 + 1451")
       publishing = Server.publishing.publish(trail.id, Seen.of(trail.workbench().revision))
       replies = tasks.map_index(2, i => match i {
@@ -78,7 +78,7 @@ test "of eight guesses that are sent at once, only five are tried" {
   set_time_limit(3m)
   play(() => {
     simulate(only: [], () => {
-      trail = published(joined("ann"))
+      trail = published_harbor(joined("ann")).trail
       bo = trail.seeker("bo")
       verdicts = tasks.map_index(8, i => bo.send(Server.seeking.try_number(trail.id, 1, "{i + 1}")))
       expect verdicts.count(verdict => verdict is :wrong(_)) == 5
@@ -88,7 +88,7 @@ test "of eight guesses that are sent at once, only five are tried" {
 
 test "a miss and an unlock each count once, whatever the network does" with test_tabs {
   play(() => {
-    trail = published(joined("ann"))
+    trail = published_harbor(joined("ann")).trail
     tab = trail.seeker("bo").open_tab("/trails/{trail.id}")
     trouble = each(0..3)
     for (typed, shown) in [
@@ -112,7 +112,7 @@ test "a miss and an unlock each count once, whatever the network does" with test
 test "an unlock is saved once, even if the server crashes or its disk fails" {
   set_time_limit(3m)
   play(() => {
-    trail = published(joined("ann"))
+    trail = published_harbor(joined("ann")).trail
     bo = trail.seeker("bo")
     (same_call, unlocking) =
       (bo.with_header("idempotency-key", "k1"), Server.seeking.try_number(trail.id, 1, "412377"))
@@ -123,10 +123,10 @@ test "an unlock is saved once, even if the server crashes or its disk fails" {
 
 test "a restart in the middle of a repair loses neither the repair nor anyone's progress" {
   play(() => {
-    trail = published(joined("ann"))
+    Harbor { trail, beacon, tablet, .. } = published_harbor(joined("ann"))
     bo = trail.seeker("bo", 2)
-    trail.lose(trail.tablet)
-    trail.set_formula(trail.beacon, "A * 220 + 241")
+    trail.lose(tablet)
+    trail.set_formula(beacon, "A * 220 + 241")
     kill()
     start([])
     expect ahead_of(trail, bo) == "awaiting repair"
@@ -138,15 +138,15 @@ test "a restart in the middle of a repair loses neither the repair nor anyone's 
 test "a result that was typed during a pause outlasts a repair, and works afterward"
     with test_tabs {
   play(() => {
-    trail = published(joined("ann"))
+    Harbor { trail, chapel, bench, .. } = published_harbor(joined("ann"))
     bo = trail.seeker("bo")
     for _ in 0..5 { _ = trail.try_number(bo, "1") }
     tab = bo.open_tab("/trails/{trail.id}")
     tab.type("Your result", "412377")
     tab.click("Unlock")
     expect tab.is_visible("That's too many tries for now. Try again in 5 minutes.")
-    trail.lose(trail.bench)
-    trail.set_formula(trail.chapel, "A * 218 + 1011")
+    trail.lose(bench)
+    trail.set_formula(chapel, "A * 218 + 1011")
     trail.publish()
     wait(5m)
     expect tab.texts(css(".formula")) == ["A × 218 + 1011"]
@@ -176,9 +176,9 @@ fn open_form(person: TestClient, address: Str, button: Str?) -> BrowserTab {
 test "whatever is being typed at a reload is put back or quoted" with test_tabs {
   set_time_limit(3m)
   play(() => {
-    trail = published(joined("ann"))
-    trail.set_formula(trail.chapel, "A * 218 + 1011")
-    (ann, draft) = (trail.setter, drafted(trail.setter))
+    Harbor { trail, chapel, .. } = published_harbor(joined("ann"))
+    trail.set_formula(chapel, "A * 218 + 1011")
+    (ann, draft) = (trail.setter, drafted_harbor(trail.setter).trail)
     forms: List<(TestClient, Text, Text?)> = [
       (trail.seeker("bo", 2), "/trails/{trail.id}", none),
       (ann, "/set", "New trail"),
@@ -207,8 +207,8 @@ test "whatever is being typed at a reload is put back or quoted" with test_tabs 
 test "neither page breaks under random use, or spills off a phone" with test_tabs {
   set_time_limit(3m)
   play(() => {
-    trail = published(joined("ann"))
-    trail.lose(trail.bell)
+    Harbor { trail, bell, .. } = published_harbor(joined("ann"))
+    trail.lose(bell)
     for tab in [
       trail.setter.open_tab("/set/{trail.id}"),
       trail.seeker("bo", 2).open_tab("/trails/{trail.id}"),

@@ -7,7 +7,8 @@ import ../share/details { PlaqueDetails, StopDetails, formula_text }
 import ../share/formula { Number }
 import ./account { joined }
 import ./diversions { state_of }
-import ./fixtures { Harbor, plaque_of, published }
+import ./fixtures/harbor { Harbor, published_harbor }
+import ./fixtures/test_trail { TestTrail, plaque_of }
 import ./formulas
 import ./main { play }
 import ./notebook { AsTyped }
@@ -100,7 +101,7 @@ data Model {
   shows_sums: Bool = false,
 }
 
-const harbor = ModelCourse {
+const first_course = ModelCourse {
   clues: [
     ModelClue { sign: :bell, place: :quay, letter: "A", answer: 1887 },
     ModelClue { sign: :bench, place: :quay, letter: "B", answer: 12 },
@@ -195,35 +196,37 @@ fn ModelCourse.will_go_back(self, reached: List<Place>) -> Bool {
   false
 }
 
-fn id_of(trail: Harbor, sign: Sign) -> Text {
-  drafted = trail.workbench().course.plaques().first_where(plaque => plaque.name == sign.title)
-  [trail.bell, trail.bench, trail.tablet].get(Int(sign)) else (drafted?.id else "no such plaque")
+fn id_of(harbor: Harbor, sign: Sign) -> Text {
+  drafted =
+    harbor.trail.workbench().course.plaques().first_where(plaque => plaque.name == sign.title)
+  [harbor.bell, harbor.bench, harbor.tablet].get(Int(sign)) else (drafted?.id else "no such plaque")
 }
 
-fn stop_id_of(trail: Harbor, place: Place) -> Text {
+fn stop_id_of(trail: TestTrail, place: Place) -> Text {
   trail.workbench().course.stops.first_where(stop => stop.name == place.title)?.id
     else "no such stop"
 }
 
-fn act(edit model: Model, trail: Harbor, seekers: [TestClient], action: Action) {
+fn act(edit model: Model, harbor: Harbor, seekers: [TestClient], action: Action) {
+  trail = harbor.trail
   (ann, id, bench) = (trail.setter, trail.id, trail.workbench())
   match action {
     :lose(sign) | :bring_back(sign) | :remove(sign) | :change_answer(sign)
         if not model.draft.clues.any(clue => clue.sign == sign) => {
-      expect trail.lose(id_of(trail, sign)) fails e and e.kind is :not_found
+      expect trail.lose(id_of(harbor, sign)) fails e and e.kind is :not_found
     }
     :lose(sign) => {
-      trail.lose(id_of(trail, sign))
+      trail.lose(id_of(harbor, sign))
       model.draft.mark(sign, true)
       model.shown.mark(sign, true)
       model.shown.withdraw_wrong()
     }
     :bring_back(sign) => {
-      ann.send(Server.publishing.mark_back(id, id_of(trail, sign)))
+      ann.send(Server.publishing.mark_back(id, id_of(harbor, sign)))
       model.draft.mark(sign, false)
     }
     :remove(sign) => {
-      removing = Server.plaques.remove(id, Seen.of(plaques.find(bench.course, id_of(trail, sign))))
+      removing = Server.plaques.remove(id, Seen.of(plaques.find(bench.course, id_of(harbor, sign))))
       if model.shown.clues.any(clue => clue.sign == sign and not clue.is_gone) {
         expect ann.send(removing) fails e and e.kind is :invalid
       } else {
@@ -232,10 +235,10 @@ fn act(edit model: Model, trail: Harbor, seekers: [TestClient], action: Action) 
       }
     }
     :change_answer(sign) => {
-      was = PlaqueDetails(plaques.find(bench.course, id_of(trail, sign)))
+      was = PlaqueDetails(plaques.find(bench.course, id_of(harbor, sign)))
       var now = copy was
       for edit clue in now.clues { clue.answer += 1 }
-      _ = ann.send(Server.plaques.change(id, id_of(trail, sign), Edit.of(was, now)))
+      _ = ann.send(Server.plaques.change(id, id_of(harbor, sign), Edit.of(was, now)))
       for edit clue in model.draft.clues {
         if clue.sign == sign { clue.answer += 1 }
       }
@@ -290,7 +293,7 @@ fn is_done(is_allowed: Bool, call: fn() fails calls.CallError) -> Bool {
   is_allowed
 }
 
-fn divert(edit model: Model, trail: Harbor, diversion: Diversion) {
+fn divert(edit model: Model, trail: TestTrail, diversion: Diversion) {
   (ann, id) = (trail.setter, trail.id)
   match diversion {
     :close(place) => {
@@ -332,10 +335,10 @@ fn may_go_before(model: Model, place: Place) -> Bool {
   model.draft.find(place) is not none and place != :quay
 }
 
-fn add(edit model: Model, trail: Harbor, new: NewPlace, before: Place) {
+fn add(edit model: Model, trail: TestTrail, new: NewPlace, before: Place) {
   (ann, place) = (trail.setter, new.place)
   if model.draft.find(place) is not none { return }
-  details = stops.place(place.title, "{place.number}")
+  details = test_trail.place(place.title, "{place.number}")
   adding = Server.stops.add(trail.id, details, stop_id_of(trail, before))
   if not is_done(may_go_before(model, before), () => { _ = ann.send(adding) }) { return }
 
@@ -347,13 +350,13 @@ fn add(edit model: Model, trail: Harbor, new: NewPlace, before: Place) {
   model.draft.clues.push(ModelClue { sign: new.sign, place, letter, answer: new.answer })
 }
 
-fn take_proposals(edit model: Model, trail: Harbor) {
+fn take_proposals(edit model: Model, trail: TestTrail) {
   for at in 1..model.draft.stops.size {
     if not model.draft.can_walk(at) { take_proposal(edit model, trail, at) }
   }
 }
 
-fn take_proposal(edit model: Model, trail: Harbor, at: Size) {
+fn take_proposal(edit model: Model, trail: TestTrail, at: Size) {
   if model.draft.stops[at].is_closed { return }
   stop_id = stop_id_of(trail, model.draft.stops[at].place)
   suggestions = trail.setter.send(Server.formulas.suggest(trail.id, stop_id))
@@ -385,7 +388,7 @@ fn refusal(model: Model, now: ModelCourse) -> Text? {
   none
 }
 
-fn try_publishing(edit model: Model, trail: Harbor) {
+fn try_publishing(edit model: Model, trail: TestTrail) {
   var now = copy model.draft
   now.withdraw_wrong()
   expect trail.setter.send(Server.seekers.count_going_back(trail.id))
@@ -413,7 +416,7 @@ fn mark_stale(edit notes: List<ModelNote>, was: ModelCourse, now: ModelCourse) {
 }
 
 // A scene is over long before a pause is.
-fn guess(edit model: Model, trail: Harbor, client: TestClient, seeker: Seeker, kind: Guess) {
+fn guess(edit model: Model, trail: TestTrail, client: TestClient, seeker: Seeker, kind: Guess) {
   edit walk = model.walks[Int(seeker)]
   next = model.shown.next(walk.reached) else return
   typed = match kind {
@@ -435,7 +438,7 @@ fn guess(edit model: Model, trail: Harbor, client: TestClient, seeker: Seeker, k
 // A note of the sign's first clue, if they can see it.
 fn type_note(
   model: Model,
-  trail: Harbor,
+  trail: TestTrail,
   client: TestClient,
   seeker: Seeker,
   sign: Sign,
@@ -456,7 +459,7 @@ fn type_note(
   ModelNote { seeker, letter: clue.letter, number, typed }
 }
 
-fn send_note(edit model: Model, trail: Harbor, client: TestClient, noted: ModelNote) {
+fn send_note(edit model: Model, trail: TestTrail, client: TestClient, noted: ModelNote) {
   (seeker, letter, number) = (noted.seeker, noted.letter, noted.number.map(it => Number(it)))
   sending = Server.notebook.write(trail.id, letter, number, noted.typed)
   later = copy model.notes.first_where(
@@ -471,7 +474,7 @@ fn send_note(edit model: Model, trail: Harbor, client: TestClient, noted: ModelN
 }
 
 // A note of a clue that has been removed is no longer shown, so it has no warning.
-fn compare_notes(model: Model, trail: Harbor, client: TestClient, seeker: Seeker) {
+fn compare_notes(model: Model, trail: TestTrail, client: TestClient, seeker: Seeker) {
   notes = client.send(Server.seeking.outing(trail.id)).progress?.notes else panic("they've started")
   own = model.notes
     .filter(it => it.seeker == seeker and it.number is not none)
@@ -481,7 +484,7 @@ fn compare_notes(model: Model, trail: Harbor, client: TestClient, seeker: Seeker
   )
 }
 
-fn compare(shown: ModelCourse, walk: ModelWalk, trail: Harbor, seeker: TestClient) {
+fn compare(shown: ModelCourse, walk: ModelWalk, trail: TestTrail, seeker: TestClient) {
   (route, reached) = (trail.route_of(seeker), walk.reached)
   expect route.stops.map(stop => (stop.name, Int(stop.grid), stop.is_closed))
     == reached
@@ -498,7 +501,7 @@ fn compare(shown: ModelCourse, walk: ModelWalk, trail: Harbor, seeker: TestClien
   expect state_of(trail, seeker) == "{reached.size} of {total}{changed}{back}: {ahead}"
 }
 
-fn compare_sums(model: Model, walk: ModelWalk, trail: Harbor, seeker: TestClient) {
+fn compare_sums(model: Model, walk: ModelWalk, trail: TestTrail, seeker: TestClient) {
   readable = model.shown.readable(model.shown.stops.size)
   expected = model.shown.clues_at(walk.reached).map(clue => {
     digits = "{clue.answer}"
@@ -509,14 +512,14 @@ fn compare_sums(model: Model, walk: ModelWalk, trail: Harbor, seeker: TestClient
   expect trail.route_of(seeker).clues().map(clue => clue.digit_sum) == expected
 }
 
-fn compare_cover(model: Model, trail: Harbor) {
+fn compare_cover(model: Model, trail: TestTrail) {
   cover = trail.setter.send(Server.seeking.outing(trail.id)).trail
   expect cover.stops == model.shown.stops.count(stop => not stop.is_closed)
   expect cover.finishers == model.walks.count(walk => walk.reached.has(:beacon))
 }
 
 // Nothing that she has entered is lost or changed, unless she asked for that.
-fn compare_draft(draft: ModelCourse, trail: Harbor) {
+fn compare_draft(draft: ModelCourse, trail: TestTrail) {
   course = trail.workbench().course
   expect course.stops.map(stop => (Int(stop.grid), formula_text(course, stop.id), stop.is_closed))
     == draft.stops.map(stop => (stop.number, Text(stop.formula else ""), stop.is_closed))
@@ -527,7 +530,7 @@ fn compare_draft(draft: ModelCourse, trail: Harbor) {
 }
 
 // These are what her formulas and proposals have to hide, besides the answers in her draft.
-fn compare_answers(model: Model, trail: Harbor) {
+fn compare_answers(model: Model, trail: TestTrail) {
   clues = model.shown.clues + model.last_published.values().flat_map(formula => formula.used)
   expect Set.of(trail.workbench().published_answers.map(it => (it.letter, Int(it.number))))
     == Set.of(clues.map(clue => (clue.letter, clue.answer)))
@@ -535,12 +538,16 @@ fn compare_answers(model: Model, trail: Harbor) {
 
 fn play_both(actions: [Action]) {
   play(() => {
-    trail = published(joined("ann"))
+    harbor = published_harbor(joined("ann"))
+    trail = harbor.trail
     clients = [trail.seeker("bo", 1), trail.seeker("cy", 2)]
     var model = Model {
-      draft: harbor,
-      shown: harbor,
-      last_published: Map.of(harbor.stops, stop => (stop.place, harbor.last_formula(stop))),
+      draft: first_course,
+      shown: first_course,
+      last_published: Map.of(
+        first_course.stops,
+        stop => (stop.place, first_course.last_formula(stop)),
+      ),
       walks: [
         ModelWalk { reached: [:quay], given: Place.chapel },
         ModelWalk { reached: [:quay, :chapel], given: Place.beacon },
@@ -548,7 +555,7 @@ fn play_both(actions: [Action]) {
     }
 
     for action in actions {
-      act(edit model, trail, clients, action)
+      act(edit model, harbor, clients, action)
       compare_draft(model.draft, trail)
       compare_answers(model, trail)
       compare_cover(model, trail)

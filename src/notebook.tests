@@ -4,7 +4,9 @@ import test_tabs { BrowserTab, css }
 import server/scenarios { TestClient, kill, start, wait }
 import ../share/details { PlaqueDetails, StopDetails }
 import ./account { joined }
-import ./fixtures { Harbor, published, published_example }
+import ./fixtures/example_trail { published_example }
+import ./fixtures/harbor { Harbor, published_harbor }
+import ./fixtures/test_trail { TestTrail }
 import ./main { play }
 import ./plaques
 import ./seeking { Outing }
@@ -19,7 +21,7 @@ pub fn note(tab: BrowserTab, letter: Str, number: Str) {
 
 test "notes are worked into the formula, right or wrong, and last through a repair" with test_tabs {
   play(() => {
-    trail = published(joined("ann"))
+    Harbor { trail, chapel, bench, .. } = published_harbor(joined("ann"))
     bo = trail.seeker("bo")
     tab = bo.open_tab("/trails/{trail.id}")
     expect tab.texts(css(".working")) == ["Note A, B to see the sum worked out."]
@@ -31,8 +33,8 @@ test "notes are worked into the formula, right or wrong, and last through a repa
     note(tab, "B", "")
     expect tab.texts(css(".working")) == ["Note B to see the sum worked out."]
 
-    trail.lose(trail.bench)
-    trail.set_formula(trail.chapel, "A * 218 + 1011")
+    trail.lose(bench)
+    trail.set_formula(chapel, "A * 218 + 1011")
     trail.publish()
     phone = bo.open_tab("/trails/{trail.id}", browser: "phone")
     expect phone.texts(css(".working")) == ["From your notes: 1887 × 218 + 1011 = 412377"]
@@ -43,7 +45,7 @@ test "notes are worked into the formula, right or wrong, and last through a repa
 
 test "a note that's still being typed is kept if the tab is closed or reloaded" with test_tabs {
   play(() => {
-    trail = published(joined("ann"))
+    trail = published_harbor(joined("ann")).trail
     bo = trail.seeker("bo")
     tab = bo.open_tab("/trails/{trail.id}")
     note(tab, "B", "12")
@@ -61,16 +63,16 @@ test "a note that's still being typed is kept if the tab is closed or reloaded" 
 
 test "a seeker is warned if a question has changed since they noted it" with test_tabs {
   play(() => {
-    trail = published(joined("ann"))
+    Harbor { trail, bell, .. } = published_harbor(joined("ann"))
     tab = trail.seeker("bo").open_tab("/trails/{trail.id}")
     note(tab, "A", "1887")
     warning = "When you noted this, the question was “Year cast”."
     expect not tab.is_visible(warning)
 
-    was = PlaqueDetails(plaques.find(trail.workbench().course, trail.bell))
+    was = PlaqueDetails(plaques.find(trail.workbench().course, bell))
     var reworded = copy was
     reworded.clues[0].question = "Year hung"
-    _ = trail.setter.send(Server.plaques.change(trail.id, trail.bell, Edit.of(was, reworded)))
+    _ = trail.setter.send(Server.plaques.change(trail.id, bell, Edit.of(was, reworded)))
     trail.publish()
     tab.reload()
     expect tab.is_visible(warning) and tab.value("Your number for A") == "1887"
@@ -82,9 +84,9 @@ pub const in_sum = "This uses clue B, which has changed since you noted it. Read
 
 pub fn warnings(tab: BrowserTab) -> List<Text> { tab.texts(css(".changed-clue")) }
 
-pub fn draft_b_as_13(trail: Harbor) {
-  trail.set_first_answer(trail.bench, 13)
-  trail.set_formula(trail.chapel, "A × 218 + B × 77 + 10")
+pub fn draft_b_as_13(trail: TestTrail) {
+  trail.set_first_answer("Lifeboat bench", 13)
+  trail.set_formula("chapel", "A × 218 + B × 77 + 10")
 }
 
 test "everyone who noted a clue is warned once its new answer is published" with test_tabs {
@@ -135,7 +137,7 @@ test "a warning goes when the clue is noted again, or the same number is confirm
 
     was = StopDetails(trail.workbench().course.stops[0])
     redirected = Edit.of(was, StopDetails { ..was, directions: "Start by the crane." })
-    _ = trail.setter.send(Server.stops.change(trail.id, trail.quay, redirected))
+    _ = trail.setter.send(Server.stops.change(trail.id, "quay", redirected))
     trail.publish()
     wait(5s)
     expect [bo, cy, di].all(
@@ -166,9 +168,9 @@ test "the worked sum names each stale note that it uses" with test_tabs {
     tab = trail.seeker("bo").open_tab("/trails/{trail.id}")
     note(tab, "A", "1887")
     note(tab, "B", "12")
-    trail.set_first_answer(trail.bell, 1888)
-    trail.set_first_answer(trail.bench, 13)
-    trail.set_formula(trail.chapel, "A × 218 + B × 61")
+    trail.set_first_answer("Fog bell", 1888)
+    trail.set_first_answer("Lifeboat bench", 13)
+    trail.set_formula("chapel", "A × 218 + B × 61")
     trail.set_formula("customs", "F × 200 + G × H × 3 + A + 625")
     trail.publish()
     tab.reload()
@@ -189,8 +191,8 @@ test "a seeker can't tell how often an answer has changed, or that it has change
     warned = bo.send(outing)
     expect warned.progress?.notes.map(it => it.is_stale) == [true]
 
-    trail.set_first_answer(trail.bench, 12)
-    trail.set_formula(trail.chapel, "A × 218 + B × 84 + 3")
+    trail.set_first_answer("Lifeboat bench", 12)
+    trail.set_formula("chapel", "A × 218 + B × 84 + 3")
     trail.publish()
     (later, with_still_none) = (bo.send(outing), cy.send(outing))
     expect but_for_b(later) == but_for_b(warned)
@@ -225,14 +227,14 @@ test "a page from an earlier release gets the warning for a changed clue, and is
 // For a clue whose answer has never changed.
 pub fn at(time: Moment) -> AsTyped { AsTyped { at: time, question: "Year cast", stamp: "" } }
 
-fn number_for_a(trail: Harbor, seeker: TestClient) -> Number? {
+fn number_for_a(trail: TestTrail, seeker: TestClient) -> Number? {
   notes = seeker.send(Server.seeking.outing(trail.id)).progress?.notes else panic("they've started")
   notes.first()?.number
 }
 
 test "the note that was typed last is kept, and an earlier one that differs is refused" {
   play(() => {
-    trail = published(joined("ann"))
+    trail = published_harbor(joined("ann")).trail
     (bo, now, later) = (trail.seeker("bo"), Clock.now(), each(some(Number(1887)), none))
     bo.send(Server.notebook.write(trail.id, "A", 1837, at(now)))
     bo.send(Server.notebook.write(trail.id, "A", later, at(now + 1ms)))
@@ -253,7 +255,7 @@ test "of several notes of one clue that arrive at once, the one that was typed l
   set_time_limit(3m)
   play(() => {
     simulate(only: [], () => {
-      trail = published(joined("ann"))
+      trail = published_harbor(joined("ann")).trail
       (bo, now) = (trail.seeker("bo"), Clock.now())
       _ = tasks.map_index(4, i => {
         bo.post_call(Server.notebook.write(trail.id, "A", Number(1880 + i), at(now - 1s * i)))
@@ -266,7 +268,7 @@ test "of several notes of one clue that arrive at once, the one that was typed l
 
 test "a clue that's further on is refused just as one that doesn't exist is" {
   play(() => {
-    trail = published(joined("ann"))
+    trail = published_harbor(joined("ann")).trail
     expect trail.seeker("bo").send(Server.notebook.write(trail.id, each("C", "Z"), 1)) fails e
       and e.message == "That clue isn't at any stop that you've reached."
   })
@@ -274,7 +276,7 @@ test "a clue that's further on is refused just as one that doesn't exist is" {
 
 test "someone who hasn't started a trail can't keep notes on it" {
   play(() => {
-    trail = published(joined("ann"))
+    trail = published_harbor(joined("ann")).trail
     expect joined("bo").send(Server.notebook.write(trail.id, "A", 1)) fails e
       and e.message == "You haven't started that trail."
   })

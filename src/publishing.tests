@@ -3,113 +3,108 @@ import server/scenarios { kill, start, wait }
 import ../share/course { formula_from, three_stops }
 import ../share/details { formula_text }
 import ./account { joined }
-import ./fixtures { Harbor, drafted, plaque_of, published, published_example }
+import ./fixtures/example_trail { published_example, to_chapel, without_sundial }
+import ./fixtures/harbor {
+  Harbor, drafted_harbor, harbor_cover, harbor_to_beacon, harbor_to_chapel, published_harbor,
+}
+import ./fixtures/test_trail { TestTrail, place, plaque_of }
+import ./formulas
 import ./main { play }
 import ./seeking { ahead_of }
-import ./setting { harbor }
-import ./stops { place }
-import ./formulas
+import ./setting
+import ./stops
 
 with scenarios
-
-const to_chapel = "A × 218 + B × 84 + 3"
-const to_beacon = "A × 200 + C × 19 + D × 43 + 20"
-
-fn live_formulas(trail: Harbor) -> List<Text> {
-  course = trail.workbench().published else return []
-  [formula_text(course, trail.chapel), formula_text(course, trail.beacon)]
-}
 
 test "a trail is published only when every stop after the first can be reached" {
   play(() => {
     ann = joined("ann")
-    empty = ann.send(Server.setting.create(harbor))
+    empty = ann.send(Server.setting.create(harbor_cover))
     expect ann.send(Server.publishing.publish(empty, Seen.of(0))) fails e
       and e.message == "A trail needs at least two stops."
     expect ann.send(Server.publishing.set_open(empty, true)) fails e
       and e.message == "Publish this trail first."
 
-    trail = drafted(ann)
-    trail.lose(trail.tablet)
+    Harbor { trail, tablet, .. } = drafted_harbor(ann)
+    trail.lose(tablet)
     expect trail.publish() fails e
       and e.message == "Stop 3, The Beacon, needs a formula that works."
-    expect live_formulas(trail).is_empty()
-    ann.send(Server.publishing.mark_back(trail.id, trail.tablet))
+    expect trail.live_formulas().is_empty()
+    ann.send(Server.publishing.mark_back(trail.id, tablet))
     trail.publish()
-    expect live_formulas(trail) == [to_chapel, to_beacon]
+    expect trail.live_formulas() == [harbor_to_chapel, harbor_to_beacon]
   })
 }
 
 test "a lost plaque withdraws just the formulas that need it, until a repair is published" {
   play(() => {
-    trail = published(joined("ann"))
-    trail.lose(trail.bench)
-    expect live_formulas(trail) == ["", to_beacon]
+    Harbor { trail, chapel, bench, .. } = published_harbor(joined("ann"))
+    trail.lose(bench)
+    expect trail.live_formulas() == ["", harbor_to_beacon]
 
-    suggestions = trail.setter.send(Server.formulas.suggest(trail.id, trail.chapel))
+    suggestions = trail.setter.send(Server.formulas.suggest(trail.id, chapel))
     expect suggestions.map(it => it.working) == ["1887 × 218 + 1011"]
-    trail.set_formula(trail.chapel, suggestions[0].text)
-    expect live_formulas(trail) == ["", to_beacon]
+    trail.set_formula(chapel, suggestions[0].text)
+    expect trail.live_formulas() == ["", harbor_to_beacon]
     trail.publish()
-    expect live_formulas(trail) == ["A × 218 + 1011", to_beacon]
+    expect trail.live_formulas() == ["A × 218 + 1011", harbor_to_beacon]
   })
 }
 
 test "a repair isn't published if its own plaque has gone since" {
   play(() => {
-    trail = published(joined("ann"))
-    trail.lose(trail.bench)
-    trail.set_formula(trail.chapel, "A * 218 + 1011")
+    Harbor { trail, chapel, bell, bench, .. } = published_harbor(joined("ann"))
+    trail.lose(bench)
+    trail.set_formula(chapel, "A * 218 + 1011")
     stale = Seen.of(trail.workbench().revision)
-    trail.lose(trail.bell)
+    trail.lose(bell)
     expect trail.setter.send(Server.publishing.publish(trail.id, stale)) fails e
       and e.code == "changed_elsewhere"
     trail.publish()
-    expect live_formulas(trail) == ["", ""]
+    expect trail.live_formulas() == ["", ""]
   })
 }
 
 test "a stop that has become the first is published without its old formula" {
   play(() => {
-    trail = drafted(joined("ann"))
+    Harbor { trail, beacon, .. } = drafted_harbor(joined("ann"))
     trail.setter.send(Server.stops.remove(trail.id, Seen.of(trail.workbench().course.stops[0])))
-    trail.set_formula(trail.beacon, "C * 216 + 445")
+    trail.set_formula(beacon, "C * 216 + 445")
     trail.publish()
-    expect live_formulas(trail) == ["", "C × 216 + 445"]
+    expect trail.live_formulas() == ["C × 216 + 445"]
+    expect trail.workbench().published?.formulas.keys() == [beacon]
     expect trail.workbench().published == trail.workbench().course
   })
 }
 
 test "nothing that seekers are walking can be taken from under them" {
   play(() => {
-    trail = published(joined("ann"))
-    (ann, id, bench) = (trail.setter, trail.id, trail.workbench())
+    Harbor { trail, quay, .. } = published_harbor(joined("ann"))
+    (ann, id, shown) = (trail.setter, trail.id, trail.workbench())
     fixed = "That stop has been published, so it can't be moved or removed."
     expect ann.send(Server.stops.add(id, place("Inn", "416 382"))) fails e
       and e.message.ends_with("a new stop has to go between the first and the last.")
-    expect ann.send(Server.stops.move(id, trail.quay, none)) fails e and e.message == fixed
-    expect ann.send(Server.stops.remove(id, Seen.of(bench.course.stops[2]))) fails e
+    expect ann.send(Server.stops.move(id, quay, none)) fails e and e.message == fixed
+    expect ann.send(Server.stops.remove(id, Seen.of(shown.course.stops[2]))) fails e
       and e.message == fixed
-    expect ann.send(Server.setting.delete(id, Seen.of(bench.revision))) fails e
+    expect ann.send(Server.setting.delete(id, Seen.of(shown.revision))) fails e
       and e.message.ends_with("closed but not deleted.")
-    expect ann.send(Server.plaques.remove(id, Seen.of(bench.course.plaques()[0]))) fails e
+    expect ann.send(Server.plaques.remove(id, Seen.of(shown.course.plaques()[0]))) fails e
       and e.message.ends_with("Mark it as gone before you remove it.")
   })
 }
 
 // ## While some stops wait
 
-const to_ropewalk = "(C + D) × 209 + 1786"
-
 test "one repair is published while other stops have none, and their seekers go on waiting" {
   play(() => {
     trail = published_example(joined("ann"))
     (bo, cy) = (trail.seeker("bo", 1), trail.seeker("cy", 2))
-    for plaque_id in [trail.bell, trail.bench, "Sundial"] { trail.lose(plaque_id) }
-    trail.set_formula("ropewalk", to_ropewalk)
+    for plaque_id in ["Fog bell", "Lifeboat bench", "Sundial"] { trail.lose(plaque_id) }
+    trail.set_formula("ropewalk", without_sundial)
     trail.publish("The sundial has gone.")
     expect trail.route_of(cy).ahead is :puzzle(puzzle)
-      and puzzle.formula.text() == to_ropewalk
+      and puzzle.formula.text() == without_sundial
       and puzzle.repair?.message == "The sundial has gone."
     expect ahead_of(trail, bo) == "awaiting repair"
     expect trail.try_number(bo, "412377") == :unlocked
@@ -117,13 +112,13 @@ test "one repair is published while other stops have none, and their seekers go 
   })
 }
 
-fn drafted_to_chapel(trail: Harbor) -> Text { formula_text(trail.workbench().course, trail.chapel) }
+fn drafted_to_chapel(trail: TestTrail) -> Text { formula_text(trail.workbench().course, "chapel") }
 
 // The Chapel is left waiting, and the bench is in neither the draft nor the published trail.
-fn publish_without_bench(trail: Harbor) {
-  for plaque_id in [trail.bench, "Sundial"] { trail.lose(plaque_id) }
-  trail.remove(trail.bench)
-  trail.set_formula("ropewalk", to_ropewalk)
+fn publish_without_bench(trail: TestTrail) {
+  for plaque_id in ["Lifeboat bench", "Sundial"] { trail.lose(plaque_id) }
+  trail.remove("Lifeboat bench")
+  trail.set_formula("ropewalk", without_sundial)
   trail.publish()
 }
 
@@ -133,18 +128,18 @@ test "a stop that's left waiting keeps its broken formula, through a discard too
     bo = trail.seeker("bo")
     publish_without_bench(trail)
     expect drafted_to_chapel(trail) == to_chapel
-    trail.set_formula(trail.chapel, "A × 217 + 2898")
+    trail.set_formula("chapel", "A × 217 + 2898")
     trail.discard()
     expect drafted_to_chapel(trail) == to_chapel
 
-    trail.set_formula(trail.chapel, "A × 218 + 1011")
+    trail.set_formula("chapel", "A × 218 + 1011")
     trail.publish()
     expect ahead_of(trail, bo) == "A × 218 + 1011"
   })
 }
 
-fn refuses_12(trail: Harbor) -> Bool {
-  trail.set_formula(trail.chapel, "A × 218 + 12 × 84 + 3") catch e {
+fn refuses_12(trail: TestTrail) -> Bool {
+  trail.set_formula("chapel", "A × 218 + 12 × 84 + 3") catch e {
     return e.message == "That has 12 written in it, which gives away the answer to clue B."
   }
 
@@ -162,7 +157,7 @@ test "a withdrawn formula's answers count until its own repair is published" {
     kill()
     start([])
     trail.discard()
-    trail.set_formula(trail.chapel, "A × 218 + 1011")
+    trail.set_formula("chapel", "A × 218 + 1011")
     expect refuses_12(trail)
     trail.publish()
     expect not refuses_12(trail)
@@ -173,16 +168,16 @@ test "nor is one of them proposed, though its plaque was removed and that was pu
   play(() => {
     trail = published_example(joined("ann"))
     post = plaque_of("Post", [("Height", 1011)])
-    post_id = trail.setter.send(Server.plaques.add(trail.id, trail.quay, post))
-    trail.set_formula(trail.chapel, "A × 218 + L")
+    post_id = trail.setter.send(Server.plaques.add(trail.id, "quay", post))
+    trail.set_formula("chapel", "A × 218 + L")
     trail.publish()
-    for plaque_id in [post_id, trail.bench] {
+    for plaque_id in [post_id, "Lifeboat bench"] {
       trail.lose(plaque_id)
       trail.remove(plaque_id)
     }
 
     trail.publish()
-    suggestions = trail.setter.send(Server.formulas.suggest(trail.id, trail.chapel))
+    suggestions = trail.setter.send(Server.formulas.suggest(trail.id, "chapel"))
     expect suggestions.map(it => it.text) == ["A × 217 + 2898"]
 
     // The withdrawn formula didn't use B, so its 12 no longer counts.
@@ -217,7 +212,7 @@ test "publishing is refused if it would take a formula that seekers have" {
 
 test "a setter publishes a trail, loses a plaque and publishes the repair" with test_tabs {
   play(() => {
-    trail = drafted(joined("ann"))
+    trail = drafted_harbor(joined("ann")).trail
     tab = trail.setter.open_tab("/set/{trail.id}")
     tab.click("Publish")
     tab.click("Publish now")
@@ -239,7 +234,7 @@ test "a setter publishes a trail, loses a plaque and publishes the repair" with 
     expect tab.count(css(".still-waiting")) == 0
     tab.click("Publish now")
     expect tab.is_visible("Seekers have the latest version.")
-    expect live_formulas(trail) == ["A × 218 + 1011", to_beacon]
+    expect trail.live_formulas() == ["A × 218 + 1011", harbor_to_beacon]
   })
 }
 
@@ -248,11 +243,11 @@ test "the dialog names the stops that will still be waiting" with test_tabs {
     trail = published_example(joined("ann"))
     bo = trail.seeker("bo", 1).open_tab("/trails/{trail.id}")
     cy = trail.seeker("cy", 2).open_tab("/trails/{trail.id}")
-    for plaque_id in [trail.bell, trail.bench, "Sundial"] { trail.lose(plaque_id) }
-    trail.set_formula("ropewalk", to_ropewalk)
+    for plaque_id in ["Fog bell", "Lifeboat bench", "Sundial"] { trail.lose(plaque_id) }
+    trail.set_formula("ropewalk", without_sundial)
     tab = trail.setter.open_tab("/set/{trail.id}")
     tab.click("Publish repair")
-    expect tab.texts(css("dialog .formula")) == [to_ropewalk]
+    expect tab.texts(css("dialog .formula")) == [without_sundial]
     expect tab.texts(css(".still-waiting li")) == ["Sailors' Chapel", "Customs House"]
     tab.type("Message to seekers", "The sundial has gone.")
     tab.click("Publish now")
@@ -261,7 +256,8 @@ test "the dialog names the stops that will still be waiting" with test_tabs {
     expect tab.is_disabled("Publish repair") and not tab.is_visible("Discard changes")
 
     wait(5s)
-    expect cy.texts(css(".formula")) == [to_ropewalk] and cy.is_visible("“The sundial has gone.”")
+    expect cy.texts(css(".formula")) == [without_sundial]
+      and cy.is_visible("“The sundial has gone.”")
     expect bo.has_text(css(".way-on"), "is repairing this formula")
   })
 }
@@ -281,49 +277,49 @@ test "the page points to the stop that holds up publishing, and not to one that 
 
 test "a plaque that was marked by mistake comes back with its formulas" with test_tabs {
   play(() => {
-    trail = published(joined("ann"))
-    trail.lose(trail.bell)
+    Harbor { trail, bell, .. } = published_harbor(joined("ann"))
+    trail.lose(bell)
     tab = trail.setter.open_tab("/set/{trail.id}")
     expect tab.is_visible("2 formulas are withdrawn until you publish a repair.")
     tab.click("Fog bell is back")
     tab.click("Publish repair")
     tab.click("Publish now")
-    expect live_formulas(trail) == [to_chapel, to_beacon]
+    expect trail.live_formulas() == [harbor_to_chapel, harbor_to_beacon]
   })
 }
 
 test "changes that haven't been published can be discarded" with test_tabs {
   play(() => {
-    trail = published(joined("ann"))
-    trail.set_formula(trail.chapel, "A * 218 + 1011")
+    Harbor { trail, chapel, .. } = published_harbor(joined("ann"))
+    trail.set_formula(chapel, "A * 218 + 1011")
     tab = trail.setter.open_tab("/set/{trail.id}")
     expect tab.is_visible("Seekers can't see your latest changes yet.")
     tab.click("Discard changes")
     tab.click("Discard")
-    expect tab.texts(css(".formula")) == [to_chapel, to_beacon]
+    expect tab.texts(css(".formula")) == [harbor_to_chapel, harbor_to_beacon]
   })
 }
 
 test "a withdrawn formula outlasts a discard, even if a repair had taken its place" with test_tabs {
   play(() => {
-    trail = published(joined("ann"))
-    trail.lose(trail.bell)
+    Harbor { trail, bell, .. } = published_harbor(joined("ann"))
+    trail.lose(bell)
     tab = trail.setter.open_tab("/set/{trail.id}")
     tab.click("Use B × 34364 + 9")
     tab.click("Discard changes")
     tab.click("Discard")
-    expect tab.texts(css(".leg > .formula")) == [to_chapel, to_beacon]
-    expect live_formulas(trail) == ["", ""] and not tab.is_visible("Discard changes")
+    expect tab.texts(css(".leg > .formula")) == [harbor_to_chapel, harbor_to_beacon]
+    expect trail.live_formulas() == ["", ""] and not tab.is_visible("Discard changes")
 
     tab.click("Fog bell is back")
     trail.publish()
-    expect live_formulas(trail) == [to_chapel, to_beacon]
+    expect trail.live_formulas() == [harbor_to_chapel, harbor_to_beacon]
   })
 }
 
 test "a setter closes a trail, and reopens it" with test_tabs {
   play(() => {
-    trail = published(joined("ann"))
+    trail = published_harbor(joined("ann")).trail
     (tab, other) = (trail.setter.open_tab("/set/{trail.id}"), joined("bo").open_tab("/"))
     tab.click("Cover")
     tab.click("Close trail")
@@ -338,8 +334,8 @@ test "a setter closes a trail, and reopens it" with test_tabs {
 
 test "the notice of a broken formula leads to it from any tab" with test_tabs {
   play(() => {
-    trail = published(joined("ann"))
-    trail.lose(trail.tablet)
+    Harbor { trail, tablet, .. } = published_harbor(joined("ann"))
+    trail.lose(tablet)
     tab = trail.setter.open_tab("/set/{trail.id}?tab=seekers")
     tab.click("Stop 3, The Beacon, needs a formula that works.")
     expect tab.is_focused(css("#to-stop-3"))

@@ -1,7 +1,7 @@
 import test_tabs { css }
 import server/scenarios
 import ./account { joined }
-import ./fixtures { published }
+import ./fixtures/harbor { Harbor, published_harbor }
 import ./main { play }
 import ./seeking { ahead_of }
 
@@ -9,7 +9,7 @@ with scenarios
 
 test "a seeker reports two plaques, and the setter decides on each" with test_tabs {
   play(() => {
-    trail = published(joined("ann"))
+    trail = published_harbor(joined("ann")).trail
     bo = trail.seeker("bo")
     phone = bo.open_tab("/trails/{trail.id}")
     for name in ["Fog bell", "Bench"] {
@@ -34,19 +34,19 @@ test "a seeker reports two plaques, and the setter decides on each" with test_ta
 
 test "a plaque can't be reported if it's further on, or known to be gone" {
   play(() => {
-    trail = published(joined("ann"))
+    Harbor { trail, bench, tablet, .. } = published_harbor(joined("ann"))
     bo = trail.seeker("bo")
-    trail.lose(trail.bench)
-    expect bo.send(Server.reports.send(trail.id, trail.tablet)) fails e and e.kind is :not_found
-    expect bo.send(Server.reports.send(trail.id, trail.bench)) fails e
+    trail.lose(bench)
+    expect bo.send(Server.reports.send(trail.id, tablet)) fails e and e.kind is :not_found
+    expect bo.send(Server.reports.send(trail.id, bench)) fails e
       and e.message == "The setter already knows that it's gone."
   })
 }
 
 test "only the setter dismisses reports, and only those that she has seen" {
   play(() => {
-    trail = published(joined("ann"))
-    (bo, reporting) = (trail.seeker("bo"), Server.reports.send(trail.id, trail.bell))
+    Harbor { trail, bell, .. } = published_harbor(joined("ann"))
+    (bo, reporting) = (trail.seeker("bo"), Server.reports.send(trail.id, bell))
     for _ in 0..2 { bo.send(reporting) }
     seen = trail.setter.send(Server.reports.list(trail.id))[0]
     expect seen.seekers == ["bo"]

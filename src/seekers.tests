@@ -1,15 +1,15 @@
 import test_tabs { css }
 import server/scenarios { wait }
 import ./account { joined, signed_in }
-import ./fixtures { published }
+import ./fixtures/harbor { Harbor, published_harbor }
 import ./main { play }
 
 with scenarios
 
 test "a setter sees where her seekers are, and who is waiting for her" with test_tabs {
   play(() => {
-    trail = published(joined("ann"))
-    _ = published(trail.setter).seeker("ed")
+    Harbor { trail, tablet, .. } = published_harbor(joined("ann"))
+    _ = published_harbor(trail.setter).trail.seeker("ed")
     for i, name in ["bo", "cy", "di"] {
       seeker = trail.seeker(name, i + 1)
       expect seeker.send(Server.seekers.list(trail.id)) fails e and e.kind is :not_found
@@ -17,7 +17,7 @@ test "a setter sees where her seekers are, and who is waiting for her" with test
       wait(10m)
     }
 
-    trail.lose(trail.tablet)
+    trail.lose(tablet)
     tab = trail.setter.open_tab("/set/{trail.id}")
     tab.click("Seekers")
     expect tab.texts(css("tbody tr")) == [

@@ -1,13 +1,14 @@
 import test_tabs { css }
 import server/scenarios { TestClient, anonymous, becomes_true, wait }
 import ./account { joined }
-import ./fixtures { Harbor, drafted, published }
+import ./fixtures/harbor { Harbor, drafted_harbor, published_harbor }
+import ./fixtures/test_trail { TestTrail }
 import ./main { play }
 import ./publishing
 
 with scenarios
 
-pub fn ahead_of(trail: Harbor, seeker: TestClient) -> Text {
+pub fn ahead_of(trail: TestTrail, seeker: TestClient) -> Text {
   match trail.route_of(seeker).ahead {
     :puzzle(puzzle) => puzzle.formula.text()
     :awaiting_repair => "awaiting repair"
@@ -17,7 +18,7 @@ pub fn ahead_of(trail: Harbor, seeker: TestClient) -> Text {
 
 test "only the next stop's own number unlocks it" {
   play(() => {
-    trail = published(joined("ann"))
+    trail = published_harbor(joined("ann")).trail
     bo = trail.seeker("bo")
     expect ahead_of(trail, bo) == "A × 218 + B × 84 + 3"
     expect trail.try_number(bo, "409375") == :wrong(4)
@@ -37,7 +38,7 @@ test "only the next stop's own number unlocks it" {
 
 test "after five misses even the right number has to wait five minutes, and starting again is no way round" {
   play(() => {
-    trail = published(joined("ann"))
+    trail = published_harbor(joined("ann")).trail
     bo = trail.seeker("bo")
     for left in reverse 0..5 { expect trail.try_number(bo, "1") == :wrong(left) }
     bo.send(Server.seeking.start(trail.id))
@@ -52,11 +53,11 @@ test "after five misses even the right number has to wait five minutes, and star
 
 test "a repair leaves every seeker where they were" {
   play(() => {
-    trail = published(joined("ann"))
+    Harbor { trail, chapel, beacon, bell, .. } = published_harbor(joined("ann"))
     seekers = [trail.seeker("bo", 1), trail.seeker("cy", 2), trail.seeker("di", 3)]
-    trail.lose(trail.bell)
-    trail.set_formula(trail.chapel, "B * 34364 + 9")
-    trail.set_formula(trail.beacon, "C * 216 + 445")
+    trail.lose(bell)
+    trail.set_formula(chapel, "B * 34364 + 9")
+    trail.set_formula(beacon, "C * 216 + 445")
     expect seekers.map(it => ahead_of(trail, it))
       == ["awaiting repair", "awaiting repair", "finished"]
     trail.publish()
@@ -67,10 +68,10 @@ test "a repair leaves every seeker where they were" {
 
 test "a seeker is told of a repair when they come to its formula, and not before" {
   play(() => {
-    trail = published(joined("ann"))
+    Harbor { trail, beacon, tablet, .. } = published_harbor(joined("ann"))
     bo = trail.seeker("bo")
-    trail.lose(trail.tablet)
-    trail.set_formula(trail.beacon, "A * 220 + 241")
+    trail.lose(tablet)
+    trail.set_formula(beacon, "A * 220 + 241")
     trail.publish("Sorry!")
     expect trail.route_of(bo).ahead is :puzzle(first) and first.repair is none
     wait(1m)
@@ -81,16 +82,16 @@ test "a seeker is told of a repair when they come to its formula, and not before
 
 test "a seeker who read a plaque before it went can still use their number" {
   play(() => {
-    trail = published(joined("ann"))
+    Harbor { trail, bell, .. } = published_harbor(joined("ann"))
     bo = trail.seeker("bo")
-    trail.lose(trail.bell)
+    trail.lose(bell)
     expect trail.try_number(bo, "412377") == :unlocked
   })
 }
 
 test "only an open trail can be started, but closing it stops nobody who has" {
   play(() => {
-    (trail, cy) = (drafted(joined("ann")), joined("cy"))
+    (trail, cy) = (drafted_harbor(joined("ann")).trail, joined("cy"))
     starting = Server.seeking.start(trail.id)
     expect cy.send(starting) fails e and e.kind is :not_found
     trail.publish()
@@ -110,7 +111,7 @@ test "only an open trail can be started, but closing it stops nobody who has" {
 
 test "a seeker walks a trail from its cover to its end" with test_tabs {
   play(() => {
-    _ = published(joined("ann"))
+    _ = published_harbor(joined("ann"))
     tab = joined("bo").open_tab("/")
     tab.click("Harbor Lights")
     expect not tab.has_text(css("body"), "Old Quay")
@@ -144,10 +145,10 @@ test "a seeker walks a trail from its cover to its end" with test_tabs {
 test "an open page shows a repair once it's published, and a later seeker isn't told of it"
     with test_tabs {
   play(() => {
-    trail = published(joined("ann"))
+    Harbor { trail, chapel, bench, .. } = published_harbor(joined("ann"))
     tab = trail.seeker("bo").open_tab("/trails/{trail.id}")
-    trail.lose(trail.bench)
-    trail.set_formula(trail.chapel, "A * 218 + 1011")
+    trail.lose(bench)
+    trail.set_formula(chapel, "A * 218 + 1011")
     wait(15s)
     expect tab.has_text(css(".way-on"), "ann is repairing this formula")
       and tab.count(css(".formula")) == 0

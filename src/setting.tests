@@ -1,19 +1,10 @@
 import test_tabs { css }
 import server/scenarios { TestClient }
 import ./account { joined }
+import ./fixtures/harbor { harbor_cover }
 import ./main { play }
 
 with scenarios
-
-pub const harbor = Cover {
-  title: "Harbor Lights",
-  area: "Saltmouth",
-  summary: "An hour by the sea.",
-}
-
-pub fn bench_of(setter: TestClient, id: Str) -> Workbench {
-  setter.send(Server.setting.workbench(id))
-}
 
 test "a setter starts a trail, which only she has in her list" with test_tabs {
   play(() => {
@@ -35,8 +26,8 @@ test "a setter starts a trail, which only she has in her list" with test_tabs {
 test "nobody sets more than 50 trails" {
   play(() => {
     ann = joined("ann")
-    for _ in 0..50 { _ = ann.send(Server.setting.create(harbor)) }
-    expect ann.send(Server.setting.create(harbor)) fails e
+    for _ in 0..50 { _ = ann.send(Server.setting.create(harbor_cover)) }
+    expect ann.send(Server.setting.create(harbor_cover)) fails e
       and e.message == "You can set up to 50 trails."
   })
 }
@@ -44,7 +35,7 @@ test "nobody sets more than 50 trails" {
 test "a setter renames a draft, and then deletes it" with test_tabs {
   play(() => {
     ann = joined("ann")
-    tab = ann.open_tab("/set/{ann.send(Server.setting.create(harbor))}")
+    tab = ann.open_tab("/set/{ann.send(Server.setting.create(harbor_cover))}")
     tab.click("Cover")
     tab.type("Title", "Harbor Nights")
     tab.click("Save cover")

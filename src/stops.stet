@@ -2,7 +2,6 @@
 import calls { Edit, Seen }
 import server/backend { Tx, User }
 import ../share/course { Course, Directions, Name, Stop }
-import ../share/grid { Grid, GridText }
 import ../share/details { StopDetails }
 import ./access
 import ./state { State, Status }

@@ -4,7 +4,8 @@ import test_tabs { BrowserTab, css, open_blank_tab, open_tab }
 import server/scenarios { TestClient, kill, start, wait }
 import ../share/formula { Number }
 import ./account { joined, sign_in_by_form, signed_in }
-import ./fixtures { Harbor, published_example }
+import ./fixtures/example_trail { published_example }
+import ./fixtures/test_trail { TestTrail }
 import ./main { play }
 import ./notebook { at, note }
 import ./seeking
@@ -19,12 +20,12 @@ pub fn fields(tab: BrowserTab) -> List<Text> {
 // The letters of the clues whose notes are marked as unsaved.
 pub fn marked(tab: BrowserTab) -> List<Text> { tab.texts(css(".clue:has(.unsaved) .letter")) }
 
-pub fn saved(trail: Harbor, seeker: TestClient) -> List<Text> {
+pub fn saved(trail: TestTrail, seeker: TestClient) -> List<Text> {
   notes = seeker.send(Server.seeking.outing(trail.id)).progress?.notes else panic("they've started")
   notes.map(it => "{it.letter} = {it.number}")
 }
 
-fn note_both_offline(trail: Harbor, seeker: TestClient) -> BrowserTab {
+fn note_both_offline(trail: TestTrail, seeker: TestClient) -> BrowserTab {
   tab = seeker.open_tab("/trails/{trail.id}")
   tab.set_network(:offline)
   note(tab, "A", "1887")
@@ -252,7 +253,7 @@ fn play_rounds(rounds: [Round]) {
   })
 }
 
-fn saved_text(trail: Harbor, seeker: TestClient, field: Field) -> Text {
+fn saved_text(trail: TestTrail, seeker: TestClient, field: Field) -> Text {
   saved(trail, seeker).filter_map(it => it.strip_prefix("{field.letter} = ")).join("")
 }
 
@@ -363,8 +364,8 @@ test "a note whose clue has been removed is shown until he dismisses it, and hol
     trail = published_example(joined("ann"))
     bo = trail.seeker("bo")
     tab = note_both_offline(trail, bo)
-    trail.lose(trail.bell)
-    trail.remove(trail.bell)
+    trail.lose("Fog bell")
+    trail.remove("Fog bell")
     trail.publish()
     tab.set_network(:ok)
     wait(5s)
@@ -388,7 +389,7 @@ test "a repair's age keeps up with the clock, and its date only shows once it's 
   play(() => {
     trail = published_example(joined("ann"))
     bo = trail.seeker("bo")
-    trail.set_formula(trail.chapel, "A × 218 + 1011")
+    trail.set_formula("chapel", "A × 218 + 1011")
     trail.publish()
     tab = bo.open_tab("/trails/{trail.id}")
     expect tab.attribute(css("time"), "title") is none and tab.texts(css("time")) == ["now"]
