@@ -4,11 +4,12 @@ import test_tabs { BrowserTab, css }
 import server/scenarios { TestClient, kill, start, wait }
 import ../share/formula { Number }
 import ./account { joined }
-import ./fixtures/example_trail { Walkers, published_example, underway }
+import ./fixtures/example_trail { Walkers, draft_b_as_13, published_example, underway }
 import ./fixtures/harbor { Harbor, drafted_harbor }
+import ./fixtures/note_fields { beside_b, in_sum, note, warnings }
 import ./fixtures/test_trail { TestTrail, plaque_of }
 import ./main { play }
-import ./notebook { beside_b, draft_b_as_13, in_sum, note, warnings }
+import ./notebook
 import ./plaques
 import ./publishing
 import ./seeking
@@ -220,8 +221,7 @@ test "a closed stop's sums go at once, and its notes stay" {
     di.send(Server.notebook.write(trail.id, "F", 1794))
     trail.close("ropewalk")
     expect sums_sent(trail, di) == "A 24, B 3, C 13, D 7"
-    notes = di.send(Server.seeking.outing(trail.id)).progress?.notes else []
-    expect notes.map(it => (it.letter, Int(it.number))) == [("F", 1794)]
+    expect trail.saved_notes(di) == ["F = 1794"]
 
     trail.reopen("ropewalk")
     expect sums_sent(trail, di) == "A 24, B 3, C 13, D 7"

@@ -10,27 +10,14 @@ import ./fixtures/example_trail {
 import ./fixtures/harbor { drafted_harbor }
 import ./fixtures/test_trail { TestTrail, place }
 import ./formulas
-import ./listing { Listing }
 import ./main { play }
 import ./notebook
 import ./publishing
 import ./reports
-import ./seeking { ahead_of }
+import ./seeking
 import ./stops
 
 with scenarios
-
-fn cover_for(trail: TestTrail, person: TestClient) -> Listing {
-  person.send(Server.seeking.outing(trail.id)).trail
-}
-
-// Their progress, their notices and what's ahead of them.
-pub fn state_of(trail: TestTrail, seeker: TestClient) -> Text {
-  (cover, heading) = (cover_for(trail, seeker), trail.route_of(seeker).heading)
-  changed = if heading?.has_changed == true { ", changed" } else { "" }
-  back = if heading?.is_back == true { ", back" } else { "" }
-  "{cover.reached} of {cover.total}{changed}{back}: {ahead_of(trail, seeker)}"
-}
 
 fn names_for(trail: TestTrail, seeker: TestClient) -> List<Text> {
   trail.route_of(seeker).stops.map(stop => stop.name)
@@ -52,8 +39,9 @@ test "closing a stop takes effect at once, and outlasts a discard" {
     if each(false, true) { trail.discard() }
 
     expect trail.live_formulas() == ["", "", to_customs, to_beacon]
-    expect trail.workbench().course.stops[1].is_closed and cover_for(trail, trail.setter).stops == 4
-    expect [bo, cy, di, ed].map(it => state_of(trail, it)) == [
+    expect trail.workbench().course.stops[1].is_closed
+      and trail.listing_for(trail.setter).stops == 4
+    expect [bo, cy, di, ed].map(it => trail.state_of(it)) == [
       "1 of 4, changed: awaiting repair",
       "2 of 5: awaiting repair",
       "3 of 5: {to_customs}",
@@ -63,12 +51,12 @@ test "closing a stop takes effect at once, and outlasts a discard" {
     chapel: List<Text> = ["hapel", "412377", "Net Lane", "Sundial", "motto"]
     expect not is_sent(trail, bo, chapel) and chapel.all(word => is_sent(trail, cy, [word]))
     expect trail.route_of(cy).stops.map(stop => stop.is_closed) == [false, true]
-    expect cy.send(Server.seeking.outing(trail.id)).progress?.notes.map(it => it.letter) == ["C"]
+    expect trail.saved_notes(cy) == ["C = 1921"]
 
     expect trail.try_number(bo, "412377") == :wrong(4)
-    expect state_of(trail, bo) == "1 of 4, changed: awaiting repair"
+    expect trail.state_of(bo) == "1 of 4, changed: awaiting repair"
     expect trail.try_number(bo, "410381") == :unlocked
-    expect state_of(trail, bo) == "2 of 4: {to_customs}" and not is_sent(trail, bo, chapel)
+    expect trail.state_of(bo) == "2 of 4: {to_customs}" and not is_sent(trail, bo, chapel)
     expect names_for(trail, bo) == ["Old Quay", "The Ropewalk"]
   })
 }
@@ -87,8 +75,8 @@ test "a repair can't use a closed stop's clues, or show its answers" {
 
     trail.set_formula("ropewalk", past_chapel)
     trail.publish()
-    expect state_of(trail, bo) == "1 of 4, changed: {past_chapel}"
-    expect state_of(trail, cy) == "2 of 5: {past_chapel}"
+    expect trail.state_of(bo) == "1 of 4, changed: {past_chapel}"
+    expect trail.state_of(cy) == "2 of 5: {past_chapel}"
   })
 }
 
@@ -101,17 +89,17 @@ test "a stop reopens when that's published, and someone who has passed it goes o
     expect trail.try_number(bo, "410381") == :unlocked
     trail.reopen("chapel")
     flo = trail.seeker("flo")
-    expect state_of(trail, flo) == "1 of 4: {past_chapel}"
+    expect trail.state_of(flo) == "1 of 4: {past_chapel}"
 
     trail.publish()
-    expect state_of(trail, trail.seeker("gus")) == "1 of 5: {to_chapel}"
-    expect state_of(trail, flo) == "1 of 5, changed: {to_chapel}"
-    expect state_of(trail, bo) == "2 of 4: {to_customs}"
+    expect trail.state_of(trail.seeker("gus")) == "1 of 5: {to_chapel}"
+    expect trail.state_of(flo) == "1 of 5, changed: {to_chapel}"
+    expect trail.state_of(bo) == "2 of 4: {to_customs}"
     expect bo.send(Server.notebook.write(trail.id, "C", 1921)) fails e and e.kind is :not_found
     expect bo.send(Server.reports.send(trail.id, "Sundial")) fails e and e.kind is :not_found
 
     for number in ["414383", "418380"] { expect trail.try_number(bo, number) == :unlocked }
-    expect state_of(trail, bo) == "4 of 4: finished" and cover_for(trail, bo).finishers == 2
+    expect trail.state_of(bo) == "4 of 4: finished" and trail.listing_for(bo).finishers == 2
   })
 }
 
@@ -132,7 +120,7 @@ test "a discard undoes a reopening, and a reopened stop needs a right formula" {
     trail.publish()
 
     // That's the stop that Bo was given at the start, so his notice has gone.
-    expect state_of(trail, bo) == "1 of 5: A × 218 + 1011"
+    expect trail.state_of(bo) == "1 of 5: A × 218 + 1011"
     expect trail.live_formulas() == ["A × 218 + 1011", to_ropewalk, to_customs, to_beacon]
   })
 }
@@ -145,7 +133,7 @@ test "editing a closed stop doesn't reopen it" {
     fenced = StopDetails { ..was, directions: "It's fenced off until May." }
     _ = trail.setter.send(Server.stops.change(trail.id, "chapel", Edit.of(was, fenced)))
     trail.publish()
-    expect state_of(trail, trail.seeker("bo")) == "1 of 4: awaiting repair"
+    expect trail.state_of(trail.seeker("bo")) == "1 of 4: awaiting repair"
   })
 }
 
@@ -181,8 +169,8 @@ test "only its setter can close or reopen a stop, and only one that's in the mid
     for middle in ["chapel", "ropewalk", "customs"] { trail.close(middle) }
     expect bo.send(Server.publishing.reopen_stop(trail.id, "chapel")) fails e
       and e.kind is :not_found
-    expect cover_for(trail, bo).stops == 2
-    expect [bo, cy, di].map(it => state_of(trail, it)) == [
+    expect trail.listing_for(bo).stops == 2
+    expect [bo, cy, di].map(it => trail.state_of(it)) == [
       "1 of 2, changed: awaiting repair",
       "2 of 3, changed: awaiting repair",
       "3 of 4, changed: awaiting repair",
@@ -190,7 +178,7 @@ test "only its setter can close or reopen a stop, and only one that's in the mid
 
     trail.set_formula("beacon", "A × 221 + 1353")
     trail.publish()
-    expect [bo, cy, di].all(it => ahead_of(trail, it) == "A × 221 + 1353")
+    expect [bo, cy, di].all(it => trail.ahead_of(it) == "A × 221 + 1353")
 
     draft = drafted_harbor(trail.setter)
     expect draft.trail.close(draft.chapel) fails e and e.message == "Publish this trail first."
@@ -206,12 +194,12 @@ test "a new stop is next for those who haven't passed it, and hidden from those 
     expect trail.publish() fails e
       and e.message == "Stop 2, Fish Market, needs a formula that works."
     trail.set_formula(market, to_market)
-    expect state_of(trail, bo) == "1 of 5: {to_chapel}"
+    expect trail.state_of(bo) == "1 of 5: {to_chapel}"
 
     trail.publish()
-    cover = cover_for(trail, trail.setter)
+    cover = trail.listing_for(trail.setter)
     expect cover.stops == 6 and cover.finishers == 1
-    expect [bo, cy, di, ed].map(it => state_of(trail, it)) == [
+    expect [bo, cy, di, ed].map(it => trail.state_of(it)) == [
       "1 of 6, changed: {to_market}",
       "2 of 5: {to_ropewalk}",
       "3 of 5: {to_customs}",
@@ -223,11 +211,11 @@ test "a new stop is next for those who haven't passed it, and hidden from those 
     expect trail.route_of(bo).ahead is :puzzle(puzzle) and puzzle.repair is none
     expect trail.try_number(cy, "411376") == :wrong(4)
     expect trail.try_number(bo, "411376") == :unlocked
-    expect state_of(trail, bo) == "2 of 6: {to_chapel}" and is_sent(trail, bo, secrets)
+    expect trail.state_of(bo) == "2 of 6: {to_chapel}" and is_sent(trail, bo, secrets)
 
     // He now has as many stops as Ed finished with.
     for number in ["412377", "410381", "414383"] { _ = trail.try_number(bo, number) }
-    expect state_of(trail, bo) == "5 of 6: {to_beacon}" and cover_for(trail, bo).finishers == 1
+    expect trail.state_of(bo) == "5 of 6: {to_beacon}" and trail.listing_for(bo).finishers == 1
   })
 }
 
@@ -239,20 +227,20 @@ test "a formula that needs a missed stop's clue sends a seeker back, when they c
     trail.publish()
     kill()
     start([])
-    expect [cy, di, ed].map(it => state_of(trail, it))
+    expect [cy, di, ed].map(it => trail.state_of(it))
       == ["2 of 5: {to_ropewalk}", "3 of 5, changed, back: {to_market}", "5 of 5: finished"]
     expect not is_sent(trail, di, ["Fish", "411376", "scales", "stamped"])
 
     expect trail.try_number(di, "414383") == :wrong(4)
     expect trail.try_number(di, "411376") == :unlocked
-    expect state_of(trail, di) == "4 of 6: {customs_by_market}"
+    expect trail.state_of(di) == "4 of 6: {customs_by_market}"
     expect trail.try_number(di, "414383") == :unlocked
     expect names_for(trail, di)
       == ["Old Quay", "Sailors' Chapel", "The Ropewalk", "Fish Market", "Customs House"]
 
     // Cy is given the way back as she unlocks the Ropewalk, so for her that's no change.
     expect trail.try_number(cy, "410381") == :unlocked
-    expect state_of(trail, cy) == "3 of 5, back: {to_market}"
+    expect trail.state_of(cy) == "3 of 5, back: {to_market}"
   })
 }
 
@@ -266,11 +254,11 @@ test "publishing is refused if it would take a seeker from a formula to a wait" 
     expect trail.publish() fails e
       and e.message
         == "Stop 2, Fish Market, needs a formula that works, or a seeker who has one now would be left waiting."
-    expect state_of(trail, cy) == "2 of 5: {to_ropewalk}"
+    expect trail.state_of(cy) == "2 of 5: {to_ropewalk}"
 
     trail.set_formula(market, "B × 34281 + 4")
     trail.publish()
-    expect [bo, cy, di].map(it => state_of(trail, it)) == [
+    expect [bo, cy, di].map(it => trail.state_of(it)) == [
       "1 of 6, changed: B × 34281 + 4",
       "2 of 5, changed, back: B × 34281 + 4",
       "3 of 5: awaiting repair",
@@ -285,8 +273,8 @@ test "it isn't refused for a seeker who is waiting already, or who would only wa
     trail.lose("Fog bell")
     trail.set_formula("customs", customs_by_market)
     trail.publish()
-    expect state_of(trail, cy) == "2 of 5: {to_ropewalk}"
-    expect state_of(trail, di) == "3 of 5, changed, back: awaiting repair"
+    expect trail.state_of(cy) == "2 of 5: {to_ropewalk}"
+    expect trail.state_of(di) == "3 of 5, changed, back: awaiting repair"
     expect trail.try_number(di, "411376") == :unlocked
   })
 }

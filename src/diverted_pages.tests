@@ -9,7 +9,6 @@ import ./fixtures/example_trail {
 import ./formulas
 import ./main { play }
 import ./notebook
-import ./seeking { ahead_of }
 
 with scenarios, test_tabs
 
@@ -101,7 +100,7 @@ test "she closes a stop, repairs the way round it, and reopens it" {
     expect tab.is_visible(
       "Seekers will go round it at once. 1 formula will be withdrawn, and you'll be offered repairs."
     )
-    expect ahead_of(trail, bo) == to_chapel
+    expect trail.ahead_of(bo) == to_chapel
     tab.click("Close stop")
     expect tab.texts(css(".closed h2")) == ["Sailors' Chapel"]
       and tab.texts(css(".closed .pin")) == ["2"]
@@ -119,15 +118,15 @@ test "she closes a stop, repairs the way round it, and reopens it" {
     tab.click("Publish repair")
     expect tab.count(css(".still-waiting")) == 0
     tab.click("Publish now")
-    expect tab.is_visible("Seekers have the latest version.") and ahead_of(trail, bo) == past_chapel
+    expect tab.is_visible("Seekers have the latest version.") and trail.ahead_of(bo) == past_chapel
 
     tab.click("Reopen Sailors' Chapel")
     expect tab.texts(css(".stop-mark")) == ["Reopens when you publish"]
-    expect tab.texts(css(".unpublished .pin")) == ["2"] and ahead_of(trail, bo) == past_chapel
+    expect tab.texts(css(".unpublished .pin")) == ["2"] and trail.ahead_of(bo) == past_chapel
     tab.click("Publish")
     expect tab.texts(css(".route-changes li")) == ["Reopens Sailors' Chapel"]
     tab.click("Publish now")
-    expect tab.count(css(".stop-mark")) == 0 and ahead_of(trail, bo) == to_chapel
+    expect tab.count(css(".stop-mark")) == 0 and trail.ahead_of(bo) == to_chapel
   })
 }
 

@@ -4,19 +4,12 @@ import test_tabs { css }
 import server/scenarios { wait }
 import ../share/details { PlaqueDetails }
 import ./account { joined }
-import ./fixtures/example_trail { published_example }
-import ./fixtures/test_trail { TestTrail }
+import ./fixtures/example_trail { publish_b_as_13, published_example }
+import ./fixtures/note_fields { beside_b, fields, in_sum, marked, note, restore_signal, warnings }
 import ./main { play }
-import ./notebook { beside_b, draft_b_as_13, in_sum, note, warnings }
 import ./plaques
-import ./weak_signal { fields, marked, restore_signal, saved }
 
 with scenarios
-
-fn publish_b_as_13(trail: TestTrail) {
-  draft_b_as_13(trail)
-  trail.publish()
-}
 
 test "a note from a page that hadn't heard of a new answer gets the warning" with test_tabs {
   set_time_limit(2m)
@@ -35,7 +28,7 @@ test "a note from a page that hadn't heard of a new answer gets the warning" wit
     restore_signal("bo")
     if is_reloaded { tab = bo.open_tab("/trails/{trail.id}") }
     wait(10s)
-    expect saved(trail, bo) == ["A = 1887", "B = 12"] and warnings(tab) == [beside_b, in_sum]
+    expect trail.saved_notes(bo) == ["A = 1887", "B = 12"] and warnings(tab) == [beside_b, in_sum]
     expect tab.texts(css(".working")) == ["From your notes: 1887 × 218 + 12 × 77 + 10 = 412300"]
   })
 }

@@ -8,7 +8,7 @@ import ./fixtures/example_trail { publish_market, published_example }
 import ./fixtures/harbor { Harbor, drafted_harbor, published_harbor }
 import ./main { play }
 import ./publishing
-import ./seeking { ahead_of }
+import ./seeking
 
 with scenarios
 
@@ -27,7 +27,7 @@ test "a plaque goes just as a repair that uses it is published, and as a seeker 
         else => bo.post_call(Server.seeking.try_number(trail.id, 1, "412377"))
       })
 
-      expect trail.route_of(bo).stops.size == 2 and ahead_of(trail, bo) == "awaiting repair"
+      expect trail.route_of(bo).stops.size == 2 and trail.ahead_of(bo) == "awaiting repair"
     })
   })
 }
@@ -129,9 +129,9 @@ test "a restart in the middle of a repair loses neither the repair nor anyone's 
     trail.set_formula(beacon, "A * 220 + 241")
     kill()
     start([])
-    expect ahead_of(trail, bo) == "awaiting repair"
+    expect trail.ahead_of(bo) == "awaiting repair"
     trail.publish()
-    expect ahead_of(trail, bo) == "A × 220 + 241"
+    expect trail.ahead_of(bo) == "A × 220 + 241"
   })
 }
 

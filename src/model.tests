@@ -6,7 +6,6 @@ import server/scenarios { TestClient, kill, start }
 import ../share/details { PlaqueDetails, StopDetails, formula_text }
 import ../share/formula { Number }
 import ./account { joined }
-import ./diversions { state_of }
 import ./fixtures/harbor { Harbor, published_harbor }
 import ./fixtures/test_trail { TestTrail, plaque_of }
 import ./formulas
@@ -15,7 +14,6 @@ import ./notebook { AsTyped }
 import ./plaques
 import ./publishing
 import ./seekers
-import ./seeking
 import ./stops
 
 with scenarios
@@ -453,7 +451,7 @@ fn type_note(
     :blank => none
   }
 
-  progress = client.send(Server.seeking.outing(trail.id)).progress else panic("they've started")
+  progress = trail.progress_of(client)
   latest = (model.notes + model.unsent).map(it => it.typed.at).max() else Clock.now()
   typed = AsTyped { at: latest + 1s, question: "What?", stamp: progress.stamps[clue.letter] }
   ModelNote { seeker, letter: clue.letter, number, typed }
@@ -475,7 +473,7 @@ fn send_note(edit model: Model, trail: TestTrail, client: TestClient, noted: Mod
 
 // A note of a clue that has been removed is no longer shown, so it has no warning.
 fn compare_notes(model: Model, trail: TestTrail, client: TestClient, seeker: Seeker) {
-  notes = client.send(Server.seeking.outing(trail.id)).progress?.notes else panic("they've started")
+  notes = trail.progress_of(client).notes
   own = model.notes
     .filter(it => it.seeker == seeker and it.number is not none)
     .sorted_by(it => it.letter)
@@ -498,7 +496,7 @@ fn compare(shown: ModelCourse, walk: ModelWalk, trail: TestTrail, seeker: TestCl
   changed = if next?.place != walk.given { ", changed" } else { "" }
   back = if shown.is_going_back(reached) { ", back" } else { "" }
   ahead = if next is some(stop) { stop.formula else "awaiting repair" } else { "finished" }
-  expect state_of(trail, seeker) == "{reached.size} of {total}{changed}{back}: {ahead}"
+  expect trail.state_of(seeker) == "{reached.size} of {total}{changed}{back}: {ahead}"
 }
 
 fn compare_sums(model: Model, walk: ModelWalk, trail: TestTrail, seeker: TestClient) {
@@ -513,7 +511,7 @@ fn compare_sums(model: Model, walk: ModelWalk, trail: TestTrail, seeker: TestCli
 }
 
 fn compare_cover(model: Model, trail: TestTrail) {
-  cover = trail.setter.send(Server.seeking.outing(trail.id)).trail
+  cover = trail.listing_for(trail.setter)
   expect cover.stops == model.shown.stops.count(stop => not stop.is_closed)
   expect cover.finishers == model.walks.count(walk => walk.reached.has(:beacon))
 }

@@ -4,20 +4,16 @@ import test_tabs { BrowserTab, css }
 import server/scenarios { TestClient, kill, start, wait }
 import ../share/details { PlaqueDetails, StopDetails }
 import ./account { joined }
-import ./fixtures/example_trail { published_example }
+import ./fixtures/example_trail { draft_b_as_13, publish_b_as_13, published_example }
 import ./fixtures/harbor { Harbor, published_harbor }
-import ./fixtures/test_trail { TestTrail }
+import ./fixtures/note_fields { beside_b, in_sum, note, warnings }
+import ./fixtures/test_trail { typed_at }
 import ./main { play }
 import ./plaques
 import ./seeking { Outing }
 import ./stops
 
 with scenarios
-
-pub fn note(tab: BrowserTab, letter: Str, number: Str) {
-  tab.type("Your number for {letter}", number)
-  tab.press("enter")
-}
 
 test "notes are worked into the formula, right or wrong, and last through a repair" with test_tabs {
   play(() => {
@@ -79,16 +75,6 @@ test "a seeker is warned if a question has changed since they noted it" with tes
   })
 }
 
-pub const beside_b = "Clue B has changed since you noted it. Read it again."
-pub const in_sum = "This uses clue B, which has changed since you noted it. Read it again."
-
-pub fn warnings(tab: BrowserTab) -> List<Text> { tab.texts(css(".changed-clue")) }
-
-pub fn draft_b_as_13(trail: TestTrail) {
-  trail.set_first_answer("Lifeboat bench", 13)
-  trail.set_formula("chapel", "A × 218 + B × 77 + 10")
-}
-
 test "everyone who noted a clue is warned once its new answer is published" with test_tabs {
   play(() => {
     trail = published_example(joined("ann"))
@@ -124,8 +110,7 @@ test "a warning goes when the clue is noted again, or the same number is confirm
     note(bo, "A", "1887")
     note(bo, "B", "12")
     note(cy, "B", "13")
-    draft_b_as_13(trail)
-    trail.publish()
+    publish_b_as_13(trail)
     wait(5s)
     note(bo, "B", "13")
     cy.click("It's still 13, for B")
@@ -151,8 +136,7 @@ test "confirming straight after typing a new number doesn't put the old one back
     trail = published_example(joined("ann"))
     tab = trail.seeker("bo").open_tab("/trails/{trail.id}")
     note(tab, "B", "12")
-    draft_b_as_13(trail)
-    trail.publish()
+    publish_b_as_13(trail)
     tab.reload()
     tab.set_network(:late_request(2s))
     tab.type("Your number for B", "13")
@@ -186,8 +170,7 @@ test "a seeker can't tell how often an answer has changed, or that it has change
     bo.send(Server.notebook.write(trail.id, "B", 12))
     outing = Server.seeking.outing(trail.id)
     with_no_note = cy.send(outing)
-    draft_b_as_13(trail)
-    trail.publish()
+    publish_b_as_13(trail)
     warned = bo.send(outing)
     expect warned.progress?.notes.map(it => it.is_stale) == [true]
 
@@ -213,41 +196,31 @@ test "a page from an earlier release gets the warning for a changed clue, and is
   play(() => {
     trail = published_example(joined("ann"))
     bo = trail.seeker("bo")
-    draft_b_as_13(trail)
-    trail.publish()
+    publish_b_as_13(trail)
     bo.send(Server.notebook.write(trail.id, "A", 1887))
     bo.send(Server.notebook.write(trail.id, "B", 13))
-    expect bo.send(Server.seeking.outing(trail.id)).progress?.notes.map(it => it.is_stale)
-      == [false, true]
+    expect trail.progress_of(bo).notes.map(it => it.is_stale) == [false, true]
     expect bo.send(Server.notebook.write(trail.id, "B", 13)) fails e
       and e.message == "Reload this page to confirm that note."
   })
-}
-
-// For a clue whose answer has never changed.
-pub fn at(time: Moment) -> AsTyped { AsTyped { at: time, question: "Year cast", stamp: "" } }
-
-fn number_for_a(trail: TestTrail, seeker: TestClient) -> Number? {
-  notes = seeker.send(Server.seeking.outing(trail.id)).progress?.notes else panic("they've started")
-  notes.first()?.number
 }
 
 test "the note that was typed last is kept, and an earlier one that differs is refused" {
   play(() => {
     trail = published_harbor(joined("ann")).trail
     (bo, now, later) = (trail.seeker("bo"), Clock.now(), each(some(Number(1887)), none))
-    bo.send(Server.notebook.write(trail.id, "A", 1837, at(now)))
-    bo.send(Server.notebook.write(trail.id, "A", later, at(now + 1ms)))
-    expect bo.send(Server.notebook.write(trail.id, "A", 1837, at(now))) fails e
+    bo.send(Server.notebook.write(trail.id, "A", 1837, typed_at(now)))
+    bo.send(Server.notebook.write(trail.id, "A", later, typed_at(now + 1ms)))
+    expect bo.send(Server.notebook.write(trail.id, "A", 1837, typed_at(now))) fails e
       and e.message == "A later change to that note has been kept."
-    bo.send(Server.notebook.write(trail.id, "A", later, at(now - 1h)))
-    expect number_for_a(trail, bo) == later
-    expect bo.send(Server.seeking.outing(trail.id)).progress?.last_typed == now + 1ms
+    bo.send(Server.notebook.write(trail.id, "A", later, typed_at(now - 1h)))
+    expect trail.progress_of(bo).notes.first()?.number == later
+    expect trail.progress_of(bo).last_typed == now + 1ms
 
     // Another clue's time doesn't matter, and nor does a page that gives none.
-    bo.send(Server.notebook.write(trail.id, "B", 12, at(now - 1h)))
+    bo.send(Server.notebook.write(trail.id, "B", 12, typed_at(now - 1h)))
     bo.send(Server.notebook.write(trail.id, "A", 1900))
-    expect number_for_a(trail, bo) == 1900
+    expect trail.saved_notes(bo) == ["A = 1900", "B = 12"]
   })
 }
 
@@ -258,10 +231,10 @@ test "of several notes of one clue that arrive at once, the one that was typed l
       trail = published_harbor(joined("ann")).trail
       (bo, now) = (trail.seeker("bo"), Clock.now())
       _ = tasks.map_index(4, i => {
-        bo.post_call(Server.notebook.write(trail.id, "A", Number(1880 + i), at(now - 1s * i)))
+        bo.post_call(Server.notebook.write(trail.id, "A", Number(1880 + i), typed_at(now - 1s * i)))
       })
 
-      expect number_for_a(trail, bo) == 1880
+      expect trail.saved_notes(bo) == ["A = 1880"]
     })
   })
 }

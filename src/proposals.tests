@@ -1,4 +1,5 @@
-import ../share/course { Plaque, formula_from, plaque_with, stop_with, three_stops }
+import ../share/course { Plaque }
+import ../share/plain_courses { formula_from, plaque_with, stop_with, three_stops }
 import ../share/faults
 import ../share/formula { Number }
 

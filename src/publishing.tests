@@ -1,6 +1,6 @@
 import test_tabs { css, role }
 import server/scenarios { kill, start, wait }
-import ../share/course { formula_from, three_stops }
+import ../share/plain_courses { formula_from, three_stops }
 import ../share/details { formula_text }
 import ./account { joined }
 import ./fixtures/example_trail { published_example, to_chapel, without_sundial }
@@ -10,7 +10,6 @@ import ./fixtures/harbor {
 import ./fixtures/test_trail { TestTrail, place, plaque_of }
 import ./formulas
 import ./main { play }
-import ./seeking { ahead_of }
 import ./setting
 import ./stops
 
@@ -106,7 +105,7 @@ test "one repair is published while other stops have none, and their seekers go 
     expect trail.route_of(cy).ahead is :puzzle(puzzle)
       and puzzle.formula.text() == without_sundial
       and puzzle.repair?.message == "The sundial has gone."
-    expect ahead_of(trail, bo) == "awaiting repair"
+    expect trail.ahead_of(bo) == "awaiting repair"
     expect trail.try_number(bo, "412377") == :unlocked
     expect trail.setter.send(Server.setting.mine()).map(it => it.withdrawn) == [2]
   })
@@ -134,7 +133,7 @@ test "a stop that's left waiting keeps its broken formula, through a discard too
 
     trail.set_formula("chapel", "A × 218 + 1011")
     trail.publish()
-    expect ahead_of(trail, bo) == "A × 218 + 1011"
+    expect trail.ahead_of(bo) == "A × 218 + 1011"
   })
 }
 

@@ -3,7 +3,6 @@ import server/scenarios
 import ./account { joined }
 import ./fixtures/harbor { Harbor, published_harbor }
 import ./main { play }
-import ./seeking { ahead_of }
 
 with scenarios
 
@@ -19,7 +18,7 @@ test "a seeker reports two plaques, and the setter decides on each" with test_ta
 
     expect phone.texts(css(".plaque .badge")) == ["Reported", "Reported"]
     expect trail.seeker("cy").open_tab("/trails/{trail.id}").count(css(".plaque .badge")) == 0
-    expect ahead_of(trail, bo) == "A × 218 + B × 84 + 3"
+    expect trail.ahead_of(bo) == "A × 218 + B × 84 + 3"
 
     tab = trail.setter.open_tab("/set")
     expect tab.is_visible("2 plaques reported")
@@ -28,7 +27,7 @@ test "a seeker reports two plaques, and the setter decides on each" with test_ta
     expect tab.texts(css(".report p")) == ["bo couldn't find Bench at Old Quay."]
     tab.click(css(".report button", text: "Mark as gone"))
     tab.click("Yes, it's gone")
-    expect tab.count(css(".report")) == 0 and ahead_of(trail, bo) == "awaiting repair"
+    expect tab.count(css(".report")) == 0 and trail.ahead_of(bo) == "awaiting repair"
   })
 }
 

@@ -1,26 +1,18 @@
 import test_tabs { css }
 import server/scenarios { TestClient, anonymous, becomes_true, wait }
 import ./account { joined }
+import ./fixtures/example_trail { published_example }
 import ./fixtures/harbor { Harbor, drafted_harbor, published_harbor }
-import ./fixtures/test_trail { TestTrail }
 import ./main { play }
 import ./publishing
 
 with scenarios
 
-pub fn ahead_of(trail: TestTrail, seeker: TestClient) -> Text {
-  match trail.route_of(seeker).ahead {
-    :puzzle(puzzle) => puzzle.formula.text()
-    :awaiting_repair => "awaiting repair"
-    :finished => "finished"
-  }
-}
-
 test "only the next stop's own number unlocks it" {
   play(() => {
     trail = published_harbor(joined("ann")).trail
     bo = trail.seeker("bo")
-    expect ahead_of(trail, bo) == "A × 218 + B × 84 + 3"
+    expect trail.ahead_of(bo) == "A × 218 + B × 84 + 3"
     expect trail.try_number(bo, "409375") == :wrong(4)
     expect trail.try_number(bo, "415381") == :wrong(3)
     expect bo.send(Server.seeking.try_number(trail.id, 2, "415381")) fails e
@@ -30,7 +22,7 @@ test "only the next stop's own number unlocks it" {
     expect trail.try_number(bo, "412 377") == :unlocked
     expect trail.try_number(bo, "412 377") == :wrong(4)
     expect trail.try_number(bo, "415381") == :unlocked
-    expect ahead_of(trail, bo) == "finished"
+    expect trail.ahead_of(bo) == "finished"
     expect trail.try_number(bo, "415381") fails e
       and e.message == "You've already finished this trail."
   })
@@ -58,10 +50,10 @@ test "a repair leaves every seeker where they were" {
     trail.lose(bell)
     trail.set_formula(chapel, "B * 34364 + 9")
     trail.set_formula(beacon, "C * 216 + 445")
-    expect seekers.map(it => ahead_of(trail, it))
+    expect seekers.map(it => trail.ahead_of(it))
       == ["awaiting repair", "awaiting repair", "finished"]
     trail.publish()
-    expect seekers.map(it => ahead_of(trail, it)) == ["B × 34364 + 9", "C × 216 + 445", "finished"]
+    expect seekers.map(it => trail.ahead_of(it)) == ["B × 34364 + 9", "C × 216 + 445", "finished"]
     expect seekers.map(it => trail.route_of(it).stops.size) == [1, 2, 3]
   })
 }
@@ -158,5 +150,21 @@ test "an open page shows a repair once it's published, and a later seeker isn't 
     expect becomes_true(15s, () => tab.texts(css(".formula")) == ["A × 218 + 1011"])
     expect tab.is_visible("“The bench was washed away.”") and tab.count(css(".repair-notice")) == 1
     expect trail.seeker("cy").open_tab("/trails/{trail.id}").count(css(".repair-notice")) == 0
+  })
+}
+
+test "a repair's age keeps up with the clock, and its date only shows once it's pointed at"
+    with test_tabs {
+  play(() => {
+    trail = published_example(joined("ann"))
+    bo = trail.seeker("bo")
+    trail.set_formula("chapel", "A × 218 + 1011")
+    trail.publish()
+    tab = bo.open_tab("/trails/{trail.id}")
+    expect tab.attribute(css("time"), "title") is none and tab.texts(css("time")) == ["now"]
+    wait(190s)
+    expect tab.texts(css("time")) == ["3 minutes ago"]
+    tab.hover(css("time"))
+    expect tab.attribute(css("time"), "title")?.starts_with("Mar 1, 2027, 9:00") == true
   })
 }

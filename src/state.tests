@@ -1,6 +1,7 @@
 // These tests break each rule on purpose. The mutations never do, so nothing else would notice if a
 // rule were weakened or removed.
-import ../share/course { Clue, formula_from, plaque_with, stop_with, three_stops }
+import ../share/course { Clue }
+import ../share/plain_courses { formula_from, plaque_with, stop_with, three_stops }
 
 // Returns whether the rules let `user_id` make this edit, starting from a State in which Ann has
 // published one trail, and Bo has reached its second stop and reported a plaque.

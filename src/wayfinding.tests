@@ -1,4 +1,4 @@
-import ../share/course { formula_from, plaque_with, stop_with }
+import ../share/plain_courses { formula_from, plaque_with, stop_with }
 
 const clue_letters = ["A", "B", "C", "D", "E", "F"]
 

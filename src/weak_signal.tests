@@ -5,25 +5,12 @@ import server/scenarios { TestClient, kill, start, wait }
 import ../share/formula { Number }
 import ./account { joined, sign_in_by_form, signed_in }
 import ./fixtures/example_trail { published_example }
-import ./fixtures/test_trail { TestTrail }
+import ./fixtures/note_fields { fields, marked, note, refused, restore_signal }
+import ./fixtures/test_trail { TestTrail, typed_at }
 import ./main { play }
-import ./notebook { at, note }
-import ./seeking
+import ./notebook
 
 with scenarios
-
-// What's in the fields for A and B.
-pub fn fields(tab: BrowserTab) -> List<Text> {
-  ["A", "B"].map(letter => tab.value("Your number for {letter}"))
-}
-
-// The letters of the clues whose notes are marked as unsaved.
-pub fn marked(tab: BrowserTab) -> List<Text> { tab.texts(css(".clue:has(.unsaved) .letter")) }
-
-pub fn saved(trail: TestTrail, seeker: TestClient) -> List<Text> {
-  notes = seeker.send(Server.seeking.outing(trail.id)).progress?.notes else panic("they've started")
-  notes.map(it => "{it.letter} = {it.number}")
-}
 
 fn note_both_offline(trail: TestTrail, seeker: TestClient) -> BrowserTab {
   tab = seeker.open_tab("/trails/{trail.id}")
@@ -32,9 +19,6 @@ fn note_both_offline(trail: TestTrail, seeker: TestClient) -> BrowserTab {
   note(tab, "B", "12")
   tab
 }
-
-// This is for a browser that has no page open.
-pub fn restore_signal(browser: Str) { open_blank_tab(browser).set_network(:ok) }
 
 test "notes that are typed with no signal stay in their fields, and are saved when it returns"
     with test_tabs {
@@ -45,7 +29,7 @@ test "notes that are typed with no signal stay in their fields, and are saved wh
     tab = note_both_offline(trail, bo)
     wait(10m)
     expect fields(tab) == ["1887", "12"] and marked(tab) == ["A", "B"]
-    expect tab.texts(css(".unsaved")) == ["Unsaved", "Unsaved"] and saved(trail, bo).is_empty()
+    expect tab.texts(css(".unsaved")) == ["Unsaved", "Unsaved"] and trail.saved_notes(bo).is_empty()
 
     tab.set_network(:ok)
     wait(5s)
@@ -68,7 +52,7 @@ test "unsaved notes last through a hidden tab's reload" with test_tabs {
     tab.reload()
     tab.show()
     wait(5s)
-    expect fields(tab) == ["1887", "12"] and saved(trail, bo) == ["A = 1887", "B = 12"]
+    expect fields(tab) == ["1887", "12"] and trail.saved_notes(bo) == ["A = 1887", "B = 12"]
     expect marked(tab).is_empty() and not tab.is_visible("Dismiss")
   })
 }
@@ -84,7 +68,7 @@ test "unsaved notes last through a closed tab, and are saved from any screen" wi
     restore_signal("bo")
     again = bo.open_tab(each("/trails/{trail.id}", "/"))
     wait(5s)
-    expect saved(trail, bo) == ["A = 1887", "B = 12"]
+    expect trail.saved_notes(bo) == ["A = 1887", "B = 12"]
     again.visit("/trails/{trail.id}")
     expect fields(again) == ["1887", "12"]
   })
@@ -110,14 +94,14 @@ test "unsaved notes wait for their own seeker, if someone else signs in on the d
     sign_in_by_form(again, "cy", "a-password")
     wait(1m)
     expect fields(again) == ["", ""] and not again.screen().contains("1887")
-    expect saved(trail, cy).is_empty() and saved(trail, bo).is_empty()
+    expect trail.saved_notes(cy).is_empty() and trail.saved_notes(bo).is_empty()
 
     again.click("Sign out")
     again.visit("/trails/{trail.id}")
     sign_in_by_form(again, "bo", "a-password")
     wait(5s)
-    expect fields(again) == ["1887", "12"] and saved(trail, bo) == ["A = 1887", "B = 12"]
-    expect saved(trail, cy).is_empty()
+    expect fields(again) == ["1887", "12"] and trail.saved_notes(bo) == ["A = 1887", "B = 12"]
+    expect trail.saved_notes(cy).is_empty()
   })
 }
 
@@ -138,7 +122,9 @@ test "a note outlasts a stopped server, or a line that loses every call or reply
     expect fields(tab) == ["1887", ""] and marked(tab) == ["A"]
     if trouble == 0 { start([]) } else { tab.set_network(:ok) }
     wait(1m)
-    expect saved(trail, bo) == ["A = 1887"] and marked(tab).is_empty() and refused(tab).is_empty()
+    expect trail.saved_notes(bo) == ["A = 1887"]
+      and marked(tab).is_empty()
+      and refused(tab).is_empty()
   })
 }
 
@@ -158,7 +144,7 @@ test "unsaved notes outlast his session, and aren't given to whoever signs in ne
     name = each("bo", "cy")
     sign_in_by_form(tab, name, "a-password")
     wait(1m)
-    expect saved(trail, signed_in(name)) == if name == "bo" { ["A = 1887"] } else { [] }
+    expect trail.saved_notes(signed_in(name)) == if name == "bo" { ["A = 1887"] } else { [] }
     expect tab.screen().contains("1887") == (name == "bo")
   })
 }
@@ -179,12 +165,12 @@ test "a correction and a rubbing out wait for a signal too, and a mistake holds 
     expect tab.texts(css(".working")) == ["Note B to see the sum worked out."]
     tab.set_network(:ok)
     wait(5s)
-    expect saved(trail, bo) == ["A = 1887"]
+    expect trail.saved_notes(bo) == ["A = 1887"]
 
     note(tab, "B", "12a")
     expect tab.has_text(css("body"), "That wasn't noted. Every answer is a whole number")
     note(tab, "A", "1888")
-    expect saved(trail, bo) == ["A = 1888"] and marked(tab).is_empty()
+    expect trail.saved_notes(bo) == ["A = 1888"] and marked(tab).is_empty()
   })
 }
 
@@ -254,7 +240,7 @@ fn play_rounds(rounds: [Round]) {
 }
 
 fn saved_text(trail: TestTrail, seeker: TestClient, field: Field) -> Text {
-  saved(trail, seeker).filter_map(it => it.strip_prefix("{field.letter} = ")).join("")
+  trail.saved_notes(seeker).filter_map(it => it.strip_prefix("{field.letter} = ")).join("")
 }
 
 test "each field has what he last typed in it, saved or marked, whatever the signal and the tab do" (
@@ -311,11 +297,9 @@ test "a number whose field hasn't been left is noted when the phone is pocketed"
     restore_signal("bo")
     again = bo.open_tab("/trails/{trail.id}")
     wait(5s)
-    expect fields(again) == ["1887", ""] and saved(trail, bo) == ["A = 1887"]
+    expect fields(again) == ["1887", ""] and trail.saved_notes(bo) == ["A = 1887"]
   })
 }
-
-fn refused(tab: BrowserTab) -> List<Text> { tab.texts(css(".refused-note span")) }
 
 test "of two devices' notes, the one that was typed later is kept, and he's shown the other"
     with test_tabs {
@@ -333,7 +317,7 @@ test "of two devices' notes, the one that was typed later is kept, and he's show
     note(phone, "B", "12")
     phone.set_network(:ok)
     wait(5s)
-    expect saved(trail, bo) == ["A = 1887", "B = 12"]
+    expect trail.saved_notes(bo) == ["A = 1887", "B = 12"]
     expect [phone, tablet].all(tab => fields(tab) == ["1887", "12"] and marked(tab).is_empty())
     expect refused(tablet).is_empty()
       and refused(phone) == [
@@ -341,7 +325,7 @@ test "of two devices' notes, the one that was typed later is kept, and he's show
       ]
 
     note(phone, "A", "1837")
-    expect saved(trail, bo) == ["A = 1837", "B = 12"] and refused(phone).is_empty()
+    expect trail.saved_notes(bo) == ["A = 1837", "B = 12"] and refused(phone).is_empty()
   })
 }
 
@@ -350,11 +334,16 @@ test "he can replace a note from a device whose clock is ahead" with test_tabs {
     trail = published_example(joined("ann"))
     bo = trail.seeker("bo")
     bo.send(
-      Server.notebook.write(trail.id, "A", each(some(Number(1837)), none), at(Clock.now() + 24h))
+      Server.notebook.write(
+        trail.id,
+        "A",
+        each(some(Number(1837)), none),
+        typed_at(Clock.now() + 24h),
+      )
     )
     tab = bo.open_tab("/trails/{trail.id}")
     for number in ["1887", "", "1888"] { note(tab, "A", number) }
-    expect saved(trail, bo) == ["A = 1888"] and refused(tab).is_empty()
+    expect trail.saved_notes(bo) == ["A = 1888"] and refused(tab).is_empty()
   })
 }
 
@@ -372,7 +361,7 @@ test "a note whose clue has been removed is shown until he dismisses it, and hol
     told: List<Text> = [
       "Your 1887 for A (“In what year was it cast?”) wasn't saved. That clue isn't at any stop that you've reached.",
     ]
-    expect refused(tab) == told and saved(trail, bo) == ["B = 12"]
+    expect refused(tab) == told and trail.saved_notes(bo) == ["B = 12"]
 
     tab.close()
     again = bo.open_tab("/")
@@ -381,21 +370,5 @@ test "a note whose clue has been removed is shown until he dismisses it, and hol
     again.click("Dismiss the unsaved note for A")
     again.reload()
     expect refused(again).is_empty()
-  })
-}
-
-test "a repair's age keeps up with the clock, and its date only shows once it's pointed at"
-    with test_tabs {
-  play(() => {
-    trail = published_example(joined("ann"))
-    bo = trail.seeker("bo")
-    trail.set_formula("chapel", "A × 218 + 1011")
-    trail.publish()
-    tab = bo.open_tab("/trails/{trail.id}")
-    expect tab.attribute(css("time"), "title") is none and tab.texts(css("time")) == ["now"]
-    wait(190s)
-    expect tab.texts(css("time")) == ["3 minutes ago"]
-    tab.hover(css("time"))
-    expect tab.attribute(css("time"), "title")?.starts_with("Mar 1, 2027, 9:00") == true
   })
 }
