@@ -8,7 +8,7 @@ import ../share/formula { Number }
 import ../share/grid
 import ./account { joined, mailed_code, signed_in }
 import ./fixtures/harbor { Harbor, drafted_harbor, harbor_cover, published_harbor }
-import ./fixtures/test_trail { TestTrail, place, plaque_of }
+import ./fixtures/test_trail { TestTrail, place, plaque_of, typed_at }
 import ./formulas
 import ./main { play }
 import ./notebook
@@ -90,7 +90,7 @@ test "with digit sums on, a seeker learns no more of an answer than its sum, and
     )
 
     expect trail.route_of(bo).clues().filter_map(clue => clue.digit_sum) == [18, 3]
-    bo.send(Server.notebook.write(trail.id, "A", 1890))
+    bo.send(Server.notebook.write(trail.id, "A", 1890, typed_at(Clock.now())))
     _ = trail.try_number(bo, "413030")
     try_the_rest(bo, harbor)
     reset_a_password(bo)
@@ -108,7 +108,7 @@ test "a seeker who awaits a repair can't tell what's drafted, what was lost, or 
     trail.set_formula(inn, "A * 221 + 363")
     trail.publish()
     bo = trail.seeker("bo", 2)
-    bo.send(Server.notebook.write(trail.id, "C", 1900))
+    trail.save_note(bo, "C", 1900)
     _ = worlds.secretly_either(
       owner: trail.setter,
       outsiders: [bo],
@@ -204,7 +204,7 @@ fn republish_with(harbor: Harbor, rival: TestClient, year: Number, name: Name) -
   relocate(trail, 1, place(name, grid.text(year * 218 + 1011)))
   relocate(trail, 2, place(name, grid.text(year * 220 + 7)))
   trail.set_formula(harbor.beacon, "A * 219 + {year + 7}")
-  rival.send(Server.notebook.write(trail.id, "A", year))
+  trail.save_note(rival, "A", year)
   trail.setter.post_call(
     Server.publishing.publish(trail.id, Seen.of(trail.workbench().revision), name)
   )
@@ -258,9 +258,11 @@ fn set_and_walk_a_trail(user: TestClient, name: Name) {
   user.send(Server.reports.send(trail.id, harbor.bell))
   _ = trail.try_number(user, "1")
 
-  // The test repeats this request, and can't use it unless that changes a row. So it's rubbed out.
-  user.send(Server.notebook.write(trail.id, "B", 7))
-  user.send(Server.notebook.write(trail.id, "B", none))
+  // The test repeats this request, and can't use it unless that changes a row. So it's rubbed out,
+  // and at the same time, since a later rubbing out would be kept.
+  typed = typed_at(Clock.now())
+  user.send(Server.notebook.write(trail.id, "B", 7, typed))
+  user.send(Server.notebook.write(trail.id, "B", none, typed))
 
   Harbor { trail: draft, chapel, beacon, .. } = drafted_harbor(user)
   user.send(Server.stops.move(draft.id, chapel, beacon))

@@ -9,7 +9,6 @@ import ./fixtures/harbor { Harbor, drafted_harbor }
 import ./fixtures/note_fields { beside_b, in_sum, note, warnings }
 import ./fixtures/test_trail { TestTrail, plaque_of }
 import ./main { play }
-import ./notebook
 import ./plaques
 import ./publishing
 import ./seeking
@@ -218,7 +217,7 @@ test "a lost plaque's sum goes at once, and is back only when that's published" 
 test "a closed stop's sums go at once, and its notes stay" {
   play(() => {
     Walkers { trail, di, .. } = underway_with_sums()
-    di.send(Server.notebook.write(trail.id, "F", 1794))
+    trail.save_note(di, "F", 1794)
     trail.close("ropewalk")
     expect sums_sent(trail, di) == "A 24, B 3, C 13, D 7"
     expect trail.saved_notes(di) == ["F = 1794"]

@@ -8,7 +8,7 @@ import ./fixtures/example_trail {
   to_chapel, to_customs, to_market, to_ropewalk, underway,
 }
 import ./fixtures/harbor { drafted_harbor }
-import ./fixtures/test_trail { TestTrail, place }
+import ./fixtures/test_trail { TestTrail, place, typed_at }
 import ./formulas
 import ./main { play }
 import ./notebook
@@ -34,7 +34,7 @@ fn is_sent(trail: TestTrail, seeker: TestClient, words: [Text]) -> Bool {
 test "closing a stop takes effect at once, and outlasts a discard" {
   play(() => {
     Walkers { trail, bo, cy, di, ed } = underway()
-    cy.send(Server.notebook.write(trail.id, "C", 1921))
+    trail.save_note(cy, "C", 1921)
     trail.close("chapel")
     if each(false, true) { trail.discard() }
 
@@ -95,7 +95,8 @@ test "a stop reopens when that's published, and someone who has passed it goes o
     expect trail.state_of(trail.seeker("gus")) == "1 of 5: {to_chapel}"
     expect trail.state_of(flo) == "1 of 5, changed: {to_chapel}"
     expect trail.state_of(bo) == "2 of 4: {to_customs}"
-    expect bo.send(Server.notebook.write(trail.id, "C", 1921)) fails e and e.kind is :not_found
+    noting = Server.notebook.write(trail.id, "C", 1921, typed_at(Clock.now()))
+    expect bo.send(noting) fails e and e.kind is :not_found
     expect bo.send(Server.reports.send(trail.id, "Sundial")) fails e and e.kind is :not_found
 
     for number in ["414383", "418380"] { expect trail.try_number(bo, number) == :unlocked }

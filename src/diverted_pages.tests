@@ -8,7 +8,6 @@ import ./fixtures/example_trail {
 }
 import ./formulas
 import ./main { play }
-import ./notebook
 
 with scenarios, test_tabs
 
@@ -22,7 +21,7 @@ const go_back =
 test "open pages show a closing at once, and only those who had reached the stop see it" {
   play(() => {
     Walkers { trail, bo, cy, .. } = underway()
-    cy.send(Server.notebook.write(trail.id, "C", 1921))
+    trail.save_note(cy, "C", 1921)
     (before, at) = (bo.open_tab("/trails/{trail.id}"), cy.open_tab("/trails/{trail.id}"))
     trail.close("chapel")
     wait(15s)

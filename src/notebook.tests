@@ -167,7 +167,7 @@ test "a seeker can't tell how often an answer has changed, or that it has change
   play(() => {
     trail = published_example(joined("ann"))
     (bo, cy) = (trail.seeker("bo", 2), trail.seeker("cy", 2))
-    bo.send(Server.notebook.write(trail.id, "B", 12))
+    trail.save_note(bo, "B", 12)
     outing = Server.seeking.outing(trail.id)
     with_no_note = cy.send(outing)
     publish_b_as_13(trail)
@@ -192,19 +192,6 @@ fn but_for_b(take outing: Outing) -> Outing {
   outing
 }
 
-test "a page from an earlier release gets the warning for a changed clue, and is told to reload" {
-  play(() => {
-    trail = published_example(joined("ann"))
-    bo = trail.seeker("bo")
-    publish_b_as_13(trail)
-    bo.send(Server.notebook.write(trail.id, "A", 1887))
-    bo.send(Server.notebook.write(trail.id, "B", 13))
-    expect trail.progress_of(bo).notes.map(it => it.is_stale) == [false, true]
-    expect bo.send(Server.notebook.write(trail.id, "B", 13)) fails e
-      and e.message == "Reload this page to confirm that note."
-  })
-}
-
 test "the note that was typed last is kept, and an earlier one that differs is refused" {
   play(() => {
     trail = published_harbor(joined("ann")).trail
@@ -217,10 +204,9 @@ test "the note that was typed last is kept, and an earlier one that differs is r
     expect trail.progress_of(bo).notes.first()?.number == later
     expect trail.progress_of(bo).last_typed == now + 1ms
 
-    // Another clue's time doesn't matter, and nor does a page that gives none.
+    // Another clue's time doesn't matter.
     bo.send(Server.notebook.write(trail.id, "B", 12, typed_at(now - 1h)))
-    bo.send(Server.notebook.write(trail.id, "A", 1900))
-    expect trail.saved_notes(bo) == ["A = 1900", "B = 12"]
+    expect trail.saved_notes(bo).last() == "B = 12"
   })
 }
 
@@ -242,7 +228,8 @@ test "of several notes of one clue that arrive at once, the one that was typed l
 test "a clue that's further on is refused just as one that doesn't exist is" {
   play(() => {
     trail = published_harbor(joined("ann")).trail
-    expect trail.seeker("bo").send(Server.notebook.write(trail.id, each("C", "Z"), 1)) fails e
+    noting = Server.notebook.write(trail.id, each("C", "Z"), 1, typed_at(Clock.now()))
+    expect trail.seeker("bo").send(noting) fails e
       and e.message == "That clue isn't at any stop that you've reached."
   })
 }
@@ -250,7 +237,42 @@ test "a clue that's further on is refused just as one that doesn't exist is" {
 test "someone who hasn't started a trail can't keep notes on it" {
   play(() => {
     trail = published_harbor(joined("ann")).trail
-    expect joined("bo").send(Server.notebook.write(trail.id, "A", 1)) fails e
+    expect joined("bo").send(Server.notebook.write(trail.id, "A", 1, typed_at(Clock.now()))) fails e
+      and e.message == "You haven't started that trail."
+  })
+}
+
+// ## Pages from an earlier release, which don't say when or how a note was typed
+
+test "a page from an earlier release gets the warning for a changed clue, and is told to reload" {
+  play(() => {
+    trail = published_example(joined("ann"))
+    bo = trail.seeker("bo")
+    publish_b_as_13(trail)
+    bo.send(Server.notebook.write(trail.id, "A", 1887))
+    bo.send(Server.notebook.write(trail.id, "B", 13))
+    expect trail.progress_of(bo).notes.map(it => it.is_stale) == [false, true]
+    expect bo.send(Server.notebook.write(trail.id, "B", 13)) fails e
+      and e.message == "Reload this page to confirm that note."
+  })
+}
+
+test "its note replaces one that has a time, even a later one" {
+  play(() => {
+    trail = published_harbor(joined("ann")).trail
+    (bo, saved) = (trail.seeker("bo"), each(some(Number(1887)), none))
+    bo.send(Server.notebook.write(trail.id, "A", saved, typed_at(Clock.now() + 1h)))
+    bo.send(Server.notebook.write(trail.id, "A", 1900))
+    expect trail.saved_notes(bo) == ["A = 1900"]
+  })
+}
+
+test "it can't note a clue that's further on, or a trail that hasn't been started" {
+  play(() => {
+    trail = published_harbor(joined("ann")).trail
+    expect trail.seeker("bo").send(Server.notebook.write(trail.id, each("C", "Z"), 1)) fails e
+      and e.message == "That clue isn't at any stop that you've reached."
+    expect joined("cy").send(Server.notebook.write(trail.id, "A", 1)) fails e
       and e.message == "You haven't started that trail."
   })
 }

@@ -197,12 +197,18 @@ async function showSums() {
   await call("setting/change_cover", { id, cover: { was, now: { ...was, shows_digit_sums: true } } })
 }
 
+async function noteB() {
+  const { route, stamps } = (await call("seeking/outing", { id })).progress
+  const { question } = route.stops[0].plaques[1].clues[0]
+  const typed = { at: new Date().toISOString(), question, stamp: stamps.B }
+  await call("notebook/write", { id, letter: "B", number: 12, typed })
+}
+
 const stages = {
   "the start": () => {},
   "digit sums": showSums,
   "a report": () => call("reports/send", { id, plaque_id: "Fog bell" }),
-  "a repair and a changed clue": () =>
-    call("notebook/write", { id, letter: "B", number: 12 }).then(() => changeB(id)),
+  "a repair and a changed clue": () => noteB().then(() => changeB(id)),
   "a second stop": () => unlock(1, "412377"),
   "a third stop": () => unlock(2, "410381"),
   "a changed route and a wait": () => call("publishing/close_stop", { id, stop_id: "customs" }),
