@@ -126,6 +126,28 @@ test "a discard undoes a reopening, and a reopened stop needs a right formula" {
   })
 }
 
+test "a formula that needs a lost plaque at a closed stop is back only when both are" {
+  play(() => {
+    Walkers { trail, cy, .. } = underway()
+    is_lost_first = each(true, false)
+    if is_lost_first { trail.lose("Sundial") }
+    trail.close("chapel")
+    if not is_lost_first { trail.lose("Sundial") }
+    expect trail.live_formulas() == ["", "", to_customs, to_beacon]
+
+    trail.reopen("chapel")
+    trail.publish()
+    expect trail.live_formulas() == [to_chapel, "", to_customs, to_beacon]
+    expect trail.ahead_of(cy) == "awaiting repair"
+
+    trail.setter.send(Server.publishing.mark_back(trail.id, "Sundial"))
+    trail.publish()
+    expect trail.route_of(cy).ahead is :puzzle(puzzle)
+      and puzzle.formula.text() == to_ropewalk
+      and puzzle.repair is not none
+  })
+}
+
 test "editing a closed stop doesn't reopen it" {
   play(() => {
     trail = published_example(joined("ann"))
@@ -313,6 +335,16 @@ test "a new stop can go anywhere between the ends, and be moved or removed until
     trail.publish()
     expect ann.send(Server.stops.move(id, published_market, "ropewalk")) fails e
       and e.message == fixed
+  })
+}
+
+test "a stop that hasn't been published can't be closed, and stays open in her draft" {
+  play(() => {
+    Walkers { trail, .. } = underway()
+    market = add_market(trail)
+    expect trail.close(market) fails e
+      and e.message == "That stop hasn't been published, so it can be removed but not closed."
+    expect trail.workbench().course.has_open(market)
   })
 }
 

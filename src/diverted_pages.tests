@@ -2,6 +2,7 @@
 import test_tabs { css }
 import server/scenarios { wait }
 import ./account { joined }
+import ./example
 import ./fixtures/example_trail {
   Walkers, add_market, customs_by_market, past_chapel, publish_market, published_example, to_chapel,
   to_market, underway,
@@ -126,6 +127,27 @@ test "she closes a stop, repairs the way round it, and reopens it" {
     expect tab.texts(css(".route-changes li")) == ["Reopens Sailors' Chapel"]
     tab.click("Publish now")
     expect tab.count(css(".stop-mark")) == 0 and trail.ahead_of(bo) == to_chapel
+  })
+}
+
+test "before a loss or a closing, she's told how many formulas seekers still have that use it" {
+  play(() => {
+    Walkers { trail, .. } = underway()
+    tab = trail.setter.open_tab("/set/{trail.id}")
+    tab.click("Mark Fog bell as gone")
+    expect tab.is_visible(
+      "2 formulas will be withdrawn from seekers now, and you'll be offered repairs."
+    )
+    tab.click("Yes, it's gone")
+    tab.click("Mark Lifeboat bench as gone")
+    expect tab.is_visible("No published formula uses it. Seekers will see that it's gone.")
+    tab.click("Yes, it's gone")
+    tab.click("Close The Ropewalk")
+    expect tab.is_visible("Seekers will go round it at once. No published formula uses its clues.")
+
+    unpublished = trail.setter.open_tab("/set/{trail.setter.send(Server.example.copy_to_draft())}")
+    unpublished.click("Mark Fog bell as gone")
+    expect unpublished.is_visible("You'll be offered a new formula for each one that uses it.")
   })
 }
 

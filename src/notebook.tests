@@ -4,7 +4,9 @@ import test_tabs { BrowserTab, css }
 import server/scenarios { TestClient, kill, start, wait }
 import ../share/details { PlaqueDetails, StopDetails }
 import ./account { joined }
-import ./fixtures/example_trail { draft_b_as_13, publish_b_as_13, published_example }
+import ./fixtures/example_trail {
+  Walkers, draft_b_as_13, publish_b_as_13, published_example, underway,
+}
 import ./fixtures/harbor { Harbor, published_harbor }
 import ./fixtures/note_fields { beside_b, in_sum, note, warnings }
 import ./fixtures/test_trail { typed_at }
@@ -36,6 +38,29 @@ test "notes are worked into the formula, right or wrong, and last through a repa
     expect phone.texts(css(".working")) == ["From your notes: 1887 × 218 + 1011 = 412377"]
     expect phone.value("Your number for A") == "1887"
     expect trail.seeker("cy").open_tab("/trails/{trail.id}").value("Your number for A") == ""
+  })
+}
+
+test "a note can be from 0 to 999,999, even if the worked sum is then too large" with test_tabs {
+  play(() => {
+    Walkers { trail, bo, .. } = underway()
+    tab = bo.open_tab("/trails/{trail.id}")
+    note(tab, "A", "1887")
+    note(tab, "B", "0")
+    expect tab.texts(css(".working")) == ["From your notes: 1887 × 218 + 0 × 84 + 3 = 411369"]
+    note(tab, "B", "012")
+    tab.reload()
+    expect tab.value("Your number for B") == "12"
+
+    trail.set_formula("chapel", "A × 218 + B × B × B × B × 0 + 1011")
+    trail.publish()
+    wait(5s)
+    expect tab.texts(css(".working strong")) == ["412377"]
+    note(tab, "B", "1000000")
+    expect tab.has_text(css("body"), "That wasn't noted.")
+      and tab.value("Your number for B") == "12"
+    note(tab, "B", "999999")
+    expect tab.texts(css(".working")) == ["Your notes come to far more than any grid number."]
   })
 }
 
@@ -99,6 +124,21 @@ test "everyone who noted a clue is warned once its new answer is published" with
     expect warnings(bo) == [beside_b, in_sum] and warnings(cy) == [beside_b]
     expect bo.value("Your number for B") == "12" and cy.value("Your number for B") == "13"
     expect bo.texts(css(".working")) == ["From your notes: 1887 × 218 + 12 × 77 + 10 = 412300"]
+  })
+}
+
+test "that goes for a clue whose plaque has gone, too" with test_tabs {
+  play(() => {
+    Walkers { trail, bo, .. } = underway()
+    tab = bo.open_tab("/trails/{trail.id}")
+    note(tab, "B", "12")
+    trail.lose("Lifeboat bench")
+    trail.set_first_answer("Lifeboat bench", 13)
+    wait(5s)
+    expect warnings(tab).is_empty()
+    trail.publish()
+    wait(5s)
+    expect warnings(tab) == [beside_b]
   })
 }
 

@@ -3,7 +3,7 @@ import server/scenarios { kill, start, wait }
 import ../share/plain_courses { formula_from, three_stops }
 import ../share/details { formula_text }
 import ./account { joined }
-import ./fixtures/example_trail { published_example, to_chapel, without_sundial }
+import ./fixtures/example_trail { Walkers, published_example, to_chapel, underway, without_sundial }
 import ./fixtures/harbor {
   Harbor, drafted_harbor, harbor_cover, harbor_to_beacon, harbor_to_chapel, published_harbor,
 }
@@ -90,6 +90,26 @@ test "nothing that seekers are walking can be taken from under them" {
       and e.message.ends_with("closed but not deleted.")
     expect ann.send(Server.plaques.remove(id, Seen.of(shown.course.plaques()[0]))) fails e
       and e.message.ends_with("Mark it as gone before you remove it.")
+  })
+}
+
+test "a repair's message can have up to 200 characters" with test_tabs {
+  play(() => {
+    Walkers { trail, bo, .. } = underway()
+    trail.lose("Lifeboat bench")
+    trail.set_formula("chapel", "A × 218 + 1011")
+    tab = trail.setter.open_tab("/set/{trail.id}")
+    tab.click("Publish repair")
+    tab.type("Message to seekers", "m".repeat(201))
+    tab.click("Publish now")
+    expect tab.is_visible("Keep the message to 200 characters.")
+    expect trail.ahead_of(bo) == "awaiting repair"
+
+    tab.type("Message to seekers", "m".repeat(200))
+    tab.click("Publish now")
+    phone = bo.open_tab("/trails/{trail.id}")
+    expect phone.texts(css(".formula")) == ["A × 218 + 1011"]
+    expect phone.is_visible("“{"m".repeat(200)}”")
   })
 }
 

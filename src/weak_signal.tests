@@ -4,8 +4,8 @@ import test_tabs { BrowserTab, css, open_blank_tab, open_tab }
 import server/scenarios { TestClient, kill, start, wait }
 import ../share/formula { Number }
 import ./account { joined, sign_in_by_form, signed_in }
-import ./fixtures/example_trail { published_example }
-import ./fixtures/note_fields { fields, marked, note, refused, restore_signal }
+import ./fixtures/example_trail { Walkers, published_example, underway }
+import ./fixtures/note_fields { fields, marked, note, refused, restore_signal, warnings }
 import ./fixtures/test_trail { TestTrail, typed_at }
 import ./main { play }
 import ./notebook
@@ -370,5 +370,43 @@ test "a note whose clue has been removed is shown until he dismisses it, and hol
     again.click("Dismiss the unsaved note for A")
     again.reload()
     expect refused(again).is_empty()
+  })
+}
+
+test "he's told of a rubbing out whose clue has been removed, too" with test_tabs {
+  play(() => {
+    Walkers { trail, bo, .. } = underway()
+    tab = bo.open_tab("/trails/{trail.id}")
+    note(tab, "A", "1887")
+    note(tab, "B", "12")
+    tab.set_network(:offline)
+    note(tab, "A", "")
+    trail.lose("Fog bell")
+    trail.remove("Fog bell")
+    trail.publish()
+    tab.set_network(:ok)
+    wait(5s)
+    expect refused(tab) == [
+      "Your note for A (“In what year was it cast?”) wasn't rubbed out. That clue isn't at any stop that you've reached.",
+    ]
+    expect tab.value("Your number for B") == "12"
+  })
+}
+
+test "a note is saved though its plaque has gone and its stop has closed meanwhile" with test_tabs {
+  play(() => {
+    Walkers { trail, cy, .. } = underway()
+    tab = cy.open_tab("/trails/{trail.id}")
+    tab.set_network(:offline)
+    note(tab, "C", "1921")
+    trail.lose("Slate tablet")
+    trail.close("chapel")
+    tab.set_network(:ok)
+    wait(10s)
+    tab.reload()
+    expect tab.texts(css(".stop-mark")) == ["Closed"]
+    expect tab.texts(css(".plaque.gone h3")) == ["Slate tablet"] and tab.is_visible("Gone")
+    expect tab.value("Your number for C") == "1921" and trail.saved_notes(cy) == ["C = 1921"]
+    expect marked(tab).is_empty() and warnings(tab).is_empty() and refused(tab).is_empty()
   })
 }
