@@ -6,8 +6,9 @@ import server/private_rows { Private }
 import server/store
 import ../share/formula { Reading }
 import ../share/grid { Grid }
+import ./edition { Edition, Version }
 import ./route { Heading, Route }
-import ./state { Draft, Edition, Note, State, Trail, Version }
+import ./state { Draft, Note, State, Trail }
 import ./walk { Walk }
 
 // Returns none if the row is someone else's.

@@ -4,8 +4,9 @@ import server/backend { User }
 import ../share/course { Course }
 import ../share/formula { Formula }
 import ./access
+import ./edition { Edition }
 import ./route
-import ./state { Edition, State }
+import ./state { State }
 import ./walk { Walk }
 import ./wayfinding
 

@@ -5,7 +5,8 @@ import server/private_rows { Private }
 import ../share/course { Question }
 import ../share/formula { Number }
 import ./access
-import ./state { Note, State, Version }
+import ./edition { Version }
+import ./state { Note, State }
 
 // A note is stale if its clue's answer has changed since the trail that its page had, whatever its
 // number is.

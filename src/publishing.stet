@@ -2,13 +2,15 @@
 import calls { Seen }
 import server/backend { Tx, User }
 import ../share/course { Course, is_closing, is_marking, leads_to }
-import ../share/formula { Reading, look_up }
 import ./access
+import ./edition {
+  Edition, Message, Repair, counts_changes, keeps_withdrawn, next_edition, stamps_changes,
+}
 import ./impact
 import ./letters
 import ./plaques
 import ./reports
-import ./state { Draft, Edition, Message, Repair, State, Trail }
+import ./state { Draft, State, Trail }
 import ./stops
 import ./withdrawal { is_diversion, is_withdrawal, without_plaque, without_stop }
 
@@ -128,110 +130,6 @@ fn count_on_cover(edit db: State, user: User, id: Str, course: Course) {
   trail = access.own_trail(db, user, id)
   if trail.open_stops() == course.open_stops() { return }
   db.trails.put(id, Trail { ..trail, stops_gained: course.open_stops() - trail.published_stops })
-}
-
-fn next_edition(present: Edition?, course: Course, repair: Repair, stamp: Text) -> Edition {
-  claim identical(result.course, course)
-  claim if present is some(was) { result.keeps_route(was) }
-  claim if present is some(was) { keeps_withdrawn(was, result) and counts_changes(was, result) }
-  claim if present is some(was) { stamps_changes(was, result, stamp) }
-
-  earlier = present else return Edition { course }
-  var repairs = copy earlier.repairs
-  for stop in course.repaired_since(earlier.course) { repairs[stop.id] = repair }
-
-  var withdrawn = copy earlier.withdrawn
-  withdrawn.retain((stop_id, _) => not course.formulas.has(stop_id))
-  waiting = course.stop_ids()[1..].filter(stop_id => not course.formulas.has(stop_id))
-  withdrawn_answers = Map.of(waiting, stop_id => (stop_id, earlier.answers_used_by(stop_id)))
-  answer_changes = changes_after(earlier, earlier.course.all_answers(), course.all_answers())
-  answer_stamps = stamps_after(earlier, course.all_answers(), answer_changes, stamp)
-  earlier_ids = earlier.course.stop_ids()
-  added = earlier.added + course.stop_ids().filter(stop_id => not earlier_ids.has(stop_id))
-  edition = Edition {
-    course,
-    repairs,
-    withdrawn,
-    withdrawn_answers,
-    answer_changes,
-    answer_stamps,
-    added,
-  }
-
-  if not edition.keeps_route(earlier) { panic("stops.stet only lets a new stop in between others") }
-  edition
-}
-
-// The counts of clues that have been removed are dropped.
-fn changes_after(earlier: Edition, before: [Reading], after: [Reading]) -> Map<Text, Int> {
-  claim every answer in after {
-    (result.get(answer.letter) else 0)
-      == earlier.changes_to(answer.letter) + Int(is_changed(answer.letter, before, after))
-  }
-
-  var counts = copy earlier.answer_changes
-  counts.retain((letter, _) => look_up(after, letter) is not none)
-  for done, answer in after {
-    invariant every later in after {
-      is_counted = after[..done].any(it => it.letter == later.letter)
-        and is_changed(later.letter, before, after)
-      (counts.get(later.letter) else 0) == earlier.changes_to(later.letter) + Int(is_counted)
-    }
-
-    if is_changed(answer.letter, before, after) {
-      counts[answer.letter] = earlier.changes_to(answer.letter) + 1
-    }
-  }
-
-  counts
-}
-
-fn stamps_after(
-  earlier: Edition,
-  answers: [Reading],
-  counts: Map<Text, Int>,
-  stamp: Text,
-) -> Map<Text, Text> {
-  Map.of(answers, answer => {
-    is_same = (counts.get(answer.letter) else 0) == earlier.changes_to(answer.letter)
-    (answer.letter, if is_same { earlier.stamp_of(answer.letter) } else { stamp })
-  })
-}
-
-fn is_changed(letter: Str, before: [Reading], after: [Reading]) -> Bool {
-  look_up(before, letter) is some(was) and look_up(after, letter) != was
-}
-
-spec fn counts_changes(was: Edition, now: Edition) -> Bool {
-  every letter: Text {
-    if look_up(was.course.all_answers(), letter) is some(before)
-        and look_up(now.course.all_answers(), letter) is some(after) {
-      now.changes_to(letter) == was.changes_to(letter) + if before == after { 0 } else { 1 }
-    }
-  }
-}
-
-// Each clue whose answer has changed gets this publishing's stamp, and the others keep theirs.
-spec fn stamps_changes(was: Edition, now: Edition, stamp: Text) -> Bool {
-  every letter: Text {
-    if look_up(was.course.all_answers(), letter) is some(before)
-        and look_up(now.course.all_answers(), letter) is some(after) {
-      now.stamp_of(letter) == if before == after { was.stamp_of(letter) } else { stamp }
-    }
-  }
-}
-
-// Each stop that still waits has its withdrawn formula, for a discard, and that formula's answers,
-// so that no repair can show them. A stop that's repaired has neither.
-spec fn keeps_withdrawn(was: Edition, now: Edition) -> Bool {
-  every stop in now.course.stops[1..] {
-    if now.course.formulas.has(stop.id) {
-      not now.withdrawn.has(stop.id) and not now.withdrawn_answers.has(stop.id)
-    } else {
-      now.withdrawn.get(stop.id) == was.withdrawn.get(stop.id)
-        and now.withdrawn_answers.get(stop.id) == was.answers_used_by(stop.id)
-    }
-  }
 }
 
 // A plaque that has gone stays gone, and a closed stop stays closed. The formulas that they broke

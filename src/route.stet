@@ -5,7 +5,7 @@ import ../share/course { Clue, Plaque, Question, Stop }
 import ../share/formula { Formula, Number }
 import ../share/grid { Grid }
 import ./digit_sums
-import ./state { Edition, Repair, Version }
+import ./edition { Edition, Repair, Version }
 import ./walk { Walk }
 import ./wayfinding
 

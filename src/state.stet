@@ -5,7 +5,8 @@ import server/private_rows { Private, read_as }
 import server/saved_state
 import server/store
 import ../share/course { Course, Stop, hides_answers, needs_its_clues }
-import ../share/formula { Formula, Number, Reading }
+import ../share/formula { Formula, Number }
+import ./edition { Edition, hides_published }
 import ./letters
 import ./roles { Role }
 import ./walk { Walk }
@@ -56,113 +57,6 @@ pub data Draft { course: Course = Course {}, revision: Int = 0, letters_used: Si
 
 pub spec fn Draft.has_unique_letters(self) -> Bool {
   letters.are_unique(@course.stops, @letters_used)
-}
-
-pub type Message = Text where it.char_count() <= 200, "Keep the message to 200 characters."
-pub data Repair { at: Moment, message: Message }
-
-// The course that seekers walk. `repairs` has the latest change to each stop's formula, and
-// `withdrawn` has the formulas that lost plaques and closed stops have taken out of the course. A
-// later publishing may drop or change the answers that those used, so it keeps them in
-// `withdrawn_answers`. All three go by stop id. `answer_changes` counts, by letter, the publishings
-// that changed an answer, and `answer_stamps` has a random text from the latest of them. `added`
-// has the ids of the stops that came after the first publishing, oldest first.
-pub data Edition {
-  course: Course,
-  repairs: Map<Text, Repair> = Map(),
-  withdrawn: Map<Text, Formula> = Map(),
-  withdrawn_answers: Map<Text, List<Reading>> = Map(),
-  answer_changes: Map<Text, Int> = Map(),
-  answer_stamps: Map<Text, Text> = Map(),
-  added: List<Text> = [],
-}
-
-// Which of its answers a clue has. A seeker's page is sent only the stamp, which says nothing of
-// the answer or of how often it has changed. That's empty until the answer changes.
-pub data Version { changes: Int, stamp: Text }
-
-// A walk names its stops by their places in this list, which only ever grows at its end.
-pub fn Edition.ids_by_serial(self) -> List<Text> {
-  @course.stop_ids().filter(id => not @added.has(id)) + @added
-}
-
-// Whether it has the earlier edition's stops in their order, with the same serials and the same
-// ends.
-pub fn Edition.keeps_route(self, earlier: Edition) -> Bool {
-  claim if @course.stop_ids() == earlier.course.stop_ids() and @added == earlier.added { result }
-
-  (ids, earlier_ids) = (@course.stop_ids(), earlier.course.stop_ids())
-  ids.filter(id => earlier_ids.has(id)) == earlier_ids
-    and ids.first() == earlier_ids.first()
-    and ids.last() == earlier_ids.last()
-    and @ids_by_serial().starts_with(earlier.ids_by_serial())
-}
-
-// The ids of the stops that a seeker has reached, in that order.
-pub fn Edition.stops_reached(self, walk: Walk) -> List<Text> {
-  ids = @ids_by_serial()
-  walk.serials().map(serial => ids[serial])
-}
-
-pub fn Edition.positions_reached(self, walk: Walk) -> List<Size> {
-  @course.positions_of(@stops_reached(walk))
-}
-
-pub fn Edition.changes_to(self, letter: Str) -> Int { @answer_changes.get(letter) else 0 }
-pub fn Edition.stamp_of(self, letter: Str) -> Text { @answer_stamps.get(letter) else "" }
-
-pub fn Edition.version_of(self, letter: Str) -> Version {
-  Version { changes: @changes_to(letter), stamp: @stamp_of(letter) }
-}
-
-// All the formulas that she last published, whether or not seekers still have them.
-pub fn Edition.published_formulas(self) -> Map<Text, Formula> {
-  var formulas = copy @course.formulas
-  for stop_id, formula in @withdrawn { formulas[stop_id] = formula }
-  formulas
-}
-
-// `course` is what's left of this edition's after a loss or a closing.
-pub fn Edition.reduced_to(self, course: Course) -> Edition {
-  claim identical(result, Edition { ..self, course, withdrawn: result.withdrawn })
-
-  var withdrawn = @published_formulas()
-  withdrawn.retain((stop_id, _) => not course.formulas.has(stop_id))
-  Edition { ..self, course, withdrawn }
-}
-
-// The answers that a new formula has to hide, besides those in the draft.
-pub fn Edition.answers(self) -> List<Reading> {
-  claim every formula: Formula { formula.hides(result) == hides_published(formula, self) }
-
-  @course.all_answers() + @withdrawn_answers.values().flat_map(answers => answers)
-}
-
-spec fn hides_published(formula: Formula, edition: Edition) -> Bool {
-  hides_answers(formula, edition.course.stops)
-    and every _, answers in edition.withdrawn_answers { formula.hides(answers) }
-}
-
-// The answers that a waiting stop's formula used, as they were when it was withdrawn.
-pub fn Edition.answers_used_by(self, stop_id: Str) -> List<Reading> {
-  claim if @withdrawn_answers.get(stop_id) is some(kept) {
-    result == kept
-  } else {
-    every stop in @course.stops {
-      every plaque in stop.plaques {
-        every clue in plaque.clues {
-          @withdrawn.get(stop_id)?.uses_letter(clue.letter) == false
-            or result.has(Reading { letter: clue.letter, number: clue.answer })
-        }
-      }
-    }
-  }
-
-  if @withdrawn_answers.get(stop_id) is some(kept) { return kept }
-
-  // The first release didn't keep a withdrawn formula, so that may have used any of them.
-  letters_used = @withdrawn.get(stop_id)?.letters() else return @course.all_answers()
-  @course.all_answers().filter(answer => letters_used.has(answer.letter))
 }
 
 // `latest` is a trail's id, and the serial of the stop that the seeker reached most recently.

@@ -2,10 +2,10 @@
 import calls
 import icons { Icon }
 import widgets/toasts
+import /src/edition { Repair }
 import /src/listing { Listing }
 import /src/route { Heading }
 import /src/seeking { Progress }
-import /src/state { Repair }
 import /src/walk { Verdict }
 import ../layout { Field }
 import ../trail_parts { FormulaText, TimeAgo }
