@@ -152,28 +152,30 @@ pub fn reported_among(
   plaque_ids.filter(plaque_id => reports.has((id, plaque_id, user.id)))
 }
 
-// This, versions_so_far, heading and is_next_number are a seeker's only ways into a published
-// course.
+// This opens the setter's row for a seeker. So main.stet lets only route_so_far, versions_so_far,
+// heading and is_next_number call it, and they're a seeker's only ways into a published course.
+fn from_edition<T: Owned>(db: State, id: Str, pick: fn(Edition) -> T) -> T {
+  stored = db.editions.get(id) else panic("a trail that has been started stays published")
+  pick(stored.read(private_rows.read_as(stored.owner)) else never)
+}
+
 pub fn route_so_far(db: State, user: User, id: Str) -> Route {
   claim if succeeds { db.walks.get((id, user.id))?.reached() == result.stops.size }
 
   walk = started_walk(db, user, id)
-  stored = db.editions.get(id) else panic("a trail that has been started stays published")
-  edition = stored.read(private_rows.read_as(stored.owner)) else never
-  route.so_far(edition, walk, with_sums: db.trails.get(id)?.shows_digit_sums == true)
+  with_sums = db.trails.get(id)?.shows_digit_sums == true
+  from_edition(db, id, edition => route.so_far(edition, walk, with_sums))
 }
 
 pub fn versions_so_far(db: State, user: User, id: Str) -> Map<Text, Version> {
   walk = started_walk(db, user, id)
-  stored = db.editions.get(id) else panic("a trail that has been started stays published")
-  route.versions_so_far(stored.read(private_rows.read_as(stored.owner)) else never, walk)
+  from_edition(db, id, edition => route.versions_so_far(edition, walk))
 }
 
 // Returns none if they haven't started, or have finished.
 pub fn heading(db: State, user: User, id: Str) -> Heading? {
   walk = try own_walk(db, user, id)
-  stored = db.editions.get(id) else panic("a trail that has been started stays published")
-  route.heading(stored.read(private_rows.read_as(stored.owner)) else never, walk)
+  from_edition(db, id, edition => route.heading(edition, walk))
 }
 
 // The published number of the seeker's next stop, if they've started and not finished.
@@ -192,7 +194,5 @@ pub fn is_next_number(db: State, user: User, id: Str, typed: Grid) -> Bool {
   claim if succeeds { result == (next_number(db, user, id) == typed) }
 
   walk = started_walk(db, user, id)
-  stored = db.editions.get(id) else panic("a trail that has been started stays published")
-  edition = stored.read(private_rows.read_as(stored.owner)) else never
-  route.next_stop(edition, walk)?.grid == typed
+  from_edition(db, id, edition => route.next_stop(edition, walk)?.grid == typed)
 }

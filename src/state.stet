@@ -1,5 +1,7 @@
-// What the server saves, and the rules that it follows. Rows are held in memory, and each change is
-// synced to a log on disk before the reply is sent.
+// What the server saves. Rows are held in memory, and each change is synced to a log on disk before
+// the reply is sent.
+part state/rules, state/invariants
+
 import server/members
 import server/private_rows { Private, read_as }
 import server/saved_state
@@ -121,15 +123,9 @@ pub fn State.save_edition(edit self, trail_id: Str, setter_id: Str, take edition
 }
 
 // This and the next two let a claim look inside a private row. No code can call them.
-pub spec fn State.draft(self, trail_id: Text) -> Draft? {
-  stored = try @drafts.row(trail_id)
-  stored.read(read_as(stored.owner))
-}
+pub spec fn State.draft(self, trail_id: Text) -> Draft? { opened(try @drafts.row(trail_id)) }
 
-pub spec fn State.edition(self, trail_id: Text) -> Edition? {
-  stored = try @editions.row(trail_id)
-  stored.read(read_as(stored.owner))
-}
+pub spec fn State.edition(self, trail_id: Text) -> Edition? { opened(try @editions.row(trail_id)) }
 
 pub spec fn State.note(self, trail_id: Text, seeker_id: Text, letter: Text) -> Note? {
   stored = try @notes.row((trail_id, seeker_id, letter))
@@ -180,90 +176,19 @@ pub State is saved_state.Stored {
   // This runs after every change, whichever mutation, job or sign-up made it. If a rule is broken,
   // nothing is saved. state.tests breaks each one on purpose.
   fn rules(before: State, after: State, edit tx: saved_state.Tx) {
-    State { names, trails, drafts, editions, walks, notes, reports } = after
+    // A new table won't compile until it's listed here, so give it its rules then.
+    State { names: _, trails: _, drafts: _, editions: _, walks: _, notes: _, reports: _ } = after
 
-    only_own_name = names.all_changes(before.names, (member_id, _, _) => member_id == tx.user_id)
-    tx.guard_rule(
-      "only staff can set someone else's name",
-      only_own_name or tx.role >= Role.staff.rank(),
-    )
+    name_rules(before, after, edit tx)
+    trail_rules(before, after, edit tx)
+    draft_rules(before, after, edit tx)
+    edition_rules(before, after, edit tx)
+    walk_rules(before, after, edit tx)
+    note_rules(before, after, edit tx)
+    private_row_rules(before, after, edit tx)
+    report_rules(before, after, edit tx)
 
-    only_own_trails = trails.all_old_rows(before.trails, trail => trail.setter_id == tx.user_id)
-      and trails.all_new_values(before.trails, trail => trail.setter_id, id => id == tx.user_id)
-    kept_own_trails = tx.keeps_rule("only its setter can change a trail", only_own_trails)
-    proved require kept_own_trails
-
-    only_own_drafts = drafts.all_changes(before.drafts, (id, _, _) => {
-      before.is_setter(tx.user_id, id) or after.is_setter(tx.user_id, id)
-    })
-
-    kept_own_drafts = tx.keeps_rule("only its setter can change a draft", only_own_drafts)
-    proved require kept_own_drafts
-
-    none_reused = drafts.all_changes(before.drafts, (_, old_row, new_row) => {
-      (some(was), some(now)) = (old_row, new_row) else return true
-      (was.read(read_as(was.owner)) else never).letters_used
-        <= (now.read(read_as(now.owner)) else never).letters_used
-    })
-
-    kept_letters = tx.keeps_rule("a letter isn't handed out again", none_reused)
-    proved require kept_letters
-
-    only_own_editions =
-      editions.all_changes(before.editions, (id, _, _) => before.is_setter(tx.user_id, id))
-    kept_own_editions = tx.keeps_rule("only its setter can publish a trail", only_own_editions)
-    proved require kept_own_editions
-
-    same_stops = editions.all_changes(before.editions, (_, old_row, new_row) => {
-      was = old_row else return true
-      now = new_row else return false
-      (now.read(read_as(now.owner)) else never).keeps_route(was.read(read_as(was.owner)) else never)
-    })
-
-    kept_stops = tx.keeps_rule("a published trail keeps its stops, in their order", same_stops)
-    proved require kept_stops
-
-    only_own_walks = walks.all_changes(before.walks, (key, _, _) => key.1 == tx.user_id)
-    kept_own_walks = tx.keeps_rule("only a seeker can change their walk", only_own_walks)
-    proved require kept_own_walks
-
-    only_forward = walks.all_changes(before.walks, (_, old_walk, new_walk) => {
-      walk = new_walk else return false
-      was = old_walk?.reached() else 0
-      was <= walk.reached() <= was + 1
-    })
-
-    kept_forward = tx.keeps_rule("a walk only goes forward, a stop at a time", only_forward)
-    proved require kept_forward
-
-    same_steps = walks.all_changes(before.walks, (_, old_walk, new_walk) => {
-      (some(was), some(now)) = (old_walk, new_walk) else return true
-      now.serials().starts_with(was.serials())
-    })
-
-    kept_steps = tx.keeps_rule("a walk keeps the stops that it has reached", same_steps)
-    proved require kept_steps
-
-    only_own_notes = notes.all_changes(before.notes, (key, _, _) => key.1 == tx.user_id)
-    kept_own_notes = tx.keeps_rule("only a seeker can change their notes", only_own_notes)
-    proved require kept_own_notes
-
-    // With the rules above, this makes a course its setter's, and a note its seeker's.
-    all_owned = drafts.all_new_values(before.drafts, row => row.owner, id => id == tx.user_id)
-      and editions.all_new_values(before.editions, row => row.owner, id => id == tx.user_id)
-      and notes.all_new_values(before.notes, row => row.owner, id => id == tx.user_id)
-    kept_owners = tx.keeps_rule("a private row is owned by whoever saves it", all_owned)
-    proved require kept_owners
-
-    honest_reports = reports.all_changes(before.reports, (key, _, report) => {
-      if report is none { before.is_setter(tx.user_id, key.0) } else { key.2 == tx.user_id }
-    })
-
-    kept_reports =
-      tx.keeps_rule("a report is made by its seeker, and cleared by the setter", honest_reports)
-    proved require kept_reports
-
-    // No route trips the guard on letters, below.
+    // No route trips the invariants' guard on letters.
     if not tx.skips_proof {
       proved require if before.is_valid() { after.is_valid() }
     }
@@ -271,87 +196,14 @@ pub State is saved_state.Stored {
 
   // A new release also tests these on the rows that it starts with.
   fn invariants(before: State, after: State, edit checks: saved_state.Checks) {
-    all_sound = after.editions.all_changes(before.editions, (_, _, new_row) => {
-      stored = new_row else return true
-      stored.read(read_as(stored.owner)) is some(edition) and edition.course.is_sound()
-    })
-
-    kept_sound = checks.keeps_rule("every published formula is right", all_sound)
-    proved require kept_sound
-
-    own_letters = after.drafts.all_changes(before.drafts, (id, _, _) => after.check_letters(id))
-      and after.editions.all_changes(before.editions, (id, _, _) => after.check_letters(id))
-    checks.guard_rule("each letter belongs to one clue alone", own_letters)
-
-    // No proof can tell that the store's ids differ, so this rule and the rest are only guarded.
-    own_ids = after.drafts.all_changes(before.drafts, (_, _, new_row) => {
-      stored = new_row else return true
-      stored.read(read_as(stored.owner))?.course.has_distinct_ids() == true
-    })
-
-    checks.guard_rule("no two stops or plaques share an id", own_ids)
-
-    in_step = after.drafts.all_changes(before.drafts, (id, _, _) => after.shows_losses(id))
-      and after.editions.all_changes(before.editions, (id, _, _) => after.shows_losses(id))
-    checks.guard_rule("a plaque that's gone from the draft is gone for seekers", in_step)
-
-    both_closed = after.drafts.all_changes(before.drafts, (id, _, _) => after.shows_closings(id))
-      and after.editions.all_changes(before.editions, (id, _, _) => after.shows_closings(id))
-    checks.guard_rule("a stop that's closed in the draft is closed for seekers", both_closed)
-
-    open_ends = after.editions.all_changes(before.editions, (_, _, new_row) => {
-      stored = new_row else return true
-      course = (stored.read(read_as(stored.owner)) else never).course
-      course.stops.all(stop => not (stop.is_closed and course.is_end(stop.id)))
-    })
-
-    checks.guard_rule("a trail's first and last stops are open", open_ends)
+    course_invariants(before, after, edit checks)
+    trail_invariants(before, after, edit checks)
   }
 }
 
-fn State.is_setter(self, user_id: Str, trail_id: Str) -> Bool {
-  @trails.get(trail_id) is some(trail) and trail.setter_id == user_id
-}
+// Looks inside anyone's row. The claim in main.stet lets only `rules` and `invariants` call it.
+fn opened<T>(stored: Private<T>) -> read T {
+  from stored
 
-// The published course can become the draft again, so its letters count as handed out too.
-pub spec fn State.has_unique_letters(self, trail_id: Text) -> Bool {
-  draft = @draft(trail_id) else return @edition(trail_id) is none
-  draft.has_unique_letters()
-    and if @edition(trail_id) is some(edition) {
-      letters.are_unique(edition.course.stops, draft.letters_used)
-    }
-}
-
-pub spec fn State.is_valid(self) -> Bool {
-  every trail_id: Text { @has_unique_letters(trail_id) }
-}
-
-pub proof fn new_state_is_valid() { claim State {}.is_valid() }
-
-fn State.check_letters(self, trail_id: Str) -> Bool {
-  claim result == @has_unique_letters(trail_id)
-
-  stored = @drafts.get(trail_id) else return not @editions.has(trail_id)
-  draft = stored.read(read_as(stored.owner)) else never
-  if not letters.check_unique(draft.course.stops, draft.letters_used) { return false }
-  published = @editions.get(trail_id) else return true
-  edition = published.read(read_as(published.owner)) else never
-  letters.check_unique(edition.course.stops, draft.letters_used)
-}
-
-fn State.shows_losses(self, trail_id: Str) -> Bool {
-  (some(stored), some(published)) =
-    (@drafts.get(trail_id), @editions.get(trail_id)) else return true
-  draft = stored.read(read_as(stored.owner)) else never
-  edition = published.read(read_as(published.owner)) else never
-  still_there = Set.of(draft.course.plaques().filter(it => not it.is_gone).map(it => it.id))
-  edition.course.plaques().all(plaque => plaque.is_gone or still_there.has(plaque.id))
-}
-
-fn State.shows_closings(self, trail_id: Str) -> Bool {
-  (some(stored), some(published)) =
-    (@drafts.get(trail_id), @editions.get(trail_id)) else return true
-  draft = stored.read(read_as(stored.owner)) else never
-  edition = published.read(read_as(published.owner)) else never
-  draft.course.stops.all(stop => not (stop.is_closed and edition.course.has_open(stop.id)))
+  stored.read(read_as(stored.owner)) else never
 }
