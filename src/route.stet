@@ -1,7 +1,6 @@
-// The part of a published course that a seeker may see. None of these types can hold an answer.
-part proofs/route
-
-import ../share/course { Clue, Plaque, Question, Stop }
+// The part of a published course that a seeker may see. None of these types can hold an answer, and
+// secrecy.stet proves that what's in them doesn't depend on one.
+import ../share/course { Plaque, Question, Stop }
 import ../share/formula { Formula, Number }
 import ../share/grid { Grid }
 import ./digit_sums
@@ -93,7 +92,7 @@ spec fn has_due_sums(shown: ShownStop, stop: Stop, with_sums: Bool) -> Bool {
 }
 
 // All that NOTES.md lets a seeker know of an answer at a stop that they've reached.
-spec fn due_sum(stop: Stop, plaque: Plaque, answer: Number, with_sums: Bool) -> Int? {
+pub spec fn due_sum(stop: Stop, plaque: Plaque, answer: Number, with_sums: Bool) -> Int? {
   if not with_sums or stop.is_closed or plaque.is_gone or answer <= 9 { return none }
   digit_sums.sum_of_digits(answer)
 }
@@ -154,7 +153,8 @@ fn version_of_each(edition: Edition, clues: [ShownClue]) -> Map<Text, Version> {
   versions
 }
 
-fn shown_stop(stop: Stop, with_sums: Bool) -> ShownStop {
+// This is `pub` for the lemmas in proofs/secrecy.stet.
+pub fn shown_stop(stop: Stop, with_sums: Bool) -> ShownStop {
   claim has_due_sums(result, stop, with_sums)
   claim every letter: Text {
     if wayfinding.offers(stop, letter) { can_read(result, letter) }
@@ -201,108 +201,5 @@ pub proof fn keeps_progress(was: Edition, now: Edition, walk: Walk) {
       and before.has(last.id)
       and next_stop(now, walk) returns next {
     next is none
-  }
-}
-
-// ## What's proved about secrets
-
-// Whatever an answer is changed to, a seeker is shown the same with digit sums off.
-pub fn hides_answers(edition: Edition, walk: Walk, at: (Size, Size, Size), other: Number) -> Bool {
-  claim result
-
-  (stop, plaque, clue) = at
-  var changed = copy edition
-  changed.course.stops[stop].plaques[plaque].clues[clue].answer = other
-  (shown, twin) = (so_far(edition, walk), so_far(changed, walk))
-  proof answers_look_alike(edition, changed, walk)
-  prove look_alike(edition, changed, walk, false)  // so secrecy.stet covers this change too
-  proof hides_all_at_once(edition, changed, walk, false)
-  shown == twin
-}
-
-// The same goes, with sums on or off, if a stop that they haven't reached gets another name, place,
-// directions and plaques. If it's behind them, it keeps its clues' letters, since those may send
-// them back to it.
-pub fn hides_other_stops(
-  edition: Edition,
-  walk: Walk,
-  position: Size,
-  other: Stop,
-  with_sums: Bool,
-) -> Bool {
-  require position < edition.course.stops.size
-  require other.id == edition.course.stops[position].id
-  require other.is_closed == edition.course.stops[position].is_closed
-  proved require edition.positions_reached(walk) returns _
-    and not edition.positions_reached(walk).has(position)
-    and ((every earlier in edition.positions_reached(walk) { earlier < position })
-      or every letter: Text {
-        wayfinding.offers(other, letter)
-          == wayfinding.offers(edition.course.stops[position], letter)
-      })
-
-  claim result
-
-  var changed = copy edition
-  changed.course.stops[position] = other
-  (shown, twin) = (so_far(edition, walk, with_sums), so_far(changed, walk, with_sums))
-  proof same_way_looks_alike(edition, changed, walk, with_sums)
-  prove look_alike(edition, changed, walk, with_sums)  // so secrecy.stet covers this change too
-  proof hides_all_at_once(edition, changed, walk, with_sums)
-  shown == twin
-}
-
-// Whether two editions differ only in what's hidden from this seeker: any of the answers, all of
-// the stops that they haven't reached, and every formula and repair but the next. Their heading
-// isn't hidden, and nor is it that the answer to a clue that they can see has changed, nor a
-// digit sum that's due to them.
-pub spec fn look_alike(one: Edition, other: Edition, walk: Walk, with_sums: Bool) -> Bool {
-  opaque
-
-  has_place(one, walk)
-    and has_place(other, walk)
-    and one.positions_reached(walk) == other.positions_reached(walk)
-    and (every i in one.positions_reached(walk) { is_seen_alike(one, other, i, with_sums) })
-    and heading(one, walk) == heading(other, walk)
-    and if next_stop(one, walk) is some(stop) and next_stop(other, walk) is some(twin) {
-      one.course.formulas.get(stop.id) == other.course.formulas.get(twin.id)
-        and one.repairs.get(stop.id) == other.repairs.get(twin.id)
-    }
-}
-
-// Whether the edition has the stops that the walk names, as it does for any walk that's saved.
-spec fn has_place(edition: Edition, walk: Walk) -> Bool {
-  edition.positions_reached(walk) returns _
-    and heading(edition, walk) returns _
-    and next_stop(edition, walk) returns _
-}
-
-spec fn is_seen_alike(one: Edition, other: Edition, position: Size, with_sums: Bool) -> Bool {
-  one.course.stops.get(position) is some(stop)
-    and other.course.stops.get(position) is some(twin)
-    and same_but_answers(stop, twin)
-    and same_sums(stop, twin, with_sums)
-    and every plaque in stop.plaques {
-      every clue in plaque.clues { one.version_of(clue.letter) == other.version_of(clue.letter) }
-    }
-}
-
-spec fn same_but_answers(stop: Stop, other: Stop) -> Bool {
-  other == Stop { ..stop, plaques: other.plaques }
-    and other.plaques.size == stop.plaques.size
-    and every j, plaque in stop.plaques {
-      clues = other.plaques[j].clues
-      other.plaques[j] == Plaque { ..plaque, clues }
-        and clues.size == plaque.clues.size
-        and every k, clue in plaque.clues { clues[k] == Clue { ..clue, answer: clues[k].answer } }
-    }
-}
-
-spec fn same_sums(stop: Stop, other: Stop, with_sums: Bool) -> Bool {
-  every j, plaque in stop.plaques {
-    every k, clue in plaque.clues {
-      due_sum(stop, plaque, clue.answer, with_sums)
-        == due_sum(stop, plaque, other.plaques[j].clues[k].answer, with_sums)
-    }
   }
 }

@@ -1,31 +1,24 @@
-// Proves that a seeker's replies don't depend on what's hidden from them. Each function makes a
-// real call twice, under two sets of secrets. Nothing runs this code. Add one for each new export
-// that a seeker uses.
+// Proves that a seeker's replies don't depend on what's hidden from them. Nothing runs this code.
+part proofs/secrecy
+
 import calls { CallError }
 import error
 import server/backend { Tx, User }
+import ../share/course { Clue, Plaque, Stop }
 import ../share/formula { Number }
 import ../share/grid
 import ./access
+import ./edition { Edition }
 import ./listing
 import ./notebook { AsTyped }
 import ./reports
-import ./route { look_alike }
+import ./route { due_sum, heading, next_stop, so_far }
 import ./seeking
 import ./state { State }
+import ./walk { Walk }
+import ./wayfinding
 
-type Outcome<T> = replied(T) | refused(CallError) | failed(error.Error)
-
-fn outcome<T>(call: fn() -> T fails CallError | error.Error) -> Outcome<T> {
-  reply = call() catch failure {
-    return match failure {
-      CallError(refusal) => :refused(refusal)
-      error.Error(other) => :failed(other)
-    }
-  }
-
-  :replied(reply)
-}
+// ## What's hidden
 
 // The drafts can differ in any way. So can the published course of a trail that the user hasn't
 // started.
@@ -42,6 +35,131 @@ spec fn differ_only_in_secrets(db: State, other: State, user: User) -> Bool {
           and look_alike(one, two, walk, db.shows_sums(id))
       }
     }
+}
+
+// Whether two editions differ only in what's hidden from this seeker: any of the answers, all of
+// the stops that they haven't reached, and every formula and repair but the next. Their heading
+// isn't hidden, and nor is it that the answer to a clue that they can see has changed, nor a
+// digit sum that's due to them.
+spec fn look_alike(one: Edition, other: Edition, walk: Walk, with_sums: Bool) -> Bool {
+  opaque
+
+  has_place(one, walk)
+    and has_place(other, walk)
+    and one.positions_reached(walk) == other.positions_reached(walk)
+    and (every i in one.positions_reached(walk) { is_seen_alike(one, other, i, with_sums) })
+    and heading(one, walk) == heading(other, walk)
+    and if next_stop(one, walk) is some(stop) and next_stop(other, walk) is some(twin) {
+      one.course.formulas.get(stop.id) == other.course.formulas.get(twin.id)
+        and one.repairs.get(stop.id) == other.repairs.get(twin.id)
+    }
+}
+
+// Whether the edition has the stops that the walk names, as it does for any walk that's saved.
+spec fn has_place(edition: Edition, walk: Walk) -> Bool {
+  edition.positions_reached(walk) returns _
+    and heading(edition, walk) returns _
+    and next_stop(edition, walk) returns _
+}
+
+spec fn is_seen_alike(one: Edition, other: Edition, position: Size, with_sums: Bool) -> Bool {
+  one.course.stops.get(position) is some(stop)
+    and other.course.stops.get(position) is some(twin)
+    and same_but_answers(stop, twin)
+    and same_sums(stop, twin, with_sums)
+    and every plaque in stop.plaques {
+      every clue in plaque.clues { one.version_of(clue.letter) == other.version_of(clue.letter) }
+    }
+}
+
+spec fn same_but_answers(stop: Stop, other: Stop) -> Bool {
+  other == Stop { ..stop, plaques: other.plaques }
+    and other.plaques.size == stop.plaques.size
+    and every j, plaque in stop.plaques {
+      clues = other.plaques[j].clues
+      other.plaques[j] == Plaque { ..plaque, clues }
+        and clues.size == plaque.clues.size
+        and every k, clue in plaque.clues { clues[k] == Clue { ..clue, answer: clues[k].answer } }
+    }
+}
+
+spec fn same_sums(stop: Stop, other: Stop, with_sums: Bool) -> Bool {
+  every j, plaque in stop.plaques {
+    every k, clue in plaque.clues {
+      due_sum(stop, plaque, clue.answer, with_sums)
+        == due_sum(stop, plaque, other.plaques[j].clues[k].answer, with_sums)
+    }
+  }
+}
+
+// ## Two changes that this hides
+
+// Whatever an answer is changed to, a seeker is shown the same with digit sums off.
+pub fn changed_answer_is_hidden(
+  edition: Edition,
+  walk: Walk,
+  at: (Size, Size, Size),
+  other: Number,
+) -> Bool {
+  claim result
+
+  (stop, plaque, clue) = at
+  var changed = copy edition
+  changed.course.stops[stop].plaques[plaque].clues[clue].answer = other
+  (shown, twin) = (so_far(edition, walk), so_far(changed, walk))
+  proof answers_look_alike(edition, changed, walk)
+  prove look_alike(edition, changed, walk, false)  // so the proofs below cover this change
+  proof hides_all_at_once(edition, changed, walk, false)
+  shown == twin
+}
+
+// The same goes, with sums on or off, if a stop that they haven't reached gets another name, place,
+// directions and plaques. If it's behind them, it keeps its clues' letters, since those may send
+// them back to it.
+pub fn changed_stop_is_hidden(
+  edition: Edition,
+  walk: Walk,
+  position: Size,
+  other: Stop,
+  with_sums: Bool,
+) -> Bool {
+  require position < edition.course.stops.size
+  require other.id == edition.course.stops[position].id
+  require other.is_closed == edition.course.stops[position].is_closed
+  proved require edition.positions_reached(walk) returns _
+    and not edition.positions_reached(walk).has(position)
+    and ((every earlier in edition.positions_reached(walk) { earlier < position })
+      or every letter: Text {
+        wayfinding.offers(other, letter)
+          == wayfinding.offers(edition.course.stops[position], letter)
+      })
+
+  claim result
+
+  var changed = copy edition
+  changed.course.stops[position] = other
+  (shown, twin) = (so_far(edition, walk, with_sums), so_far(changed, walk, with_sums))
+  proof same_way_looks_alike(edition, changed, walk, with_sums)
+  prove look_alike(edition, changed, walk, with_sums)  // so the proofs below cover this change
+  proof hides_all_at_once(edition, changed, walk, with_sums)
+  shown == twin
+}
+
+// ## Each reply
+// Each function makes a real call twice, under two sets of secrets. Add one for each new export
+// that a seeker uses.
+
+type Outcome<T> = replied(T) | refused(CallError) | failed(error.Error)
+
+fn outcome<T>(call: fn() -> T fails CallError | error.Error) -> Outcome<T> {
+  reply = call() catch failure {
+    return match failure {
+      CallError(refusal) => :refused(refusal)
+      error.Error(other) => :failed(other)
+    }
+  }
+
+  :replied(reply)
 }
 
 pub fn outing_hides(db: State, other: State, user: User, id: Text) -> ProofOnly<Bool>
@@ -98,7 +216,7 @@ pub fn my_walks_hides(db: State, other: State, user: User) -> ProofOnly<Bool> fa
     if db.walks.row((id, user.id)) is some(walk) {
       db.edition(id) is some(one)
         and other.edition(id) is some(two)
-        and route.show_alike(one, two, walk, db.shows_sums(id))
+        and show_alike(one, two, walk, db.shows_sums(id))
     }
   } by {
     same_route(db, other, user, id)
@@ -181,19 +299,4 @@ pub fn report_hides(
   first = outcome(() => reports.send(user, edit db, edit tx, id, plaque_id))
   second = outcome(() => reports.send(user, edit other, edit tx, id, plaque_id))
   proof_only(identical(first, second) and differ_only_in_secrets(db, other, user))
-}
-
-proof fn same_route(db: State, other: State, user: User, id: Text) {
-  require differ_only_in_secrets(db, other, user)
-  claim if db.walks.row((id, user.id)) is some(walk) {
-    db.edition(id) is some(one)
-      and other.edition(id) is some(two)
-      and route.show_alike(one, two, walk, db.shows_sums(id))
-  }
-
-  if db.walks.row((id, user.id)) is some(walk)
-      and db.edition(id) is some(one)
-      and other.edition(id) is some(two) {
-    route.hides_all_at_once(one, two, walk, db.shows_sums(id))
-  }
 }

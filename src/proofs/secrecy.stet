@@ -1,10 +1,26 @@
 // Why editions that look alike show a seeker the same, and why a change to a secret leaves them so.
-part of route
+part of secrecy
 
 import ../../share/course { Course }
+import ../route { shown_stop, versions_so_far }
+
+proof fn same_route(db: State, other: State, user: User, id: Text) {
+  require differ_only_in_secrets(db, other, user)
+  claim if db.walks.row((id, user.id)) is some(walk) {
+    db.edition(id) is some(one)
+      and other.edition(id) is some(two)
+      and show_alike(one, two, walk, db.shows_sums(id))
+  }
+
+  if db.walks.row((id, user.id)) is some(walk)
+      and db.edition(id) is some(one)
+      and other.edition(id) is some(two) {
+    hides_all_at_once(one, two, walk, db.shows_sums(id))
+  }
+}
 
 // Whether all that's read from them for this seeker is the same.
-pub spec fn show_alike(one: Edition, other: Edition, walk: Walk, with_sums: Bool) -> Bool {
+spec fn show_alike(one: Edition, other: Edition, walk: Walk, with_sums: Bool) -> Bool {
   (if heading(one, walk) returns way and heading(other, walk) returns twin { way == twin })
     and (if so_far(one, walk, with_sums) returns shown
         and so_far(other, walk, with_sums) returns twin {
@@ -16,7 +32,7 @@ pub spec fn show_alike(one: Edition, other: Edition, walk: Walk, with_sums: Bool
         }
 }
 
-pub proof fn hides_all_at_once(one: Edition, other: Edition, walk: Walk, with_sums: Bool) {
+proof fn hides_all_at_once(one: Edition, other: Edition, walk: Walk, with_sums: Bool) {
   require look_alike(one, other, walk, with_sums)
   claim show_alike(one, other, walk, with_sums)
 
