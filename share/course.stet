@@ -26,6 +26,9 @@ pub data Stop {
 // Each formula is under the id of the stop that it leads to.
 pub data Course { stops: List<Stop> = [], formulas: Map<Text, Formula> = Map() }
 
+// What seekers can lose, by its id. A lost plaque has gone, and a lost stop is closed.
+pub type Landmark = plaque(Text) | stop(Text)
+
 // The answers that someone can still read at this stop.
 pub fn Stop.answers(self) -> List<Reading> {
   if @is_closed { return [] }
@@ -261,40 +264,44 @@ pub fn Course.has_distinct_ids(self) -> Bool {
   Set.of(ids).size == ids.size
 }
 
-// Does nothing if there's no such plaque.
-pub fn Course.set_gone(edit self, plaque_id: Str, is_gone: Bool) {
-  claim identical(@formulas, old @formulas) and @stop_ids() == old @stop_ids()
-  claim is_marking(old @stops, @stops, plaque_id, is_gone)
+// How many formulas use a clue that's on this plaque, or at this stop.
+pub fn Course.count_formulas_using(self, landmark: Landmark) -> Size {
+  plaques = match landmark {
+    :plaque(id) => @plaques().filter(plaque => plaque.id == id)
+    :stop(id) => @stops.filter(stop => stop.id == id).flat_map(stop => stop.plaques)
+  }
 
-  @stops = @stops.map(stop => Stop {
-    ..stop,
-    plaques: stop.plaques.map(it => if it.id == plaque_id { Plaque { ..it, is_gone } } else { it }),
+  letters = plaques.flat_map(plaque => plaque.clues.map(clue => clue.letter))
+  @formulas.count((_, formula) => formula.letters().any(letter => letters.has(letter)))
+}
+
+// Does nothing if there's no such plaque or stop.
+pub fn Course.set_lost(edit self, landmark: Landmark, is_lost: Bool) {
+  claim identical(@formulas, old @formulas) and @stop_ids() == old @stop_ids()
+  claim is_marking(old @stops, @stops, landmark, is_lost)
+
+  @stops = @stops.map(stop => match landmark {
+    :plaque(id) => Stop {
+      ..stop,
+      plaques: stop.plaques.map(it => if it.id == id {
+        Plaque { ..it, is_gone: is_lost }
+      } else {
+        it
+      }),
+    }
+    :stop(id) => if stop.id == id { Stop { ..stop, is_closed: is_lost } } else { stop }
   })
 }
 
-// Whether `now` is `was` with one plaque marked as gone or as back, and no other change.
-pub spec fn is_marking(was: [Stop], now: [Stop], plaque_id: Str, is_gone: Bool) -> Bool {
+// Whether `now` is `was` with one landmark marked as lost or as back, and no other change.
+pub spec fn is_marking(was: [Stop], now: [Stop], landmark: Landmark, is_lost: Bool) -> Bool {
   now.size == was.size and every i, stop in was {
-    now[i] == Stop { ..stop, plaques: now[i].plaques }
+    is_closed = if landmark == :stop(stop.id) { is_lost } else { stop.is_closed }
+    now[i] == Stop { ..stop, plaques: now[i].plaques, is_closed }
       and now[i].plaques.size == stop.plaques.size
       and every j, plaque in stop.plaques {
-        now[i].plaques[j]
-          == if plaque.id == plaque_id { Plaque { ..plaque, is_gone } } else { plaque }
+        is_gone = if landmark == :plaque(plaque.id) { is_lost } else { plaque.is_gone }
+        now[i].plaques[j] == Plaque { ..plaque, is_gone }
       }
-  }
-}
-
-// Does nothing if there's no such stop.
-pub fn Course.set_closed(edit self, stop_id: Str, is_closed: Bool) {
-  claim identical(@formulas, old @formulas) and @stop_ids() == old @stop_ids()
-  claim is_closing(old @stops, @stops, stop_id, is_closed)
-
-  @stops = @stops.map(stop => if stop.id == stop_id { Stop { ..stop, is_closed } } else { stop })
-}
-
-// Whether `now` is `was` with one stop closed or reopened, and no other change.
-pub spec fn is_closing(was: [Stop], now: [Stop], stop_id: Str, is_closed: Bool) -> Bool {
-  now.size == was.size and every i, stop in was {
-    now[i] == if stop.id == stop_id { Stop { ..stop, is_closed } } else { stop }
   }
 }

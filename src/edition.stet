@@ -67,15 +67,6 @@ pub fn Edition.published_formulas(self) -> Map<Text, Formula> {
   formulas
 }
 
-// `course` is what's left of this edition's after a loss or a closing.
-pub fn Edition.reduced_to(self, course: Course) -> Edition {
-  claim identical(result, Edition { ..self, course, withdrawn: result.withdrawn })
-
-  var withdrawn = @published_formulas()
-  withdrawn.retain((stop_id, _) => not course.formulas.has(stop_id))
-  Edition { ..self, course, withdrawn }
-}
-
 // The answers that a new formula has to hide, besides those in the draft.
 pub fn Edition.answers(self) -> List<Reading> {
   claim every formula: Formula { formula.hides(result) == hides_published(formula, self) }

@@ -16,7 +16,7 @@ test "a setter copies the example, which is ready to publish" with scenarios, te
 test "whichever two plaques go, the first proposals repair it, so long as the quay has one left" {
   var course = example_course()
   lost = [course.plaques()[each(0..8)].id, course.plaques()[each(2..8)].id]
-  for plaque_id in lost { course.set_gone(plaque_id, true) }
+  for plaque_id in lost { course.set_lost(:plaque(plaque_id), true) }
 
   expect course.obstacle(none) is not none
 

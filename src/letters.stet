@@ -1,5 +1,5 @@
 // Clues' letters. A formula or a note names a clue by its letter alone, so no two may share one.
-import ../share/course { Clue, Course, Plaque, Stop, is_closing, is_marking }
+import ../share/course { Clue, Landmark, Plaque, Stop, is_marking }
 
 // Letters run as a spreadsheet's columns do: A to Z, and then AA, AB and so on.
 // allow(deep-input): each level divides the index by 26.
@@ -85,12 +85,7 @@ fn in_order(stops: [Stop]) -> List<Text> {
   letters
 }
 
-pub proof fn marking_keeps_letters(was: [Stop], now: [Stop], plaque_id: Str, is_gone: Bool) {
-  require is_marking(was, now, plaque_id, is_gone)
-  claim every letter: Text { among_stops(now, letter) == among_stops(was, letter) }
-}
-
-pub proof fn closing_keeps_letters(was: [Stop], now: [Stop], stop_id: Str, is_closed: Bool) {
-  require is_closing(was, now, stop_id, is_closed)
+pub proof fn marking_keeps_letters(was: [Stop], now: [Stop], landmark: Landmark, is_lost: Bool) {
+  require is_marking(was, now, landmark, is_lost)
   claim every letter: Text { among_stops(now, letter) == among_stops(was, letter) }
 }

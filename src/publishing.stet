@@ -1,18 +1,15 @@
-// What changes the course that seekers see: publishing a draft, losing a plaque and closing a stop.
+// Publishing a draft, discarding it, and opening or closing a trail to new seekers.
+part publishing/losses
+
 import calls { Seen }
 import server/backend { Tx, User }
-import ../share/course { Course, is_closing, is_marking, leads_to }
+import ../share/course { Course, leads_to }
 import ./access
 import ./edition {
   Edition, Message, Repair, counts_changes, keeps_withdrawn, next_edition, stamps_changes,
 }
 import ./impact
-import ./letters
-import ./plaques
-import ./reports
 import ./state { Draft, State, Trail }
-import ./stops
-import ./withdrawal { is_diversion, is_withdrawal, without_plaque, without_stop }
 
 // `revision` is that of the draft that she was looking at, so she can't publish edits unseen.
 export mutation publish(
@@ -140,123 +137,6 @@ export mutation discard_changes(user: User, edit db: State, id: Text, revision: 
   edition = access.own_edition(db, user, id) else fail calls.invalid("Publish this trail first.")
   course = Course { stops: edition.course.stops, formulas: edition.published_formulas() }
   access.save_draft(edit db, user, id, Draft { ..draft, course })
-}
-
-// This takes effect at once, since no published formula may use a clue that's gone. Those that did
-// are withdrawn, and stay in the draft for the repair to start from.
-export mutation mark_gone(user: User, edit db: State, id: Text, plaque_id: Text) {
-  claim db.editions.differs_only_at(old db.editions, id)
-  claim if old db.edition(id) is none { db.edition(id) is none }
-  claim if succeeds and (old db).is_valid() { db.is_valid() }
-
-  // It's marked in the draft too, so that her next publishing doesn't bring it back.
-  claim if succeeds {
-    old db.draft(id) is some(before)
-      and db.draft(id) is some(after)
-      and is_marking(before.course.stops, after.course.stops, plaque_id, true)
-  }
-
-  // Seekers lose that plaque and the formulas that need it, and get none of her other edits.
-  claim if succeeds and old db.edition(id) is some(was) {
-    db.edition(id) is some(now)
-      and is_marking(was.course.stops, now.course.stops, plaque_id, true)
-      and identical(now.added, was.added)
-      and identical(now.repairs, was.repairs)
-      and identical(now.withdrawn_answers, was.withdrawn_answers)
-      and identical(now.answer_changes, was.answer_changes)
-      and identical(now.answer_stamps, was.answer_stamps)
-      and now.course.is_sound()
-      and if was.course.is_sound() and (old db).has_unique_letters(id) {
-        is_withdrawal(was.course, now.course, plaque_id)
-      }
-  }
-
-  claim if succeeds and old db.edition(id) is some(was) { db.edition(id)?.keeps_route(was) == true }
-
-  set_gone_in_draft(edit db, user, id, plaque_id, true)
-  reports.clear(edit db, user, id, plaque_id)
-
-  edition = access.own_edition(db, user, id) else return
-  prove if (old db).is_valid() { db.is_valid() }
-  prove if db.is_valid() { db.has_unique_letters(id) }
-  course = without_plaque(edition.course, plaque_id)
-  proof letters.marking_keeps_letters(edition.course.stops, course.stops, plaque_id, true)
-  db.save_edition(id, user.id, edition.reduced_to(course))
-}
-
-// Like any other repair, this reaches seekers when it's published.
-export mutation mark_back(user: User, edit db: State, id: Text, plaque_id: Text) {
-  set_gone_in_draft(edit db, user, id, plaque_id, false)
-}
-
-fn set_gone_in_draft(edit db: State, user: User, id: Str, plaque_id: Str, is_gone: Bool) {
-  claim if succeeds and (old db).is_valid() { db.is_valid() }
-
-  var draft = access.own_draft(db, user, id)
-  _ = plaques.find(draft.course, plaque_id)
-  spec was = draft.course
-  draft.course.set_gone(plaque_id, is_gone)
-  proof letters.marking_keeps_letters(was.stops, draft.course.stops, plaque_id, is_gone)
-  access.save_draft(edit db, user, id, draft)
-}
-
-// Like a lost plaque, this takes effect at once. The stop's own formula is withdrawn with those
-// that use its clues, so it's there in her draft when she reopens the stop, even after a discard.
-export mutation close_stop(user: User, edit db: State, id: Text, stop_id: Text) {
-  claim db.editions.differs_only_at(old db.editions, id)
-  claim if succeeds and (old db).is_valid() { db.is_valid() }
-
-  // It's closed in the draft too, so that her next publishing doesn't reopen it.
-  claim if succeeds {
-    old db.draft(id) is some(before)
-      and db.draft(id) is some(after)
-      and is_closing(before.course.stops, after.course.stops, stop_id, true)
-  }
-
-  // Seekers lose that stop and the formulas that need it, and get none of her other edits.
-  claim if succeeds {
-    old db.edition(id) is some(was)
-      and db.edition(id) is some(now)
-      and not was.course.is_end(stop_id)
-      and is_closing(was.course.stops, now.course.stops, stop_id, true)
-      and identical(now, Edition { ..was, course: now.course, withdrawn: now.withdrawn })
-      and now.course.is_sound()
-      and db.trails.row(id)?.open_stops() == now.course.open_stops()
-      and if was.course.is_sound() and (old db).has_unique_letters(id) {
-        is_diversion(was.course, now.course, stop_id)
-      }
-  }
-
-  set_closed_in_draft(edit db, user, id, stop_id, true)
-  edition = access.own_edition(db, user, id) else fail calls.invalid("Publish this trail first.")
-  if not edition.course.stop_ids().has(stop_id) {
-    fail calls.invalid("That stop hasn't been published, so it can be removed but not closed.")
-  }
-
-  if edition.course.is_end(stop_id) {
-    fail calls.invalid("The first and last stops can't be closed.")
-  }
-
-  course = without_stop(edition.course, stop_id)
-  proof letters.closing_keeps_letters(edition.course.stops, course.stops, stop_id, true)
-  db.save_edition(id, user.id, edition.reduced_to(course))
-  count_on_cover(edit db, user, id, course)
-}
-
-// This reaches seekers when it's published.
-export mutation reopen_stop(user: User, edit db: State, id: Text, stop_id: Text) {
-  set_closed_in_draft(edit db, user, id, stop_id, false)
-}
-
-fn set_closed_in_draft(edit db: State, user: User, id: Str, stop_id: Str, is_closed: Bool) {
-  claim if succeeds and (old db).is_valid() { db.is_valid() }
-
-  var draft = access.own_draft(db, user, id)
-  _ = stops.position_of(draft.course, stop_id)
-  spec was = draft.course
-  draft.course.set_closed(stop_id, is_closed)
-  proof letters.closing_keeps_letters(was.stops, draft.course.stops, stop_id, is_closed)
-  access.save_draft(edit db, user, id, draft)
 }
 
 export mutation set_open(user: User, edit db: State, id: Text, is_open: Bool) {

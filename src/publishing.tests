@@ -113,6 +113,26 @@ test "a repair's message can have up to 200 characters" with test_tabs {
   })
 }
 
+// An export's address comes from its module, so moving one would break the tabs that are open.
+test "losses and returns are at the addresses that earlier pages call" {
+  play(() => {
+    trail = published_example(joined("ann"))
+    for (name, field, lost) in [
+      ("mark_gone", "plaque_id", "Sundial"),
+      ("close_stop", "stop_id", "chapel"),
+      ("mark_back", "plaque_id", "Sundial"),
+      ("reopen_stop", "stop_id", "chapel"),
+    ] {
+      revision = trail.workbench().revision
+      _ = trail.setter.post(
+        "/_calls/publishing/{name}",
+        "\{\"id\":\"{trail.id}\",\"{field}\":\"{lost}\"}",
+      )
+      expect trail.workbench().revision == revision + 1
+    }
+  })
+}
+
 // ## While some stops wait
 
 test "one repair is published while other stops have none, and their seekers go on waiting" {
@@ -205,7 +225,8 @@ test "nor is one of them proposed, though its plaque was removed and that was pu
 }
 
 test "a stop that's waiting in an earlier release's data has its answers kept too" {
-  var earlier = Edition { course: without_plaque(three_stops(), "bench") }
+  lost = after_loss(Edition { course: three_stops() }, :plaque("bench"))
+  var earlier = Edition { course: lost.course }
   var course = copy earlier.course
   _ = course.stops[0].plaques.pop()
   repair = Repair { at: Moment.epoch(), message: "" }

@@ -112,11 +112,11 @@ test "no two stops or plaques share an id" {
 }
 
 test "a plaque that's gone from the draft is gone for seekers" {
-  expect not may_draft(course => course.set_gone("tablet", true))
+  expect not may_draft(course => course.set_lost(:plaque("tablet"), true))
   expect not may_draft(course => course.stops[1].plaques.clear())
 
   var lost = Course { stops: three_stops().stops }
-  lost.set_gone("tablet", true)
+  lost.set_lost(:plaque("tablet"), true)
   expect is_allowed("ann", current => {
     force_draft(edit current, lost)
     force_publish(edit current, lost)
@@ -127,7 +127,7 @@ test "a plaque that's gone from the draft is gone for seekers" {
 
 fn may_close(stop_id: Str) -> Bool {
   var closed = Course { stops: three_stops().stops }
-  closed.set_closed(stop_id, true)
+  closed.set_lost(:stop(stop_id), true)
   is_allowed("ann", current => {
     force_draft(edit current, closed)
     force_publish(edit current, closed)
@@ -135,7 +135,7 @@ fn may_close(stop_id: Str) -> Bool {
 }
 
 test "a stop that's closed in the draft is closed for seekers" {
-  expect may_close("chapel") and not may_draft(course => course.set_closed("chapel", true))
+  expect may_close("chapel") and not may_draft(course => course.set_lost(:stop("chapel"), true))
 }
 
 test "a trail's first and last stops are open" { expect not may_close(each("quay", "beacon")) }
@@ -143,7 +143,7 @@ test "a trail's first and last stops are open" { expect not may_close(each("quay
 test "no published formula leads to a closed stop, or uses its clues" {
   kept = each("chapel", "beacon", "neither")
   is_sound = may_publish("ann", course => {
-    course.set_closed("chapel", true)
+    course.set_lost(:stop("chapel"), true)
     course.formulas.retain((stop_id, _) => stop_id == kept)
   })
 

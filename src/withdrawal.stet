@@ -1,37 +1,58 @@
-// What the loss of a plaque, or the closing of a stop, does to a published course.
+// What it does to a published trail when a plaque goes or a stop is closed.
 part proofs/withdrawal
 
-import ../share/course { Course, Stop, is_closing, is_marking }
+import ../share/course { Course, Landmark, Stop, is_marking }
 import ../share/formula { Formula }
-import ./letters { are_distinct }
+import ./edition { Edition }
+import ./letters { among_stops, are_distinct }
 
-pub fn without_plaque(course: Course, plaque_id: Str) -> Course {
-  claim is_marking(course.stops, result.stops, plaque_id, true)
-  claim result.is_sound() and result.stop_ids() == course.stop_ids()
-  claim if course.is_sound() and are_distinct(course.stops) {
-    is_withdrawal(course, result, plaque_id)
+pub fn after_loss(edition: Edition, lost: Landmark) -> Edition {
+  claim is_loss(edition, result, lost) and result.keeps_route(edition)
+  claim every letter: Text {
+    among_stops(result.course.stops, letter) == among_stops(edition.course.stops, letter)
   }
 
+  course = without(edition.course, lost)
+  proof letters.marking_keeps_letters(edition.course.stops, course.stops, lost, true)
+  var withdrawn = edition.published_formulas()
+  withdrawn.retain((stop_id, _) => not course.formulas.has(stop_id))
+  Edition { ..edition, course, withdrawn }
+}
+
+// Seekers lose that landmark and the formulas that need it, and nothing else changes for them.
+pub spec fn is_loss(was: Edition, now: Edition, lost: Landmark) -> Bool {
+  is_marking(was.course.stops, now.course.stops, lost, true)
+    and identical(now, Edition { ..was, course: now.course, withdrawn: now.withdrawn })
+    and now.course.is_sound()
+    and if was.course.is_sound() and are_distinct(was.course.stops) {
+      is_withdrawal(was.course, now.course, lost)
+    }
+}
+
+fn without(course: Course, lost: Landmark) -> Course {
+  claim is_marking(course.stops, result.stops, lost, true)
+  claim result.is_sound() and result.stop_ids() == course.stop_ids()
+  claim if course.is_sound() and are_distinct(course.stops) { is_withdrawal(course, result, lost) }
+
   var marked = copy course
-  marked.set_gone(plaque_id, true)
+  marked.set_lost(lost, true)
   prove every stop_id, formula in course.formulas {
     if course.is_sound()
         and are_distinct(course.stops)
         and leads_to(formula, marked.stops, stop_id) returns is_kept {
-      is_kept == not needs_plaque(formula, course.stops, plaque_id)
+      is_kept == not needs(formula, stop_id, course.stops, lost)
     }
   } by {
-    survives_unless_needed(formula, course.stops, marked.stops, plaque_id, stop_id)
+    survives_unless_needed(formula, course.stops, marked.stops, lost, stop_id)
   }
 
   marked.without_wrong_formulas()
 }
 
-// The formulas that needed the plaque have gone, and all the others are just as they were.
-pub spec fn is_withdrawal(was: Course, now: Course, plaque_id: Str) -> Bool {
+// The formulas that needed the landmark have gone, and all the others are just as they were.
+spec fn is_withdrawal(was: Course, now: Course, lost: Landmark) -> Bool {
   every stop_id: Text {
-    if was.formulas.get(stop_id) is some(formula)
-        and not needs_plaque(formula, was.stops, plaque_id) {
+    if was.formulas.get(stop_id) is some(formula) and not needs(formula, stop_id, was.stops, lost) {
       now.formulas.get(stop_id) == formula
     } else {
       not now.formulas.has(stop_id)
@@ -39,66 +60,19 @@ pub spec fn is_withdrawal(was: Course, now: Course, plaque_id: Str) -> Bool {
   }
 }
 
-// This goes by the plaque's id, and pays no heed to whether it's marked as gone.
-spec fn needs_plaque(formula: Formula, stops: [Stop], plaque_id: Str) -> Bool {
-  any letter: Text {
-    formula.uses_letter(letter) and is_on_plaque(letter, stops, plaque_id)
+// A formula needs the stop that it leads to, and the plaque and the stop of each of its clues. This
+// goes by their ids, and pays no heed to whether they're marked as lost.
+spec fn needs(formula: Formula, stop_id: Text, stops: [Stop], landmark: Landmark) -> Bool {
+  landmark == :stop(stop_id) or any letter: Text {
+    formula.uses_letter(letter) and is_found_at(letter, stops, landmark)
   }
 }
 
-spec fn is_on_plaque(letter: Text, stops: [Stop], plaque_id: Str) -> Bool {
+spec fn is_found_at(letter: Text, stops: [Stop], landmark: Landmark) -> Bool {
   any stop in stops {
     any plaque in stop.plaques {
-      plaque.id == plaque_id and any clue in plaque.clues { clue.letter == letter }
-    }
-  }
-}
-
-pub fn without_stop(course: Course, closed_id: Str) -> Course {
-  claim is_closing(course.stops, result.stops, closed_id, true)
-  claim result.is_sound() and result.stop_ids() == course.stop_ids()
-  claim if course.is_sound() and are_distinct(course.stops) {
-    is_diversion(course, result, closed_id)
-  }
-
-  var closed = copy course
-  closed.set_closed(closed_id, true)
-  prove every stop_id, formula in course.formulas {
-    if course.is_sound()
-        and are_distinct(course.stops)
-        and leads_to(formula, closed.stops, stop_id) returns is_kept {
-      is_kept == (stop_id != closed_id and not needs_stop(formula, course.stops, closed_id))
-    }
-  } by {
-    survives_closing(formula, course.stops, closed.stops, closed_id, stop_id)
-  }
-
-  closed.without_wrong_formulas()
-}
-
-// The stop's own formula has gone, with those that used its clues. All the others are as they were.
-pub spec fn is_diversion(was: Course, now: Course, closed_id: Str) -> Bool {
-  every stop_id: Text {
-    if was.formulas.get(stop_id) is some(formula)
-        and stop_id != closed_id
-        and not needs_stop(formula, was.stops, closed_id) {
-      now.formulas.get(stop_id) == formula
-    } else {
-      not now.formulas.has(stop_id)
-    }
-  }
-}
-
-spec fn needs_stop(formula: Formula, stops: [Stop], stop_id: Str) -> Bool {
-  any letter: Text {
-    formula.uses_letter(letter) and is_at_stop(letter, stops, stop_id)
-  }
-}
-
-spec fn is_at_stop(letter: Text, stops: [Stop], stop_id: Str) -> Bool {
-  any stop in stops {
-    stop.id == stop_id and any plaque in stop.plaques {
-      any clue in plaque.clues { clue.letter == letter }
+      (landmark == :stop(stop.id) or landmark == :plaque(plaque.id))
+        and any clue in plaque.clues { clue.letter == letter }
     }
   }
 }

@@ -3,27 +3,27 @@ part of withdrawal
 
 import ../../share/course { Clue, Plaque, answers_before, is_right, leads_to }
 import ../../share/formula { Reading, look_up, reads_its_letters }
-import ../letters { among_clues, among_plaques, among_stops }
+import ../letters { among_clues, among_plaques }
 
 proof fn survives_unless_needed(
   formula: Formula,
   was: [Stop],
   now: [Stop],
-  plaque_id: Str,
-  stop_id: Str,
+  lost: Landmark,
+  stop_id: Text,
 ) {
-  require are_distinct(was) and is_marking(was, now, plaque_id, true)
+  require are_distinct(was) and is_marking(was, now, lost, true)
   require leads_to(formula, was, stop_id)
-  claim leads_to(formula, now, stop_id) == not needs_plaque(formula, was, plaque_id)
+  claim leads_to(formula, now, stop_id) == not needs(formula, stop_id, was, lost)
 
   if was.find_where(stop => stop.id == stop_id) is some(position) {
     prove now.find_where(stop => stop.id == stop_id) == position
     (before, after) = (answers_before(was, position), answers_before(now, position))
     prove every letter: Text {
       look_up(after, letter)
-        == if is_on_plaque(letter, was, plaque_id) { none } else { look_up(before, letter) }
+        == if is_found_at(letter, was, lost) { none } else { look_up(before, letter) }
     } by {
-      loses_only_its_answers(letter, was, now, plaque_id, position)
+      loses_only_its_answers(letter, was, now, lost, position)
     }
 
     reads_its_letters(formula, after)
@@ -35,12 +35,12 @@ proof fn loses_only_its_answers(
   letter: Text,
   was: [Stop],
   now: [Stop],
-  plaque_id: Str,
+  lost: Landmark,
   position: Size,
 ) {
-  require are_distinct(was) and is_marking(was, now, plaque_id, true) and position < was.size
+  require are_distinct(was) and is_marking(was, now, lost, true) and position < was.size
   claim look_up(answers_before(now, position), letter)
-    == if is_on_plaque(letter, was, plaque_id) {
+    == if is_found_at(letter, was, lost) {
       none
     } else {
       look_up(answers_before(was, position), letter)
@@ -49,64 +49,11 @@ proof fn loses_only_its_answers(
   names_one_clue(was, letter)
   (before, after) = (answers_before(was, position), answers_before(now, position))
   prove every reading in after {
-    reading.letter != letter or (before.has(reading) and not is_on_plaque(letter, was, plaque_id))
+    reading.letter != letter or (before.has(reading) and not is_found_at(letter, was, lost))
   }
 
   prove every reading in before {
-    reading.letter != letter or after.has(reading) or is_on_plaque(letter, was, plaque_id)
-  }
-}
-
-proof fn survives_closing(
-  formula: Formula,
-  was: [Stop],
-  now: [Stop],
-  closed_id: Str,
-  stop_id: Str,
-) {
-  require are_distinct(was) and is_closing(was, now, closed_id, true)
-  require leads_to(formula, was, stop_id)
-  claim leads_to(formula, now, stop_id)
-    == (stop_id != closed_id and not needs_stop(formula, was, closed_id))
-
-  if was.find_where(stop => stop.id == stop_id) is some(position) {
-    prove now.find_where(stop => stop.id == stop_id) == position
-    (before, after) = (answers_before(was, position), answers_before(now, position))
-    prove every letter: Text {
-      look_up(after, letter)
-        == if is_at_stop(letter, was, closed_id) { none } else { look_up(before, letter) }
-    } by {
-      closes_only_its_answers(letter, was, now, closed_id, position)
-    }
-
-    reads_its_letters(formula, after)
-    reads_no_others(formula, before, after)
-  }
-}
-
-proof fn closes_only_its_answers(
-  letter: Text,
-  was: [Stop],
-  now: [Stop],
-  closed_id: Str,
-  position: Size,
-) {
-  require are_distinct(was) and is_closing(was, now, closed_id, true) and position < was.size
-  claim look_up(answers_before(now, position), letter)
-    == if is_at_stop(letter, was, closed_id) {
-      none
-    } else {
-      look_up(answers_before(was, position), letter)
-    }
-
-  names_one_clue(was, letter)
-  (before, after) = (answers_before(was, position), answers_before(now, position))
-  prove every reading in after {
-    reading.letter != letter or (before.has(reading) and not is_at_stop(letter, was, closed_id))
-  }
-
-  prove every reading in before {
-    reading.letter != letter or after.has(reading) or is_at_stop(letter, was, closed_id)
+    reading.letter != letter or after.has(reading) or is_found_at(letter, was, lost)
   }
 }
 

@@ -65,9 +65,7 @@ pub view MarkGone(bench: Workbench, plaque: Plaque) {
 
 fn effect_of_losing(plaque: Plaque, published: Course?) -> Text {
   course = published else return "You'll be offered a new formula for each one that uses it."
-  letters = course.plaque(plaque.id)?.clues.map(clue => clue.letter) else []
-  count =
-    course.formulas.count((_, formula) => formula.letters().any(letter => letters.has(letter)))
+  count = course.count_formulas_using(:plaque(plaque.id))
   if count == 0 {
     return "No published formula uses it. Seekers will see that it's gone."
   }

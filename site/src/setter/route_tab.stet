@@ -4,7 +4,6 @@ import icons { Icon }
 import extra/sortable { Sortable }
 import widgets/dialog
 import /share/course { Course, Stop }
-import /share/formula { look_up }
 import /src/publishing
 import /src/setting { Workbench }
 import /src/stops
@@ -147,11 +146,7 @@ view CloseStop(bench: Workbench, stop: Stop) {
 }
 
 fn effect_of_closing(stop: Stop, published: Course) -> Text {
-  answers = published.stops.first_where(it => it.id == stop.id)?.answers() else []
-  count = published.formulas.count((_, formula) => {
-    formula.letters().any(letter => look_up(answers, letter) is not none)
-  })
-
+  count = published.count_formulas_using(:stop(stop.id))
   if count == 0 {
     return "Seekers will go round it at once. No published formula uses its clues."
   }
