@@ -6,9 +6,10 @@ import server/private_rows { Private }
 import server/store
 import ../share/formula { Reading }
 import ../share/grid { Grid }
-import ./edition { Edition, Version }
+import ../share/staleness { Note, Version }
+import ./edition { Edition }
 import ./route { Heading, Route }
-import ./state { Draft, Note, State, Trail }
+import ./state { Draft, State, Trail }
 import ./walk { Walk }
 
 // Returns none if the row is someone else's.

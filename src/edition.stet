@@ -1,6 +1,7 @@
 // A trail as it's published, and what each publishing carries over from the one before.
 import ../share/course { Course, hides_answers }
 import ../share/formula { Formula, Reading, look_up }
+import ../share/staleness { Version }
 import ./walk { Walk }
 
 pub type Message = Text where it.char_count() <= 200, "Keep the message to 200 characters."
@@ -9,9 +10,9 @@ pub data Repair { at: Moment, message: Message }
 // The course that seekers walk. `repairs` has the latest change to each stop's formula, and
 // `withdrawn` has the formulas that lost plaques and closed stops have taken out of the course. A
 // later publishing may drop or change the answers that those used, so it keeps them in
-// `withdrawn_answers`. All three go by stop id. `answer_changes` counts, by letter, the publishings
-// that changed an answer, and `answer_stamps` has a random text from the latest of them. `added`
-// has the ids of the stops that came after the first publishing, oldest first.
+// `withdrawn_answers`. All three go by stop id. `answer_changes` and `answer_stamps` are the two
+// halves of each clue's Version, by letter, so use version_of and set_version. `added` has the ids
+// of the stops that came after the first publishing, oldest first.
 pub data Edition {
   course: Course,
   repairs: Map<Text, Repair> = Map(),
@@ -21,10 +22,6 @@ pub data Edition {
   answer_stamps: Map<Text, Text> = Map(),
   added: List<Text> = [],
 }
-
-// Which of its answers a clue has. A seeker's page is sent only the stamp, which says nothing of
-// the answer or of how often it has changed. That's empty until the answer changes.
-pub data Version { changes: Int, stamp: Text }
 
 // A walk names its stops by their places in this list, which only ever grows at its end.
 pub fn Edition.ids_by_serial(self) -> List<Text> {
@@ -53,11 +50,13 @@ pub fn Edition.positions_reached(self, walk: Walk) -> List<Size> {
   @course.positions_of(@stops_reached(walk))
 }
 
-pub fn Edition.changes_to(self, letter: Str) -> Int { @answer_changes.get(letter) else 0 }
-pub fn Edition.stamp_of(self, letter: Str) -> Text { @answer_stamps.get(letter) else "" }
-
 pub fn Edition.version_of(self, letter: Str) -> Version {
-  Version { changes: @changes_to(letter), stamp: @stamp_of(letter) }
+  Version { changes: @answer_changes.get(letter) else 0, stamp: @answer_stamps.get(letter) else "" }
+}
+
+fn Edition.set_version(edit self, letter: Str, version: Version) {
+  @answer_changes[letter] = version.changes
+  @answer_stamps[letter] = version.stamp
 }
 
 // All the formulas that she last published, whether or not seekers still have them.
@@ -106,8 +105,8 @@ pub fn Edition.answers_used_by(self, stop_id: Str) -> List<Reading> {
 pub fn next_edition(present: Edition?, course: Course, repair: Repair, stamp: Text) -> Edition {
   claim identical(result.course, course)
   claim if present is some(was) { result.keeps_route(was) }
-  claim if present is some(was) { keeps_withdrawn(was, result) and counts_changes(was, result) }
-  claim if present is some(was) { stamps_changes(was, result, stamp) }
+  claim if present is some(was) { keeps_withdrawn(was, result) }
+  claim if present is some(was) { marks_new_answers(was, result, stamp) }
 
   earlier = present else return Edition { course }
   var repairs = copy earlier.repairs
@@ -117,79 +116,58 @@ pub fn next_edition(present: Edition?, course: Course, repair: Repair, stamp: Te
   withdrawn.retain((stop_id, _) => not course.formulas.has(stop_id))
   waiting = course.stop_ids()[1..].filter(stop_id => not course.formulas.has(stop_id))
   withdrawn_answers = Map.of(waiting, stop_id => (stop_id, earlier.answers_used_by(stop_id)))
-  answer_changes = changes_after(earlier, earlier.course.all_answers(), course.all_answers())
-  answer_stamps = stamps_after(earlier, course.all_answers(), answer_changes, stamp)
   earlier_ids = earlier.course.stop_ids()
   added = earlier.added + course.stop_ids().filter(stop_id => not earlier_ids.has(stop_id))
-  edition = Edition {
-    course,
-    repairs,
-    withdrawn,
-    withdrawn_answers,
-    answer_changes,
-    answer_stamps,
-    added,
-  }
-
+  var edition = Edition { course, repairs, withdrawn, withdrawn_answers, added }
+  edition.follow_versions(earlier, stamp)
   if not edition.keeps_route(earlier) { panic("stops.stet only lets a new stop in between others") }
   edition
 }
 
-// The counts of clues that have been removed are dropped.
-fn changes_after(earlier: Edition, before: [Reading], after: [Reading]) -> Map<Text, Int> {
-  claim every answer in after {
-    (result.get(answer.letter) else 0)
-      == earlier.changes_to(answer.letter) + Int(is_changed(answer.letter, before, after))
-  }
-
-  var counts = copy earlier.answer_changes
-  counts.retain((letter, _) => look_up(after, letter) is not none)
-  for done, answer in after {
-    invariant every later in after {
-      is_counted = after[..done].any(it => it.letter == later.letter)
-        and is_changed(later.letter, before, after)
-      (counts.get(later.letter) else 0) == earlier.changes_to(later.letter) + Int(is_counted)
-    }
-
-    if is_changed(answer.letter, before, after) {
-      counts[answer.letter] = earlier.changes_to(answer.letter) + 1
-    }
-  }
-
-  counts
-}
-
-fn stamps_after(
-  earlier: Edition,
-  answers: [Reading],
-  counts: Map<Text, Int>,
-  stamp: Text,
-) -> Map<Text, Text> {
-  Map.of(answers, answer => {
-    is_same = (counts.get(answer.letter) else 0) == earlier.changes_to(answer.letter)
-    (answer.letter, if is_same { earlier.stamp_of(answer.letter) } else { stamp })
+// A clue that has been removed leaves no version behind.
+fn Edition.follow_versions(edit self, earlier: Edition, stamp: Text) {
+  claim marks_new_answers(earlier, self, stamp)
+  claim identical(self, Edition {
+    ..old self,
+    answer_changes: @answer_changes,
+    answer_stamps: @answer_stamps,
   })
-}
 
-fn is_changed(letter: Str, before: [Reading], after: [Reading]) -> Bool {
-  look_up(before, letter) is some(was) and look_up(after, letter) != was
-}
-
-pub spec fn counts_changes(was: Edition, now: Edition) -> Bool {
-  every letter: Text {
-    if look_up(was.course.all_answers(), letter) is some(before)
-        and look_up(now.course.all_answers(), letter) is some(after) {
-      now.changes_to(letter) == was.changes_to(letter) + if before == after { 0 } else { 1 }
+  (before, after) = (earlier.course.all_answers(), @course.all_answers())
+  for done, answer in after {
+    invariant every seen in after[..done] {
+      @version_of(seen.letter) == next_version(earlier, seen.letter, before, after, stamp)
     }
+
+    version = next_version(earlier, answer.letter, before, after, stamp)
+    if version != @version_of(answer.letter) { @set_version(answer.letter, version) }
   }
 }
 
-// Each clue whose answer has changed gets this publishing's stamp, and the others keep theirs.
-pub spec fn stamps_changes(was: Edition, now: Edition, stamp: Text) -> Bool {
+fn next_version(
+  earlier: Edition,
+  letter: Str,
+  before: [Reading],
+  after: [Reading],
+  stamp: Text,
+) -> Version {
+  version = earlier.version_of(letter)
+  is_changed = look_up(before, letter) is some(was) and look_up(after, letter) != was
+  if is_changed { version.next(stamp) } else { version }
+}
+
+// Each clue whose answer has changed is counted, and gets this publishing's stamp. The others keep
+// their versions.
+pub spec fn marks_new_answers(was: Edition, now: Edition, stamp: Text) -> Bool {
   every letter: Text {
     if look_up(was.course.all_answers(), letter) is some(before)
         and look_up(now.course.all_answers(), letter) is some(after) {
-      now.stamp_of(letter) == if before == after { was.stamp_of(letter) } else { stamp }
+      (earlier, later) = (was.version_of(letter), now.version_of(letter))
+      if before == after {
+        later == earlier
+      } else {
+        later.changes == earlier.changes + 1 and later.stamp == stamp
+      }
     }
   }
 }

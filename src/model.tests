@@ -5,12 +5,13 @@ import calls { Edit, Seen }
 import server/scenarios { TestClient, kill, start }
 import ../share/details { PlaqueDetails, StopDetails, formula_text }
 import ../share/formula { Number }
+import ../share/staleness { AsTyped }
 import ./account { joined }
 import ./fixtures/harbor { Harbor, published_harbor }
 import ./fixtures/test_trail { TestTrail, plaque_of }
 import ./formulas
 import ./main { play }
-import ./notebook { AsTyped }
+import ./notebook
 import ./plaques
 import ./publishing
 import ./seekers

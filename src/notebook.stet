@@ -2,18 +2,13 @@
 import calls
 import server/backend { User }
 import server/private_rows { Private }
-import ../share/course { Question }
 import ../share/formula { Number }
+import ../share/staleness { AsTyped, Note, note_from_earlier_page }
 import ./access
-import ./edition { Version }
-import ./state { Note, State }
+import ./state { State }
 
-// A note is stale if its clue's answer has changed since the trail that its page had, whatever its
-// number is.
+// share/staleness.stet says when a note is stale.
 pub data OwnNote { letter: Text, number: Number, question: Text, is_stale: Bool }
-
-// When a note was typed or confirmed, and the clue as the page then had it.
-pub data AsTyped { at: Moment, question: Question, stamp: Text }
 
 pub fn notes_on(db: State, user: User, id: Str) -> List<OwnNote> {
   versions = access.versions_so_far(db, user, id)
@@ -22,12 +17,8 @@ pub fn notes_on(db: State, user: User, id: Str) -> List<OwnNote> {
     letter: note.letter,
     number: note.number else panic("those that are rubbed out have been left out"),
     question: note.question,
-    is_stale: versions.get(note.letter) is some(version) and is_stale(note, version),
+    is_stale: versions.get(note.letter) is some(version) and note.is_stale(version),
   })
-}
-
-fn is_stale(note: Note, version: Version) -> Bool {
-  note.missed_a_change or note.answer_changes != version.changes
 }
 
 pub fn stamps_on(db: State, user: User, id: Str) -> Map<Text, Text> {
@@ -45,8 +36,7 @@ pub fn last_typed(db: State, user: User, id: Str) -> Moment? {
 
 // A note is never compared with the answer, since that would let a seeker guess one clue at a time.
 // Noting the same number again confirms it. Notes can arrive late, twice or out of order, so the
-// one that was typed last is kept. A page from an earlier release sends no `typed`, and is taken
-// to have heard of no change that has a stamp.
+// one that was typed last is kept. Only a page from an earlier release leaves out `typed`.
 export mutation write(
   user: User,
   edit db: State,
@@ -77,12 +67,12 @@ export mutation write(
     succeeds
   }
 
-  // It's stale from the start just if its page had another stamp, whatever its number is.
+  // It's stale from the start just if its page had another stamp, whatever its number is. An
+  // earlier release's page counts as having the empty one.
   claim if succeeds and not is_overtaken {
     db.note(id, user.id, letter) is some(note)
-      and db.edition(id) is some(edition)
-      and is_stale(note, edition.version_of(letter))
-        == ((typed?.stamp else "") != edition.stamp_of(letter))
+      and db.edition(id)?.version_of(letter) is some(version)
+      and note.is_stale(version) == ((typed?.stamp else "") != version.stamp)
   }
 
   clues = access.route_so_far(db, user, id).clues()
@@ -90,28 +80,20 @@ export mutation write(
     else fail calls.not_found("That clue isn't at any stop that you've reached.")
 
   version = access.versions_so_far(db, user, id)[letter]
-  missed_a_change = (typed?.stamp else "") != version.stamp
-  if access.own_note(db, user, id, letter) is some(saved) {
-    if is_later(saved, typed?.at) {
-      if saved.number == number { return }
-      fail calls.invalid("A later change to that note has been kept.")
-    }
-
-    if typed is none and missed_a_change and saved.number == number {
-      fail calls.invalid("Reload this page to confirm that note.")
-    }
+  saved = access.own_note(db, user, id, letter)
+  note = match typed {
+    some(as_typed) => Note(letter, number, as_typed, version)
+    none => note_from_earlier_page(letter, number, clue.question, version, saved)
   }
 
-  db.notes.put((id, user.id, letter), Private(user.id, Note {
-    letter,
-    number,
-    question: typed?.question else clue.question,
-    answer_changes: version.changes,
-    missed_a_change,
-    typed_at: typed?.at,
-  }))
+  if saved is some(kept) and is_later(kept, than: note) {
+    if kept.number == number { return }
+    fail calls.invalid("A later change to that note has been kept.")
+  }
+
+  db.notes.put((id, user.id, letter), Private(user.id, note))
 }
 
-fn is_later(note: Note, than: Moment?) -> Bool {
-  (note.typed_at, than) is (some(this), some(other)) and this > other
+fn is_later(note: Note, than: Note) -> Bool {
+  (note.typed_at, than.typed_at) is (some(this), some(other)) and this > other
 }

@@ -5,9 +5,7 @@ import calls { Seen }
 import server/backend { Tx, User }
 import ../share/course { Course, leads_to }
 import ./access
-import ./edition {
-  Edition, Message, Repair, counts_changes, keeps_withdrawn, next_edition, stamps_changes,
-}
+import ./edition { Message, Repair, keeps_withdrawn, marks_new_answers, next_edition }
 import ./impact
 import ./state { Draft, State, Trail }
 
@@ -65,14 +63,9 @@ export mutation publish(
       and keeps_withdrawn(was, now)
   }
 
-  // A clue's count goes up just when its answer changes, which is what makes a note of it stale.
+  // A clue gets a new version just when its answer changes, which is what makes a note of it stale.
   claim if succeeds and old db.edition(id) is some(was) {
-    db.edition(id) is some(now) and counts_changes(was, now)
-  }
-
-  // Those clues get one stamp, and no other clue's stamp changes.
-  claim if succeeds and old db.edition(id) is some(was) {
-    db.edition(id) is some(now) and any given: Text { stamps_changes(was, now, given) }
+    db.edition(id) is some(now) and any given: Text { marks_new_answers(was, now, given) }
   }
 
   claim if succeeds {
@@ -105,7 +98,7 @@ export mutation publish(
   db.save_edition(id, user.id, edition)
   prove db.edition(id) is some(saved) and identical(saved, next)
   prove if old db.edition(id) is some(was) {
-    keeps_withdrawn(was, next) and counts_changes(was, next) and stamps_changes(was, next, stamp)
+    keeps_withdrawn(was, next) and marks_new_answers(was, next, stamp)
   }
 
   // A stop that was moved to the front may still have a formula. After a first publishing the first

@@ -3,6 +3,7 @@ import server/scenarios { kill, start, wait }
 import ../share/plain_courses { formula_from, three_stops }
 import ../share/details { formula_text }
 import ./account { joined }
+import ./edition { Edition }
 import ./fixtures/example_trail { Walkers, published_example, to_chapel, underway, without_sundial }
 import ./fixtures/harbor {
   Harbor, drafted_harbor, harbor_cover, harbor_to_beacon, harbor_to_chapel, published_harbor,

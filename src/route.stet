@@ -3,8 +3,9 @@
 import ../share/course { Plaque, Question, Stop }
 import ../share/formula { Formula, Number }
 import ../share/grid { Grid }
+import ../share/staleness { Version }
 import ./digit_sums
-import ./edition { Edition, Repair, Version }
+import ./edition { Edition, Repair }
 import ./walk { Walk }
 import ./wayfinding
 

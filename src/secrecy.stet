@@ -7,10 +7,11 @@ import server/backend { Tx, User }
 import ../share/course { Clue, Plaque, Stop }
 import ../share/formula { Number }
 import ../share/grid
+import ../share/staleness { AsTyped }
 import ./access
 import ./edition { Edition }
 import ./listing
-import ./notebook { AsTyped }
+import ./notebook
 import ./reports
 import ./route { due_sum, heading, next_stop, so_far }
 import ./seeking

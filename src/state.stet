@@ -7,7 +7,8 @@ import server/private_rows { Private, read_as }
 import server/saved_state
 import server/store
 import ../share/course { Course, Stop, hides_answers, needs_its_clues }
-import ../share/formula { Formula, Number }
+import ../share/formula { Formula }
+import ../share/staleness { Note }
 import ./edition { Edition, hides_published }
 import ./letters
 import ./roles { Role }
@@ -70,20 +71,6 @@ pub WalkIndexes is store.Indexes<(Text, Text), Walk> {
     @seeker.add(seeker_id)
     @latest.add((trail_id, walk.serial_at(walk.reached() - 1)))
   }
-}
-
-// What a seeker read for a clue, with the question that their page showed, and the clue's count of
-// changes as the note was saved. `missed_a_change` says that their page hadn't heard of them all.
-// `typed_at` is by their own device, and is none if an earlier release's page sent the note. One
-// that's rubbed out has no number, and is kept so that an earlier one can't arrive late and bring
-// it back.
-pub data Note {
-  letter: Text,
-  number: Number?,
-  question: Text,
-  answer_changes: Int = 0,
-  missed_a_change: Bool = false,
-  typed_at: Moment? = none,
 }
 
 pub type State {

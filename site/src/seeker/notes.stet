@@ -2,7 +2,8 @@
 import calls
 import tab
 import /share/formula { Formula, Number, Reading, look_up }
-import /src/notebook { AsTyped, OwnNote }
+import /share/staleness { AsTyped }
+import /src/notebook { OwnNote }
 import /src/route { ShownClue }
 import /src/seeking { Progress }
 import ../trail_parts { Letter }

@@ -4,7 +4,8 @@ import calls { SavedText }
 import json { Json }
 import typing
 import /share/formula { Number }
-import /src/notebook { AsTyped, OwnNote }
+import /share/staleness { AsTyped }
+import /src/notebook { OwnNote }
 import /src/seeking { Progress }
 
 // A note as it was typed. One with no number rubs the note out.
@@ -64,7 +65,7 @@ pub fn applied_to(trail_id: Str, progress: Progress) -> List<OwnNote> {
         number,
         question: jotting.typed.question,
         is_stale: progress.stamps.get(jotting.letter) is some(stamp)
-          and stamp != jotting.typed.stamp,
+          and jotting.typed.missed_a_change(stamp),
       })
     }
   }
