@@ -199,7 +199,12 @@ pub fn Course.obstacle(self, published: read Course?) -> Text? {
   claim (result is none) == @is_ready(published)
 
   if @stops.size < 2 { return "A trail needs at least two stops." }
-  position = try @holdup(published)
+  @needs_a_formula(try @holdup(published))
+}
+
+pub fn Course.needs_a_formula(self, position: Size) -> Text {
+  require position < @stops.size
+
   "Stop {position + 1}, {@stops[position].name}, needs a formula that works."
 }
 

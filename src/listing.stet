@@ -37,10 +37,15 @@ fn before_starting(db: State, user: User, id: Str, trail: Trail) -> Listing {
     setter: account.name_of(db, trail.setter_id),
     is_mine: access.is_setter(user, trail),
     stops: trail.open_stops(),
-    finishers: db.walks.count_by(it => it.latest, (id, trail.published_stops - 1)),
+    finishers: count_finishers(db, id, trail),
     reached: 0,
     total: trail.open_stops(),
   }
+}
+
+// Nobody walks on from the last stop, so it's the latest of all who have reached it.
+fn count_finishers(db: State, id: Str, trail: Trail) -> Int {
+  db.walks.count_by(it => it.latest, (id, trail.last_serial()))
 }
 
 // The open trails that the user hasn't started, newest first.

@@ -316,6 +316,17 @@ test "the page points to the stop that holds up publishing, and not to one that 
   })
 }
 
+test "the page says why a trail with one stop can't be published" with test_tabs {
+  play(() => {
+    ann = joined("ann")
+    id = ann.send(Server.setting.create(harbor_cover))
+    _ = ann.send(Server.stops.add(id, place("Old Quay", "409 375")))
+    tab = ann.open_tab("/set/{id}")
+    expect tab.texts(css(".publish-bar p")) == ["A trail needs at least two stops."]
+    expect tab.is_disabled("Publish") and tab.count(css(".publish-bar .link")) == 0
+  })
+}
+
 test "a plaque that was marked by mistake comes back with its formulas" with test_tabs {
   play(() => {
     Harbor { trail, bell, .. } = published_harbor(joined("ann"))

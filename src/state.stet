@@ -29,9 +29,11 @@ pub type Summary = Text where it.char_count() <= 500, "Keep the summary to 500 c
 // A closed trail takes no new seekers, but those who have started can go on.
 pub type Status = draft | open | closed
 
-// What's on a trail's cover. None of it is secret once the trail is open. `published_stops`
-// counts the stops that it was first published with, and `stops_gained` is how many more are
-// open now, which may be negative.
+// What's on a trail's cover. None of it is secret once the trail is open. It has its own count of
+// stops so that a list of trails needn't open their editions. `published_stops` is how many it was
+// first published with, which never changes, since last_serial needs it. `stops_gained` is how many
+// more are open now, which may be negative. It's kept as a difference so that its default, 0, is
+// right for a trail that was saved before stops could be added or closed.
 pub data Trail {
   setter_id: Text,
   title: Title,
@@ -44,6 +46,10 @@ pub data Trail {
 }
 
 pub fn Trail.open_stops(self) -> Int { @published_stops + @stops_gained }
+
+// The last stop's serial. The first publishing hands out serials in order, from 0. The last stop
+// then stays last and keeps its own, and a stop that's added before it gets a higher one.
+pub fn Trail.last_serial(self) -> Int { @published_stops - 1 }
 
 pub data TrailIndexes { setter: store.Index<Text>, status: store.Index<Text> }
 

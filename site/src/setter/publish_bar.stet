@@ -13,21 +13,27 @@ import ../trail_parts { FormulaText }
 
 type Stage = unpublished | repairing(withdrawn: Int) | edited | up_to_date
 
-fn stage_of(bench: Workbench) -> Stage {
-  published = bench.published else return :unpublished
-  withdrawn = published.unreachable_stops().size
+fn stage_of(published: Course?, has_changes: Bool) -> Stage {
+  withdrawn = published?.unreachable_stops().size else return :unpublished
   if withdrawn > 0 { return :repairing(withdrawn) }
-
-  // Her draft keeps a closed stop's formula, which seekers don't have.
-  if published == bench.course.without_wrong_formulas() { :up_to_date } else { :edited }
+  if has_changes { :edited } else { :up_to_date }
 }
 
 // `on.show` asks for the formula that leads to the stop at that position.
 pub view PublishBar(bench: Workbench, on.show: Size) {
   var is_publishing = false
-  live stage = stage_of(bench)
-  live is_ready = bench.course.obstacle(bench.published) is none
+  live obstacle = bench.course.obstacle(bench.published)
+
+  // Her draft keeps the formulas that are withdrawn, and those aren't changes.
   live has_changes = bench.published != bench.course.without_wrong_formulas()
+  live stage = stage_of(bench.published, @has_changes)
+
+  // A stop that holds up publishing comes first. If none does, it's one that can be left waiting.
+  live to_repair = if @obstacle is none {
+    bench.course.unreachable_stops().first()
+  } else {
+    bench.course.holdup(bench.published)
+  }
 
   <div class="card publish-bar" class.urgent={@stage is :repairing(_)}>
     <div role="status">
@@ -41,12 +47,15 @@ pub view PublishBar(bench: Workbench, on.show: Size) {
           :up_to_date => "Seekers have the latest version."
         }
       </strong>
-      // If nothing holds up publishing, this goes on to the stops that can be left waiting.
-      <Obstacle
-        draft={bench.course}
-        published={if @is_ready { none } else { bench.published }}
-        on.show={on.show(value)}
-      />
+      if @to_repair is some(position) {
+        <p>
+          <button class="link" on.click={on.show(position)}>
+            {bench.course.needs_a_formula(position)}
+          </button>
+        </p>
+      } else if @obstacle is some(text) {
+        <p>{text}</p>
+      }
     </div>
     if bench.published is not none and @has_changes {
       <DiscardButton bench={bench}/>
@@ -54,7 +63,7 @@ pub view PublishBar(bench: Workbench, on.show: Size) {
     if @stage is not :up_to_date {
       <button
         class="primary"
-        disabled={not (@is_ready and @has_changes)}
+        disabled={@obstacle is not none or not @has_changes}
         on.click={@is_publishing = true}
       >
         <Icon name={icons.send}/>
@@ -67,18 +76,6 @@ pub view PublishBar(bench: Workbench, on.show: Size) {
   if @is_publishing {
     <PublishDialog bench={bench} on.close={@is_publishing = false}/>
   }
-}
-
-view Obstacle(draft: Course, published: Course?, on.show: Size) {
-  text = draft.obstacle(published) else return
-
-  <p>
-    if draft.holdup(published) is some(position) {
-      <button class="link" on.click={on.show(position)}>{text}</button>
-    } else {
-      {text}
-    }
-  </p>
 }
 
 view DiscardButton(bench: Workbench) {
