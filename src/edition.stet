@@ -135,39 +135,30 @@ fn Edition.follow_versions(edit self, earlier: Edition, stamp: Text) {
 
   (before, after) = (earlier.course.all_answers(), @course.all_answers())
   for done, answer in after {
-    invariant every seen in after[..done] {
-      @version_of(seen.letter) == next_version(earlier, seen.letter, before, after, stamp)
-    }
+    invariant every seen in after[..done] { has_due_version(earlier, self, seen.letter, stamp) }
 
-    version = next_version(earlier, answer.letter, before, after, stamp)
-    if version != @version_of(answer.letter) { @set_version(answer.letter, version) }
+    letter = answer.letter
+    is_changed = look_up(before, letter) is some(was) and look_up(after, letter) != was
+    kept = earlier.version_of(letter)
+    version = if is_changed { kept.next(stamp) } else { kept }
+    if version != @version_of(letter) { @set_version(letter, version) }
   }
 }
 
-fn next_version(
-  earlier: Edition,
-  letter: Str,
-  before: [Reading],
-  after: [Reading],
-  stamp: Text,
-) -> Version {
-  version = earlier.version_of(letter)
-  is_changed = look_up(before, letter) is some(was) and look_up(after, letter) != was
-  if is_changed { version.next(stamp) } else { version }
+pub spec fn marks_new_answers(was: Edition, now: Edition, stamp: Text) -> Bool {
+  every letter: Text { has_due_version(was, now, letter, stamp) }
 }
 
-// Each clue whose answer has changed is counted, and gets this publishing's stamp. The others keep
-// their versions.
-pub spec fn marks_new_answers(was: Edition, now: Edition, stamp: Text) -> Bool {
-  every letter: Text {
-    if look_up(was.course.all_answers(), letter) is some(before)
-        and look_up(now.course.all_answers(), letter) is some(after) {
-      (earlier, later) = (was.version_of(letter), now.version_of(letter))
-      if before == after {
-        later == earlier
-      } else {
-        later.changes == earlier.changes + 1 and later.stamp == stamp
-      }
+// A clue whose answer has changed is counted, and gets this publishing's stamp. Any other keeps its
+// version.
+spec fn has_due_version(was: Edition, now: Edition, letter: Text, stamp: Text) -> Bool {
+  if look_up(was.course.all_answers(), letter) is some(before)
+      and look_up(now.course.all_answers(), letter) is some(after) {
+    (earlier, later) = (was.version_of(letter), now.version_of(letter))
+    if before == after {
+      later == earlier
+    } else {
+      later.changes == earlier.changes + 1 and later.stamp == stamp
     }
   }
 }

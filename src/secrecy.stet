@@ -280,6 +280,16 @@ pub fn note_hides(
   claim result
 
   proof same_route(db, other, user, id)
+  prove if access.route_so_far(db, user, id) returns shown
+      and access.route_so_far(other, user, id) returns twin {
+    identical(shown, twin)
+  }
+
+  prove if access.versions_so_far(db, user, id) returns versions
+      and access.versions_so_far(other, user, id) returns twin {
+    versions == twin
+  }
+
   first = outcome(() => notebook.write(user, edit db, id, letter, number, typed))
   second = outcome(() => notebook.write(user, edit other, id, letter, number, typed))
   proof_only(identical(first, second) and differ_only_in_secrets(db, other, user))

@@ -189,6 +189,12 @@ pub State is saved_state.Stored {
 
   // A new release also tests these on the rows that it starts with.
   fn invariants(before: State, after: State, edit checks: saved_state.Checks) {
+    // This one stays here, since a helper's `proved require` only goes on to the routes if its
+    // caller has one too.
+    all_sound = all_saved(before.editions, after.editions, edition => edition.course.is_sound())
+    kept_sound = checks.keeps_rule("every published formula is right", all_sound)
+    proved require kept_sound
+
     course_invariants(before, after, edit checks)
     trail_invariants(before, after, edit checks)
   }
