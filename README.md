@@ -1,109 +1,120 @@
 # Puzzle Trails
 
-An outdoor puzzle trail, where numbers read from plaques give the next stop's grid number.
+Puzzle Trails is a web app for outdoor puzzle walks. A *setter* hides a route in arithmetic, so that the numbers on the plaques at one stop give the grid number of the next. *Seekers* note what they read, work out the formula, and type in the result to unlock that stop.
 
-- **Setters** enter stops, plaques, private answers and formulas. When a plaque disappears, the app proposes formulas from the clues that remain, and the setter publishes the one that she likes. A stop with no repair yet doesn't hold up the others. She can also close a stop, reopen it or add new ones while people are walking. On a trail's cover she can turn on digit sums, which let seekers catch a misreading on the spot.
-- **Seekers** note what they read, with or without a signal, and type in their result to unlock the next stop. They can report a missing plaque, and a repair appears on their open page, as does a warning if a clue that they noted has changed. If the route changes they're told, and they're sent back for a stop that they missed only if a formula needs its clue.
+Plaques disappear and paths close, so the app also keeps a trail working while people are on it. Seekers can report a missing plaque. When the setter marks it as gone, the formulas that need it are withdrawn, and she's offered new ones from the clues that remain. The one that she publishes appears on the seekers' open pages, and nobody loses their progress. She can also close, reopen and add stops, and turn on digit sums, which let seekers catch a misreading on the spot.
 
-NOTES.md has the rules, and who may see and do what.
+NOTES.md has the rules, and says who may see and do what.
 
-## Starting it
+## Running it
 
-    stet run --watch    # serves it at http://127.0.0.1:8081, and prints the mail that it would send
-    stet test           # this and the line above need Node 22.15 or later
-    stet prove
-    stet test --scripts # also drives the built server from Chromium
+You need Stet, and Node 22.15 or later. This serves the app at http://127.0.0.1:8081, and prints the mail that it would send:
 
-Create an account, go to Set and choose "Try an example". Publish it, and then mark a plaque as gone or close a stop. A setter can walk her own trail, and then counts as a seeker. Starting a trail reveals its first stop, which has no formula.
+    stet run --watch
 
-Anyone can join, with a code that's mailed to them. Staff can invite and disable members. Admins give roles, and can demote or disable each other.
+### An example
+
+A setter can walk her own trail, and then counts as a seeker, so one account is enough.
+
+1. Open the app and press "Create an account". Fill in the form and press "Join". Type the code that's printed in your terminal, and press "Join" again.
+2. Go to "Set" and press "Try an example". You now have a draft of Bells and Beacons, which has five stops. Press "Publish", and then "Publish now".
+3. Press "Open as a seeker", and then "Start walking". You're given the first stop, the Old Quay, where clue A is on the Fog bell and clue B is on the Lifeboat bench. The formula for stop 2 is `A × 218 + B × 84 + 3`.
+4. Now the bench is washed away. Press "Back to setting it", and then "Mark as gone" on the Lifeboat bench. You're told "1 formula will be withdrawn from seekers now, and you'll be offered repairs." Press "Yes, it's gone".
+5. The app proposes `A × 218 + 1011`. Press "Use" beside it, and then "Publish repair". Type `The bench has gone.` as the message to seekers, and press "Publish now".
+6. Press "Open as a seeker". The bench is marked "Gone", and the new formula is there with your message.
+7. The bell was cast in 1887, so type `1887` beside clue A and press Enter. The page shows "From your notes: 1887 × 218 + 1011 = 412377".
+8. Type `412377` as "Your result", and press "Unlock". You're told "That's it! Stop 2 is unlocked.", and the Sailors' Chapel appears with its clues.
+
+A grid number has six figures, three east and then three north, in steps of 100 m. So the number 412377 is the place 412 377.
 
 ## Limits
-- A grid number has six figures: three east and then three north, in steps of 100 m. So 412 377 is the number 412377. No stop can be at 000 000.
-- A person can set 50 trails. A trail has up to 30 stops, counting closed ones, a stop 8 plaques, and a plaque 4 clues. Answers and constants run from 0 to 999,999, and a formula has up to 60 characters besides spaces.
-- A lost plaque or a closed stop withdraws its formulas at once. Their seekers are told that a repair is coming.
-- Seekers may deduce an answer from formulas that they've seen, such as one with a single clue, or a formula and its repair. That can give the next stop away too, and nothing warns her of a proposal that would. A setter's own words aren't checked.
-- Digit sums make that deducing easier, so they can give away a stop along with its answers, and 54 can only be 999,999. An answer from 0 to 9 gets no sum, since that would be the answer itself, so the lack of one shows that it has a single digit.
-- A formula's times sign can be ×, * or x. An x that ends two or more letters is a times sign if a number or an opening bracket comes next, so `Ax218` is A × 218 and `AXx218` is AX × 218. But `AxB` names the clue AXB, so write `A x B` or `A*B`.
-- A formula is refused if any number in it is an answer, even an innocent 3. That's only checked as it's saved, so a clue that's added later can have an answer that a published formula shows.
-- Loading the page and unlocking need a signal, and notes don't. A note stays on the device, marked as unsaved, until that account has the page open with a signal. Clearing the browser's data loses it.
-- If two devices note one clue, the note that was typed later is kept, going by their clocks. If the earlier one was still unsaved, its device shows the number that wasn't kept.
+
+### For setters
+- A person can set 50 trails. A trail has up to 30 stops, counting closed ones, a stop has up to 8 plaques, and a plaque has up to 4 clues. Answers and constants run from 0 to 999,999, and a formula has up to 60 characters besides spaces. No stop can be at 000 000.
 - Published stops can't be removed or reordered, and the first and last can't be closed. A stop that she rewrites is still the same stop, and those who had reached it are shown the new place. Nobody is told that it has moved, and its old number costs a try. To send people somewhere else, she closes it and adds another.
-- Anyone with an account may set a trail. Staff can't close one, so a disabled setter's trail stays open, with nobody to repair it. Calls and accounts aren't capped.
-- A press on Unlock or "Start walking" while the page is still loading is ignored, with no notice.
-- The notice of a reworded question can't be confirmed. It stays until the note's number is changed.
+- A formula's times sign can be ×, * or x. An x that ends two or more letters is a times sign if a number or an opening bracket comes next, so `Ax218` is A × 218 and `AXx218` is AX × 218. But `AxB` names the clue AXB, so write `A x B` or `A*B`.
+- A formula is refused if any number in it is an answer, even an innocent 3. That's only checked as it's saved, so a clue that's added later can have an answer that a published formula shows. Her own words, such as directions and messages, aren't checked at all.
+- Seekers may deduce an answer from formulas that they've seen, such as one with a single clue, or a formula and its repair. That can give the next stop away too, and nothing warns her of a proposal that would.
+- Digit sums make that deducing easier, so they can give away a stop along with its answers, and 54 can only be 999,999. An answer from 0 to 9 gets no sum, since that would be the answer itself, so the lack of one shows that it has a single digit.
 - After a closing, a proposal may say that it needs a clue from back at a stop, though nobody would have to go back.
 - Her list of seekers numbers stops as each seeker reached them, which can differ from her route's numbers.
-- If the last stop has the first one's grid number, its pin covers the first on the map.
-- A very long word in a title runs off a phone's screen.
 
-## What's proved, and what's tested
+### For seekers
+- A lost plaque or a closed stop withdraws its formulas at once. Their seekers are told that a repair is coming, and have to wait for it unless they already have the number.
+- Loading the page and unlocking a stop need a signal, and notes don't. A note stays in its field and on the device, marked as unsaved, until that account has the page open with a signal. Clearing the browser's data loses it.
+- If two devices note one clue, the note that was typed later is kept, going by their clocks. If the earlier one was still unsaved, its device shows the number that wasn't kept.
+- The notice of a reworded question can't be confirmed. It stays until the note's number is changed.
+- A press on "Unlock" or "Start walking" while the page is still loading is ignored, with no notice.
+- If the last stop has the first one's grid number, its pin covers the first on the map. A very long word in a title runs off a phone's screen. Setters see both of those too.
 
-Each point gives what's proved, and then any part of the rule that isn't. The numbers are those of the rules in NOTES.md.
+### For whoever runs it
+- Anyone can join, with a code that's mailed to them, and anyone with an account may set a trail. Calls and accounts aren't capped.
+- Staff can invite and disable members. Admins give roles, and can demote or disable each other.
+- Staff can't close a trail, so a disabled setter's trail stays open, with nobody to repair it.
 
-### Formulas (rules 1 and 8)
-- Every published formula comes to exactly its stop's number, from clues at earlier, open stops whose plaques aren't marked as gone. It uses at least one clue, and doesn't have that number written in it. Reading and printing a formula are only tested.
-- Marking a plaque as gone, or closing a stop, marks that one alone, in the draft and for seekers. The formulas that use its clues are withdrawn, as is a closed stop's own, and the others stay as they were. It's only tested that she can do either, and that it lasts through her later edits.
-- Each letter belongs to one clue alone. It's only tested that a clue keeps its letter, and that a removed clue's letter isn't used again.
-- No edit saves a new formula that has an answer written in it, or that gives its stop's number with every clue as 0. That check refuses no other right formula. The proof doesn't cover copying the example, or any later code that saves a draft without `save_draft`. It's only tested that a saved formula stays valid when a later answer matches a number in it.
-- Publishing remembers the answers that a withdrawn formula used, until its stop is repaired, so that no new formula can show them. Recording the formula as it's withdrawn is only tested.
+## What's proved
 
-### Proposals
-- There are at most three. Each is right, needs its clues, and has no answer written in it, nor a constant over half of the stop's number.
-- There's at least one if a single clue can make such a formula, as in A × 218 + 1011, with one of its 40 largest multipliers. Otherwise the search may find none, and the setter is told.
-- Finding those with several clues, what they keep of the broken formula, their order, and that their text can be saved are only tested.
+`stet prove` proves these things about the server, for every input.
 
-### Publishing (rules 6 and 9)
-- Only publishing, marking a plaque as gone and closing a stop can change the stops and formulas that seekers walk. It's only tested that her other actions, such as a discard, never publish.
-- Publishing gives seekers the stops and the right formulas of the draft that she saw. Every open stop but the first then has a formula, unless seekers were already waiting for its repair. No seeker who had a formula is left waiting. A draft that meets those conditions, and has two stops or more, isn't refused.
-- A stop that goes on waiting keeps its formula in her draft, and the one that was withdrawn.
-- After a closing or a publishing, the cover counts the open stops.
-- Which repair a seeker is told of, which stop a refusal names, and what a discard restores are only tested.
-
-### Walking (rules 4, 5 and 10)
-- A walk begins at the first stop. It gains the next just when its seeker sends that stop's published number, outside a pause, from a screen that showed the way there. A number from any other screen changes nothing. The fifth miss in a row begins a pause of five minutes. Reading the digits that were typed is only tested.
-- A seeker's next stop is the one that NOTES.md gives. It's open, and they haven't reached it. Each clue in their formula is on a plaque that's still there, at an open stop that they've reached.
-- A walk keeps the stops that it has. No change to a published trail alters which stops it has reached, or undoes a finish. That relies on a check, made at every publishing, that the published stops keep their order, and the first and last their places. It's only tested that her edits never fail that check.
-- A seeker's total of stops, the notice that they're going back, the count of finishers, and what the setter is told of who would go back are only tested.
-
-### Digit sums (rule 13)
-- With the setting off, no clue has a sum.
-- With it on, each clue that a seeker is sent has the sum of its published answer's digits, unless its plaque has gone, its stop is closed or its answer has one digit. No clue's sum is its own answer.
-- Changing a cover changes nobody's stops, notes or tries, and no draft, published stop or other trail.
-- It's only tested that she can change the setting, that it starts off, and that it lasts through her other changes.
-
-### Notes (rules 11 and 12)
-- When the server accepts a note, that's the number that is saved, and no other note changes. Unless it's from an earlier release's page, a note never replaces one that was typed later, and isn't otherwise refused if the seeker can see its clue.
-- A page sends each note with the stamp that it had for the clue. The note is saved as stale just if that isn't the clue's stamp now, whatever its number is. A publishing stamps the clues whose answers it changes, and no others. It's only tested that each publishing's stamp, which is random, is a new one, and that a stale note is shown with its warning.
-- All that the page does with a note is only tested: keeping it for its own account through outages and reloads, giving it the right time and stamp, and quoting it if it's refused.
-
-### What a seeker is sent (rules 2, 3, 12 and 13)
-- A seeker is sent just the stops that they've reached, and the next formula as it was published.
-- What they're sent is the same whatever the answers are, and whatever is in the draft, at the stops that they haven't reached, or in the other formulas and repair messages. That covers their trail, their lists of trails, and the reply or refusal to a start, a note, a report or a wrong number. Any other reply is only tested. There are three exceptions:
+- **Every published formula is right.** It comes to exactly its stop's number, from clues at earlier, open stops whose plaques aren't marked as gone. It uses at least one clue, and doesn't have that number written in it. Each letter belongs to one clue alone.
+- **No edit saves a new formula that has an answer written in it,** or that gives its stop's number with every clue as 0. That check refuses no other right formula. Publishing remembers the answers that a withdrawn formula used, until its stop is repaired.
+- **A lost plaque or a closed stop withdraws just the formulas that need it.** No other plaque or stop is marked, in the draft or for seekers.
+- **Each proposal is right.** There are at most three. Each needs its clues, and has no answer written in it, nor a constant over half of the stop's number. There's at least one if a single clue can make such a formula with one of its 40 largest multipliers.
+- **Publishing gives seekers the draft that she saw,** with its right formulas. Every open stop but the first then has one, unless it was already waiting for a repair, and no seeker who had a formula is left waiting. A draft that meets those conditions, and has two stops or more, isn't refused. A stop that goes on waiting keeps its broken formula.
+- **Only a publishing, a loss or a closing changes what seekers walk,** and none of them undoes anyone's progress. After a publishing or a closing, the cover counts the open stops.
+- **Only the right number unlocks a stop.** A walk begins at the first stop, and gains the next just when its seeker sends that stop's published number, outside a pause, from a screen that showed the way there. The fifth miss in a row begins a pause of five minutes.
+- **A seeker's next stop is the one that NOTES.md gives.** It's open, and they haven't reached it. Each clue in their formula can still be read at a stop that they've reached.
+- **A note that the server accepts is saved,** and no other note changes. Unless it's from an earlier release's page, it never replaces one that was typed later, and isn't otherwise refused if the seeker can see its clue. A publishing gives a *stamp* to just the clues whose answers it changes, and a note is saved as stale just if its page sent another stamp.
+- **Digit sums are those of the published answers.** They're sent just when NOTES.md says, and none is its own answer. Changing a cover changes nobody's stops, notes or tries.
+- **A seeker's replies don't depend on what's hidden from them.** That's the answers, the draft, the stops that they haven't reached, and every formula and repair message but the next. It covers their trail, their lists of trails, and the reply to a start, a note, a report or a wrong number. There are three exceptions:
   - With digit sums on, they learn each sum, or that an answer has one digit.
-  - They learn how many stops are left, whether their next stop has changed or is behind them, and its place in the order that the stops were published. So being sent back tells them that a formula needs a missed stop.
-  - They may learn that the answer to a clue that they can see has changed. They're sent its stamp, which is empty until then. The server also counts just the publishings that change it. It's only tested that they aren't told that count, that a stamp gives nothing more away, and that a saved note gets a warning when the count goes up.
-- With digit sums off, a warning can't depend on whether a note is right. With them on, it's only tested that a note is never checked against its sum.
-- None of this limits what a seeker can work out from a formula. One with a single clue, or one whose clues have sums, can be enough to find the answers and the next stop from home.
-- Nothing checks whether the time that a reply takes gives anything away.
+  - They learn how many stops are left, whether their next stop has changed or is behind them, and its place in the order that the stops were published.
+  - They learn that the answer to a clue that they can see has changed. They're sent its stamp, and their warnings go by its count of changes.
+- **Only its setter can change a trail,** or query its draft, proposals, reports and seekers. Only a seeker can change their walk or their notes, or report in their name. The compiler limits which functions can open a draft or a note.
 
-### Who can see and change what (rules 2, 5 and 7)
-- Only its setter can change a trail. The queries for its draft, proposals, reports and list of seekers answer her alone.
-- Only a seeker can change their walk or their notes, or report in their name.
-- Drafts and notes are saved as private to their authors, and the compiler limits which functions can open them. But it's only tested that a seeker is never sent another's notes or progress, or the cover of an unpublished trail, and that no other reply gives a draft away.
+The proofs take the store's and the sign-in's libraries on trust, and say nothing of a call that panics. They also rely on three rules that are checked on every change instead, so that a change which breaks one isn't saved:
 
-### What applies to all of these
-**Checked on every change, and not proved:** no two of a draft's stops or plaques share an id, a plaque that's gone from the draft is gone for seekers too, a stop that's closed in the draft is closed for them, and the first and last stops are open. A change that breaks one of those isn't saved. The proofs go by ids, so they rely on the first.
+- No two of a draft's stops or plaques share an id.
+- A plaque or a stop that's lost in the draft is lost for seekers too.
+- Published stops keep their order, and the first and last keep their places and stay open.
 
-The proofs take the store's and the sign-in's libraries on trust, and say nothing of a call that panics. Rows that an earlier release saved are checked as the server starts, for their formulas, letters, ids, lost plaques and closed stops.
+Rows that an earlier release saved are checked as the server starts, for their formulas, letters, ids, lost plaques and closed stops.
 
-Nothing about the page is proved, not even that a sum is drawn beside the right clue. The compiler only checks that it uses no dialog widget that a tap outside closes, and no widgets/relative_time. Its tests read back what each person sees, and cover stale screens, races, lost replies, outages, reloads and restarts. test/loading.mjs types into the built server's screens before their script has come. src/model.tests plays generated losses, repairs, diversions, discards, digit sums, late notes and guesses against a plain model.
+## What's only tested
+
+`stet test` runs the tests, and `stet test --scripts` also drives the built server from Chromium. They cover stale screens, races, lost replies, outages, reloads and restarts, and src/model.tests compares the server with a plain model. Whatever isn't listed above rests on them, and these parts matter most.
+
+- **The whole page is only tested.** That includes drawing each sum beside the right clue, and keeping, stamping, warning of and quoting a seeker's notes.
+- **So is the rest of what's kept from a seeker.** The tests check that they're never sent another's notes or progress, an unpublished cover or a count of changes, that a stamp gives nothing more away, and that no other reply gives a draft away.
+- **For formulas,** they cover reading and printing them, that a clue keeps its letter and none is used again, and that a saved formula survives a later answer that matches a number in it. The proof about saving them doesn't cover copying the example, or later code that saves a draft without `save_draft`.
+- **For repairs,** they cover that she can mark a loss at all, that it lasts through her later edits, and that a withdrawn formula is recorded. They also cover finding proposals with several clues, what those keep, their order, and that their text can be saved.
+- **For publishing,** they cover what a discard restores, which repair a seeker is told of, which stop a refusal names, and who would have to go back. They check that her other actions never publish, and never fail the check on the order of stops.
+- **For walking,** they cover reading the digits that were typed, a seeker's total of stops, the notice that they're going back, and the count of finishers.
+- **For notes and digit sums,** they check that each stamp is new, that a saved note gets its warning when the answer changes, that no note is compared with its sum, and that the setting starts off, can be changed and lasts.
+
+Nothing checks whether the time that a reply takes gives anything away, and nothing limits what a seeker can work out from a formula.
 
 ## Finding your way
 
-- share/ has formulas and courses, and says when a formula is right and when it can be saved. Both the server and the page use it.
-- src/ is the server. Start with state.stet, which has the data and its rules, and access.stet. Then publishing.stet, withdrawal.stet and proposals.stet have the repairs, wayfinding.stet says where a seeker goes next, impact.stet says what a publishing would do to those underway, route.stet has what a seeker is shown, notebook.stet saves notes, digit_sums.stet adds up an answer's digits, and secrecy.stet proves what they aren't. The longer lemmas are in src/proofs.
-- site/ is the page, with the setter's screens in site/src/setter and the seeker's in site/src/seeker, where unsaved_notes.stet keeps notes until the server has them.
+The server and the page both use share/. There, course.stet says when a formula is right, faults.stet says when one can be saved, and staleness.stet says why a note is stale.
+
+The server is in src/. Start with state.stet and access.stet. The longer lemmas are in src/proofs.
+
+| For | Read |
+|-|-|
+| The tables, and the rules that every change has to pass | state.stet, state/rules.stet and state/invariants.stet |
+| Who may see and do what | access.stet |
+| A published trail, and how it follows from the last | edition.stet |
+| Publishing, and what it would do to those underway | publishing.stet and impact.stet |
+| Lost plaques, closed stops and their repairs | publishing/losses.stet, withdrawal.stet and proposals.stet |
+| Unlocking a stop, and where a seeker goes next | seeking.stet, walk.stet and wayfinding.stet |
+| Saving notes | notebook.stet |
+| What a seeker is shown | route.stet and digit_sums.stet |
+| The proof of what they aren't shown | secrecy.stet |
+
+The tests' shared helpers are in src/fixtures, which has two trails to start from: Harbor Lights, with three stops, and the example. Tests that need no server use share/plain_courses.tests. The helpers that came with Stet's starter, such as `play`, `joined` and `invited`, are where its guide says, in main.tests, account.tests and people.tests.
+
+The page is in site/, with the setter's screens in site/src/setter and the seeker's in site/src/seeker, where unsaved_notes.stet keeps notes until the server has them. test/loading.mjs types into the built server's screens before their script has come.
 
 The page uses Stet's look, data table, sortable list, dialogs, tabs, toasts and icons, and `typing.saver` holds unsaved notes. It leaves out that saver's own messages, which ask whose text to keep, since a note's time decides that. It also leaves out extra/zoomable, since the sketch map has no finer detail to zoom in on, extra/diff_view, since a formula is one line that's replaced whole, and widgets/relative_time, since the server draws its title differently, which makes a page drop what was typed while it loaded. It has no menus or tooltips, so that every action is in plain view on a phone.
 
