@@ -1,5 +1,5 @@
-// The part of a published course that a seeker may see. None of these types can hold an answer, and
-// secrecy.stet proves that what's in them doesn't depend on one.
+// The part of a published course that a seeker may see. None of these types can hold an answer.
+// The proof that they give nothing else away is in secrecy.stet.
 import ../share/course { Plaque, Question, Stop }
 import ../share/formula { Formula, Number }
 import ../share/grid { Grid }

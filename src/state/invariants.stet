@@ -1,5 +1,6 @@
-// What's true of every draft and edition, whichever release saved it. No proof can tell that the
-// store's ids differ, so the rules here are only guarded.
+// What's true of every draft and edition, whichever release saved it. These are guarded on each
+// change and not proved, since they go by ids, and no proof can tell that the store's ids differ.
+// The exception is the rule on letters, which `State.rules` also proves of every route.
 part of state
 
 // These look at a draft or an edition by itself.
